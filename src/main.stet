@@ -11,9 +11,11 @@ import server/saved_state
 import ./access
 import ./piles
 import ./state { database }
+import ./suppliers
 
 fn add_routes(edit router: http.Router<Text>) {
   piles.add_routes(edit router)
+  suppliers.add_routes(edit router)
   router.health("/healthz", () => true)
 }
 

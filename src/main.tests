@@ -22,3 +22,17 @@ test "only a manager sets up a pile" {
     expect bearer("eve", "a-guess").put("/piles/north", equipment).status() == 401
   })
 }
+
+fn add_supplier(name: Str) {
+  expect manager().put("/suppliers/{name}", "\{\"company\":\"{name} Ltd\"}").status() == 200
+}
+
+test "suppliers are listed a page at a time" {
+  with_server(() => {
+    for name in ["birchwood", "alder"] { add_supplier(name) }
+    first = manager().get("/suppliers?limit=1")
+    expect first.json_at("items") == `[{"supplier":"alder","company":"alder Ltd"}]`
+    last = manager().get("/suppliers?limit=1&cursor={first.text_at("next")}")
+    expect last.body == `{"items":[{"supplier":"birchwood","company":"birchwood Ltd"}],"next":null}`
+  })
+}

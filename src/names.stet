@@ -1,4 +1,7 @@
-// The names that clients choose. Each can stand in a path as it is.
+// The names that clients choose.
+
+// Words for people to read.
+pub type Label = Text where 1 <= it.size <= 200
 
 // A pile, a supplier or a species. There are no capitals, so "Pine" can't be counted apart from
 // "pine".
