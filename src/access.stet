@@ -1,13 +1,26 @@
 // Who may do what. A handler's first parameter is one of the callers that are declared here.
+import codec
 import server/auth
 import server/config
 import server/http
+import ./state { database }
 
 pub const manager_role = 1
+const key_role = 0
+
+// A key signs in as its id after this prefix, which keeps it apart from the managers' names.
+const key_prefix = "holder:"
 
 // A yard manager, whose token is in MANAGER_TOKENS.
 pub type Manager = http.Staff<Text>
 
 pub fn sign_in(managers: config.Tokens, request: http.SignInRequest) -> auth.SignIn<Text> {
-  auth.by_proof(auth.verify_token(request.bearer(), managers), manager_role)
+  if auth.verify_token(request.bearer(), managers) is some(proof) {
+    return auth.by_proof(proof, manager_role)
+  }
+
+  auth.by_hash(request.bearer(), hash => {
+    (id, _) = database.state().keys.find(it => it.hash, codec.hex(hash)) else return :unknown
+    :found("{key_prefix}{id}", key_role)
+  })
 }

@@ -9,11 +9,13 @@ import server/config
 import server/http
 import server/saved_state
 import ./access
+import ./api_keys
 import ./piles
 import ./state { database }
 import ./suppliers
 
 fn add_routes(edit router: http.Router<Text>) {
+  api_keys.add_routes(edit router)
   piles.add_routes(edit router)
   suppliers.add_routes(edit router)
   router.health("/healthz", () => true)

@@ -36,3 +36,28 @@ test "suppliers are listed a page at a time" {
     expect last.body == `{"items":[{"supplier":"birchwood","company":"birchwood Ltd"}],"next":null}`
   })
 }
+
+test "a key signs in until it's revoked, and never as a manager" {
+  with_server(() => {
+    issued = manager().post("/keys", `{"label":"Gate","role":"scale"}`)
+    (id, token) = (issued.text_at("id"), issued.text_at("token"))
+    listed = manager().get("/keys")
+    expect listed.text_at("items.0.issued_by") == "maja" and not listed.contains(token)
+    expect bearer("gate", token).get("/keys").status() == 403
+    expect manager().delete("/keys/{id}").status() == 204
+    expect bearer("gate", token).get("/keys").status() == 401
+    expect manager().delete("/keys/{id}").status() == 404
+  })
+}
+
+test "a supplier's key names a known supplier" {
+  with_server(() => {
+    alder = `{"label":"Alder","role":"supplier","supplier":"alder"}`
+    expect manager().post("/keys", alder).text_at("error") == "unknown_supplier"
+    add_supplier("alder")
+    expect manager().post("/keys", alder).text_at("supplier") == "alder"
+    expect manager().post("/keys", `{"label":"Alder","role":"supplier"}`).status() == 400
+    expect manager().post("/keys", `{"label":"Lab","role":"lab","supplier":"alder"}`).status()
+      == 400
+  })
+}
