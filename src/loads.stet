@@ -1,0 +1,73 @@
+// A load is the chips of one delivery, wherever they've gone since.
+//
+// Its weights are kept in the wet kilograms that the scales measure, and converted to dry weight
+// when they're read. So a moisture result that comes after the load was split up, or fed to the
+// mill, corrects every report at once.
+import server/store
+import ./names { Name }
+
+// What one ticket weighs. The limit is about twice the cargo of the largest chip carrier.
+pub type WetKg = Int where 1 <= it <= 100_000_000
+
+// A part of a load, which may be none of it.
+pub type PartKg = Int where 0 <= it <= 100_000_000
+
+pub type Percent = Decimal(2)
+
+// Water, as a share of the wet weight.
+pub type Moisture = Percent where 0 <= it < 100
+
+// Four places hold any whole weight at any Moisture exactly, so no dry weight is ever rounded.
+pub type DryKg = Decimal(4)
+
+// This stands in for a result that hasn't come yet.
+const assumed_moisture: Moisture = 50
+
+// What the scale recorded when the load arrived. The age of its chips counts from `at`.
+pub data Delivery { supplier: Name, species: Name, wet_kg: WetKg, at: Moment }
+
+pub type Load {
+  pub readonly delivery: Delivery,
+  pub readonly moisture: Moisture?,
+  pub readonly remaining_kg: PartKg,
+  pub readonly consumed_kg: PartKg,
+  pub readonly written_off_kg: PartKg,
+}
+  claim @delivery.wet_kg == @remaining_kg + @consumed_kg + @written_off_kg
+
+pub Load is store.Row
+
+pub fn Load.new(take delivery: Delivery) -> Load {
+  remaining_kg = delivery.wet_kg
+  Load { delivery, moisture: none, remaining_kg, consumed_kg: 0, written_off_kg: 0 }
+}
+
+pub fn Load.set_moisture(edit self, moisture: Moisture) { @moisture = moisture }
+
+pub fn Load.consume(edit self, wet_kg: WetKg) {
+  require wet_kg <= @remaining_kg
+
+  @remaining_kg -= wet_kg
+  @consumed_kg += wet_kg
+}
+
+pub fn Load.write_off(edit self, wet_kg: WetKg) {
+  require wet_kg <= @remaining_kg
+
+  @remaining_kg -= wet_kg
+  @written_off_kg += wet_kg
+}
+
+pub fn Load.is_provisional(self) -> Bool { @moisture is none }
+
+// The dry weight of `wet_kg` of this load's chips.
+pub fn Load.dry_kg(self, wet_kg: PartKg) -> DryKg {
+  // It's the wet weight less its water. Both sides count tenths of a gram.
+  claim result.units == wet_kg * 10_000 - wet_kg * (@moisture?.units else 5_000)
+
+  // Chips never weigh more dry than wet, and never dry to nothing.
+  claim wet_kg <= result.units <= wet_kg * 10_000
+
+  moisture = @moisture else assumed_moisture
+  DryKg.units(wet_kg * (10_000 - moisture.units))
+}
