@@ -1,9 +1,11 @@
 // Who may do what. A handler's first parameter is one of the callers that are declared here.
 import codec
+import error
 import server/auth
 import server/config
-import server/http
-import ./state { database }
+import server/http { SignedIn }
+import server/verbs { NoDatabase }
+import ./state { database, Holder }
 
 pub const manager_role = 1
 const key_role = 0
@@ -23,4 +25,20 @@ pub fn sign_in(managers: config.Tokens, request: http.SignInRequest) -> auth.Sig
     (id, _) = database.state().keys.find(it => it.hash, codec.hex(hash)) else return :unknown
     :found("{key_prefix}{id}", key_role)
   })
+}
+
+// Returns none for a manager, and for a key that has just been revoked.
+fn holder_of(caller: SignedIn<Text>) -> Holder? {
+  if caller.role != key_role { return none }
+  database.state().keys.get(try caller.id.strip_prefix(key_prefix))?.holder
+}
+
+pub check Scale { pub readonly caller: SignedIn<Text> }
+
+pub Scale is verbs.Caller<Text> {
+  checks = ["scale"]
+  fn admit(take caller: SignedIn<Text>, _given: (), edit _tx: NoDatabase) -> Scale {
+    if holder_of(caller) is not some(:scale) { fail error.forbidden() }
+    Scale { caller }
+  }
 }

@@ -13,11 +13,13 @@ import ./api_keys
 import ./piles
 import ./state { database }
 import ./suppliers
+import ./tickets
 
 fn add_routes(edit router: http.Router<Text>) {
   api_keys.add_routes(edit router)
   piles.add_routes(edit router)
   suppliers.add_routes(edit router)
+  tickets.add_routes(edit router)
   router.health("/healthz", () => true)
 }
 

@@ -1,17 +1,12 @@
 // These tests run the real server on a simulated network, disk and clock.
-import server/scenarios { TestClient, anonymous, as_user }
+import server/scenarios { anonymous }
+import ./clients { add_supplier, bearer, deliver, february, manager, set_up_yard, with_key }
 
 with scenarios
 
 fn with_server(scene: fn()) {
-  scenarios.run(main, settings: ["MANAGER_TOKENS=maja:a-token-for-the-tests"], scene)
+  scenarios.run(main, settings: ["MANAGER_TOKENS=maja:{clients.manager_token}"], scene)
 }
-
-fn bearer(name: Str, token: Str) -> TestClient {
-  as_user(name).with_header("authorization", "Bearer {token}")
-}
-
-fn manager() -> TestClient { bearer("maja", "a-token-for-the-tests") }
 
 test "only a manager sets up a pile" {
   with_server(() => {
@@ -21,10 +16,6 @@ test "only a manager sets up a pile" {
     expect anonymous().put("/piles/north", equipment).status() == 401
     expect bearer("eve", "a-guess").put("/piles/north", equipment).status() == 401
   })
-}
-
-fn add_supplier(name: Str) {
-  expect manager().put("/suppliers/{name}", "\{\"company\":\"{name} Ltd\"}").status() == 200
 }
 
 test "suppliers are listed a page at a time" {
@@ -59,5 +50,46 @@ test "a supplier's key names a known supplier" {
     expect manager().post("/keys", `{"label":"Alder","role":"supplier"}`).status() == 400
     expect manager().post("/keys", `{"label":"Lab","role":"lab","supplier":"alder"}`).status()
       == 400
+  })
+}
+
+test "a delivery becomes a layer, in the order of weighing" {
+  with_server(() => {
+    scale = set_up_yard()
+    expect deliver(scale, "D2", february(2), 1_000).status() == 201
+    expect deliver(scale, "D1", february(1), 3_001, species: "birch").status() == 201
+    layers = manager().get("/piles/north/layers")
+    expect layers.text_at("items.0.species") == "birch" and layers.text_at("items.1.ticket") == "D2"
+    expect layers.json_at("items.0.dry_kg") == "1500.5000"
+    expect manager().get("/piles/south/layers").int_at("items.size") == 0
+    expect manager().get("/piles/west/layers").status() == 404
+    expect manager().get("/piles").text_at("items.1.draws_from") == "bottom"
+  })
+}
+
+test "a ticket that's sent again counts once" {
+  with_server(() => {
+    scale = set_up_yard()
+    expect deliver(scale, "D1", february(1), 1_000).status() == 201
+    expect deliver(scale, "D1", february(1), 1_000).status() == 200
+    expect deliver(scale, "D1", february(1), 1_001).text_at("error") == "ticket_reused"
+    expect manager().get("/piles/north/layers").int_at("items.size") == 1
+  })
+}
+
+test "a delivery is refused unless a scale posts it, and it makes sense" {
+  with_server(() => {
+    scale = set_up_yard()
+    expect deliver(with_key("lab"), "D1", february(1), 1).status() == 403
+    expect deliver(manager(), "D1", february(1), 1).status() == 403
+    for wet_kg in [-1, 0, 100_000_001] {
+      expect deliver(scale, "D1", february(1), wet_kg).status() == 400
+    }
+
+    expect deliver(scale, "D1", february(1), 1, pile: "west").text_at("error") == "unknown_pile"
+    expect deliver(scale, "D1", february(1), 1, supplier: "oak").text_at("error")
+      == "unknown_supplier"
+    expect deliver(scale, "D1", "2027-03-01T09:06:00Z", 1).text_at("error") == "in_the_future"
+    expect deliver(scale, "D1", "2027-03-01T09:04:00Z", 1).status() == 201
   })
 }

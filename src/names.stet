@@ -14,3 +14,7 @@ fn is_name(text: Str) -> Bool {
 
 expect Name.of("north-2") is not none
 expect Name.of(each("", "North", "a/b", "..", "a".repeat(65))) is none
+
+// The number on a scale's ticket. No two tickets in the yard may have the same one.
+pub type TicketId = Text
+  where is_name(it.lower_ascii()), "must be 1 to 64 letters, digits, hyphens or underscores"

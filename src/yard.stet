@@ -1,6 +1,7 @@
 // The yard's books. Other modules can read the tables, and only this one can change them.
 import server/store
-import ./names { Label, Name }
+import ./loads { Delivery, Load, WetKg }
+import ./names { Label, Name, TicketId }
 
 pub type End = top | bottom
 
@@ -9,9 +10,27 @@ pub data Pile { draws_from: End }
 
 pub data Supplier { company: Label }
 
+// Some of one load's chips. It has no time of its own: their age is always their load's.
+pub data Portion { load: Text, wet_kg: WetKg }
+
+// A layer's pile, when it was laid there, and a serial number that breaks ties. So a pile's layers
+// are in order from its bottom to its top.
+pub type LayerKey = (Text, Moment, Int)
+
+pub type Movement = delivery(pile: Name, supplier: Name, species: Name)
+
+// `at` is when the chips were weighed, which may be long before the ticket is posted.
+pub data Ticket { at: Moment, wet_kg: WetKg, movement: Movement }
+
+pub data Posting { ticket: Ticket, posted_by: Text, posted_at: Moment }
+
 pub type Yard {
   pub readonly piles: store.Table<Text, Pile> = store.Table(),
   pub readonly suppliers: store.Table<Text, Supplier> = store.Table(),
+  pub readonly postings: store.Table<Text, Posting> = store.Table(),  // by ticket
+  pub readonly loads: store.Table<Text, Load> = store.Table(),        // by their delivery's ticket
+  pub readonly layers: store.Table<LayerKey, Portion> = store.Table(),
+  last_serial: Int = 0,
 }
 
 pub Yard is store.Tables
@@ -23,4 +42,46 @@ pub fn Yard.set_pile(edit self, name: Name, pile: Pile) { @piles.put(name, pile)
 
 pub fn Yard.set_supplier(edit self, name: Name, supplier: Supplier) {
   @suppliers.put(name, supplier)
+}
+
+// How far ahead of the server's clock a scale's may be.
+const max_clock_error = 5m
+
+pub type Outcome = posted | already_posted
+pub type Refusal = ticket_reused | in_the_future | unknown_pile | unknown_supplier
+
+// Moves the chips that a ticket weighed. A ticket that's refused or repeated changes nothing.
+pub fn Yard.post(edit self, id: TicketId, ticket: Ticket, posted_by: Str, now: Moment) -> Outcome {
+  if @postings.get(id) is some(earlier) {
+    if earlier.ticket != ticket { fail Refusal.ticket_reused }
+    return :already_posted
+  }
+
+  if ticket.at > now + max_clock_error { fail Refusal.in_the_future }
+  match ticket.movement {
+    :delivery(pile, supplier, species) => {
+      @deliver(id, pile, Delivery { supplier, species, wet_kg: ticket.wet_kg, at: ticket.at })
+    }
+  }
+
+  @postings.insert(id, Posting { ticket, posted_by, posted_at: now })
+  :posted
+}
+
+fn Yard.deliver(edit self, id: Str, pile: Str, delivery: Delivery) {
+  if not @piles.has(pile) { fail Refusal.unknown_pile }
+  if not @suppliers.has(delivery.supplier) { fail Refusal.unknown_supplier }
+  @loads.insert(id, Load(delivery))
+  @lay(pile, delivery.at, Portion { load: id, wet_kg: delivery.wet_kg })
+}
+
+// Lays a portion on what was the top of the pile at that time.
+fn Yard.lay(edit self, pile: Str, at: Moment, take portion: Portion) {
+  @last_serial += 1
+  @layers.insert((pile, at, @last_serial), portion)
+}
+
+// The load that a stored portion is from.
+pub fn Yard.load_of(self, portion: Portion) -> Load {
+  @loads.get(portion.load) else panic("a load is never removed")
 }

@@ -1,0 +1,52 @@
+// Clients for the tests that run the real server.
+import json
+import server/scenarios { Reply, TestClient, as_user }
+
+pub const manager_token = "a-token-for-the-tests"
+
+pub fn bearer(name: Str, token: Str) -> TestClient {
+  as_user(name).with_header("authorization", "Bearer {token}")
+}
+
+pub fn manager() -> TestClient { bearer("maja", manager_token) }
+
+pub fn add_pile(name: Str, draws_from: Str) {
+  body = json.object().put("draws_from", draws_from).finish()
+  expect manager().put("/piles/{name}", body).status() == 200
+}
+
+pub fn add_supplier(name: Str) {
+  body = json.object().put("company", "{name} Ltd").finish()
+  expect manager().put("/suppliers/{name}", body).status() == 200
+}
+
+// A client with a new key for a scale or the lab.
+pub fn with_key(role: Str) -> TestClient {
+  body = json.object().put("label", role).put("role", role).finish()
+  bearer(role, manager().post("/keys", body).text_at("token"))
+}
+
+// Adds the piles north (drawn from the top) and south (from the bottom) and the supplier alder, and
+// returns a scale.
+pub fn set_up_yard() -> TestClient {
+  add_pile("north", "top")
+  add_pile("south", "bottom")
+  add_supplier("alder")
+  with_key("scale")
+}
+
+// A scene starts on March 1, 2027, so this is always in the past.
+pub fn february(day: Int, clock: Str = "00:00") -> Text { "2027-02-{day.zero_pad(2)}T{clock}:00Z" }
+
+pub fn deliver(
+  scale: TestClient,
+  ticket: Str,
+  at: Str,
+  wet_kg: Int,
+  pile: Str = "north",
+  species: Str = "pine",
+  supplier: Str = "alder",
+) -> Reply {
+  body = json.object().put("ticket", ticket).put("at", at).put("wet_kg", wet_kg).put("pile", pile)
+  scale.post("/deliveries", body.put("species", species).put("supplier", supplier).finish())
+}

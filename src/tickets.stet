@@ -1,0 +1,47 @@
+// The routes that post tickets, each of which moves chips into, within or out of the yard.
+import error
+import json { Json }
+import server/http { Request, Response }
+import server/saved_state { Tx }
+import server/verbs { Verbs }
+import ./access { Scale }
+import ./loads { WetKg }
+import ./names { Name, TicketId }
+import ./state { database, State }
+import ./yard { Movement, Refusal, Ticket }
+
+pub fn add_routes(edit router: http.Router<Text>) { router.write("POST /deliveries", deliver) }
+
+data NewDelivery is Json {
+  ticket: TicketId,
+  at: Moment,
+  wet_kg: WetKg,
+  pile: Name,
+  supplier: Name,
+  species: Name,
+}
+
+fn deliver(scale: Scale, request: Request, new: NewDelivery) -> Response {
+  movement = Movement.delivery(pile: new.pile, supplier: new.supplier, species: new.species)
+  database.write(request, scale.caller, (state, tx) => {
+    post(edit state, tx, new.ticket, Ticket { at: new.at, wet_kg: new.wet_kg, movement })
+  })
+}
+
+data Receipt is Json { ticket: Text }
+
+// Responds with 201 for a new ticket, and 200 for one that was already posted.
+fn post(edit state: State, tx: Tx, id: TicketId, ticket: Ticket) -> Response {
+  outcome = state.yard.post(id, ticket, tx.user_id, tx.now) catch refusal { fail explain(refusal) }
+  http.json_of(if outcome is :posted { 201 } else { 200 }, Receipt { ticket: id })
+}
+
+fn explain(refusal: Refusal) -> error.Error {
+  code: error.Sentence = "{refusal}"
+  match refusal {
+    :ticket_reused => error.conflict("That ticket was posted with other details.", code)
+    :in_the_future => error.new(422, "That time is in the future. Check the scale's clock.", code)
+    :unknown_pile => error.new(422, "There's no such pile.", code)
+    :unknown_supplier => error.new(422, "There's no such supplier.", code)
+  }
+}
