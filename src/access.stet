@@ -42,3 +42,13 @@ pub Scale is verbs.Caller<Text> {
     Scale { caller }
   }
 }
+
+pub check Lab { pub readonly caller: SignedIn<Text> }
+
+pub Lab is verbs.Caller<Text> {
+  checks = ["lab"]
+  fn admit(take caller: SignedIn<Text>, _given: (), edit _tx: NoDatabase) -> Lab {
+    if holder_of(caller) is not some(:lab) { fail error.forbidden() }
+    Lab { caller }
+  }
+}

@@ -50,3 +50,7 @@ pub fn deliver(
   body = json.object().put("ticket", ticket).put("at", at).put("wet_kg", wet_kg).put("pile", pile)
   scale.post("/deliveries", body.put("species", species).put("supplier", supplier).finish())
 }
+
+pub fn post_moisture(lab: TestClient, ticket: Str, percent: Str) -> Reply {
+  lab.put("/deliveries/{ticket}/moisture", "\{\"moisture_percent\":{percent}}")
+}

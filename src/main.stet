@@ -10,6 +10,7 @@ import server/http
 import server/saved_state
 import ./access
 import ./api_keys
+import ./lab
 import ./piles
 import ./state { database }
 import ./suppliers
@@ -17,6 +18,7 @@ import ./tickets
 
 fn add_routes(edit router: http.Router<Text>) {
   api_keys.add_routes(edit router)
+  lab.add_routes(edit router)
   piles.add_routes(edit router)
   suppliers.add_routes(edit router)
   tickets.add_routes(edit router)

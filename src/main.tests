@@ -1,6 +1,8 @@
 // These tests run the real server on a simulated network, disk and clock.
 import server/scenarios { anonymous }
-import ./clients { add_supplier, bearer, deliver, february, manager, set_up_yard, with_key }
+import ./clients {
+  add_supplier, bearer, deliver, february, manager, post_moisture, set_up_yard, with_key,
+}
 
 with scenarios
 
@@ -91,5 +93,33 @@ test "a delivery is refused unless a scale posts it, and it makes sense" {
       == "unknown_supplier"
     expect deliver(scale, "D1", "2027-03-01T09:06:00Z", 1).text_at("error") == "in_the_future"
     expect deliver(scale, "D1", "2027-03-01T09:04:00Z", 1).status() == 201
+  })
+}
+
+test "the lab's result replaces the estimate, and a retest replaces the result" {
+  with_server(() => {
+    (scale, lab) = (set_up_yard(), with_key("lab"))
+    expect deliver(scale, "D1", february(1), 1_000).status() == 201
+    expect lab.get("/untested").text_at("items.0.ticket") == "D1"
+    for (percent, dry_kg) in [("47.25", "527.5000"), ("40", "600.0000")] {
+      expect post_moisture(lab, "D1", percent).status() == 204
+      layers = manager().get("/piles/north/layers")
+      expect layers.json_at("items.0.dry_kg") == dry_kg
+      expect layers.json_at("items.0.provisional") == "false"
+    }
+
+    expect lab.get("/untested").int_at("items.size") == 0
+  })
+}
+
+test "a result is refused unless the lab posts it, and it makes sense" {
+  with_server(() => {
+    (scale, lab) = (set_up_yard(), with_key("lab"))
+    expect deliver(scale, "D1", february(1), 1_000).status() == 201
+    expect post_moisture(scale, "D1", "45").status() == 403
+    expect post_moisture(lab, "D2", "45").status() == 404
+    for percent in ["-1", "100", "45.125", "null"] {
+      expect post_moisture(lab, "D1", percent).status() == 400
+    }
   })
 }

@@ -1,6 +1,6 @@
 // The yard's books. Other modules can read the tables, and only this one can change them.
 import server/store
-import ./loads { Delivery, Load, WetKg }
+import ./loads { Delivery, Load, Moisture, WetKg }
 import ./names { Label, Name, TicketId }
 
 pub type End = top | bottom
@@ -24,11 +24,20 @@ pub data Ticket { at: Moment, wet_kg: WetKg, movement: Movement }
 
 pub data Posting { ticket: Ticket, posted_by: Text, posted_at: Moment }
 
+pub data LoadIndexes { untested: store.Index<Moment> }
+
+LoadIndexes is store.Indexes<Text, Load> {
+  fn add_keys(edit self, _ticket: Text, load: Load) {
+    if load.is_provisional() { @untested.add(load.delivery.at) }
+  }
+}
+
 pub type Yard {
   pub readonly piles: store.Table<Text, Pile> = store.Table(),
   pub readonly suppliers: store.Table<Text, Supplier> = store.Table(),
   pub readonly postings: store.Table<Text, Posting> = store.Table(),  // by ticket
-  pub readonly loads: store.Table<Text, Load> = store.Table(),        // by their delivery's ticket
+  // A load's key is the ticket of its delivery.
+  pub readonly loads: store.Table<Text, Load, store.InMemory, LoadIndexes> = store.Table(),
   pub readonly layers: store.Table<LayerKey, Portion> = store.Table(),
   last_serial: Int = 0,
 }
@@ -42,6 +51,11 @@ pub fn Yard.set_pile(edit self, name: Name, pile: Pile) { @piles.put(name, pile)
 
 pub fn Yard.set_supplier(edit self, name: Name, supplier: Supplier) {
   @suppliers.put(name, supplier)
+}
+
+// Records a load's moisture. A second result replaces the first.
+pub fn Yard.set_moisture(edit self, ticket: Str, moisture: Moisture) {
+  if not @loads.update(ticket, load => load.set_moisture(moisture)) { panic("no such load") }
 }
 
 // How far ahead of the server's clock a scale's may be.

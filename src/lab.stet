@@ -1,0 +1,36 @@
+// The laboratory's routes. It isn't told whose load it tests, or what the load weighs.
+import error
+import json { Json }
+import server/http { Request, Response }
+import server/verbs { Verbs }
+import ./access { Lab }
+import ./loads { Moisture }
+import ./names { TicketId }
+import ./paging { Paging }
+import ./state { database }
+
+pub fn add_routes(edit router: http.Router<Text>) {
+  router.read("GET /untested", list_untested)
+  router.write("PUT /deliveries/:ticket/moisture", set_moisture)
+}
+
+data UntestedReply is Json { ticket: Text, species: Text, delivered_at: Moment }
+
+// The loads that have no result yet, oldest first.
+fn list_untested(_: Lab, request: Request, wanted: Paging) -> Response {
+  paging.respond(database.read(request, state => {
+    state.yard.loads.all_by(it => it.untested).page(wanted.cursor, wanted.limit, (ticket, load) => {
+      UntestedReply { ticket, species: load.delivery.species, delivered_at: load.delivery.at }
+    })
+  }))
+}
+
+data LabResult is Json { moisture_percent: Moisture }
+
+fn set_moisture(lab: Lab, request: Request, ticket: TicketId, measured: LabResult) -> Response {
+  database.write(request, lab.caller, (state, _) => {
+    _ = error.found(state.yard.loads.get(ticket))
+    state.yard.set_moisture(ticket, measured.moisture_percent)
+    http.empty(204)
+  })
+}
