@@ -38,6 +38,10 @@ pub fn set_up_yard() -> TestClient {
 // A scene starts on March 1, 2027, so this is always in the past.
 pub fn february(day: Int, clock: Str = "00:00") -> Text { "2027-02-{day.zero_pad(2)}T{clock}:00Z" }
 
+fn weighing(ticket: Str, at: Str, wet_kg: Int) -> json.Writer {
+  json.object().put("ticket", ticket).put("at", at).put("wet_kg", wet_kg)
+}
+
 pub fn deliver(
   scale: TestClient,
   ticket: Str,
@@ -47,8 +51,18 @@ pub fn deliver(
   species: Str = "pine",
   supplier: Str = "alder",
 ) -> Reply {
-  body = json.object().put("ticket", ticket).put("at", at).put("wet_kg", wet_kg).put("pile", pile)
+  body = weighing(ticket, at, wet_kg).put("pile", pile)
   scale.post("/deliveries", body.put("species", species).put("supplier", supplier).finish())
+}
+
+pub fn withdraw(
+  scale: TestClient,
+  ticket: Str,
+  at: Str,
+  wet_kg: Int,
+  pile: Str = "north",
+) -> Reply {
+  scale.post("/withdrawals", weighing(ticket, at, wet_kg).put("pile", pile).finish())
 }
 
 pub fn post_moisture(lab: TestClient, ticket: Str, percent: Str) -> Reply {

@@ -1,7 +1,8 @@
 // These tests run the real server on a simulated network, disk and clock.
+import tasks
 import server/scenarios { anonymous }
 import ./clients {
-  add_supplier, bearer, deliver, february, manager, post_moisture, set_up_yard, with_key,
+  add_supplier, bearer, deliver, february, manager, post_moisture, set_up_yard, with_key, withdraw,
 }
 
 with scenarios
@@ -121,5 +122,18 @@ test "a result is refused unless the lab posts it, and it makes sense" {
     for percent in ["-1", "100", "45.125", "null"] {
       expect post_moisture(lab, "D1", percent).status() == 400
     }
+  })
+}
+
+test "when three scales draw at once, no chips are fed twice" {
+  with_server(() => {
+    scale = set_up_yard()
+    expect deliver(scale, "D1", february(1), 1_000).status() == 201
+    statuses = simulate(only: [], () => {
+      tasks.map_index(3, i => withdraw(scale, "W{i}", february(2), 400).status())
+    })
+
+    expect statuses.sorted() == [201, 201, 409]
+    expect manager().get("/piles/north/layers").int_at("items.0.wet_kg") == 200
   })
 }

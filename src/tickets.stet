@@ -10,7 +10,10 @@ import ./names { Name, TicketId }
 import ./state { database, State }
 import ./yard { Movement, Refusal, Ticket }
 
-pub fn add_routes(edit router: http.Router<Text>) { router.write("POST /deliveries", deliver) }
+pub fn add_routes(edit router: http.Router<Text>) {
+  router.write("POST /deliveries", deliver)
+  router.write("POST /withdrawals", withdraw)
+}
 
 data NewDelivery is Json {
   ticket: TicketId,
@@ -28,6 +31,15 @@ fn deliver(scale: Scale, request: Request, new: NewDelivery) -> Response {
   })
 }
 
+data NewWithdrawal is Json { ticket: TicketId, at: Moment, wet_kg: WetKg, pile: Name }
+
+fn withdraw(scale: Scale, request: Request, new: NewWithdrawal) -> Response {
+  movement = Movement.withdrawal(pile: new.pile)
+  database.write(request, scale.caller, (state, tx) => {
+    post(edit state, tx, new.ticket, Ticket { at: new.at, wet_kg: new.wet_kg, movement })
+  })
+}
+
 data Receipt is Json { ticket: Text }
 
 // Responds with 201 for a new ticket, and 200 for one that was already posted.
@@ -40,6 +52,7 @@ fn explain(refusal: Refusal) -> error.Error {
   code: error.Sentence = "{refusal}"
   match refusal {
     :ticket_reused => error.conflict("That ticket was posted with other details.", code)
+    :too_little => error.conflict("The pile didn't hold that much at that time.", code)
     :in_the_future => error.new(422, "That time is in the future. Check the scale's clock.", code)
     :unknown_pile => error.new(422, "There's no such pile.", code)
     :unknown_supplier => error.new(422, "There's no such supplier.", code)

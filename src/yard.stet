@@ -17,7 +17,7 @@ pub data Portion { load: Text, wet_kg: WetKg }
 // are in order from its bottom to its top.
 pub type LayerKey = (Text, Moment, Int)
 
-pub type Movement = delivery(pile: Name, supplier: Name, species: Name)
+pub type Movement = delivery(pile: Name, supplier: Name, species: Name) | withdrawal(pile: Name)
 
 // `at` is when the chips were weighed, which may be long before the ticket is posted.
 pub data Ticket { at: Moment, wet_kg: WetKg, movement: Movement }
@@ -39,6 +39,8 @@ pub type Yard {
   // A load's key is the ticket of its delivery.
   pub readonly loads: store.Table<Text, Load, store.InMemory, LoadIndexes> = store.Table(),
   pub readonly layers: store.Table<LayerKey, Portion> = store.Table(),
+  // What was fed to the mill, by time and serial number.
+  pub readonly feed: store.Table<(Moment, Int), Portion> = store.Table(),
   last_serial: Int = 0,
 }
 
@@ -55,14 +57,14 @@ pub fn Yard.set_supplier(edit self, name: Name, supplier: Supplier) {
 
 // Records a load's moisture. A second result replaces the first.
 pub fn Yard.set_moisture(edit self, ticket: Str, moisture: Moisture) {
-  if not @loads.update(ticket, load => load.set_moisture(moisture)) { panic("no such load") }
+  @update_load(ticket, load => load.set_moisture(moisture))
 }
 
 // How far ahead of the server's clock a scale's may be.
 const max_clock_error = 5m
 
 pub type Outcome = posted | already_posted
-pub type Refusal = ticket_reused | in_the_future | unknown_pile | unknown_supplier
+pub type Refusal = ticket_reused | in_the_future | unknown_pile | unknown_supplier | too_little
 
 // Moves the chips that a ticket weighed. A ticket that's refused or repeated changes nothing.
 pub fn Yard.post(edit self, id: TicketId, ticket: Ticket, posted_by: Str, now: Moment) -> Outcome {
@@ -76,6 +78,7 @@ pub fn Yard.post(edit self, id: TicketId, ticket: Ticket, posted_by: Str, now: M
     :delivery(pile, supplier, species) => {
       @deliver(id, pile, Delivery { supplier, species, wet_kg: ticket.wet_kg, at: ticket.at })
     }
+    :withdrawal(pile) => @withdraw(pile, ticket.at, ticket.wet_kg)
   }
 
   @postings.insert(id, Posting { ticket, posted_by, posted_at: now })
@@ -89,10 +92,57 @@ fn Yard.deliver(edit self, id: Str, pile: Str, delivery: Delivery) {
   @lay(pile, delivery.at, Portion { load: id, wet_kg: delivery.wet_kg })
 }
 
+fn Yard.withdraw(edit self, pile: Str, at: Moment, wet_kg: WetKg) {
+  for cut in @plan_draw(pile, @draw_end(pile), at, wet_kg) {
+    portion = @lift(cut)
+    @update_load(portion.load, load => load.consume(portion.wet_kg))
+    @last_serial += 1
+    @feed.insert((at, @last_serial), portion)
+  }
+}
+
+fn Yard.draw_end(self, pile: Str) -> End {
+  @piles.get(pile)?.draws_from else fail Refusal.unknown_pile
+}
+
+// How much to take from one layer.
+data Cut { layer: LayerKey, wet_kg: WetKg }
+
+// Works inward from one end of a pile until it has `wet_kg`. It passes over the layers that were
+// laid after `at`, so a ticket that's posted late can't take chips that hadn't arrived.
+fn Yard.plan_draw(self, pile: Str, end: End, at: Moment, wet_kg: WetKg) -> List<Cut> {
+  upward = @layers.all().under(pile).through((pile, at))
+  var cuts = List<Cut>(), left: Int = wet_kg
+  for row in if end is :top { upward.reversed() } else { upward } {
+    taken = min(left, row.value().wet_kg)
+    cuts.push(Cut { layer: row.key(), wet_kg: taken })
+    left -= taken
+    if left == 0 { return cuts }
+  }
+
+  fail Refusal.too_little
+}
+
+// Takes a cut out of its pile. The caller has to put the portion somewhere.
+fn Yard.lift(edit self, cut: Cut) -> Portion {
+  layer = @layers.get(cut.layer) else panic("a plan cuts each layer once")
+  if cut.wet_kg == layer.wet_kg {
+    @layers.remove(cut.layer)
+  } else {
+    @layers.put(cut.layer, Portion { ..layer, wet_kg: layer.wet_kg - cut.wet_kg })
+  }
+
+  Portion { ..layer, wet_kg: cut.wet_kg }
+}
+
 // Lays a portion on what was the top of the pile at that time.
 fn Yard.lay(edit self, pile: Str, at: Moment, take portion: Portion) {
   @last_serial += 1
   @layers.insert((pile, at, @last_serial), portion)
+}
+
+fn Yard.update_load(edit self, ticket: Str, change: fn(edit Load)) {
+  if not @loads.update(ticket, change) { panic("no such load") }
 }
 
 // The load that a stored portion is from.

@@ -1,0 +1,65 @@
+fn day(number: Int) -> Moment { Moment.epoch() + 24h * number }
+
+const today = 100
+
+fn Yard.post_ticket(edit self, id: TicketId, on_day: Int, wet_kg: WetKg, movement: Movement) {
+  _ = @post(id, Ticket { at: day(on_day), wet_kg, movement }, "scale", day(today))
+}
+
+// The piles are named after the end that they're drawn from. Each has 10 kg from each of days 1, 2
+// and 3, with tickets such as top-1.
+fn stocked_yard() -> Yard {
+  var yard = Yard()
+  yard.set_supplier("alder", Supplier { company: "Alder" })
+  for end in End.all {
+    yard.set_pile(end.name, Pile { draws_from: end })
+    for on_day in 1..=3 {
+      yard.post_ticket("{end}-{on_day}", on_day, 10, :delivery(end.name, "alder", "pine"))
+    }
+  }
+
+  yard
+}
+
+fn describe(portions: [Portion]) -> Text {
+  portions.map(portion => "{portion.load}:{portion.wet_kg}").join(" ")
+}
+
+// From the bottom to the top.
+fn Yard.pile_text(self, pile: Str) -> Text { describe(@layers.all().under(pile).values()) }
+
+fn Yard.feed_text(self) -> Text { describe(@feed.all().values()) }
+
+test "a pile that's drawn from the top gives its newest layers" {
+  var yard = stocked_yard()
+  yard.post_ticket("w", 4, 14, :withdrawal("top"))
+  expect yard.feed_text() == "top-3:10 top-2:4" and yard.pile_text("top") == "top-1:10 top-2:6"
+}
+
+test "a pile that's drawn from the bottom gives its oldest layers" {
+  var yard = stocked_yard()
+  yard.post_ticket("w", 4, 14, :withdrawal("bottom"))
+  expect yard.feed_text() == "bottom-1:10 bottom-2:4"
+  expect yard.pile_text("bottom") == "bottom-2:6 bottom-3:10"
+}
+
+test "a pile can be emptied, and can't be overdrawn" {
+  var yard = stocked_yard()
+  expect yard.post_ticket("w", 4, 31, :withdrawal("top")) fails :too_little
+  yard.post_ticket("w", 4, 30, :withdrawal("top"))
+  expect yard.pile_text("top") == ""
+}
+
+test "a late ticket draws only the layers that were there when it was weighed" {
+  var yard = stocked_yard()
+  expect yard.post_ticket("w", 2, 21, :withdrawal("top")) fails :too_little
+  yard.post_ticket("w", 2, 11, :withdrawal("top"))
+  expect yard.pile_text("top") == "top-1:9 top-3:10"
+}
+
+test "layers with the same time lie in the order that they were posted" {
+  var yard = stocked_yard()
+  yard.post_ticket("a-tie", 3, 5, :delivery("top", "alder", "pine"))
+  yard.post_ticket("w", 3, 6, :withdrawal("top"))
+  expect yard.feed_text() == "a-tie:5 top-3:1"
+}
