@@ -65,6 +65,25 @@ pub fn withdraw(
   scale.post("/withdrawals", weighing(ticket, at, wet_kg).put("pile", pile).finish())
 }
 
+pub fn transfer(scale: TestClient, ticket: Str, at: Str, wet_kg: Int, from: Str, to: Str) -> Reply {
+  scale.post(
+    "/transfers",
+    weighing(ticket, at, wet_kg).put("from_pile", from).put("to_pile", to).finish(),
+  )
+}
+
+pub fn write_off(
+  client: TestClient,
+  ticket: Str,
+  at: Str,
+  wet_kg: Int,
+  pile: Str = "north",
+  end: Str = "bottom",
+) -> Reply {
+  body = weighing(ticket, at, wet_kg).put("pile", pile).put("end", end).put("reason", "rot")
+  client.post("/write-offs", body.finish())
+}
+
 pub fn post_moisture(lab: TestClient, ticket: Str, percent: Str) -> Reply {
   lab.put("/deliveries/{ticket}/moisture", "\{\"moisture_percent\":{percent}}")
 }

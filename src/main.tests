@@ -2,7 +2,8 @@
 import tasks
 import server/scenarios { anonymous }
 import ./clients {
-  add_supplier, bearer, deliver, february, manager, post_moisture, set_up_yard, with_key, withdraw,
+  add_supplier, bearer, deliver, february, manager, post_moisture, set_up_yard, transfer, with_key,
+  withdraw, write_off,
 }
 
 with scenarios
@@ -135,5 +136,29 @@ test "when three scales draw at once, no chips are fed twice" {
 
     expect statuses.sorted() == [201, 201, 409]
     expect manager().get("/piles/north/layers").int_at("items.0.wet_kg") == 200
+  })
+}
+
+test "chips that are moved keep their time of delivery" {
+  with_server(() => {
+    scale = set_up_yard()
+    expect deliver(scale, "D1", february(1), 1_000).status() == 201
+    expect transfer(scale, "T1", february(9), 300, "north", "south").status() == 201
+    layers = manager().get("/piles/south/layers")
+    expect layers.text_at("items.0.delivered_at") == "2027-02-01T00:00:00.000Z"
+    expect layers.text_at("items.0.laid_at") == "2027-02-09T00:00:00.000Z"
+    expect manager().get("/tickets/T1").text_at("to_pile") == "south"
+  })
+}
+
+test "only a manager writes chips off, and the ticket says who and why" {
+  with_server(() => {
+    scale = set_up_yard()
+    expect deliver(scale, "D1", february(1), 1_000).status() == 201
+    expect write_off(scale, "X1", february(2), 300).status() == 403
+    expect manager().get("/tickets/X1").status() == 404
+    expect write_off(manager(), "X1", february(2), 300).status() == 201
+    ticket = manager().get("/tickets/X1")
+    expect ticket.text_at("posted_by") == "maja" and ticket.text_at("reason") == "rot"
   })
 }

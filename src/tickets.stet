@@ -4,15 +4,18 @@ import json { Json }
 import server/http { Request, Response }
 import server/saved_state { Tx }
 import server/verbs { Verbs }
-import ./access { Scale }
+import ./access { Manager, Scale }
 import ./loads { WetKg }
-import ./names { Name, TicketId }
+import ./names { Label, Name, TicketId }
 import ./state { database, State }
-import ./yard { Movement, Refusal, Ticket }
+import ./yard { End, Movement, Refusal, Ticket }
 
 pub fn add_routes(edit router: http.Router<Text>) {
   router.write("POST /deliveries", deliver)
+  router.write("POST /transfers", transfer)
   router.write("POST /withdrawals", withdraw)
+  router.write("POST /write-offs", write_off)
+  router.read("GET /tickets/:ticket", show)
 }
 
 data NewDelivery is Json {
@@ -31,11 +34,42 @@ fn deliver(scale: Scale, request: Request, new: NewDelivery) -> Response {
   })
 }
 
+data NewTransfer is Json {
+  ticket: TicketId,
+  at: Moment,
+  wet_kg: WetKg,
+  from_pile: Name,
+  to_pile: Name,
+}
+
+fn transfer(scale: Scale, request: Request, new: NewTransfer) -> Response {
+  movement = Movement.transfer(from_pile: new.from_pile, to_pile: new.to_pile)
+  database.write(request, scale.caller, (state, tx) => {
+    post(edit state, tx, new.ticket, Ticket { at: new.at, wet_kg: new.wet_kg, movement })
+  })
+}
+
 data NewWithdrawal is Json { ticket: TicketId, at: Moment, wet_kg: WetKg, pile: Name }
 
 fn withdraw(scale: Scale, request: Request, new: NewWithdrawal) -> Response {
   movement = Movement.withdrawal(pile: new.pile)
   database.write(request, scale.caller, (state, tx) => {
+    post(edit state, tx, new.ticket, Ticket { at: new.at, wet_kg: new.wet_kg, movement })
+  })
+}
+
+data NewWriteOff is Json {
+  ticket: TicketId,
+  at: Moment,
+  wet_kg: WetKg,
+  pile: Name,
+  end: End,
+  reason: Label,
+}
+
+fn write_off(manager: Manager, request: Request, new: NewWriteOff) -> Response {
+  movement = Movement.write_off(pile: new.pile, end: new.end, reason: new.reason)
+  database.write(request, manager, (state, tx) => {
     post(edit state, tx, new.ticket, Ticket { at: new.at, wet_kg: new.wet_kg, movement })
   })
 }
@@ -54,7 +88,30 @@ fn explain(refusal: Refusal) -> error.Error {
     :ticket_reused => error.conflict("That ticket was posted with other details.", code)
     :too_little => error.conflict("The pile didn't hold that much at that time.", code)
     :in_the_future => error.new(422, "That time is in the future. Check the scale's clock.", code)
+    :same_pile => error.new(422, "A transfer needs two different piles.", code)
     :unknown_pile => error.new(422, "There's no such pile.", code)
     :unknown_supplier => error.new(422, "There's no such supplier.", code)
   }
+}
+
+// A ticket as it was posted, and who posted it.
+fn show(_: Manager, request: Request, ticket: TicketId) -> Response {
+  posting = database.read(request, state => error.found(state.yard.postings.get(ticket)))
+  Ticket { at, wet_kg, movement } = posting.ticket
+  weighing = json.object().put("ticket", ticket).put("at", at).put("wet_kg", wet_kg)
+  details = match movement {
+    :delivery(pile, supplier, species) => weighing
+      .put("kind", "delivery")
+      .put("pile", pile)
+      .put("supplier", supplier)
+      .put("species", species)
+    :transfer(from_pile, to_pile) =>
+      weighing.put("kind", "transfer").put("from_pile", from_pile).put("to_pile", to_pile)
+    :withdrawal(pile) => weighing.put("kind", "withdrawal").put("pile", pile)
+    :write_off(pile, end, reason) =>
+      weighing.put("kind", "write_off").put("pile", pile).put("end", end.name).put("reason", reason)
+  }
+
+  body = details.put("posted_by", posting.posted_by).put("posted_at", posting.posted_at)
+  http.json(200, body.finish())
 }

@@ -17,7 +17,11 @@ pub data Portion { load: Text, wet_kg: WetKg }
 // are in order from its bottom to its top.
 pub type LayerKey = (Text, Moment, Int)
 
-pub type Movement = delivery(pile: Name, supplier: Name, species: Name) | withdrawal(pile: Name)
+pub type Movement =
+  | delivery(pile: Name, supplier: Name, species: Name)
+  | transfer(from_pile: Name, to_pile: Name)
+  | withdrawal(pile: Name)
+  | write_off(pile: Name, end: End, reason: Label)
 
 // `at` is when the chips were weighed, which may be long before the ticket is posted.
 pub data Ticket { at: Moment, wet_kg: WetKg, movement: Movement }
@@ -64,7 +68,14 @@ pub fn Yard.set_moisture(edit self, ticket: Str, moisture: Moisture) {
 const max_clock_error = 5m
 
 pub type Outcome = posted | already_posted
-pub type Refusal = ticket_reused | in_the_future | unknown_pile | unknown_supplier | too_little
+
+pub type Refusal =
+  | ticket_reused
+  | in_the_future
+  | unknown_pile
+  | unknown_supplier
+  | same_pile
+  | too_little
 
 // Moves the chips that a ticket weighed. A ticket that's refused or repeated changes nothing.
 pub fn Yard.post(edit self, id: TicketId, ticket: Ticket, posted_by: Str, now: Moment) -> Outcome {
@@ -78,7 +89,9 @@ pub fn Yard.post(edit self, id: TicketId, ticket: Ticket, posted_by: Str, now: M
     :delivery(pile, supplier, species) => {
       @deliver(id, pile, Delivery { supplier, species, wet_kg: ticket.wet_kg, at: ticket.at })
     }
+    :transfer(from_pile, to_pile) => @transfer(from_pile, to_pile, ticket.at, ticket.wet_kg)
     :withdrawal(pile) => @withdraw(pile, ticket.at, ticket.wet_kg)
+    :write_off(pile, end, _) => @write_off(pile, end, ticket.at, ticket.wet_kg)
   }
 
   @postings.insert(id, Posting { ticket, posted_by, posted_at: now })
@@ -92,12 +105,31 @@ fn Yard.deliver(edit self, id: Str, pile: Str, delivery: Delivery) {
   @lay(pile, delivery.at, Portion { load: id, wet_kg: delivery.wet_kg })
 }
 
+// The chips are laid down in the order that they're picked up.
+fn Yard.transfer(edit self, from_pile: Str, to_pile: Str, at: Moment, wet_kg: WetKg) {
+  if not @piles.has(to_pile) { fail Refusal.unknown_pile }
+  if from_pile == to_pile { fail Refusal.same_pile }
+  for cut in @plan_draw(from_pile, @draw_end(from_pile), at, wet_kg) {
+    portion = @lift(cut)
+    @lay(to_pile, at, portion)
+  }
+}
+
 fn Yard.withdraw(edit self, pile: Str, at: Moment, wet_kg: WetKg) {
   for cut in @plan_draw(pile, @draw_end(pile), at, wet_kg) {
     portion = @lift(cut)
     @update_load(portion.load, load => load.consume(portion.wet_kg))
     @last_serial += 1
     @feed.insert((at, @last_serial), portion)
+  }
+}
+
+// Chips may spoil at either end of a pile, so a write-off doesn't go by the pile's equipment.
+fn Yard.write_off(edit self, pile: Str, end: End, at: Moment, wet_kg: WetKg) {
+  if not @piles.has(pile) { fail Refusal.unknown_pile }
+  for cut in @plan_draw(pile, end, at, wet_kg) {
+    portion = @lift(cut)
+    @update_load(portion.load, load => load.write_off(portion.wet_kg))
   }
 }
 
