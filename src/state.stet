@@ -4,7 +4,7 @@ import error
 import server/saved_state { Tx }
 import server/store
 import ./names { Label, Name }
-import ./yard { Yard }
+import ./yard { Portion, Yard }
 
 // Whom a key was given to.
 pub type Holder = scale | lab | supplier(Name)
@@ -35,5 +35,71 @@ pub State is saved_state.Stored {
   }
 
   // This runs after every change, whichever route made it. If a rule is broken, nothing is saved.
-  fn rules(_before: State, _after: State, edit _tx: Tx) {}
+  fn rules(before: State, after: State, edit tx: Tx) {
+    // A new table won't compile until it's listed here. Give it a rule, or write `name: _`.
+    State { yard, keys: _ } = after
+    was = before.yard
+
+    // A Load's own claim says that its remaining, consumed and written-off parts add up to what
+    // was delivered. These two tie those parts to the piles and the feed.
+    piles_add_up = yard.layers.totals_match(
+      was.layers,
+      key: layer => layer.load,
+      amount: layer => layer.wet_kg,
+      totals: yard.loads,
+      totals_before: was.loads,
+      total: load => load.remaining_kg,
+    )
+
+    kept_piles = tx.keeps_rule("the piles hold what remains of each load", piles_add_up)
+    proved require kept_piles
+
+    feed_adds_up = yard.feed.totals_match(
+      was.feed,
+      key: portion => portion.load,
+      amount: portion => portion.wet_kg,
+      totals: yard.loads,
+      totals_before: was.loads,
+      total: load => load.consumed_kg,
+    )
+
+    kept_feed = tx.keeps_rule("the feed holds what was consumed of each load", feed_adds_up)
+    proved require kept_feed
+
+    // Chips can't pass from one load to another, by the rules above, so this fixes their age.
+    deliveries_are_fixed = yard.loads.all_changes(was.loads, (_, old_load, new_load) => {
+      old_load is none or new_load?.delivery == old_load?.delivery
+    })
+
+    kept_deliveries = tx.keeps_rule("a load's delivery never changes", deliveries_are_fixed)
+    proved require kept_deliveries
+
+    history_is_fixed = yard.postings.all_old_rows(was.postings, _ => false)
+      and yard.feed.all_old_rows(was.feed, _ => false)
+
+    kept_history = tx.keeps_rule("tickets and past feed never change", history_is_fixed)
+    proved require kept_history
+
+    tickets_add_up = yard.loads.total_change(was.loads, load => load.delivery.wet_kg)
+        == yard.postings.total_change(was.postings, posting => posting.ticket.delivered_kg())
+      and yard.loads.total_change(was.loads, load => load.consumed_kg)
+        == yard.postings.total_change(was.postings, posting => posting.ticket.consumed_kg())
+      and yard.loads.total_change(was.loads, load => load.written_off_kg)
+        == yard.postings.total_change(was.postings, posting => posting.ticket.written_off_kg())
+
+    // The claims of `Yard.post` prove this of that function. The guard covers any other way in.
+    tx.guard_rule("the books move by what new tickets weigh", tickets_add_up)
+
+    no_negative_age = yard.layers.all_changes(
+      was.layers,
+      ((_, at, _), _, layer) => had_arrived(yard, layer, at),
+    ) and yard.feed.all_changes(was.feed, ((at, _), _, portion) => had_arrived(yard, portion, at))
+
+    tx.guard_rule("no chips are laid or fed before their delivery", no_negative_age)
+  }
+}
+
+fn had_arrived(yard: Yard, row: Portion?, at: Moment) -> Bool {
+  portion = row else return true
+  yard.loads.get(portion.load) is some(load) and load.delivery.at <= at
 }

@@ -26,22 +26,36 @@ pub type Movement =
 // `at` is when the chips were weighed, which may be long before the ticket is posted.
 pub data Ticket { at: Moment, wet_kg: WetKg, movement: Movement }
 
+pub fn Ticket.delivered_kg(self) -> Int {
+  if @movement is :delivery(..) { @wet_kg } else { 0 }
+}
+
+pub fn Ticket.consumed_kg(self) -> Int {
+  if @movement is :withdrawal(..) { @wet_kg } else { 0 }
+}
+
+pub fn Ticket.written_off_kg(self) -> Int {
+  if @movement is :write_off(..) { @wet_kg } else { 0 }
+}
+
 pub data Posting { ticket: Ticket, posted_by: Text, posted_at: Moment }
 
 pub data LoadIndexes { untested: store.Index<Moment> }
 
-LoadIndexes is store.Indexes<Text, Load> {
+pub LoadIndexes is store.Indexes<Text, Load> {
   fn add_keys(edit self, _ticket: Text, load: Load) {
     if load.is_provisional() { @untested.add(load.delivery.at) }
   }
 }
 
+// A load's key is the ticket of its delivery.
+pub type Loads = store.Table<Text, Load, store.InMemory, LoadIndexes>
+
 pub type Yard {
   pub readonly piles: store.Table<Text, Pile> = store.Table(),
   pub readonly suppliers: store.Table<Text, Supplier> = store.Table(),
   pub readonly postings: store.Table<Text, Posting> = store.Table(),  // by ticket
-  // A load's key is the ticket of its delivery.
-  pub readonly loads: store.Table<Text, Load, store.InMemory, LoadIndexes> = store.Table(),
+  pub readonly loads: Loads = store.Table(),
   pub readonly layers: store.Table<LayerKey, Portion> = store.Table(),
   // What was fed to the mill, by time and serial number.
   pub readonly feed: store.Table<(Moment, Int), Portion> = store.Table(),
@@ -77,8 +91,33 @@ pub type Refusal =
   | same_pile
   | too_little
 
+// Whether the totals of all the loads grew by these wet weights.
+spec fn totals_grew(
+  before: Loads,
+  after: Loads,
+  delivered: Int,
+  consumed: Int,
+  written_off: Int,
+) -> Bool {
+  after.sum_change(before, load => load.delivery.wet_kg) == delivered
+    and after.sum_change(before, load => load.consumed_kg) == consumed
+    and after.sum_change(before, load => load.written_off_kg) == written_off
+}
+
 // Moves the chips that a ticket weighed. A ticket that's refused or repeated changes nothing.
 pub fn Yard.post(edit self, id: TicketId, ticket: Ticket, posted_by: Str, now: Moment) -> Outcome {
+  claim if fails or (old @postings).has(id) { identical(self, old self) }
+  claim if succeeds { @postings.row(id)?.ticket == ticket }
+  claim if succeeds and not (old @postings).has(id) {
+    totals_grew(
+      old @loads,
+      @loads,
+      ticket.delivered_kg(),
+      ticket.consumed_kg(),
+      ticket.written_off_kg(),
+    )
+  }
+
   if @postings.get(id) is some(earlier) {
     if earlier.ticket != ticket { fail Refusal.ticket_reused }
     return :already_posted
@@ -116,7 +155,21 @@ fn Yard.transfer(edit self, from_pile: Str, to_pile: Str, at: Moment, wet_kg: We
 }
 
 fn Yard.withdraw(edit self, pile: Str, at: Moment, wet_kg: WetKg) {
-  for cut in @plan_draw(pile, @draw_end(pile), at, wet_kg) {
+  claim if fails {
+    identical(self, old self)
+  } else {
+    totals_grew(old @loads, @loads, 0, wet_kg, 0)
+  }
+
+  cuts = @plan_draw(pile, @draw_end(pile), at, wet_kg)
+  for done, cut in cuts {
+    invariant totals_grew(old @loads, @loads, 0, kg_of(cuts[..done]), 0)
+
+    // Earlier feed is left alone, as `State.rules` demands.
+    invariant every key: (Moment, Int) {
+      (old @feed).row(key) is none or @feed.row(key) == (old @feed).row(key)
+    }
+
     portion = @lift(cut)
     @update_load(portion.load, load => load.consume(portion.wet_kg))
     @last_serial += 1
@@ -126,8 +179,17 @@ fn Yard.withdraw(edit self, pile: Str, at: Moment, wet_kg: WetKg) {
 
 // Chips may spoil at either end of a pile, so a write-off doesn't go by the pile's equipment.
 fn Yard.write_off(edit self, pile: Str, end: End, at: Moment, wet_kg: WetKg) {
+  claim if fails {
+    identical(self, old self)
+  } else {
+    totals_grew(old @loads, @loads, 0, 0, wet_kg)
+  }
+
   if not @piles.has(pile) { fail Refusal.unknown_pile }
-  for cut in @plan_draw(pile, end, at, wet_kg) {
+  cuts = @plan_draw(pile, end, at, wet_kg)
+  for done, cut in cuts {
+    invariant totals_grew(old @loads, @loads, 0, 0, kg_of(cuts[..done]))
+
     portion = @lift(cut)
     @update_load(portion.load, load => load.write_off(portion.wet_kg))
   }
@@ -140,9 +202,13 @@ fn Yard.draw_end(self, pile: Str) -> End {
 // How much to take from one layer.
 data Cut { layer: LayerKey, wet_kg: WetKg }
 
+spec fn kg_of(cuts: [Cut]) -> Int { cuts.sum(cut => cut.wet_kg) }
+
 // Works inward from one end of a pile until it has `wet_kg`. It passes over the layers that were
 // laid after `at`, so a ticket that's posted late can't take chips that hadn't arrived.
 fn Yard.plan_draw(self, pile: Str, end: End, at: Moment, wet_kg: WetKg) -> List<Cut> {
+  claim if succeeds { kg_of(result) == wet_kg }
+
   upward = @layers.all().under(pile).through((pile, at))
   var cuts = List<Cut>(), left: Int = wet_kg
   for row in if end is :top { upward.reversed() } else { upward } {

@@ -1,3 +1,6 @@
+import server/saved_state
+import ./state { State }
+
 fn day(number: Int) -> Moment { Moment.epoch() + 24h * number }
 
 const today = 100
@@ -83,4 +86,56 @@ test "a write-off takes from the end that it names, and feeds nothing" {
   yard.post_ticket("x", 4, 14, :write_off("top", :bottom, "rot"))
   expect yard.pile_text("top") == "top-2:6 top-3:10" and yard.feed_text() == ""
   expect yard.loads.get("top-2")?.written_off_kg == 4
+}
+
+// The tests below break each of `State.rules` on purpose. They're here since no other module can.
+
+// Returns the name of the first rule that an edit of the stocked yard breaks.
+fn broken_rule(make_edit: fn(edit Yard)) -> Text? {
+  before = State { yard: stocked_yard() }
+  var after = copy before, tx = saved_state.fake_tx("scale", day(today))
+  make_edit(edit after.yard)
+  saved_state.run_rules(before, after, edit tx)
+  tx.broken_rule.map(rule => "{rule.text()}")
+}
+
+// One kilogram of the load top-1.
+fn one_kg() -> Cut { Cut { layer: ("top", day(1), 1), wet_kg: 1 } }
+
+test "chips can't vanish from a pile, or pass to a newer load" {
+  rule = "the piles hold what remains of each load"
+  expect broken_rule(yard => { _ = yard.lift(one_kg()) }) == rule
+  expect broken_rule(yard => {
+    _ = yard.lift(one_kg())
+    yard.lay("bottom", day(4), Portion { load: "top-3", wet_kg: 1 })
+  }) == rule
+}
+
+test "the mill can't be fed chips that no load lost" {
+  expect broken_rule(yard => yard.feed.insert((day(4), 9), Portion { load: "top-1", wet_kg: 1 }))
+    == "the feed holds what was consumed of each load"
+}
+
+test "a load can't be made younger" {
+  younger = Load(Delivery { supplier: "alder", species: "pine", wet_kg: 10, at: day(2) })
+  expect broken_rule(yard => yard.loads.put("top-1", younger)) == "a load's delivery never changes"
+}
+
+test "a ticket can't be forgotten" {
+  expect broken_rule(yard => yard.postings.remove("top-1")) == "tickets and past feed never change"
+}
+
+test "chips can't come or go without a ticket" {
+  rule = "the books move by what new tickets weigh"
+  delivery = Delivery { supplier: "alder", species: "pine", wet_kg: 10, at: day(4) }
+  expect broken_rule(yard => yard.deliver("d", "top", delivery)) == rule
+  expect broken_rule(yard => yard.withdraw("top", day(4), 1)) == rule
+  expect broken_rule(yard => yard.write_off("top", :top, day(4), 1)) == rule
+}
+
+test "chips can't be moved before they arrive" {
+  expect broken_rule(yard => {
+    portion = yard.lift(one_kg())
+    yard.lay("bottom", day(0), portion)
+  }) == "no chips are laid or fed before their delivery"
 }
