@@ -162,3 +162,29 @@ test "only a manager writes chips off, and the ticket says who and why" {
     expect ticket.text_at("posted_by") == "maja" and ticket.text_at("reason") == "rot"
   })
 }
+
+test "a pile's profile counts age from delivery, wherever the chips have been" {
+  with_server(() => {
+    scale = set_up_yard()
+    expect deliver(scale, "D1", february(1, "09:00"), 1_000).status() == 201
+    expect deliver(scale, "D2", february(27, "09:00"), 100, "south", "birch").status() == 201
+    expect transfer(scale, "T1", february(28), 300, "north", "south").status() == 201
+    south = manager().get("/piles/south")
+    expect south.json_at("blend.oldest_age_days") == "28.00"
+    expect south.json_at("blend.mean_age_days") == "21.50"
+    expect south.json_at("blend.species.1")
+      == `{"species":"pine","dry_kg":150.0000,"percent":75.00}`
+    expect south.json_at("blend.ages.1") == `{"from_days":14,"dry_kg":150.0000,"percent":75.00}`
+    expect south.json_at("blend.provisional") == "true"
+    expect manager().get("/piles/west").status() == 404
+  })
+}
+
+test "no age is negative when a scale's clock is ahead" {
+  with_server(() => {
+    expect deliver(set_up_yard(), "D1", "2027-03-01T09:04:00Z", 1_000).status() == 201
+    north = manager().get("/piles/north")
+    expect north.text_at("as_of") == "2027-03-01T09:04:00.000Z"
+    expect north.json_at("blend.mean_age_days") == "0.00"
+  })
+}

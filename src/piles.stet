@@ -4,15 +4,18 @@ import json { Json }
 import server/http { Request, Response }
 import server/verbs { Verbs }
 import ./access { Manager }
+import ./blends { Blend }
 import ./loads { DryKg }
 import ./names { Name }
 import ./paging { Paging }
+import ./reports
 import ./state { database }
 import ./yard { End, Pile }
 
 pub fn add_routes(edit router: http.Router<Text>) {
   router.write("PUT /piles/:pile", set_pile)
   router.read("GET /piles", list_piles)
+  router.read("GET /piles/:pile", show_profile)
   router.read("GET /piles/:pile/layers", list_layers)
 }
 
@@ -32,6 +35,17 @@ fn list_piles(_: Manager, request: Request, wanted: Paging) -> Response {
       PileReply { pile, draws_from: row.draws_from }
     })
   }))
+}
+
+data ProfileReply is Json { pile: Text, draws_from: End, as_of: Moment, blend: Blend }
+
+fn show_profile(_: Manager, request: Request, pile: Name) -> ProfileReply {
+  now = Clock.now()
+  database.read(request, state => {
+    draws_from = error.found(state.yard.piles.get(pile)).draws_from
+    (as_of, blend) = reports.pile_profile(state.yard, pile, now)
+    ProfileReply { pile, draws_from, as_of, blend }
+  })
 }
 
 data LayerReply is Json {

@@ -1,0 +1,16 @@
+// Finds the chips that each report is about.
+import ./blends { Blend, Part }
+import ./yard { Portion, Yard }
+
+fn part_at(yard: Yard, portion: Portion, at: Moment) -> Part {
+  Part { load: yard.load_of(portion), wet_kg: portion.wet_kg, at }
+}
+
+// Returns what's in a pile, and the time of its ages. That's `now`, unless a scale's clock is
+// ahead and has laid chips later than that.
+pub fn pile_profile(yard: Yard, pile: Str, now: Moment) -> (Moment, Blend) {
+  top = yard.layers.all().under(pile).reversed().limit(1).keys().first()
+  as_of = if top is some((_, laid_at, _)) { max(now, laid_at) } else { now }
+  layers = yard.layers.all().under(pile).values()
+  (as_of, blends.mix(layers.map(layer => part_at(yard, layer, as_of))))
+}
