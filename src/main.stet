@@ -11,6 +11,7 @@ import server/saved_state
 import ./access
 import ./api_keys
 import ./lab
+import ./mill
 import ./piles
 import ./state { database }
 import ./suppliers
@@ -19,6 +20,7 @@ import ./tickets
 fn add_routes(edit router: http.Router<Text>) {
   api_keys.add_routes(edit router)
   lab.add_routes(edit router)
+  mill.add_routes(edit router)
   piles.add_routes(edit router)
   suppliers.add_routes(edit router)
   tickets.add_routes(edit router)

@@ -188,3 +188,37 @@ test "no age is negative when a scale's clock is ahead" {
     expect north.json_at("blend.mean_age_days") == "0.00"
   })
 }
+
+test "each hour's blend has what was fed in it, at the age that it had then" {
+  with_server(() => {
+    scale = set_up_yard()
+    expect deliver(scale, "D1", february(1), 1_000).status() == 201
+    expect deliver(scale, "D2", february(9), 1_000, "south", "birch").status() == 201
+    expect withdraw(scale, "W1", february(11), 200).status() == 201
+    expect withdraw(scale, "W2", february(11, "00:59"), 600, "south").status() == 201
+    expect withdraw(scale, "W3", february(11, "01:00"), 50).status() == 201
+    feed = manager().get("/feed?from={february(11)}&hours=3")
+    expect List.filled_by(3, hour => feed.int_at("hours.{hour}.blend.wet_kg")) == [800, 50, 0]
+    expect feed.json_at("hours.0.blend.species.0.percent") == "75.00"
+    expect feed.json_at("hours.0.blend.mean_age_days") == "4.03"
+    expect feed.json_at("hours.2.blend.mean_age_days") == "null"
+    expect manager().get("/feed?from={february(11)}&hours=745").status() == 400
+  })
+}
+
+test "a past hour is provisional until the last of its loads has a result" {
+  with_server(() => {
+    (scale, lab) = (set_up_yard(), with_key("lab"))
+    for ticket in ["D1", "D2", "D3"] {
+      expect deliver(scale, ticket, february(1), 1_000).status() == 201
+    }
+
+    expect withdraw(scale, "W1", february(2), 1_001).status() == 201
+    for (ticket, provisional, dry_kg) in [("D3", "true", "600.5000"), ("D2", "false", "600.6000")] {
+      expect post_moisture(lab, ticket, "40").status() == 204
+      feed = manager().get("/feed?from={february(2)}")
+      expect feed.json_at("hours.0.blend.provisional") == provisional
+      expect feed.json_at("hours.0.blend.dry_kg") == dry_kg
+    }
+  })
+}

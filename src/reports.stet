@@ -14,3 +14,9 @@ pub fn pile_profile(yard: Yard, pile: Str, now: Moment) -> (Moment, Blend) {
   layers = yard.layers.all().under(pile).values()
   (as_of, blends.mix(layers.map(layer => part_at(yard, layer, as_of))))
 }
+
+// What was fed in the hour from `start`, with the ages that the chips had as they were fed.
+pub fn hour_of_feed(yard: Yard, start: Moment) -> Blend {
+  fed = yard.feed.all().from(start).before(start + 1h).to_list()
+  blends.mix(fed.map((((at, _), portion)) => part_at(yard, portion, at)))
+}
