@@ -222,3 +222,24 @@ test "a past hour is provisional until the last of its loads has a result" {
     }
   })
 }
+
+test "the books balance before and after a result for a load that has been split up" {
+  with_server(() => {
+    (scale, lab) = (set_up_yard(), with_key("lab"))
+    expect deliver(scale, "D1", february(1), 1_001).status() == 201
+    expect transfer(scale, "T1", february(2), 500, "north", "south").status() == 201
+    expect withdraw(scale, "W1", february(3), 333, "south").status() == 201
+    expect write_off(manager(), "X1", february(4), 7).status() == 201
+    expect manager().get("/balance").body
+      == `{"provisional":true,"delivered_dry_kg":500.5000,"remaining_dry_kg":330.5000,`
+        + `"consumed_dry_kg":166.5000,"written_off_dry_kg":3.5000}`
+
+    expect post_moisture(lab, "D1", "47.31").status() == 204
+    measured = `{"provisional":false,"delivered_dry_kg":527.4269,"remaining_dry_kg":348.2809,`
+      + `"consumed_dry_kg":175.4577,"written_off_dry_kg":3.6883}`
+
+    expect manager().get("/balance").body == measured
+    expect manager().get("/deliveries/D1").json_at("balance") == measured
+    expect manager().get("/deliveries/W1").status() == 404
+  })
+}

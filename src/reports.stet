@@ -1,4 +1,5 @@
 // Finds the chips that each report is about.
+import ./balances { Balance }
 import ./blends { Blend, Part }
 import ./yard { Portion, Yard }
 
@@ -19,4 +20,11 @@ pub fn pile_profile(yard: Yard, pile: Str, now: Moment) -> (Moment, Blend) {
 pub fn hour_of_feed(yard: Yard, start: Moment) -> Blend {
   fed = yard.feed.all().from(start).before(start + 1h).to_list()
   blends.mix(fed.map((((at, _), portion)) => part_at(yard, portion, at)))
+}
+
+// Covers every load that was ever delivered.
+pub fn yard_balance(yard: Yard) -> Balance {
+  var balance = Balance()
+  for row in yard.loads.all() { balance.add(row.value()) }
+  balance
 }
