@@ -52,3 +52,28 @@ pub Lab is verbs.Caller<Text> {
     Lab { caller }
   }
 }
+
+// The right to see the account of the supplier that the path names.
+pub check Account { pub readonly supplier: Text }
+
+data InPath { supplier: Text }
+
+pub Account is verbs.Caller<Text> {
+  checks = ["manager or that supplier"]
+  fn admit(take caller: SignedIn<Text>, given: InPath, edit _tx: NoDatabase) -> Account {
+    account_for(caller.role, holder_of(caller), given.supplier) else fail error.forbidden()
+  }
+}
+
+fn account_for(role: Int, holder: Holder?, supplier: Str) -> Account? {
+  // Only a manager ever gets an account that isn't their own.
+  claim if result is some(account) and role != manager_role {
+    holder is some(:supplier(name)) and name == account.supplier
+  }
+
+  // No supplier is shut out of their own.
+  claim if holder is some(:supplier(name)) and name == supplier { result is not none }
+
+  is_theirs = holder is some(:supplier(name)) and name == supplier
+  if role == manager_role or is_theirs { Account { supplier } } else { none }
+}

@@ -26,6 +26,12 @@ pub fn with_key(role: Str) -> TestClient {
   bearer(role, manager().post("/keys", body).text_at("token"))
 }
 
+// A client with a new key for this supplier.
+pub fn as_supplier(name: Str) -> TestClient {
+  body = json.object().put("label", name).put("role", "supplier").put("supplier", name).finish()
+  bearer(name, manager().post("/keys", body).text_at("token"))
+}
+
 // Adds the piles north (drawn from the top) and south (from the bottom) and the supplier alder, and
 // returns a scale.
 pub fn set_up_yard() -> TestClient {

@@ -2,8 +2,8 @@
 import tasks
 import server/scenarios { anonymous }
 import ./clients {
-  add_supplier, bearer, deliver, february, manager, post_moisture, set_up_yard, transfer, with_key,
-  withdraw, write_off,
+  add_supplier, as_supplier, bearer, deliver, february, manager, post_moisture, set_up_yard,
+  transfer, with_key, withdraw, write_off,
 }
 
 with scenarios
@@ -241,5 +241,43 @@ test "the books balance before and after a result for a load that has been split
     expect manager().get("/balance").body == measured
     expect manager().get("/deliveries/D1").json_at("balance") == measured
     expect manager().get("/deliveries/W1").status() == 404
+  })
+}
+
+test "a supplier sees the dry tonnage that they delivered in a period" {
+  with_server(() => {
+    (scale, lab, alder) = (set_up_yard(), with_key("lab"), as_supplier("alder"))
+    for day in 1..=3 {
+      expect deliver(scale, "D{day}", february(day), 30_001).status() == 201
+    }
+
+    expect post_moisture(lab, "D2", "47.31").status() == 204
+    expect write_off(manager(), "X1", february(4), 40_000).status() == 201
+    expect alder.get("/suppliers/alder/tonnage").body
+      == `{"supplier":"alder","provisional":true,"loads":3,"wet_kg":90003,"dry_kg":45808.5269,`
+        + `"estimated_dry_kg":30001.0000,"dry_tonnes":45.809}`
+
+    period = "from={february(2)}&to={february(3)}"
+    tonnage = alder.get("/suppliers/alder/tonnage?{period}")
+    expect tonnage.json_at("dry_tonnes") == "15.808" and tonnage.json_at("provisional") == "false"
+    listed = alder.get("/suppliers/alder/deliveries?{period}")
+    expect listed.int_at("items.size") == 1
+      and listed.json_at("items.0.moisture_percent") == "47.31"
+  })
+}
+
+test "a supplier sees nothing of another's, even one with a longer form of their name" {
+  with_server(() => {
+    (scale, alder) = (set_up_yard(), as_supplier("alder"))
+    add_supplier("alder-2")
+    expect deliver(scale, "D1", february(1), 1_000, supplier: "alder-2").status() == 201
+    expect alder.get("/suppliers/alder/tonnage?from={february(1)}").int_at("loads") == 0
+    expect manager().get("/suppliers/alder-2/tonnage").int_at("loads") == 1
+    expect manager().get("/suppliers/oak/tonnage").status() == 404
+    for report in ["tonnage", "deliveries"] {
+      expect alder.get("/suppliers/alder-2/{report}").status() == 403
+      expect alder.get("/suppliers/oak/{report}").status() == 403
+      expect scale.get("/suppliers/alder/{report}").status() == 403
+    }
   })
 }

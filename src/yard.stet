@@ -40,10 +40,11 @@ pub fn Ticket.written_off_kg(self) -> Int {
 
 pub data Posting { ticket: Ticket, posted_by: Text, posted_at: Moment }
 
-pub data LoadIndexes { untested: store.Index<Moment> }
+pub data LoadIndexes { untested: store.Index<Moment>, supplier: store.Index<(Text, Moment)> }
 
 pub LoadIndexes is store.Indexes<Text, Load> {
   fn add_keys(edit self, _ticket: Text, load: Load) {
+    @supplier.add((load.delivery.supplier, load.delivery.at))
     if load.is_provisional() { @untested.add(load.delivery.at) }
   }
 }
