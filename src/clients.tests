@@ -26,10 +26,14 @@ pub fn with_key(role: Str) -> TestClient {
   bearer(role, manager().post("/keys", body).text_at("token"))
 }
 
+pub fn issue_supplier_key(name: Str) -> Reply {
+  body = json.object().put("label", name).put("role", "supplier").put("supplier", name).finish()
+  manager().post("/keys", body)
+}
+
 // A client with a new key for this supplier.
 pub fn as_supplier(name: Str) -> TestClient {
-  body = json.object().put("label", name).put("role", "supplier").put("supplier", name).finish()
-  bearer(name, manager().post("/keys", body).text_at("token"))
+  bearer(name, issue_supplier_key(name).text_at("token"))
 }
 
 // Adds the piles north (drawn from the top) and south (from the bottom) and the supplier alder, and

@@ -1,6 +1,9 @@
 // These tests run the real server on a simulated network, disk and clock.
 import tasks
-import server/scenarios { anonymous }
+import server/access_test { Customer }
+import server/request_search
+import server/scenarios { Reply, TestClient, anonymous, power_loss, start }
+import server/two_worlds
 import ./clients {
   add_supplier, as_supplier, bearer, deliver, february, manager, post_moisture, set_up_yard,
   transfer, with_key, withdraw, write_off,
@@ -254,8 +257,8 @@ test "a supplier sees the dry tonnage that they delivered in a period" {
     expect post_moisture(lab, "D2", "47.31").status() == 204
     expect write_off(manager(), "X1", february(4), 40_000).status() == 201
     expect alder.get("/suppliers/alder/tonnage").body
-      == `{"supplier":"alder","provisional":true,"loads":3,"wet_kg":90003,"dry_kg":45808.5269,`
-        + `"estimated_dry_kg":30001.0000,"dry_tonnes":45.809}`
+      == `{"supplier":"alder","company":"alder Ltd","provisional":true,"loads":3,"wet_kg":90003,`
+        + `"dry_kg":45808.5269,"estimated_dry_kg":30001.0000,"dry_tonnes":45.809}`
 
     period = "from={february(2)}&to={february(3)}"
     tonnage = alder.get("/suppliers/alder/tonnage?{period}")
@@ -279,5 +282,78 @@ test "a supplier sees nothing of another's, even one with a longer form of their
       expect alder.get("/suppliers/oak/{report}").status() == 403
       expect scale.get("/suppliers/alder/{report}").status() == 403
     }
+  })
+}
+
+fn send_ticket(scale: TestClient, number: Int) -> Reply {
+  match number {
+    0 => deliver(scale, "D2", february(2), 500, "south")
+    1 => transfer(scale, "T1", february(3), 300, "north", "south")
+    else => withdraw(scale, "W1", february(4), 200)
+  }
+}
+
+// This runs many times, each with a different crash, power loss or disk fault.
+test "whatever fails, an accepted ticket is kept and one that's sent again counts once" {
+  with_server(() => {
+    scale = set_up_yard()
+    expect deliver(scale, "D1", february(1), 1_000).status() == 201
+    replies = simulate(() => tasks.map_index(3, number => send_ticket(scale, number)))
+    for number, reply in replies {
+      retry = send_ticket(scale, number).status()
+      expect retry == 200 or (retry == 201 and reply.end is not :status(201))
+    }
+
+    power_loss()
+    start([])
+    expect manager().get("/piles/north").int_at("blend.wet_kg") == 500
+    expect manager().get("/piles/south").int_at("blend.wet_kg") == 800
+    expect manager().get("/feed?from={february(4)}").int_at("hours.0.blend.wet_kg") == 200
+  })
+}
+
+// A supplier, with a load that has passed through every route.
+fn set_up_supplier(name: Str) -> Customer {
+  (scale, lab) = (set_up_yard(), with_key("lab"))
+  add_supplier(name)
+  expect deliver(scale, "{name}-1", february(1), 9, supplier: name).status() == 201
+  expect deliver(scale, "{name}-2", february(1), 9, supplier: name).status() == 201
+  expect transfer(scale, "{name}-3", february(2), 2, "north", "south").status() == 201
+  expect withdraw(scale, "{name}-4", february(3), 2).status() == 201
+  expect write_off(manager(), "{name}-5", february(4), 2).status() == 201
+  expect post_moisture(lab, "{name}-1", "45").status() == 204
+  spare_key = clients.issue_supplier_key(name)
+  spare = bearer("{name}-spare", spare_key.text_at("token"))
+  Customer {
+    people: [as_supplier(name)],
+    staff: [manager(), scale, lab],
+    staff_only: ["/* except /suppliers/:supplier/tonnage /suppliers/:supplier/deliveries /healthz"],
+    refused: [
+      (scale, "/* except /deliveries /transfers /withdrawals /healthz"),
+      (lab, "/* except /untested /deliveries/:ticket/moisture /healthz"),
+    ],
+    leavers: [(spare, manager().new_request("DELETE", "/keys/{spare_key.text_at("id")}", ""))],
+  }
+}
+
+// These three find each route by themselves, including any that's added later.
+test "each route keeps suppliers apart, and each key to its job" {
+  set_time_limit(5m)
+  access_test.run(with_server, set_up_supplier)
+}
+
+test "no sequence of requests breaks a rule" (seed: request_search.Seed) {
+  request_search.run(with_server, seed, set_up_supplier)
+}
+
+test "no supplier can tell that another has delivered" {
+  two_worlds.run(with_server, worlds => {
+    scale = set_up_yard()
+    add_supplier("birchwood")
+    _ = worlds.secretly(
+      owner: as_supplier("alder"),
+      outsiders: [as_supplier("birchwood"), anonymous()],
+      () => deliver(scale, "D1", february(1), 1_000),
+    )
   })
 }

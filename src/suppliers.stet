@@ -44,9 +44,8 @@ type LoadWalk = store.Iter<Text, Load, store.InMemory, store.ByIndex<(Text, Mome
 // Oldest first. Both of the routes that a supplier may call get their loads here.
 fn loads_of(yard: Yard, account: Account, period: Period) -> LoadWalk {
   from yard
-  claim if succeeds { not result.has_started }
+  claim not result.has_started
 
-  _ = error.found(yard.suppliers.get(account.supplier))
   var loads = yard.loads.all_by(it => it.supplier).under(account.supplier)
   if period.from is some(start) { loads = loads.from((account.supplier, start)) }
   if period.to is some(end) { loads = loads.before((account.supplier, end)) }
@@ -57,6 +56,7 @@ type Tonnes = Decimal(3)
 
 data Tonnage is Json {
   supplier: Text,
+  company: Text,
   provisional: Bool = false,
   loads: Int = 0,
   wet_kg: Int = 0,
@@ -67,7 +67,8 @@ data Tonnage is Json {
 
 fn show_tonnage(account: Account, request: Request, period: Period) -> Tonnage {
   database.read(request, state => {
-    var total = Tonnage { supplier: account.supplier }
+    company = error.found(state.yard.suppliers.get(account.supplier)).company
+    var total = Tonnage { supplier: account.supplier, company }
     for row in loads_of(state.yard, account, period) { total.add(row.value()) }
     total
   })
@@ -102,6 +103,7 @@ DeliveryReply is Json { writes_null = true }
 
 fn list_deliveries(account: Account, request: Request, period: Period, wanted: Paging) -> Response {
   paging.respond(database.read(request, state => {
+    _ = error.found(state.yard.suppliers.get(account.supplier))
     loads_of(state.yard, account, period).page(wanted.cursor, wanted.limit, (ticket, load) => {
       DeliveryReply {
         ticket,
