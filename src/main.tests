@@ -2,12 +2,13 @@
 import tasks
 import server/access_test { Customer }
 import server/request_search
-import server/scenarios { Reply, TestClient, anonymous, power_loss, start }
+import server/scenarios { Reply, TestClient, anonymous, power_loss, start, wait }
 import server/two_worlds
 import ./clients {
   add_supplier, as_supplier, bearer, deliver, february, manager, post_moisture, set_up_yard,
   transfer, with_key, withdraw, write_off,
 }
+import ./model { Model, Step }
 
 with scenarios
 
@@ -355,5 +356,22 @@ test "no supplier can tell that another has delivered" {
       outsiders: [as_supplier("birchwood"), anonymous()],
       () => deliver(scale, "D1", february(1), 1_000),
     )
+  })
+}
+
+type Steps = List<Step> where it.size <= 30
+
+test "the server agrees with a model that follows every kilogram" (steps: Steps) {
+  set_time_limit(120s)
+  with_server(() => {
+    (scale, lab) = (set_up_yard(), with_key("lab"))
+    var yard = Model {}
+    for number, step in model.opening_stock + steps {
+      yard.run(step, "T{number}", scale, lab)
+      yard.expect_same_piles()
+    }
+
+    wait(Clock.now().round_up(24h) - Clock.now())
+    yard.expect_same_reports()
   })
 }
