@@ -19,3 +19,26 @@
 4. Chips leave a pile from the end that its equipment draws from, and only if they were there.
 5. A ticket that was accepted counts exactly once, however often it's sent.
 6. A supplier sees their own tonnage, and nobody else's.
+
+## Other rules
+- Layers lie in the order of their tickets' `at`, and in the order of posting if that's the same.
+- A draw takes only layers that were laid at or before its `at`. If those weigh too little, all of
+  it is refused.
+- A late ticket doesn't redo the draws that were posted before it. A late withdrawal adds to the
+  hour in which it was weighed, so a past hour can still grow.
+- A ticket's `at` may be up to five minutes ahead of the server's clock, and any time in the past.
+  So opening stock is posted as deliveries with their real dates.
+- A transfer lays chips on top of the other pile in the order that it picks them up.
+- A draw uses the equipment that its pile has when the ticket is posted.
+- Ticket ids are shared by the whole yard, so each scale needs a prefix of its own. They have up to
+  64 letters, digits, hyphens and underscores, and case matters. The names of piles, suppliers and
+  species are the same, but have no capitals. Species needn't be registered.
+- A result for a delivery that hasn't been posted gets 404. A second result replaces the first,
+  which isn't kept, so a blend that's no longer provisional can still change.
+- A pile's ages are as of now, and an hour's are as of each withdrawal.
+- Dry kilograms are exact. Days, percentages and tonnes are rounded half up, so percentages may not
+  add up to 100.
+- A supplier's tonnage includes chips that were later written off.
+- The laboratory isn't shown a load's supplier or weight, and a supplier isn't shown where it went.
+- A manager can't post a scale's ticket or a result without issuing a key for that.
+- A key works until it's revoked, even if the manager who issued it has left.

@@ -1,4 +1,100 @@
 # Wood Chip Pile Ages
 
 An HTTP service that follows deliveries through a pulp mill's chip piles, and reports the age and
-species mix of what was fed to the mill.
+species mix of what was fed to the mill. Scales post tickets, the laboratory posts moisture results
+later, yard managers read the reports, and suppliers see their own dry tonnage.
+
+Each load lies in a pile as a layer. A draw takes layers from the top or the bottom, by the pile's
+equipment, and splits the last one. A layer always refers back to its load, which gives it its
+species, its age and its moisture. So a late result corrects every report, including past hours.
+
+## Running it
+
+    stet build
+    export MANAGER=$(od -An -N16 -tx1 /dev/urandom | tr -d ' ')
+    MANAGER_TOKENS="maja:$MANAGER" tmp/main &
+
+`MANAGER_TOKENS` has a `name:token` pair for each manager, with commas between them. `HOST` and
+`PORT` default to 127.0.0.1 and 8080, `HOSTS` lists the server's public names, and `DATA` is the
+folder for its data, which is data/ by default. All rows are also held in memory: 100,000
+deliveries and 100,000 withdrawals took about 60 MB.
+
+    call() { curl -s -H "Authorization: Bearer $1" -X "$2" "127.0.0.1:8080$3" ${4:+--json "$4"}; echo; }
+    token() { sed 's/.*"token":"\([^"]*\)".*/\1/'; }
+
+    call $MANAGER PUT /piles/north '{"draws_from":"bottom"}'
+    call $MANAGER PUT /suppliers/alder '{"company":"Alder Sawmills"}'
+    SCALE=$(call $MANAGER POST /keys '{"label":"Gate 1","role":"scale"}' | token)
+    LAB=$(call $MANAGER POST /keys '{"label":"Laboratory","role":"lab"}' | token)
+    ALDER=$(call $MANAGER POST /keys '{"label":"Office","role":"supplier","supplier":"alder"}' | token)
+
+    call $SCALE POST /deliveries '{"ticket":"G1-1","at":"2026-12-01T08:00:00Z","wet_kg":30000,
+      "pile":"north","supplier":"alder","species":"pine"}'
+    call $SCALE POST /withdrawals '{"ticket":"B1-1","at":"2026-12-11T08:30:00Z","wet_kg":12000,"pile":"north"}'
+    call $LAB PUT /deliveries/G1-1/moisture '{"moisture_percent":47.5}'
+    call $ALDER GET /suppliers/alder/tonnage
+    call $MANAGER GET '/feed?from=2026-12-11T08:00:00Z&hours=1'
+
+The last of those prints this, on one line:
+
+    {"hours":[{"start":"2026-12-11T08:00:00.000Z","blend":{"provisional":false,"wet_kg":12000,
+    "dry_kg":6300.0000,"estimated_dry_kg":0.0000,"mean_age_days":10.02,"oldest_age_days":10.02,
+    "species":[{"species":"pine","dry_kg":6300.0000,"percent":100.00}],
+    "ages":[{"from_days":7,"dry_kg":6300.0000,"percent":100.00}]}}]}
+
+## Routes
+
+| Who | Route | Takes or gives |
+|-|-|-|
+| Scale | `POST /deliveries` | A ticket with `pile`, `supplier` and `species` |
+| Scale | `POST /transfers` | A ticket with `from_pile` and `to_pile` |
+| Scale | `POST /withdrawals` | A ticket with `pile`, for chips that are fed to the mill |
+| Lab | `GET /untested` | The loads that have no result, oldest first |
+| Lab | `PUT /deliveries/:ticket/moisture` | `moisture_percent` of the wet weight, 0 to 99.99 |
+| Manager | `POST /write-offs` | A ticket with `pile`, `end` (`top` or `bottom`) and `reason` |
+| Manager | `PUT /piles/:pile`, `GET /piles` | `draws_from`, which is `top` or `bottom` |
+| Manager | `GET /piles/:pile` | The pile's age profile and species mix, as a blend |
+| Manager | `GET /piles/:pile/layers` | Its layers, from the bottom up |
+| Manager | `GET /feed?from=&hours=` | A blend for each hour from `from`: 24 by default, 744 at most |
+| Manager | `GET /balance`, `GET /deliveries/:ticket` | Dry weight delivered, remaining, consumed and written off, for the yard or one load |
+| Manager | `GET /tickets/:ticket` | A ticket, and who posted it: a manager's name, or `holder:` and a key's id |
+| Manager | `PUT /suppliers/:supplier`, `GET /suppliers` | `company` |
+| Manager | `POST /keys`, `GET /keys`, `DELETE /keys/:id` | `label`, `role` and, for a supplier, `supplier`. The token is shown once |
+| Manager, or that supplier | `GET /suppliers/:supplier/tonnage?from=&to=` | The dry tonnage delivered. Both times are optional, and `to` is excluded |
+| Manager, or that supplier | `GET /suppliers/:supplier/deliveries?from=&to=` | The loads behind it |
+| Anyone | `GET /healthz` | Whether the server is ready |
+
+- **A ticket** has `ticket`, its id, `at`, the RFC 3339 time of weighing, and `wet_kg`, a whole
+  number from 1 to 100,000,000. A new one gets 201, and the same one again gets 200.
+- **A blend's** shares and mean age go by dry weight. Its age bands start at 0, 7, 14, 30, 60 and 90
+  days, and empty ones are left out. `estimated_dry_kg` is the part that has no result yet.
+- **A list** is `{"items":[…],"next":…}`. Pass `next` as `cursor` for the following page, and
+  `limit` for up to 1,000 items.
+- **An error** is `{"error":…,"message":…}`. A ticket can get 409 `ticket_reused` or `too_little`,
+  or 422 `unknown_pile`, `unknown_supplier`, `same_pile` or `in_the_future`.
+
+NOTES.md has the open questions and the finer rules.
+
+## What's proved, and what isn't
+
+The proofs trust the library that stores the rows.
+
+- **Dry weight is never lost.** It's proved that the conversion is exact, that in every balance
+  delivered equals remaining plus consumed plus written off, and that no route can make the piles or
+  the feed disagree with what remains or was consumed of any load. That a balance counts every load
+  is only tested.
+- **Moving chips never resets their age.** It's proved that no route can change a load's time of
+  delivery, or pass weight from one load to another. Working out the ages and bands from that time
+  is only tested. That no chips are moved or fed before their delivery is checked on every change.
+- **A blend is provisional exactly when one of its loads has no result.** That's proved, and so is
+  that its species and its age bands each add up to its dry weight. Finding the chips that belong to
+  a pile or an hour is only tested.
+- **A ticket counts once.** It's proved that a repeated or refused ticket changes nothing, that an
+  accepted delivery, withdrawal or write-off moves the yard's wet totals by just its weight, and
+  that no route can change a past ticket or past feed. That good tickets are accepted, and survive
+  crashes and disk faults, is only tested.
+- **A supplier sees only their own tonnage.** The decision on who may open a supplier's account is
+  proved. Signing in, finding the account's loads and keeping each key to its own routes are only
+  tested.
+- **Which layers a draw takes, and where a transfer lays them,** is only tested, against a model that
+  follows every kilogram.
