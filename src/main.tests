@@ -155,6 +155,26 @@ test "chips that are moved keep their time of delivery" {
   })
 }
 
+test "new equipment draws from its own end of the chips that are already in the pile" {
+  with_server(() => {
+    scale = set_up_yard()
+    expect deliver(scale, "D1", february(1), 1_000).status() == 201
+    expect deliver(scale, "D2", february(2), 1_000, species: "birch").status() == 201
+    expect withdraw(scale, "W1", february(4), 100).status() == 201
+    layers = manager().get("/piles/north/layers").body
+    clients.add_pile("north", "bottom")
+    expect manager().get("/piles/north/layers").body == layers
+
+    // A repeat isn't drawn again. A late ticket goes by the equipment that the pile has now.
+    expect withdraw(scale, "W1", february(4), 100).status() == 200
+    expect withdraw(scale, "W2", february(3), 100).status() == 201
+    for (day, species) in [(4, "birch"), (3, "pine")] {
+      expect manager().get("/feed?from={february(day)}").json_at("hours.0.blend.species")
+        == "[\{\"species\":\"{species}\",\"dry_kg\":50.0000,\"percent\":100.00}]"
+    }
+  })
+}
+
 test "only a manager writes chips off, and the ticket says who and why" {
   with_server(() => {
     scale = set_up_yard()
@@ -365,13 +385,15 @@ test "the server agrees with a model that follows every kilogram" (steps: Steps)
   set_time_limit(120s)
   with_server(() => {
     (scale, lab) = (set_up_yard(), with_key("lab"))
+    add_supplier("alderney")
     var yard = Model {}
     for number, step in model.opening_stock + steps {
       yard.run(step, "T{number}", scale, lab)
       yard.expect_same_piles()
     }
 
-    wait(Clock.now().round_up(24h) - Clock.now())
-    yard.expect_same_reports()
+    // A wait is in whole milliseconds, and could otherwise end just before a band's edge.
+    wait(model.report_time() + 1ms - Clock.now())
+    yard.expect_same_reports(lab)
   })
 }

@@ -1,34 +1,38 @@
 // A slow, plain yard that follows every wet kilogram by itself. It calls none of the server's code.
 import json
-import server/scenarios { Reply, TestClient }
-import ./clients { february, manager }
+import time
+import server/scenarios { TestClient }
+import ./clients { manager }
 
-type Pile = north | south  // drawn from the top, and from the bottom
+type Pile = north | south
 type Species = birch | pine
+type Supplier = alder | alderney  // One name starts with the other.
 type Kg = Int where 1 <= it <= 9
-type Day = Int where 1 <= it <= 4  // Tickets come in any order of days, and often tie.
+type Day = Int where 1 <= it <= 5  // Tickets come in any order of days, and often tie.
 type MoisturePercent = Int where 0 <= it <= 99
 
 pub type Step =
-  | deliver(Day, Kg, Pile, Species)
+  | deliver(Day, Kg, Pile, Species, Supplier)
   | transfer(Day, Kg, Pile)
   | withdraw(Day, Kg, Pile)
   | write_off(Day, Kg, Pile, from_top: Bool)
   | test_load(which: u8, MoisturePercent)
+  | change_equipment(Pile, from_top: Bool)
 
 // The piles start with some chips, so that most generated draws have something to take.
 pub const opening_stock: List<Step> = [
-  :deliver(1, 9, :north, :pine),
-  :deliver(2, 5, :north, :birch),
-  :deliver(1, 7, :south, :birch),
-  :deliver(2, 8, :south, :pine),
+  :deliver(1, 9, :north, :pine, :alder),
+  :deliver(2, 5, :north, :birch, :alderney),
+  :deliver(1, 7, :south, :birch, :alder),
+  :deliver(2, 8, :south, :pine, :alderney),
 ]
 
 // `day` is when it was laid in its pile, fed or written off.
-data Kilogram { ticket: Text, species: Species, delivered_day: Int, day: Int }
+data Kilogram { ticket: Text, species: Species, supplier: Supplier, delivered_day: Int, day: Int }
 
 pub data Model {
   piles: List<List<Kilogram>> = [[], []],  // each from its bottom up
+  draws_from_top: List<Bool> = [true, false],
   delivered: List<Kilogram> = [],
   fed: List<Kilogram> = [],
   written_off: List<Kilogram> = [],
@@ -57,46 +61,67 @@ fn status_for(drawn: [Kilogram]) -> Int {
   if drawn.is_empty() { 409 } else { 201 }
 }
 
-// Each of the four days is nine after the last, so that ages cross several bands.
-fn date_of(day: Int) -> Int { 9 * day - 8 }
+fn end_name(from_top: Bool) -> Text {
+  if from_top { "top" } else { "bottom" }
+}
+
+// How long before the reports each day is. So ages fall in every band, and often on its edge.
+table days_ago(day: Int) -> Int {
+  1    => 90
+  2    => 60
+  3    => 30
+  4    => 13
+  else => 7
+}
+
+// The midnight after a scene starts.
+pub fn report_time() -> Moment {
+  time.parse("2027-03-02T00:00:00Z") else panic("a valid time")
+}
+
+fn midnight(day: Int) -> Text { time.format(report_time() - 24h * days_ago(day)) }
 
 // Takes a step in both the model and the server.
 pub fn Model.run(edit self, step: Step, ticket: Str, scale: TestClient, lab: TestClient) {
   match step {
-    :deliver(day, kg, pile, species) => {
-      kilogram = Kilogram { ticket, species, delivered_day: day, day }
+    :deliver(day, kg, pile, species, supplier) => {
+      kilogram = Kilogram { ticket, species, supplier, delivered_day: day, day }
       for _ in 0..kg {
         @delivered.push(kilogram)
         @lay(pile, kilogram)
       }
 
-      reply = clients.deliver(scale, ticket, february(date_of(day)), kg, pile.name, species.name)
+      reply =
+        clients.deliver(scale, ticket, midnight(day), kg, pile.name, species.name, supplier.name)
       expect reply.status() == 201
     }
     :transfer(day, kg, pile) => {
       other: Pile = if pile == :north { :south } else { :north }
-      drawn = @draw(pile, pile == :north, day, kg)
+      drawn = @draw(pile, @draws_from_top[Int(pile)], day, kg)
       for kilogram in drawn { @lay(other, kilogram) }
-      reply = clients.transfer(scale, ticket, february(date_of(day)), kg, pile.name, other.name)
+      reply = clients.transfer(scale, ticket, midnight(day), kg, pile.name, other.name)
       expect reply.status() == status_for(drawn)
     }
     :withdraw(day, kg, pile) => {
-      drawn = @draw(pile, pile == :north, day, kg)
+      drawn = @draw(pile, @draws_from_top[Int(pile)], day, kg)
       @fed.extend(drawn)
-      reply = clients.withdraw(scale, ticket, february(date_of(day)), kg, pile.name)
+      reply = clients.withdraw(scale, ticket, midnight(day), kg, pile.name)
       expect reply.status() == status_for(drawn)
     }
     :write_off(day, kg, pile, from_top) => {
       drawn = @draw(pile, from_top, day, kg)
       @written_off.extend(drawn)
-      end = if from_top { "top" } else { "bottom" }
-      reply = clients.write_off(manager(), ticket, february(date_of(day)), kg, pile.name, end)
+      reply = clients.write_off(manager(), ticket, midnight(day), kg, pile.name, end_name(from_top))
       expect reply.status() == status_for(drawn)
     }
     :test_load(which, percent) => if not @delivered.is_empty() {
       tested = @delivered[Int(which) % @delivered.size].ticket
       @results[tested] = percent
       expect clients.post_moisture(lab, tested, "{percent}").status() == 204
+    }
+    :change_equipment(pile, from_top) => {
+      @draws_from_top[Int(pile)] = from_top
+      clients.add_pile(pile.name, end_name(from_top))
     }
   }
 }
@@ -110,23 +135,54 @@ fn Model.dry_text(self, chips: [Kilogram]) -> Text { "{hundredths(@dry(chips))}0
 
 fn hundredths(count: Int) -> Text { "{count / 100}.{(count % 100).zero_pad(2)}" }
 
-fn Model.expect_blend(self, reply: Reply, path: Str, chips: [Kilogram], date: Int) {
-  untested = chips.filter(kilogram => not @results.has(kilogram.ticket))
-  expect reply.json_at("{path}.provisional") == "{not untested.is_empty()}"
-  expect reply.json_at("{path}.estimated_dry_kg") == @dry_text(untested)
-  expect reply.json_at("{path}.dry_kg") == @dry_text(chips)
-  present = Species.all.filter(species => chips.any(kilogram => kilogram.species == species))
-  for i, species in present {
-    expect reply.text_at("{path}.species.{i}.species") == species.name
-    expect reply.json_at("{path}.species.{i}.dry_kg")
-      == @dry_text(chips.filter(kilogram => kilogram.species == species))
-  }
+// To two places, with a half rounded up.
+fn ratio_text(above: Int, below: Int) -> Text { hundredths((200 * above + below) / (2 * below)) }
 
-  first_day = chips.map(kilogram => kilogram.delivered_day).min() else return
-  expect reply.json_at("{path}.oldest_age_days") == "{date - date_of(first_day)}.00"
-  dry_days = chips.sum(kilogram => @dry([kilogram]) * (date - date_of(kilogram.delivered_day)))
-  expect reply.json_at("{path}.mean_age_days")
-    == hundredths((200 * dry_days + @dry(chips)) / (2 * @dry(chips)))
+fn Model.untested(self, chips: [Kilogram]) -> List<Kilogram> {
+  chips.filter(kilogram => not @results.has(kilogram.ticket))
+}
+
+// The JSON of a species or an age band, or none if it has no chips.
+fn Model.share(self, name: Str, part: [Kilogram], whole: [Kilogram]) -> Text? {
+  if part.is_empty() { return none }
+  "\{{name},\"dry_kg\":{@dry_text(part)},\"percent\":{ratio_text(100 * @dry(part), @dry(whole))}}"
+}
+
+fn Kilogram.age(self, as_of_days_ago: Int) -> Int { days_ago(@delivered_day) - as_of_days_ago }
+
+// All of a blend's JSON.
+fn Model.blend(self, chips: [Kilogram], as_of_days_ago: Int) -> Text {
+  species = Species.all.filter_map(kind => {
+    @share("\"species\":\"{kind}\"", chips.filter(kilogram => kilogram.species == kind), chips)
+  })
+
+  bands = [(0, 7), (7, 14), (14, 30), (30, 60), (60, 90), (90, 999)].filter_map(((start, end)) => {
+    in_band = chips.filter(kilogram => start <= kilogram.age(as_of_days_ago) < end)
+    @share("\"from_days\":{start}", in_band, chips)
+  })
+
+  dry_days = chips.sum(kilogram => @dry([kilogram]) * kilogram.age(as_of_days_ago))
+  mean = if chips.is_empty() { "null" } else { ratio_text(dry_days, @dry(chips)) }
+  oldest = chips.map(kilogram => kilogram.age(as_of_days_ago)).max().map(days => "{days}.00")
+  "\{\"provisional\":{not @untested(chips).is_empty()},\"wet_kg\":{chips.size},"
+    + "\"dry_kg\":{@dry_text(chips)},\"estimated_dry_kg\":{@dry_text(@untested(chips))},"
+    + "\"mean_age_days\":{mean},\"oldest_age_days\":{oldest else "null"},"
+    + "\"species\":[{species.join(",")}],\"ages\":[{bands.join(",")}]}"
+}
+
+// All of the JSON of the balance of some chips.
+fn Model.balance(self, is_counted: fn(Kilogram) -> Bool) -> Text {
+  delivered = @delivered.filter(is_counted)
+  "\{\"provisional\":{not @untested(delivered).is_empty()},"
+    + "\"delivered_dry_kg\":{@dry_text(delivered)},"
+    + "\"remaining_dry_kg\":{@dry_text((@piles[0] + @piles[1]).filter(is_counted))},"
+    + "\"consumed_dry_kg\":{@dry_text(@fed.filter(is_counted))},"
+    + "\"written_off_dry_kg\":{@dry_text(@written_off.filter(is_counted))}}"
+}
+
+// The tickets that delivered these chips.
+fn tickets_of(chips: [Kilogram]) -> List<Text> {
+  Set.of(chips.map(kilogram => kilogram.ticket)).keys().sorted()
 }
 
 data Layer is json.Json { ticket: Text, wet_kg: Size }
@@ -140,21 +196,51 @@ pub fn Model.expect_same_piles(self) {
   }
 }
 
-// Call this at the midnight that starts March 2, which would be February 30.
-pub fn Model.expect_same_reports(self) {
+data Listed is json.Json { ticket: Text }
+data Listing is json.Json { items: List<Listed> }
+
+fn listed_tickets(client: TestClient, path: Str) -> List<Text> {
+  json.decode<Listing>(client.get(path).body).items.map(item => item.ticket).sorted()
+}
+
+fn Model.expect_account(self, client: TestClient, supplier: Supplier, query: Str, days: [Int]) {
+  chips = @delivered.filter(kilogram => {
+    kilogram.supplier == supplier and days.has(kilogram.delivered_day)
+  })
+
+  expect listed_tickets(client, "/suppliers/{supplier}/deliveries?{query}") == tickets_of(chips)
+  dry_kg = (@dry(chips) + 50) / 100
+  expect client.get("/suppliers/{supplier}/tonnage?{query}").body
+    == "\{\"supplier\":\"{supplier}\",\"company\":\"{supplier} Ltd\","
+      + "\"provisional\":{not @untested(chips).is_empty()},\"loads\":{tickets_of(chips).size},"
+      + "\"wet_kg\":{chips.size},\"dry_kg\":{@dry_text(chips)},"
+      + "\"estimated_dry_kg\":{@dry_text(@untested(chips))},"
+      + "\"dry_tonnes\":{dry_kg / 1_000}.{(dry_kg % 1_000).zero_pad(3)}}"
+}
+
+// Call this at `report_time`.
+pub fn Model.expect_same_reports(self, lab: TestClient) {
   for pile in Pile.all {
-    @expect_blend(manager().get("/piles/{pile}"), "blend", @piles[Int(pile)], 30)
+    expect manager().get("/piles/{pile}").json_at("blend") == @blend(@piles[Int(pile)], 0)
   }
 
-  for day in 1..=4 {
-    feed = manager().get("/feed?from={february(date_of(day))}&hours=1")
-    @expect_blend(feed, "hours.0.blend", @fed.filter(kilogram => kilogram.day == day), date_of(day))
+  for day in 1..=5 {
+    expect manager().get("/feed?from={midnight(day)}&hours=1").json_at("hours.0.blend")
+      == @blend(@fed.filter(kilogram => kilogram.day == day), days_ago(day))
   }
 
-  balance = manager().get("/balance")
-  expect balance.json_at("delivered_dry_kg") == @dry_text(@delivered)
-  expect balance.json_at("remaining_dry_kg") == @dry_text(@piles[0] + @piles[1])
-  expect balance.json_at("consumed_dry_kg") == @dry_text(@fed)
-  expect balance.json_at("written_off_dry_kg") == @dry_text(@written_off)
-  expect manager().get("/suppliers/alder/tonnage").json_at("dry_kg") == @dry_text(@delivered)
+  expect manager().get("/balance").body == @balance(_ => true)
+  for ticket in tickets_of(@delivered) {
+    expect manager().get("/deliveries/{ticket}").json_at("balance")
+      == @balance(kilogram => kilogram.ticket == ticket)
+  }
+
+  expect listed_tickets(lab, "/untested") == tickets_of(@untested(@delivered))
+  for supplier in Supplier.all {
+    client = clients.as_supplier(supplier.name)
+    @expect_account(client, supplier, "", [1, 2, 3, 4, 5])
+    @expect_account(client, supplier, "from={midnight(2)}", [2, 3, 4, 5])
+    @expect_account(client, supplier, "to={midnight(2)}", [1])
+    @expect_account(client, supplier, "from={midnight(2)}&to={midnight(4)}", [2, 3])
+  }
 }
