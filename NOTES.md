@@ -19,6 +19,7 @@
 4. Chips leave a pile from the end that its equipment draws from, and only if they were there.
 5. A ticket that was accepted counts exactly once, however often it's sent.
 6. A supplier sees their own tonnage, and nobody else's.
+7. Only the laboratory gives a load a moisture result or alters one, and a result is never dropped.
 
 ## Other rules
 - Layers lie in the order of their tickets' `at`, and in the order of posting if that's the same.

@@ -4,8 +4,9 @@ import error
 import server/auth
 import server/config
 import server/http { SignedIn }
+import server/saved_state { Tx }
 import server/verbs { NoDatabase }
-import ./state { database, Holder }
+import ./state { database, Holder, State }
 
 pub const manager_role = 1
 const key_role = 0
@@ -28,9 +29,18 @@ pub fn sign_in(managers: config.Tokens, request: http.SignInRequest) -> auth.Sig
 }
 
 // Returns none for a manager, and for a key that has just been revoked.
+fn holder_in(state: State, user_id: Str, role: Int) -> Holder? {
+  if role != key_role { return none }
+  state.keys.get(try user_id.strip_prefix(key_prefix))?.holder
+}
+
 fn holder_of(caller: SignedIn<Text>) -> Holder? {
-  if caller.role != key_role { return none }
-  database.state().keys.get(try caller.id.strip_prefix(key_prefix))?.holder
+  holder_in(database.state(), caller.id, caller.role)
+}
+
+// Whether a change is made with one of the laboratory's keys.
+pub fn is_by_lab(state: State, tx: Tx) -> Bool {
+  holder_in(state, tx.user_id, tx.role) is some(:lab)
 }
 
 pub check Scale { pub readonly caller: SignedIn<Text> }

@@ -28,7 +28,9 @@ fn list_untested(_: Lab, request: Request, wanted: Paging) -> Response {
 data LabResult is Json { moisture_percent: Moisture }
 
 fn set_moisture(lab: Lab, request: Request, ticket: TicketId, measured: LabResult) -> Response {
-  database.write(request, lab.caller, (state, _) => {
+  database.write(request, lab.caller, (state, tx) => {
+    // `Lab` has seen to this, but the proof of `State.rules` only knows what a change tests itself.
+    if not access.is_by_lab(state, tx) { fail error.forbidden() }
     _ = error.found(state.yard.loads.get(ticket))
     state.yard.set_moisture(ticket, measured.moisture_percent)
     http.empty(204)

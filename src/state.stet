@@ -3,6 +3,7 @@
 import error
 import server/saved_state { Tx }
 import server/store
+import ./access
 import ./names { Label, Name }
 import ./yard { Portion, Yard }
 
@@ -73,6 +74,23 @@ pub State is saved_state.Stored {
 
     kept_deliveries = tx.keeps_rule("a load's delivery never changes", deliveries_are_fixed)
     proved require kept_deliveries
+
+    // A new load has no result, so this also stops a scale from delivering one that does.
+    results_are_from_lab = access.is_by_lab(before, tx)
+      or yard.loads.all_changes(was.loads, (_, old_load, new_load) => {
+        new_load?.moisture == old_load?.moisture
+      })
+
+    kept_source =
+      tx.keeps_rule("only the laboratory gives or alters a result", results_are_from_lab)
+    proved require kept_source
+
+    results_stay = yard.loads.all_changes(was.loads, (_, old_load, new_load) => {
+      old_load?.moisture is none or new_load?.moisture is not none
+    })
+
+    kept_results = tx.keeps_rule("a result is never dropped", results_stay)
+    proved require kept_results
 
     history_is_fixed = yard.postings.all_old_rows(was.postings, _ => false)
       and yard.feed.all_old_rows(was.feed, _ => false)

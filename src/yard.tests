@@ -1,5 +1,6 @@
 import server/saved_state
-import ./state { State }
+import ./access
+import ./state { ApiKey, Holder, State }
 
 fn day(number: Int) -> Moment { Moment.epoch() + 24h * number }
 
@@ -90,10 +91,21 @@ test "a write-off takes from the end that it names, and feeds nothing" {
 
 // The tests below break each of `State.rules` on purpose. They're here since no other module can.
 
-// Returns the name of the first rule that an edit of the stocked yard breaks.
-fn broken_rule(make_edit: fn(edit Yard)) -> Text? {
-  before = State { yard: stocked_yard() }
-  var after = copy before, tx = saved_state.fake_tx("scale", day(today))
+// The stocked yard, with a result for top-2 and a key of each kind.
+fn stocked_state() -> State {
+  var state = State { yard: stocked_yard() }
+  state.yard.set_moisture("top-2", 40)
+  for (id, holder) in [("scale", Holder.scale), ("lab", :lab), ("alder", :supplier("alder"))] {
+    state.keys.insert(id, ApiKey { label: "A key", holder, hash: id, issued_by: "maja" })
+  }
+
+  state
+}
+
+// Returns the name of the first rule that an edit of the stocked state breaks.
+fn broken_rule(user: Str = "holder:scale", role: Int = 0, make_edit: fn(edit Yard)) -> Text? {
+  before = stocked_state()
+  var after = copy before, tx = saved_state.fake_tx(user, day(today), role)
   make_edit(edit after.yard)
   saved_state.run_rules(before, after, edit tx)
   tx.broken_rule.map(rule => "{rule.text()}")
@@ -119,6 +131,36 @@ test "the mill can't be fed chips that no load lost" {
 test "a load can't be made younger" {
   younger = Load(Delivery { supplier: "alder", species: "pine", wet_kg: 10, at: day(2) })
   expect broken_rule(yard => yard.loads.put("top-1", younger)) == "a load's delivery never changes"
+}
+
+test "only the laboratory can give a load a result, or alter one" {
+  ticket = each("top-1", "top-2")
+  expect broken_rule("holder:lab", yard => yard.set_moisture(ticket, 45)) is none
+  (user, role) = each(
+    ("holder:scale", 0),
+    ("holder:alder", 0),
+    ("holder:revoked", 0),
+    ("lab", 0),
+    ("", 0),
+    ("maja", access.manager_role),
+    ("holder:lab", access.manager_role),
+  )
+
+  expect broken_rule(user, role, yard => yard.set_moisture(ticket, 45))
+    == "only the laboratory gives or alters a result"
+}
+
+test "a scale can't deliver a load that already has a result" {
+  expect broken_rule(yard => {
+    yard.post_ticket("d", 4, 10, :delivery("top", "alder", "pine"))
+    yard.set_moisture("d", 45)
+  }) == "only the laboratory gives or alters a result"
+}
+
+test "not even the laboratory can drop a result" {
+  untested = Load(Delivery { supplier: "alder", species: "pine", wet_kg: 10, at: day(2) })
+  expect broken_rule("holder:lab", yard => yard.loads.put("top-2", untested))
+    == "a result is never dropped"
 }
 
 test "a ticket can't be forgotten" {
