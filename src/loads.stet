@@ -60,10 +60,15 @@ pub fn Load.write_off(edit self, wet_kg: WetKg) {
 
 pub fn Load.is_provisional(self) -> Bool { @moisture is none }
 
+// What claims mean by the dry weight of `wet_kg` of this load's chips: the wet weight less its
+// water, in tenths of a gram. Those are a DryKg's `units`.
+pub spec fn Load.dry_units(self, wet_kg: Int) -> Int {
+  wet_kg * 10_000 - wet_kg * (@moisture?.units else 5_000)
+}
+
 // The dry weight of `wet_kg` of this load's chips.
 pub fn Load.dry_kg(self, wet_kg: PartKg) -> DryKg {
-  // It's the wet weight less its water. Both sides count tenths of a gram.
-  claim result.units == wet_kg * 10_000 - wet_kg * (@moisture?.units else 5_000)
+  claim result.units == @dry_units(wet_kg)
 
   // Chips never weigh more dry than wet, and never dry to nothing.
   claim wet_kg <= result.units <= wet_kg * 10_000

@@ -1,6 +1,8 @@
 // Finds the chips that each report is about.
 import ./balances { Balance }
 import ./blends { Blend, Part }
+import ./loads { Load }
+import ./totals
 import ./yard { Portion, Yard }
 
 fn part_at(yard: Yard, portion: Portion, at: Moment) -> Part {
@@ -24,7 +26,45 @@ pub fn hour_of_feed(yard: Yard, start: Moment) -> Blend {
 
 // Covers every load that was ever delivered.
 pub fn yard_balance(yard: Yard) -> Balance {
+  claim result.is_of(yard.loads.contents())
+
   var balance = Balance()
-  for row in yard.loads.all() { balance.add(row.value()) }
+  spec var counted = SpecMap<Text, Load>()
+  for row in yard.loads.all() {
+    invariant balance.is_of(counted)
+    invariant every ticket: Text {
+      identical(
+        counted.get(ticket),
+        if _rest.rows_left().has(ticket) { none } else { yard.loads.row(ticket) },
+      )
+    }
+
+    balance.add(row.value())
+    spec counted = counted.with_entry(row.key(), row.value())
+  }
+
+  proof {
+    totals.order_is_ignored(
+      counted,
+      yard.loads.contents(),
+      load => load.dry_units(load.delivery.wet_kg),
+    )
+    totals.order_is_ignored(
+      counted,
+      yard.loads.contents(),
+      load => load.dry_units(load.remaining_kg),
+    )
+    totals.order_is_ignored(
+      counted,
+      yard.loads.contents(),
+      load => load.dry_units(load.consumed_kg),
+    )
+    totals.order_is_ignored(
+      counted,
+      yard.loads.contents(),
+      load => load.dry_units(load.written_off_kg),
+    )
+  }
+
   balance
 }
