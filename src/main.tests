@@ -290,6 +290,51 @@ test "a supplier sees the dry tonnage that they delivered in a period" {
   })
 }
 
+test "a load from the first year is in its supplier's tonnage, and a backward period is empty" {
+  with_server(() => {
+    (scale, alder) = (set_up_yard(), as_supplier("alder"))
+    expect deliver(scale, "D1", "0001-01-01T00:00:00Z", 1_000).status() == 201
+    expect deliver(scale, "D2", "2027-03-01T09:04:00Z", 1).status() == 201
+    expect alder.get("/suppliers/alder/tonnage").json_at("dry_tonnes") == "0.501"
+    backward = "from={february(2)}&to=0001-01-01T00:00:00Z"
+    expect alder.get("/suppliers/alder/tonnage?{backward}").int_at("loads") == 0
+  })
+}
+
+test "loads that were weighed at the same time all count, however their tickets sort" {
+  with_server(() => {
+    scale = set_up_yard()
+    tickets = ["D9", "D10", "d1", "D1", "D1-", "D1_", "D1A", "0", "_"]
+    for ticket in tickets {
+      expect deliver(scale, ticket, february(1), 1).status() == 201
+    }
+
+    expect manager().get("/suppliers/alder/tonnage").int_at("loads") == tickets.size
+  })
+}
+
+test "a supplier's pages have only their own loads, even with another's cursor" {
+  with_server(() => {
+    scale = set_up_yard()
+    suppliers = ["acer", "alder", "alder-2"]
+    for supplier in suppliers {
+      add_supplier(supplier)
+      for day in 1..=2 {
+        expect deliver(scale, "{supplier}_{day}", february(day), 1, supplier: supplier).status()
+          == 201
+      }
+    }
+
+    alder = as_supplier("alder")
+    for (owner, tickets) in [("acer", "alder_1 alder_2"), ("alder", "alder_2"), ("alder-2", "")] {
+      cursor = manager().get("/suppliers/{owner}/deliveries?limit=1").text_at("next")
+      page = alder.get("/suppliers/alder/deliveries?cursor={cursor}")
+      listed = List.filled_by(page.int_at("items.size"), i => page.text_at("items.{i}.ticket"))
+      expect listed.join(" ") == tickets
+    }
+  })
+}
+
 test "a supplier sees nothing of another's, even one with a longer form of their name" {
   with_server(() => {
     (scale, alder) = (set_up_yard(), as_supplier("alder"))

@@ -9,6 +9,7 @@ import ./loads { DryKg, Load, Moisture }
 import ./names { Label, Name }
 import ./paging { Paging }
 import ./state { database }
+import ./totals { total }
 import ./yard { Supplier, Yard }
 
 pub fn add_routes(edit router: http.Router<Text>) {
@@ -37,19 +38,34 @@ fn list_suppliers(_: Manager, request: Request, wanted: Paging) -> Response {
 }
 
 // The deliveries at or after `from`, and before `to`.
-data Period is http.Query { from: Moment?, to: Moment? }
+data Period { from: Moment, to: Moment }
+data Dates is http.Query { from: Moment?, to: Moment? }
+
+// The ends of a Moment's range. A ticket's time has a year of four digits, so it lies between them.
+const earliest = Moment.epoch() - 24h * 366 * 20_000
+const latest = Moment.epoch() + 24h * 366 * 20_000
+
+fn Dates.period(self) -> Period { Period { from: @from else earliest, to: @to else latest } }
+
+spec fn is_in(load: Load, supplier: Str, period: Period) -> Bool {
+  load.delivery.supplier == supplier and period.from <= load.delivery.at < period.to
+}
+
+// What claims mean by the loads of a supplier's account.
+spec fn delivered_by(yard: Yard, supplier: Str, period: Period) -> SpecMap<Text, Load> {
+  yard.loads.contents().filter((_, load) => is_in(load, supplier, period))
+}
 
 type LoadWalk = store.Iter<Text, Load, store.InMemory, store.ByIndex<(Text, Moment)>>
 
 // Oldest first. Both of the routes that a supplier may call get their loads here.
-fn loads_of(yard: Yard, account: Account, period: Period) -> LoadWalk {
+inline fn loads_of(yard: Yard, account: Account, period: Period) -> LoadWalk {
   from yard
-  claim not result.has_started
 
-  var loads = yard.loads.all_by(it => it.supplier).under(account.supplier)
-  if period.from is some(start) { loads = loads.from((account.supplier, start)) }
-  if period.to is some(end) { loads = loads.before((account.supplier, end)) }
-  loads
+  yard.loads
+    .all_by(it => it.supplier)
+    .from((account.supplier, period.from))
+    .before((account.supplier, period.to))
 }
 
 type Tonnes = Decimal(3)
@@ -65,17 +81,108 @@ data Tonnage is Json {
   dry_tonnes: Tonnes = 0,       // dry_kg, to the nearest kilogram
 }
 
-fn show_tonnage(account: Account, request: Request, period: Period) -> Tonnage {
-  database.read(request, state => {
-    company = error.found(state.yard.suppliers.get(account.supplier)).company
-    var total = Tonnage { supplier: account.supplier, company }
-    for row in loads_of(state.yard, account, period) { total.add(row.value()) }
-    total
-  })
+// Whether each figure is what its name says, over just these loads.
+spec fn Tonnage.is_of(self, loads: SpecMap<Text, Load>) -> Bool {
+  @provisional == (any ticket: Text { loads.get(ticket) is some(load) and load.moisture is none })
+    and @loads == total(loads, _ => 1)
+    and @wet_kg == total(loads, load => load.delivery.wet_kg)
+    and @dry_kg.units == total(loads, load => load.dry_units(load.delivery.wet_kg))
+    and @estimated_dry_kg.units == total(loads, load => estimated_units(load))
+    and @dry_kg.units >= 0
+    and @dry_tonnes.units == (@dry_kg.units + 5_000) / 10_000
+}
+
+spec fn estimated_units(load: Load) -> Int {
+  if load.moisture is none { load.dry_units(load.delivery.wet_kg) } else { 0 }
+}
+
+fn show_tonnage(account: Account, request: Request, dates: Dates) -> Tonnage {
+  database.read(request, state => tonnage_of(state.yard, account, dates.period()))
+}
+
+fn tonnage_of(yard: Yard, account: Account, period: Period) -> Tonnage {
+  claim fails == not yard.suppliers.has(account.supplier)
+  claim if succeeds { result.supplier == account.supplier }
+  claim if succeeds { result.is_of(delivered_by(yard, account.supplier, period)) }
+
+  company = error.found(yard.suppliers.get(account.supplier)).company
+  var tonnage = Tonnage { supplier: account.supplier, company }
+  var last: Place? = none
+  spec var counted = SpecMap<Text, Load>()
+  for row in loads_of(yard, account, period) {
+    invariant tonnage.has_counted(counted, last) and tonnage.supplier == account.supplier
+    invariant every ticket: Text {
+      if yard.loads.row(ticket) is some(load) and is_in(load, account.supplier, period) {
+        counted.has(ticket) or _rest.rows_left().has(ticket)
+      }
+    }
+
+    invariant every ticket: Text {
+      if counted.get(ticket) is some(load) {
+        identical(yard.loads.row(ticket), some(load)) and is_in(load, account.supplier, period)
+      }
+    }
+
+    prove identical(yard.loads.row(row.key()), some(row.value()))
+    prove row.value().delivery.supplier == account.supplier
+    prove period.from <= row.value().delivery.at < period.to
+    last = tonnage.add_next(row.key(), row.value(), last, proof_only(counted))
+    spec counted = counted.with_entry(row.key(), row.value())
+  }
+
+  spec wanted = delivered_by(yard, account.supplier, period)
+  prove totals.are_same(counted, wanted)
+  proof {
+    totals.order_is_ignored(counted, wanted, _ => 1)
+    totals.order_is_ignored(counted, wanted, load => load.delivery.wet_kg)
+    totals.order_is_ignored(counted, wanted, load => load.dry_units(load.delivery.wet_kg))
+    totals.order_is_ignored(counted, wanted, load => estimated_units(load))
+  }
+
+  tonnage
+}
+
+// Where a load comes among its supplier's: its time, and then its ticket.
+type Place = (Moment, Text)
+
+// Whether this is the tonnage of `counted`, none of which comes after `last`.
+spec fn Tonnage.has_counted(self, counted: SpecMap<Text, Load>, last: Place?) -> Bool {
+  opaque
+  @is_of(counted) and every ticket: Text {
+    if counted.get(ticket) is some(load) {
+      last is some((last_at, last_ticket))
+        and (load.delivery.at < last_at or (load.delivery.at == last_at and ticket <= last_ticket))
+    }
+  }
+}
+
+// A proof doesn't know that a walk of an index gives each row only once, so this checks the order.
+fn Tonnage.add_next(
+  edit self,
+  take ticket: Text,
+  load: Load,
+  last: Place?,
+  counted: ProofOnly<SpecMap<Text, Load>>,
+) -> Place {
+  proved require @has_counted(counted, last)
+  proved require if counted.get(ticket) is some(earlier) { identical(earlier, load) }
+  claim @has_counted(counted.with_entry(old ticket, load), result)
+  claim @supplier == old @supplier
+
+  place = (load.delivery.at, ticket)
+  if last is some(previous) and place <= previous { panic("the index is out of order") }
+  @add(load)
+  place
 }
 
 fn Tonnage.add(edit self, load: Load) {
   claim @provisional == (old @provisional or load.moisture is none)
+  claim @loads == old @loads + 1 and @wet_kg == old @wet_kg + load.delivery.wet_kg
+  claim @dry_kg.units == (old @dry_kg).units + load.dry_units(load.delivery.wet_kg)
+  claim @estimated_dry_kg.units == (old @estimated_dry_kg).units + estimated_units(load)
+  claim if (old @dry_kg).units >= 0 {
+    @dry_kg.units >= 0 and @dry_tonnes.units == (@dry_kg.units + 5_000) / 10_000
+  }
 
   dry_kg = load.dry_kg(load.delivery.wet_kg)
   @loads += 1
@@ -101,19 +208,37 @@ data DeliveryReply {
 
 DeliveryReply is Json { writes_null = true }
 
-fn list_deliveries(account: Account, request: Request, period: Period, wanted: Paging) -> Response {
-  paging.respond(database.read(request, state => {
-    _ = error.found(state.yard.suppliers.get(account.supplier))
-    loads_of(state.yard, account, period).page(wanted.cursor, wanted.limit, (ticket, load) => {
-      DeliveryReply {
-        ticket,
-        at: load.delivery.at,
-        species: load.delivery.species,
-        wet_kg: load.delivery.wet_kg,
-        moisture_percent: load.moisture,
-        dry_kg: load.dry_kg(load.delivery.wet_kg),
-        provisional: load.is_provisional(),
-      }
-    })
-  }))
+fn list_deliveries(account: Account, request: Request, dates: Dates, wanted: Paging) -> Response {
+  paging.respond(
+    database.read(request, state => deliveries_of(state.yard, account, dates.period(), wanted))
+  )
+}
+
+fn deliveries_of(
+  yard: Yard,
+  account: Account,
+  period: Period,
+  wanted: Paging,
+) -> store.Page<DeliveryReply> {
+  // Whatever the cursor is, it lists none of another supplier's loads.
+  claim if succeeds {
+    every item in result.items {
+      yard.loads.row(item.ticket) is some(load) and load.delivery.supplier == account.supplier
+    }
+  }
+
+  _ = error.found(yard.suppliers.get(account.supplier))
+  loads_of(yard, account, period).page(wanted.cursor, wanted.limit, (ticket, load) => {
+    // A proof doesn't know that a page of an index keeps to its range, so the claim rests on this.
+    if load.delivery.supplier != account.supplier { fail error.other("another supplier's load") }
+    DeliveryReply {
+      ticket,
+      at: load.delivery.at,
+      species: load.delivery.species,
+      wet_kg: load.delivery.wet_kg,
+      moisture_percent: load.moisture,
+      dry_kg: load.dry_kg(load.delivery.wet_kg),
+      provisional: load.is_provisional(),
+    }
+  })
 }
