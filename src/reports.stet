@@ -3,25 +3,75 @@ import ./balances { Balance }
 import ./blends { Blend, Part }
 import ./loads { Load }
 import ./totals
-import ./yard { Portion, Yard }
+import ./yard { LayerKey, Portion, Yard }
 
 fn part_at(yard: Yard, portion: Portion, at: Moment) -> Part {
+  claim is_part_of(result, yard, portion, at)
+
   Part { load: yard.load_of(portion), wet_kg: portion.wet_kg, at }
+}
+
+// Whether a part is this portion at this time, with its own load's delivery and result.
+spec fn is_part_of(part: Part, yard: Yard, portion: Portion, at: Moment) -> Bool {
+  yard.loads.row(portion.load) == part.load and part.wet_kg == portion.wet_kg and part.at == at
+}
+
+spec fn is_untested(yard: Yard, portion: Portion) -> Bool {
+  yard.loads.row(portion.load) is some(load) and load.moisture is none
 }
 
 // Returns what's in a pile, and the time of its ages. That's `now`, unless a scale's clock is
 // ahead and has laid chips later than that.
 pub fn pile_profile(yard: Yard, pile: Str, now: Moment) -> (Moment, Blend) {
+  // This ties the reply to the claims of those two functions.
+  claim result.1 == blends.mix(parts_in_pile(yard, pile, result.0))
+  claim result.1.provisional == any key: LayerKey {
+    key.0 == pile and yard.layers.row(key) is some(layer) and is_untested(yard, layer)
+  }
+
+  claim result.0 >= now
+  claim result.0 == now or any key: LayerKey {
+    key.0 == pile and key.1 == result.0 and yard.layers.row(key) is not none
+  }
+
   top = yard.layers.all().under(pile).reversed().limit(1).keys().first()
   as_of = if top is some((_, laid_at, _)) { max(now, laid_at) } else { now }
-  layers = yard.layers.all().under(pile).values()
-  (as_of, blends.mix(layers.map(layer => part_at(yard, layer, as_of))))
+  (as_of, blends.mix(parts_in_pile(yard, pile, as_of)))
+}
+
+// One part for each of the pile's layers, and no others.
+fn parts_in_pile(yard: Yard, pile: Str, as_of: Moment) -> List<Part> {
+  spec layers = yard.layers.entries().filter(((key, _)) => key.0 == pile)
+  claim result.size == layers.size
+  claim every i, part in result { is_part_of(part, yard, layers[i].1, as_of) }
+
+  rows = yard.layers.all().under(pile).to_list()
+  proof totals.is_the_filter(rows, yard.layers.entries(), ((key, _)) => key.0 == pile)
+  rows.map(((_, layer)) => part_at(yard, layer, as_of))
 }
 
 // What was fed in the hour from `start`, with the ages that the chips had as they were fed.
 pub fn hour_of_feed(yard: Yard, start: Moment) -> Blend {
-  fed = yard.feed.all().from(start).before(start + 1h).to_list()
-  blends.mix(fed.map((((at, _), portion)) => part_at(yard, portion, at)))
+  // This ties the reply to the claims of those two functions.
+  claim result == blends.mix(parts_fed(yard, start))
+  claim result.provisional == any key: (Moment, Int) {
+    start <= key.0 < start + 1h
+      and yard.feed.row(key) is some(portion)
+      and is_untested(yard, portion)
+  }
+
+  blends.mix(parts_fed(yard, start))
+}
+
+// One part for each portion that was fed in the hour, and no others.
+fn parts_fed(yard: Yard, start: Moment) -> List<Part> {
+  spec fed = yard.feed.entries().filter(((key, _)) => start <= key.0 < start + 1h)
+  claim result.size == fed.size
+  claim every i, part in result { is_part_of(part, yard, fed[i].1, fed[i].0.0) }
+
+  rows = yard.feed.all().from(start).before(start + 1h).to_list()
+  proof totals.is_the_filter(rows, yard.feed.entries(), ((key, _)) => start <= key.0 < start + 1h)
+  rows.map((((at, _), portion)) => part_at(yard, portion, at))
 }
 
 // Covers every load that was ever delivered.

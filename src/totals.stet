@@ -1,4 +1,4 @@
-// How claims add up some of a table's rows.
+// How claims pick out and add up some of a table's rows.
 
 pub spec fn total<K: Key, V>(rows: SpecMap<K, V>, amount: fn(V) -> Int) -> Int {
   rows.entry_list().sum(entry => amount(entry.value))
@@ -18,5 +18,37 @@ pub proof fn order_is_ignored<K: Key, V>(a: SpecMap<K, V>, b: SpecMap<K, V>, amo
     order_is_ignored(a.without(entry.key), b.without(entry.key), amount)
   } else if b.entry_list().first() is some(other) {
     prove b.has(other.key)
+  }
+}
+
+pub spec fn keys_rise<K: Key + Ordered, V: Exact>(rows: [(K, V)]) -> Bool {
+  every i in 0..rows.size {
+    every j in 0..i { rows[j].0 < rows[i].0 }
+  }
+}
+
+// A walk that has each wanted row and no other, in order, is the table's rows with the rest left
+// out.
+pub proof fn is_the_filter<K: Key + Ordered, V: Exact>(
+  found: [(K, V)],
+  all: [(K, V)],
+  is_wanted: fn((K, V)) -> Bool,
+) {
+  require keys_rise(found), keys_rise(all)
+  require every row in found { all.has(row) and is_wanted(row) }
+  require every row in all {
+    if is_wanted(row) { found.has(row) }
+  }
+
+  decreases all.size
+  claim identical(found, all.filter(is_wanted))
+
+  if all.last() is some(last) {
+    if is_wanted(last) {
+      prove found.size > 0 and identical(found[found.size - 1], last)
+      is_the_filter(found[..found.size - 1], all[..all.size - 1], is_wanted)
+    } else {
+      is_the_filter(found, all[..all.size - 1], is_wanted)
+    }
   }
 }
