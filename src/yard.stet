@@ -1,5 +1,6 @@
 // The yard's books. Other modules can read the tables, and only this one can change them.
 import server/store
+import ./draws { held_kg, is_nearer, was_in }
 import ./loads { Delivery, Load, Moisture, WetKg }
 import ./names { Label, Name, TicketId }
 
@@ -16,6 +17,8 @@ pub data Portion { load: Text, wet_kg: WetKg }
 // A layer's pile, when it was laid there, and a serial number that breaks ties. So a pile's layers
 // are in order from its bottom to its top.
 pub type LayerKey = (Text, Moment, Int)
+
+pub type Layers = store.Table<LayerKey, Portion>
 
 pub type Movement =
   | delivery(pile: Name, supplier: Name, species: Name)
@@ -105,8 +108,33 @@ spec fn totals_grew(
     and after.sum_change(before, load => load.written_off_kg) == written_off
 }
 
+// Whether the yard has the piles and the supplier that a ticket names, and the chips that it draws.
+spec fn Yard.can_carry_out(self, ticket: Ticket) -> Bool {
+  match ticket.movement {
+    :delivery(pile, supplier, _) =>
+      @piles.row(pile) is not none and @suppliers.row(supplier) is not none
+    :transfer(from_pile, to_pile) => from_pile != to_pile
+      and @piles.row(to_pile) is not none
+      and @held_enough(from_pile, ticket.at, ticket.wet_kg)
+    :withdrawal(pile) => @held_enough(pile, ticket.at, ticket.wet_kg)
+    :write_off(pile, _, _) => @held_enough(pile, ticket.at, ticket.wet_kg)
+  }
+}
+
+spec fn Yard.held_enough(self, pile: Str, at: Moment, wet_kg: Int) -> Bool {
+  @piles.row(pile) is not none and held_kg(@layers, pile, at) >= wet_kg
+}
+
 // Moves the chips that a ticket weighed. A ticket that's refused or repeated changes nothing.
 pub fn Yard.post(edit self, id: TicketId, ticket: Ticket, posted_by: Str, now: Moment) -> Outcome {
+  claim succeeds
+    == if (old @postings).row(id) is some(earlier) {
+      earlier.ticket == ticket
+    } else {
+      ticket.at <= now + 5m and (old self).can_carry_out(ticket)
+    }
+
+  claim if succeeds { (result is :already_posted) == (old @postings).has(id) }
   claim if fails or (old @postings).has(id) { identical(self, old self) }
   claim if succeeds { @postings.row(id)?.ticket == ticket }
   claim if succeeds and not (old @postings).has(id) {
@@ -147,6 +175,12 @@ fn Yard.deliver(edit self, id: Str, pile: Str, delivery: Delivery) {
 
 // The chips are laid down in the order that they're picked up.
 fn Yard.transfer(edit self, from_pile: Str, to_pile: Str, at: Moment, wet_kg: WetKg) {
+  claim succeeds
+    == (from_pile != to_pile
+      and (old @piles).has(to_pile)
+      and (old self).held_enough(from_pile, at, wet_kg))
+  claim if fails { identical(self, old self) }
+
   if not @piles.has(to_pile) { fail Refusal.unknown_pile }
   if from_pile == to_pile { fail Refusal.same_pile }
   for cut in @plan_draw(from_pile, @draw_end(from_pile), at, wet_kg) {
@@ -156,6 +190,7 @@ fn Yard.transfer(edit self, from_pile: Str, to_pile: Str, at: Moment, wet_kg: We
 }
 
 fn Yard.withdraw(edit self, pile: Str, at: Moment, wet_kg: WetKg) {
+  claim succeeds == (old self).held_enough(pile, at, wet_kg)
   claim if fails {
     identical(self, old self)
   } else {
@@ -180,6 +215,7 @@ fn Yard.withdraw(edit self, pile: Str, at: Moment, wet_kg: WetKg) {
 
 // Chips may spoil at either end of a pile, so a write-off doesn't go by the pile's equipment.
 fn Yard.write_off(edit self, pile: Str, end: End, at: Moment, wet_kg: WetKg) {
+  claim succeeds == (old self).held_enough(pile, at, wet_kg)
   claim if fails {
     identical(self, old self)
   } else {
@@ -205,14 +241,64 @@ data Cut { layer: LayerKey, wet_kg: WetKg }
 
 spec fn kg_of(cuts: [Cut]) -> Int { cuts.sum(cut => cut.wet_kg) }
 
+// Whether the cut at `index` is from the next layer inward, and any cut before it took a whole
+// layer.
+spec fn is_next_cut(
+  layers: Layers,
+  cuts: [Cut],
+  index: Int,
+  pile: Str,
+  end: End,
+  at: Moment,
+) -> Bool {
+  cut = cuts.get(index) else return false
+  layer = layers.row(cut.layer) else return false
+  was_in(cut.layer, pile, at)
+    and cut.wet_kg <= layer.wet_kg
+    and (if cuts.get(index - 1) is some(previous) {
+      is_nearer(end, previous.layer, cut.layer)
+        and layers.row(previous.layer)?.wet_kg == previous.wet_kg
+    } else {
+      true
+    })
+    and every key: LayerKey {
+      if was_in(key, pile, at) and layers.row(key) is not none and is_nearer(end, key, cut.layer) {
+        cuts.get(index - 1) is some(previous) and not is_nearer(end, previous.layer, key)
+      }
+    }
+}
+
 // Works inward from one end of a pile until it has `wet_kg`. It passes over the layers that were
 // laid after `at`, so a ticket that's posted late can't take chips that hadn't arrived.
 fn Yard.plan_draw(self, pile: Str, end: End, at: Moment, wet_kg: WetKg) -> List<Cut> {
+  claim fails == (held_kg(@layers, pile, at) < wet_kg)
   claim if succeeds { kg_of(result) == wet_kg }
+  claim if succeeds {
+    every index in 0..result.size { is_next_cut(@layers, result, index, pile, end, at) }
+  }
 
+  @check_range(pile, at)
   upward = @layers.all().under(pile).through((pile, at))
   var cuts = List<Cut>(), left: Int = wet_kg
+  spec var uncut = @layers.contents()
   for row in if end is :top { upward.reversed() } else { upward } {
+    invariant left > 0 and kg_of(cuts) + left == wet_kg
+    invariant every index in 0..cuts.size { is_next_cut(@layers, cuts, index, pile, end, at) }
+    invariant if cuts.last() is some(last) { @layers.row(last.layer)?.wet_kg == last.wet_kg }
+    invariant every key: LayerKey {
+      _rest.rows_left().has(key)
+        == (was_in(key, pile, at)
+          and @layers.row(key) is not none
+          and (if cuts.last() is some(last) { is_nearer(end, last.layer, key) } else { true }))
+    }
+
+    invariant every key: LayerKey {
+      if was_in(key, pile, at) { identical(uncut.get(key), _rest.rows_left().get(key)) }
+    }
+
+    invariant kg_of(cuts) + draws.kg_in(uncut, pile, at) == held_kg(@layers, pile, at)
+
+    spec uncut = uncut.without(row.key())
     taken = min(left, row.value().wet_kg)
     cuts.push(Cut { layer: row.key(), wet_kg: taken })
     left -= taken
@@ -220,6 +306,20 @@ fn Yard.plan_draw(self, pile: Str, end: End, at: Moment, wet_kg: WetKg) -> List<
   }
 
   fail Refusal.too_little
+}
+
+// A proof doesn't know where `through` stops among keys of three parts, so this checks the layer on
+// each side of that place.
+fn Yard.check_range(self, pile: Str, at: Moment) {
+  claim every key: LayerKey {
+    @layers.all().under(pile).through((pile, at)).rows_left().has(key)
+      == (was_in(key, pile, at) and @layers.row(key) is not none)
+  }
+
+  inside = @layers.all().under(pile).through((pile, at)).reversed().limit(1).keys().first()
+  outside = @layers.all().under(pile).after((pile, at)).limit(1).keys().first()
+  if inside is some((_, laid_at, _)) and laid_at > at { panic("a range of layers ends too late") }
+  if outside is some((_, laid_at, _)) and laid_at <= at { panic("a range of layers ends too soon") }
 }
 
 // Takes a cut out of its pile. The caller has to put the portion somewhere.
