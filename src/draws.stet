@@ -1,4 +1,5 @@
 // What the claims in yard.stet mean by a pile's weight, and by a draw from one of its ends.
+import ./totals
 import ./yard { End, LayerKey, Layers, Portion }
 
 // Whether a layer was in the pile at that time.
@@ -25,5 +26,74 @@ pub spec fn is_nearer(end: End, key: LayerKey, other: LayerKey) -> Bool {
   match end {
     :top => is_below(other, key)
     :bottom => is_below(key, other)
+  }
+}
+
+// Whether a pile has lost just `wet_kg`, from this end of the layers that it had at that time.
+pub spec fn is_drawn(
+  before: Layers,
+  after: Layers,
+  pile: Str,
+  end: End,
+  at: Moment,
+  wet_kg: Int,
+) -> Bool {
+  held_kg(after, pile, at) == held_kg(before, pile, at) - wet_kg
+    and (every key: LayerKey {
+      key.0 != pile
+        or after.row(key) == before.row(key)
+        or (was_in(key, pile, at) and has_shrunk(before.row(key), after.row(key)))
+    })
+    // No layer is touched while chips are left between it and that end.
+    and every key: LayerKey {
+      every other: LayerKey {
+        if key.0 == pile
+            and after.row(key) != before.row(key)
+            and was_in(other, pile, at)
+            and is_nearer(end, other, key) {
+          after.row(other) is none
+        }
+      }
+    }
+}
+
+spec fn has_shrunk(before: Portion?, after: Portion?) -> Bool {
+  was = before else return false
+  left = after else return true
+  left.load == was.load and left.wet_kg < was.wet_kg
+}
+
+// Whether a pile has gained just `wet_kg`, in new layers that were laid at that time.
+pub spec fn is_laid(before: Layers, after: Layers, pile: Str, at: Moment, wet_kg: Int) -> Bool {
+  held_kg(after, pile, at) == held_kg(before, pile, at) + wet_kg and every key: LayerKey {
+    key.0 != pile or after.row(key) == before.row(key) or (before.row(key) is none and key.1 == at)
+  }
+}
+
+// Whether every pile but these is as it was.
+pub spec fn others_are_kept(before: Layers, after: Layers, pile: Str, second_pile: Str) -> Bool {
+  every key: LayerKey {
+    key.0 == pile or key.0 == second_pile or after.row(key) == before.row(key)
+  }
+}
+
+// Each pile's weight follows a change to one layer.
+pub proof fn weight_follows(before: Layers, after: Layers, key: LayerKey) {
+  require every other: LayerKey {
+    other == key or identical(after.row(other), before.row(other))
+  }
+
+  spec gain = (after.row(key)?.wet_kg else 0) - (before.row(key)?.wet_kg else 0)
+  claim every pile: Text {
+    every at: Moment {
+      held_kg(after, pile, at) - held_kg(before, pile, at)
+        == if was_in(key, pile, at) { gain } else { 0 }
+    }
+  } by {
+    totals.same_rows_same_sum(
+      before.contents().without(key),
+      after.contents().without(key),
+      entry => if was_in(entry.key, pile, at) { entry.value.wet_kg } else { 0 },
+    )
   }
 }

@@ -11,11 +11,23 @@ pub spec fn are_same<K: Key, V>(a: SpecMap<K, V>, b: SpecMap<K, V>) -> Bool {
 // A total doesn't depend on the order in which its rows were found.
 pub proof fn order_is_ignored<K: Key, V>(a: SpecMap<K, V>, b: SpecMap<K, V>, amount: fn(V) -> Int) {
   require are_same(a, b)
-  decreases a.size()
   claim total(a, amount) == total(b, amount)
 
+  same_rows_same_sum(a, b, entry => amount(entry.value))
+}
+
+// The same, for an amount that depends on the key too.
+pub proof fn same_rows_same_sum<K: Key, V>(
+  a: SpecMap<K, V>,
+  b: SpecMap<K, V>,
+  amount: fn(MapEntry<K, V>) -> Int,
+) {
+  require are_same(a, b)
+  decreases a.size()
+  claim a.entry_list().sum(amount) == b.entry_list().sum(amount)
+
   if a.entry_list().first() is some(entry) {
-    order_is_ignored(a.without(entry.key), b.without(entry.key), amount)
+    same_rows_same_sum(a.without(entry.key), b.without(entry.key), amount)
   } else if b.entry_list().first() is some(other) {
     prove b.has(other.key)
   }

@@ -1,6 +1,6 @@
 // The yard's books. Other modules can read the tables, and only this one can change them.
 import server/store
-import ./draws { held_kg, is_nearer, was_in }
+import ./draws { held_kg, is_drawn, is_laid, is_nearer, others_are_kept, was_in }
 import ./loads { Delivery, Load, Moisture, WetKg }
 import ./names { Label, Name, TicketId }
 
@@ -125,6 +125,44 @@ spec fn Yard.held_enough(self, pile: Str, at: Moment, wet_kg: Int) -> Bool {
   @piles.row(pile) is not none and held_kg(@layers, pile, at) >= wet_kg
 }
 
+// Whether the piles, the loads and the feed have changed as a new ticket says.
+spec fn has_carried_out(before: Yard, after: Yard, id: Str, ticket: Ticket) -> Bool {
+  (at, wet_kg) = (ticket.at, ticket.wet_kg)
+  match ticket.movement {
+    :delivery(pile, supplier, species) => after.loads.row(id)?.delivery
+        == Delivery { supplier, species, wet_kg, at }
+      and is_laid(before.layers, after.layers, pile, at, wet_kg)
+      and others_are_kept(before.layers, after.layers, pile, pile)
+      and identical(after.feed, before.feed)
+    :transfer(from_pile, to_pile) => is_drawn_by_equipment(before, after, from_pile, at, wet_kg)
+      and is_laid(before.layers, after.layers, to_pile, at, wet_kg)
+      and others_are_kept(before.layers, after.layers, from_pile, to_pile)
+      and identical(after.loads, before.loads)
+      and identical(after.feed, before.feed)
+    :withdrawal(pile) => is_drawn_by_equipment(before, after, pile, at, wet_kg)
+      and others_are_kept(before.layers, after.layers, pile, pile)
+      and is_fed_only_at(before, after, at)
+    :write_off(pile, end, _) => is_drawn(before.layers, after.layers, pile, end, at, wet_kg)
+      and others_are_kept(before.layers, after.layers, pile, pile)
+      and identical(after.feed, before.feed)
+  }
+}
+
+spec fn is_drawn_by_equipment(
+  before: Yard,
+  after: Yard,
+  pile: Str,
+  at: Moment,
+  wet_kg: Int,
+) -> Bool {
+  before.piles.row(pile) is some(row)
+    and is_drawn(before.layers, after.layers, pile, row.draws_from, at, wet_kg)
+}
+
+spec fn is_fed_only_at(before: Yard, after: Yard, at: Moment) -> Bool {
+  every key: (Moment, Int) { key.0 == at or after.feed.row(key) == before.feed.row(key) }
+}
+
 // Moves the chips that a ticket weighed. A ticket that's refused or repeated changes nothing.
 pub fn Yard.post(edit self, id: TicketId, ticket: Ticket, posted_by: Str, now: Moment) -> Outcome {
   claim succeeds
@@ -137,6 +175,7 @@ pub fn Yard.post(edit self, id: TicketId, ticket: Ticket, posted_by: Str, now: M
   claim if succeeds { (result is :already_posted) == (old @postings).has(id) }
   claim if fails or (old @postings).has(id) { identical(self, old self) }
   claim if succeeds { @postings.row(id)?.ticket == ticket }
+  claim if succeeds and not (old @postings).has(id) { has_carried_out(old self, self, id, ticket) }
   claim if succeeds and not (old @postings).has(id) {
     totals_grew(
       old @loads,
@@ -180,10 +219,22 @@ fn Yard.transfer(edit self, from_pile: Str, to_pile: Str, at: Moment, wet_kg: We
       and (old @piles).has(to_pile)
       and (old self).held_enough(from_pile, at, wet_kg))
   claim if fails { identical(self, old self) }
+  claim if succeeds { is_drawn_by_equipment(old self, self, from_pile, at, wet_kg) }
+  claim if succeeds { is_laid(old @layers, @layers, to_pile, at, wet_kg) }
+  claim others_are_kept(old @layers, @layers, from_pile, to_pile)
 
   if not @piles.has(to_pile) { fail Refusal.unknown_pile }
   if from_pile == to_pile { fail Refusal.same_pile }
-  for cut in @plan_draw(from_pile, @draw_end(from_pile), at, wet_kg) {
+  end = @draw_end(from_pile)
+  cuts = @plan_draw(from_pile, end, at, wet_kg)
+  for done, cut in cuts {
+    invariant has_lifted(old @layers, @layers, cuts, done, from_pile, end, at)
+    invariant held_kg(@layers, from_pile, at)
+      == held_kg(old @layers, from_pile, at) - kg_of(cuts[..done])
+    invariant is_laid(old @layers, @layers, to_pile, at, kg_of(cuts[..done]))
+    invariant others_are_kept(old @layers, @layers, from_pile, to_pile)
+
+    prove is_next_cut(old @layers, cuts, done, from_pile, end, at)
     portion = @lift(cut)
     @lay(to_pile, at, portion)
   }
@@ -197,8 +248,16 @@ fn Yard.withdraw(edit self, pile: Str, at: Moment, wet_kg: WetKg) {
     totals_grew(old @loads, @loads, 0, wet_kg, 0)
   }
 
-  cuts = @plan_draw(pile, @draw_end(pile), at, wet_kg)
+  claim if succeeds { is_drawn_by_equipment(old self, self, pile, at, wet_kg) }
+  claim others_are_kept(old @layers, @layers, pile, pile) and is_fed_only_at(old self, self, at)
+
+  end = @draw_end(pile)
+  cuts = @plan_draw(pile, end, at, wet_kg)
   for done, cut in cuts {
+    invariant has_lifted(old @layers, @layers, cuts, done, pile, end, at)
+    invariant held_kg(@layers, pile, at) == held_kg(old @layers, pile, at) - kg_of(cuts[..done])
+    invariant others_are_kept(old @layers, @layers, pile, pile)
+      and is_fed_only_at(old self, self, at)
     invariant totals_grew(old @loads, @loads, 0, kg_of(cuts[..done]), 0)
 
     // Earlier feed is left alone, as `State.rules` demands.
@@ -206,6 +265,7 @@ fn Yard.withdraw(edit self, pile: Str, at: Moment, wet_kg: WetKg) {
       (old @feed).row(key) is none or @feed.row(key) == (old @feed).row(key)
     }
 
+    prove is_next_cut(old @layers, cuts, done, pile, end, at)
     portion = @lift(cut)
     @update_load(portion.load, load => load.consume(portion.wet_kg))
     @last_serial += 1
@@ -222,11 +282,18 @@ fn Yard.write_off(edit self, pile: Str, end: End, at: Moment, wet_kg: WetKg) {
     totals_grew(old @loads, @loads, 0, 0, wet_kg)
   }
 
+  claim if succeeds { is_drawn(old @layers, @layers, pile, end, at, wet_kg) }
+  claim others_are_kept(old @layers, @layers, pile, pile)
+
   if not @piles.has(pile) { fail Refusal.unknown_pile }
   cuts = @plan_draw(pile, end, at, wet_kg)
   for done, cut in cuts {
     invariant totals_grew(old @loads, @loads, 0, 0, kg_of(cuts[..done]))
+    invariant has_lifted(old @layers, @layers, cuts, done, pile, end, at)
+    invariant held_kg(@layers, pile, at) == held_kg(old @layers, pile, at) - kg_of(cuts[..done])
+    invariant others_are_kept(old @layers, @layers, pile, pile)
 
+    prove is_next_cut(old @layers, cuts, done, pile, end, at)
     portion = @lift(cut)
     @update_load(portion.load, load => load.write_off(portion.wet_kg))
   }
@@ -266,6 +333,38 @@ spec fn is_next_cut(
         cuts.get(index - 1) is some(previous) and not is_nearer(end, previous.layer, key)
       }
     }
+}
+
+// Whether the first `done` cuts have been lifted out of the pile, and nothing else in it has
+// changed.
+spec fn has_lifted(
+  before: Layers,
+  after: Layers,
+  cuts: [Cut],
+  done: Int,
+  pile: Str,
+  end: End,
+  at: Moment,
+) -> Bool {
+  every key: LayerKey {
+    key.0 != pile
+      or if cuts.get(done - 1) is some(cut) and key == cut.layer {
+        is_rest_of(before.row(key), cut.wet_kg, after.row(key))
+      } else if cuts.get(done - 1) is some(cut)
+          and was_in(key, pile, at)
+          and is_nearer(end, key, cut.layer) {
+            after.row(key) is none
+          } else {
+            after.row(key) == before.row(key)
+          }
+  }
+}
+
+// Whether `after` is what's left of a layer when `wet_kg` has been taken from it.
+spec fn is_rest_of(before: Portion?, wet_kg: Int, after: Portion?) -> Bool {
+  layer = before else return false
+  rest = after else return layer.wet_kg == wet_kg
+  rest.load == layer.load and rest.wet_kg == layer.wet_kg - wet_kg
 }
 
 // Works inward from one end of a pile until it has `wet_kg`. It passes over the layers that were
@@ -324,6 +423,16 @@ fn Yard.check_range(self, pile: Str, at: Moment) {
 
 // Takes a cut out of its pile. The caller has to put the portion somewhere.
 fn Yard.lift(edit self, cut: Cut) -> Portion {
+  claim result.wet_kg == cut.wet_kg and result.load == (old @layers).row(cut.layer)?.load
+  claim is_rest_of((old @layers).row(cut.layer), cut.wet_kg, @layers.row(cut.layer))
+  claim @layers.differs_only_at(old @layers, cut.layer)
+  claim every pile: Text {
+    every at: Moment {
+      held_kg(@layers, pile, at)
+        == held_kg(old @layers, pile, at) - if was_in(cut.layer, pile, at) { cut.wet_kg } else { 0 }
+    }
+  }
+
   layer = @layers.get(cut.layer) else panic("a plan cuts each layer once")
   if cut.wet_kg == layer.wet_kg {
     @layers.remove(cut.layer)
@@ -331,13 +440,22 @@ fn Yard.lift(edit self, cut: Cut) -> Portion {
     @layers.put(cut.layer, Portion { ..layer, wet_kg: layer.wet_kg - cut.wet_kg })
   }
 
+  proof draws.weight_follows(old @layers, @layers, cut.layer)
   Portion { ..layer, wet_kg: cut.wet_kg }
 }
 
 // Lays a portion on what was the top of the pile at that time.
 fn Yard.lay(edit self, pile: Str, at: Moment, take portion: Portion) {
+  claim (old @layers).row((pile, at, @last_serial)) is none
+  claim @layers.differs_only_at(old @layers, (pile, at, @last_serial))
+  claim every other: Text {
+    held_kg(@layers, other, at)
+      == held_kg(old @layers, other, at) + if other == pile { (old portion).wet_kg } else { 0 }
+  }
+
   @last_serial += 1
   @layers.insert((pile, at, @last_serial), portion)
+  proof draws.weight_follows(old @layers, @layers, (pile, at, @last_serial))
 }
 
 fn Yard.update_load(edit self, ticket: Str, change: fn(edit Load)) {
