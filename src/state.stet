@@ -114,6 +114,13 @@ pub State is saved_state.Stored {
     ) and yard.feed.all_changes(was.feed, ((at, _), _, portion) => had_arrived(yard, portion, at))
 
     tx.guard_rule("no chips are laid or fed before their delivery", no_negative_age)
+
+    // The totals above are the same whichever pile has the chips, and in whatever order.
+    moves_have_tickets = yard.layers.all_changes(was.layers, (_, _, _) => false)
+      or not yard.postings.all_changes(was.postings, (_, _, _) => false)
+
+    kept_layers = tx.keeps_rule("no layer changes without a new ticket", moves_have_tickets)
+    proved require kept_layers
   }
 }
 

@@ -181,3 +181,12 @@ test "chips can't be moved before they arrive" {
     yard.lay("bottom", day(0), portion)
   }) == "no chips are laid or fed before their delivery"
 }
+
+test "chips can't change piles, or places in one, without a ticket" {
+  expect broken_rule(yard => yard.post_ticket("t", 4, 1, :transfer("top", "bottom"))) is none
+  pile = each("top", "bottom")
+  expect broken_rule(yard => {
+    portion = yard.lift(one_kg())
+    yard.lay(pile, day(4), portion)
+  }) == "no layer changes without a new ticket"
+}
