@@ -72,6 +72,12 @@ The last of those prints this, on one line:
   `limit` for up to 1,000 items.
 - **An error** is `{"error":…,"message":…}`. A ticket can get 409 `ticket_reused` or `too_little`,
   or 422 `unknown_pile`, `unknown_supplier`, `same_pile` or `in_the_future`.
+- **One ticket can draw only so many layers,** since a change gets about a second of CPU time. Past
+  that it gets 422 `over_cpu` and changes nothing, so post its weight as several smaller tickets, for
+  which its id is still free. The limit depends on the machine and its load. On ours, a withdrawal
+  across 10,000 layers took under 0.2 s, one across 50,000 was refused now and then, and one across
+  150,000 always was. So keep a draw to about 10,000 layers. The reply's message names a limit of
+  250 ms, which is that of a request, and not of its change.
 
 NOTES.md has the open questions and the finer rules.
 
@@ -98,3 +104,14 @@ The proofs trust the library that stores the rows.
   tested.
 - **Which layers a draw takes, and where a transfer lays them,** is only tested, against a model that
   follows every kilogram.
+
+## Checking it
+
+    stet prove --thorough
+    stet test --thorough --scripts
+
+slow/deep_pile.stet tests `over_cpu` on a pile of 500,000 layers. It takes over a minute, so it's
+run by hand:
+
+    stet build && stet build slow/deep_pile.stet -o tmp/deep_pile
+    PROGRAM=$PWD/tmp/main DATA=$(mktemp -d) PORT=8081 URL=http://127.0.0.1:8081 tmp/deep_pile

@@ -1,63 +1,12 @@
 // Runs the built server on real sockets and files. One ticket of the greatest weight that's allowed
 // draws a pile of 10,000 loads, and the books have to be the same after a kill.
 import exec
-import json { Json }
-import settings
-import tasks
-import web
-
-data IssuedKey is Json { token: Text }
-
-const manager_token = "a-token-for-this-script"
-const load_count = 10_000
-const load_kg = 10_000
-const scale_count = 20
-
-// Starts the server, and waits until it says that it's ready.
-fn start() -> exec.Child {
-  program = settings.program("PROGRAM") else panic("PROGRAM isn't set")
-  options = exec.Start {
-    output: :pipe,
-    error: :inherit,
-    overrides: exec.any_environment(),
-    env: [exec.Variable { name: "MANAGER_TOKENS", value: "maja:{manager_token}" }],
-  }
-
-  :started(server) = exec.start(program, options) else panic("the server didn't start")
-  if Exec.stream(server, :output)?.next() is none { panic("the server didn't start") }
-  server
-}
-
-fn send(client: web.Client, method: Str, path: Url, body: Str) {
-  _ = client.request(path, web.Request { method, body: :bytes("application/json", body.bytes) })
-}
-
-fn expect_in(client: web.Client, path: Url, wanted: Str) {
-  body = client.get(path).text()
-  if not body.contains(wanted) { panic("{path} should have {wanted}, and is {body}") }
-}
-
-fn deliver(scale: web.Client, number: Int) {
-  ticket = json.object().put("ticket", "D{number}").put("at", "2025-01-01T00:00:00.000001Z")
-  chips = ticket.put("wet_kg", load_kg).put("pile", "north").put("supplier", "alder")
-  send(scale, "POST", "/deliveries", chips.put("species", "pine").finish())
-}
+import ./real_server { expect_in, fill_north, send, set_up_yard, start }
 
 fn main() {
-  url = settings.url("URL") else panic("URL isn't set")
   var server = start()
-  manager = web.Client { site: web.site(url), auth: web.bearer_from_secret(manager_token, url) }
-  for pile in ["north", "south"] {
-    send(manager, "PUT", "/piles/{pile}", `{"draws_from":"top"}`)
-  }
-
-  send(manager, "PUT", "/suppliers/alder", `{"company":"Alder"}`)
-  token = manager.post_json<IssuedKey>("/keys", `{"label":"Gate","role":"scale"}`).token
-  scale = web.Client { site: web.site(url), auth: web.bearer_from_secret(token, url) }
-  _ = tasks.map_index(scale_count, first => {
-    for number in first..load_count by scale_count { deliver(scale, number) }
-  })
-
+  (manager, scale) = set_up_yard()
+  fill_north(scale, load_count: 10_000, load_kg: 10_000)
   send(
     scale,
     "POST",
