@@ -424,6 +424,45 @@ test "no supplier can tell that another has delivered" {
   })
 }
 
+test "no supplier can tell another's moisture" {
+  two_worlds.run(with_server, worlds => {
+    (scale, lab) = (set_up_yard(), with_key("lab"))
+    add_supplier("birchwood")
+    expect deliver(scale, "D1", february(1), 1_000).status() == 201
+    expect deliver(scale, "D2", february(1), 1_000, supplier: "birchwood").status() == 201
+    _ = worlds.secretly(
+      owner: as_supplier("alder"),
+      outsiders: [as_supplier("birchwood"), anonymous()],
+      () => post_moisture(lab, "D1", "45"),
+    )
+  })
+}
+
+test "a supplier can't tell where their load went" {
+  two_worlds.run(with_server, worlds => {
+    scale = set_up_yard()
+    expect deliver(scale, "D1", february(1), 1_000).status() == 201
+    _ = worlds.secretly(owner: manager(), outsiders: [as_supplier("alder")], () => {
+      expect transfer(scale, "T1", february(2), 300, "north", "south").status() == 201
+      expect write_off(manager(), "X1", february(3), 100).status() == 201
+      withdraw(scale, "W1", february(3), 100)
+    })
+  })
+}
+
+test "the laboratory can't tell whose load it tests, or what the load weighs" {
+  two_worlds.run(with_server, worlds => {
+    scale = set_up_yard()
+    add_supplier("birchwood")
+    _ = worlds.secretly_either(
+      owner: manager(),
+      outsiders: [with_key("lab")],
+      () => deliver(scale, "D1", february(1), 1_000),
+      () => deliver(scale, "D1", february(1), 2_000, supplier: "birchwood"),
+    )
+  })
+}
+
 type Steps = List<Step> where it.size <= 30
 
 test "the server agrees with a model that follows every kilogram" (steps: Steps) {
