@@ -442,11 +442,14 @@ test "a supplier can't tell where their load went" {
   two_worlds.run(with_server, worlds => {
     scale = set_up_yard()
     expect deliver(scale, "D1", february(1), 1_000).status() == 201
-    _ = worlds.secretly(owner: manager(), outsiders: [as_supplier("alder")], () => {
+    alder = as_supplier("alder")
+    _ = worlds.secretly(owner: manager(), outsiders: [alder], () => {
       expect transfer(scale, "T1", february(2), 300, "north", "south").status() == 201
       expect write_off(manager(), "X1", february(3), 100).status() == 201
       withdraw(scale, "W1", february(3), 100)
     })
+
+    expect write_off(alder, "X1", february(4), 1_000).status() == 403
   })
 }
 
@@ -475,6 +478,9 @@ test "the server agrees with a model that follows every kilogram" (steps: Steps)
       yard.run(step, "T{number}", scale, lab)
       yard.expect_same_piles()
     }
+
+    power_loss()
+    start([])
 
     // A wait is in whole milliseconds, and could otherwise end just before a band's edge.
     wait(model.report_time() + 1ms - Clock.now())
