@@ -455,14 +455,16 @@ test "a supplier can't tell where their load went" {
 
 test "the laboratory can't tell whose load it tests, or what the load weighs" {
   two_worlds.run(with_server, worlds => {
-    scale = set_up_yard()
+    (scale, lab) = (set_up_yard(), with_key("lab"))
     add_supplier("birchwood")
     _ = worlds.secretly_either(
       owner: manager(),
-      outsiders: [with_key("lab")],
+      outsiders: [lab],
       () => deliver(scale, "D1", february(1), 1_000),
       () => deliver(scale, "D1", february(1), 2_000, supplier: "birchwood"),
     )
+
+    expect write_off(lab, "X1", february(2), 1_500).status() == 403
   })
 }
 
