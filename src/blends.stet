@@ -224,7 +224,6 @@ fn mean_age(parts: [Part], total: DryKg) -> Duration? {
   weighted = parts.sum(part => i128(part.dry_kg().units) * i128(part.age().seconds()))
   prove weighted == parts.sum(part => part.units() * part.seconds_old())
   proof weights_are_bounded(parts)
-  prove 0 <= weighted / total.units <= max_seconds
   Duration.from_seconds(Int(weighted / i128(total.units)))
 }
 
@@ -241,7 +240,6 @@ proof fn weights_are_bounded(parts: [Part]) {
   if parts.last() is some(part) {
     weights_are_bounded(parts[..parts.size - 1])
     prove part.units() >= 1 and 0 <= part.seconds_old() <= max_seconds
-    prove 0 <= part.units() * part.seconds_old() <= part.units() * max_seconds
   }
 }
 

@@ -28,8 +28,6 @@ pub proof fn same_rows_same_sum<K: Key, V>(
 
   if a.entry_list().first() is some(entry) {
     same_rows_same_sum(a.without(entry.key), b.without(entry.key), amount)
-  } else if b.entry_list().first() is some(other) {
-    prove b.has(other.key)
   }
 }
 
@@ -57,7 +55,6 @@ pub proof fn is_the_filter<K: Key + Ordered, V: Exact>(
 
   if all.last() is some(last) {
     if is_wanted(last) {
-      prove found.size > 0 and identical(found[found.size - 1], last)
       is_the_filter(found[..found.size - 1], all[..all.size - 1], is_wanted)
     } else {
       is_the_filter(found, all[..all.size - 1], is_wanted)
