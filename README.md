@@ -83,27 +83,51 @@ NOTES.md has the open questions and the finer rules.
 
 ## What's proved, and what isn't
 
-The proofs trust the library that stores the rows.
+The proofs trust the library that stores the rows, and say nothing of a request that panics or runs
+out of time or memory, which saves nothing. They stop at the handlers: turning a request into a
+ticket, a result, a period or a list of hours, and a report into JSON, is only tested.
 
-- **Dry weight is never lost.** It's proved that the conversion is exact, that in every balance
-  delivered equals remaining plus consumed plus written off, and that no route can make the piles or
-  the feed disagree with what remains or was consumed of any load. That a balance counts every load
-  is only tested.
-- **Moving chips never resets their age.** It's proved that no route can change a load's time of
-  delivery, or pass weight from one load to another. Working out the ages and bands from that time
-  is only tested. That no chips are moved or fed before their delivery is checked on every change.
-- **A blend is provisional exactly when one of its loads has no result.** That's proved, and so is
-  that its species and its age bands each add up to its dry weight. Finding the chips that belong to
-  a pile or an hour is only tested.
-- **A ticket counts once.** It's proved that a repeated or refused ticket changes nothing, that an
-  accepted delivery, withdrawal or write-off moves the yard's wet totals by just its weight, and
-  that no route can change a past ticket or past feed. That good tickets are accepted, and survive
-  crashes and disk faults, is only tested.
+- **Dry weight is never lost.** It's proved that the conversion is exact, and that in every balance
+  delivered equals remaining plus consumed plus written off. It's proved that the yard's balance
+  counts every load once, and that each figure is the dry weight that its name says. No route can
+  make the piles or the feed disagree with what remains or was consumed of any load.
+- **Moving chips never resets their age.** It's proved that a load has its ticket's time, and that no
+  route can change that time or pass weight from one load to another. A blend's oldest age, mean age
+  and age bands are proved to count from it. That no chips are moved or fed before their delivery is
+  checked on every change.
+- **A blend has all of its pile's or hour's chips, and no others.** That's proved, and so is that it's
+  provisional exactly when one of their loads has no result, and that its weights, shares and
+  percentages are those of these chips. The order in which species and bands are listed is only
+  tested, and so are the lists of a pile's layers and of the untested loads.
+- **Only the laboratory sets a load's moisture.** It's proved that no route gives or alters a result
+  unless its caller has a laboratory's key, and that none drops one. The routes and the rule share
+  the function that finds a caller's key, which is only tested. So is that the result that's saved
+  is the one that was sent.
+- **A ticket is accepted exactly when it can be carried out.** It's proved that a new one is accepted
+  if its piles and supplier exist, a transfer's two piles differ, its time is at most five minutes
+  ahead, and the pile that it draws from still has enough of what it held at that time. Any other is
+  refused. Which error it gets is only tested, and `over_cpu` only by slow/deep_pile.stet.
+- **A ticket moves just what it weighs.** It's proved that a draw takes its weight from the right end
+  of its pile, touches no layer while another is in the way, and leaves later layers alone. A
+  delivery or a transfer adds its weight to its pile, a withdrawal feeds the mill at its own time,
+  and no other pile changes. This and the point above rest on the store's finding the layers that
+  were laid by the ticket's time, which is checked on every draw. The order in which layers with the
+  same time are laid, as a transfer's are, is only tested.
+- **A ticket counts once.** It's proved that a repeated or refused ticket changes nothing, and that an
+  accepted one moves the yard's wet totals by just its weight. No route can change a past ticket or
+  past feed, or change a layer without a new ticket. What a ticket does is proved of `Yard.post`,
+  the only way in today. For any other way, the totals are checked on every change, but the piles and
+  ends aren't. That tickets survive crashes, disk faults and races is only tested.
 - **A supplier sees only their own tonnage.** The decision on who may open a supplier's account is
-  proved. Signing in, finding the account's loads and keeping each key to its own routes are only
-  tested.
-- **Which layers a draw takes, and where a transfer lays them,** is only tested, against a model that
-  follows every kilogram.
+  proved. So is that each figure of a tonnage is over all of that supplier's loads in the period, and
+  no others. That no load comes twice in it, and that a page of deliveries has nobody else's, are
+  checked on every call. Signing in, keeping each key to its own routes, and the rest of a page of
+  deliveries are only tested. So is that no reply or refusal tells a supplier of another's loads or
+  of where their own went, or tells the laboratory a load's supplier or weight.
+
+The tests also compare the server with a model that follows every kilogram, through generated
+tickets, results and changes of equipment. They compare the piles after each step, and after a power
+cut each figure of the blends, the balances and two suppliers' tonnages.
 
 ## Checking it
 
