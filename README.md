@@ -84,8 +84,8 @@ NOTES.md has the open questions and the finer rules.
 ## What's proved, and what isn't
 
 The proofs trust the library that stores the rows, and say nothing of a request that panics or runs
-out of time or memory, which saves nothing. They stop at the handlers: turning a request into a
-ticket, a result, a period or a list of hours, and a report into JSON, is only tested.
+out of time or memory. They stop at the handlers: turning a request into a ticket, a result, a period
+or a list of hours, and a report into JSON, is only tested.
 
 - **Dry weight is never lost.** It's proved that the conversion is exact, and that in every balance
   delivered equals remaining plus consumed plus written off. It's proved that the yard's balance
