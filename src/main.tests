@@ -1,5 +1,6 @@
 // These tests run the real server on a simulated network, disk and clock.
 import tasks
+import time
 import server/access_test { Customer }
 import server/request_search
 import server/scenarios { Reply, TestClient, anonymous, power_loss, start, wait }
@@ -99,6 +100,21 @@ test "a delivery is refused unless a scale posts it, and it makes sense" {
       == "unknown_supplier"
     expect deliver(scale, "D1", "2027-03-01T09:06:00Z", 1).text_at("error") == "in_the_future"
     expect deliver(scale, "D1", "2027-03-01T09:04:00Z", 1).status() == 201
+  })
+}
+
+test "a time before the year 0 is refused, so the laboratory can still read its list" {
+  with_server(() => {
+    (scale, lab) = (set_up_yard(), with_key("lab"))
+    expect deliver(scale, "D1", "0000-01-01T00:00:00Z", 1_000).status() == 201
+    at = each(
+      "0000-01-01T00:00:00+01:00",
+      "-000001-12-31T23:59:59.999999Z",
+      "-002027-02-01T00:00:00Z",
+    )
+    reply = deliver(scale, "D2", at, 1_000)
+    expect time.parse(lab.get("/untested").text_at("items.0.delivered_at")) is not none
+    expect reply.status() == 422 and reply.text_at("error") == "too_long_ago"
   })
 }
 
