@@ -1,6 +1,7 @@
 // The stored data, and the rules that it follows. Rows are kept in memory, and each change is
 // synced to a log on disk before its response is sent.
 import error
+import time
 import server/saved_state { Tx }
 import server/store
 import ./access
@@ -114,6 +115,22 @@ pub State is saved_state.Stored {
     ) and yard.feed.all_changes(was.feed, ((at, _), _, portion) => had_arrived(yard, portion, at))
 
     tx.guard_rule("no chips are laid or fed before their delivery", no_negative_age)
+
+    // RFC 3339 can't write an earlier time, so it would spoil every list that showed it. Layers and
+    // feed are no earlier than their load, by the rule above.
+    times_can_be_shown = yard.postings.all_new_values(
+      was.postings,
+      posting => posting.ticket.at,
+      at => at.ms() >= time.min_millis,
+    )
+      and yard.loads.all_new_values(
+        was.loads,
+        load => load.delivery.at,
+        at => at.ms() >= time.min_millis,
+      )
+
+    kept_times = tx.keeps_rule("no ticket or load dates from before the year 0", times_can_be_shown)
+    proved require kept_times
 
     // The totals above are the same whichever pile has the chips, and in whatever order.
     moves_have_tickets = yard.layers.all_changes(was.layers, (_, _, _) => false)

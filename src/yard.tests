@@ -1,3 +1,4 @@
+import time
 import server/saved_state
 import ./access
 import ./state { ApiKey, Holder, State }
@@ -180,6 +181,22 @@ test "chips can't be moved before they arrive" {
     portion = yard.lift(one_kg())
     yard.lay("bottom", day(0), portion)
   }) == "no chips are laid or fed before their delivery"
+}
+
+test "no time that RFC 3339 can't write gets into the books" {
+  too_early = Moment.from_ms(time.min_millis) - 1us
+  (ticket_at, load_at) = each((too_early, day(4)), (day(4), too_early))
+  ticket = Ticket { at: ticket_at, wet_kg: 10, movement: :delivery("top", "alder", "pine") }
+  expect broken_rule(yard => {
+    yard.deliver("d", "top", Delivery {
+      supplier: "alder",
+      species: "pine",
+      wet_kg: 10,
+      at: load_at,
+    })
+
+    yard.postings.insert("d", Posting { ticket, posted_by: "scale", posted_at: day(today) })
+  }) == "no ticket or load dates from before the year 0"
 }
 
 test "chips can't change piles, or places in one, without a ticket" {
