@@ -28,8 +28,9 @@
   it is refused.
 - A late ticket doesn't redo the draws that were posted before it. A late withdrawal adds to the
   hour in which it was weighed, so a past hour can still grow.
-- A ticket's `at` may be up to five minutes ahead of the server's clock, and any time in the past.
-  So opening stock is posted as deliveries with their real dates.
+- A ticket's `at` may be up to five minutes ahead of the server's clock, and any time in the past back
+  to the year 0 in UTC, where RFC 3339 starts. So opening stock is posted as deliveries with their
+  real dates.
 - A transfer lays chips on top of the other pile in the order that it picks them up.
 - A draw uses the equipment that its pile has when the ticket is posted.
 - Ticket ids are shared by the whole yard, so each scale needs a prefix of its own. They have up to

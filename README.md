@@ -71,7 +71,7 @@ The last of those prints this, on one line:
 - **A list** is `{"items":[…],"next":…}`. Pass `next` as `cursor` for the following page, and
   `limit` for up to 1,000 items.
 - **An error** is `{"error":…,"message":…}`. A ticket can get 409 `ticket_reused` or `too_little`,
-  or 422 `unknown_pile`, `unknown_supplier`, `same_pile` or `in_the_future`.
+  or 422 `unknown_pile`, `unknown_supplier`, `same_pile`, `in_the_future` or `too_long_ago`.
 - **One ticket can draw only so many layers,** since a change gets about a second of CPU time. Past
   that it gets 422 `over_cpu` and changes nothing, so post its weight as several smaller tickets, for
   which its id is still free. The limit depends on the machine and its load. On ours, a withdrawal
@@ -104,9 +104,10 @@ or a list of hours, and a report into JSON, is only tested.
   the function that finds a caller's key, which is only tested. So is that the result that's saved
   is the one that was sent.
 - **A ticket is accepted exactly when it can be carried out.** It's proved that a new one is accepted
-  if its piles and supplier exist, a transfer's two piles differ, its time is at most five minutes
-  ahead, and the pile that it draws from still has enough of what it held at that time. Any other is
-  refused. Which error it gets is only tested, and `over_cpu` only by slow/deep_pile.stet.
+  if its piles and supplier exist, a transfer's two piles differ, its time is from the year 0 to
+  five minutes ahead, and the pile that it draws from still has enough of what it held at that time.
+  Any other is refused, and no route can date a ticket or a load before the year 0. Which error it
+  gets is only tested, and `over_cpu` only by slow/deep_pile.stet.
 - **A ticket moves just what it weighs.** It's proved that a draw takes its weight from the right end
   of its pile, touches no layer while another is in the way, and leaves later layers alone. A
   delivery or a transfer adds its weight to its pile, a withdrawal feeds the mill at its own time,

@@ -41,7 +41,7 @@ fn list_suppliers(_: Manager, request: Request, wanted: Paging) -> Response {
 data Period { from: Moment, to: Moment }
 data Dates is http.Query { from: Moment?, to: Moment? }
 
-// The ends of a Moment's range. A ticket's time has a year of four digits, so it lies between them.
+// The ends of a Moment's range, to which its arithmetic is clamped.
 const earliest = Moment.epoch() - 24h * 366 * 20_000
 const latest = Moment.epoch() + 24h * 366 * 20_000
 

@@ -88,6 +88,8 @@ fn explain(refusal: Refusal) -> error.Error {
     :ticket_reused => error.conflict("That ticket was posted with other details.", code)
     :too_little => error.conflict("The pile didn't hold that much at that time.", code)
     :in_the_future => error.new(422, "That time is in the future. Check the scale's clock.", code)
+    :too_long_ago =>
+      error.new(422, "That time is before the year 0. Check the scale's clock.", code)
     :same_pile => error.new(422, "A transfer needs two different piles.", code)
     :unknown_pile => error.new(422, "There's no such pile.", code)
     :unknown_supplier => error.new(422, "There's no such supplier.", code)

@@ -1,4 +1,5 @@
 // The yard's books. Other modules can read the tables, and only this one can change them.
+import time
 import server/store
 import ./draws { held_kg, is_drawn, is_laid, is_nearer, others_are_kept, was_in }
 import ./loads { Delivery, Load, Moisture, WetKg }
@@ -90,6 +91,7 @@ pub type Outcome = posted | already_posted
 pub type Refusal =
   | ticket_reused
   | in_the_future
+  | too_long_ago
   | unknown_pile
   | unknown_supplier
   | same_pile
@@ -169,7 +171,9 @@ pub fn Yard.post(edit self, id: TicketId, ticket: Ticket, posted_by: Str, now: M
     == if (old @postings).row(id) is some(earlier) {
       earlier.ticket == ticket
     } else {
-      ticket.at <= now + 5m and (old self).can_carry_out(ticket)
+      ticket.at.ms() >= time.min_millis
+        and ticket.at <= now + 5m
+        and (old self).can_carry_out(ticket)
     }
 
   claim if succeeds { (result is :already_posted) == (old @postings).has(id) }
@@ -192,6 +196,7 @@ pub fn Yard.post(edit self, id: TicketId, ticket: Ticket, posted_by: Str, now: M
   }
 
   if ticket.at > now + max_clock_error { fail Refusal.in_the_future }
+  if ticket.at.ms() < time.min_millis { fail Refusal.too_long_ago }
   match ticket.movement {
     :delivery(pile, supplier, species) => {
       @deliver(id, pile, Delivery { supplier, species, wet_kg: ticket.wet_kg, at: ticket.at })
