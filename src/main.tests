@@ -191,6 +191,18 @@ test "new equipment draws from its own end of the chips that are already in the 
   })
 }
 
+test "a late ticket isn't told that the pile never held the chips that a later one drew" {
+  with_server(() => {
+    scale = set_up_yard()
+    expect deliver(scale, "D1", february(1), 1_000, "south").status() == 201
+    expect deliver(scale, "D2", february(5), 1_000, "south").status() == 201
+    expect withdraw(scale, "W2", february(6), 1_000, "south").status() == 201
+    refusal = withdraw(scale, "W1", february(3), 500, "south")
+    expect refusal.text_at("error") == "too_little"
+    expect refusal.text_at("message").contains("weighed later")
+  })
+}
+
 test "only a manager writes chips off, and the ticket says who and why" {
   with_server(() => {
     scale = set_up_yard()
