@@ -1,7 +1,7 @@
 // A slow, plain yard that follows every wet kilogram by itself. It calls none of the server's code.
 import json
 import time
-import server/scenarios { TestClient }
+import server/scenarios { Reply, TestClient }
 import ./clients { manager }
 
 type Pile = north | south
@@ -30,9 +30,13 @@ pub const opening_stock: List<Step> = [
 // `day` is when it was laid in its pile, fed or written off.
 data Kilogram { ticket: Text, species: Species, supplier: Supplier, delivered_day: Int, day: Int }
 
+// A pile's weight went up or down by this much on this day.
+data Gain { pile: Pile, day: Int, kg: Int }
+
 pub data Model {
   piles: List<List<Kilogram>> = [[], []],  // each from its bottom up
   draws_from_top: List<Bool> = [true, false],
+  gains: List<Gain> = [],
   delivered: List<Kilogram> = [],
   fed: List<Kilogram> = [],
   written_off: List<Kilogram> = [],
@@ -42,6 +46,7 @@ pub data Model {
 fn Model.lay(edit self, pile: Pile, kilogram: Kilogram) {
   edit stack = @piles[Int(pile)]
   stack.insert(stack.count(other => other.day <= kilogram.day), kilogram)
+  @gains.push(Gain { pile, day: kilogram.day, kg: 1 })
 }
 
 // Returns nothing if the pile held too little on that day.
@@ -54,11 +59,17 @@ fn Model.draw(edit self, pile: Pile, from_top: Bool, day: Int, kg: Int) -> List<
     drawn.push(Kilogram { ..stack.remove(if from_top { held - taken } else { 0 }), day })
   }
 
+  @gains.push(Gain { pile, day, kg: -kg })
   drawn
 }
 
-fn status_for(drawn: [Kilogram]) -> Int {
-  if drawn.is_empty() { 409 } else { 201 }
+// A draw that's refused though the pile held enough that day has to be told where the chips went.
+fn Model.expect_draw(self, reply: Reply, drawn: [Kilogram], pile: Pile, day: Int, kg: Int) {
+  expect reply.status() == if drawn.is_empty() { 409 } else { 201 }
+  held_then = @gains.sum(gain => if gain.pile == pile and gain.day <= day { gain.kg } else { 0 })
+  if drawn.is_empty() and held_then >= kg {
+    expect reply.text_at("message").contains("weighed later")
+  }
 }
 
 fn end_name(from_top: Bool) -> Text {
@@ -100,19 +111,19 @@ pub fn Model.run(edit self, step: Step, ticket: Str, scale: TestClient, lab: Tes
       drawn = @draw(pile, @draws_from_top[Int(pile)], day, kg)
       for kilogram in drawn { @lay(other, kilogram) }
       reply = clients.transfer(scale, ticket, midnight(day), kg, pile.name, other.name)
-      expect reply.status() == status_for(drawn)
+      @expect_draw(reply, drawn, pile, day, kg)
     }
     :withdraw(day, kg, pile) => {
       drawn = @draw(pile, @draws_from_top[Int(pile)], day, kg)
       @fed.extend(drawn)
       reply = clients.withdraw(scale, ticket, midnight(day), kg, pile.name)
-      expect reply.status() == status_for(drawn)
+      @expect_draw(reply, drawn, pile, day, kg)
     }
     :write_off(day, kg, pile, from_top) => {
       drawn = @draw(pile, from_top, day, kg)
       @written_off.extend(drawn)
       reply = clients.write_off(manager(), ticket, midnight(day), kg, pile.name, end_name(from_top))
-      expect reply.status() == status_for(drawn)
+      @expect_draw(reply, drawn, pile, day, kg)
     }
     :test_load(which, percent) => if not @delivered.is_empty() {
       tested = @delivered[Int(which) % @delivered.size].ticket
