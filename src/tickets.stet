@@ -86,7 +86,10 @@ fn explain(refusal: Refusal) -> error.Error {
   code: error.Sentence = "{refusal}"
   match refusal {
     :ticket_reused => error.conflict("That ticket was posted with other details.", code)
-    :too_little => error.conflict("The pile didn't hold that much at that time.", code)
+    :too_little => error.conflict(
+      "Too little is left of what the pile held at that time. Tickets that were weighed later may have drawn it.",
+      code,
+    )
     :in_the_future => error.new(422, "That time is in the future. Check the scale's clock.", code)
     :too_long_ago =>
       error.new(422, "That time is before the year 0. Check the scale's clock.", code)
