@@ -106,8 +106,9 @@ or a list of hours, and a report into JSON, is only tested.
 - **A ticket is accepted exactly when it can be carried out.** It's proved that a new one is accepted
   if its piles and supplier exist, a transfer's two piles differ, its time is from the year 0 to
   five minutes ahead, and the pile that it draws from still has enough of what it held at that time.
-  Any other is refused, and no route can date a ticket or a load before the year 0. Which error it
-  gets is only tested, and `over_cpu` only by slow/deep_pile.stet.
+  Any other is refused, and no route can date a ticket or a load before the year 0. The reason for
+  a refusal is proved to be true of the ticket. Its status and wording are only tested, and
+  `over_cpu` only by slow/deep_pile.stet.
 - **A ticket moves just what it weighs.** It's proved that a draw takes its weight from the right end
   of its pile, touches no layer while another is in the way, and leaves later layers alone. A
   delivery or a transfer adds its weight to its pile, a withdrawal feeds the mill at its own time,

@@ -127,6 +127,51 @@ spec fn Yard.held_enough(self, pile: Str, at: Moment, wet_kg: Int) -> Bool {
   @piles.row(pile) is not none and held_kg(@layers, pile, at) >= wet_kg
 }
 
+// Whether the reason that a refusal gives is true of this ticket.
+spec fn Yard.is_reason(self, refusal: Refusal, id: Str, ticket: Ticket, now: Moment) -> Bool {
+  (at, wet_kg) = (ticket.at, ticket.wet_kg)
+  match refusal {
+    :ticket_reused => @postings.row(id) is some(earlier) and earlier.ticket != ticket
+    :in_the_future => at > now + 5m
+    :too_long_ago => at.ms() < time.min_millis
+    else => match ticket.movement {
+      :delivery(pile, supplier, _) => (refusal is :unknown_pile and not @piles.has(pile))
+        or (refusal is :unknown_supplier and not @suppliers.has(supplier))
+      :transfer(from_pile, to_pile) =>
+        @is_reason_not_to_move(refusal, from_pile, to_pile, at, wet_kg)
+      :withdrawal(pile) | :write_off(pile, _, _) =>
+        @is_reason_not_to_draw(refusal, pile, at, wet_kg)
+    }
+  }
+}
+
+spec fn Yard.is_reason_not_to_move(
+  self,
+  refusal: Refusal,
+  from_pile: Str,
+  to_pile: Str,
+  at: Moment,
+  wet_kg: Int,
+) -> Bool {
+  (refusal is :same_pile and from_pile == to_pile)
+    or (refusal is :unknown_pile and not @piles.has(to_pile))
+    or @is_reason_not_to_draw(refusal, from_pile, at, wet_kg)
+}
+
+spec fn Yard.is_reason_not_to_draw(
+  self,
+  refusal: Refusal,
+  pile: Str,
+  at: Moment,
+  wet_kg: Int,
+) -> Bool {
+  if @piles.has(pile) {
+    refusal is :too_little and held_kg(@layers, pile, at) < wet_kg
+  } else {
+    refusal is :unknown_pile
+  }
+}
+
 // Whether the piles, the loads and the feed have changed as a new ticket says.
 spec fn has_carried_out(before: Yard, after: Yard, id: Str, ticket: Ticket) -> Bool {
   (at, wet_kg) = (ticket.at, ticket.wet_kg)
@@ -176,6 +221,7 @@ pub fn Yard.post(edit self, id: TicketId, ticket: Ticket, posted_by: Str, now: M
         and (old self).can_carry_out(ticket)
     }
 
+  claim if fails refusal { (old self).is_reason(refusal, id, ticket, now) }
   claim if succeeds { (result is :already_posted) == (old @postings).has(id) }
   claim if fails or (old @postings).has(id) { identical(self, old self) }
   claim if succeeds { @postings.row(id)?.ticket == ticket }
@@ -223,6 +269,10 @@ fn Yard.transfer(edit self, from_pile: Str, to_pile: Str, at: Moment, wet_kg: We
     == (from_pile != to_pile
       and (old @piles).has(to_pile)
       and (old self).held_enough(from_pile, at, wet_kg))
+  claim if fails refusal {
+    (old self).is_reason_not_to_move(refusal, from_pile, to_pile, at, wet_kg)
+  }
+
   claim if fails { identical(self, old self) }
   claim if succeeds { is_drawn_by_equipment(old self, self, from_pile, at, wet_kg) }
   claim if succeeds { is_laid(old @layers, @layers, to_pile, at, wet_kg) }
@@ -247,6 +297,7 @@ fn Yard.transfer(edit self, from_pile: Str, to_pile: Str, at: Moment, wet_kg: We
 
 fn Yard.withdraw(edit self, pile: Str, at: Moment, wet_kg: WetKg) {
   claim succeeds == (old self).held_enough(pile, at, wet_kg)
+  claim if fails refusal { (old self).is_reason_not_to_draw(refusal, pile, at, wet_kg) }
   claim if fails {
     identical(self, old self)
   } else {
@@ -281,6 +332,7 @@ fn Yard.withdraw(edit self, pile: Str, at: Moment, wet_kg: WetKg) {
 // Chips may spoil at either end of a pile, so a write-off doesn't go by the pile's equipment.
 fn Yard.write_off(edit self, pile: Str, end: End, at: Moment, wet_kg: WetKg) {
   claim succeeds == (old self).held_enough(pile, at, wet_kg)
+  claim if fails refusal { (old self).is_reason_not_to_draw(refusal, pile, at, wet_kg) }
   claim if fails {
     identical(self, old self)
   } else {
@@ -376,6 +428,7 @@ spec fn is_rest_of(before: Portion?, wet_kg: Int, after: Portion?) -> Bool {
 // laid after `at`, so a ticket that's posted late can't take chips that hadn't arrived.
 fn Yard.plan_draw(self, pile: Str, end: End, at: Moment, wet_kg: WetKg) -> List<Cut> {
   claim fails == (held_kg(@layers, pile, at) < wet_kg)
+  claim if fails refusal { refusal is :too_little }
   claim if succeeds { kg_of(result) == wet_kg }
   claim if succeeds {
     every index in 0..result.size { is_next_cut(@layers, result, index, pile, end, at) }
