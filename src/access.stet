@@ -81,8 +81,12 @@ fn account_for(role: Int, holder: Holder?, supplier: Str) -> Account? {
     holder is some(:supplier(name)) and name == account.supplier
   }
 
-  // No supplier is shut out of their own.
+  // No supplier is shut out of their own, and no manager out of any.
   claim if holder is some(:supplier(name)) and name == supplier { result is not none }
+  claim if role == manager_role { result is not none }
+
+  // Nobody is shown one supplier's figures when they asked for another's.
+  claim if result is some(account) { account.supplier == supplier }
 
   is_theirs = holder is some(:supplier(name)) and name == supplier
   if role == manager_role or is_theirs { Account { supplier } } else { none }
