@@ -100,9 +100,9 @@ or a list of hours, and a report into JSON, is only tested.
   percentages are those of these chips. The order in which species and bands are listed is only
   tested, and so are the lists of a pile's layers and of the untested loads.
 - **Only the laboratory sets a load's moisture.** It's proved that no route gives or alters a result
-  unless its caller has a laboratory's key, and that none drops one. The routes and the rule share
-  the function that finds a caller's key, which is only tested. So is that the result that's saved
-  is the one that was sent.
+  unless its caller has a laboratory's key, and that none drops one. Saving a result is proved to give
+  it to just that load. The routes and the rule share the function that finds a caller's key, which
+  is only tested.
 - **A ticket is accepted exactly when it can be carried out.** It's proved that a new one is accepted
   if its piles and supplier exist, a transfer's two piles differ, its time is from the year 0 to
   five minutes ahead, and the pile that it draws from still has enough of what it held at that time.

@@ -80,6 +80,9 @@ pub fn Yard.set_supplier(edit self, name: Name, supplier: Supplier) {
 
 // Records a load's moisture. A second result replaces the first.
 pub fn Yard.set_moisture(edit self, ticket: Str, moisture: Moisture) {
+  claim @loads.row(ticket)?.moisture == moisture
+  claim @loads.differs_only_at(old @loads, ticket)
+
   @update_load(ticket, load => load.set_moisture(moisture))
 }
 
