@@ -112,9 +112,9 @@ or a list of hours, and a report into JSON, is only tested.
 - **A ticket moves just what it weighs.** It's proved that a draw takes its weight from the right end
   of its pile, touches no layer while another is in the way, and leaves later layers alone. A
   delivery or a transfer adds its weight to its pile, a withdrawal feeds the mill at its own time,
-  and no other pile changes. This and the point above rest on the store's finding the layers that
-  were laid by the ticket's time, which is checked on every draw. The order in which layers with the
-  same time are laid, as a transfer's are, is only tested.
+  and no other pile changes, nor any pile's equipment. This and the point above rest on the store's
+  finding the layers that were laid by the ticket's time, which is checked on every draw. The order
+  in which layers with the same time are laid, as a transfer's are, is only tested.
 - **A ticket counts once.** It's proved that a repeated or refused ticket changes nothing, and that an
   accepted one moves the yard's wet totals by just its weight. No route can change a past ticket or
   past feed, or change a layer without a new ticket. What a ticket does is proved of `Yard.post`,

@@ -227,6 +227,7 @@ pub fn Yard.post(edit self, id: TicketId, ticket: Ticket, posted_by: Str, now: M
   claim if fails refusal { (old self).is_reason(refusal, id, ticket, now) }
   claim if succeeds { (result is :already_posted) == (old @postings).has(id) }
   claim if fails or (old @postings).has(id) { identical(self, old self) }
+  claim identical(@piles, old @piles) and identical(@suppliers, old @suppliers)
   claim if succeeds { @postings.row(id)?.ticket == ticket }
   claim if succeeds and not (old @postings).has(id) { has_carried_out(old self, self, id, ticket) }
   claim if succeeds and not (old @postings).has(id) {
