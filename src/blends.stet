@@ -91,6 +91,10 @@ pub fn mix(parts: [Part]) -> Blend {
     any band in result.ages { is_in_band(part, band.from_days) }
   }
 
+  // No species or band is listed that has no chips.
+  claim every share in result.species { share.dry_kg > 0 }
+  claim every band in result.ages { band.dry_kg > 0 }
+
   // Each share is the dry weight of just the chips that it names.
   claim every share in result.species {
     share.dry_kg.units == units_of_species(parts, share.species)
