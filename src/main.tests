@@ -76,6 +76,32 @@ test "a delivery becomes a layer, in the order of weighing" {
   })
 }
 
+// Follows a list's cursors to its end, two items at a time.
+fn tickets_in_pages(client: TestClient, path: Str) -> Text {
+  var tickets = List<Text>(), cursor = ""
+  loop {
+    page = client.get("{path}?limit=2&cursor={cursor}")
+    for i in 0..page.int_at("items.size") { tickets.push(page.text_at("items.{i}.ticket")) }
+    if page.json_at("next") == "null" { return tickets.join(" ") }
+    cursor = page.text_at("next")
+  }
+}
+
+test "each list of loads goes by time across its pages, even where a page ends in a tie" {
+  with_server(() => {
+    (scale, lab) = (set_up_yard(), with_key("lab"))
+    for (ticket, day) in [("A", 3), ("C", 2), ("B", 2), ("E", 1), ("D", 2)] {
+      expect deliver(scale, ticket, february(day), 1).status() == 201
+    }
+
+    expect deliver(scale, "F", february(1), 1, "south").status() == 201
+    expect post_moisture(lab, "F", "45").status() == 204
+    expect tickets_in_pages(lab, "/untested") == "E B C D A"
+    expect tickets_in_pages(manager(), "/piles/north/layers") == "E C B D A"
+    expect tickets_in_pages(as_supplier("alder"), "/suppliers/alder/deliveries") == "E F B C D A"
+  })
+}
+
 test "a ticket that's sent again counts once" {
   with_server(() => {
     scale = set_up_yard()
