@@ -1,6 +1,25 @@
 # Notes
 
 ## Open questions about the spec
+- **Can tickets arrive out of order, as when a scale is offline?** Each is applied to the books as
+  they stand, and doesn't redo the draws that were posted before it. The totals still balance, but:
+  - Two withdrawals that are posted in the wrong order get each other's chips, so both hours are wrong.
+  - A late delivery is missing from the hour that really fed it, and that hour may look final
+    though the load has no result.
+  - A real withdrawal gets `too_little` if later ones have drawn what the pile held at its time. It
+    can then be posted only with a later `at`.
+  - A late draw goes by the equipment that its pile has now.
+
+  The alternative is to redo the later draws, which would rewrite past hours' feed.
+- **How old may a ticket be?** Any time from the year 0 is believed, so that opening stock can have
+  its real dates. So a scale whose clock was reset to 1970 is too: one such load in a hundred takes a
+  pile's mean age from 17 days to 223. The alternative is a limit, such as two years.
+- **Should a departed manager's keys stop working?** A key works until it's revoked, so that scales
+  don't stop when someone leaves. But whoever issued it saw its token, and can still post with it.
+  `GET /keys` says who issued each. The alternative is to end them when the manager is removed.
+- **Should a replaced result be kept?** It isn't, and nor is who sent it or when. So a supplier's
+  tonnage, or a blend that's no longer provisional, can change with no record of what it was. The
+  alternative is a history of each load's results.
 - **What does a withdrawal weigh?** The spec has moisture results for loads, and none for what leaves
   a pile. So chips are taken to keep the moisture that they were delivered with. If rain makes a pile
   heavier than its books, the draw that would overdraw it is refused. If it dries, a manager writes
@@ -26,22 +45,20 @@
 - Layers lie in the order of their tickets' `at`, and in the order of posting if that's the same.
 - A draw takes only layers that were laid at or before its `at`. If those weigh too little, all of
   it is refused.
-- A late ticket doesn't redo the draws that were posted before it. A late withdrawal adds to the
-  hour in which it was weighed, so a past hour can still grow.
-- A ticket's `at` may be up to five minutes ahead of the server's clock, and any time in the past back
-  to the year 0 in UTC, where RFC 3339 starts. So opening stock is posted as deliveries with their
-  real dates.
+- A late withdrawal adds to the hour in which it was weighed, so a past hour can still grow.
+- A ticket's `at` may be from the start of the year 0 in UTC, where RFC 3339 starts, to five minutes
+  ahead of the server's clock. Opening stock is posted as deliveries with their real dates.
 - A transfer lays chips on top of the other pile in the order that it picks them up.
-- A draw uses the equipment that its pile has when the ticket is posted.
 - Ticket ids are shared by the whole yard, so each scale needs a prefix of its own. They have up to
   64 letters, digits, hyphens and underscores, and case matters. The names of piles, suppliers and
   species are the same, but have no capitals. Species needn't be registered.
-- A result for a delivery that hasn't been posted gets 404. A second result replaces the first,
-  which isn't kept, so a blend that's no longer provisional can still change.
+- A result for a delivery that hasn't been posted gets 404. A second result replaces the first.
 - A pile's ages are as of now, and an hour's are as of each withdrawal.
 - Dry kilograms are exact. Days, percentages and tonnes are rounded half up, so percentages may not
   add up to 100.
 - A supplier's tonnage includes chips that were later written off.
 - The laboratory isn't shown a load's supplier or weight, and a supplier isn't shown where it went.
 - A manager can't post a scale's ticket or a result without issuing a key for that.
-- A key works until it's revoked, even if the manager who issued it has left.
+- A cursor that's damaged, or from another list, may give the first page again, and not an error.
+- A query's unknown names are ignored. So a tonnage whose `from` is misspelled or empty counts from
+  the first load.

@@ -85,7 +85,8 @@ NOTES.md has the open questions and the finer rules.
 
 The proofs trust the library that stores the rows, and say nothing of a request that panics or runs
 out of time or memory. They stop at the handlers: turning a request into a ticket, a result, a period
-or a list of hours, and a report into JSON, is only tested.
+or a list of hours, and a report into JSON, is only tested. They're about the books, which follow
+the real piles only if tickets are posted in the order of weighing (NOTES.md, first question).
 
 - **Dry weight is never lost.** It's proved that the conversion is exact, and that in every balance
   delivered equals remaining plus consumed plus written off. It's proved that the yard's balance
@@ -103,7 +104,7 @@ or a list of hours, and a report into JSON, is only tested.
   unless its caller has a laboratory's key, and that none drops one. Saving a result is proved to give
   it to just that load. The routes and the rule share the function that finds a caller's key, which
   is only tested.
-- **A ticket is accepted exactly when it can be carried out.** It's proved that a new one is accepted
+- **A ticket is accepted exactly when the books allow it.** It's proved that a new one is accepted
   if its piles and supplier exist, a transfer's two piles differ, its time is from the year 0 to
   five minutes ahead, and the pile that it draws from still has enough of what it held at that time.
   Any other is refused, and no route can date a ticket or a load before the year 0. The reason for
