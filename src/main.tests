@@ -144,6 +144,26 @@ test "a time before the year 0 is refused, so the laboratory can still read its 
   })
 }
 
+test "a ticket of any kind from before 2020 is refused" {
+  with_server(() => {
+    scale = set_up_yard()
+    for reply in [
+      deliver(scale, "A", "1970-01-01T00:00:00Z", 1_000),
+      deliver(scale, "B", "2019-12-31T23:59:59Z", 1_000),
+      deliver(scale, "C", "2019-12-31T23:59:59.999999Z", 1_000),
+      deliver(scale, "D", "2020-01-01T00:30:00+01:00", 1_000),
+      transfer(scale, "T", "2000-01-01T00:00:00Z", 1, "north", "south"),
+      withdraw(scale, "W", "2000-01-01T00:00:00Z", 1),
+      write_off(manager(), "X", "2000-01-01T00:00:00Z", 1),
+    ] {
+      expect reply.status() == 422 and reply.text_at("error") == "too_long_ago"
+      expect reply.text_at("message").contains("before 2020")
+    }
+
+    expect deliver(scale, "A", "2020-01-01T00:00:00Z", 1_000).status() == 201
+  })
+}
+
 test "the lab's result replaces the estimate, and a retest replaces the result" {
   with_server(() => {
     (scale, lab) = (set_up_yard(), with_key("lab"))
