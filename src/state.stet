@@ -1,7 +1,6 @@
 // The stored data, and the rules that it follows. Rows are kept in memory, and each change is
 // synced to a log on disk before its response is sent.
 import error
-import time
 import server/saved_state { Tx }
 import server/store
 import ./access
@@ -116,20 +115,15 @@ pub State is saved_state.Stored {
 
     tx.guard_rule("no chips are laid or fed before their delivery", no_negative_age)
 
-    // RFC 3339 can't write an earlier time, so it would spoil every list that showed it. Layers and
-    // feed are no earlier than their load, by the rule above.
-    times_can_be_shown = yard.postings.all_new_values(
+    // An earlier time is from a clock that was reset. Layers and feed are no earlier than their
+    // load, by the rule above.
+    times_are_credible = yard.postings.all_new_values(
       was.postings,
       posting => posting.ticket.at,
-      at => at.ms() >= time.min_millis,
-    )
-      and yard.loads.all_new_values(
-        was.loads,
-        load => load.delivery.at,
-        at => at.ms() >= time.min_millis,
-      )
+      at => is_since_2020(at),
+    ) and yard.loads.all_new_values(was.loads, load => load.delivery.at, at => is_since_2020(at))
 
-    kept_times = tx.keeps_rule("no ticket or load dates from before the year 0", times_can_be_shown)
+    kept_times = tx.keeps_rule("no new ticket or load dates from before 2020", times_are_credible)
     proved require kept_times
 
     // The totals above are the same whichever pile has the chips, and in whatever order.
@@ -145,3 +139,6 @@ fn had_arrived(yard: Yard, row: Portion?, at: Moment) -> Bool {
   portion = row else return true
   yard.loads.get(portion.load) is some(load) and load.delivery.at <= at
 }
+
+// That's 50 years after 1970, and 12 of them were leap years.
+fn is_since_2020(at: Moment) -> Bool { at >= Moment.epoch() + 24h * (50 * 365 + 12) }

@@ -3,7 +3,9 @@ import server/saved_state
 import ./access
 import ./state { ApiKey, Holder, State }
 
-fn day(number: Int) -> Moment { Moment.epoch() + 24h * number }
+fn day(number: Int) -> Moment {
+  (time.parse("2020-01-01T00:00:00Z") else panic("a valid time")) + 24h * number
+}
 
 const today = 100
 
@@ -183,8 +185,8 @@ test "chips can't be moved before they arrive" {
   }) == "no chips are laid or fed before their delivery"
 }
 
-test "no time that RFC 3339 can't write gets into the books" {
-  too_early = Moment.from_ms(time.min_millis) - 1us
+test "no time from before 2020 gets into the books" {
+  too_early = each(Moment.from_ms(time.min_millis), day(0)) - 1us
   (ticket_at, load_at) = each((too_early, day(4)), (day(4), too_early))
   ticket = Ticket { at: ticket_at, wet_kg: 10, movement: :delivery("top", "alder", "pine") }
   expect broken_rule(yard => {
@@ -196,7 +198,7 @@ test "no time that RFC 3339 can't write gets into the books" {
     })
 
     yard.postings.insert("d", Posting { ticket, posted_by: "scale", posted_at: day(today) })
-  }) == "no ticket or load dates from before the year 0"
+  }) == "no new ticket or load dates from before 2020"
 }
 
 test "chips can't change piles, or places in one, without a ticket" {
