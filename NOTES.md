@@ -11,9 +11,6 @@
   - A late draw goes by the equipment that its pile has now.
 
   The alternative is to redo the later draws, which would rewrite past hours' feed.
-- **How old may a ticket be?** Any time from the year 0 is believed, so that opening stock can have
-  its real dates. So a scale whose clock was reset to 1970 is too: one such load in a hundred takes a
-  pile's mean age from 17 days to 223. The alternative is a limit, such as two years.
 - **Should a departed manager's keys stop working?** A key works until it's revoked, so that scales
   don't stop when someone leaves. But whoever issued it saw its token, and can still post with it.
   `GET /keys` says who issued each. The alternative is to end them when the manager is removed.
@@ -46,8 +43,9 @@
 - A draw takes only layers that were laid at or before its `at`. If those weigh too little, all of
   it is refused.
 - A late withdrawal adds to the hour in which it was weighed, so a past hour can still grow.
-- A ticket's `at` may be from the start of the year 0 in UTC, where RFC 3339 starts, to five minutes
-  ahead of the server's clock. Opening stock is posted as deliveries with their real dates.
+- A new ticket's `at` may be from the start of 2020 in UTC to five minutes ahead of the server's
+  clock. An earlier one that's already stored stays, and its repeat gets 200. Opening stock is posted
+  as deliveries with their real dates.
 - A transfer lays chips on top of the other pile in the order that it picks them up.
 - Ticket ids are shared by the whole yard, so each scale needs a prefix of its own. They have up to
   64 letters, digits, hyphens and underscores, and case matters. The names of piles, suppliers and

@@ -105,9 +105,9 @@ the real piles only if tickets are posted in the order of weighing (NOTES.md, fi
   it to just that load. The routes and the rule share the function that finds a caller's key, which
   is only tested.
 - **A ticket is accepted exactly when the books allow it.** It's proved that a new one is accepted
-  if its piles and supplier exist, a transfer's two piles differ, its time is from the year 0 to
+  if its piles and supplier exist, a transfer's two piles differ, its time is from 2020 to
   five minutes ahead, and the pile that it draws from still has enough of what it held at that time.
-  Any other is refused, and no route can date a ticket or a load before the year 0. The reason for
+  Any other is refused, and no route can date a new ticket or load before 2020. The reason for
   a refusal is proved to be true of the ticket. Its status and wording are only tested, and
   `over_cpu` only by slow/deep_pile.stet.
 - **A ticket moves just what it weighs.** It's proved that a draw takes its weight from the right end

@@ -17,6 +17,26 @@ fn with_server(scene: fn()) {
   scenarios.run(main, settings: ["MANAGER_TOKENS=maja:{clients.manager_token}"], scene)
 }
 
+// The first version of the server saved these files. They have the supplier alder, the piles north
+// and east (drawn from the top) and south (from the bottom), and these tickets:
+//   D0  1970-01-01  1,000 kg of pine to east
+//   D1  December 1  1,000 kg of pine to north
+//   D2  0001-01-01  1,000 kg of pine to east
+//   W1  December 3  200 kg from east to the mill
+//   T1  December 5  300 kg from north to south
+//   X1  December 7  100 kg written off from south
+//   D3  December 9  100 kg of pine to north
+const old_data: [(Str, [u8])] = embed "../test/old_data/"
+
+fn with_old_data(scene: fn()) {
+  scenarios.run(
+    main,
+    settings: ["MANAGER_TOKENS=maja:{clients.manager_token}", "DATA=."],
+    files: old_data,
+    scene,
+  )
+}
+
 test "only a manager sets up a pile" {
   with_server(() => {
     equipment = `{"draws_from":"top"}`
@@ -132,8 +152,9 @@ test "a delivery is refused unless a scale posts it, and it makes sense" {
 test "a time before the year 0 is refused, so the laboratory can still read its list" {
   with_server(() => {
     (scale, lab) = (set_up_yard(), with_key("lab"))
-    expect deliver(scale, "D1", "0000-01-01T00:00:00Z", 1_000).status() == 201
+    expect deliver(scale, "D1", "2020-01-01T00:00:00Z", 1_000).status() == 201
     at = each(
+      "0000-01-01T00:00:00Z",
       "0000-01-01T00:00:00+01:00",
       "-000001-12-31T23:59:59.999999Z",
       "-002027-02-01T00:00:00Z",
@@ -161,6 +182,18 @@ test "a ticket of any kind from before 2020 is refused" {
     }
 
     expect deliver(scale, "A", "2020-01-01T00:00:00Z", 1_000).status() == 201
+  })
+}
+
+test "a stored load from before 2020 stays, and can be sent again, tested and drawn" {
+  with_old_data(() => {
+    scale = with_key("scale")
+    expect deliver(scale, "D0", "1970-01-01T00:00:00Z", 1_000, "east").status() == 200
+    expect deliver(scale, "D0", "1970-01-01T00:00:00Z", 1, "east").text_at("error")
+      == "ticket_reused"
+    expect post_moisture(with_key("lab"), "D0", "40").status() == 204
+    expect manager().get("/suppliers/alder/tonnage").json_at("dry_tonnes") == "1.650"
+    expect withdraw(scale, "W2", february(1), 1_800, "east").status() == 201
   })
 }
 
@@ -367,7 +400,7 @@ test "a supplier sees the dry tonnage that they delivered in a period" {
 test "a load from the first year is in its supplier's tonnage, and a backward period is empty" {
   with_server(() => {
     (scale, alder) = (set_up_yard(), as_supplier("alder"))
-    expect deliver(scale, "D1", "0001-01-01T00:00:00Z", 1_000).status() == 201
+    expect deliver(scale, "D1", "2020-01-01T00:00:00Z", 1_000).status() == 201
     expect deliver(scale, "D2", "2027-03-01T09:04:00Z", 1).status() == 201
     expect alder.get("/suppliers/alder/tonnage").json_at("dry_tonnes") == "0.501"
     backward = "from={february(2)}&to=0001-01-01T00:00:00Z"

@@ -91,8 +91,7 @@ fn explain(refusal: Refusal) -> error.Error {
       code,
     )
     :in_the_future => error.new(422, "That time is in the future. Check the scale's clock.", code)
-    :too_long_ago =>
-      error.new(422, "That time is before the year 0. Check the scale's clock.", code)
+    :too_long_ago => error.new(422, "That time is before 2020. Check the scale's clock.", code)
     :same_pile => error.new(422, "A transfer needs two different piles.", code)
     :unknown_pile => error.new(422, "There's no such pile.", code)
     :unknown_supplier => error.new(422, "There's no such supplier.", code)

@@ -1,5 +1,4 @@
 // The yard's books. Other modules can read the tables, and only this one can change them.
-import time
 import server/store
 import ./draws { held_kg, is_drawn, is_laid, is_nearer, others_are_kept, was_in }
 import ./loads { Delivery, Load, Moisture, WetKg }
@@ -89,6 +88,9 @@ pub fn Yard.set_moisture(edit self, ticket: Str, moisture: Moisture) {
 // How far ahead of the server's clock a scale's may be.
 const max_clock_error = 5m
 
+// A ticket that's dated earlier is from a clock that was reset.
+const start_of_2020 = Moment.from_seconds(1_577_836_800)
+
 pub type Outcome = posted | already_posted
 
 pub type Refusal =
@@ -136,7 +138,7 @@ spec fn Yard.is_reason(self, refusal: Refusal, id: Str, ticket: Ticket, now: Mom
   match refusal {
     :ticket_reused => @postings.row(id) is some(earlier) and earlier.ticket != ticket
     :in_the_future => at > now + 5m
-    :too_long_ago => at.ms() < time.min_millis
+    :too_long_ago => at < start_of_2020
     else => match ticket.movement {
       :delivery(pile, supplier, _) => (refusal is :unknown_pile and not @piles.has(pile))
         or (refusal is :unknown_supplier and not @suppliers.has(supplier))
@@ -219,9 +221,7 @@ pub fn Yard.post(edit self, id: TicketId, ticket: Ticket, posted_by: Str, now: M
     == if (old @postings).row(id) is some(earlier) {
       earlier.ticket == ticket
     } else {
-      ticket.at.ms() >= time.min_millis
-        and ticket.at <= now + 5m
-        and (old self).can_carry_out(ticket)
+      ticket.at >= start_of_2020 and ticket.at <= now + 5m and (old self).can_carry_out(ticket)
     }
 
   claim if fails refusal { (old self).is_reason(refusal, id, ticket, now) }
@@ -246,7 +246,7 @@ pub fn Yard.post(edit self, id: TicketId, ticket: Ticket, posted_by: Str, now: M
   }
 
   if ticket.at > now + max_clock_error { fail Refusal.in_the_future }
-  if ticket.at.ms() < time.min_millis { fail Refusal.too_long_ago }
+  if ticket.at < start_of_2020 { fail Refusal.too_long_ago }
   match ticket.movement {
     :delivery(pile, supplier, species) => {
       @deliver(id, pile, Delivery { supplier, species, wet_kg: ticket.wet_kg, at: ticket.at })
