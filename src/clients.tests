@@ -48,6 +48,8 @@ pub fn set_up_yard() -> TestClient {
 // A scene starts on March 1, 2027, so this is always in the past.
 pub fn february(day: Int, clock: Str = "00:00") -> Text { "2027-02-{day.zero_pad(2)}T{clock}:00Z" }
 
+pub fn december(day: Int) -> Text { "2026-12-{day.zero_pad(2)}T08:00:00Z" }
+
 fn weighing(ticket: Str, at: Str, wet_kg: Int) -> json.Writer {
   json.object().put("ticket", ticket).put("at", at).put("wet_kg", wet_kg)
 }

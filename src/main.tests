@@ -6,8 +6,8 @@ import server/request_search
 import server/scenarios { Reply, TestClient, anonymous, power_loss, start, wait }
 import server/two_worlds
 import ./clients {
-  add_supplier, as_supplier, bearer, deliver, february, manager, post_moisture, set_up_yard,
-  transfer, with_key, withdraw, write_off,
+  add_supplier, as_supplier, bearer, december, deliver, february, manager, post_moisture,
+  set_up_yard, transfer, with_key, withdraw, write_off,
 }
 import ./model { Model, Step }
 
@@ -394,6 +394,33 @@ test "a supplier sees the dry tonnage that they delivered in a period" {
     listed = alder.get("/suppliers/alder/deliveries?{period}")
     expect listed.int_at("items.size") == 1
       and listed.json_at("items.0.moisture_percent") == "47.31"
+  })
+}
+
+test "a mistyped period is refused, and isn't taken for all time" {
+  with_server(() => {
+    (scale, alder) = (set_up_yard(), as_supplier("alder"))
+    expect deliver(scale, "A", december(1), 1_000).status() == 201
+    expect deliver(scale, "B", december(5), 1_000).status() == 201
+    expect alder.get("/suppliers/alder/tonnage?from=2026-12-05T00:00:00Z").int_at("loads") == 1
+    expect alder.get("/suppliers/alder/tonnage").int_at("loads") == 2
+    for report in ["tonnage", "deliveries"] {
+      for (field, rest) in [
+        ("form", "=2026-12-05T00:00:00Z"),
+        ("from", "="),
+        ("to", "="),
+        ("to", ""),
+      ] {
+        reply = alder.get("/suppliers/alder/{report}?{field}{rest}")
+        expect reply.status() == 400 and reply.text_at("error") == "bad_request"
+        expect reply.text_at("field") == field and reply.text_at("message").starts_with(field)
+      }
+    }
+
+    page = alder.get("/suppliers/alder/deliveries?cursor=&limit=1")
+    expect page.text_at("items.0.ticket") == "A" and page.json_at("next") != "null"
+    expect alder.get("/suppliers/oak/tonnage?form=").status() == 403
+    expect manager().get("/suppliers?form=").status() == 200
   })
 }
 
