@@ -1,4 +1,5 @@
 // These tests run the real server on a simulated network, disk and clock.
+import json
 import tasks
 import time
 import server/access_test { Customer }
@@ -421,6 +422,51 @@ test "a mistyped period is refused, and isn't taken for all time" {
     expect page.text_at("items.0.ticket") == "A" and page.json_at("next") != "null"
     expect alder.get("/suppliers/oak/tonnage?form=").status() == 403
     expect manager().get("/suppliers?form=").status() == 200
+  })
+}
+
+type QueryName = from | to | cursor | limit | other(Text)
+data QueryPart { name: QueryName, is_empty: Bool }
+type Query = List<QueryPart> where it.size <= 3
+
+fn QueryPart.pair(self) -> (Text, Text) {
+  (name, value): (Text, Text) = match @name {
+    :from => ("from", december(2))
+    :to => ("to", december(4))
+    :cursor => ("cursor", "")
+    :limit => ("limit", "9")
+    :other(text) => (text, december(2))
+  }
+
+  (name, if @is_empty { "" } else { value })
+}
+
+test "each part of a supplier's query is either obeyed, or named in a refusal" (query: Query) {
+  with_server(() => {
+    (scale, alder) = (set_up_yard(), as_supplier("alder"))
+    days = [december(1), december(3), december(5)]
+    for number, at in days { expect deliver(scale, "D{number}", at, 1).status() == 201 }
+
+    sent = Map.of(query, part => part.pair())
+    text = sent.map((name, value) => "{name.percent_encode()}={value}").join("&")
+    for report in ["tonnage", "deliveries"] {
+      wrong = sent.keys().filter(name => match name {
+        "from" | "to" => sent.get(name) == ""
+        "cursor" => report == "tonnage"
+        "limit" => report == "tonnage" or sent.get(name) != "9"
+        else => true
+      })
+
+      reply = alder.get("/suppliers/alder/{report}?{text}")
+      if wrong.is_empty() {
+        (start, end) = (sent.get("from") else december(1), sent.get("to") else december(6))
+        expect reply.int_at(if report == "tonnage" { "loads" } else { "items.size" })
+          == days.count(at => start <= at < end)
+      } else {
+        expect reply.status() == 400
+        expect wrong.has(json.parse(reply.body).at("field").opt_text() else "")
+      }
+    }
   })
 }
 
