@@ -58,5 +58,5 @@
 - The laboratory isn't shown a load's supplier or weight, and a supplier isn't shown where it went.
 - A manager can't post a scale's ticket or a result without issuing a key for that.
 - A cursor that's damaged, or from another list, may give the first page again, and not an error.
-- A query's unknown names are ignored. So a tonnage whose `from` is misspelled or empty counts from
-  the first load.
+- A supplier's tonnage and deliveries give 400 `bad_request`, with the `field`, to a query name that
+  they don't take, and to an empty `from` or `to`. Other routes ignore a query's unknown names.

@@ -1,6 +1,7 @@
 // The routes about suppliers.
 import error
 import json { Json }
+import url
 import server/http { Request, Response }
 import server/store
 import server/verbs { Verbs }
@@ -39,13 +40,24 @@ fn list_suppliers(_: Manager, request: Request, wanted: Paging) -> Response {
 
 // The deliveries at or after `from`, and before `to`.
 data Period { from: Moment, to: Moment }
-data Dates is http.Query { from: Moment?, to: Moment? }
+data Dates { from: Moment?, to: Moment? }
+Dates is http.Query { null_is_none = false }  // Either may be left out, but not left empty.
 
 // The ends of a Moment's range, to which its arithmetic is clamped.
 const earliest = Moment.epoch() - 24h * 366 * 20_000
 const latest = Moment.epoch() + 24h * 366 * 20_000
 
-fn Dates.period(self) -> Period { Period { from: @from else earliest, to: @to else latest } }
+// Fails if the query has a name that the route doesn't take. The library would ignore it, and a
+// misspelled `from` would then mean all time.
+fn Dates.period(self, request: Request, other_names: [Str] = []) -> Period {
+  (_, query) = request.target().cut('?')
+  for param in url.parse_query(query else "") {
+    if param.name is "from" | "to" or other_names.has(param.name) { continue }
+    fail error.with_field(error.bad_request("this route doesn't take that name"), param.name)
+  }
+
+  Period { from: @from else earliest, to: @to else latest }
+}
 
 spec fn is_in(load: Load, supplier: Str, period: Period) -> Bool {
   load.delivery.supplier == supplier and period.from <= load.delivery.at < period.to
@@ -97,7 +109,8 @@ spec fn estimated_units(load: Load) -> Int {
 }
 
 fn show_tonnage(account: Account, request: Request, dates: Dates) -> Tonnage {
-  database.read(request, state => tonnage_of(state.yard, account, dates.period()))
+  period = dates.period(request)
+  database.read(request, state => tonnage_of(state.yard, account, period))
 }
 
 fn tonnage_of(yard: Yard, account: Account, period: Period) -> Tonnage {
@@ -209,8 +222,9 @@ data DeliveryReply {
 DeliveryReply is Json { writes_null = true }
 
 fn list_deliveries(account: Account, request: Request, dates: Dates, wanted: Paging) -> Response {
+  period = dates.period(request, other_names: ["cursor", "limit"])
   paging.respond(
-    database.read(request, state => deliveries_of(state.yard, account, dates.period(), wanted))
+    database.read(request, state => deliveries_of(state.yard, account, period, wanted))
   )
 }
 
