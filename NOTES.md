@@ -37,6 +37,7 @@
 6. A supplier sees their own tonnage, and nobody else's.
 7. Only the laboratory gives a load a moisture result or alters one, and a result is never dropped.
 8. Chips move only by a ticket, which moves what it weighs between just the places that it names.
+9. A pile that holds chips is never removed.
 
 ## Other rules
 - Layers lie in the order of their tickets' `at`, and in the order of posting if that's the same.

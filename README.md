@@ -121,6 +121,7 @@ the real piles only if tickets are posted in the order of weighing (NOTES.md, fi
   past feed, or change a layer without a new ticket. What a ticket does is proved of `Yard.post`,
   the only way in today. For any other way, the totals are checked on every change, but the piles and
   ends aren't. That tickets survive crashes, disk faults and races is only tested.
+- **A pile that holds chips is never removed.** That's proved of every route.
 - **A supplier sees only their own tonnage.** The decision on who may open a supplier's account is
   proved. So is that each figure of a tonnage is over all of that supplier's loads in the period, and
   no others. That no load comes twice in it, and that a page of deliveries has nobody else's, are

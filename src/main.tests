@@ -58,6 +58,16 @@ test "suppliers are listed a page at a time" {
   })
 }
 
+test "a supplier may have the name of a pile, which keeps its chips" {
+  with_server(() => {
+    scale = set_up_yard()
+    expect deliver(scale, "A", december(1), 1_000).status() == 201
+    add_supplier("north")
+    expect manager().get("/piles/north").int_at("blend.wet_kg") == 1_000
+    expect withdraw(scale, "W", december(2), 1_000).status() == 201
+  })
+}
+
 test "a key signs in until it's revoked, and never as a manager" {
   with_server(() => {
     issued = manager().post("/keys", `{"label":"Gate","role":"scale"}`)

@@ -55,6 +55,14 @@ pub State is saved_state.Stored {
     kept_piles = tx.keeps_rule("the piles hold what remains of each load", piles_add_up)
     proved require kept_piles
 
+    // The layers would still add up, but no route could show them or draw them.
+    stocked_piles_stay = yard.piles.all_changes(was.piles, (name, _, pile) => {
+      pile is not none or yard.layers.count_under(name) == 0
+    })
+
+    kept_stock = tx.keeps_rule("a pile that holds chips is never removed", stocked_piles_stay)
+    proved require kept_stock
+
     feed_adds_up = yard.feed.totals_match(
       was.feed,
       key: portion => portion.load,

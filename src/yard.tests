@@ -126,6 +126,14 @@ test "chips can't vanish from a pile, or pass to a newer load" {
   }) == rule
 }
 
+test "a pile can't be removed while it holds chips" {
+  expect broken_rule(yard => yard.piles.remove("top")) == "a pile that holds chips is never removed"
+  expect broken_rule(yard => {
+    yard.post_ticket("w", 4, 30, :withdrawal("top"))
+    yard.piles.remove("top")
+  }) is none
+}
+
 test "the mill can't be fed chips that no load lost" {
   expect broken_rule(yard => yard.feed.insert((day(4), 9), Portion { load: "top-1", wet_kg: 1 }))
     == "the feed holds what was consumed of each load"
