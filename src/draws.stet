@@ -1,20 +1,27 @@
 // What the claims in yard.stet mean by a pile's weight, and by a draw from one of its ends.
 import ./totals
-import ./yard { End, LayerKey, Layers, Portion }
+import ./yard { End, LayerKey, Layers, Portion, Turn }
 
-// Whether a layer was in the pile at that time.
-pub spec fn was_in(key: LayerKey, pile: Str, at: Moment) -> Bool { key.0 == pile and key.1 <= at }
-
-// The wet weight of the layers that are left of those that were in a pile at that time.
-pub spec fn held_kg(layers: Layers, pile: Str, at: Moment) -> Int {
-  kg_in(layers.contents(), pile, at)
+pub spec fn is_no_later(turn: Turn, other: Turn) -> Bool {
+  turn.0 < other.0 or (turn.0 == other.0 and turn.1 <= other.1)
 }
 
-pub spec fn kg_in(layers: SpecMap<LayerKey, Portion>, pile: Str, at: Moment) -> Int {
-  claim result >= 0
-  claim if every key: LayerKey { not (was_in(key, pile, at) and layers.has(key)) } { result == 0 }
+// Whether a layer was in the pile at that turn.
+pub spec fn was_in(key: LayerKey, pile: Str, turn: Turn) -> Bool {
+  key.0 == pile and is_no_later((key.1, key.2), turn)
+}
 
-  layers.entry_list().sum(entry => if was_in(entry.key, pile, at) { entry.value.wet_kg } else { 0 })
+// The wet weight of the layers that are left of those that were in a pile at that turn.
+pub spec fn held_kg(layers: Layers, pile: Str, turn: Turn) -> Int {
+  kg_in(layers.contents(), pile, turn)
+}
+
+pub spec fn kg_in(layers: SpecMap<LayerKey, Portion>, pile: Str, turn: Turn) -> Int {
+  claim result >= 0
+  claim if every key: LayerKey { not (was_in(key, pile, turn) and layers.has(key)) } { result == 0 }
+
+  layers.entry_list()
+    .sum(entry => if was_in(entry.key, pile, turn) { entry.value.wet_kg } else { 0 })
 }
 
 spec fn is_below(key: LayerKey, other: LayerKey) -> Bool {
@@ -29,27 +36,27 @@ pub spec fn is_nearer(end: End, key: LayerKey, other: LayerKey) -> Bool {
   }
 }
 
-// Whether a pile has lost just `wet_kg`, from this end of the layers that it had at that time.
+// Whether a pile has lost just `wet_kg`, from this end of the layers that it had at that turn.
 pub spec fn is_drawn(
   before: Layers,
   after: Layers,
   pile: Str,
   end: End,
-  at: Moment,
+  turn: Turn,
   wet_kg: Int,
 ) -> Bool {
-  held_kg(after, pile, at) == held_kg(before, pile, at) - wet_kg
+  held_kg(after, pile, turn) == held_kg(before, pile, turn) - wet_kg
     and (every key: LayerKey {
       key.0 != pile
         or after.row(key) == before.row(key)
-        or (was_in(key, pile, at) and has_shrunk(before.row(key), after.row(key)))
+        or (was_in(key, pile, turn) and has_shrunk(before.row(key), after.row(key)))
     })
     // No layer is touched while chips are left between it and that end.
     and every key: LayerKey {
       every other: LayerKey {
         if key.0 == pile
             and after.row(key) != before.row(key)
-            and was_in(other, pile, at)
+            and was_in(other, pile, turn)
             and is_nearer(end, other, key) {
           after.row(other) is none
         }
@@ -63,10 +70,12 @@ spec fn has_shrunk(before: Portion?, after: Portion?) -> Bool {
   left.load == was.load and left.wet_kg < was.wet_kg
 }
 
-// Whether a pile has gained just `wet_kg`, in new layers that were laid at that time.
-pub spec fn is_laid(before: Layers, after: Layers, pile: Str, at: Moment, wet_kg: Int) -> Bool {
-  held_kg(after, pile, at) == held_kg(before, pile, at) + wet_kg and every key: LayerKey {
-    key.0 != pile or after.row(key) == before.row(key) or (before.row(key) is none and key.1 == at)
+// Whether a pile has gained just `wet_kg`, in new layers that were laid at that turn.
+pub spec fn is_laid(before: Layers, after: Layers, pile: Str, turn: Turn, wet_kg: Int) -> Bool {
+  held_kg(after, pile, turn) == held_kg(before, pile, turn) + wet_kg and every key: LayerKey {
+    key.0 != pile
+      or after.row(key) == before.row(key)
+      or (before.row(key) is none and key.1 == turn.0)
   }
 }
 
@@ -74,6 +83,16 @@ pub spec fn is_laid(before: Layers, after: Layers, pile: Str, at: Moment, wet_kg
 pub spec fn others_are_kept(before: Layers, after: Layers, pile: Str, second_pile: Str) -> Bool {
   every key: LayerKey {
     key.0 == pile or key.0 == second_pile or after.row(key) == before.row(key)
+  }
+}
+
+// Whether each pile's weight has changed as it would if this layer gained `wet_kg`.
+pub spec fn has_gained(before: Layers, after: Layers, key: LayerKey, wet_kg: Int) -> Bool {
+  every pile: Text {
+    every turn: Turn {
+      held_kg(after, pile, turn)
+        == held_kg(before, pile, turn) + if was_in(key, pile, turn) { wet_kg } else { 0 }
+    }
   }
 }
 
@@ -85,15 +104,15 @@ pub proof fn weight_follows(before: Layers, after: Layers, key: LayerKey) {
 
   spec gain = (after.row(key)?.wet_kg else 0) - (before.row(key)?.wet_kg else 0)
   claim every pile: Text {
-    every at: Moment {
-      held_kg(after, pile, at) - held_kg(before, pile, at)
-        == if was_in(key, pile, at) { gain } else { 0 }
+    every turn: Turn {
+      held_kg(after, pile, turn) - held_kg(before, pile, turn)
+        == if was_in(key, pile, turn) { gain } else { 0 }
     }
   } by {
     totals.same_rows_same_sum(
       before.contents().without(key),
       after.contents().without(key),
-      entry => if was_in(entry.key, pile, at) { entry.value.wet_kg } else { 0 },
+      entry => if was_in(entry.key, pile, turn) { entry.value.wet_kg } else { 0 },
     )
   }
 }

@@ -1,6 +1,6 @@
 // The yard's books. Other modules can read the tables, and only this one can change them.
 import server/store
-import ./draws { held_kg, is_drawn, is_laid, is_nearer, others_are_kept, was_in }
+import ./draws { has_gained, held_kg, is_drawn, is_laid, is_nearer, others_are_kept, was_in }
 import ./loads { Delivery, Load, Moisture, WetKg }
 import ./names { Label, Name, TicketId }
 
@@ -26,6 +26,14 @@ pub type Movement =
   | withdrawal(pile: Name)
   | write_off(pile: Name, end: End, reason: Label)
 
+// The piles that a movement changes.
+fn Movement.piles(self) -> List<Text> {
+  match self {
+    :transfer(from_pile, to_pile) => [from_pile, to_pile]
+    :delivery(pile, _, _) | :withdrawal(pile) | :write_off(pile, _, _) => [pile]
+  }
+}
+
 // `at` is when the chips were weighed, which may be long before the ticket is posted.
 pub data Ticket { at: Moment, wet_kg: WetKg, movement: Movement }
 
@@ -42,6 +50,14 @@ pub fn Ticket.written_off_kg(self) -> Int {
 }
 
 pub data Posting { ticket: Ticket, posted_by: Text, posted_at: Moment }
+
+// A ticket's place in the order of weighing: its time, and a serial number that breaks ties.
+pub type Turn = (Moment, Int)
+
+pub type Destination = pile(Name) | mill | waste
+
+// What a transfer, a withdrawal or a write-off takes, and where that goes.
+pub data Draw { pile: Name, end: End, wet_kg: WetKg, to: Destination } where to != :pile(pile)
 
 pub data LoadIndexes { untested: store.Index<Moment>, supplier: store.Index<(Text, Moment)> }
 
@@ -115,104 +131,104 @@ spec fn totals_grew(
     and after.sum_change(before, load => load.written_off_kg) == written_off
 }
 
-// Whether the yard has the piles and the supplier that a ticket names, and the chips that it draws.
-spec fn Yard.can_carry_out(self, ticket: Ticket) -> Bool {
-  match ticket.movement {
-    :delivery(pile, supplier, _) =>
-      @piles.row(pile) is not none and @suppliers.row(supplier) is not none
-    :transfer(from_pile, to_pile) => from_pile != to_pile
-      and @piles.row(to_pile) is not none
-      and @held_enough(from_pile, ticket.at, ticket.wet_kg)
-    :withdrawal(pile) => @held_enough(pile, ticket.at, ticket.wet_kg)
-    :write_off(pile, _, _) => @held_enough(pile, ticket.at, ticket.wet_kg)
+// Whether the yard has the piles and the supplier that a ticket names.
+spec fn Yard.has_names(self, movement: Movement) -> Bool {
+  match movement {
+    :delivery(pile, supplier, _) => @piles.has(pile) and @suppliers.has(supplier)
+    :transfer(from_pile, to_pile) =>
+      from_pile != to_pile and @piles.has(from_pile) and @piles.has(to_pile)
+    :withdrawal(pile) | :write_off(pile, _, _) => @piles.has(pile)
   }
 }
 
-spec fn Yard.held_enough(self, pile: Str, at: Moment, wet_kg: Int) -> Bool {
-  @piles.row(pile) is not none and held_kg(@layers, pile, at) >= wet_kg
+spec fn Yard.is_wrong_name(self, refusal: Refusal, movement: Movement) -> Bool {
+  match movement {
+    :delivery(pile, supplier, _) => (refusal is :unknown_pile and not @piles.has(pile))
+      or (refusal is :unknown_supplier and not @suppliers.has(supplier))
+    :transfer(from_pile, to_pile) => (refusal is :same_pile and from_pile == to_pile)
+      or (refusal is :unknown_pile and not (@piles.has(from_pile) and @piles.has(to_pile)))
+    :withdrawal(pile) | :write_off(pile, _, _) => refusal is :unknown_pile and not @piles.has(pile)
+  }
+}
+
+// Whether the yard has the chips that a new ticket draws.
+spec fn Yard.held_enough(self, ticket: Ticket, turn: Turn) -> Bool {
+  match ticket.movement {
+    :delivery(..) => true
+    :transfer(pile, _) | :withdrawal(pile) | :write_off(pile, _, _) =>
+      held_kg(@layers, pile, turn) >= ticket.wet_kg
+  }
 }
 
 // Whether the reason that a refusal gives is true of this ticket.
 spec fn Yard.is_reason(self, refusal: Refusal, id: Str, ticket: Ticket, now: Moment) -> Bool {
-  (at, wet_kg) = (ticket.at, ticket.wet_kg)
   match refusal {
     :ticket_reused => @postings.row(id) is some(earlier) and earlier.ticket != ticket
-    :in_the_future => at > now + 5m
-    :too_long_ago => at < start_of_2020
-    else => match ticket.movement {
-      :delivery(pile, supplier, _) => (refusal is :unknown_pile and not @piles.has(pile))
-        or (refusal is :unknown_supplier and not @suppliers.has(supplier))
-      :transfer(from_pile, to_pile) =>
-        @is_reason_not_to_move(refusal, from_pile, to_pile, at, wet_kg)
-      :withdrawal(pile) | :write_off(pile, _, _) =>
-        @is_reason_not_to_draw(refusal, pile, at, wet_kg)
-    }
-  }
-}
-
-spec fn Yard.is_reason_not_to_move(
-  self,
-  refusal: Refusal,
-  from_pile: Str,
-  to_pile: Str,
-  at: Moment,
-  wet_kg: Int,
-) -> Bool {
-  (refusal is :same_pile and from_pile == to_pile)
-    or (refusal is :unknown_pile and not @piles.has(to_pile))
-    or @is_reason_not_to_draw(refusal, from_pile, at, wet_kg)
-}
-
-spec fn Yard.is_reason_not_to_draw(
-  self,
-  refusal: Refusal,
-  pile: Str,
-  at: Moment,
-  wet_kg: Int,
-) -> Bool {
-  if @piles.has(pile) {
-    refusal is :too_little and held_kg(@layers, pile, at) < wet_kg
-  } else {
-    refusal is :unknown_pile
+    :in_the_future => ticket.at > now + 5m
+    :too_long_ago => ticket.at < start_of_2020
+    :unknown_pile | :unknown_supplier | :same_pile => @is_wrong_name(refusal, ticket.movement)
+    :too_little => not @held_enough(ticket, @next_turn(ticket))
   }
 }
 
 // Whether the piles, the loads and the feed have changed as a new ticket says.
 spec fn has_carried_out(before: Yard, after: Yard, id: Str, ticket: Ticket) -> Bool {
   (at, wet_kg) = (ticket.at, ticket.wet_kg)
+  turn = (ticket.at, after.last_serial)
   match ticket.movement {
     :delivery(pile, supplier, species) => after.loads.row(id)?.delivery
         == Delivery { supplier, species, wet_kg, at }
-      and is_laid(before.layers, after.layers, pile, at, wet_kg)
+      and is_laid(before.layers, after.layers, pile, turn, wet_kg)
       and others_are_kept(before.layers, after.layers, pile, pile)
       and identical(after.feed, before.feed)
-    :transfer(from_pile, to_pile) => is_drawn_by_equipment(before, after, from_pile, at, wet_kg)
-      and is_laid(before.layers, after.layers, to_pile, at, wet_kg)
-      and others_are_kept(before.layers, after.layers, from_pile, to_pile)
+    :transfer(pile, to_pile) => before.piles.row(pile) is some(row)
+      and has_drawn(before, after, turn, pile, row.draws_from, wet_kg, :pile(to_pile))
+    :withdrawal(pile) => before.piles.row(pile) is some(row)
+      and has_drawn(before, after, turn, pile, row.draws_from, wet_kg, :mill)
+    :write_off(pile, end, _) => has_drawn(before, after, turn, pile, end, wet_kg, :waste)
+  }
+}
+
+spec fn has_drawn(
+  before: Yard,
+  after: Yard,
+  turn: Turn,
+  pile: Str,
+  end: End,
+  wet_kg: Int,
+  to: Destination,
+) -> Bool {
+  is_drawn(before.layers, after.layers, pile, end, turn, wet_kg)
+    and has_sent(before, after, turn, pile, wet_kg, to)
+}
+
+// Whether `wet_kg` from a pile has reached its destination, and nothing has gone anywhere else.
+spec fn has_sent(
+  before: Yard,
+  after: Yard,
+  turn: Turn,
+  pile: Str,
+  wet_kg: Int,
+  to: Destination,
+) -> Bool {
+  match to {
+    :pile(to_pile) => is_laid(before.layers, after.layers, to_pile, turn, wet_kg)
+      and others_are_kept(before.layers, after.layers, pile, to_pile)
       and identical(after.loads, before.loads)
       and identical(after.feed, before.feed)
-    :withdrawal(pile) => is_drawn_by_equipment(before, after, pile, at, wet_kg)
+    :mill => totals_grew(before.loads, after.loads, 0, wet_kg, 0)
       and others_are_kept(before.layers, after.layers, pile, pile)
-      and is_fed_only_at(before, after, at)
-    :write_off(pile, end, _) => is_drawn(before.layers, after.layers, pile, end, at, wet_kg)
+      and is_fed_only_at(before, after, turn.0)
+    :waste => totals_grew(before.loads, after.loads, 0, 0, wet_kg)
       and others_are_kept(before.layers, after.layers, pile, pile)
       and identical(after.feed, before.feed)
   }
 }
 
-spec fn is_drawn_by_equipment(
-  before: Yard,
-  after: Yard,
-  pile: Str,
-  at: Moment,
-  wet_kg: Int,
-) -> Bool {
-  before.piles.row(pile) is some(row)
-    and is_drawn(before.layers, after.layers, pile, row.draws_from, at, wet_kg)
-}
-
 spec fn is_fed_only_at(before: Yard, after: Yard, at: Moment) -> Bool {
-  every key: (Moment, Int) { key.0 == at or after.feed.row(key) == before.feed.row(key) }
+  every key: (Moment, Int) {
+    after.feed.row(key) == before.feed.row(key) or (key.0 == at and before.feed.row(key) is none)
+  }
 }
 
 // Moves the chips that a ticket weighed. A ticket that's refused or repeated changes nothing.
@@ -221,7 +237,10 @@ pub fn Yard.post(edit self, id: TicketId, ticket: Ticket, posted_by: Str, now: M
     == if (old @postings).row(id) is some(earlier) {
       earlier.ticket == ticket
     } else {
-      ticket.at >= start_of_2020 and ticket.at <= now + 5m and (old self).can_carry_out(ticket)
+      ticket.at >= start_of_2020
+        and ticket.at <= now + 5m
+        and (old self).has_names(ticket.movement)
+        and (old self).held_enough(ticket, (old self).next_turn(ticket))
     }
 
   claim if fails refusal { (old self).is_reason(refusal, id, ticket, now) }
@@ -247,122 +266,78 @@ pub fn Yard.post(edit self, id: TicketId, ticket: Ticket, posted_by: Str, now: M
 
   if ticket.at > now + max_clock_error { fail Refusal.in_the_future }
   if ticket.at < start_of_2020 { fail Refusal.too_long_ago }
-  match ticket.movement {
-    :delivery(pile, supplier, species) => {
-      @deliver(id, pile, Delivery { supplier, species, wet_kg: ticket.wet_kg, at: ticket.at })
-    }
-    :transfer(from_pile, to_pile) => @transfer(from_pile, to_pile, ticket.at, ticket.wet_kg)
-    :withdrawal(pile) => @withdraw(pile, ticket.at, ticket.wet_kg)
-    :write_off(pile, end, _) => @write_off(pile, end, ticket.at, ticket.wet_kg)
-  }
-
+  @check_names(ticket.movement)
+  @carry_out(id, ticket)
   @postings.insert(id, Posting { ticket, posted_by, posted_at: now })
   :posted
 }
 
-fn Yard.deliver(edit self, id: Str, pile: Str, delivery: Delivery) {
-  if not @piles.has(pile) { fail Refusal.unknown_pile }
-  if not @suppliers.has(delivery.supplier) { fail Refusal.unknown_supplier }
-  @loads.insert(id, Load(delivery))
-  @lay(pile, delivery.at, Portion { load: id, wet_kg: delivery.wet_kg })
-}
+fn Yard.check_names(self, movement: Movement) {
+  claim succeeds == @has_names(movement)
+  claim if fails refusal { @is_wrong_name(refusal, movement) }
 
-// The chips are laid down in the order that they're picked up.
-fn Yard.transfer(edit self, from_pile: Str, to_pile: Str, at: Moment, wet_kg: WetKg) {
-  claim succeeds
-    == (from_pile != to_pile
-      and (old @piles).has(to_pile)
-      and (old self).held_enough(from_pile, at, wet_kg))
-  claim if fails refusal {
-    (old self).is_reason_not_to_move(refusal, from_pile, to_pile, at, wet_kg)
-  }
-
-  claim if fails { identical(self, old self) }
-  claim if succeeds { is_drawn_by_equipment(old self, self, from_pile, at, wet_kg) }
-  claim if succeeds { is_laid(old @layers, @layers, to_pile, at, wet_kg) }
-  claim others_are_kept(old @layers, @layers, from_pile, to_pile)
-
-  if not @piles.has(to_pile) { fail Refusal.unknown_pile }
-  if from_pile == to_pile { fail Refusal.same_pile }
-  end = @draw_end(from_pile)
-  cuts = @plan_draw(from_pile, end, at, wet_kg)
-  for done, cut in cuts {
-    invariant has_lifted(old @layers, @layers, cuts, done, from_pile, end, at)
-    invariant held_kg(@layers, from_pile, at)
-      == held_kg(old @layers, from_pile, at) - kg_of(cuts[..done])
-    invariant is_laid(old @layers, @layers, to_pile, at, kg_of(cuts[..done]))
-    invariant others_are_kept(old @layers, @layers, from_pile, to_pile)
-
-    prove is_next_cut(old @layers, cuts, done, from_pile, end, at)
-    portion = @lift(cut)
-    @lay(to_pile, at, portion)
+  if not movement.piles().all(pile => @piles.has(pile)) { fail Refusal.unknown_pile }
+  if movement is :transfer(from_pile, to_pile) and from_pile == to_pile { fail Refusal.same_pile }
+  if movement is :delivery(_, supplier, _) and not @suppliers.has(supplier) {
+    fail Refusal.unknown_supplier
   }
 }
 
-fn Yard.withdraw(edit self, pile: Str, at: Moment, wet_kg: WetKg) {
-  claim succeeds == (old self).held_enough(pile, at, wet_kg)
-  claim if fails refusal { (old self).is_reason_not_to_draw(refusal, pile, at, wet_kg) }
-  claim if fails {
-    identical(self, old self)
-  } else {
-    totals_grew(old @loads, @loads, 0, wet_kg, 0)
-  }
+// A ticket gets a serial number for each of its kilograms, and its turn has the last of them. So
+// however many portions it moves, they all lie between those of the tickets on either side.
+fn Yard.next_turn(self, ticket: Ticket) -> Turn { (ticket.at, @last_serial + ticket.wet_kg) }
 
-  claim if succeeds { is_drawn_by_equipment(old self, self, pile, at, wet_kg) }
-  claim others_are_kept(old @layers, @layers, pile, pile) and is_fed_only_at(old self, self, at)
-
-  end = @draw_end(pile)
-  cuts = @plan_draw(pile, end, at, wet_kg)
-  for done, cut in cuts {
-    invariant has_lifted(old @layers, @layers, cuts, done, pile, end, at)
-    invariant held_kg(@layers, pile, at) == held_kg(old @layers, pile, at) - kg_of(cuts[..done])
-    invariant others_are_kept(old @layers, @layers, pile, pile)
-      and is_fed_only_at(old self, self, at)
-    invariant totals_grew(old @loads, @loads, 0, kg_of(cuts[..done]), 0)
-
-    // Earlier feed is left alone, as `State.rules` demands.
-    invariant every key: (Moment, Int) {
-      (old @feed).row(key) is none or @feed.row(key) == (old @feed).row(key)
+fn Yard.carry_out(edit self, id: Str, ticket: Ticket) {
+  (turn, wet_kg) = (@next_turn(ticket), ticket.wet_kg)
+  match ticket.movement {
+    :delivery(pile, supplier, species) => {
+      @loads.insert(id, Load(Delivery { supplier, species, wet_kg, at: ticket.at }))
+      @lay((pile, turn.0, turn.1), Portion { load: id, wet_kg })
     }
-
-    prove is_next_cut(old @layers, cuts, done, pile, end, at)
-    portion = @lift(cut)
-    @update_load(portion.load, load => load.consume(portion.wet_kg))
-    @last_serial += 1
-    @feed.insert((at, @last_serial), portion)
-  }
-}
-
-// Chips may spoil at either end of a pile, so a write-off doesn't go by the pile's equipment.
-fn Yard.write_off(edit self, pile: Str, end: End, at: Moment, wet_kg: WetKg) {
-  claim succeeds == (old self).held_enough(pile, at, wet_kg)
-  claim if fails refusal { (old self).is_reason_not_to_draw(refusal, pile, at, wet_kg) }
-  claim if fails {
-    identical(self, old self)
-  } else {
-    totals_grew(old @loads, @loads, 0, 0, wet_kg)
+    :transfer(pile, to_pile) =>
+      @draw(turn, Draw { pile, end: @draw_end(pile), wet_kg, to: :pile(to_pile) })
+    :withdrawal(pile) => @draw(turn, Draw { pile, end: @draw_end(pile), wet_kg, to: :mill })
+    // Chips may spoil at either end of a pile, so a write-off doesn't go by the pile's equipment.
+    :write_off(pile, end, _) => @draw(turn, Draw { pile, end, wet_kg, to: :waste })
   }
 
-  claim if succeeds { is_drawn(old @layers, @layers, pile, end, at, wet_kg) }
-  claim others_are_kept(old @layers, @layers, pile, pile)
-
-  if not @piles.has(pile) { fail Refusal.unknown_pile }
-  cuts = @plan_draw(pile, end, at, wet_kg)
-  for done, cut in cuts {
-    invariant totals_grew(old @loads, @loads, 0, 0, kg_of(cuts[..done]))
-    invariant has_lifted(old @layers, @layers, cuts, done, pile, end, at)
-    invariant held_kg(@layers, pile, at) == held_kg(old @layers, pile, at) - kg_of(cuts[..done])
-    invariant others_are_kept(old @layers, @layers, pile, pile)
-
-    prove is_next_cut(old @layers, cuts, done, pile, end, at)
-    portion = @lift(cut)
-    @update_load(portion.load, load => load.write_off(portion.wet_kg))
-  }
+  @last_serial = turn.1
 }
 
 fn Yard.draw_end(self, pile: Str) -> End {
-  @piles.get(pile)?.draws_from else fail Refusal.unknown_pile
+  @piles.get(pile)?.draws_from else panic("a ticket's names are checked first")
 }
+
+fn Yard.draw(edit self, turn: Turn, draw: Draw) {
+  claim succeeds == (held_kg(old @layers, draw.pile, turn) >= draw.wet_kg)
+  claim if fails refusal { refusal is :too_little and identical(self, old self) }
+  claim if succeeds {
+    has_drawn(old self, self, turn, draw.pile, draw.end, draw.wet_kg, draw.to)
+  }
+
+  cuts = @plan_draw(draw.pile, draw.end, turn, draw.wet_kg)
+  for done, cut in cuts {
+    invariant has_lifted(old @layers, @layers, cuts, done, draw.pile, draw.end, turn)
+    invariant held_kg(@layers, draw.pile, turn)
+      == held_kg(old @layers, draw.pile, turn) - kg_of(cuts[..done])
+    invariant has_sent(old self, self, turn, draw.pile, kg_of(cuts[..done]), draw.to)
+
+    prove is_next_cut(old @layers, cuts, done, draw.pile, draw.end, turn)
+    portion = @lift(cut)
+    serial = serial_of(turn, done, cuts.size)
+    match draw.to {
+      :pile(pile) => @lay((pile, turn.0, serial), portion)
+      :mill => {
+        @update_load(portion.load, load => load.consume(portion.wet_kg))
+        @feed.insert((turn.0, serial), portion)
+      }
+      :waste => @update_load(portion.load, load => load.write_off(portion.wet_kg))
+    }
+  }
+}
+
+// A draw's portions are laid down or fed in the order that they're picked up.
+fn serial_of(turn: Turn, index: Int, count: Int) -> Int { turn.1 - count + 1 + index }
 
 // How much to take from one layer.
 data Cut { layer: LayerKey, wet_kg: WetKg }
@@ -377,11 +352,11 @@ spec fn is_next_cut(
   index: Int,
   pile: Str,
   end: End,
-  at: Moment,
+  turn: Turn,
 ) -> Bool {
   cut = cuts.get(index) else return false
   layer = layers.row(cut.layer) else return false
-  was_in(cut.layer, pile, at)
+  was_in(cut.layer, pile, turn)
     and cut.wet_kg <= layer.wet_kg
     and (if cuts.get(index - 1) is some(previous) {
       is_nearer(end, previous.layer, cut.layer)
@@ -390,7 +365,9 @@ spec fn is_next_cut(
       true
     })
     and every key: LayerKey {
-      if was_in(key, pile, at) and layers.row(key) is not none and is_nearer(end, key, cut.layer) {
+      if was_in(key, pile, turn)
+          and layers.row(key) is not none
+          and is_nearer(end, key, cut.layer) {
         cuts.get(index - 1) is some(previous) and not is_nearer(end, previous.layer, key)
       }
     }
@@ -405,14 +382,14 @@ spec fn has_lifted(
   done: Int,
   pile: Str,
   end: End,
-  at: Moment,
+  turn: Turn,
 ) -> Bool {
   every key: LayerKey {
     key.0 != pile
       or if cuts.get(done - 1) is some(cut) and key == cut.layer {
         is_rest_of(before.row(key), cut.wet_kg, after.row(key))
       } else if cuts.get(done - 1) is some(cut)
-          and was_in(key, pile, at)
+          and was_in(key, pile, turn)
           and is_nearer(end, key, cut.layer) {
             after.row(key) is none
           } else {
@@ -429,35 +406,35 @@ spec fn is_rest_of(before: Portion?, wet_kg: Int, after: Portion?) -> Bool {
 }
 
 // Works inward from one end of a pile until it has `wet_kg`. It passes over the layers that were
-// laid after `at`, so a ticket that's posted late can't take chips that hadn't arrived.
-fn Yard.plan_draw(self, pile: Str, end: End, at: Moment, wet_kg: WetKg) -> List<Cut> {
-  claim fails == (held_kg(@layers, pile, at) < wet_kg)
+// laid after `turn`, so a ticket that's posted late can't take chips that hadn't arrived.
+fn Yard.plan_draw(self, pile: Str, end: End, turn: Turn, wet_kg: WetKg) -> List<Cut> {
+  claim fails == (held_kg(@layers, pile, turn) < wet_kg)
   claim if fails refusal { refusal is :too_little }
   claim if succeeds { kg_of(result) == wet_kg }
   claim if succeeds {
-    every index in 0..result.size { is_next_cut(@layers, result, index, pile, end, at) }
+    every index in 0..result.size { is_next_cut(@layers, result, index, pile, end, turn) }
   }
 
-  @check_range(pile, at)
-  upward = @layers.all().under(pile).through((pile, at))
+  @check_range(pile, turn)
+  upward = @layers.all().under(pile).through((pile, turn.0, turn.1))
   var cuts = List<Cut>(), left: Int = wet_kg
   spec var uncut = @layers.contents()
   for row in if end is :top { upward.reversed() } else { upward } {
     invariant left > 0 and kg_of(cuts) + left == wet_kg
-    invariant every index in 0..cuts.size { is_next_cut(@layers, cuts, index, pile, end, at) }
+    invariant every index in 0..cuts.size { is_next_cut(@layers, cuts, index, pile, end, turn) }
     invariant if cuts.last() is some(last) { @layers.row(last.layer)?.wet_kg == last.wet_kg }
     invariant every key: LayerKey {
       _rest.rows_left().has(key)
-        == (was_in(key, pile, at)
+        == (was_in(key, pile, turn)
           and @layers.row(key) is not none
           and (if cuts.last() is some(last) { is_nearer(end, last.layer, key) } else { true }))
     }
 
     invariant every key: LayerKey {
-      if was_in(key, pile, at) { identical(uncut.get(key), _rest.rows_left().get(key)) }
+      if was_in(key, pile, turn) { identical(uncut.get(key), _rest.rows_left().get(key)) }
     }
 
-    invariant kg_of(cuts) + draws.kg_in(uncut, pile, at) == held_kg(@layers, pile, at)
+    invariant kg_of(cuts) + draws.kg_in(uncut, pile, turn) == held_kg(@layers, pile, turn)
 
     spec uncut = uncut.without(row.key())
     taken = min(left, row.value().wet_kg)
@@ -471,16 +448,22 @@ fn Yard.plan_draw(self, pile: Str, end: End, at: Moment, wet_kg: WetKg) -> List<
 
 // A proof doesn't know where `through` stops among keys of three parts, so this checks the layer on
 // each side of that place.
-fn Yard.check_range(self, pile: Str, at: Moment) {
+fn Yard.check_range(self, pile: Str, turn: Turn) {
   claim every key: LayerKey {
-    @layers.all().under(pile).through((pile, at)).rows_left().has(key)
-      == (was_in(key, pile, at) and @layers.row(key) is not none)
+    @layers.all().under(pile).through((pile, turn.0, turn.1)).rows_left().has(key)
+      == (was_in(key, pile, turn) and @layers.row(key) is not none)
   }
 
-  inside = @layers.all().under(pile).through((pile, at)).reversed().limit(1).keys().first()
-  outside = @layers.all().under(pile).after((pile, at)).limit(1).keys().first()
-  if inside is some((_, laid_at, _)) and laid_at > at { panic("a range of layers ends too late") }
-  if outside is some((_, laid_at, _)) and laid_at <= at { panic("a range of layers ends too soon") }
+  inside =
+    @layers.all().under(pile).through((pile, turn.0, turn.1)).reversed().limit(1).keys().first()
+  outside = @layers.all().under(pile).after((pile, turn.0, turn.1)).limit(1).keys().first()
+  if inside is some((_, at, serial)) and (at, serial) > turn {
+    panic("a range of layers ends too late")
+  }
+
+  if outside is some((_, at, serial)) and (at, serial) <= turn {
+    panic("a range of layers ends too soon")
+  }
 }
 
 // Takes a cut out of its pile. The caller has to put the portion somewhere.
@@ -488,12 +471,7 @@ fn Yard.lift(edit self, cut: Cut) -> Portion {
   claim result.wet_kg == cut.wet_kg and result.load == (old @layers).row(cut.layer)?.load
   claim is_rest_of((old @layers).row(cut.layer), cut.wet_kg, @layers.row(cut.layer))
   claim @layers.differs_only_at(old @layers, cut.layer)
-  claim every pile: Text {
-    every at: Moment {
-      held_kg(@layers, pile, at)
-        == held_kg(old @layers, pile, at) - if was_in(cut.layer, pile, at) { cut.wet_kg } else { 0 }
-    }
-  }
+  claim has_gained(old @layers, @layers, cut.layer, -cut.wet_kg)
 
   layer = @layers.get(cut.layer) else panic("a plan cuts each layer once")
   if cut.wet_kg == layer.wet_kg {
@@ -506,18 +484,13 @@ fn Yard.lift(edit self, cut: Cut) -> Portion {
   Portion { ..layer, wet_kg: cut.wet_kg }
 }
 
-// Lays a portion on what was the top of the pile at that time.
-fn Yard.lay(edit self, pile: Str, at: Moment, take portion: Portion) {
-  claim (old @layers).row((pile, at, @last_serial)) is none
-  claim @layers.differs_only_at(old @layers, (pile, at, @last_serial))
-  claim every other: Text {
-    held_kg(@layers, other, at)
-      == held_kg(old @layers, other, at) + if other == pile { (old portion).wet_kg } else { 0 }
-  }
+fn Yard.lay(edit self, key: LayerKey, take portion: Portion) {
+  claim (old @layers).row(key) is none
+  claim @layers.differs_only_at(old @layers, key)
+  claim has_gained(old @layers, @layers, key, (old portion).wet_kg)
 
-  @last_serial += 1
-  @layers.insert((pile, at, @last_serial), portion)
-  proof draws.weight_follows(old @layers, @layers, (pile, at, @last_serial))
+  @layers.insert(key, portion)
+  proof draws.weight_follows(old @layers, @layers, key)
 }
 
 fn Yard.update_load(edit self, ticket: Str, change: fn(edit Load)) {

@@ -115,14 +115,14 @@ fn broken_rule(user: Str = "holder:scale", role: Int = 0, make_edit: fn(edit Yar
 }
 
 // One kilogram of the load top-1.
-fn one_kg() -> Cut { Cut { layer: ("top", day(1), 1), wet_kg: 1 } }
+fn one_kg() -> Cut { Cut { layer: ("top", day(1), 10), wet_kg: 1 } }
 
 test "chips can't vanish from a pile, or pass to a newer load" {
   rule = "the piles hold what remains of each load"
   expect broken_rule(yard => { _ = yard.lift(one_kg()) }) == rule
   expect broken_rule(yard => {
     _ = yard.lift(one_kg())
-    yard.lay("bottom", day(4), Portion { load: "top-3", wet_kg: 1 })
+    yard.lay(("bottom", day(4), 99), Portion { load: "top-3", wet_kg: 1 })
   }) == rule
 }
 
@@ -180,16 +180,19 @@ test "a ticket can't be forgotten" {
 
 test "chips can't come or go without a ticket" {
   rule = "the books move by what new tickets weigh"
-  delivery = Delivery { supplier: "alder", species: "pine", wet_kg: 10, at: day(4) }
-  expect broken_rule(yard => yard.deliver("d", "top", delivery)) == rule
-  expect broken_rule(yard => yard.withdraw("top", day(4), 1)) == rule
-  expect broken_rule(yard => yard.write_off("top", :top, day(4), 1)) == rule
+  movement = each(
+    Movement.delivery("top", "alder", "pine"),
+    :withdrawal("top"),
+    :write_off("top", :top, "rot"),
+  )
+  expect broken_rule(yard => yard.carry_out("t", Ticket { at: day(4), wet_kg: 1, movement }))
+    == rule
 }
 
 test "chips can't be moved before they arrive" {
   expect broken_rule(yard => {
     portion = yard.lift(one_kg())
-    yard.lay("bottom", day(0), portion)
+    yard.lay(("bottom", day(0), 99), portion)
   }) == "no chips are laid or fed before their delivery"
 }
 
@@ -198,13 +201,7 @@ test "no time from before 2020 gets into the books" {
   (ticket_at, load_at) = each((too_early, day(4)), (day(4), too_early))
   ticket = Ticket { at: ticket_at, wet_kg: 10, movement: :delivery("top", "alder", "pine") }
   expect broken_rule(yard => {
-    yard.deliver("d", "top", Delivery {
-      supplier: "alder",
-      species: "pine",
-      wet_kg: 10,
-      at: load_at,
-    })
-
+    yard.carry_out("d", Ticket { ..ticket, at: load_at })
     yard.postings.insert("d", Posting { ticket, posted_by: "scale", posted_at: day(today) })
   }) == "no new ticket or load dates from before 2020"
 }
@@ -214,6 +211,6 @@ test "chips can't change piles, or places in one, without a ticket" {
   pile = each("top", "bottom")
   expect broken_rule(yard => {
     portion = yard.lift(one_kg())
-    yard.lay(pile, day(4), portion)
+    yard.lay((pile, day(4), 99), portion)
   }) == "no layer changes without a new ticket"
 }
