@@ -760,9 +760,20 @@ type Steps = List<Step> where it.size <= 30
 
 test "the server agrees with a model that follows every kilogram" (steps: Steps) {
   set_time_limit(120s)
+  compare_with_model(steps)
+}
+
+// Generated lists are mostly short, and a late ticket only matters once there are draws after it.
+test "the server agrees with that model through long runs of tickets in any order" {
+  set_time_limit(120s)
+  compare_with_model(model.random_steps(seed: each(0..12), count: 60))
+}
+
+fn compare_with_model(steps: List<Step>) {
   with_server(() => {
     (scale, lab) = (set_up_yard(), with_key("lab"))
     add_supplier("alderney")
+    clients.add_pile("east", "top")
     var yard = Model {}
     for number, step in model.opening_stock + steps {
       yard.run(step, "T{number}", scale, lab)

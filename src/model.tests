@@ -1,10 +1,11 @@
 // A slow, plain yard that follows every wet kilogram by itself. It calls none of the server's code.
 import json
+import random
 import time
 import server/scenarios { Reply, TestClient }
 import ./clients { manager }
 
-type Pile = north | south
+type Pile = north | south | east
 type Species = birch | pine
 type Supplier = alder | alderney  // One name starts with the other.
 type Kg = Int where 1 <= it <= 9
@@ -13,7 +14,7 @@ type MoisturePercent = Int where 0 <= it <= 99
 
 pub type Step =
   | deliver(Day, Kg, Pile, Species, Supplier)
-  | transfer(Day, Kg, Pile)
+  | transfer(Day, Kg, Pile, to_next: Bool)
   | withdraw(Day, Kg, Pile)
   | write_off(Day, Kg, Pile, from_top: Bool)
   | test_load(which: u8, MoisturePercent)
@@ -25,51 +26,88 @@ pub const opening_stock: List<Step> = [
   :deliver(2, 5, :north, :birch, :alderney),
   :deliver(1, 7, :south, :birch, :alder),
   :deliver(2, 8, :south, :pine, :alderney),
+  :deliver(2, 6, :east, :birch, :alder),
 ]
+
+pub fn random_steps(seed: Int, count: Size) -> List<Step> {
+  var rng = random.new(u64(seed)), steps = List<Step>()
+  for _ in 0..count {
+    (day, kg, pile) = (1 + rng.below(5), 1 + rng.below(9), Pile.all[rng.below(3)])
+    is_heads = rng.below(2) == 0
+    steps.push(match rng.below(12) {
+      0..=3 => :deliver(day, kg, pile, Species.all[rng.below(2)], Supplier.all[rng.below(2)])
+      4..=6 => :transfer(day, kg, pile, is_heads)
+      7 | 8 => :withdraw(day, kg, pile)
+      9 => :write_off(day, kg, pile, is_heads)
+      10 => :test_load(u8(rng.below(256)), rng.below(100))
+      else => :change_equipment(pile, is_heads)
+    })
+  }
+
+  steps
+}
 
 // `day` is when it was laid in its pile, fed or written off.
 data Kilogram { ticket: Text, species: Species, supplier: Supplier, delivered_day: Int, day: Int }
 
-// A pile's weight went up or down by this much on this day.
-data Gain { pile: Pile, day: Int, kg: Int }
+type Destination = pile(Pile) | mill | waste
+type Action = lay(Kilogram) | draw(from_top: Bool, Destination)
+data Ticket { day: Int, kg: Int, pile: Pile, action: Action }
 
 pub data Model {
-  piles: List<List<Kilogram>> = [[], []],  // each from its bottom up
-  draws_from_top: List<Bool> = [true, false],
-  gains: List<Gain> = [],
+  accepted: List<Ticket> = [],  // in the order of posting
+  draws_from_top: List<Bool> = [true, false, true],
+  results: Map<Text, Int> = Map(),
+  // The rest is worked out afresh from the accepted tickets.
+  piles: List<List<Kilogram>> = [[], [], []],  // each from its bottom up
   delivered: List<Kilogram> = [],
   fed: List<Kilogram> = [],
   written_off: List<Kilogram> = [],
-  results: Map<Text, Int> = Map(),
 }
 
-fn Model.lay(edit self, pile: Pile, kilogram: Kilogram) {
-  edit stack = @piles[Int(pile)]
-  stack.insert(stack.count(other => other.day <= kilogram.day), kilogram)
-  @gains.push(Gain { pile, day: kilogram.day, kg: 1 })
-}
+// Returns false if the pile runs out.
+fn Model.carry_out(edit self, ticket: Ticket) -> Bool {
+  for _ in 0..ticket.kg {
+    edit stack = @piles[Int(ticket.pile)]
+    match ticket.action {
+      :lay(kilogram) => {
+        stack.push(kilogram)
+        @delivered.push(kilogram)
+      }
+      :draw(from_top, destination) => {
+        if stack.is_empty() { return false }
+        kilogram = Kilogram {
+          ..stack.remove(if from_top { stack.size - 1 } else { 0 }),
+          day: ticket.day,
+        }
 
-// Returns nothing if the pile held too little on that day.
-fn Model.draw(edit self, pile: Pile, from_top: Bool, day: Int, kg: Int) -> List<Kilogram> {
-  edit stack = @piles[Int(pile)]
-  held = stack.count(kilogram => kilogram.day <= day)
-  var drawn = List<Kilogram>()
-  if held < kg { return drawn }
-  for taken in 1..=kg {
-    drawn.push(Kilogram { ..stack.remove(if from_top { held - taken } else { 0 }), day })
+        match destination {
+          :pile(other) => @piles[Int(other)].push(kilogram)
+          :mill => @fed.push(kilogram)
+          :waste => @written_off.push(kilogram)
+        }
+      }
+    }
   }
 
-  @gains.push(Gain { pile, day, kg: -kg })
-  drawn
+  true
 }
 
-// A draw that's refused though the pile held enough that day has to be told where the chips went.
-fn Model.expect_draw(self, reply: Reply, drawn: [Kilogram], pile: Pile, day: Int, kg: Int) {
-  expect reply.status() == if drawn.is_empty() { 409 } else { 201 }
-  held_then = @gains.sum(gain => if gain.pile == pile and gain.day <= day { gain.kg } else { 0 })
-  if drawn.is_empty() and held_then >= kg {
-    expect reply.text_at("message").contains("weighed later")
+// Starts from an empty yard, and carries out the accepted tickets and this one in the order of
+// weighing. The server has to refuse it if any of them finds too little, and say which.
+fn Model.post(edit self, ticket: Ticket, reply: Reply) {
+  accepted = @accepted + [ticket]
+  var afresh = Model { accepted, draws_from_top: @draws_from_top, results: @results }
+  for next in accepted.sorted_by(other => other.day) {
+    if not afresh.carry_out(next) {
+      expect reply.status() == 409 and reply.text_at("error") == "too_little"
+      expect reply.text_at("message").contains("weighed later") == (next.day > ticket.day)
+      return
+    }
   }
+
+  expect reply.status() == 201
+  self = afresh
 }
 
 fn end_name(from_top: Bool) -> Text {
@@ -97,33 +135,23 @@ pub fn Model.run(edit self, step: Step, ticket: Str, scale: TestClient, lab: Tes
   match step {
     :deliver(day, kg, pile, species, supplier) => {
       kilogram = Kilogram { ticket, species, supplier, delivered_day: day, day }
-      for _ in 0..kg {
-        @delivered.push(kilogram)
-        @lay(pile, kilogram)
-      }
-
       reply =
         clients.deliver(scale, ticket, midnight(day), kg, pile.name, species.name, supplier.name)
-      expect reply.status() == 201
+      @post(Ticket { day, kg, pile, action: :lay(kilogram) }, reply)
     }
-    :transfer(day, kg, pile) => {
-      other: Pile = if pile == :north { :south } else { :north }
-      drawn = @draw(pile, @draws_from_top[Int(pile)], day, kg)
-      for kilogram in drawn { @lay(other, kilogram) }
+    :transfer(day, kg, pile, to_next) => {
+      other = Pile.all[(Int(pile) + if to_next { 1 } else { 2 }) % 3]
+      action = Action.draw(@draws_from_top[Int(pile)], :pile(other))
       reply = clients.transfer(scale, ticket, midnight(day), kg, pile.name, other.name)
-      @expect_draw(reply, drawn, pile, day, kg)
+      @post(Ticket { day, kg, pile, action }, reply)
     }
     :withdraw(day, kg, pile) => {
-      drawn = @draw(pile, @draws_from_top[Int(pile)], day, kg)
-      @fed.extend(drawn)
       reply = clients.withdraw(scale, ticket, midnight(day), kg, pile.name)
-      @expect_draw(reply, drawn, pile, day, kg)
+      @post(Ticket { day, kg, pile, action: :draw(@draws_from_top[Int(pile)], :mill) }, reply)
     }
     :write_off(day, kg, pile, from_top) => {
-      drawn = @draw(pile, from_top, day, kg)
-      @written_off.extend(drawn)
       reply = clients.write_off(manager(), ticket, midnight(day), kg, pile.name, end_name(from_top))
-      @expect_draw(reply, drawn, pile, day, kg)
+      @post(Ticket { day, kg, pile, action: :draw(from_top, :waste) }, reply)
     }
     :test_load(which, percent) => if not @delivered.is_empty() {
       tested = @delivered[Int(which) % @delivered.size].ticket
@@ -186,7 +214,7 @@ fn Model.balance(self, is_counted: fn(Kilogram) -> Bool) -> Text {
   delivered = @delivered.filter(is_counted)
   "\{\"provisional\":{not @untested(delivered).is_empty()},"
     + "\"delivered_dry_kg\":{@dry_text(delivered)},"
-    + "\"remaining_dry_kg\":{@dry_text((@piles[0] + @piles[1]).filter(is_counted))},"
+    + "\"remaining_dry_kg\":{@dry_text((@piles[0] + @piles[1] + @piles[2]).filter(is_counted))},"
     + "\"consumed_dry_kg\":{@dry_text(@fed.filter(is_counted))},"
     + "\"written_off_dry_kg\":{@dry_text(@written_off.filter(is_counted))}}"
 }
