@@ -1,16 +1,6 @@
 # Notes
 
 ## Open questions about the spec
-- **Can tickets arrive out of order, as when a scale is offline?** Each is applied to the books as
-  they stand, and doesn't redo the draws that were posted before it. The totals still balance, but:
-  - Two withdrawals that are posted in the wrong order get each other's chips, so both hours are wrong.
-  - A late delivery is missing from the hour that really fed it, and that hour may look final
-    though the load has no result.
-  - A real withdrawal gets `too_little` if later ones have drawn what the pile held at its time. It
-    can then be posted only with a later `at`.
-  - A late draw goes by the equipment that its pile has now.
-
-  The alternative is to redo the later draws, which would rewrite past hours' feed.
 - **Should a departed manager's keys stop working?** A key works until it's revoked, so that scales
   don't stop when someone leaves. But whoever issued it saw its token, and can still post with it.
   `GET /keys` says who issued each. The alternative is to end them when the manager is removed.
@@ -38,12 +28,19 @@
 7. Only the laboratory gives a load a moisture result or alters one, and a result is never dropped.
 8. Chips move only by a ticket, which moves what it weighs between just the places that it names.
 9. A pile that holds chips is never removed.
+10. The books follow the order in which chips were weighed, however late a ticket is posted.
+11. Redoing draws loses no dry weight, resets no age, and leaves every blend with an untested load
+    marked provisional.
 
 ## Other rules
-- Layers lie in the order of their tickets' `at`, and in the order of posting if that's the same.
-- A draw takes only layers that were laid at or before its `at`. If those weigh too little, all of
-  it is refused.
-- A late withdrawal adds to the hour in which it was weighed, so a past hour can still grow.
+- Every pile, hour and balance is as if the accepted tickets had been posted in the order of their
+  `at`, and in the order of posting if that's the same. So a late ticket can change past hours, and
+  make them provisional again. The tickets themselves never change.
+- A new draw gets `too_little` exactly when, in that order, it or an accepted draw would find too
+  little. All of it is refused, and its id stays free, so it can be sent again once the gate's
+  tickets are in.
+- A draw keeps the end that its pile had when the draw was posted, even if it was weighed before the
+  equipment changed. Changing equipment rewrites no hour.
 - A new ticket's `at` may be from the start of 2020 in UTC to five minutes ahead of the server's
   clock. An earlier one that's already stored stays, and its repeat gets 200. Opening stock is posted
   as deliveries with their real dates.

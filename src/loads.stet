@@ -58,6 +58,20 @@ pub fn Load.write_off(edit self, wet_kg: WetKg) {
   @written_off_kg += wet_kg
 }
 
+pub fn Load.undo_consume(edit self, wet_kg: WetKg) {
+  require wet_kg <= @consumed_kg
+
+  @consumed_kg -= wet_kg
+  @remaining_kg += wet_kg
+}
+
+pub fn Load.undo_write_off(edit self, wet_kg: WetKg) {
+  require wet_kg <= @written_off_kg
+
+  @written_off_kg -= wet_kg
+  @remaining_kg += wet_kg
+}
+
 pub fn Load.is_provisional(self) -> Bool { @moisture is none }
 
 // What claims mean by the dry weight of `wet_kg` of this load's chips: the wet weight less its

@@ -391,6 +391,59 @@ test "a draw that's redone keeps its end and its place in a tie, even after a re
   })
 }
 
+test "a ticket is refused if it would redo a draw that the first version saved" {
+  with_old_data(() => {
+    scale = with_key("scale")
+    for reply in [
+      deliver(scale, "N", december(2), 1, "east"),
+      deliver(scale, "N", december(4), 1, "north"),
+      withdraw(scale, "N", december(4), 1, "north"),
+      write_off(manager(), "N", december(6), 1, "south"),
+      transfer(scale, "N", december(6), 1, "east", "south"),
+      transfer(scale, "N", december(6), 1, "south", "east"),
+    ] {
+      expect reply.status() == 409 and reply.text_at("error") == "too_late"
+    }
+
+    expect layers_of("north") == "D1:700 D3:100" and layers_of("south") == "D1:200"
+    expect layers_of("east") == "D2:1000 D0:800"
+  })
+}
+
+test "from the time of a pile's last old draw, its old layers are drawn and redrawn" {
+  with_old_data(() => {
+    scale = with_key("scale")
+    expect transfer(scale, "T2", december(9), 300, "north", "south").status() == 201
+    expect withdraw(scale, "W2", december(10), 350, "south").status() == 201
+    expect deliver(scale, "B", december(5), 150, species: "birch").status() == 201
+    expect hour_on(10) == "25 birch, 150 pine, aged 6.14"
+    expect layers_of("north") == "D1:650" and layers_of("south") == "B:100 D1:50"
+  })
+}
+
+test "scales that catch up at once leave the same books in any order, whatever fails" {
+  with_server(() => {
+    scale = set_up_yard()
+    expect deliver(scale, "A", december(1), 1_000).status() == 201
+    expect withdraw(scale, "W", december(11), 600).status() == 201
+    _ = simulate(() => tasks.map_index(3, number => send_late_ticket(scale, number)))
+    for number in 0..3 { expect send_late_ticket(scale, number).status() is 200 | 201 }
+
+    power_loss()
+    start([])
+    expect hour_on(7) == "50 birch, aged 4.00" and hour_on(11) == "75 birch, 225 pine, aged 9.50"
+    expect layers_of("north") == "A:550" and layers_of("south") == "B:50"
+  })
+}
+
+fn send_late_ticket(scale: TestClient, number: Int) -> Reply {
+  match number {
+    0 => withdraw(scale, "W7", december(7), 100)
+    1 => transfer(scale, "T", december(5), 50, "north", "south")
+    else => deliver(scale, "B", december(3), 300, species: "birch")
+  }
+}
+
 test "only a manager writes chips off, and the ticket says who and why" {
   with_server(() => {
     scale = set_up_yard()

@@ -100,11 +100,19 @@ pub State is saved_state.Stored {
     kept_results = tx.keeps_rule("a result is never dropped", results_stay)
     proved require kept_results
 
+    // A draw has the end that applied when it was posted.
     history_is_fixed = yard.postings.all_old_rows(was.postings, _ => false)
-      and yard.feed.all_old_rows(was.feed, _ => false)
+      and yard.draws.all_old_rows(was.draws, _ => false)
 
-    kept_history = tx.keeps_rule("tickets and past feed never change", history_is_fixed)
+    kept_history = tx.keeps_rule("tickets and their ends never change", history_is_fixed)
     proved require kept_history
+
+    feed_is_fixed = yard.feed.all_changes(was.feed, ((at, _), old_portion, _) => {
+      old_portion is none or has_new_ticket_before(was, yard, at)
+    })
+
+    kept_past = tx.keeps_rule("past feed changes only by a ticket from before it", feed_is_fixed)
+    proved require kept_past
 
     tickets_add_up = yard.loads.total_change(was.loads, load => load.delivery.wet_kg)
         == yard.postings.total_change(was.postings, posting => posting.ticket.delivered_kg())
@@ -141,6 +149,14 @@ pub State is saved_state.Stored {
     kept_layers = tx.keeps_rule("no layer changes without a new ticket", moves_have_tickets)
     proved require kept_layers
   }
+}
+
+fn has_new_ticket_before(was: Yard, yard: Yard, at: Moment) -> Bool {
+  not yard.postings.all_new_values(
+    was.postings,
+    posting => posting.ticket.at,
+    weighed => weighed >= at,
+  )
 }
 
 fn had_arrived(yard: Yard, row: Portion?, at: Moment) -> Bool {

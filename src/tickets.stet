@@ -86,8 +86,13 @@ fn explain(refusal: Refusal) -> error.Error {
   code: error.Sentence = "{refusal}"
   match refusal {
     :ticket_reused => error.conflict("That ticket was posted with other details.", code)
-    :too_little => error.conflict(
-      "Too little is left of what the pile held at that time. Tickets that were weighed later may have drawn it.",
+    :too_little => error.conflict("The pile held too little at that time.", code)
+    :leaves_too_little => error.conflict(
+      "That would leave too little for a ticket that was weighed later.",
+      "too_little",
+    )
+    :too_late => error.conflict(
+      "That's before a draw that an older version of this server saved, which can't be redone.",
       code,
     )
     :in_the_future => error.new(422, "That time is in the future. Check the scale's clock.", code)

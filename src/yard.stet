@@ -1,6 +1,10 @@
 // The yard's books. Other modules can read the tables, and only this one can change them.
+part redo
+
 import server/store
-import ./draws { has_gained, held_kg, is_drawn, is_laid, is_nearer, others_are_kept, was_in }
+import ./draws {
+  has_gained, held_kg, is_drawn, is_laid, is_nearer, is_no_later, others_are_kept, was_in,
+}
 import ./loads { Delivery, Load, Moisture, WetKg }
 import ./names { Label, Name, TicketId }
 
@@ -34,6 +38,14 @@ fn Movement.piles(self) -> List<Text> {
   }
 }
 
+// The pile that a movement draws from.
+fn Movement.source(self) -> Text? {
+  match self {
+    :delivery(..) => none
+    :transfer(pile, _) | :withdrawal(pile) | :write_off(pile, _, _) => pile
+  }
+}
+
 // `at` is when the chips were weighed, which may be long before the ticket is posted.
 pub data Ticket { at: Moment, wet_kg: WetKg, movement: Movement }
 
@@ -49,7 +61,20 @@ pub fn Ticket.written_off_kg(self) -> Int {
   if @movement is :write_off(..) { @wet_kg } else { 0 }
 }
 
-pub data Posting { ticket: Ticket, posted_by: Text, posted_at: Moment }
+// The first version of the server didn't save what a draw took, or from which end. Its postings are
+// read with `is_redoable` false.
+pub data Posting { ticket: Ticket, posted_by: Text, posted_at: Moment, is_redoable: Bool = false }
+
+// The draws that can't be redone, by the pile that they drew from and their time.
+pub data PostingIndexes { fixed_draws: store.Index<(Text, Moment)> }
+
+pub PostingIndexes is store.Indexes<Text, Posting> {
+  fn add_keys(edit self, _id: Text, posting: Posting) {
+    if not posting.is_redoable and posting.ticket.movement.source() is some(pile) {
+      @fixed_draws.add((pile, posting.ticket.at))
+    }
+  }
+}
 
 // A ticket's place in the order of weighing: its time, and a serial number that breaks ties.
 pub type Turn = (Moment, Int)
@@ -74,11 +99,15 @@ pub type Loads = store.Table<Text, Load, store.InMemory, LoadIndexes>
 pub type Yard {
   pub readonly piles: store.Table<Text, Pile> = store.Table(),
   pub readonly suppliers: store.Table<Text, Supplier> = store.Table(),
-  pub readonly postings: store.Table<Text, Posting> = store.Table(),  // by ticket
+  // by ticket
+  pub readonly postings: store.Table<Text, Posting, store.InMemory, PostingIndexes> = store.Table(),
   pub readonly loads: Loads = store.Table(),
   pub readonly layers: store.Table<LayerKey, Portion> = store.Table(),
   // What was fed to the mill, by time and serial number.
   pub readonly feed: store.Table<(Moment, Int), Portion> = store.Table(),
+  pub readonly draws: store.Table<Turn, Draw> = store.Table(),
+  // What each draw took, and from which layers, so that a late ticket can put it back.
+  taken: store.Table<Turn, List<(LayerKey, Portion)>> = store.Table(),
   last_serial: Int = 0,
 }
 
@@ -117,6 +146,8 @@ pub type Refusal =
   | unknown_supplier
   | same_pile
   | too_little
+  | leaves_too_little  // for a draw that was weighed later
+  | too_late           // A later draw can't be redone.
 
 // Whether the totals of all the loads grew by these wet weights.
 spec fn totals_grew(
@@ -161,13 +192,23 @@ spec fn Yard.held_enough(self, ticket: Ticket, turn: Turn) -> Bool {
 }
 
 // Whether the reason that a refusal gives is true of this ticket.
-spec fn Yard.is_reason(self, refusal: Refusal, id: Str, ticket: Ticket, now: Moment) -> Bool {
+spec fn Yard.is_reason(
+  self,
+  refusal: Refusal,
+  id: Str,
+  ticket: Ticket,
+  now: Moment,
+  later: [(Turn, Draw)],
+  rewound: Yard,
+) -> Bool {
   match refusal {
     :ticket_reused => @postings.row(id) is some(earlier) and earlier.ticket != ticket
     :in_the_future => ticket.at > now + 5m
     :too_long_ago => ticket.at < start_of_2020
     :unknown_pile | :unknown_supplier | :same_pile => @is_wrong_name(refusal, ticket.movement)
-    :too_little => not @held_enough(ticket, @next_turn(ticket))
+    :too_late => @precedes_fixed_draw(ticket)
+    :too_little => not rewound.held_enough(ticket, @next_turn(ticket))
+    :leaves_too_little => not leaves_enough(rewound.layers, ticket, later)
   }
 }
 
@@ -231,8 +272,11 @@ spec fn is_fed_only_at(before: Yard, after: Yard, at: Moment) -> Bool {
   }
 }
 
-// Moves the chips that a ticket weighed. A ticket that's refused or repeated changes nothing.
+// Moves the chips that a ticket weighed, as if it had been posted before those that were weighed
+// later. A ticket that's refused or repeated changes nothing.
 pub fn Yard.post(edit self, id: TicketId, ticket: Ticket, posted_by: Str, now: Moment) -> Outcome {
+  spec reached = (old self).draws_reached(ticket)
+  spec rewound = (old self).rewound(reached)
   claim succeeds
     == if (old @postings).row(id) is some(earlier) {
       earlier.ticket == ticket
@@ -240,15 +284,23 @@ pub fn Yard.post(edit self, id: TicketId, ticket: Ticket, posted_by: Str, now: M
       ticket.at >= start_of_2020
         and ticket.at <= now + 5m
         and (old self).has_names(ticket.movement)
-        and (old self).held_enough(ticket, (old self).next_turn(ticket))
+        and not (old self).precedes_fixed_draw(ticket)
+        and rewound.held_enough(ticket, (old self).next_turn(ticket))
+        and leaves_enough(rewound.layers, ticket, reached)
     }
 
-  claim if fails refusal { (old self).is_reason(refusal, id, ticket, now) }
+  claim if fails refusal {
+    (old self).is_reason(refusal, id, ticket, now, reached, rewound)
+  }
+
   claim if succeeds { (result is :already_posted) == (old @postings).has(id) }
   claim if fails or (old @postings).has(id) { identical(self, old self) }
   claim identical(@piles, old @piles) and identical(@suppliers, old @suppliers)
   claim if succeeds { @postings.row(id)?.ticket == ticket }
-  claim if succeeds and not (old @postings).has(id) { has_carried_out(old self, self, id, ticket) }
+  claim if succeeds and not (old @postings).has(id) and reached.is_empty() {
+    has_carried_out(old self, self, id, ticket)
+  }
+
   claim if succeeds and not (old @postings).has(id) {
     totals_grew(
       old @loads,
@@ -267,8 +319,13 @@ pub fn Yard.post(edit self, id: TicketId, ticket: Ticket, posted_by: Str, now: M
   if ticket.at > now + max_clock_error { fail Refusal.in_the_future }
   if ticket.at < start_of_2020 { fail Refusal.too_long_ago }
   @check_names(ticket.movement)
-  @carry_out(id, ticket)
-  @postings.insert(id, Posting { ticket, posted_by, posted_at: now })
+  if ticket.movement.piles().any(pile => @has_fixed_draw(pile, ticket.at)) { fail Refusal.too_late }
+  later = @draws_reached(ticket)
+  var books = @rewound(later)
+  books.carry_out(id, ticket)
+  books.redo(later)
+  books.postings.insert(id, Posting { ticket, posted_by, posted_at: now, is_redoable: true })
+  self = books
   :posted
 }
 
@@ -295,10 +352,10 @@ fn Yard.carry_out(edit self, id: Str, ticket: Ticket) {
       @lay((pile, turn.0, turn.1), Portion { load: id, wet_kg })
     }
     :transfer(pile, to_pile) =>
-      @draw(turn, Draw { pile, end: @draw_end(pile), wet_kg, to: :pile(to_pile) })
-    :withdrawal(pile) => @draw(turn, Draw { pile, end: @draw_end(pile), wet_kg, to: :mill })
+      @add_draw(turn, Draw { pile, end: @draw_end(pile), wet_kg, to: :pile(to_pile) })
+    :withdrawal(pile) => @add_draw(turn, Draw { pile, end: @draw_end(pile), wet_kg, to: :mill })
     // Chips may spoil at either end of a pile, so a write-off doesn't go by the pile's equipment.
-    :write_off(pile, end, _) => @draw(turn, Draw { pile, end, wet_kg, to: :waste })
+    :write_off(pile, end, _) => @add_draw(turn, Draw { pile, end, wet_kg, to: :waste })
   }
 
   @last_serial = turn.1
@@ -306,6 +363,11 @@ fn Yard.carry_out(edit self, id: Str, ticket: Ticket) {
 
 fn Yard.draw_end(self, pile: Str) -> End {
   @piles.get(pile)?.draws_from else panic("a ticket's names are checked first")
+}
+
+fn Yard.add_draw(edit self, turn: Turn, take draw: Draw) {
+  @draw(turn, draw)
+  @draws.insert(turn, draw)
 }
 
 fn Yard.draw(edit self, turn: Turn, draw: Draw) {
@@ -316,6 +378,7 @@ fn Yard.draw(edit self, turn: Turn, draw: Draw) {
   }
 
   cuts = @plan_draw(draw.pile, draw.end, turn, draw.wet_kg)
+  var taken = List<(LayerKey, Portion)>()
   for done, cut in cuts {
     invariant has_lifted(old @layers, @layers, cuts, done, draw.pile, draw.end, turn)
     invariant held_kg(@layers, draw.pile, turn)
@@ -324,6 +387,7 @@ fn Yard.draw(edit self, turn: Turn, draw: Draw) {
 
     prove is_next_cut(old @layers, cuts, done, draw.pile, draw.end, turn)
     portion = @lift(cut)
+    taken.push((cut.layer, portion))
     serial = serial_of(turn, done, cuts.size)
     match draw.to {
       :pile(pile) => @lay((pile, turn.0, serial), portion)
@@ -334,6 +398,8 @@ fn Yard.draw(edit self, turn: Turn, draw: Draw) {
       :waste => @update_load(portion.load, load => load.write_off(portion.wet_kg))
     }
   }
+
+  @taken.put(turn, taken)
 }
 
 // A draw's portions are laid down or fed in the order that they're picked up.

@@ -94,9 +94,10 @@ test "a write-off takes from the end that it names, and feeds nothing" {
 
 // The tests below break each of `State.rules` on purpose. They're here since no other module can.
 
-// The stocked yard, with a result for top-2 and a key of each kind.
+// The stocked yard, with a withdrawal, a result for top-2 and a key of each kind.
 fn stocked_state() -> State {
   var state = State { yard: stocked_yard() }
+  state.yard.post_ticket("fed", 3, 1, :withdrawal("bottom"))
   state.yard.set_moisture("top-2", 40)
   for (id, holder) in [("scale", Holder.scale), ("lab", :lab), ("alder", :supplier("alder"))] {
     state.keys.insert(id, ApiKey { label: "A key", holder, hash: id, issued_by: "maja" })
@@ -113,6 +114,9 @@ fn broken_rule(user: Str = "holder:scale", role: Int = 0, make_edit: fn(edit Yar
   saved_state.run_rules(before, after, edit tx)
   tx.broken_rule.map(rule => "{rule.text()}")
 }
+
+// The turn of the stocked state's withdrawal.
+fn fed_turn() -> Turn { (day(3), 61) }
 
 // One kilogram of the load top-1.
 fn one_kg() -> Cut { Cut { layer: ("top", day(1), 10), wet_kg: 1 } }
@@ -175,7 +179,22 @@ test "not even the laboratory can drop a result" {
 }
 
 test "a ticket can't be forgotten" {
-  expect broken_rule(yard => yard.postings.remove("top-1")) == "tickets and past feed never change"
+  expect broken_rule(yard => yard.postings.remove("top-1")) == "tickets and their ends never change"
+}
+
+test "a draw can't be given another end" {
+  expect broken_rule(yard => {
+    _ = yard.draws.update(fed_turn(), draw => { draw.end = :top })
+  }) == "tickets and their ends never change"
+}
+
+test "past feed can't be moved, even along with a ticket of the same time" {
+  on_day = each(3, 4)
+  expect broken_rule(yard => {
+    yard.post_ticket("d", on_day, 1, :delivery("top", "alder", "pine"))
+    yard.feed.remove(fed_turn())
+    yard.feed.insert((day(5), 99), Portion { load: "bottom-1", wet_kg: 1 })
+  }) == "past feed changes only by a ticket from before it"
 }
 
 test "chips can't come or go without a ticket" {
