@@ -16,12 +16,38 @@ fn Yard.has_fixed_draw(self, pile: Str, after: Moment) -> Bool {
 
 // The draws that were weighed after a ticket, from its piles or from those that they transfer to.
 fn Yard.draws_reached(self, ticket: Ticket) -> List<(Turn, Draw)> {
+  claim every row in result { row.0.0 > ticket.at and @draws.row(row.0) == row.1 }
+  claim is_in_order(result)
+  claim every turn: Turn {
+    if @draws.row(turn) is some(draw)
+        and turn.0 > ticket.at
+        and is_reached(draw.pile, turn, ticket, result) {
+      result.has((turn, draw))
+    }
+  }
+
   var piles = Set.of(ticket.movement.piles()), reached = List<(Turn, Draw)>()
-  for row in @draws.all().after(ticket.at) {
-    draw = row.value()
+  later = @draws.all().after(ticket.at).to_list()
+  for done, (turn, draw) in later {
+    invariant every row in reached { row.0.0 > ticket.at and @draws.row(row.0) == row.1 }
+    invariant every pile: Text {
+      if ticket.gain(pile) != 0 { piles.has(pile) }
+    }
+
+    invariant every row in reached {
+      if row.1.to is :pile(next) { piles.has(next) }
+    }
+
+    invariant every row in later[..done] {
+      if is_reached(row.1.pile, row.0, ticket, reached) { reached.has(row) }
+    }
+
+    invariant is_in_order(reached)
+    invariant if later.get(done) is some(next) { are_no_later(reached, next.0) }
+
     if not piles.has(draw.pile) { continue }
     if draw.to is :pile(next) { piles.add(next) }
-    reached.push((row.key(), draw))
+    reached.push((turn, draw))
   }
 
   reached
@@ -29,19 +55,73 @@ fn Yard.draws_reached(self, ticket: Ticket) -> List<(Turn, Draw)> {
 
 // A copy of the books in which these draws have been undone.
 fn Yard.rewound(self, later: [(Turn, Draw)]) -> Yard {
+  claim if later.is_empty() { identical(result, self) }
+  claim identical(result, Yard {
+    ..self,
+    layers: result.layers,
+    loads: result.loads,
+    feed: result.feed,
+  })
+
+  claim has_shifted_by_all(result.layers, @layers, later)
+  claim totals_grew(@loads, result.loads, 0, -kg_to(later, :mill), -kg_to(later, :waste))
+  claim are_loads_kept(@loads, result.loads) and adds_up(self, result)
+  claim is_other_feed_kept(self, result, later)
+
   var books = copy self
-  for (turn, draw) in reverse later { books.undo(turn, draw) }
+  for left, (turn, draw) in reverse later {
+    invariant if later.is_empty() { identical(books, self) }
+    invariant identical(books, Yard {
+      ..self,
+      layers: books.layers,
+      loads: books.loads,
+      feed: books.feed,
+    })
+
+    invariant every pile: Text {
+      every then: Turn {
+        if are_no_later(later, then) {
+          held_kg(@layers, pile, then)
+            == held_kg(books.layers, pile, then) + gain_of(later[left..], pile)
+        }
+      }
+    }
+
+    invariant totals_grew(
+      @loads,
+      books.loads,
+      0,
+      -kg_to(later[left..], :mill),
+      -kg_to(later[left..], :waste),
+    )
+    invariant are_loads_kept(@loads, books.loads) and adds_up(self, books)
+    invariant is_other_feed_kept(self, books, later)
+
+    books.undo(turn, draw)
+  }
+
   books
 }
 
 fn Yard.undo(edit self, turn: Turn, draw: Draw) {
+  claim are_loads_kept(old @loads, @loads) and adds_up(old self, self)
+  claim has_undone(old self, self, turn, draw, draw.wet_kg)
+
   taken = @taken.get(turn) else panic("a draw records what it took")
+  if taken.sum(cut => Int(cut.1.wet_kg)) != draw.wet_kg { panic("a draw takes what it weighs") }
   for index, (layer, portion) in taken {
+    invariant are_loads_kept(old @loads, @loads) and adds_up(old self, self)
+    invariant has_undone(old self, self, turn, draw, taken[..index].sum(cut => Int(cut.1.wet_kg)))
+
+    if layer.0 != draw.pile or (layer.1, layer.2) > turn {
+      panic("a draw takes what was in its pile")
+    }
+
     serial = serial_of(turn, index, taken.size)
     match draw.to {
       :pile(pile) => {
-        if @layers.get((pile, turn.0, serial)) != portion { panic("later draws are undone first") }
-        @layers.remove((pile, turn.0, serial))
+        laid = @lift(Cut { layer: (pile, turn.0, serial), wet_kg: portion.wet_kg })
+        if laid != portion { panic("a pile has what a transfer laid") }
       }
       :mill => {
         if @feed.get((turn.0, serial)) != portion { panic("the feed has what a withdrawal took") }
@@ -56,57 +136,52 @@ fn Yard.undo(edit self, turn: Turn, draw: Draw) {
 }
 
 fn Yard.put_back(edit self, key: LayerKey, portion: Portion) {
+  claim has_gained(old @layers, @layers, key, portion.wet_kg)
+
   rest = @layers.get(key)
   if rest is some(layer) and layer.load != portion.load { panic("a layer has one load") }
   @layers.put(key, Portion { ..portion, wet_kg: portion.wet_kg + (rest?.wet_kg else 0) })
+  proof draws.weight_follows(old @layers, @layers, key)
 }
 
 fn Yard.redo(edit self, later: [(Turn, Draw)]) {
-  for (turn, draw) in later {
+  proved require is_in_order(later)
+  claim succeeds == every index in 0..later.size { spare_kg(old @layers, later, index) >= 0 }
+  claim if fails refusal { refusal is :leaves_too_little }
+  claim if later.is_empty() { identical(self, old self) }
+  claim adds_up(old self, self)
+  claim if succeeds { has_shifted_by_all(old @layers, @layers, later) }
+  claim if succeeds {
+    totals_grew(old @loads, @loads, 0, kg_to(later, :mill), kg_to(later, :waste))
+  }
+
+  claim if succeeds {
+    is_other_feed_kept(old self, self, later) and are_loads_kept(old @loads, @loads)
+  }
+
+  for done, (turn, draw) in later {
+    invariant every index in 0..done { spare_kg(old @layers, later, index) >= 0 }
+    invariant if done == 0 { identical(self, old self) }
+    invariant adds_up(old self, self)
+    invariant every pile: Text {
+      every then: Turn {
+        if done == 0 or is_no_later(later[done - 1].0, then) {
+          held_kg(@layers, pile, then)
+            == held_kg(old @layers, pile, then) + gain_of(later[..done], pile)
+        }
+      }
+    }
+
+    invariant totals_grew(
+      old @loads,
+      @loads,
+      0,
+      kg_to(later[..done], :mill),
+      kg_to(later[..done], :waste),
+    )
+    invariant is_other_feed_kept(old self, self, later) and are_loads_kept(old @loads, @loads)
+
+    prove spare_kg(old @layers, later, done) == held_kg(@layers, draw.pile, turn) - draw.wet_kg
     @draw(turn, draw) catch :too_little { fail Refusal.leaves_too_little }
   }
-}
-
-// How much a pile gains by a ticket, which is negative if it's drawn from.
-spec fn Ticket.gain(self, pile: Str) -> Int {
-  match @movement {
-    :delivery(to_pile, _, _) => if pile == to_pile { @wet_kg } else { 0 }
-    :transfer(from_pile, to_pile) => if pile == to_pile {
-      @wet_kg
-    } else if pile == from_pile {
-      -@wet_kg
-    } else {
-      0
-    }
-    :withdrawal(from_pile) | :write_off(from_pile, _, _) => if pile == from_pile {
-      -@wet_kg
-    } else {
-      0
-    }
-  }
-}
-
-spec fn Draw.gain(self, pile: Str) -> Int {
-  if @to is :pile(to_pile) and to_pile == pile {
-    @wet_kg
-  } else if @pile == pile {
-    -@wet_kg
-  } else {
-    0
-  }
-}
-
-spec fn gain_of(later: [(Turn, Draw)], pile: Str) -> Int { later.sum(row => row.1.gain(pile)) }
-
-// Whether each draw finds enough in the rewound layers, after the ticket and the draws before it.
-spec fn leaves_enough(layers: Layers, ticket: Ticket, later: [(Turn, Draw)]) -> Bool {
-  every index in 0..later.size {
-    spare_kg(layers, later, index) + ticket.gain(later[index].1.pile) >= 0
-  }
-}
-
-// What the draw at `index` would leave in its pile, if these draws were done in order.
-spec fn spare_kg(layers: Layers, later: [(Turn, Draw)], index: Int) -> Int {
-  (turn, draw) = later.get(index) else return 0
-  held_kg(layers, draw.pile, turn) + gain_of(later[..index], draw.pile) - draw.wet_kg
 }

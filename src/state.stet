@@ -43,17 +43,12 @@ pub State is saved_state.Stored {
 
     // A Load's own claim says that its remaining, consumed and written-off parts add up to what
     // was delivered. These two tie those parts to the piles and the feed.
-    piles_add_up = yard.layers.totals_match(
-      was.layers,
-      key: layer => layer.load,
-      amount: layer => layer.wet_kg,
-      totals: yard.loads,
-      totals_before: was.loads,
-      total: load => load.remaining_kg,
-    )
-
-    kept_piles = tx.keeps_rule("the piles hold what remains of each load", piles_add_up)
+    kept_piles = tx.keeps_rule("the piles hold what remains of each load", piles_add_up(was, yard))
     proved require kept_piles
+
+    kept_feed =
+      tx.keeps_rule("the feed holds what was consumed of each load", feed_adds_up(was, yard))
+    proved require kept_feed
 
     // The layers would still add up, but no route could show them or draw them.
     stocked_piles_stay = yard.piles.all_changes(was.piles, (name, _, pile) => {
@@ -62,18 +57,6 @@ pub State is saved_state.Stored {
 
     kept_stock = tx.keeps_rule("a pile that holds chips is never removed", stocked_piles_stay)
     proved require kept_stock
-
-    feed_adds_up = yard.feed.totals_match(
-      was.feed,
-      key: portion => portion.load,
-      amount: portion => portion.wet_kg,
-      totals: yard.loads,
-      totals_before: was.loads,
-      total: load => load.consumed_kg,
-    )
-
-    kept_feed = tx.keeps_rule("the feed holds what was consumed of each load", feed_adds_up)
-    proved require kept_feed
 
     // Chips can't pass from one load to another, by the rules above, so this fixes their age.
     deliveries_are_fixed = yard.loads.all_changes(was.loads, (_, old_load, new_load) => {
@@ -149,6 +132,32 @@ pub State is saved_state.Stored {
     kept_layers = tx.keeps_rule("no layer changes without a new ticket", moves_have_tickets)
     proved require kept_layers
   }
+}
+
+fn piles_add_up(was: Yard, yard: Yard) -> Bool {
+  claim if yard.piles_follow_loads(was) { result }
+
+  yard.layers.totals_match(
+    was.layers,
+    key: layer => layer.load,
+    amount: layer => layer.wet_kg,
+    totals: yard.loads,
+    totals_before: was.loads,
+    total: load => load.remaining_kg,
+  )
+}
+
+fn feed_adds_up(was: Yard, yard: Yard) -> Bool {
+  claim if yard.feed_follows_loads(was) { result }
+
+  yard.feed.totals_match(
+    was.feed,
+    key: portion => portion.load,
+    amount: portion => portion.wet_kg,
+    totals: yard.loads,
+    totals_before: was.loads,
+    total: load => load.consumed_kg,
+  )
 }
 
 fn has_new_ticket_before(was: Yard, yard: Yard, at: Moment) -> Bool {

@@ -1,5 +1,5 @@
 // The yard's books. Other modules can read the tables, and only this one can change them.
-part redo
+part redo, redo_terms
 
 import server/store
 import ./draws {
@@ -99,7 +99,7 @@ pub type Loads = store.Table<Text, Load, store.InMemory, LoadIndexes>
 pub type Yard {
   pub readonly piles: store.Table<Text, Pile> = store.Table(),
   pub readonly suppliers: store.Table<Text, Supplier> = store.Table(),
-  // by ticket
+  // Each ticket that was accepted, by its id.
   pub readonly postings: store.Table<Text, Posting, store.InMemory, PostingIndexes> = store.Table(),
   pub readonly loads: Loads = store.Table(),
   pub readonly layers: store.Table<LayerKey, Portion> = store.Table(),
@@ -182,33 +182,16 @@ spec fn Yard.is_wrong_name(self, refusal: Refusal, movement: Movement) -> Bool {
   }
 }
 
-// Whether the yard has the chips that a new ticket draws.
-spec fn Yard.held_enough(self, ticket: Ticket, turn: Turn) -> Bool {
+// Whether the yard has the chips that a new ticket draws. This spells out the ticket's turn, since
+// `next_turn` could overflow, and a refusal's claim can't call it.
+spec fn Yard.held_enough(self, ticket: Ticket) -> Bool {
   match ticket.movement {
     :delivery(..) => true
-    :transfer(pile, _) | :withdrawal(pile) | :write_off(pile, _, _) =>
-      held_kg(@layers, pile, turn) >= ticket.wet_kg
-  }
-}
-
-// Whether the reason that a refusal gives is true of this ticket.
-spec fn Yard.is_reason(
-  self,
-  refusal: Refusal,
-  id: Str,
-  ticket: Ticket,
-  now: Moment,
-  later: [(Turn, Draw)],
-  rewound: Yard,
-) -> Bool {
-  match refusal {
-    :ticket_reused => @postings.row(id) is some(earlier) and earlier.ticket != ticket
-    :in_the_future => ticket.at > now + 5m
-    :too_long_ago => ticket.at < start_of_2020
-    :unknown_pile | :unknown_supplier | :same_pile => @is_wrong_name(refusal, ticket.movement)
-    :too_late => @precedes_fixed_draw(ticket)
-    :too_little => not rewound.held_enough(ticket, @next_turn(ticket))
-    :leaves_too_little => not leaves_enough(rewound.layers, ticket, later)
+    :transfer(pile, _) | :withdrawal(pile) | :write_off(pile, _, _) => every turn: Turn {
+      if turn.0 == ticket.at and turn.1 == @last_serial + ticket.wet_kg {
+        held_kg(@layers, pile, turn) >= ticket.wet_kg
+      }
+    }
   }
 }
 
@@ -272,6 +255,53 @@ spec fn is_fed_only_at(before: Yard, after: Yard, at: Moment) -> Bool {
   }
 }
 
+// Whether each pile's weight has changed by just what a new ticket says, from the last of its turn
+// and these draws' turns on.
+spec fn has_shifted_by_ticket(
+  before: Yard,
+  after: Yard,
+  ticket: Ticket,
+  later: [(Turn, Draw)],
+) -> Bool {
+  every pile: Text {
+    every then: Turn {
+      if is_no_later((ticket.at, after.last_serial), then) and are_no_later(later, then) {
+        held_kg(after.layers, pile, then) == held_kg(before.layers, pile, then) + ticket.gain(pile)
+      }
+    }
+  }
+}
+
+// Whether a delivery has added its load, with no result, and each other load has the delivery and
+// the result that it had.
+spec fn has_just_its_load(before: Loads, after: Loads, id: Str, ticket: Ticket) -> Bool {
+  every other: Text {
+    if other == id and ticket.movement is :delivery(_, supplier, species) {
+      before.row(other) is none
+        and after.row(other) is some(load)
+        and load.moisture is none
+        and load.delivery == Delivery { supplier, species, wet_kg: ticket.wet_kg, at: ticket.at }
+    } else {
+      is_load_kept(before, after, other)
+    }
+  }
+}
+
+// Whether a ticket's draw is saved for redoing, with the end that applies now.
+spec fn Yard.has_saved_draw(self, ticket: Ticket) -> Bool {
+  draw = @draws.row((ticket.at, @last_serial)) else return ticket.movement is :delivery(..)
+  by_equipment = @piles.row(draw.pile)?.draws_from == draw.end
+  match ticket.movement {
+    :delivery(..) => true
+    :transfer(pile, to_pile) =>
+      by_equipment and (draw.pile, draw.wet_kg, draw.to) == (pile, ticket.wet_kg, :pile(to_pile))
+    :withdrawal(pile) =>
+      by_equipment and (draw.pile, draw.wet_kg, draw.to) == (pile, ticket.wet_kg, :mill)
+    :write_off(pile, end, _) =>
+      draw.end == end and (draw.pile, draw.wet_kg, draw.to) == (pile, ticket.wet_kg, :waste)
+  }
+}
+
 // Moves the chips that a ticket weighed, as if it had been posted before those that were weighed
 // later. A ticket that's refused or repeated changes nothing.
 pub fn Yard.post(edit self, id: TicketId, ticket: Ticket, posted_by: Str, now: Moment) -> Outcome {
@@ -285,18 +315,29 @@ pub fn Yard.post(edit self, id: TicketId, ticket: Ticket, posted_by: Str, now: M
         and ticket.at <= now + 5m
         and (old self).has_names(ticket.movement)
         and not (old self).precedes_fixed_draw(ticket)
-        and rewound.held_enough(ticket, (old self).next_turn(ticket))
+        and rewound.held_enough(ticket)
         and leaves_enough(rewound.layers, ticket, reached)
     }
 
+  // The reason that a refusal gives is true of this ticket.
   claim if fails refusal {
-    (old self).is_reason(refusal, id, ticket, now, reached, rewound)
+    match refusal {
+      :ticket_reused => (old @postings).row(id) is some(earlier) and earlier.ticket != ticket
+      :in_the_future => ticket.at > now + 5m
+      :too_long_ago => ticket.at < start_of_2020
+      :unknown_pile | :unknown_supplier | :same_pile =>
+        (old self).is_wrong_name(refusal, ticket.movement)
+      :too_late => (old self).precedes_fixed_draw(ticket)
+      :too_little => not rewound.held_enough(ticket)
+      :leaves_too_little => not leaves_enough(rewound.layers, ticket, reached)
+    }
   }
 
   claim if succeeds { (result is :already_posted) == (old @postings).has(id) }
   claim if fails or (old @postings).has(id) { identical(self, old self) }
   claim identical(@piles, old @piles) and identical(@suppliers, old @suppliers)
   claim if succeeds { @postings.row(id)?.ticket == ticket }
+  claim if succeeds and not (old @postings).has(id) { @has_saved_draw(ticket) }
   claim if succeeds and not (old @postings).has(id) and reached.is_empty() {
     has_carried_out(old self, self, id, ticket)
   }
@@ -311,6 +352,23 @@ pub fn Yard.post(edit self, id: TicketId, ticket: Ticket, posted_by: Str, now: M
     )
   }
 
+  // Whatever is redone, no pile gains or loses more than this ticket says, and earlier feed stays.
+  claim if succeeds and not (old @postings).has(id) {
+    has_shifted_by_ticket(old self, self, ticket, reached)
+  }
+
+  claim every key: (Moment, Int) {
+    @feed.row(key) == (old @feed).row(key)
+      or key.0 > ticket.at
+      or (key.0 == ticket.at and (old @feed).row(key) is none)
+  }
+
+  claim if succeeds and not (old @postings).has(id) {
+    has_just_its_load(old @loads, @loads, id, ticket)
+  }
+
+  claim adds_up(old self, self)
+
   if @postings.get(id) is some(earlier) {
     if earlier.ticket != ticket { fail Refusal.ticket_reused }
     return :already_posted
@@ -323,6 +381,11 @@ pub fn Yard.post(edit self, id: TicketId, ticket: Ticket, posted_by: Str, now: M
   later = @draws_reached(ticket)
   var books = @rewound(later)
   books.carry_out(id, ticket)
+  prove every index in 0..later.size {
+    spare_kg(books.layers, later, index)
+      == spare_kg(rewound.layers, later, index) + ticket.gain(later[index].1.pile)
+  }
+
   books.redo(later)
   books.postings.insert(id, Posting { ticket, posted_by, posted_at: now, is_redoable: true })
   self = books
@@ -345,6 +408,28 @@ fn Yard.check_names(self, movement: Movement) {
 fn Yard.next_turn(self, ticket: Ticket) -> Turn { (ticket.at, @last_serial + ticket.wet_kg) }
 
 fn Yard.carry_out(edit self, id: Str, ticket: Ticket) {
+  claim succeeds == (old self).held_enough(ticket)
+  claim if fails refusal { refusal is :too_little }
+  claim if succeeds {
+    has_carried_out(old self, self, id, ticket) and @has_saved_draw(ticket)
+  }
+
+  claim if succeeds {
+    totals_grew(
+      old @loads,
+      @loads,
+      ticket.delivered_kg(),
+      ticket.consumed_kg(),
+      ticket.written_off_kg(),
+    )
+  }
+
+  claim if succeeds {
+    has_just_its_load(old @loads, @loads, id, ticket) and adds_up(old self, self)
+  }
+
+  claim if succeeds { has_shifted_by_ticket(old self, self, ticket, []) }
+
   (turn, wet_kg) = (@next_turn(ticket), ticket.wet_kg)
   match ticket.movement {
     :delivery(pile, supplier, species) => {
@@ -377,6 +462,9 @@ fn Yard.draw(edit self, turn: Turn, draw: Draw) {
     has_drawn(old self, self, turn, draw.pile, draw.end, draw.wet_kg, draw.to)
   }
 
+  claim if succeeds { has_shifted(old @layers, @layers, turn, draw, draw.wet_kg) }
+  claim are_loads_kept(old @loads, @loads) and adds_up(old self, self)
+
   cuts = @plan_draw(draw.pile, draw.end, turn, draw.wet_kg)
   var taken = List<(LayerKey, Portion)>()
   for done, cut in cuts {
@@ -384,6 +472,8 @@ fn Yard.draw(edit self, turn: Turn, draw: Draw) {
     invariant held_kg(@layers, draw.pile, turn)
       == held_kg(old @layers, draw.pile, turn) - kg_of(cuts[..done])
     invariant has_sent(old self, self, turn, draw.pile, kg_of(cuts[..done]), draw.to)
+    invariant has_shifted(old @layers, @layers, turn, draw, kg_of(cuts[..done]))
+    invariant are_loads_kept(old @loads, @loads) and adds_up(old self, self)
 
     prove is_next_cut(old @layers, cuts, done, draw.pile, draw.end, turn)
     portion = @lift(cut)
