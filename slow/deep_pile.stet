@@ -1,5 +1,5 @@
 // A withdrawal across far too many layers is refused, changes nothing, and can then be sent in
-// parts. README.md says how to run this.
+// parts. A late ticket that would redo them all is refused too. README.md says how to run this.
 import exec
 import json
 import web
@@ -14,9 +14,9 @@ fn withdrawal(number: Int, wet_kg: Int) -> Text {
   ticket.put("wet_kg", wet_kg).put("pile", "north").finish()
 }
 
-fn expect_over_cpu(scale: web.Client, body: Str) {
+fn expect_over_cpu(scale: web.Client, path: Url, body: Str) {
   request = web.Request { method: "POST", body: :bytes("application/json", body.bytes) }
-  :response(reply) = scale.send("/withdrawals", request) else panic("no reply came")
+  :response(reply) = scale.send(path, request) else panic("no reply came")
   if reply.status != 422 or not reply.text().contains(`"error":"over_cpu"`) {
     panic("the reply should be 422 over_cpu, and is {reply.status} {reply.text()}")
   }
@@ -26,7 +26,7 @@ fn main() {
   var server = start()
   (manager, scale) = set_up_yard()
   fill_north(scale, layer_count, load_kg: 1)
-  expect_over_cpu(scale, withdrawal(0, layer_count))
+  expect_over_cpu(scale, "/withdrawals", withdrawal(0, layer_count))
   expect_in(manager, "/balance", `"remaining_dry_kg":250000.0000,"consumed_dry_kg":0.0000`)
   expect_in(manager, "/piles/north", `"wet_kg":500000,`)
   expect_in(manager, "/feed?from=2025-01-11T00:00:00Z&hours=1", `"wet_kg":0,`)
@@ -35,6 +35,11 @@ fn main() {
   for number in 0..layer_count / layers_in_part {
     send(scale, "POST", "/withdrawals", withdrawal(number, layers_in_part))
   }
+
+  late = json.object().put("ticket", "late").put("at", "2025-01-05T00:00:00Z").put("wet_kg", 1)
+  chips = late.put("pile", "north").put("supplier", "alder").put("species", "birch")
+  expect_over_cpu(scale, "/deliveries", chips.finish())
+  expect_in(manager, "/piles/north", `"wet_kg":0,`)
 
   _ = exec.stop(server, :kill, 0s)
   server = start()
