@@ -1,22 +1,10 @@
 # Notes
 
 ## Open questions about the spec
-- **Should a departed manager's keys stop working?** A key works until it's revoked, so that scales
-  don't stop when someone leaves. But whoever issued it saw its token, and can still post with it.
-  `GET /keys` says who issued each. The alternative is to end them when the manager is removed.
-- **Should a replaced result be kept?** It isn't, and nor is who sent it or when. So a supplier's
-  tonnage, or a blend that's no longer provisional, can change with no record of what it was. The
-  alternative is a history of each load's results.
-- **What does a withdrawal weigh?** The spec has moisture results for loads, and none for what leaves
-  a pile. So chips are taken to keep the moisture that they were delivered with. If rain makes a pile
-  heavier than its books, the draw that would overdraw it is refused. If it dries, a manager writes
-  off what's left on the books.
-- **What is a load's dry weight before its result?** It's estimated at 50% moisture.
-- **Can a wrong ticket be undone?** The spec has no corrections, so it can't. A write-off takes wrong
-  stock out of a pile, but the load stays in its supplier's tonnage.
-- **When does age start?** At delivery, since nothing says when the wood was chipped.
-- **Can one load have several species?** It has one. A scale can post a mixed load as several
-  tickets, or under a name such as `spruce-pine-fir`.
+- **Should hours that the first version got wrong be mended?** Its data doesn't say which end each
+  draw took, so its draws stay as they were saved, even where a late ticket had left them wrong. A
+  ticket that would redo one is refused (README.md). The alternative is to assume that no pile's
+  equipment ever changed, and replay them all, which could rewrite hours that were right.
 
 ## Rules that must always hold
 1. Dry kilograms delivered equal those remaining plus those consumed or written off.
@@ -44,17 +32,27 @@
 - A new ticket's `at` may be from the start of 2020 in UTC to five minutes ahead of the server's
   clock. An earlier one that's already stored stays, and its repeat gets 200. Opening stock is posted
   as deliveries with their real dates.
+- A ticket can't be undone. A write-off takes wrong stock out of a pile, but the load stays in its
+  supplier's tonnage.
 - A transfer lays chips on top of the other pile in the order that it picks them up.
 - Ticket ids are shared by the whole yard, so each scale needs a prefix of its own. They have up to
   64 letters, digits, hyphens and underscores, and case matters. The names of piles, suppliers and
   species are the same, but have no capitals. Species needn't be registered.
-- A result for a delivery that hasn't been posted gets 404. A second result replaces the first.
+- A result for a delivery that hasn't been posted gets 404. A second result replaces the first,
+  which isn't kept.
+- Chips keep their load's moisture, which is estimated at 50% until its result. If rain makes a pile
+  heavier than its books, the draw that would overdraw it is refused. If it dries, a manager writes
+  off what's left on the books.
+- Age starts at delivery.
+- A load has one species. A scale can post a mixed load as several tickets, or under a name such as
+  `spruce-pine-fir`.
 - A pile's ages are as of now, and an hour's are as of each withdrawal.
 - Dry kilograms are exact. Days, percentages and tonnes are rounded half up, so percentages may not
   add up to 100.
 - A supplier's tonnage includes chips that were later written off.
 - The laboratory isn't shown a load's supplier or weight, and a supplier isn't shown where it went.
 - A manager can't post a scale's ticket or a result without issuing a key for that.
+- A key works until it's revoked, even if its issuer has left. `GET /keys` says who issued each.
 - A cursor that's damaged, or from another list, may give the first page again, and not an error.
 - A supplier's tonnage and deliveries give 400 `bad_request`, with the `field`, to a query name that
   they don't take, and to an empty `from` or `to`. Other routes ignore a query's unknown names.

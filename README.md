@@ -8,6 +8,10 @@ Each load lies in a pile as a layer. A draw takes layers from the top or the bot
 equipment, and splits the last one. A layer always refers back to its load, which gives it its
 species, its age and its moisture. So a late result corrects every report, including past hours.
 
+The books follow the order of weighing. When a ticket comes late, the later draws from its piles, and
+from any that those transfer to, are undone and then done again after it, each from the end that
+applied when it was posted. So past hours can change, and become provisional again.
+
 ## Running it
 
     stet build
@@ -16,8 +20,8 @@ species, its age and its moisture. So a late result corrects every report, inclu
 
 `MANAGER_TOKENS` has a `name:token` pair for each manager, with commas between them. `HOST` and
 `PORT` default to 127.0.0.1 and 8080, `HOSTS` lists the server's public names, and `DATA` is the
-folder for its data, which is data/ by default. All rows are also held in memory: 100,000
-deliveries and 100,000 withdrawals took about 60 MB.
+folder for its data, which is data/ by default. All rows are also held in memory: a year at 450
+tickets a day took about 50 MB.
 
     call() { curl -s -H "Authorization: Bearer $1" -X "$2" "127.0.0.1:8080$3" ${4:+--json "$4"}; echo; }
     token() { sed 's/.*"token":"\([^"]*\)".*/\1/'; }
@@ -60,8 +64,8 @@ The last of those prints this, on one line:
 | Manager | `GET /tickets/:ticket` | A ticket, and who posted it: a manager's name, or `holder:` and a key's id |
 | Manager | `PUT /suppliers/:supplier`, `GET /suppliers` | `company` |
 | Manager | `POST /keys`, `GET /keys`, `DELETE /keys/:id` | `label`, `role` and, for a supplier, `supplier`. The token is shown once |
-| Manager, or that supplier | `GET /suppliers/:supplier/tonnage?from=&to=` | The dry tonnage delivered. Both times are optional, and `to` is excluded |
-| Manager, or that supplier | `GET /suppliers/:supplier/deliveries?from=&to=` | The loads behind it |
+| Manager, or that supplier | `GET /suppliers/:supplier/tonnage?from=&to=` | The dry tonnage delivered. Either time may be left out, and `to` is excluded. An empty time or an unknown name gets 400 |
+| Manager, or that supplier | `GET /suppliers/:supplier/deliveries?from=&to=` | The loads behind it, by the same rules |
 | Anyone | `GET /healthz` | Whether the server is ready |
 
 - **A ticket** has `ticket`, its id, `at`, the RFC 3339 time of weighing, and `wet_kg`, a whole
@@ -70,14 +74,25 @@ The last of those prints this, on one line:
   days, and empty ones are left out. `estimated_dry_kg` is the part that has no result yet.
 - **A list** is `{"items":[…],"next":…}`. Pass `next` as `cursor` for the following page, and
   `limit` for up to 1,000 items.
-- **An error** is `{"error":…,"message":…}`. A ticket can get 409 `ticket_reused` or `too_little`,
-  or 422 `unknown_pile`, `unknown_supplier`, `same_pile`, `in_the_future` or `too_long_ago`.
+- **An error** is `{"error":…,"message":…}`. A ticket can get 409 `ticket_reused`, `too_little` or
+  `too_late`, or 422 `unknown_pile`, `unknown_supplier`, `same_pile`, `in_the_future` or
+  `too_long_ago`, which means before 2020. The message of `too_little` says whether this draw or a
+  later one would be short.
 - **One ticket can draw only so many layers,** since a change gets about a second of CPU time. Past
   that it gets 422 `over_cpu` and changes nothing, so post its weight as several smaller tickets, for
   which its id is still free. The limit depends on the machine and its load. On ours, a withdrawal
   across 10,000 layers took under 0.2 s, one across 50,000 was refused now and then, and one across
   150,000 always was. So keep a draw to about 10,000 layers. The reply's message names a limit of
   250 ms, which is that of a request, and not of its change.
+- **A late ticket can redo only so much,** for the same reason. What counts is how many layers the
+  redone draws cross, and the limit on our machine is about 70,000. With a year's history at 450
+  tickets a day, two thirds of them draws, a ticket that was 7 days late took 0.05 s, and one that
+  was 90 days late took 0.7 s. At 180 days it got `over_cpu`, and changed nothing. So count on 30
+  days, or about 20,000 layers. Splitting such a ticket doesn't help, but a later `at` does.
+- **Draws that the first version saved are never redone,** since its data doesn't say which end they
+  took. A ticket gets 409 `too_late`, and changes nothing, if a pile that it names has such a
+  withdrawal, transfer or write-off from it with a later `at`. So let every scale catch up before you
+  upgrade. The first version can't open the data again once a new ticket has been saved.
 
 NOTES.md has the open questions and the finer rules.
 
@@ -85,8 +100,7 @@ NOTES.md has the open questions and the finer rules.
 
 The proofs trust the library that stores the rows, and say nothing of a request that panics or runs
 out of time or memory. They stop at the handlers: turning a request into a ticket, a result, a period
-or a list of hours, and a report into JSON, is only tested. They're about the books, which follow
-the real piles only if tickets are posted in the order of weighing (NOTES.md, first question).
+or a list of hours, and a report into JSON, is only tested.
 
 - **Dry weight is never lost.** It's proved that the conversion is exact, and that in every balance
   delivered equals remaining plus consumed plus written off. It's proved that the yard's balance
@@ -104,23 +118,33 @@ the real piles only if tickets are posted in the order of weighing (NOTES.md, fi
   unless its caller has a laboratory's key, and that none drops one. Saving a result is proved to give
   it to just that load. The routes and the rule share the function that finds a caller's key, which
   is only tested.
+- **A late ticket redoes the draws after it.** It's proved that each draw is saved with the end that
+  applied when it was posted, and that no route changes that. It's proved that a ticket finds every
+  later draw in the piles that it reaches, in order. Redoing them is proved to change no load's
+  delivery or result, no earlier feed, and no pile's weight but by what the ticket says. That an undone
+  draw gives back its whole weight, to its own pile, is checked on every call. That each chip goes
+  back to its own layer is only tested, and so is the outcome: that the books are just as if the
+  tickets had been posted in order.
 - **A ticket is accepted exactly when the books allow it.** It's proved that a new one is accepted
-  if its piles and supplier exist, a transfer's two piles differ, its time is from 2020 to
-  five minutes ahead, and the pile that it draws from still has enough of what it held at that time.
-  Any other is refused, and no route can date a new ticket or load before 2020. The reason for
-  a refusal is proved to be true of the ticket. Its status and wording are only tested, and
-  `over_cpu` only by slow/deep_pile.stet.
-- **A ticket moves just what it weighs.** It's proved that a draw takes its weight from the right end
-  of its pile, touches no layer while another is in the way, and leaves later layers alone. A
-  delivery or a transfer adds its weight to its pile, a withdrawal feeds the mill at its own time,
-  and no other pile changes, nor any pile's equipment. This and the point above rest on the store's
-  finding the layers that were laid by the ticket's time, which is checked on every draw. The order
-  in which layers with the same time are laid, as a transfer's are, is only tested.
+  if its piles and supplier exist, a transfer's two piles differ, its time is from 2020 to five
+  minutes ahead, it isn't `too_late`, and, with the later draws undone, it and each of those finds
+  enough in its turn. Any other is refused, and no route can date a new ticket or load before 2020.
+  The reason for a refusal is proved to be true of the ticket. Finding the old draws behind
+  `too_late` is only tested, and so is that a late delivery never leaves a draw short. A refusal's
+  status and wording are only tested, and `over_cpu` only by slow/deep_pile.stet.
+- **A ticket moves just what it weighs.** It's proved that a draw, new or redone, takes its weight
+  from the right end of its pile, touches no layer while another is in the way, and leaves later
+  layers alone. A delivery or a transfer adds its weight to its pile, a withdrawal feeds the mill at
+  its own time, and no pile's equipment changes. Nor does any other pile, unless draws are redone.
+  This and the point above rest on the store's finding the layers that were laid by the ticket's
+  time, which is checked on every draw. The order of tickets that have the same time, and of a
+  transfer's layers, is only tested.
 - **A ticket counts once.** It's proved that a repeated or refused ticket changes nothing, and that an
-  accepted one moves the yard's wet totals by just its weight. No route can change a past ticket or
-  past feed, or change a layer without a new ticket. What a ticket does is proved of `Yard.post`,
-  the only way in today. For any other way, the totals are checked on every change, but the piles and
-  ends aren't. That tickets survive crashes, disk faults and races is only tested.
+  accepted one moves the yard's wet totals by just its weight. No route can change a past ticket,
+  change past feed without a new ticket from before it, or change a layer without a new ticket. What
+  a ticket does is proved of `Yard.post`, the only way in today. For any other way, the totals are
+  checked on every change, but the piles and ends aren't. That tickets survive crashes, disk faults
+  and races is only tested.
 - **A pile that holds chips is never removed.** That's proved of every route.
 - **A supplier sees only their own tonnage.** The decision on who may open a supplier's account is
   proved. So is that each figure of a tonnage is over all of that supplier's loads in the period, and
@@ -130,8 +154,10 @@ the real piles only if tickets are posted in the order of weighing (NOTES.md, fi
   of where their own went, or tells the laboratory a load's supplier or weight.
 
 The tests also compare the server with a model that follows every kilogram, through generated
-tickets, results and changes of equipment. They compare the piles after each step, and after a power
-cut each figure of the blends, the balances and two suppliers' tonnages.
+tickets in any order, results and changes of equipment. After each ticket the model starts from an
+empty yard, and replays them all in the order of weighing. The tests compare the piles after each
+step, and after a power cut each figure of the blends, the balances and two suppliers' tonnages.
+test/year.stet posts tickets seven days late to the built server, after a year's history.
 
 ## Checking it
 
