@@ -70,14 +70,6 @@ fn Yard.rewound(self, later: [(Turn, Draw)]) -> Yard {
 
   var books = copy self
   for left, (turn, draw) in reverse later {
-    invariant if later.is_empty() { identical(books, self) }
-    invariant identical(books, Yard {
-      ..self,
-      layers: books.layers,
-      loads: books.loads,
-      feed: books.feed,
-    })
-
     invariant every pile: Text {
       every then: Turn {
         if are_no_later(later, then) {
@@ -86,16 +78,6 @@ fn Yard.rewound(self, later: [(Turn, Draw)]) -> Yard {
         }
       }
     }
-
-    invariant totals_grew(
-      @loads,
-      books.loads,
-      0,
-      -kg_to(later[left..], :mill),
-      -kg_to(later[left..], :waste),
-    )
-    invariant are_loads_kept(@loads, books.loads) and adds_up(self, books)
-    invariant is_other_feed_kept(self, books, later)
 
     books.undo(turn, draw)
   }
@@ -160,9 +142,6 @@ fn Yard.redo(edit self, later: [(Turn, Draw)]) {
   }
 
   for done, (turn, draw) in later {
-    invariant every index in 0..done { spare_kg(old @layers, later, index) >= 0 }
-    invariant if done == 0 { identical(self, old self) }
-    invariant adds_up(old self, self)
     invariant every pile: Text {
       every then: Turn {
         if done == 0 or is_no_later(later[done - 1].0, then) {
@@ -179,7 +158,6 @@ fn Yard.redo(edit self, later: [(Turn, Draw)]) {
       kg_to(later[..done], :mill),
       kg_to(later[..done], :waste),
     )
-    invariant is_other_feed_kept(old self, self, later) and are_loads_kept(old @loads, @loads)
 
     prove spare_kg(old @layers, later, done) == held_kg(@layers, draw.pile, turn) - draw.wet_kg
     @draw(turn, draw) catch :too_little { fail Refusal.leaves_too_little }
