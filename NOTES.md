@@ -1,17 +1,15 @@
 # Notes
 
 ## Open questions about the spec
-- **Should hours that the first version got wrong be mended?** Its data doesn't say which end each
-  draw took, so its draws stay as they were saved, even where a late ticket had left them wrong. A
-  ticket that would redo one is refused (README.md). The alternative is to assume that no pile's
-  equipment ever changed, and replay them all, which could rewrite hours that were right.
+- **Should a supplier's corrections list retests too?** A new result also moves their dry tonnage,
+  but the items that were asked for have no moisture, so they only see a load's latest result.
 
 ## Rules that must always hold
 1. Dry kilograms delivered equal those remaining plus those consumed or written off.
 2. Moving chips between piles never resets their age.
 3. Any blend containing a load without a moisture result is marked provisional.
 4. Chips leave a pile from the end that its equipment draws from, and only if they were there.
-5. A ticket that was accepted counts exactly once, however often it's sent.
+5. A ticket that was accepted counts exactly once unless it's void, however often it's sent.
 6. A supplier sees their own tonnage, and nobody else's.
 7. Only the laboratory gives a load a moisture result or alters one, and a result is never dropped.
 8. Chips move only by a ticket, which moves what it weighs between just the places that it names.
@@ -19,27 +17,43 @@
 10. The books follow the order in which chips were weighed, however late a ticket is posted.
 11. Redoing draws loses no dry weight, resets no age, and leaves every blend with an untested load
     marked provisional.
+12. The books are as if each ticket had been posted as it now stands, and a void one never.
+13. Only a manager corrects a ticket, and no version of a ticket or a result is ever lost or altered.
+14. No correction tells a supplier of another's loads, or where their own went.
 
 ## Other rules
 - Every pile, hour and balance is as if the accepted tickets had been posted in the order of their
   `at`, and in the order of posting if that's the same. So a late ticket can change past hours, and
-  make them provisional again. The tickets themselves never change.
+  make them provisional again. So can a correction, whose ticket keeps its place in the order of
+  posting.
 - A new draw gets `too_little` exactly when, in that order, it or an accepted draw would find too
   little. All of it is refused, and its id stays free, so it can be sent again once the gate's
   tickets are in.
 - A draw keeps the end that its pile had when the draw was posted, even if it was weighed before the
-  equipment changed. Changing equipment rewrites no hour.
+  equipment changed. Changing equipment rewrites no hour. If a correction gives a draw another pile
+  to draw from, it goes by that pile's present equipment. A write-off always goes by its `end`.
 - A new ticket's `at` may be from the start of 2020 in UTC to five minutes ahead of the server's
   clock. An earlier one that's already stored stays, and its repeat gets 200. Opening stock is posted
   as deliveries with their real dates.
-- A ticket can't be undone. A write-off takes wrong stock out of a pile, but the load stays in its
-  supplier's tonnage.
+- A correction gets `too_little` exactly when some draw would then find too little.
+- A correction only checks the fields whose values it changes, so a stored load from before 2020 can
+  keep its time. One that changes no value is still accepted as a revision.
+- A correction is a repeat if an accepted one had its revision and its reason, and had the same
+  outcome, whichever manager sent it.
+- A correction's refusals come in this order: 400 for its body, 404, 400 for a field of another kind
+  of ticket, `voided`, `wrong_revision`, the 422s, `too_late` and `too_little`.
+- A void is final, and its id is never free again. A scale that resends any version of a ticket, void
+  or not, gets 200.
+- A corrected delivery keeps its result, and ages from its corrected `at`. A void one is in no report
+  or list of loads, and its results stay in its history.
+- Hours that the first version got wrong stay as they are. The `reason` of one of its write-offs can
+  still be corrected, since that changes no draw.
 - A transfer lays chips on top of the other pile in the order that it picks them up.
 - Ticket ids are shared by the whole yard, so each scale needs a prefix of its own. They have up to
   64 letters, digits, hyphens and underscores, and case matters. The names of piles, suppliers and
   species are the same, but have no capitals. Species needn't be registered.
-- A result for a delivery that hasn't been posted gets 404. A second result replaces the first,
-  which isn't kept.
+- A result for a delivery that's void, or hasn't been posted, gets 404. The latest result counts,
+  and one that's equal to it isn't recorded.
 - Chips keep their load's moisture, which is estimated at 50% until its result. If rain makes a pile
   heavier than its books, the draw that would overdraw it is refused. If it dries, a manager writes
   off what's left on the books.
