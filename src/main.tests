@@ -29,13 +29,31 @@ fn with_server(scene: fn()) {
 //   D3  December 9  100 kg of pine to north
 const old_data: [(Str, [u8])] = embed "../test/old_data/"
 
-fn with_old_data(scene: fn()) {
-  scenarios.run(
-    main,
-    settings: ["MANAGER_TOKENS=maja:{clients.manager_token}", "DATA=."],
-    files: old_data,
-    scene,
-  )
+// The first version began these files, and the second went on with them. They have the supplier
+// alder, and the piles north and east (drawn from the top) and south and west (from the bottom).
+// The tickets are from December, and are listed in the order of posting. By the first version:
+//   E1  1st  1,000 kg of pine to east, with a result of 45%
+//   EW  2nd  100 kg from east to the mill
+//   E2  2nd  500 kg of birch to east
+//   F1  1st  1,000 kg of pine to west
+//   F2  2nd  300 kg of birch to west
+//   FW  2nd  100 kg from west to the mill
+// By the second:
+//   A   1st  500 kg of pine to north, with a result of 40%
+//   B   2nd  500 kg of birch to north
+//   C   3rd  5 kg of spruce to north
+//   S1  5th  10 kg of aspen to south
+//   T1  5th  1 kg from north to south
+//   S2  5th  10 kg of aspen to south
+//   T2  5th  10 kg from north to south
+//   W2  6th  100 kg from north to the mill, after which north was set to draw from the bottom
+//   W1  6th  100 kg from north to the mill
+//   W3  7th  600 kg from east to the mill
+const second_data: [(Str, [u8])] = embed "../test/second_data/"
+
+fn with_data(files: [(Str, [u8])], scene: fn()) {
+  settings: List<Text> = ["MANAGER_TOKENS=maja:{clients.manager_token}", "DATA=."]
+  scenarios.run(main, settings: settings, files: files, scene)
 }
 
 test "only a manager sets up a pile" {
@@ -197,7 +215,7 @@ test "a ticket of any kind from before 2020 is refused" {
 }
 
 test "a stored load from before 2020 stays, and can be sent again, tested and drawn" {
-  with_old_data(() => {
+  with_data(old_data, () => {
     scale = with_key("scale")
     expect deliver(scale, "D0", "1970-01-01T00:00:00Z", 1_000, "east").status() == 200
     expect deliver(scale, "D0", "1970-01-01T00:00:00Z", 1, "east").text_at("error")
@@ -392,7 +410,7 @@ test "a draw that's redone keeps its end and its place in a tie, even after a re
 }
 
 test "a ticket is refused if it would redo a draw that the first version saved" {
-  with_old_data(() => {
+  with_data(old_data, () => {
     scale = with_key("scale")
     for reply in [
       deliver(scale, "N", december(2), 1, "east"),
@@ -411,13 +429,25 @@ test "a ticket is refused if it would redo a draw that the first version saved" 
 }
 
 test "from the time of a pile's last old draw, its old layers are drawn and redrawn" {
-  with_old_data(() => {
+  with_data(old_data, () => {
     scale = with_key("scale")
     expect transfer(scale, "T2", december(9), 300, "north", "south").status() == 201
     expect withdraw(scale, "W2", december(10), 350, "south").status() == 201
     expect deliver(scale, "B", december(5), 150, species: "birch").status() == 201
     expect hour_on(10) == "25 birch, 150 pine, aged 6.14"
     expect layers_of("north") == "D1:650" and layers_of("south") == "B:100 D1:50"
+  })
+}
+
+test "the draws that the second version saved are redone by a late ticket" {
+  with_data(second_data, () => {
+    expect layers_of("south") == "S1:10 C:1 S2:10 C:4 B:6"
+    expect hour_on(6) == "50 birch, 60 pine, aged 4.55"
+    expect deliver(with_key("scale"), "N", december(4), 3, species: "larch").status() == 201
+    power_loss()
+    start([])
+    expect layers_of("south") == "S1:10 N:1 S2:10 N:2 C:5 B:3"
+    expect layers_of("north") == "A:400 B:397" and hour_on(6) == "50 birch, 60 pine, aged 4.55"
   })
 }
 

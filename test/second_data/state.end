@@ -1,0 +1,2 @@
+
+3921926805 10676 31 2 2541
