@@ -25,7 +25,8 @@ pub spec fn kg_in(layers: SpecMap<LayerKey, Portion>, pile: Str, turn: Turn) -> 
 }
 
 spec fn is_below(key: LayerKey, other: LayerKey) -> Bool {
-  key.1 < other.1 or (key.1 == other.1 and key.2 < other.2)
+  key.1 < other.1
+    or (key.1 == other.1 and (key.2 < other.2 or (key.2 == other.2 and key.3 < other.3)))
 }
 
 // Whether one layer of a pile is nearer to this end than another is.

@@ -63,7 +63,7 @@ fn list_layers(_: Manager, request: Request, pile: Name, wanted: Paging) -> Resp
   paging.respond(database.read(request, state => {
     _ = error.found(state.yard.piles.get(pile))
     layers = state.yard.layers.all().under(pile)
-    layers.page(wanted.cursor, wanted.limit, ((_, laid_at, _), layer) => {
+    layers.page(wanted.cursor, wanted.limit, ((_, laid_at, _, _), layer) => {
       load = state.yard.load_of(layer)
       LayerReply {
         ticket: layer.load,

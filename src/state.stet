@@ -90,7 +90,7 @@ pub State is saved_state.Stored {
     kept_history = tx.keeps_rule("tickets and their ends never change", history_is_fixed)
     proved require kept_history
 
-    feed_is_fixed = yard.feed.all_changes(was.feed, ((at, _), old_portion, _) => {
+    feed_is_fixed = yard.feed.all_changes(was.feed, ((at, _, _), old_portion, _) => {
       old_portion is none or has_new_ticket_before(was, yard, at)
     })
 
@@ -109,8 +109,12 @@ pub State is saved_state.Stored {
 
     no_negative_age = yard.layers.all_changes(
       was.layers,
-      ((_, at, _), _, layer) => had_arrived(yard, layer, at),
-    ) and yard.feed.all_changes(was.feed, ((at, _), _, portion) => had_arrived(yard, portion, at))
+      ((_, at, _, _), _, layer) => had_arrived(yard, layer, at),
+    )
+      and yard.feed.all_changes(
+        was.feed,
+        ((at, _, _), _, portion) => had_arrived(yard, portion, at),
+      )
 
     tx.guard_rule("no chips are laid or fed before their delivery", no_negative_age)
 

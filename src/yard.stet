@@ -18,9 +18,12 @@ pub data Supplier { company: Label }
 // Some of one load's chips. It has no time of its own: their age is always their load's.
 pub data Portion { load: Text, wet_kg: WetKg }
 
-// A layer's pile, when it was laid there, and a serial number that breaks ties. So a pile's layers
-// are in order from its bottom to its top.
-pub type LayerKey = (Text, Moment, Int)
+// A layer's pile, the turn of the ticket that laid it there, and its place among that ticket's
+// portions. So a pile's layers are in order from its bottom to its top.
+pub type LayerKey = (Text, Moment, Int, Int)
+
+// A withdrawal's turn, and a portion's place among those that it fed to the mill.
+pub type FeedKey = (Moment, Int, Int)
 
 pub type Layers = store.Table<LayerKey, Portion>
 
@@ -84,6 +87,18 @@ pub type Destination = pile(Name) | mill | waste
 // What a transfer, a withdrawal or a write-off takes, and where that goes.
 pub data Draw { pile: Name, end: End, wet_kg: WetKg, to: Destination } where to != :pile(pile)
 
+// What a draw took, and from which layers. The second version of the server gave each portion a
+// serial number of its own, ending with the draw's, and such a draw `is_spread` until it's redone.
+data Taken { cuts: List<(LayerKey, Portion)>, is_spread: Bool = false }
+
+Taken is store.Row {
+  version = 2
+  fn upgrade(take old: List<((Text, Moment, Int), Portion)>) -> Taken {
+    cuts = old.map((((pile, at, serial), portion)) => ((pile, at, serial, 0), portion))
+    Taken { cuts, is_spread: true }
+  }
+}
+
 pub data LoadIndexes { untested: store.Index<Moment>, supplier: store.Index<(Text, Moment)> }
 
 pub LoadIndexes is store.Indexes<Text, Load> {
@@ -103,15 +118,19 @@ pub type Yard {
   pub readonly postings: store.Table<Text, Posting, store.InMemory, PostingIndexes> = store.Table(),
   pub readonly loads: Loads = store.Table(),
   pub readonly layers: store.Table<LayerKey, Portion> = store.Table(),
-  // What was fed to the mill, by time and serial number.
-  pub readonly feed: store.Table<(Moment, Int), Portion> = store.Table(),
+  pub readonly feed: store.Table<FeedKey, Portion> = store.Table(),
   pub readonly draws: store.Table<Turn, Draw> = store.Table(),
-  // What each draw took, and from which layers, so that a late ticket can put it back.
-  taken: store.Table<Turn, List<(LayerKey, Portion)>> = store.Table(),
+  taken: store.Table<Turn, Taken> = store.Table(),  // so that a draw can be undone
   last_serial: Int = 0,
 }
 
-pub Yard is store.Tables
+pub Yard is store.Tables {
+  layers as store.key_version(2, by: upgrade_layer_key)
+  feed as store.key_version(2, by: upgrade_feed_key)
+}
+
+fn upgrade_layer_key(old: (Text, Moment, Int)) -> LayerKey? { (old.0, old.1, old.2, 0) }
+fn upgrade_feed_key(old: (Moment, Int)) -> FeedKey? { (old.0, old.1, 0) }
 
 pub fn Yard.new() -> Yard { Yard {} }
 
@@ -188,7 +207,7 @@ spec fn Yard.held_enough(self, ticket: Ticket) -> Bool {
   match ticket.movement {
     :delivery(..) => true
     :transfer(pile, _) | :withdrawal(pile) | :write_off(pile, _, _) => every turn: Turn {
-      if turn.0 == ticket.at and turn.1 == @last_serial + ticket.wet_kg {
+      if turn.0 == ticket.at and turn.1 == @last_serial + 1 {
         held_kg(@layers, pile, turn) >= ticket.wet_kg
       }
     }
@@ -250,7 +269,7 @@ spec fn has_sent(
 }
 
 spec fn is_fed_only_at(before: Yard, after: Yard, at: Moment) -> Bool {
-  every key: (Moment, Int) {
+  every key: FeedKey {
     after.feed.row(key) == before.feed.row(key) or (key.0 == at and before.feed.row(key) is none)
   }
 }
@@ -357,7 +376,7 @@ pub fn Yard.post(edit self, id: TicketId, ticket: Ticket, posted_by: Str, now: M
     has_shifted_by_ticket(old self, self, ticket, reached)
   }
 
-  claim every key: (Moment, Int) {
+  claim every key: FeedKey {
     @feed.row(key) == (old @feed).row(key)
       or key.0 > ticket.at
       or (key.0 == ticket.at and (old @feed).row(key) is none)
@@ -403,9 +422,7 @@ fn Yard.check_names(self, movement: Movement) {
   }
 }
 
-// A ticket gets a serial number for each of its kilograms, and its turn has the last of them. So
-// however many portions it moves, they all lie between those of the tickets on either side.
-fn Yard.next_turn(self, ticket: Ticket) -> Turn { (ticket.at, @last_serial + ticket.wet_kg) }
+fn Yard.next_turn(self, ticket: Ticket) -> Turn { (ticket.at, @last_serial + 1) }
 
 fn Yard.carry_out(edit self, id: Str, ticket: Ticket) {
   claim succeeds == (old self).held_enough(ticket)
@@ -434,7 +451,7 @@ fn Yard.carry_out(edit self, id: Str, ticket: Ticket) {
   match ticket.movement {
     :delivery(pile, supplier, species) => {
       @loads.insert(id, Load(Delivery { supplier, species, wet_kg, at: ticket.at }))
-      @lay((pile, turn.0, turn.1), Portion { load: id, wet_kg })
+      @lay((pile, turn.0, turn.1, 0), Portion { load: id, wet_kg })
     }
     :transfer(pile, to_pile) =>
       @add_draw(turn, Draw { pile, end: @draw_end(pile), wet_kg, to: :pile(to_pile) })
@@ -478,22 +495,20 @@ fn Yard.draw(edit self, turn: Turn, draw: Draw) {
     prove is_next_cut(old @layers, cuts, done, draw.pile, draw.end, turn)
     portion = @lift(cut)
     taken.push((cut.layer, portion))
-    serial = serial_of(turn, done, cuts.size)
+
+    // The portions are laid down or fed in the order that they're picked up.
     match draw.to {
-      :pile(pile) => @lay((pile, turn.0, serial), portion)
+      :pile(pile) => @lay((pile, turn.0, turn.1, done), portion)
       :mill => {
         @update_load(portion.load, load => load.consume(portion.wet_kg))
-        @feed.insert((turn.0, serial), portion)
+        @feed.insert((turn.0, turn.1, done), portion)
       }
       :waste => @update_load(portion.load, load => load.write_off(portion.wet_kg))
     }
   }
 
-  @taken.put(turn, taken)
+  @taken.put(turn, Taken { cuts: taken })
 }
-
-// A draw's portions are laid down or fed in the order that they're picked up.
-fn serial_of(turn: Turn, index: Int, count: Int) -> Int { turn.1 - count + 1 + index }
 
 // How much to take from one layer.
 data Cut { layer: LayerKey, wet_kg: WetKg }
@@ -602,7 +617,7 @@ fn Yard.plan_draw(self, pile: Str, end: End, turn: Turn, wet_kg: WetKg) -> List<
   fail Refusal.too_little
 }
 
-// A proof doesn't know where `through` stops among keys of three parts, so this checks the layer on
+// A proof doesn't know where `through` stops among keys of four parts, so this checks the layer on
 // each side of that place.
 fn Yard.check_range(self, pile: Str, turn: Turn) {
   claim every key: LayerKey {
@@ -613,11 +628,11 @@ fn Yard.check_range(self, pile: Str, turn: Turn) {
   inside =
     @layers.all().under(pile).through((pile, turn.0, turn.1)).reversed().limit(1).keys().first()
   outside = @layers.all().under(pile).after((pile, turn.0, turn.1)).limit(1).keys().first()
-  if inside is some((_, at, serial)) and (at, serial) > turn {
+  if inside is some((_, at, serial, _)) and (at, serial) > turn {
     panic("a range of layers ends too late")
   }
 
-  if outside is some((_, at, serial)) and (at, serial) <= turn {
+  if outside is some((_, at, serial, _)) and (at, serial) <= turn {
     panic("a range of layers ends too soon")
   }
 }

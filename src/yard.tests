@@ -116,17 +116,17 @@ fn broken_rule(user: Str = "holder:scale", role: Int = 0, make_edit: fn(edit Yar
 }
 
 // The turn of the stocked state's withdrawal.
-fn fed_turn() -> Turn { (day(3), 61) }
+fn fed_turn() -> Turn { (day(3), 7) }
 
 // One kilogram of the load top-1.
-fn one_kg() -> Cut { Cut { layer: ("top", day(1), 10), wet_kg: 1 } }
+fn one_kg() -> Cut { Cut { layer: ("top", day(1), 1, 0), wet_kg: 1 } }
 
 test "chips can't vanish from a pile, or pass to a newer load" {
   rule = "the piles hold what remains of each load"
   expect broken_rule(yard => { _ = yard.lift(one_kg()) }) == rule
   expect broken_rule(yard => {
     _ = yard.lift(one_kg())
-    yard.lay(("bottom", day(4), 99), Portion { load: "top-3", wet_kg: 1 })
+    yard.lay(("bottom", day(4), 99, 0), Portion { load: "top-3", wet_kg: 1 })
   }) == rule
 }
 
@@ -139,7 +139,7 @@ test "a pile can't be removed while it holds chips" {
 }
 
 test "the mill can't be fed chips that no load lost" {
-  expect broken_rule(yard => yard.feed.insert((day(4), 9), Portion { load: "top-1", wet_kg: 1 }))
+  expect broken_rule(yard => yard.feed.insert((day(4), 9, 0), Portion { load: "top-1", wet_kg: 1 }))
     == "the feed holds what was consumed of each load"
 }
 
@@ -192,8 +192,8 @@ test "past feed can't be moved, even along with a ticket of the same time" {
   on_day = each(3, 4)
   expect broken_rule(yard => {
     yard.post_ticket("d", on_day, 1, :delivery("top", "alder", "pine"))
-    yard.feed.remove(fed_turn())
-    yard.feed.insert((day(5), 99), Portion { load: "bottom-1", wet_kg: 1 })
+    yard.feed.remove((fed_turn().0, fed_turn().1, 0))
+    yard.feed.insert((day(5), 99, 0), Portion { load: "bottom-1", wet_kg: 1 })
   }) == "past feed changes only by a ticket from before it"
 }
 
@@ -211,7 +211,7 @@ test "chips can't come or go without a ticket" {
 test "chips can't be moved before they arrive" {
   expect broken_rule(yard => {
     portion = yard.lift(one_kg())
-    yard.lay(("bottom", day(0), 99), portion)
+    yard.lay(("bottom", day(0), 99, 0), portion)
   }) == "no chips are laid or fed before their delivery"
 }
 
@@ -230,6 +230,6 @@ test "chips can't change piles, or places in one, without a ticket" {
   pile = each("top", "bottom")
   expect broken_rule(yard => {
     portion = yard.lift(one_kg())
-    yard.lay((pile, day(4), 99), portion)
+    yard.lay((pile, day(4), 99, 0), portion)
   }) == "no layer changes without a new ticket"
 }
