@@ -32,7 +32,7 @@ fn set_moisture(lab: Lab, request: Request, ticket: TicketId, measured: LabResul
     // `Lab` has seen to this, but the proof of `State.rules` only knows what a change tests itself.
     if not access.is_by_lab(state, tx) { fail error.forbidden() }
     _ = error.found(state.yard.loads.get(ticket))
-    state.yard.set_moisture(ticket, measured.moisture_percent)
+    state.yard.set_moisture(ticket, measured.moisture_percent, tx.user_id, tx.now)
     http.empty(204)
   })
 }

@@ -13,6 +13,7 @@ import ./api_keys
 import ./lab
 import ./mill
 import ./piles
+import ./record
 import ./state { database }
 import ./suppliers
 import ./tickets
@@ -22,6 +23,7 @@ fn add_routes(edit router: http.Router<Text>) {
   lab.add_routes(edit router)
   mill.add_routes(edit router)
   piles.add_routes(edit router)
+  record.add_routes(edit router)
   suppliers.add_routes(edit router)
   tickets.add_routes(edit router)
   router.health("/healthz", () => true)

@@ -242,6 +242,64 @@ test "the lab's result replaces the estimate, and a retest replaces the result" 
   })
 }
 
+// Each item's event, with its revision or its moisture. This follows the pages, two items at a
+// time.
+fn history_of(ticket: Str) -> Text {
+  var events = List<Text>(), cursor = ""
+  loop {
+    page = manager().get("/tickets/{ticket}/history?limit=2&cursor={cursor}")
+    for i in 0..page.int_at("items.size") {
+      event = page.text_at("items.{i}.event")
+      field = if event == "result" { "moisture_percent" } else { "revision" }
+      events.push("{event} {page.json_at("items.{i}.{field}")}")
+    }
+
+    if page.json_at("next") == "null" { return events.join(", ") }
+    cursor = page.text_at("next")
+  }
+}
+
+test "a load's history has each result that differs from the one before it" {
+  with_server(() => {
+    (scale, lab) = (set_up_yard(), with_key("lab"))
+    expect deliver(scale, "A", december(1), 1_000).status() == 201
+    for percent in ["40", "40.00", "42", "40"] {
+      expect post_moisture(lab, "A", percent).status() == 204
+    }
+
+    expect history_of("A") == "posted 1, result 40.00, result 42.00, result 40.00"
+    history = manager().get("/tickets/A/history")
+    expect history.json_at("items.0.details")
+      == `{"ticket":"A","at":"2026-12-01T08:00:00.000Z","wet_kg":1000,"kind":"delivery",`
+        + `"pile":"north","supplier":"alder","species":"pine"}`
+
+    expect history.text_at("items.0.by") == manager().get("/tickets/A").text_at("posted_by")
+    expect history.text_at("items.1.by").starts_with("holder:")
+    expect history.text_at("items.1.by") != history.text_at("items.0.by")
+    expect history.text_at("items.1.recorded_at").starts_with("2027-03-01T09")
+    for cursor in ["-1", "5", "x"] {
+      expect manager().get("/tickets/A/history?cursor={cursor}").body == history.body
+    }
+
+    expect manager().get("/tickets/Z/history").status() == 404
+  })
+}
+
+test "a stored result has no sender or time, and outlasts a retest" {
+  with_data(second_data, () => {
+    lab = with_key("lab")
+    for (percent, history) in [
+      ("45", "posted 1, result 45.00"),
+      ("46", "posted 1, result 45.00, result 46.00"),
+    ] {
+      expect post_moisture(lab, "E1", percent).status() == 204
+      expect history_of("E1") == history
+      expect manager().get("/tickets/E1/history").json_at("items.1")
+        == `{"event":"result","by":null,"recorded_at":null,"moisture_percent":45.00}`
+    }
+  })
+}
+
 test "a result is refused unless the lab posts it, and it makes sense" {
   with_server(() => {
     (scale, lab) = (set_up_yard(), with_key("lab"))

@@ -4,6 +4,7 @@ import error
 import server/saved_state { Tx }
 import server/store
 import ./access
+import ./loads { Moisture }
 import ./names { Label, Name }
 import ./yard { Portion, Yard }
 
@@ -68,9 +69,12 @@ pub State is saved_state.Stored {
 
     // A new load has no result, so this also stops a scale from delivering one that does.
     results_are_from_lab = access.is_by_lab(before, tx)
-      or yard.loads.all_changes(was.loads, (_, old_load, new_load) => {
+      or (yard.loads.all_changes(was.loads, (_, old_load, new_load) => {
         new_load?.moisture == old_load?.moisture
       })
+        and yard.readings.all_changes(was.readings, ((id, _), _, reading) => {
+          reading?.moisture == was.loads.get(id)?.moisture
+        }))
 
     kept_source =
       tx.keeps_rule("only the laboratory gives or alters a result", results_are_from_lab)
@@ -82,6 +86,16 @@ pub State is saved_state.Stored {
 
     kept_results = tx.keeps_rule("a result is never dropped", results_stay)
     proved require kept_results
+
+    results_are_recorded = yard.readings.all_old_rows(was.readings, _ => false)
+      and yard.loads.all_changes(was.loads, (id, old_load, new_load) => {
+        new_load?.moisture == old_load?.moisture
+          or (is_on_record(yard, id, old_load?.moisture)
+            and is_on_record(yard, id, new_load?.moisture))
+      })
+
+    kept_record = tx.keeps_rule("every result stays on record", results_are_recorded)
+    proved require kept_record
 
     // A draw has the end that applied when it was posted.
     history_is_fixed = yard.postings.all_old_rows(was.postings, _ => false)
@@ -162,6 +176,11 @@ fn feed_adds_up(was: Yard, yard: Yard) -> Bool {
     totals_before: was.loads,
     total: load => load.consumed_kg,
   )
+}
+
+fn is_on_record(yard: Yard, id: Str, measured: Moisture?) -> Bool {
+  moisture = measured else return true
+  yard.readings.all().under(id).values().any(reading => reading.moisture == moisture)
 }
 
 fn has_new_ticket_before(was: Yard, yard: Yard, at: Moment) -> Bool {

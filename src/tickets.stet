@@ -15,7 +15,6 @@ pub fn add_routes(edit router: http.Router<Text>) {
   router.write("POST /transfers", transfer)
   router.write("POST /withdrawals", withdraw)
   router.write("POST /write-offs", write_off)
-  router.read("GET /tickets/:ticket", show)
 }
 
 data NewDelivery is Json {
@@ -101,26 +100,4 @@ fn explain(refusal: Refusal) -> error.Error {
     :unknown_pile => error.new(422, "There's no such pile.", code)
     :unknown_supplier => error.new(422, "There's no such supplier.", code)
   }
-}
-
-// A ticket as it was posted, and who posted it.
-fn show(_: Manager, request: Request, ticket: TicketId) -> Response {
-  posting = database.read(request, state => error.found(state.yard.postings.get(ticket)))
-  Ticket { at, wet_kg, movement } = posting.ticket
-  weighing = json.object().put("ticket", ticket).put("at", at).put("wet_kg", wet_kg)
-  details = match movement {
-    :delivery(pile, supplier, species) => weighing
-      .put("kind", "delivery")
-      .put("pile", pile)
-      .put("supplier", supplier)
-      .put("species", species)
-    :transfer(from_pile, to_pile) =>
-      weighing.put("kind", "transfer").put("from_pile", from_pile).put("to_pile", to_pile)
-    :withdrawal(pile) => weighing.put("kind", "withdrawal").put("pile", pile)
-    :write_off(pile, end, reason) =>
-      weighing.put("kind", "write_off").put("pile", pile).put("end", end.name).put("reason", reason)
-  }
-
-  body = details.put("posted_by", posting.posted_by).put("posted_at", posting.posted_at)
-  http.json(200, body.finish())
 }

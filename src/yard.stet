@@ -1,5 +1,5 @@
 // The yard's books. Other modules can read the tables, and only this one can change them.
-part redo, redo_terms
+part redo, redo_terms, results
 
 import server/store
 import ./draws {
@@ -117,6 +117,8 @@ pub type Yard {
   // Each ticket that was accepted, by its id.
   pub readonly postings: store.Table<Text, Posting, store.InMemory, PostingIndexes> = store.Table(),
   pub readonly loads: Loads = store.Table(),
+  // Each load's results, numbered from 0.
+  pub readonly readings: store.Table<(Text, Int), Reading> = store.Table(),
   pub readonly layers: store.Table<LayerKey, Portion> = store.Table(),
   pub readonly feed: store.Table<FeedKey, Portion> = store.Table(),
   pub readonly draws: store.Table<Turn, Draw> = store.Table(),
@@ -139,14 +141,6 @@ pub fn Yard.set_pile(edit self, name: Name, pile: Pile) { @piles.put(name, pile)
 
 pub fn Yard.set_supplier(edit self, name: Name, supplier: Supplier) {
   @suppliers.put(name, supplier)
-}
-
-// Records a load's moisture. A second result replaces the first.
-pub fn Yard.set_moisture(edit self, ticket: Str, moisture: Moisture) {
-  claim @loads.row(ticket)?.moisture == moisture
-  claim @loads.differs_only_at(old @loads, ticket)
-
-  @update_load(ticket, load => load.set_moisture(moisture))
 }
 
 // How far ahead of the server's clock a scale's may be.

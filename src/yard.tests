@@ -13,6 +13,10 @@ fn Yard.post_ticket(edit self, id: TicketId, on_day: Int, wet_kg: WetKg, movemen
   _ = @post(id, Ticket { at: day(on_day), wet_kg, movement }, "scale", day(today))
 }
 
+fn Yard.post_result(edit self, id: Str, moisture: Moisture) {
+  @set_moisture(id, moisture, "lab", day(today))
+}
+
 // The piles are named after the end that they're drawn from. Each has 10 kg from each of days 1, 2
 // and 3, with tickets such as top-1.
 fn stocked_yard() -> Yard {
@@ -98,7 +102,7 @@ test "a write-off takes from the end that it names, and feeds nothing" {
 fn stocked_state() -> State {
   var state = State { yard: stocked_yard() }
   state.yard.post_ticket("fed", 3, 1, :withdrawal("bottom"))
-  state.yard.set_moisture("top-2", 40)
+  state.yard.post_result("top-2", 40)
   for (id, holder) in [("scale", Holder.scale), ("lab", :lab), ("alder", :supplier("alder"))] {
     state.keys.insert(id, ApiKey { label: "A key", holder, hash: id, issued_by: "maja" })
   }
@@ -150,7 +154,7 @@ test "a load can't be made younger" {
 
 test "only the laboratory can give a load a result, or alter one" {
   ticket = each("top-1", "top-2")
-  expect broken_rule("holder:lab", yard => yard.set_moisture(ticket, 45)) is none
+  expect broken_rule("holder:lab", yard => yard.post_result(ticket, 45)) is none
   (user, role) = each(
     ("holder:scale", 0),
     ("holder:alder", 0),
@@ -161,14 +165,14 @@ test "only the laboratory can give a load a result, or alter one" {
     ("holder:lab", access.manager_role),
   )
 
-  expect broken_rule(user, role, yard => yard.set_moisture(ticket, 45))
+  expect broken_rule(user, role, yard => yard.post_result(ticket, 45))
     == "only the laboratory gives or alters a result"
 }
 
 test "a scale can't deliver a load that already has a result" {
   expect broken_rule(yard => {
     yard.post_ticket("d", 4, 10, :delivery("top", "alder", "pine"))
-    yard.set_moisture("d", 45)
+    yard.post_result("d", 45)
   }) == "only the laboratory gives or alters a result"
 }
 
@@ -176,6 +180,23 @@ test "not even the laboratory can drop a result" {
   untested = Load(Delivery { supplier: "alder", species: "pine", wet_kg: 10, at: day(2) })
   expect broken_rule("holder:lab", yard => yard.loads.put("top-2", untested))
     == "a result is never dropped"
+}
+
+test "not even the laboratory can erase a result, or give one off the record" {
+  rule = "every result stays on record"
+  expect broken_rule("holder:lab", yard => yard.readings.remove(("top-2", 0))) == rule
+  expect broken_rule("holder:lab", yard => {
+    _ = yard.readings.update(("top-2", 0), reading => { reading.by = none })
+  }) == rule
+
+  expect broken_rule("holder:lab", yard => yard.update_load("top-2", load => load.set_moisture(45)))
+    == rule
+}
+
+test "only the laboratory can add to the record of results" {
+  reading = Reading { moisture: 45, revision: 1, by: none, recorded_at: none }
+  expect broken_rule(yard => yard.add_reading("top-2", reading))
+    == "only the laboratory gives or alters a result"
 }
 
 test "a ticket can't be forgotten" {

@@ -1,0 +1,65 @@
+// The routes with which managers read a ticket, and all that has happened to it.
+import error
+import json { RawJson }
+import server/http { Request, Response }
+import server/verbs { Verbs }
+import ./access { Manager }
+import ./names { TicketId }
+import ./paging { Paging }
+import ./state { database }
+import ./yard { Ticket, Yard }
+
+pub fn add_routes(edit router: http.Router<Text>) {
+  router.read("GET /tickets/:ticket", show)
+  router.read("GET /tickets/:ticket/history", list_history)
+}
+
+fn details(id: Str, ticket: Ticket) -> json.Writer {
+  weighing = json.object().put("ticket", id).put("at", ticket.at).put("wet_kg", ticket.wet_kg)
+  match ticket.movement {
+    :delivery(pile, supplier, species) => weighing
+      .put("kind", "delivery")
+      .put("pile", pile)
+      .put("supplier", supplier)
+      .put("species", species)
+    :transfer(from_pile, to_pile) =>
+      weighing.put("kind", "transfer").put("from_pile", from_pile).put("to_pile", to_pile)
+    :withdrawal(pile) => weighing.put("kind", "withdrawal").put("pile", pile)
+    :write_off(pile, end, reason) =>
+      weighing.put("kind", "write_off").put("pile", pile).put("end", end.name).put("reason", reason)
+  }
+}
+
+// A ticket as it was posted, and who posted it.
+fn show(_: Manager, request: Request, ticket: TicketId) -> Response {
+  posting = database.read(request, state => error.found(state.yard.postings.get(ticket)))
+  body = details(ticket, posting.ticket)
+    .put("posted_by", posting.posted_by)
+    .put("posted_at", posting.posted_at)
+
+  http.json(200, body.finish())
+}
+
+fn list_history(_: Manager, request: Request, ticket: TicketId, wanted: Paging) -> Response {
+  paging.respond(database.read(request, state => wanted.page_of(history(state.yard, ticket))))
+}
+
+fn event(name: Str, by: Text?, recorded_at: Moment?) -> json.Writer {
+  json.object().put("event", name).put("by", by).put("recorded_at", recorded_at)
+}
+
+// Oldest first.
+fn history(yard: Yard, id: Str) -> List<RawJson> {
+  posting = error.found(yard.postings.get(id))
+  posted = event("posted", posting.posted_by, posting.posted_at)
+    .put("revision", 1)
+    .object("details", details(id, posting.ticket))
+
+  var items: List<RawJson> = [posted.finish_raw()]
+  for reading in yard.readings_of(id) {
+    item = event("result", reading.by, reading.recorded_at)
+    items.push(item.put("moisture_percent", reading.moisture).finish_raw())
+  }
+
+  items
+}

@@ -1,0 +1,40 @@
+// Every result that the laboratory has given. A load only has the latest.
+part of yard
+
+// `revision` is the one that the load's ticket had at the time. Earlier versions of the server
+// didn't save who sent a result, or when.
+pub data Reading { moisture: Moisture, revision: Int, by: Text?, recorded_at: Moment? }
+
+// Records a load's moisture, unless it's the same as before.
+pub fn Yard.set_moisture(edit self, ticket: Str, moisture: Moisture, by: Str, now: Moment) {
+  claim @loads.row(ticket)?.moisture == moisture
+  claim @loads.differs_only_at(old @loads, ticket)
+
+  if @loads.get(ticket)?.moisture == moisture { return }
+  @save_stored_reading(ticket)
+  @add_reading(ticket, Reading { moisture, revision: 1, by, recorded_at: now })
+  @update_load(ticket, load => load.set_moisture(moisture))
+}
+
+// Oldest first.
+pub fn Yard.readings_of(self, ticket: Str) -> List<Reading> {
+  var readings = @readings.all().under(ticket).values()
+  if @stored_reading(ticket) is some(reading) { readings.push(reading) }
+  readings
+}
+
+// A result that an earlier version of the server saved, and that's only on its load so far.
+fn Yard.stored_reading(self, ticket: Str) -> Reading? {
+  moisture = try @loads.get(ticket)?.moisture
+  if @readings.all().under(ticket).values().any(saved => saved.moisture == moisture) { return none }
+  Reading { moisture, revision: 1, by: none, recorded_at: none }
+}
+
+// This has to come before anything that takes a result off its load.
+fn Yard.save_stored_reading(edit self, ticket: Str) {
+  if @stored_reading(ticket) is some(reading) { @add_reading(ticket, reading) }
+}
+
+fn Yard.add_reading(edit self, ticket: Str, take reading: Reading) {
+  @readings.insert((ticket, @readings.count_under(ticket)), reading)
+}
