@@ -43,6 +43,8 @@ pub fn is_by_lab(state: State, tx: Tx) -> Bool {
   holder_in(state, tx.user_id, tx.role) is some(:lab)
 }
 
+pub fn is_by_manager(tx: Tx) -> Bool { tx.role == manager_role }
+
 pub check Scale { pub readonly caller: SignedIn<Text> }
 
 pub Scale is verbs.Caller<Text> {

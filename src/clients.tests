@@ -99,3 +99,10 @@ pub fn write_off(
 pub fn post_moisture(lab: TestClient, ticket: Str, percent: Str) -> Reply {
   lab.put("/deliveries/{ticket}/moisture", "\{\"moisture_percent\":{percent}}")
 }
+
+// `changes` is the members of a JSON object.
+pub fn correct(ticket: Str, revision: Int, changes: Str, reason: Str = "typo") -> Reply {
+  body =
+    json.object().put("revision", revision).put("reason", reason).raw("changes", "\{{changes}}")
+  manager().post("/tickets/{ticket}/corrections", body.finish())
+}

@@ -44,6 +44,14 @@ pub fn Load.new(take delivery: Delivery) -> Load {
 
 pub fn Load.set_moisture(edit self, moisture: Moisture) { @moisture = moisture }
 
+// Any change of weight goes to what remains.
+pub fn Load.set_delivery(edit self, take delivery: Delivery) {
+  require delivery.wet_kg >= @consumed_kg + @written_off_kg
+
+  @remaining_kg = delivery.wet_kg - @consumed_kg - @written_off_kg
+  @delivery = delivery
+}
+
 pub fn Load.consume(edit self, wet_kg: WetKg) {
   require wet_kg <= @remaining_kg
 

@@ -7,7 +7,7 @@ import server/request_search
 import server/scenarios { Reply, TestClient, anonymous, power_loss, start, wait }
 import server/two_worlds
 import ./clients {
-  add_supplier, as_supplier, bearer, december, deliver, february, manager, post_moisture,
+  add_supplier, as_supplier, bearer, correct, december, deliver, february, manager, post_moisture,
   set_up_yard, transfer, with_key, withdraw, write_off,
 }
 import ./model { Model, Step }
@@ -777,6 +777,59 @@ test "a supplier sees nothing of another's, even one with a longer form of their
       expect alder.get("/suppliers/oak/{report}").status() == 403
       expect scale.get("/suppliers/alder/{report}").status() == 403
     }
+  })
+}
+
+// As in "409 too_little".
+fn refusal(reply: Reply) -> Text { "{reply.status()} {reply.text_at("error")}" }
+
+test "a corrected load keeps its result, and its history has every version and result in order" {
+  with_server(() => {
+    (scale, lab) = (set_up_yard(), with_key("lab"))
+    expect deliver(scale, "A", december(1), 1_000).status() == 201
+    for _ in 0..2 { expect post_moisture(lab, "A", "40").status() == 204 }
+    reply = correct("A", 2, `"species":"spruce"`)
+    expect reply.status() == 201 and reply.body == `{"ticket":"A","revision":2}`
+    north = manager().get("/piles/north")
+    expect north.json_at("blend.species")
+      == `[{"species":"spruce","dry_kg":600.0000,"percent":100.00}]`
+
+    expect north.json_at("blend.provisional") == "false"
+    expect post_moisture(lab, "A", "42").status() == 204
+    power_loss()
+    start([])
+    expect history_of("A") == "posted 1, result 40.00, corrected 2, result 42.00"
+    history = manager().get("/tickets/A/history")
+    expect history.text_at("items.0.details.species") == "pine"
+    expect history.text_at("items.2.details.species") == "spruce"
+    expect history.text_at("items.2.by") == "maja" and history.text_at("items.2.reason") == "typo"
+    ticket = manager().get("/tickets/A")
+    expect ticket.text_at("species") == "spruce" and ticket.int_at("revision") == 2
+    expect ticket.text_at("posted_by") == history.text_at("items.0.by")
+    expect manager().get("/piles/north").json_at("blend.dry_kg") == "580.0000"
+  })
+}
+
+test "any revision can be sent again, by a manager or the scale, and changes nothing" {
+  with_server(() => {
+    scale = set_up_yard()
+    expect deliver(scale, "A", december(1), 1_000).status() == 201
+    expect correct("A", 2, `"species":"spruce"`).status() == 201
+    expect correct("A", 3, `"species":"birch"`).status() == 201
+    again = correct("A", 2, `"species":"spruce"`)
+    expect again.status() == 200 and again.int_at("revision") == 2
+    expect refusal(correct("A", 2, `"species":"spruce"`, "another reason")) == "409 wrong_revision"
+    for revision in [-1, 0, 1, 2, 3, 5, Int.max_value()] {
+      expect refusal(correct("A", revision, `"species":"fir"`)) == "409 wrong_revision"
+    }
+
+    for species in ["pine", "spruce", "birch"] {
+      expect deliver(scale, "A", december(1), 1_000, species: species).status() == 200
+    }
+
+    expect refusal(deliver(scale, "A", december(1), 1_000, species: "fir")) == "409 ticket_reused"
+    expect history_of("A") == "posted 1, corrected 2, corrected 3"
+    expect manager().get("/piles/north").text_at("blend.species.0.species") == "birch"
   })
 }
 

@@ -30,12 +30,16 @@ fn details(id: Str, ticket: Ticket) -> json.Writer {
   }
 }
 
-// A ticket as it was posted, and who posted it.
+// A ticket as it now stands, and who first posted it.
 fn show(_: Manager, request: Request, ticket: TicketId) -> Response {
-  posting = database.read(request, state => error.found(state.yard.postings.get(ticket)))
-  body = details(ticket, posting.ticket)
+  (posting, latest) = database.read(request, state => {
+    (error.found(state.yard.postings.get(ticket)), state.yard.latest(ticket))
+  })
+
+  body = details(ticket, latest.ticket)
     .put("posted_by", posting.posted_by)
     .put("posted_at", posting.posted_at)
+    .put("revision", latest.revision)
 
   http.json(200, body.finish())
 }
@@ -55,11 +59,22 @@ fn history(yard: Yard, id: Str) -> List<RawJson> {
     .put("revision", 1)
     .object("details", details(id, posting.ticket))
 
-  var items: List<RawJson> = [posted.finish_raw()]
-  for reading in yard.readings_of(id) {
-    item = event("result", reading.by, reading.recorded_at)
-    items.push(item.put("moisture_percent", reading.moisture).finish_raw())
+  var items: List<(Int, RawJson)> = [(1, posted.finish_raw())]
+  for ((_, revision), correction) in yard.corrections.all().under(id).to_list() {
+    item = event("corrected", correction.by, correction.recorded_at)
+      .put("revision", revision)
+      .object("details", details(id, correction.after))
+      .put("reason", correction.reason)
+
+    items.push((revision, item.finish_raw()))
   }
 
-  items
+  for reading in yard.readings_of(id) {
+    item = event("result", reading.by, reading.recorded_at)
+    items.push((reading.revision, item.put("moisture_percent", reading.moisture).finish_raw()))
+  }
+
+  // Times can tie or go back, so each result follows the revision that it was given under.
+  items.sort_by(((revision, _)) => revision)
+  items.map(((_, item)) => item)
 }

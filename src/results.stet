@@ -12,7 +12,8 @@ pub fn Yard.set_moisture(edit self, ticket: Str, moisture: Moisture, by: Str, no
 
   if @loads.get(ticket)?.moisture == moisture { return }
   @save_stored_reading(ticket)
-  @add_reading(ticket, Reading { moisture, revision: 1, by, recorded_at: now })
+  revision = @latest(ticket).revision
+  @add_reading(ticket, Reading { moisture, revision, by, recorded_at: now })
   @update_load(ticket, load => load.set_moisture(moisture))
 }
 

@@ -6,7 +6,7 @@ import server/store
 import ./access
 import ./loads { Moisture }
 import ./names { Label, Name }
-import ./yard { Portion, Yard }
+import ./yard { Correction, Portion, Yard }
 
 // Whom a key was given to.
 pub type Holder = scale | lab | supplier(Name)
@@ -60,11 +60,16 @@ pub State is saved_state.Stored {
     proved require kept_stock
 
     // Chips can't pass from one load to another, by the rules above, so this fixes their age.
-    deliveries_are_fixed = yard.loads.all_changes(was.loads, (_, old_load, new_load) => {
-      old_load is none or new_load?.delivery == old_load?.delivery
+    deliveries_are_fixed = yard.loads.all_changes(was.loads, (id, old_load, new_load) => {
+      old_load is none
+        or new_load?.delivery == old_load?.delivery
+        or has_new_correction(was, yard, (ticket, correction) => {
+          ticket == id and correction.after.delivery() == new_load?.delivery
+        })
     })
 
-    kept_deliveries = tx.keeps_rule("a load's delivery never changes", deliveries_are_fixed)
+    kept_deliveries =
+      tx.keeps_rule("a load's delivery changes only as it's corrected", deliveries_are_fixed)
     proved require kept_deliveries
 
     // A new load has no result, so this also stops a scale from delivering one that does.
@@ -97,8 +102,15 @@ pub State is saved_state.Stored {
     kept_record = tx.keeps_rule("every result stays on record", results_are_recorded)
     proved require kept_record
 
+    corrections_are_by_managers =
+      access.is_by_manager(tx) or yard.corrections.all_changes(was.corrections, (_, _, _) => false)
+
+    kept_managers = tx.keeps_rule("only a manager corrects a ticket", corrections_are_by_managers)
+    proved require kept_managers
+
     // A draw has the end that applied when it was posted.
     history_is_fixed = yard.postings.all_old_rows(was.postings, _ => false)
+      and yard.corrections.all_old_rows(was.corrections, _ => false)
       and yard.draws.all_old_rows(was.draws, _ => false)
 
     kept_history = tx.keeps_rule("tickets and their ends never change", history_is_fixed)
@@ -181,6 +193,12 @@ fn feed_adds_up(was: Yard, yard: Yard) -> Bool {
 fn is_on_record(yard: Yard, id: Str, measured: Moisture?) -> Bool {
   moisture = measured else return true
   yard.readings.all().under(id).values().any(reading => reading.moisture == moisture)
+}
+
+fn has_new_correction(was: Yard, yard: Yard, is_wanted: fn(Text, Correction) -> Bool) -> Bool {
+  not yard.corrections.all_changes(was.corrections, ((id, _), _, row) => {
+    not (row is some(correction) and is_wanted(id, correction))
+  })
 }
 
 fn has_new_ticket_before(was: Yard, yard: Yard, at: Moment) -> Bool {

@@ -1,20 +1,23 @@
-// The routes that post tickets, each of which moves chips into, within or out of the yard.
+// The routes that post tickets, each of which moves chips into, within or out of the yard, and the
+// one that corrects them.
 import error
 import json { Json }
 import server/http { Request, Response }
 import server/saved_state { Tx }
 import server/verbs { Verbs }
 import ./access { Manager, Scale }
+import ./changes { Changes }
 import ./loads { WetKg }
 import ./names { Label, Name, TicketId }
 import ./state { database, State }
-import ./yard { End, Movement, Refusal, Ticket }
+import ./yard { Amendment, End, Movement, Refusal, Ticket }
 
 pub fn add_routes(edit router: http.Router<Text>) {
   router.write("POST /deliveries", deliver)
   router.write("POST /transfers", transfer)
   router.write("POST /withdrawals", withdraw)
   router.write("POST /write-offs", write_off)
+  router.write("POST /tickets/:ticket/corrections", correct)
 }
 
 data NewDelivery is Json {
@@ -81,6 +84,34 @@ fn post(edit state: State, tx: Tx, id: TicketId, ticket: Ticket) -> Response {
   http.json_of(if outcome is :posted { 201 } else { 200 }, Receipt { ticket: id })
 }
 
+data NewCorrection { revision: Int, reason: Label, changes: Changes }
+NewCorrection is Json { null_is_none = false }
+
+data CorrectionReceipt is Json { ticket: Text, revision: Int }
+
+fn correct(manager: Manager, request: Request, ticket: TicketId, new: NewCorrection) -> Response {
+  if new.changes == Changes {} {
+    fail error.with_field(error.bad_request("is empty"), "changes")
+  }
+
+  asked = Amendment { revision: new.revision, reason: new.reason, changes: new.changes }
+  database.write(request, manager, (state, tx) => {
+    // `Manager` has seen to this, but the proof of `State.rules` only knows what a change tests.
+    if not access.is_by_manager(tx) { fail error.forbidden() }
+    movement = error.found(state.yard.postings.get(ticket)).ticket.movement
+    if asked.changes.stray_field(movement) is some(name) {
+      fail error.with_field(error.bad_request("isn't on this kind of ticket"), "changes.{name}")
+    }
+
+    outcome = state.yard.correct(ticket, asked, tx.user_id, tx.now) catch refusal {
+      fail explain(refusal)
+    }
+
+    receipt = CorrectionReceipt { ticket, revision: asked.revision }
+    http.json_of(if outcome is :posted { 201 } else { 200 }, receipt)
+  })
+}
+
 fn explain(refusal: Refusal) -> error.Error {
   code: error.Sentence = "{refusal}"
   match refusal {
@@ -94,6 +125,7 @@ fn explain(refusal: Refusal) -> error.Error {
       "That's before a draw that an older version of this server saved, which can't be redone.",
       code,
     )
+    :wrong_revision => error.conflict("That isn't the ticket's next revision.", code)
     :in_the_future => error.new(422, "That time is in the future. Check the scale's clock.", code)
     :too_long_ago => error.new(422, "That time is before 2020. Check the scale's clock.", code)
     :same_pile => error.new(422, "A transfer needs two different piles.", code)

@@ -1,7 +1,8 @@
 // The yard's books. Other modules can read the tables, and only this one can change them.
-part redo, redo_terms, results
+part correct, redo, redo_terms, results
 
 import server/store
+import ./changes { Changes }
 import ./draws {
   has_gained, held_kg, is_drawn, is_laid, is_nearer, is_no_later, others_are_kept, was_in,
 }
@@ -51,6 +52,11 @@ fn Movement.source(self) -> Text? {
 
 // `at` is when the chips were weighed, which may be long before the ticket is posted.
 pub data Ticket { at: Moment, wet_kg: WetKg, movement: Movement }
+
+pub fn Ticket.delivery(self) -> Delivery? {
+  :delivery(_, supplier, species) = @movement else return none
+  Delivery { supplier, species, wet_kg: @wet_kg, at: @at }
+}
 
 pub fn Ticket.delivered_kg(self) -> Int {
   if @movement is :delivery(..) { @wet_kg } else { 0 }
@@ -114,8 +120,10 @@ pub type Loads = store.Table<Text, Load, store.InMemory, LoadIndexes>
 pub type Yard {
   pub readonly piles: store.Table<Text, Pile> = store.Table(),
   pub readonly suppliers: store.Table<Text, Supplier> = store.Table(),
-  // Each ticket that was accepted, by its id.
+  // Each ticket that was accepted, as it was first posted, by its id.
   pub readonly postings: store.Table<Text, Posting, store.InMemory, PostingIndexes> = store.Table(),
+  // By the ticket's id, and the revision that each made.
+  pub readonly corrections: store.Table<(Text, Int), Correction> = store.Table(),
   pub readonly loads: Loads = store.Table(),
   // Each load's results, numbered from 0.
   pub readonly readings: store.Table<(Text, Int), Reading> = store.Table(),
@@ -161,6 +169,7 @@ pub type Refusal =
   | too_little
   | leaves_too_little  // for a draw that was weighed later
   | too_late           // A later draw can't be redone.
+  | wrong_revision
 
 // Whether the totals of all the loads grew by these wet weights.
 spec fn totals_grew(
@@ -322,7 +331,7 @@ pub fn Yard.post(edit self, id: TicketId, ticket: Ticket, posted_by: Str, now: M
   spec rewound = (old self).rewound(reached)
   claim succeeds
     == if (old @postings).row(id) is some(earlier) {
-      earlier.ticket == ticket
+      earlier.ticket == ticket or (old self).was_corrected_to(id, ticket)
     } else {
       ticket.at >= start_of_2020
         and ticket.at <= now + 5m
@@ -335,7 +344,9 @@ pub fn Yard.post(edit self, id: TicketId, ticket: Ticket, posted_by: Str, now: M
   // The reason that a refusal gives is true of this ticket.
   claim if fails refusal {
     match refusal {
-      :ticket_reused => (old @postings).row(id) is some(earlier) and earlier.ticket != ticket
+      :ticket_reused => (old @postings).row(id) is some(earlier)
+        and earlier.ticket != ticket
+        and not (old self).was_corrected_to(id, ticket)
       :in_the_future => ticket.at > now + 5m
       :too_long_ago => ticket.at < start_of_2020
       :unknown_pile | :unknown_supplier | :same_pile =>
@@ -343,13 +354,17 @@ pub fn Yard.post(edit self, id: TicketId, ticket: Ticket, posted_by: Str, now: M
       :too_late => (old self).precedes_fixed_draw(ticket)
       :too_little => not rewound.held_enough(ticket)
       :leaves_too_little => not leaves_enough(rewound.layers, ticket, reached)
+      :wrong_revision => false
     }
   }
 
   claim if succeeds { (result is :already_posted) == (old @postings).has(id) }
   claim if fails or (old @postings).has(id) { identical(self, old self) }
   claim identical(@piles, old @piles) and identical(@suppliers, old @suppliers)
-  claim if succeeds { @postings.row(id)?.ticket == ticket }
+  claim if succeeds {
+    @postings.row(id)?.ticket == ticket or (old @postings).has(id)
+  }
+
   claim if succeeds and not (old @postings).has(id) { @has_saved_draw(ticket) }
   claim if succeeds and not (old @postings).has(id) and reached.is_empty() {
     has_carried_out(old self, self, id, ticket)
@@ -383,8 +398,8 @@ pub fn Yard.post(edit self, id: TicketId, ticket: Ticket, posted_by: Str, now: M
   claim adds_up(old self, self)
 
   if @postings.get(id) is some(earlier) {
-    if earlier.ticket != ticket { fail Refusal.ticket_reused }
-    return :already_posted
+    if earlier.ticket == ticket or @was_corrected_to(id, ticket) { return :already_posted }
+    fail Refusal.ticket_reused
   }
 
   if ticket.at > now + max_clock_error { fail Refusal.in_the_future }

@@ -17,6 +17,11 @@ fn Yard.post_result(edit self, id: Str, moisture: Moisture) {
   @set_moisture(id, moisture, "lab", day(today))
 }
 
+fn Yard.amend(edit self, id: Str, changes: Changes) {
+  asked = Amendment { revision: @latest(id).revision + 1, reason: "typo", changes }
+  _ = @correct(id, asked, "maja", day(today))
+}
+
 // The piles are named after the end that they're drawn from. Each has 10 kg from each of days 1, 2
 // and 3, with tickets such as top-1.
 fn stocked_yard() -> Yard {
@@ -98,11 +103,13 @@ test "a write-off takes from the end that it names, and feeds nothing" {
 
 // The tests below break each of `State.rules` on purpose. They're here since no other module can.
 
-// The stocked yard, with a withdrawal, a result for top-2 and a key of each kind.
+// The stocked yard, with a withdrawal, a result for top-2, a correction of top-3 and a key of each
+// kind.
 fn stocked_state() -> State {
   var state = State { yard: stocked_yard() }
   state.yard.post_ticket("fed", 3, 1, :withdrawal("bottom"))
   state.yard.post_result("top-2", 40)
+  state.yard.amend("top-3", Changes { species: "fir" })
   for (id, holder) in [("scale", Holder.scale), ("lab", :lab), ("alder", :supplier("alder"))] {
     state.keys.insert(id, ApiKey { label: "A key", holder, hash: id, issued_by: "maja" })
   }
@@ -117,6 +124,10 @@ fn broken_rule(user: Str = "holder:scale", role: Int = 0, make_edit: fn(edit Yar
   make_edit(edit after.yard)
   saved_state.run_rules(before, after, edit tx)
   tx.broken_rule.map(rule => "{rule.text()}")
+}
+
+fn broken_by_manager(make_edit: fn(edit Yard)) -> Text? {
+  broken_rule("maja", access.manager_role, make_edit)
 }
 
 // The turn of the stocked state's withdrawal.
@@ -149,7 +160,8 @@ test "the mill can't be fed chips that no load lost" {
 
 test "a load can't be made younger" {
   younger = Load(Delivery { supplier: "alder", species: "pine", wet_kg: 10, at: day(2) })
-  expect broken_rule(yard => yard.loads.put("top-1", younger)) == "a load's delivery never changes"
+  expect broken_rule(yard => yard.loads.put("top-1", younger))
+    == "a load's delivery changes only as it's corrected"
 }
 
 test "only the laboratory can give a load a result, or alter one" {
@@ -201,6 +213,30 @@ test "only the laboratory can add to the record of results" {
 
 test "a ticket can't be forgotten" {
   expect broken_rule(yard => yard.postings.remove("top-1")) == "tickets and their ends never change"
+}
+
+test "only a manager corrects a ticket" {
+  spruce = Changes { species: "spruce" }
+  expect broken_by_manager(yard => yard.amend("top-1", spruce)) is none
+  user = each("holder:scale", "holder:lab", "holder:alder", "maja", "")
+  expect broken_rule(user, yard => yard.amend("top-1", spruce))
+    == "only a manager corrects a ticket"
+}
+
+test "not even a manager can drop or reword a correction" {
+  rule = "tickets and their ends never change"
+  expect broken_by_manager(yard => yard.corrections.remove(("top-3", 2))) == rule
+  expect broken_by_manager(yard => {
+    _ = yard.corrections.update(("top-3", 2), correction => { correction.reason = "none" })
+  }) == rule
+}
+
+test "a correction changes only its own load, and only as it says" {
+  (id, species) = each(("top-1", "fir"), ("bottom-2", "spruce"))
+  expect broken_by_manager(yard => {
+    yard.amend("top-1", Changes { species: "spruce" })
+    yard.update_load(id, load => load.set_delivery(Delivery { ..load.delivery, species }))
+  }) == "a load's delivery changes only as it's corrected"
 }
 
 test "a draw can't be given another end" {
