@@ -106,3 +106,8 @@ pub fn correct(ticket: Str, revision: Int, changes: Str, reason: Str = "typo") -
     json.object().put("revision", revision).put("reason", reason).raw("changes", "\{{changes}}")
   manager().post("/tickets/{ticket}/corrections", body.finish())
 }
+
+pub fn void(ticket: Str, revision: Int) -> Reply {
+  body = json.object().put("revision", revision).put("reason", "mistake").put("void", true)
+  manager().post("/tickets/{ticket}/corrections", body.finish())
+}

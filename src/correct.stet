@@ -2,43 +2,129 @@
 // its own.
 part of yard
 
-// What a manager sends.
-pub data Amendment { revision: Int, reason: Label, changes: Changes }
+// What a manager sends. It voids the ticket if it has no `changes`.
+pub data Amendment { revision: Int, reason: Label, changes: Changes? }
 
-// An amendment that was accepted.
-pub data Correction { before: Ticket, after: Ticket, reason: Label, by: Text, recorded_at: Moment }
+fn Amendment.applied_to(self, ticket: Ticket) -> Ticket? {
+  @changes.map(asked => asked.applied_to(ticket))
+}
 
-// A ticket as it now stands.
-pub data Version { revision: Int, ticket: Ticket }
+// An amendment that was accepted. A void has nothing `after` it.
+pub data Correction {
+  before: Ticket,
+  after: Ticket?,
+  serial: Int?,  // as in a Version
+  reason: Label,
+  by: Text,
+  recorded_at: Moment,
+}
+
+// A ticket as it now stands, or as it stood when it was voided. It keeps its `serial` through every
+// revision, and so its place in the order of posting.
+pub data Version { revision: Int, ticket: Ticket, is_void: Bool, serial: Int? }
 
 pub fn Yard.latest(self, id: Str) -> Version {
   revision = 1 + @corrections.count_under(id)
   if @corrections.get((id, revision)) is some(last) {
-    return Version { revision, ticket: last.after }
+    ticket = last.after else last.before
+    return Version { revision, ticket, is_void: last.after is none, serial: last.serial }
   }
 
   posting = @postings.get(id) else panic("only a ticket that was posted has versions")
-  Version { revision, ticket: posting.ticket }
+  Version { revision, ticket: posting.ticket, is_void: false, serial: posting.serial }
 }
 
 fn Yard.was_corrected_to(self, id: Str, ticket: Ticket) -> Bool {
   @corrections.all().under(id).values().any(correction => correction.after == ticket)
 }
 
-// Gives a ticket its next revision. An amendment that's refused or repeated changes nothing.
+// Gives a ticket its next revision, and makes the books as if it had been posted that way. An
+// amendment that's refused or repeated changes nothing.
 pub fn Yard.correct(edit self, id: Str, asked: Amendment, by: Str, now: Moment) -> Outcome {
   if @corrections.get((id, asked.revision)) is some(earlier)
       and earlier.reason == asked.reason
-      and earlier.after == asked.changes.applied_to(earlier.before) {
+      and earlier.after == asked.applied_to(earlier.before) {
     return :already_posted
   }
 
   latest = @latest(id)
+  if latest.is_void { fail Refusal.voided }
   if asked.revision != latest.revision + 1 { fail Refusal.wrong_revision }
-  (before, after) = (latest.ticket, asked.changes.applied_to(latest.ticket))
-  @check_names(after.movement)
-  if after.delivery() is some(delivery) { @update_load(id, load => load.set_delivery(delivery)) }
-  correction = Correction { before, after, reason: asked.reason, by, recorded_at: now }
+  (before, after, serial) = (latest.ticket, asked.applied_to(latest.ticket), latest.serial)
+  if after is some(ticket) {
+    if ticket.at != before.at { check_time(ticket.at, now) }
+    @check_names(ticket.movement)
+  }
+
+  if after is some(ticket) and ticket.moves_like(before) {
+    if ticket.delivery() is some(delivery) { @update_load(id, load => load.set_delivery(delivery)) }
+  } else {
+    if after is some(ticket)
+        and ticket.movement.piles().any(pile => @has_fixed_draw(pile, ticket.at)) {
+      fail Refusal.too_late
+    }
+
+    @rebook(id, serial else fail Refusal.too_late, before, after)
+  }
+
+  correction = Correction { before, after, serial, reason: asked.reason, by, recorded_at: now }
   @corrections.insert((id, asked.revision), correction)
   :posted
+}
+
+// Whether two tickets differ in no more than a supplier, a species or a reason.
+fn Ticket.moves_like(self, other: Ticket) -> Bool {
+  @at == other.at and @wet_kg == other.wet_kg and match (@movement, other.movement) {
+    (:delivery(pile, _, _), :delivery(other_pile, _, _)) => pile == other_pile
+    (:write_off(pile, end, _), :write_off(other_pile, other_end, _)) =>
+      pile == other_pile and end == other_end
+    else => @movement == other.movement
+  }
+}
+
+// Undoes the draws that either version of a ticket reaches, puts the new version in the place of
+// the old, and does the draws again. If the ticket is a draw, it's one of them.
+fn Yard.rebook(edit self, id: Str, serial: Int, before: Ticket, after: Ticket?) {
+  versions: List<Ticket> = if after is some(ticket) { [before, ticket] } else { [before] }
+
+  // Unlike a new ticket, this one may come before draws that have the same time.
+  since = min(before.at, after?.at else before.at) - 1us
+  var books = @rewound(@draws_reached(versions, since))
+  if before.movement is :delivery(pile, _, _) {
+    books.replace_load(id, (pile, before.at, serial, 0), after)
+  } else {
+    books.replace_draw((before.at, serial), after)
+  }
+
+  books.redo(books.draws_reached(versions, since)) catch _ { fail Refusal.draw_falls_short }
+  self = books
+}
+
+// All of the load has to be back in the layer that its delivery laid.
+fn Yard.replace_load(edit self, id: Str, layer: LayerKey, after: Ticket?) {
+  load = @loads.get(id) else panic("a delivery has a load until it's void")
+  lifted = @lift(Cut { layer, wet_kg: load.delivery.wet_kg })
+  if lifted.load != id or load.remaining_kg != lifted.wet_kg {
+    panic("the load's draws are undone")
+  }
+
+  if after is some(ticket) and ticket.movement is :delivery(pile, supplier, species) {
+    delivery = Delivery { supplier, species, wet_kg: ticket.wet_kg, at: ticket.at }
+    @update_load(id, row => row.set_delivery(delivery))
+    @lay((pile, ticket.at, layer.2, 0), Portion { load: id, wet_kg: ticket.wet_kg })
+  } else {
+    @save_stored_reading(id)
+    @loads.remove(id)
+  }
+}
+
+// The old draw has to have been undone, and the new one is left for `redo`.
+fn Yard.replace_draw(edit self, turn: Turn, after: Ticket?) {
+  undone = @draws.get(turn) else panic("a draw is saved at its ticket's turn")
+  @draws.remove(turn)
+  @taken.remove(turn)
+  if after is some(ticket) and ticket.movement.source() is some(pile) {
+    end = if pile == undone.pile { undone.end } else { @draw_end(pile) }
+    @draws.insert((ticket.at, turn.1), ticket.draw(end))
+  }
 }

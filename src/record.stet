@@ -40,6 +40,7 @@ fn show(_: Manager, request: Request, ticket: TicketId) -> Response {
     .put("posted_by", posting.posted_by)
     .put("posted_at", posting.posted_at)
     .put("revision", latest.revision)
+    .put("void", latest.is_void)
 
   http.json(200, body.finish())
 }
@@ -61,9 +62,10 @@ fn history(yard: Yard, id: Str) -> List<RawJson> {
 
   var items: List<(Int, RawJson)> = [(1, posted.finish_raw())]
   for ((_, revision), correction) in yard.corrections.all().under(id).to_list() {
-    item = event("corrected", correction.by, correction.recorded_at)
+    name = if correction.after is none { "voided" } else { "corrected" }
+    item = event(name, correction.by, correction.recorded_at)
       .put("revision", revision)
-      .object("details", details(id, correction.after))
+      .object("details", details(id, correction.after else correction.before))
       .put("reason", correction.reason)
 
     items.push((revision, item.finish_raw()))

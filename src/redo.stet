@@ -14,24 +14,25 @@ fn Yard.has_fixed_draw(self, pile: Str, after: Moment) -> Bool {
   latest is some(posting) and posting.ticket.at > after
 }
 
-// The draws that were weighed after a ticket, from its piles or from those that they transfer to.
-fn Yard.draws_reached(self, ticket: Ticket) -> List<(Turn, Draw)> {
-  claim every row in result { row.0.0 > ticket.at and @draws.row(row.0) == row.1 }
+// The draws after a time, from these tickets' piles or from those that they transfer to.
+fn Yard.draws_reached(self, tickets: [Ticket], since: Moment) -> List<(Turn, Draw)> {
+  claim every row in result { row.0.0 > since and @draws.row(row.0) == row.1 }
   claim is_in_order(result)
   claim every turn: Turn {
     if @draws.row(turn) is some(draw)
-        and turn.0 > ticket.at
-        and is_reached(draw.pile, turn, ticket, result) {
+        and turn.0 > since
+        and is_reached(draw.pile, turn, tickets, result) {
       result.has((turn, draw))
     }
   }
 
-  var piles = Set.of(ticket.movement.piles()), reached = List<(Turn, Draw)>()
-  later = @draws.all().after(ticket.at).to_list()
+  var piles = Set.of(tickets.flat_map(ticket => ticket.movement.piles()))
+  var reached = List<(Turn, Draw)>()
+  later = @draws.all().after(since).to_list()
   for done, (turn, draw) in later {
-    invariant every row in reached { row.0.0 > ticket.at and @draws.row(row.0) == row.1 }
+    invariant every row in reached { row.0.0 > since and @draws.row(row.0) == row.1 }
     invariant every pile: Text {
-      if ticket.gain(pile) != 0 { piles.has(pile) }
+      if is_named(pile, tickets) { piles.has(pile) }
     }
 
     invariant every row in reached {
@@ -39,7 +40,7 @@ fn Yard.draws_reached(self, ticket: Ticket) -> List<(Turn, Draw)> {
     }
 
     invariant every row in later[..done] {
-      if is_reached(row.1.pile, row.0, ticket, reached) { reached.has(row) }
+      if is_reached(row.1.pile, row.0, tickets, reached) { reached.has(row) }
     }
 
     invariant is_in_order(reached)

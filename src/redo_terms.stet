@@ -1,9 +1,13 @@
 // The terms that the claims about undoing and redoing use.
 part of yard
 
+spec fn is_named(pile: Text, tickets: [Ticket]) -> Bool {
+  any ticket in tickets { ticket.gain(pile) != 0 }
+}
+
 // Whether a ticket names this pile, or one of these draws transfers to it by that turn.
-spec fn is_reached(pile: Text, then: Turn, ticket: Ticket, later: [(Turn, Draw)]) -> Bool {
-  ticket.gain(pile) != 0 or any row in later {
+spec fn is_reached(pile: Text, then: Turn, tickets: [Ticket], later: [(Turn, Draw)]) -> Bool {
+  is_named(pile, tickets) or any row in later {
     row.1.to is :pile(next) and next == pile and is_no_later(row.0, then)
   }
 }

@@ -6,7 +6,7 @@ import server/store
 import ./access
 import ./loads { Moisture }
 import ./names { Label, Name }
-import ./yard { Correction, Portion, Yard }
+import ./yard { Correction, Portion, Ticket, Yard }
 
 // Whom a key was given to.
 pub type Holder = scale | lab | supplier(Name)
@@ -64,7 +64,7 @@ pub State is saved_state.Stored {
       old_load is none
         or new_load?.delivery == old_load?.delivery
         or has_new_correction(was, yard, (ticket, correction) => {
-          ticket == id and correction.after.delivery() == new_load?.delivery
+          ticket == id and correction.after?.delivery() == new_load?.delivery
         })
     })
 
@@ -75,7 +75,7 @@ pub State is saved_state.Stored {
     // A new load has no result, so this also stops a scale from delivering one that does.
     results_are_from_lab = access.is_by_lab(before, tx)
       or (yard.loads.all_changes(was.loads, (_, old_load, new_load) => {
-        new_load?.moisture == old_load?.moisture
+        new_load is none or new_load?.moisture == old_load?.moisture
       })
         and yard.readings.all_changes(was.readings, ((id, _), _, reading) => {
           reading?.moisture == was.loads.get(id)?.moisture
@@ -85,8 +85,9 @@ pub State is saved_state.Stored {
       tx.keeps_rule("only the laboratory gives or alters a result", results_are_from_lab)
     proved require kept_source
 
+    // Only a void removes a load, by the rule on deliveries. Its result then stays on record.
     results_stay = yard.loads.all_changes(was.loads, (_, old_load, new_load) => {
-      old_load?.moisture is none or new_load?.moisture is not none
+      old_load?.moisture is none or new_load is none or new_load?.moisture is not none
     })
 
     kept_results = tx.keeps_rule("a result is never dropped", results_stay)
@@ -108,29 +109,37 @@ pub State is saved_state.Stored {
     kept_managers = tx.keeps_rule("only a manager corrects a ticket", corrections_are_by_managers)
     proved require kept_managers
 
-    // A draw has the end that applied when it was posted.
+    // A draw has the end that applied when it was posted, and only its own correction replaces it.
     history_is_fixed = yard.postings.all_old_rows(was.postings, _ => false)
       and yard.corrections.all_old_rows(was.corrections, _ => false)
-      and yard.draws.all_old_rows(was.draws, _ => false)
+      and yard.draws.all_changes(was.draws, ((at, serial), old_draw, _) => {
+        old_draw is none or has_new_correction(was, yard, (_, correction) => {
+          correction.before.at == at and correction.serial == serial
+        })
+      })
 
     kept_history = tx.keeps_rule("tickets and their ends never change", history_is_fixed)
     proved require kept_history
 
     feed_is_fixed = yard.feed.all_changes(was.feed, ((at, _, _), old_portion, _) => {
-      old_portion is none or has_new_ticket_before(was, yard, at)
+      old_portion is none
+        or has_new_ticket_before(was, yard, at)
+        or has_new_correction(was, yard, (_, correction) => {
+          correction.before.at <= at or (correction.after is some(ticket) and ticket.at <= at)
+        })
     })
 
     kept_past = tx.keeps_rule("past feed changes only by a ticket from before it", feed_is_fixed)
     proved require kept_past
 
     tickets_add_up = yard.loads.total_change(was.loads, load => load.delivery.wet_kg)
-        == yard.postings.total_change(was.postings, posting => posting.ticket.delivered_kg())
+        == tickets_change(was, yard, ticket => ticket.delivered_kg())
       and yard.loads.total_change(was.loads, load => load.consumed_kg)
-        == yard.postings.total_change(was.postings, posting => posting.ticket.consumed_kg())
+        == tickets_change(was, yard, ticket => ticket.consumed_kg())
       and yard.loads.total_change(was.loads, load => load.written_off_kg)
-        == yard.postings.total_change(was.postings, posting => posting.ticket.written_off_kg())
+        == tickets_change(was, yard, ticket => ticket.written_off_kg())
 
-    // The claims of `Yard.post` prove this of that function. The guard covers any other way in.
+    // `Yard.post` and `Yard.correct` claim this too. The guard covers any other way in.
     tx.guard_rule("the books move by what new tickets weigh", tickets_add_up)
 
     no_negative_age = yard.layers.all_changes(
@@ -150,7 +159,13 @@ pub State is saved_state.Stored {
       was.postings,
       posting => posting.ticket.at,
       at => is_since_2020(at),
-    ) and yard.loads.all_new_values(was.loads, load => load.delivery.at, at => is_since_2020(at))
+    )
+      and yard.loads.all_new_values(was.loads, load => load.delivery.at, at => is_since_2020(at))
+      and not has_new_correction(was, yard, (_, correction) => {
+        correction.after is some(ticket)
+          and ticket.at != correction.before.at
+          and not is_since_2020(ticket.at)
+      })
 
     kept_times = tx.keeps_rule("no new ticket or load dates from before 2020", times_are_credible)
     proved require kept_times
@@ -158,8 +173,10 @@ pub State is saved_state.Stored {
     // The totals above are the same whichever pile has the chips, and in whatever order.
     moves_have_tickets = yard.layers.all_changes(was.layers, (_, _, _) => false)
       or not yard.postings.all_changes(was.postings, (_, _, _) => false)
+      or has_new_correction(was, yard, (_, _) => true)
 
-    kept_layers = tx.keeps_rule("no layer changes without a new ticket", moves_have_tickets)
+    kept_layers =
+      tx.keeps_rule("no layer changes without a ticket or a correction", moves_have_tickets)
     proved require kept_layers
   }
 }
@@ -193,6 +210,14 @@ fn feed_adds_up(was: Yard, yard: Yard) -> Bool {
 fn is_on_record(yard: Yard, id: Str, measured: Moisture?) -> Bool {
   moisture = measured else return true
   yard.readings.all().under(id).values().any(reading => reading.moisture == moisture)
+}
+
+// How much the new tickets and corrections add to a total over the tickets as they stand.
+fn tickets_change(was: Yard, yard: Yard, weight: fn(Ticket) -> Int) -> i128 {
+  yard.postings.total_change(was.postings, posting => weight(posting.ticket))
+    + yard.corrections.total_change(was.corrections, correction => {
+      (correction.after.map(ticket => weight(ticket)) else 0) - weight(correction.before)
+    })
 }
 
 fn has_new_correction(was: Yard, yard: Yard, is_wanted: fn(Text, Correction) -> Bool) -> Bool {

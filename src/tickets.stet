@@ -84,22 +84,28 @@ fn post(edit state: State, tx: Tx, id: TicketId, ticket: Ticket) -> Response {
   http.json_of(if outcome is :posted { 201 } else { 200 }, Receipt { ticket: id })
 }
 
-data NewCorrection { revision: Int, reason: Label, changes: Changes }
+data NewCorrection { revision: Int, reason: Label, void: Bool?, changes: Changes? }
 NewCorrection is Json { null_is_none = false }
+
+fn NewCorrection.amendment(self) -> Amendment {
+  voids = @void == true and @changes is none
+  amends = @void is none and @changes is some(asked) and asked != Changes {}
+  if not (voids or amends) {
+    fail error.bad_request("A correction has either `void` as true, or a field in `changes`.")
+  }
+
+  Amendment { revision: @revision, reason: @reason, changes: @changes }
+}
 
 data CorrectionReceipt is Json { ticket: Text, revision: Int }
 
 fn correct(manager: Manager, request: Request, ticket: TicketId, new: NewCorrection) -> Response {
-  if new.changes == Changes {} {
-    fail error.with_field(error.bad_request("is empty"), "changes")
-  }
-
-  asked = Amendment { revision: new.revision, reason: new.reason, changes: new.changes }
+  asked = new.amendment()
   database.write(request, manager, (state, tx) => {
     // `Manager` has seen to this, but the proof of `State.rules` only knows what a change tests.
     if not access.is_by_manager(tx) { fail error.forbidden() }
     movement = error.found(state.yard.postings.get(ticket)).ticket.movement
-    if asked.changes.stray_field(movement) is some(name) {
+    if asked.changes?.stray_field(movement) is some(name) {
       fail error.with_field(error.bad_request("isn't on this kind of ticket"), "changes.{name}")
     }
 
@@ -125,6 +131,8 @@ fn explain(refusal: Refusal) -> error.Error {
       "That's before a draw that an older version of this server saved, which can't be redone.",
       code,
     )
+    :draw_falls_short => error.conflict("That would leave too little for a draw.", "too_little")
+    :voided => error.conflict("That ticket is void.", code)
     :wrong_revision => error.conflict("That isn't the ticket's next revision.", code)
     :in_the_future => error.new(422, "That time is in the future. Check the scale's clock.", code)
     :too_long_ago => error.new(422, "That time is before 2020. Check the scale's clock.", code)

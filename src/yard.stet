@@ -71,8 +71,14 @@ pub fn Ticket.written_off_kg(self) -> Int {
 }
 
 // The first version of the server didn't save what a draw took, or from which end. Its postings are
-// read with `is_redoable` false.
-pub data Posting { ticket: Ticket, posted_by: Text, posted_at: Moment, is_redoable: Bool = false }
+// read with `is_redoable` false. Neither it nor the second saved a ticket's `serial`.
+pub data Posting {
+  ticket: Ticket,
+  posted_by: Text,
+  posted_at: Moment,
+  is_redoable: Bool = false,
+  serial: Int? = none,
+}
 
 // The draws that can't be redone, by the pile that they drew from and their time.
 pub data PostingIndexes { fixed_draws: store.Index<(Text, Moment)> }
@@ -92,6 +98,17 @@ pub type Destination = pile(Name) | mill | waste
 
 // What a transfer, a withdrawal or a write-off takes, and where that goes.
 pub data Draw { pile: Name, end: End, wet_kg: WetKg, to: Destination } where to != :pile(pile)
+
+// What a ticket draws, if its pile's equipment takes from `end`.
+fn Ticket.draw(self, end: End) -> Draw {
+  match @movement {
+    :delivery(..) => panic("a delivery draws nothing")
+    :transfer(pile, to_pile) => Draw { pile, end, wet_kg: @wet_kg, to: :pile(to_pile) }
+    :withdrawal(pile) => Draw { pile, end, wet_kg: @wet_kg, to: :mill }
+    // Chips may spoil at either end of a pile, so a write-off doesn't go by the pile's equipment.
+    :write_off(pile, own_end, _) => Draw { pile, end: own_end, wet_kg: @wet_kg, to: :waste }
+  }
+}
 
 // What a draw took, and from which layers. The second version of the server gave each portion a
 // serial number of its own, ending with the draw's, and such a draw `is_spread` until it's redone.
@@ -169,7 +186,10 @@ pub type Refusal =
   | too_little
   | leaves_too_little  // for a draw that was weighed later
   | too_late           // A later draw can't be redone.
+  // The rest are only for corrections.
+  | voided
   | wrong_revision
+  | draw_falls_short
 
 // Whether the totals of all the loads grew by these wet weights.
 spec fn totals_grew(
@@ -327,7 +347,7 @@ spec fn Yard.has_saved_draw(self, ticket: Ticket) -> Bool {
 // Moves the chips that a ticket weighed, as if it had been posted before those that were weighed
 // later. A ticket that's refused or repeated changes nothing.
 pub fn Yard.post(edit self, id: TicketId, ticket: Ticket, posted_by: Str, now: Moment) -> Outcome {
-  spec reached = (old self).draws_reached(ticket)
+  spec reached = (old self).draws_reached([ticket], ticket.at)
   spec rewound = (old self).rewound(reached)
   claim succeeds
     == if (old @postings).row(id) is some(earlier) {
@@ -354,7 +374,7 @@ pub fn Yard.post(edit self, id: TicketId, ticket: Ticket, posted_by: Str, now: M
       :too_late => (old self).precedes_fixed_draw(ticket)
       :too_little => not rewound.held_enough(ticket)
       :leaves_too_little => not leaves_enough(rewound.layers, ticket, reached)
-      :wrong_revision => false
+      :voided | :wrong_revision | :draw_falls_short => false
     }
   }
 
@@ -402,11 +422,10 @@ pub fn Yard.post(edit self, id: TicketId, ticket: Ticket, posted_by: Str, now: M
     fail Refusal.ticket_reused
   }
 
-  if ticket.at > now + max_clock_error { fail Refusal.in_the_future }
-  if ticket.at < start_of_2020 { fail Refusal.too_long_ago }
+  check_time(ticket.at, now)
   @check_names(ticket.movement)
   if ticket.movement.piles().any(pile => @has_fixed_draw(pile, ticket.at)) { fail Refusal.too_late }
-  later = @draws_reached(ticket)
+  later = @draws_reached([ticket], ticket.at)
   var books = @rewound(later)
   books.carry_out(id, ticket)
   prove every index in 0..later.size {
@@ -415,9 +434,22 @@ pub fn Yard.post(edit self, id: TicketId, ticket: Ticket, posted_by: Str, now: M
   }
 
   books.redo(later)
-  books.postings.insert(id, Posting { ticket, posted_by, posted_at: now, is_redoable: true })
+  serial = books.last_serial
+  books.postings.insert(id, Posting {
+    ticket,
+    posted_by,
+    posted_at: now,
+    is_redoable: true,
+    serial,
+  })
+
   self = books
   :posted
+}
+
+fn check_time(at: Moment, now: Moment) {
+  if at > now + max_clock_error { fail Refusal.in_the_future }
+  if at < start_of_2020 { fail Refusal.too_long_ago }
 }
 
 fn Yard.check_names(self, movement: Movement) {
@@ -462,11 +494,8 @@ fn Yard.carry_out(edit self, id: Str, ticket: Ticket) {
       @loads.insert(id, Load(Delivery { supplier, species, wet_kg, at: ticket.at }))
       @lay((pile, turn.0, turn.1, 0), Portion { load: id, wet_kg })
     }
-    :transfer(pile, to_pile) =>
-      @add_draw(turn, Draw { pile, end: @draw_end(pile), wet_kg, to: :pile(to_pile) })
-    :withdrawal(pile) => @add_draw(turn, Draw { pile, end: @draw_end(pile), wet_kg, to: :mill })
-    // Chips may spoil at either end of a pile, so a write-off doesn't go by the pile's equipment.
-    :write_off(pile, end, _) => @add_draw(turn, Draw { pile, end, wet_kg, to: :waste })
+    :transfer(pile, _) | :withdrawal(pile) | :write_off(pile, _, _) =>
+      @add_draw(turn, ticket.draw(@draw_end(pile)))
   }
 
   @last_serial = turn.1
@@ -679,5 +708,5 @@ fn Yard.update_load(edit self, ticket: Str, change: fn(edit Load)) {
 
 // The load that a stored portion is from.
 pub fn Yard.load_of(self, portion: Portion) -> Load {
-  @loads.get(portion.load) else panic("a load is never removed")
+  @loads.get(portion.load) else panic("a load is only removed along with its chips")
 }

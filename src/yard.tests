@@ -17,7 +17,7 @@ fn Yard.post_result(edit self, id: Str, moisture: Moisture) {
   @set_moisture(id, moisture, "lab", day(today))
 }
 
-fn Yard.amend(edit self, id: Str, changes: Changes) {
+fn Yard.amend(edit self, id: Str, changes: Changes?) {
   asked = Amendment { revision: @latest(id).revision + 1, reason: "typo", changes }
   _ = @correct(id, asked, "maja", day(today))
 }
@@ -245,6 +245,21 @@ test "a draw can't be given another end" {
   }) == "tickets and their ends never change"
 }
 
+test "a correction replaces no draw but its own, and moves no feed from before it" {
+  expect broken_by_manager(yard => yard.amend("fed", Changes { pile: "top" })) is none
+  expect broken_by_manager(yard => {
+    yard.amend("top-1", Changes { wet_kg: 9 })
+    _ = yard.draws.update(fed_turn(), draw => { draw.end = :top })
+  }) == "tickets and their ends never change"
+
+  expect broken_by_manager(yard => {
+    yard.post_ticket("d", 4, 1, :delivery("top", "alder", "pine"))
+    yard.amend("d", Changes { at: day(5) })
+    yard.feed.remove((day(3), fed_turn().1, 0))
+    yard.feed.insert((day(5), 99, 0), Portion { load: "bottom-1", wet_kg: 1 })
+  }) == "past feed changes only by a ticket from before it"
+}
+
 test "past feed can't be moved, even along with a ticket of the same time" {
   on_day = each(3, 4)
   expect broken_rule(yard => {
@@ -288,5 +303,5 @@ test "chips can't change piles, or places in one, without a ticket" {
   expect broken_rule(yard => {
     portion = yard.lift(one_kg())
     yard.lay((pile, day(4), 99, 0), portion)
-  }) == "no layer changes without a new ticket"
+  }) == "no layer changes without a ticket or a correction"
 }
