@@ -1138,6 +1138,12 @@ test "the server agrees with that model through long runs of tickets in any orde
   compare_with_model(model.random_steps(seed: each(0..12), count: 60))
 }
 
+test "the server agrees with that model through long runs with corrections and voids" {
+  set_time_limit(120s)
+  seed = each(0..12)
+  compare_with_model(model.with_corrections(model.random_steps(seed, count: 50), seed + 100))
+}
+
 fn compare_with_model(steps: List<Step>) {
   with_server(() => {
     (scale, lab) = (set_up_yard(), with_key("lab"))

@@ -19,6 +19,19 @@ pub type Step =
   | write_off(Day, Kg, Pile, from_top: Bool)
   | test_load(which: u8, MoisturePercent)
   | change_equipment(Pile, from_top: Bool)
+  | correct(which: u8, Edit)
+  | void(which: u8)
+
+// Only the fields that suit the ticket are sent.
+data Edit {
+  day: Day?,
+  kg: Kg?,
+  pile: Pile?,
+  to_pile: Pile?,
+  species: Species?,
+  supplier: Supplier?,
+  from_top: Bool?,
+}
 
 // The piles start with some chips, so that most generated draws have something to take.
 pub const opening_stock: List<Step> = [
@@ -47,15 +60,54 @@ pub fn random_steps(seed: Int, count: Size) -> List<Step> {
   steps
 }
 
+fn sometimes<T>(edit rng: random.Rng, take value: T) -> T? {
+  if rng.below(3) == 0 { value } else { none }
+}
+
+// Puts a correction or a void after every second step.
+pub fn with_corrections(steps: [Step], seed: Int) -> List<Step> {
+  var rng = random.new(u64(seed)), mixed = List<Step>()
+  for index, step in steps {
+    mixed.push(step)
+    if index % 2 == 0 { continue }
+    (which, day, kg) = (u8(rng.below(256)), 1 + rng.below(5), 1 + rng.below(9))
+    (pile, to_pile) = (Pile.all[rng.below(3)], Pile.all[rng.below(3)])
+    (species, supplier) = (Species.all[rng.below(2)], Supplier.all[rng.below(2)])
+    from_top = rng.below(2) == 0
+    change = Edit {
+      day: sometimes<Day>(edit rng, day),
+      kg: sometimes<Kg>(edit rng, kg),
+      pile: sometimes(edit rng, pile),
+      to_pile: sometimes(edit rng, to_pile),
+      species: sometimes(edit rng, species),
+      supplier: sometimes(edit rng, supplier),
+      from_top: sometimes(edit rng, from_top),
+    }
+
+    mixed.push(if rng.below(5) == 0 { :void(which) } else { :correct(which, change) })
+  }
+
+  mixed
+}
+
 // `day` is when it was laid in its pile, fed or written off.
 data Kilogram { ticket: Text, species: Species, supplier: Supplier, delivered_day: Int, day: Int }
 
 type Destination = pile(Pile) | mill | waste
 type Action = lay(Kilogram) | draw(from_top: Bool, Destination)
-data Ticket { day: Int, kg: Int, pile: Pile, action: Action }
+
+data Ticket {
+  id: Text,
+  day: Int,
+  kg: Int,
+  pile: Pile,
+  action: Action,
+  revision: Int = 1,
+  is_void: Bool = false,
+}
 
 pub data Model {
-  accepted: List<Ticket> = [],  // in the order of posting
+  accepted: List<Ticket> = [],  // as they now stand, in the order of posting
   draws_from_top: List<Bool> = [true, false, true],
   results: Map<Text, Int> = Map(),
   // The rest is worked out afresh from the accepted tickets.
@@ -93,21 +145,86 @@ fn Model.carry_out(edit self, ticket: Ticket) -> Bool {
   true
 }
 
-// Starts from an empty yard, and carries out the accepted tickets and this one in the order of
-// weighing. The server has to refuse it if any of them finds too little, and say which.
-fn Model.post(edit self, ticket: Ticket, reply: Reply) {
-  accepted = @accepted + [ticket]
+// Starts from an empty yard, and carries out these tickets in the order of weighing. If one finds
+// too little, this returns it and changes nothing.
+fn Model.replay(edit self, take accepted: List<Ticket>) -> Ticket? {
   var afresh = Model { accepted, draws_from_top: @draws_from_top, results: @results }
   for next in accepted.sorted_by(other => other.day) {
-    if not afresh.carry_out(next) {
-      expect reply.status() == 409 and reply.text_at("error") == "too_little"
-      expect reply.text_at("message").contains("weighed later") == (next.day > ticket.day)
-      return
+    if not next.is_void and not afresh.carry_out(next) { return next }
+  }
+
+  self = afresh
+  none
+}
+
+// The server has to refuse a ticket if any would then find too little, and say which.
+fn Model.post(edit self, ticket: Ticket, reply: Reply) {
+  if @replay(@accepted + [ticket]) is some(short) {
+    expect reply.status() == 409 and reply.text_at("error") == "too_little"
+    expect reply.text_at("message").contains("weighed later") == (short.day > ticket.day)
+  } else {
+    expect reply.status() == 201
+  }
+}
+
+// Returns the ticket with this change, and the `changes` that ask for it.
+fn Model.edited(self, was: Ticket, change: Edit) -> (Ticket, Text) {
+  (day, kg, pile) = (change.day else was.day, change.kg else was.kg, change.pile else was.pile)
+  var fields = List<(Str, Text?)>()
+  fields.push(("at", change.day.map(new_day => midnight(new_day))))
+  pile_field = if was.action is :draw(_, :pile(_)) { "from_pile" } else { "pile" }
+  fields.push((pile_field, change.pile.map(new_pile => "{new_pile}")))
+  action: Action = match was.action {
+    :lay(kilogram) => {
+      fields.push(("species", change.species.map(species => "{species}")))
+      fields.push(("supplier", change.supplier.map(supplier => "{supplier}")))
+      species = change.species else kilogram.species
+      supplier = change.supplier else kilogram.supplier
+      :lay(Kilogram { ..kilogram, species, supplier, delivered_day: day, day })
+    }
+    :draw(from_top, :waste) => {
+      fields.push(("end", change.from_top.map(is_top => end_name(is_top))))
+      :draw(change.from_top else from_top, :waste)
+    }
+    :draw(from_top, destination) => {
+      is_top = if pile == was.pile { from_top } else { @draws_from_top[Int(pile)] }
+      if destination is :pile(_) and change.to_pile is some(other) {
+        fields.push(("to_pile", "{other}"))
+        :draw(is_top, :pile(other))
+      } else {
+        :draw(is_top, destination)
+      }
     }
   }
 
-  expect reply.status() == 201
-  self = afresh
+  var members = fields.filter_map(((name, value)) => value.map(text => "\"{name}\":\"{text}\""))
+  if change.kg is not none or members.is_empty() { members.push("\"wet_kg\":{kg}") }
+  (Ticket { ..was, day, kg, pile, action }, members.join(","))
+}
+
+// Voids the ticket if there's no `change`.
+fn Model.correct(edit self, which: u8, change: Edit?) {
+  index = Int(which) % @accepted.size
+  was = @accepted[index]
+  revision = was.revision + 1
+  (ticket, reply) = if change is some(asked) {
+    (edited, changes) = @edited(was, asked)
+    (edited, clients.correct(was.id, revision, changes))
+  } else {
+    (Ticket { ..was, is_void: true }, clients.void(was.id, revision))
+  }
+
+  var accepted = copy @accepted
+  accepted[index] = Ticket { ..ticket, revision }
+  if was.is_void {
+    expect reply.status() == 409 and reply.text_at("error") == "voided"
+  } else if ticket.action is :draw(_, :pile(other)) and other == ticket.pile {
+    expect reply.status() == 422 and reply.text_at("error") == "same_pile"
+  } else if @replay(accepted) is not none {
+    expect reply.status() == 409 and reply.text_at("error") == "too_little"
+  } else {
+    expect reply.status() == 201
+  }
 }
 
 fn end_name(from_top: Bool) -> Text {
@@ -137,21 +254,24 @@ pub fn Model.run(edit self, step: Step, ticket: Str, scale: TestClient, lab: Tes
       kilogram = Kilogram { ticket, species, supplier, delivered_day: day, day }
       reply =
         clients.deliver(scale, ticket, midnight(day), kg, pile.name, species.name, supplier.name)
-      @post(Ticket { day, kg, pile, action: :lay(kilogram) }, reply)
+      @post(Ticket { id: ticket, day, kg, pile, action: :lay(kilogram) }, reply)
     }
     :transfer(day, kg, pile, to_next) => {
       other = Pile.all[(Int(pile) + if to_next { 1 } else { 2 }) % 3]
       action = Action.draw(@draws_from_top[Int(pile)], :pile(other))
       reply = clients.transfer(scale, ticket, midnight(day), kg, pile.name, other.name)
-      @post(Ticket { day, kg, pile, action }, reply)
+      @post(Ticket { id: ticket, day, kg, pile, action }, reply)
     }
     :withdraw(day, kg, pile) => {
       reply = clients.withdraw(scale, ticket, midnight(day), kg, pile.name)
-      @post(Ticket { day, kg, pile, action: :draw(@draws_from_top[Int(pile)], :mill) }, reply)
+      @post(
+        Ticket { id: ticket, day, kg, pile, action: :draw(@draws_from_top[Int(pile)], :mill) },
+        reply,
+      )
     }
     :write_off(day, kg, pile, from_top) => {
       reply = clients.write_off(manager(), ticket, midnight(day), kg, pile.name, end_name(from_top))
-      @post(Ticket { day, kg, pile, action: :draw(from_top, :waste) }, reply)
+      @post(Ticket { id: ticket, day, kg, pile, action: :draw(from_top, :waste) }, reply)
     }
     :test_load(which, percent) => if not @delivered.is_empty() {
       tested = @delivered[Int(which) % @delivered.size].ticket
@@ -162,6 +282,8 @@ pub fn Model.run(edit self, step: Step, ticket: Str, scale: TestClient, lab: Tes
       @draws_from_top[Int(pile)] = from_top
       clients.add_pile(pile.name, end_name(from_top))
     }
+    :correct(which, change) => @correct(which, change)
+    :void(which) => @correct(which, none)
   }
 }
 
