@@ -19,6 +19,14 @@ pub data Correction {
   recorded_at: Moment,
 }
 
+pub data CorrectionIndexes { serial: store.Index<Int> }
+
+pub CorrectionIndexes is store.Indexes<(Text, Int), Correction> {
+  fn add_keys(edit self, _key: (Text, Int), correction: Correction) {
+    if correction.serial is some(serial) { @serial.add(serial) }
+  }
+}
+
 // A ticket as it now stands, or as it stood when it was voided. It keeps its `serial` through every
 // revision, and so its place in the order of posting.
 pub data Version { revision: Int, ticket: Ticket, is_void: Bool, serial: Int? }
@@ -50,20 +58,17 @@ pub fn Yard.correct(edit self, id: Str, asked: Amendment, by: Str, now: Moment) 
   latest = @latest(id)
   if latest.is_void { fail Refusal.voided }
   if asked.revision != latest.revision + 1 { fail Refusal.wrong_revision }
-  (before, after, serial) = (latest.ticket, asked.applied_to(latest.ticket), latest.serial)
+  (before, after) = (latest.ticket, asked.applied_to(latest.ticket))
   if after is some(ticket) {
     if ticket.at != before.at { check_time(ticket.at, now) }
     @check_names(ticket.movement)
   }
 
+  var serial = latest.serial
   if after is some(ticket) and ticket.moves_like(before) {
     if ticket.delivery() is some(delivery) { @update_load(id, load => load.set_delivery(delivery)) }
   } else {
-    if after is some(ticket)
-        and ticket.movement.piles().any(pile => @has_fixed_draw(pile, ticket.at)) {
-      fail Refusal.too_late
-    }
-
+    serial = @serial_to_rebook(id, latest, after)
     @rebook(id, serial else fail Refusal.too_late, before, after)
   }
 

@@ -1008,6 +1008,74 @@ test "a correction is refused unless a manager sends it, and it makes sense" {
   })
 }
 
+test "a correction is refused if it would change or redo a draw that the first version saved" {
+  with_data(old_data, () => {
+    expect withdraw(with_key("scale"), "N", december(10), 1).status() == 201
+    for reply in [
+      correct("W1", 2, `"wet_kg":100`),
+      correct("T1", 2, to_day(10)),
+      correct("X1", 2, `"end":"top"`),
+      void("W1", 2),
+      correct("D1", 2, `"wet_kg":1001`),
+      correct("D1", 2, to_day(10)),
+      void("D2", 2),
+      correct("D3", 2, to_day(4)),
+      correct("D3", 2, `"pile":"south",` + to_day(6)),
+      correct("N", 2, to_day(4)),
+    ] {
+      expect refusal(reply) == "409 too_late"
+    }
+
+    add_supplier("rowan")
+    expect correct("D0", 2, `"supplier":"rowan","at":"1970-01-01T00:00:00Z"`).status() == 201
+    expect manager().get("/suppliers/rowan/tonnage").int_at("wet_kg") == 1_000
+    expect correct("X1", 2, `"reason":"mould"`).status() == 201
+    expect correct("D3", 2, `"wet_kg":50`).status() == 201
+    expect layers_of("north") == "D1:700 D3:49" and layers_of("east") == "D2:1000 D0:800"
+  })
+}
+
+test "an old load that ties with one of the first version's draws goes by the order of posting" {
+  with_data(second_data, () => {
+    expect refusal(correct("F2", 2, `"wet_kg":200`)) == "409 too_late"
+    expect refusal(correct("E2", 2, `"pile":"west"`)) == "409 too_late"
+
+    // W3 took all of E2, so it has no layer.
+    expect correct("E2", 2, `"wet_kg":700`).status() == 201 and layers_of("east") == "E1:900 E2:100"
+    expect void("E2", 3).status() == 201 and layers_of("east") == "E1:300"
+  })
+}
+
+test "a draw that the second version saved keeps its place, even when it takes more layers" {
+  with_data(second_data, () => {
+    expect correct("T1", 2, `"wet_kg":506`).status() == 201
+    expect layers_of("south") == "S1:10 C:5 B:500 A:1 S2:10 A:10"
+    expect correct("S2", 2, `"wet_kg":20`).status() == 201
+    expect layers_of("south") == "S1:10 C:5 B:500 A:1 S2:20 A:10"
+  })
+}
+
+test "stored draws that look alike each keep their own end, whichever is corrected first" {
+  with_data(second_data, () => {
+    expect withdraw(with_key("scale"), "W0", december(6), 100).status() == 201
+    (first, second) = each(("W1", "W2"), ("W2", "W1"))
+    expect correct(first, 2, `"wet_kg":99`).status() == 201
+    expect correct(first, 3, `"wet_kg":100`).status() == 201
+    expect void(second, 2).status() == 201
+    expect layers_of("north") == if second == "W1" { "A:400 B:394" } else { "A:300 B:494" }
+  })
+}
+
+test "a stored result stays in the history of a load that's voided" {
+  with_data(second_data, () => {
+    expect correct("A", 2, `"species":"fir"`).status() == 201
+    expect history_of("A") == "posted 1, result 40.00, corrected 2"
+    expect void("A", 3).status() == 201
+    expect history_of("A") == "posted 1, result 40.00, corrected 2, voided 3"
+    expect manager().get("/tickets/A/history").json_at("items.1.by") == "null"
+  })
+}
+
 fn send_ticket(scale: TestClient, number: Int) -> Reply {
   match number {
     0 => deliver(scale, "D2", february(2), 500, "south")

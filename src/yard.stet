@@ -1,5 +1,5 @@
 // The yard's books. Other modules can read the tables, and only this one can change them.
-part correct, redo, redo_terms, results
+part correct, redo, redo_terms, results, stored
 
 import server/store
 import ./changes { Changes }
@@ -80,13 +80,19 @@ pub data Posting {
   serial: Int? = none,
 }
 
-// The draws that can't be redone, by the pile that they drew from and their time.
-pub data PostingIndexes { fixed_draws: store.Index<(Text, Moment)> }
+pub data PostingIndexes {
+  fixed_draws: store.Index<(Text, Moment)>,  // the first version's, by their pile and their time
+  // the second's, by when they were weighed and posted
+  unnumbered_draws: store.Index<(Moment, Moment)>,
+}
 
 pub PostingIndexes is store.Indexes<Text, Posting> {
   fn add_keys(edit self, _id: Text, posting: Posting) {
-    if not posting.is_redoable and posting.ticket.movement.source() is some(pile) {
+    pile = posting.ticket.movement.source() else return
+    if not posting.is_redoable {
       @fixed_draws.add((pile, posting.ticket.at))
+    } else if posting.serial is none {
+      @unnumbered_draws.add((posting.ticket.at, posting.posted_at))
     }
   }
 }
@@ -140,7 +146,10 @@ pub type Yard {
   // Each ticket that was accepted, as it was first posted, by its id.
   pub readonly postings: store.Table<Text, Posting, store.InMemory, PostingIndexes> = store.Table(),
   // By the ticket's id, and the revision that each made.
-  pub readonly corrections: store.Table<(Text, Int), Correction> = store.Table(),
+  pub readonly corrections: store.Table<(
+    Text,
+    Int,
+  ), Correction, store.InMemory, CorrectionIndexes> = store.Table(),
   pub readonly loads: Loads = store.Table(),
   // Each load's results, numbered from 0.
   pub readonly readings: store.Table<(Text, Int), Reading> = store.Table(),
