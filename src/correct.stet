@@ -73,6 +73,7 @@ pub fn Yard.correct(edit self, id: Str, asked: Amendment, by: Str, now: Moment) 
   }
 
   correction = Correction { before, after, serial, reason: asked.reason, by, recorded_at: now }
+  @notify(id, correction)
   @corrections.insert((id, asked.revision), correction)
   :posted
 }

@@ -1076,6 +1076,70 @@ test "a stored result stays in the history of a load that's voided" {
   })
 }
 
+// The `before` and `after` of each of a supplier's corrections, with each cursor followed.
+fn corrections_of(supplier: Str, first_cursor: Str = "") -> List<(Text, Text)> {
+  client = as_supplier(supplier)
+  var items = List<(Text, Text)>(), cursor: Text = first_cursor
+  loop {
+    page = client.get("/suppliers/{supplier}/corrections?limit=1&cursor={cursor}")
+    if page.int_at("items.size") > 0 {
+      items.push((page.json_at("items.0.before"), page.json_at("items.0.after")))
+    }
+
+    if page.json_at("next") == "null" { return items }
+    cursor = page.text_at("next")
+  }
+}
+
+fn pine_on_the_first(wet_kg: Int) -> Text {
+  "\{\"at\":\"2026-12-01T08:00:00.000Z\",\"species\":\"pine\",\"wet_kg\":{wet_kg}}"
+}
+
+test "a supplier sees each correction that moved their account, and only their side of it" {
+  with_server(() => {
+    scale = set_up_yard()
+    add_supplier("rowan")
+    expect deliver(scale, "A", december(1), 1_000).status() == 201
+    expect correct("A", 2, `"pile":"south"`).status() == 201
+    expect correct("A", 3, `"supplier":"rowan","wet_kg":900`).status() == 201
+    expect manager().get("/suppliers/alder/tonnage").int_at("loads") == 0
+    expect manager().get("/suppliers/rowan/tonnage").json_at("dry_kg") == "450.0000"
+    expect void("A", 4).status() == 201 and void("A", 4).status() == 200
+    recorded_at = manager().get("/tickets/A/history").text_at("items.2.recorded_at")
+    expect manager().get("/suppliers/alder/corrections").json_at("items")
+      == "[\{\"ticket\":\"A\",\"recorded_at\":\"{recorded_at}\","
+        + "\"before\":{pine_on_the_first(1_000)},\"after\":null}]"
+
+    expect corrections_of("alder") == [(pine_on_the_first(1_000), "null")]
+    expect corrections_of("rowan")
+      == [("null", pine_on_the_first(900)), (pine_on_the_first(900), "null")]
+    rowan = as_supplier("rowan")
+    for path in ["/suppliers/alder/corrections", "/tickets/A/history"] {
+      expect rowan.get(path).status() == 403
+    }
+
+    expect manager().get("/suppliers/oak/corrections").status() == 404
+  })
+}
+
+test "a supplier's corrections are in the order they were made, even with another's cursor" {
+  with_server(() => {
+    scale = set_up_yard()
+    add_supplier("acer")
+    for supplier in ["acer", "alder"] {
+      for (number, wet_kg) in [(2, 5), (1, 7)] {
+        ticket = "{supplier}-{number}"
+        expect deliver(scale, ticket, december(1), 9, supplier: supplier).status() == 201
+        expect correct(ticket, 2, "\"wet_kg\":{wet_kg}").status() == 201
+      }
+    }
+
+    cursor = manager().get("/suppliers/acer/corrections?limit=1").text_at("next")
+    expect corrections_of("alder", each("", cursor)).map(item => item.1)
+      == [pine_on_the_first(5), pine_on_the_first(7)]
+  })
+}
+
 fn send_ticket(scale: TestClient, number: Int) -> Reply {
   match number {
     0 => deliver(scale, "D2", february(2), 500, "south")
@@ -1113,12 +1177,26 @@ fn set_up_supplier(name: Str) -> Customer {
   expect withdraw(scale, "{name}-4", february(3), 2).status() == 201
   expect write_off(manager(), "{name}-5", february(4), 2).status() == 201
   expect post_moisture(lab, "{name}-1", "45").status() == 204
+  at = "\"at\":\"{february(1)}\""
+  for (number, changes) in [
+    (1, "{at},\"wet_kg\":10,\"pile\":\"north\",\"supplier\":\"{name}\",\"species\":\"fir\""),
+    (3, `"from_pile":"north","to_pile":"south"`),
+    (5, `"end":"top","reason":"mould"`),
+  ] {
+    expect correct("{name}-{number}", 2, changes).status() == 201
+  }
+
+  expect deliver(scale, "{name}-6", february(5), 9, supplier: name).status() == 201
+  expect void("{name}-6", 2).status() == 201
   spare_key = clients.issue_supplier_key(name)
   spare = bearer("{name}-spare", spare_key.text_at("token"))
   Customer {
     people: [as_supplier(name)],
     staff: [manager(), scale, lab],
-    staff_only: ["/* except /suppliers/:supplier/tonnage /suppliers/:supplier/deliveries /healthz"],
+    staff_only: [
+      "/* except /suppliers/:supplier/tonnage /suppliers/:supplier/deliveries "
+        + "/suppliers/:supplier/corrections /healthz",
+    ],
     refused: [
       (scale, "/* except /deliveries /transfers /withdrawals /healthz"),
       (lab, "/* except /untested /deliveries/:ticket/moisture /healthz"),
@@ -1137,15 +1215,26 @@ test "no sequence of requests breaks a rule" (seed: request_search.Seed) {
   request_search.run(with_server, seed, set_up_supplier)
 }
 
+// `two_worlds` can't make up a correction, so the outsiders have to send one.
+fn try_to_void(outsiders: [TestClient], ticket: Str) {
+  body = `{"revision":2,"reason":"mistake","void":true}`
+  for client in outsiders {
+    expect client.post("/tickets/{ticket}/corrections", body).status() is 401 | 403
+  }
+}
+
 test "no supplier can tell that another has delivered" {
   two_worlds.run(with_server, worlds => {
     scale = set_up_yard()
     add_supplier("birchwood")
+    outsiders = [as_supplier("birchwood"), anonymous()]
     _ = worlds.secretly(
       owner: as_supplier("alder"),
-      outsiders: [as_supplier("birchwood"), anonymous()],
+      outsiders: outsiders,
       () => deliver(scale, "D1", february(1), 1_000),
     )
+
+    try_to_void(outsiders, "D1")
   })
 }
 
@@ -1155,11 +1244,54 @@ test "no supplier can tell another's moisture" {
     add_supplier("birchwood")
     expect deliver(scale, "D1", february(1), 1_000).status() == 201
     expect deliver(scale, "D2", february(1), 1_000, supplier: "birchwood").status() == 201
+    outsiders = [as_supplier("birchwood"), anonymous()]
     _ = worlds.secretly(
       owner: as_supplier("alder"),
-      outsiders: [as_supplier("birchwood"), anonymous()],
+      outsiders: outsiders,
       () => post_moisture(lab, "D1", "45"),
     )
+
+    try_to_void(outsiders, "D1")
+  })
+}
+
+test "a supplier can't tell that their load's pile, or another's load, was corrected" {
+  two_worlds.run(with_server, worlds => {
+    (scale, alder) = (set_up_yard(), as_supplier("alder"))
+    add_supplier("birchwood")
+    expect deliver(scale, "D1", february(1), 1_000).status() == 201
+    expect deliver(scale, "D2", february(1), 1_000, supplier: "birchwood").status() == 201
+    _ = worlds.secretly(owner: manager(), outsiders: [alder], () => {
+      expect correct("D1", 2, `"pile":"south"`).status() == 201
+      correct("D2", 2, `"wet_kg":900`)
+    })
+
+    // These give alder's list a second page, and so a cursor.
+    for (ticket, changes) in [("D1", `"wet_kg":800`), ("D2", `"supplier":"alder","wet_kg":700`)] {
+      revision = manager().get("/tickets/{ticket}").int_at("revision") + 1
+      expect correct(ticket, revision, changes).status() == 201
+    }
+
+    worlds.also_get(["/suppliers/alder/corrections?limit=1"])
+    try_to_void([alder], "D1")
+    expect write_off(alder, "X1", february(4), 1_000).status() == 403
+  })
+}
+
+test "a supplier can't tell whether a load that they lost was voided, or is now another's" {
+  two_worlds.run(with_server, worlds => {
+    (scale, alder) = (set_up_yard(), as_supplier("alder"))
+    add_supplier("birchwood")
+    expect deliver(scale, "D1", february(1), 1_000).status() == 201
+    _ = worlds.secretly_either(
+      owner: manager(),
+      outsiders: [alder],
+      () => void("D1", 2),
+      () => correct("D1", 2, `"supplier":"birchwood","wet_kg":900`),
+    )
+
+    try_to_void([alder], "D1")
+    expect write_off(alder, "X1", february(4), 900).status() == 403
   })
 }
 
@@ -1175,6 +1307,7 @@ test "a supplier can't tell where their load went" {
     })
 
     expect write_off(alder, "X1", february(4), 1_000).status() == 403
+    try_to_void([alder], "D1")
   })
 }
 
@@ -1190,6 +1323,7 @@ test "the laboratory can't tell whose load it tests, or what the load weighs" {
     )
 
     expect write_off(lab, "X1", february(2), 1_500).status() == 403
+    try_to_void([lab], "D1")
   })
 }
 

@@ -6,7 +6,7 @@ import server/store
 import ./access
 import ./loads { Moisture }
 import ./names { Label, Name }
-import ./yard { Correction, Portion, Ticket, Yard }
+import ./yard { Correction, Entry, Portion, Ticket, Yard }
 
 // Whom a key was given to.
 pub type Holder = scale | lab | supplier(Name)
@@ -109,6 +109,23 @@ pub State is saved_state.Stored {
     kept_managers = tx.keeps_rule("only a manager corrects a ticket", corrections_are_by_managers)
     proved require kept_managers
 
+    // A notice has no field for a pile or a supplier, and one that showed no change would betray
+    // one.
+    notices_are_true = yard.notices.all_changes(was.notices, ((supplier, _), old_notice, row) => {
+      old_notice is none
+        and row is some(notice)
+        and notice.before != notice.after
+        and has_new_correction(was, yard, (ticket, correction) => {
+          ticket == notice.ticket
+            and is_shown_as(correction.before, supplier, notice.before)
+            and is_shown_as(correction.after, supplier, notice.after)
+        })
+    })
+
+    kept_notices =
+      tx.keeps_rule("a supplier is told only of changes to their own loads", notices_are_true)
+    proved require kept_notices
+
     // A draw has the end that applied when it was posted, and only its own correction replaces it.
     history_is_fixed = yard.postings.all_old_rows(was.postings, _ => false)
       and yard.corrections.all_old_rows(was.corrections, _ => false)
@@ -210,6 +227,17 @@ fn feed_adds_up(was: Yard, yard: Yard) -> Bool {
 fn is_on_record(yard: Yard, id: Str, measured: Moisture?) -> Bool {
   moisture = measured else return true
   yard.readings.all().under(id).values().any(reading => reading.moisture == moisture)
+}
+
+// Whether `shown` is this version of a ticket if that's the supplier's load, and none if it isn't.
+fn is_shown_as(version: Ticket?, supplier: Str, shown: Entry?) -> Bool {
+  if version is some(ticket)
+      and ticket.movement is :delivery(_, owner, species)
+      and owner == supplier {
+    shown == Entry { at: ticket.at, species, wet_kg: ticket.wet_kg }
+  } else {
+    shown is none
+  }
 }
 
 // How much the new tickets and corrections add to a total over the tickets as they stand.

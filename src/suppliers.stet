@@ -11,13 +11,14 @@ import ./names { Label, Name }
 import ./paging { Paging }
 import ./state { database }
 import ./totals { total }
-import ./yard { Supplier, Yard }
+import ./yard { Notice, Supplier, Yard }
 
 pub fn add_routes(edit router: http.Router<Text>) {
   router.write("PUT /suppliers/:supplier", set_supplier)
   router.read("GET /suppliers", list_suppliers)
   router.read("GET /suppliers/:supplier/tonnage", show_tonnage)
   router.read("GET /suppliers/:supplier/deliveries", list_deliveries)
+  router.read("GET /suppliers/:supplier/corrections", list_corrections)
 }
 
 data Details is Json { company: Label }
@@ -70,7 +71,7 @@ spec fn delivered_by(yard: Yard, supplier: Str, period: Period) -> SpecMap<Text,
 
 type LoadWalk = store.Iter<Text, Load, store.InMemory, store.ByIndex<(Text, Moment)>>
 
-// Oldest first. Both of the routes that a supplier may call get their loads here.
+// Oldest first. A supplier's tonnage and deliveries both get their loads here.
 inline fn loads_of(yard: Yard, account: Account, period: Period) -> LoadWalk {
   from yard
 
@@ -255,4 +256,16 @@ fn deliveries_of(
       provisional: load.is_provisional(),
     }
   })
+}
+
+fn list_corrections(account: Account, request: Request, wanted: Paging) -> Response {
+  paging.respond(database.read(request, state => notices_of(state.yard, account, wanted)))
+}
+
+// Oldest first.
+fn notices_of(yard: Yard, account: Account, wanted: Paging) -> store.Page<Notice> {
+  _ = error.found(yard.suppliers.get(account.supplier))
+  yard.notices.all()
+    .under(account.supplier)
+    .page(wanted.cursor, wanted.limit, (_, notice) => notice)
 }

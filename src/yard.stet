@@ -1,6 +1,7 @@
 // The yard's books. Other modules can read the tables, and only this one can change them.
-part correct, redo, redo_terms, results, stored
+part correct, notices, redo, redo_terms, results, stored
 
+import json { Json }
 import server/store
 import ./changes { Changes }
 import ./draws {
@@ -150,6 +151,8 @@ pub type Yard {
     Text,
     Int,
   ), Correction, store.InMemory, CorrectionIndexes> = store.Table(),
+  // Each supplier's, numbered from 0.
+  pub readonly notices: store.Table<(Text, Int), Notice> = store.Table(),
   pub readonly loads: Loads = store.Table(),
   // Each load's results, numbered from 0.
   pub readonly readings: store.Table<(Text, Int), Reading> = store.Table(),

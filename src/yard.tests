@@ -273,6 +273,22 @@ test "not even a manager can drop or reword a correction" {
   }) == rule
 }
 
+test "a notice can't be dropped, go to another supplier, or betray a change of pile" {
+  rule = "a supplier is told only of changes to their own loads"
+  expect broken_by_manager(yard => yard.notices.remove(("alder", 0))) == rule
+  expect broken_by_manager(yard => {
+    yard.amend("top-1", Changes { wet_kg: 9 })
+    yard.notices.insert(("rowan", 0), yard.notices.get(("alder", 1)) else panic("alder is told"))
+  }) == rule
+
+  entry = Entry { at: day(1), species: "pine", wet_kg: 10 }
+  expect broken_by_manager(yard => {
+    yard.amend("top-1", Changes { pile: "bottom" })
+    notice = Notice { ticket: "top-1", recorded_at: day(today), before: entry, after: entry }
+    yard.notices.insert(("alder", 1), notice)
+  }) == rule
+}
+
 test "a correction changes only its own load, and only as it says" {
   (id, species) = each(("top-1", "fir"), ("bottom-2", "spruce"))
   expect broken_by_manager(yard => {
