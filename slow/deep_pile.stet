@@ -1,9 +1,10 @@
 // A withdrawal across far too many layers is refused, changes nothing, and can then be sent in
-// parts. A late ticket that would redo them all is refused too. README.md says how to run this.
+// parts. A late ticket or a correction that would redo them all is refused too.
+// README.md says how to run this.
 import exec
 import json
 import web
-import ../test/real_server { expect_in, fill_north, send, set_up_yard, start }
+import ../test/real_server { correction, expect_in, fill_north, send, set_up_yard, start }
 
 // Each weighs one kilogram. That's several times what one change has the time to draw.
 const layer_count = 500_000
@@ -39,6 +40,8 @@ fn main() {
   late = json.object().put("ticket", "late").put("at", "2025-01-05T00:00:00Z").put("wet_kg", 1)
   chips = late.put("pile", "north").put("supplier", "alder").put("species", "birch")
   expect_over_cpu(scale, "/deliveries", chips.finish())
+  expect_over_cpu(manager, "/tickets/D0/corrections", correction(2, `"changes":{"wet_kg":2}`))
+  send(manager, "POST", "/tickets/D0/corrections", correction(2, `"changes":{"species":"fir"}`))
   expect_in(manager, "/piles/north", `"wet_kg":0,`)
 
   _ = exec.stop(server, :kill, 0s)

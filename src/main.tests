@@ -1140,6 +1140,47 @@ test "a supplier's corrections are in the order they were made, even with anothe
   })
 }
 
+test "when three managers send the same revision at once, one of them makes it" {
+  with_server(() => {
+    expect deliver(set_up_yard(), "A", december(1), 1_000).status() == 201
+    statuses = simulate(only: [], () => {
+      tasks.map_index(3, i => correct("A", 2, "\"wet_kg\":{100 + i}").status())
+    })
+
+    expect statuses.sorted() == [201, 409, 409]
+    expect layers_of("north") == "A:{100 + (statuses.find(201) else panic("one was accepted"))}"
+    expect history_of("A") == "posted 1, corrected 2" and corrections_of("alder").size == 1
+  })
+}
+
+fn send_amendment(scale: TestClient, number: Int) -> Reply {
+  match number {
+    0 => correct("A", 2, `"wet_kg":900`)
+    1 => void("B", 2)
+    else => deliver(scale, "C", december(3), 100, species: "spruce")
+  }
+}
+
+test "whatever fails, a correction that races a late ticket is kept, and counts once" {
+  with_server(() => {
+    scale = set_up_yard()
+    expect deliver(scale, "A", december(1), 1_000).status() == 201
+    expect deliver(scale, "B", december(2), 1_000, species: "birch").status() == 201
+    expect withdraw(scale, "W", december(11), 600).status() == 201
+    replies = simulate(() => tasks.map_index(3, number => send_amendment(scale, number)))
+    for number, reply in replies {
+      retry = send_amendment(scale, number).status()
+      expect retry == 200 or (retry == 201 and reply.end is not :status(201))
+    }
+
+    power_loss()
+    start([])
+    expect hour_on(11) == "250 pine, 50 spruce, aged 9.67" and layers_of("north") == "A:400"
+    expect history_of("A") == "posted 1, corrected 2" and history_of("B") == "posted 1, voided 2"
+    expect corrections_of("alder").size == 2
+  })
+}
+
 fn send_ticket(scale: TestClient, number: Int) -> Reply {
   match number {
     0 => deliver(scale, "D2", february(2), 500, "south")

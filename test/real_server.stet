@@ -29,6 +29,11 @@ pub fn send(client: web.Client, method: Str, path: Url, body: Str) {
   _ = client.request(path, web.Request { method, body: :bytes("application/json", body.bytes) })
 }
 
+// `what` is the JSON of the member `changes` or `void`.
+pub fn correction(revision: Int, what: Str) -> Text {
+  "\{\"revision\":{revision},\"reason\":\"typo\",{what}}"
+}
+
 pub fn expect_in(client: web.Client, path: Url, wanted: Str) {
   body = client.get(path).text()
   if not body.contains(wanted) { panic("{path} should have {wanted}, and is {body}") }

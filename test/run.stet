@@ -1,7 +1,7 @@
 // Runs the built server on real sockets and files. One ticket of the greatest weight that's allowed
-// draws a pile of 10,000 loads, and the books have to be the same after a kill.
+// draws a pile of 10,000 loads, is corrected, and the books have to be the same after a kill.
 import exec
-import ./real_server { expect_in, fill_north, send, set_up_yard, start }
+import ./real_server { correction, expect_in, fill_north, send, set_up_yard, start }
 
 fn main() {
   var server = start()
@@ -20,6 +20,10 @@ fn main() {
     "/withdrawals",
     `{"ticket":"W1","at":"2025-01-11T00:00:00Z","wet_kg":100000000,"pile":"south"}`,
   )
+
+  send(manager, "POST", "/tickets/W1/corrections", correction(2, `"changes":{"wet_kg":1}`))
+  expect_in(manager, "/piles/south", `"wet_kg":99999999,`)
+  send(manager, "POST", "/tickets/W1/corrections", correction(3, `"changes":{"wet_kg":100000000}`))
 
   _ = exec.stop(server, :kill, 0s)
   server = start()

@@ -1,10 +1,11 @@
 // With a year's history at 450 tickets a day, a ticket of each kind is accepted seven days late.
+// So are corrections from 30 days back, and a change of supplier and species from the first day.
 import exec
 import json
 import tasks
 import time
 import web
-import ./real_server { expect_in, send, set_up_yard, start }
+import ./real_server { correction, expect_in, send, set_up_yard, start }
 
 const tickets_a_day = 450
 const ticket_count = 365 * tickets_a_day
@@ -32,6 +33,12 @@ fn post(client: web.Client, id: Str, number: Int, kind: Kind, wet_kg: Int, speci
       send(client, "POST", "/write-offs", body.finish())
     }
   }
+}
+
+fn correct(manager: web.Client, id: Str, what: Str) {
+  started = Clock.monotonic()
+  send(manager, "POST", "/tickets/{id}/corrections", correction(2, what))
+  Log.line("correcting {id} took {Clock.monotonic() - started}")
 }
 
 fn main() {
@@ -72,5 +79,15 @@ fn main() {
   server = start()
   expect_in(manager, "/feed?from=2025-12-24T22:00:00Z&hours=1", `"species":"birch"`)
   expect_in(manager, "/balance", `"remaining_dry_kg":1297750.0000,"consumed_dry_kg":820976750.0000`)
+
+  // A delivery, a transfer and a withdrawal, from just over 30 days before the last ticket.
+  first = ticket_count - 30 * tickets_a_day - 6 * scale_count
+  correct(manager, "T{first}", `"changes":{"wet_kg":32000}`)
+  correct(manager, "T{first + scale_count}", `"changes":{"wet_kg":25000}`)
+  correct(manager, "T{first + 2 * scale_count}", `"void":true`)
+  send(manager, "PUT", "/suppliers/rowan", `{"company":"Rowan"}`)
+  correct(manager, "T0", `"changes":{"supplier":"rowan","species":"larch"}`)
+  expect_in(manager, "/suppliers/rowan/tonnage", `"wet_kg":30000,`)
+  expect_in(manager, "/balance", `"remaining_dry_kg":1313745.0000,"consumed_dry_kg":820961755.0000`)
   if exec.stop(server, :term, 10s) is not :exited(0) { panic("the server didn't stop cleanly") }
 }
