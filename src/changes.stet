@@ -34,6 +34,8 @@ pub fn Changes.stray_field(self, movement: Movement) -> Str? {
 }
 
 pub fn Changes.applied_to(self, ticket: Ticket) -> Ticket {
+  claim result.is_same_kind(ticket)
+
   movement: Movement = match ticket.movement {
     :delivery(pile, supplier, species) =>
       :delivery(@pile else pile, @supplier else supplier, @species else species)

@@ -46,9 +46,129 @@ fn Yard.was_corrected_to(self, id: Str, ticket: Ticket) -> Bool {
   @corrections.all().under(id).values().any(correction => correction.after == ticket)
 }
 
+spec fn Yard.is_repeat(self, id: Str, asked: Amendment) -> Bool {
+  @corrections.row((id, asked.revision)) is some(earlier)
+    and earlier.reason == asked.reason
+    and earlier.after == asked.applied_to(earlier.before)
+}
+
+// Whether a ticket's load is as its new version says, with the result that it had, and every other
+// load has the delivery and the result that it had.
+spec fn has_corrected_load(
+  was: Loads,
+  loads: Loads,
+  id: Str,
+  before: Ticket,
+  after: Ticket?,
+) -> Bool {
+  every other: Text {
+    if other == id and before.movement is :delivery(..) {
+      was.row(other) is some(load)
+        and load.delivery == before.delivery()
+        and loads.row(other)?.delivery == after?.delivery()
+        and (after is none or loads.row(other)?.moisture == load.moisture)
+    } else {
+      is_load_kept(was, loads, other)
+    }
+  }
+}
+
+// Whether the draw at this turn has given way to the new version's, with the same serial number. It
+// keeps its end unless it has another pile, or is a write-off.
+spec fn has_replaced_draw(was: Yard, yard: Yard, turn: Turn, after: Ticket?) -> Bool {
+  undone = was.draws.row(turn) else return false
+  ticket = after else return yard.draws.row(turn) is none
+  draw = yard.draws.row((ticket.at, turn.1)) else return false
+  (ticket.at == turn.0 or yard.draws.row(turn) is none)
+    and draw.wet_kg == ticket.wet_kg
+    and match ticket.movement {
+      :delivery(..) => false
+      :transfer(pile, to_pile) => draw.pile == pile and draw.to == :pile(to_pile)
+      :withdrawal(pile) => draw.pile == pile and draw.to == :mill
+      :write_off(pile, _, _) => draw.pile == pile and draw.to == :waste
+    }
+    and if ticket.movement is :write_off(_, end, _) {
+      draw.end == end
+    } else if draw.pile == undone.pile {
+      draw.end == undone.end
+    } else {
+      was.piles.row(draw.pile)?.draws_from == draw.end
+    }
+}
+
 // Gives a ticket its next revision, and makes the books as if it had been posted that way. An
 // amendment that's refused or repeated changes nothing.
 pub fn Yard.correct(edit self, id: Str, asked: Amendment, by: Str, now: Moment) -> Outcome {
+  spec stood = (old self).latest(id)
+  spec wanted = asked.applied_to(stood.ticket)
+  spec is_repeat = (old self).is_repeat(id, asked)
+  spec moves_chips = not (wanted is some(ticket) and ticket.moves_like(stood.ticket))
+  claim (succeeds and result is :already_posted) == is_repeat
+  claim if fails or is_repeat { identical(self, old self) }
+
+  // The reason that a refusal gives is true. One that moves no chips is never short, or too late.
+  claim if fails refusal {
+    match refusal {
+      :voided => stood.is_void
+      :wrong_revision => not stood.is_void and asked.revision != stood.revision + 1
+      :in_the_future =>
+        wanted is some(ticket) and ticket.at != stood.ticket.at and ticket.at > now + 5m
+      :too_long_ago =>
+        wanted is some(ticket) and ticket.at != stood.ticket.at and ticket.at < start_of_2020
+      :unknown_pile | :unknown_supplier | :same_pile =>
+        wanted is some(ticket) and (old self).is_wrong_name(refusal, ticket.movement)
+      :too_late | :draw_falls_short => moves_chips
+      :ticket_reused | :too_little | :leaves_too_little => false
+    }
+  }
+
+  claim if succeeds and not is_repeat {
+    not stood.is_void
+      and asked.revision == stood.revision + 1
+      and if wanted is some(ticket) {
+        (old self).has_names(ticket.movement)
+          and (ticket.at == stood.ticket.at or start_of_2020 <= ticket.at <= now + 5m)
+      } else {
+        true
+      }
+  }
+
+  claim if succeeds and not is_repeat {
+    @corrections.row((id, asked.revision)) is some(saved)
+      and saved.before == stood.ticket
+      and saved.after == wanted
+      and saved.reason == asked.reason
+      and saved.by == by
+      and saved.recorded_at == now
+      and (stood.serial is none or saved.serial == stood.serial)
+  }
+
+  claim if succeeds and not is_repeat {
+    has_corrected_load(old @loads, @loads, id, stood.ticket, wanted)
+  }
+
+  claim if succeeds
+      and not is_repeat
+      and moves_chips
+      and stood.ticket.movement is not :delivery(..) {
+    @corrections.row((id, asked.revision))?.serial is some(serial)
+      and has_replaced_draw(old self, self, (stood.ticket.at, serial), wanted)
+  }
+
+  claim if succeeds and not is_repeat {
+    has_notified(old @notices, @notices, id, stood.ticket, wanted)
+  }
+
+  claim if not moves_chips {
+    identical(@layers, old @layers)
+      and identical(@feed, old @feed)
+      and identical(@draws, old @draws)
+  }
+
+  claim identical(@piles, old @piles) and identical(@suppliers, old @suppliers)
+  claim keeps_results(old self, self) and records_nothing_new(old self, self)
+  claim adds_up(old self, self)
+
   if @corrections.get((id, asked.revision)) is some(earlier)
       and earlier.reason == asked.reason
       and earlier.after == asked.applied_to(earlier.before) {
@@ -64,6 +184,7 @@ pub fn Yard.correct(edit self, id: Str, asked: Amendment, by: Str, now: Moment) 
     @check_names(ticket.movement)
   }
 
+  if @loads.get(id)?.delivery != before.delivery() { panic("a load is as its ticket stands") }
   var serial = latest.serial
   if after is some(ticket) and ticket.moves_like(before) {
     if ticket.delivery() is some(delivery) { @update_load(id, load => load.set_delivery(delivery)) }
@@ -76,6 +197,13 @@ pub fn Yard.correct(edit self, id: Str, asked: Amendment, by: Str, now: Moment) 
   @notify(id, correction)
   @corrections.insert((id, asked.revision), correction)
   :posted
+}
+
+pub spec fn Ticket.is_same_kind(self, other: Ticket) -> Bool {
+  (@movement, other.movement) is (:delivery(..), :delivery(..))
+    | (:transfer(..), :transfer(..))
+    | (:withdrawal(..), :withdrawal(..))
+    | (:write_off(..), :write_off(..))
 }
 
 // Whether two tickets differ in no more than a supplier, a species or a reason.
@@ -91,6 +219,23 @@ fn Ticket.moves_like(self, other: Ticket) -> Bool {
 // Undoes the draws that either version of a ticket reaches, puts the new version in the place of
 // the old, and does the draws again. If the ticket is a draw, it's one of them.
 fn Yard.rebook(edit self, id: Str, serial: Int, before: Ticket, after: Ticket?) {
+  proved require if after is some(ticket) { ticket.is_same_kind(before) }
+  proved require @loads.row(id)?.delivery == before.delivery()
+  claim if fails refusal { refusal is :draw_falls_short and identical(self, old self) }
+  claim if succeeds { has_corrected_load(old @loads, @loads, id, before, after) }
+  claim if succeeds and before.movement is not :delivery(..) {
+    has_replaced_draw(old self, self, (before.at, serial), after)
+  }
+
+  claim every key: (Moment, Int) {
+    @feed.row(key) == (old @feed).row(key)
+      or key.0 >= before.at
+      or (after is some(ticket) and key.0 >= ticket.at)
+  }
+
+  claim keeps_results(old self, self) and records_nothing_new(old self, self)
+  claim adds_up(old self, self)
+
   versions: List<Ticket> = if after is some(ticket) { [before, ticket] } else { [before] }
 
   // Unlike a new ticket, this one may come before draws that have the same time.
@@ -108,6 +253,8 @@ fn Yard.rebook(edit self, id: Str, serial: Int, before: Ticket, after: Ticket?) 
 
 // All of the load has to be back in the layer that its delivery laid.
 fn Yard.replace_load(edit self, id: Str, layer: LayerKey, after: Ticket?) {
+  claim keeps_results(old self, self) and records_nothing_new(old self, self)
+
   load = @loads.get(id) else panic("a delivery has a load until it's void")
   lifted = @lift(Cut { layer, wet_kg: load.delivery.wet_kg })
   if lifted.load != id or load.remaining_kg != lifted.wet_kg {

@@ -8,6 +8,8 @@ pub data Entry { at: Moment, species: Name, wet_kg: WetKg }
 // `before` or `after` is none if the load is then void, or someone else's.
 pub data Notice { ticket: Text, recorded_at: Moment, before: Entry?, after: Entry? }
 
+pub type Notices = store.Table<(Text, Int), Notice>
+
 pub Entry is Json
 pub Notice is Json { writes_null = true }
 
@@ -17,8 +19,37 @@ fn entry_for(supplier: Str, ticket: Ticket?) -> Entry? {
   Entry { at: delivery.at, species: delivery.species, wet_kg: delivery.wet_kg }
 }
 
+spec fn Notice.tells(self, supplier: Str, id: Str, before: Ticket, after: Ticket?) -> Bool {
+  @ticket == id and @before == entry_for(supplier, before) and @after == entry_for(supplier, after)
+}
+
+// Whether each supplier whose account a correction moves has been told, and nobody of anything
+// else.
+spec fn has_notified(
+  was: Notices,
+  notices: Notices,
+  id: Str,
+  before: Ticket,
+  after: Ticket?,
+) -> Bool {
+  (every key: (Text, Int) {
+    notices.row(key) == was.row(key)
+      or (was.row(key) is none
+        and notices.row(key) is some(notice)
+        and notice.before != notice.after
+        and notice.tells(key.0, id, before, after))
+  })
+    and every supplier: Text {
+      entry_for(supplier, before) == entry_for(supplier, after)
+        or any key: (Text, Int) { key.0 == supplier and notices.row(key) != was.row(key) }
+    }
+}
+
 // Tells the suppliers who had the load before and after a correction.
 fn Yard.notify(edit self, id: Str, correction: Correction) {
+  proved require if correction.after is some(ticket) { ticket.is_same_kind(correction.before) }
+  claim has_notified(old @notices, @notices, id, correction.before, correction.after)
+
   was = correction.before.delivery() else return
   @add_notice(was.supplier, id, correction)
   if correction.after?.delivery() is some(delivery) and delivery.supplier != was.supplier {

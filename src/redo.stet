@@ -90,7 +90,7 @@ fn Yard.undo(edit self, turn: Turn, draw: Draw) {
   claim are_loads_kept(old @loads, @loads) and adds_up(old self, self)
   claim has_undone(old self, self, turn, draw, draw.wet_kg)
 
-  Taken { cuts: taken, is_spread } = @taken.get(turn) else panic("a draw records what it took")
+  Taken { cuts: taken, last_fed } = @taken.get(turn) else panic("a draw records what it took")
   if taken.sum(cut => Int(cut.1.wet_kg)) != draw.wet_kg { panic("a draw takes what it weighs") }
   for index, (layer, portion) in taken {
     invariant are_loads_kept(old @loads, @loads) and adds_up(old self, self)
@@ -100,18 +100,17 @@ fn Yard.undo(edit self, turn: Turn, draw: Draw) {
       panic("a draw takes what was in its pile")
     }
 
-    (serial, part) = if is_spread { (turn.1 - taken.size + 1 + index, 0) } else { (turn.1, index) }
+    number = (last_fed else turn.1) - taken.size + 1 + index
     match draw.to {
       :pile(pile) => {
+        (serial, part) = if last_fed is none { (number, 0) } else { (turn.1, index) }
         laid = @lift(Cut { layer: (pile, turn.0, serial, part), wet_kg: portion.wet_kg })
         if laid != portion { panic("a pile has what a transfer laid") }
       }
       :mill => {
-        if @feed.get((turn.0, serial, part)) != portion {
-          panic("the feed has what a withdrawal took")
-        }
+        if @feed.get((turn.0, number)) != portion { panic("the feed has what a withdrawal took") }
 
-        @feed.remove((turn.0, serial, part))
+        @feed.remove((turn.0, number))
         @update_load(portion.load, load => load.undo_consume(portion.wet_kg))
       }
       :waste => @update_load(portion.load, load => load.undo_write_off(portion.wet_kg))

@@ -83,7 +83,7 @@ spec fn is_in_order(later: [(Turn, Draw)]) -> Bool {
 
 // Whether the feed is the same, except at the times of these draws.
 spec fn is_other_feed_kept(before: Yard, after: Yard, later: [(Turn, Draw)]) -> Bool {
-  every key: FeedKey {
+  every key: (Moment, Int) {
     after.feed.row(key) == before.feed.row(key) or any row in later { row.0.0 == key.0 }
   }
 }
@@ -140,7 +140,7 @@ spec fn has_undone(before: Yard, after: Yard, turn: Turn, draw: Draw, wet_kg: In
       -draw.kg_to(:mill, wet_kg),
       -draw.kg_to(:waste, wet_kg),
     )
-    and every key: FeedKey {
+    and every key: (Moment, Int) {
       key.0 == turn.0 or after.feed.row(key) == before.feed.row(key)
     }
 }

@@ -3,7 +3,7 @@ import ./balances { Balance }
 import ./blends { Blend, Part }
 import ./loads { Load }
 import ./totals
-import ./yard { FeedKey, LayerKey, Portion, Yard }
+import ./yard { LayerKey, Portion, Yard }
 
 fn part_at(yard: Yard, portion: Portion, at: Moment) -> Part {
   claim is_part_of(result, yard, portion, at)
@@ -54,7 +54,7 @@ fn parts_in_pile(yard: Yard, pile: Str, as_of: Moment) -> List<Part> {
 pub fn hour_of_feed(yard: Yard, start: Moment) -> Blend {
   // This ties the reply to the claims of those two functions.
   claim result == blends.mix(parts_fed(yard, start))
-  claim result.provisional == any key: FeedKey {
+  claim result.provisional == any key: (Moment, Int) {
     start <= key.0 < start + 1h
       and yard.feed.row(key) is some(portion)
       and is_untested(yard, portion)
@@ -71,7 +71,7 @@ fn parts_fed(yard: Yard, start: Moment) -> List<Part> {
 
   rows = yard.feed.all().from(start).before(start + 1h).to_list()
   proof totals.is_the_filter(rows, yard.feed.entries(), ((key, _)) => start <= key.0 < start + 1h)
-  rows.map((((at, _, _), portion)) => part_at(yard, portion, at))
+  rows.map((((at, _), portion)) => part_at(yard, portion, at))
 }
 
 // Covers every load that was ever delivered.

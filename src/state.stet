@@ -138,7 +138,7 @@ pub State is saved_state.Stored {
     kept_history = tx.keeps_rule("tickets and their ends never change", history_is_fixed)
     proved require kept_history
 
-    feed_is_fixed = yard.feed.all_changes(was.feed, ((at, _, _), old_portion, _) => {
+    feed_is_fixed = yard.feed.all_changes(was.feed, ((at, _), old_portion, _) => {
       old_portion is none
         or has_new_ticket_before(was, yard, at)
         or has_new_correction(was, yard, (_, correction) => {
@@ -156,17 +156,13 @@ pub State is saved_state.Stored {
       and yard.loads.total_change(was.loads, load => load.written_off_kg)
         == tickets_change(was, yard, ticket => ticket.written_off_kg())
 
-    // `Yard.post` and `Yard.correct` claim this too. The guard covers any other way in.
+    // The claims of `Yard.post` prove this of that function. The guard covers any other way in.
     tx.guard_rule("the books move by what new tickets weigh", tickets_add_up)
 
     no_negative_age = yard.layers.all_changes(
       was.layers,
       ((_, at, _, _), _, layer) => had_arrived(yard, layer, at),
-    )
-      and yard.feed.all_changes(
-        was.feed,
-        ((at, _, _), _, portion) => had_arrived(yard, portion, at),
-      )
+    ) and yard.feed.all_changes(was.feed, ((at, _), _, portion) => had_arrived(yard, portion, at))
 
     tx.guard_rule("no chips are laid or fed before their delivery", no_negative_age)
 
@@ -225,6 +221,8 @@ fn feed_adds_up(was: Yard, yard: Yard) -> Bool {
 }
 
 fn is_on_record(yard: Yard, id: Str, measured: Moisture?) -> Bool {
+  claim result == yard.has_reading(id, measured)
+
   moisture = measured else return true
   yard.readings.all().under(id).values().any(reading => reading.moisture == moisture)
 }

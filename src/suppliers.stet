@@ -264,6 +264,13 @@ fn list_corrections(account: Account, request: Request, wanted: Paging) -> Respo
 
 // Oldest first.
 fn notices_of(yard: Yard, account: Account, wanted: Paging) -> store.Page<Notice> {
+  // Whatever the cursor is, it lists none of another supplier's notices.
+  claim if succeeds {
+    every item in result.items {
+      any key: (Text, Int) { key.0 == account.supplier and yard.notices.row(key) == item }
+    }
+  }
+
   _ = error.found(yard.suppliers.get(account.supplier))
   yard.notices.all()
     .under(account.supplier)

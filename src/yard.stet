@@ -24,9 +24,6 @@ pub data Portion { load: Text, wet_kg: WetKg }
 // portions. So a pile's layers are in order from its bottom to its top.
 pub type LayerKey = (Text, Moment, Int, Int)
 
-// A withdrawal's turn, and a portion's place among those that it fed to the mill.
-pub type FeedKey = (Moment, Int, Int)
-
 pub type Layers = store.Table<LayerKey, Portion>
 
 pub type Movement =
@@ -117,15 +114,16 @@ fn Ticket.draw(self, end: End) -> Draw {
   }
 }
 
-// What a draw took, and from which layers. The second version of the server gave each portion a
-// serial number of its own, ending with the draw's, and such a draw `is_spread` until it's redone.
-data Taken { cuts: List<(LayerKey, Portion)>, is_spread: Bool = false }
+// What a draw took, and from which layers. If it fed the mill, its portions' numbers end with
+// `last_fed`. That's none for a draw that the second version of the server did, which gave each
+// portion a serial number, ending with the draw's, whether it was fed or laid.
+data Taken { cuts: List<(LayerKey, Portion)>, last_fed: Int? }
 
 Taken is store.Row {
   version = 2
   fn upgrade(take old: List<((Text, Moment, Int), Portion)>) -> Taken {
     cuts = old.map((((pile, at, serial), portion)) => ((pile, at, serial, 0), portion))
-    Taken { cuts, is_spread: true }
+    Taken { cuts, last_fed: none }
   }
 }
 
@@ -152,24 +150,23 @@ pub type Yard {
     Int,
   ), Correction, store.InMemory, CorrectionIndexes> = store.Table(),
   // Each supplier's, numbered from 0.
-  pub readonly notices: store.Table<(Text, Int), Notice> = store.Table(),
+  pub readonly notices: Notices = store.Table(),
   pub readonly loads: Loads = store.Table(),
   // Each load's results, numbered from 0.
   pub readonly readings: store.Table<(Text, Int), Reading> = store.Table(),
   pub readonly layers: store.Table<LayerKey, Portion> = store.Table(),
-  pub readonly feed: store.Table<FeedKey, Portion> = store.Table(),
+  // What was fed to the mill, by time and a number of the portion's own.
+  pub readonly feed: store.Table<(Moment, Int), Portion> = store.Table(),
   pub readonly draws: store.Table<Turn, Draw> = store.Table(),
   taken: store.Table<Turn, Taken> = store.Table(),  // so that a draw can be undone
   last_serial: Int = 0,
+  // The feed's last number. It starts far below those that earlier versions of the server gave.
+  last_fed: Int = -(1 << 62),
 }
 
-pub Yard is store.Tables {
-  layers as store.key_version(2, by: upgrade_layer_key)
-  feed as store.key_version(2, by: upgrade_feed_key)
-}
+pub Yard is store.Tables { layers as store.key_version(2, by: upgrade_layer_key) }
 
 fn upgrade_layer_key(old: (Text, Moment, Int)) -> LayerKey? { (old.0, old.1, old.2, 0) }
-fn upgrade_feed_key(old: (Moment, Int)) -> FeedKey? { (old.0, old.1, 0) }
 
 pub fn Yard.new() -> Yard { Yard {} }
 
@@ -304,7 +301,7 @@ spec fn has_sent(
 }
 
 spec fn is_fed_only_at(before: Yard, after: Yard, at: Moment) -> Bool {
-  every key: FeedKey {
+  every key: (Moment, Int) {
     after.feed.row(key) == before.feed.row(key) or (key.0 == at and before.feed.row(key) is none)
   }
 }
@@ -417,7 +414,7 @@ pub fn Yard.post(edit self, id: TicketId, ticket: Ticket, posted_by: Str, now: M
     has_shifted_by_ticket(old self, self, ticket, reached)
   }
 
-  claim every key: FeedKey {
+  claim every key: (Moment, Int) {
     @feed.row(key) == (old @feed).row(key)
       or key.0 > ticket.at
       or (key.0 == ticket.at and (old @feed).row(key) is none)
@@ -551,13 +548,14 @@ fn Yard.draw(edit self, turn: Turn, draw: Draw) {
       :pile(pile) => @lay((pile, turn.0, turn.1, done), portion)
       :mill => {
         @update_load(portion.load, load => load.consume(portion.wet_kg))
-        @feed.insert((turn.0, turn.1, done), portion)
+        @last_fed += 1
+        @feed.insert((turn.0, @last_fed), portion)
       }
       :waste => @update_load(portion.load, load => load.write_off(portion.wet_kg))
     }
   }
 
-  @taken.put(turn, Taken { cuts: taken })
+  @taken.put(turn, Taken { cuts: taken, last_fed: @last_fed })
 }
 
 // How much to take from one layer.

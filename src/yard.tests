@@ -196,7 +196,7 @@ test "a pile can't be removed while it holds chips" {
 }
 
 test "the mill can't be fed chips that no load lost" {
-  expect broken_rule(yard => yard.feed.insert((day(4), 9, 0), Portion { load: "top-1", wet_kg: 1 }))
+  expect broken_rule(yard => yard.feed.insert((day(4), 9), Portion { load: "top-1", wet_kg: 1 }))
     == "the feed holds what was consumed of each load"
 }
 
@@ -313,8 +313,8 @@ test "a correction replaces no draw but its own, and moves no feed from before i
   expect broken_by_manager(yard => {
     yard.post_ticket("d", 4, 1, :delivery("top", "alder", "pine"))
     yard.amend("d", Changes { at: day(5) })
-    yard.feed.remove((day(3), fed_turn().1, 0))
-    yard.feed.insert((day(5), 99, 0), Portion { load: "bottom-1", wet_kg: 1 })
+    yard.feed.remove((day(3), yard.last_fed))
+    yard.feed.insert((day(5), 99), Portion { load: "bottom-1", wet_kg: 1 })
   }) == "past feed changes only by a ticket from before it"
 }
 
@@ -322,8 +322,8 @@ test "past feed can't be moved, even along with a ticket of the same time" {
   on_day = each(3, 4)
   expect broken_rule(yard => {
     yard.post_ticket("d", on_day, 1, :delivery("top", "alder", "pine"))
-    yard.feed.remove((fed_turn().0, fed_turn().1, 0))
-    yard.feed.insert((day(5), 99, 0), Portion { load: "bottom-1", wet_kg: 1 })
+    yard.feed.remove((day(3), yard.last_fed))
+    yard.feed.insert((day(5), 99), Portion { load: "bottom-1", wet_kg: 1 })
   }) == "past feed changes only by a ticket from before it"
 }
 
