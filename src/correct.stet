@@ -27,6 +27,9 @@ pub CorrectionIndexes is store.Indexes<(Text, Int), Correction> {
   }
 }
 
+// By the ticket's id, and the revision that each made.
+pub type Corrections = store.Table<(Text, Int), Correction, store.InMemory, CorrectionIndexes>
+
 // A ticket as it now stands, or as it stood when it was voided. It keeps its `serial` through every
 // revision, and so its place in the order of posting.
 pub data Version { revision: Int, ticket: Ticket, is_void: Bool, serial: Int? }
@@ -214,6 +217,11 @@ fn Ticket.moves_like(self, other: Ticket) -> Bool {
       pile == other_pile and end == other_end
     else => @movement == other.movement
   }
+}
+
+// So `Yard.correct` redoes nothing for a change of supplier or species alone, at any age.
+pub proof fn relabeling_moves_no_chips(ticket: Ticket, supplier: Name?, species: Name?) {
+  claim Changes { supplier, species }.applied_to(ticket).moves_like(ticket)
 }
 
 // Undoes the draws that either version of a ticket reaches, puts the new version in the place of

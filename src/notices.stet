@@ -8,6 +8,7 @@ pub data Entry { at: Moment, species: Name, wet_kg: WetKg }
 // `before` or `after` is none if the load is then void, or someone else's.
 pub data Notice { ticket: Text, recorded_at: Moment, before: Entry?, after: Entry? }
 
+// By supplier, and numbered from 0.
 pub type Notices = store.Table<(Text, Int), Notice>
 
 pub Entry is Json

@@ -109,7 +109,6 @@ fn Yard.undo(edit self, turn: Turn, draw: Draw) {
       }
       :mill => {
         if @feed.get((turn.0, number)) != portion { panic("the feed has what a withdrawal took") }
-
         @feed.remove((turn.0, number))
         @update_load(portion.load, load => load.undo_consume(portion.wet_kg))
       }

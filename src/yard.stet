@@ -79,8 +79,9 @@ pub data Posting {
 }
 
 pub data PostingIndexes {
-  fixed_draws: store.Index<(Text, Moment)>,  // the first version's, by their pile and their time
-  // the second's, by when they were weighed and posted
+  // The first version's draws, by their pile and their time.
+  fixed_draws: store.Index<(Text, Moment)>,
+  // The second version's, by when they were weighed and when they were posted.
   unnumbered_draws: store.Index<(Moment, Moment)>,
 }
 
@@ -144,12 +145,7 @@ pub type Yard {
   pub readonly suppliers: store.Table<Text, Supplier> = store.Table(),
   // Each ticket that was accepted, as it was first posted, by its id.
   pub readonly postings: store.Table<Text, Posting, store.InMemory, PostingIndexes> = store.Table(),
-  // By the ticket's id, and the revision that each made.
-  pub readonly corrections: store.Table<(
-    Text,
-    Int,
-  ), Correction, store.InMemory, CorrectionIndexes> = store.Table(),
-  // Each supplier's, numbered from 0.
+  pub readonly corrections: Corrections = store.Table(),
   pub readonly notices: Notices = store.Table(),
   pub readonly loads: Loads = store.Table(),
   // Each load's results, numbered from 0.
@@ -390,8 +386,8 @@ pub fn Yard.post(edit self, id: TicketId, ticket: Ticket, posted_by: Str, now: M
   claim if succeeds { (result is :already_posted) == (old @postings).has(id) }
   claim if fails or (old @postings).has(id) { identical(self, old self) }
   claim identical(@piles, old @piles) and identical(@suppliers, old @suppliers)
-  claim if succeeds {
-    @postings.row(id)?.ticket == ticket or (old @postings).has(id)
+  claim if succeeds and not (old @postings).has(id) {
+    @postings.row(id)?.ticket == ticket and @postings.row(id)?.serial == @last_serial
   }
 
   claim if succeeds and not (old @postings).has(id) { @has_saved_draw(ticket) }
