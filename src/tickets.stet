@@ -17,7 +17,11 @@ pub fn add_routes(edit router: http.Router<Text>) {
   router.write("POST /transfers", transfer)
   router.write("POST /withdrawals", withdraw)
   router.write("POST /write-offs", write_off)
-  router.write("POST /tickets/:ticket/corrections", correct)
+
+  // A correction from 30 days back has to be accepted, even while the machine is busy.
+  router.with(http.Options { cpu: 2s }, group => {
+    group.write("POST /tickets/:ticket/corrections", correct)
+  })
 }
 
 data NewDelivery is Json {
