@@ -12,6 +12,7 @@
 5. A ticket that was accepted counts exactly once unless it's void, however often it's sent.
 6. A supplier sees their own tonnage, and nobody else's.
 7. Only the laboratory gives a load a moisture result or alters one, and a result is never dropped.
+   A void load's stays in its history.
 8. Chips move only by a ticket, which moves what it weighs between just the places that it names.
 9. A pile that holds chips is never removed.
 10. The books follow the order in which chips were weighed, however late a ticket is posted.
@@ -45,7 +46,7 @@
 - A void is final, and its id is never free again. A scale that resends any version of a ticket, void
   or not, gets 200.
 - A corrected delivery keeps its result, and ages from its corrected `at`. A void one is in no report
-  or list of loads, and its results stay in its history.
+  or list of loads.
 - Hours that the first version got wrong stay as they are. The `reason` of one of its write-offs can
   still be corrected, since that changes no draw.
 - A transfer lays chips on top of the other pile in the order that it picks them up.

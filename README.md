@@ -12,6 +12,9 @@ The books follow the order of weighing. When a ticket comes late, the later draw
 from any that those transfer to, are undone and then done again after it, each from the end that
 applied when it was posted. So past hours can change, and become provisional again.
 
+A manager can correct a ticket or void it. The books are then as if it had been posted that way, or
+never, and every version of it stays on record, as does every result.
+
 ## Running it
 
     stet build
@@ -21,7 +24,7 @@ applied when it was posted. So past hours can change, and become provisional aga
 `MANAGER_TOKENS` has a `name:token` pair for each manager, with commas between them. `HOST` and
 `PORT` default to 127.0.0.1 and 8080, `HOSTS` lists the server's public names, and `DATA` is the
 folder for its data, which is data/ by default. All rows are also held in memory: a year at 450
-tickets a day took about 50 MB.
+tickets a day took about 60 MB.
 
     call() { curl -s -H "Authorization: Bearer $1" -X "$2" "127.0.0.1:8080$3" ${4:+--json "$4"}; echo; }
     token() { sed 's/.*"token":"\([^"]*\)".*/\1/'; }
@@ -61,15 +64,28 @@ The last of those prints this, on one line:
 | Manager | `GET /piles/:pile/layers` | Its layers, from the bottom up |
 | Manager | `GET /feed?from=&hours=` | A blend for each hour from `from`: 24 by default, 744 at most |
 | Manager | `GET /balance`, `GET /deliveries/:ticket` | Dry weight delivered, remaining, consumed and written off, for the yard or one load |
-| Manager | `GET /tickets/:ticket` | A ticket, and who posted it: a manager's name, or `holder:` and a key's id |
+| Manager | `POST /tickets/:ticket/corrections` | `revision`, `reason`, and either `"void":true` or `changes` |
+| Manager | `GET /tickets/:ticket` | A ticket as it stands, with `revision` and `void`, and who first posted it: a manager's name, or `holder:` and a key's id |
+| Manager | `GET /tickets/:ticket/history` | Its versions and results, oldest first |
 | Manager | `PUT /suppliers/:supplier`, `GET /suppliers` | `company` |
 | Manager | `POST /keys`, `GET /keys`, `DELETE /keys/:id` | `label`, `role` and, for a supplier, `supplier`. The token is shown once |
 | Manager, or that supplier | `GET /suppliers/:supplier/tonnage?from=&to=` | The dry tonnage delivered. Either time may be left out, and `to` is excluded. An empty time or an unknown name gets 400 |
 | Manager, or that supplier | `GET /suppliers/:supplier/deliveries?from=&to=` | The loads behind it, by the same rules |
+| Manager, or that supplier | `GET /suppliers/:supplier/corrections` | The corrections that moved that account, oldest first |
 | Anyone | `GET /healthz` | Whether the server is ready |
 
 - **A ticket** has `ticket`, its id, `at`, the RFC 3339 time of weighing, and `wet_kg`, a whole
-  number from 1 to 100,000,000. A new one gets 201, and the same one again gets 200.
+  number from 1 to 100,000,000. A new one gets 201, and any version of it again gets 200.
+- **A correction** looks like `{"revision":2,"reason":"typo","changes":{"wet_kg":32000}}`. A ticket
+  starts at revision 1, and each correction carries the next number. `changes` has one or more fields
+  of that kind of ticket, other than its id. A new correction gets 201, with `ticket` and `revision`,
+  and a repeat gets 200. It can get 409 `voided` or `wrong_revision`, or a ticket's errors.
+- **An item of history** has `event`, `by` and `recorded_at`. A `posted`, `corrected` or `voided` one
+  adds `revision` and `details`, and the last two add `reason`. A `result` adds `moisture_percent`,
+  and has null for `by` and `recorded_at` if an earlier version of the server saved it.
+- **An item of a supplier's corrections** has `ticket`, `recorded_at`, `before` and `after`. Those two
+  have `at`, `species` and `wet_kg`, or are null where the load is void or someone else's. A
+  correction that leaves them equal isn't listed.
 - **A blend's** shares and mean age go by dry weight. Its age bands start at 0, 7, 14, 30, 60 and 90
   days, and empty ones are left out. `estimated_dry_kg` is the part that has no result yet.
 - **A list** is `{"items":[…],"next":…}`. Pass `next` as `cursor` for the following page, and
@@ -89,42 +105,52 @@ The last of those prints this, on one line:
   tickets a day, two thirds of them draws, a ticket that was 7 days late took 0.05 s, and one that
   was 90 days late took 0.7 s. At 180 days it got `over_cpu`, and changed nothing. So count on 30
   days, or about 20,000 layers. Splitting such a ticket doesn't help, but a later `at` does.
+- **A correction redoes the draws from the earlier of its two times,** and gets two seconds of CPU
+  time, for which other writes wait. With that year's history, one from 30 days back took 0.25 s, and
+  one from 90 days back about 1 s. At 180 days it was at the limit, past which it gets `over_cpu` and
+  changes nothing. So count on 30 days. A change of supplier, species or reason alone redoes nothing,
+  and is accepted at any age.
 - **Draws that the first version saved are never redone,** since its data doesn't say which end they
   took. A ticket gets 409 `too_late`, and changes nothing, if a pile that it names has such a
   withdrawal, transfer or write-off from it with a later `at`. So let every scale catch up before you
-  upgrade. The first version can't open the data again once a new ticket has been saved.
+  upgrade. A correction gets `too_late` if it would change such a draw, or if the ticket comes before
+  one in a pile that it names, either as it stands or as corrected.
+- **Stored tickets that have the same `at`** go by when they were posted. If that's also the same,
+  to the millisecond, then draws that are alike go in the order of their ids, and a draw of the first
+  version's comes after a delivery.
+- **Take a backup before you upgrade,** since an earlier version can't open the data afterward.
 
 NOTES.md has the open questions and the finer rules.
 
 ## What's proved, and what isn't
 
 The proofs trust the library that stores the rows, and say nothing of a request that panics or runs
-out of time or memory. They stop at the handlers: turning a request into a ticket, a result, a period
-or a list of hours, and a report into JSON, is only tested.
+out of time or memory. They stop at the handlers: turning a request into a ticket, a correction,
+a result, a period or a list of hours, and a report or a history into JSON, is only tested.
 
 - **Dry weight is never lost.** It's proved that the conversion is exact, and that in every balance
   delivered equals remaining plus consumed plus written off. It's proved that the yard's balance
   counts every load once, and that each figure is the dry weight that its name says. No route can
   make the piles or the feed disagree with what remains or was consumed of any load.
-- **Moving chips never resets their age.** It's proved that a load has its ticket's time, and that no
-  route can change that time or pass weight from one load to another. A blend's oldest age, mean age
-  and age bands are proved to count from it. That no chips are moved or fed before their delivery is
-  checked on every change.
+- **Moving chips never resets their age.** It's proved that a load has its ticket's time, and that
+  no route can pass weight from one load to another, or change that time except to what a correction
+  of the ticket says. A blend's oldest age, mean age and age bands are proved to count from it. That
+  no chips are moved or fed before their delivery is checked whenever they're moved or fed.
 - **A blend has all of its pile's or hour's chips, and no others.** That's proved, and so is that it's
   provisional exactly when one of their loads has no result, and that its weights, shares and
   percentages are those of these chips. The order in which species and bands are listed is only
   tested, and so are the lists of a pile's layers and of the untested loads.
 - **Only the laboratory sets a load's moisture.** It's proved that no route gives or alters a result
-  unless its caller has a laboratory's key, and that none drops one. Saving a result is proved to give
-  it to just that load. The routes and the rule share the function that finds a caller's key, which
-  is only tested.
+  unless its caller has a laboratory's key, and that a load keeps a result until it's voided. Saving a
+  result is proved to give it to just that load. The routes and the rule share the function that finds
+  a caller's key, which is only tested.
 - **A late ticket redoes the draws after it.** It's proved that each draw is saved with the end that
-  applied when it was posted, and that no route changes that. It's proved that a ticket finds every
-  later draw in the piles that it reaches, in order. Redoing them is proved to change no load's
-  delivery or result, no earlier feed, and no pile's weight but by what the ticket says. That an undone
-  draw gives back its whole weight, to its own pile, is checked on every call. That each chip goes
-  back to its own layer is only tested, and so is the outcome: that the books are just as if the
-  tickets had been posted in order.
+  applied when it was posted, and that only a correction of it changes that. It's proved that a
+  ticket finds every later draw in the piles that it reaches, in order. Redoing them is proved to
+  change no load's delivery or result, no earlier feed, and no pile's weight but by what the ticket
+  says. That an undone draw gives back its whole weight, to its own pile, is checked on every call.
+  That each chip goes back to its own layer is only tested, and so is the outcome: that the books
+  are just as if the tickets had been posted in order.
 - **A ticket is accepted exactly when the books allow it.** It's proved that a new one is accepted
   if its piles and supplier exist, a transfer's two piles differ, its time is from 2020 to five
   minutes ahead, it isn't `too_late`, and, with the later draws undone, it and each of those finds
@@ -140,11 +166,28 @@ or a list of hours, and a report into JSON, is only tested.
   time, which is checked on every draw. The order of tickets that have the same time, and of a
   transfer's layers, is only tested.
 - **A ticket counts once.** It's proved that a repeated or refused ticket changes nothing, and that an
-  accepted one moves the yard's wet totals by just its weight. No route can change a past ticket,
-  change past feed without a new ticket from before it, or change a layer without a new ticket. What
-  a ticket does is proved of `Yard.post`, the only way in today. For any other way, the totals are
-  checked on every change, but the piles and ends aren't. That tickets survive crashes, disk faults
-  and races is only tested.
+  accepted one moves the yard's wet totals by just its weight. No route can change past feed without a
+  new ticket or a correction that reaches back to it, or change a layer without one or the other. What
+  a new ticket does is proved of `Yard.post`. For any other way in, the totals are checked on every
+  change, but the piles and ends aren't. That tickets and corrections survive crashes, disk faults and
+  races is only tested.
+- **A correction makes the books as if the ticket had been posted that way.** That outcome is only
+  tested, and so is when it gets `too_little` or `too_late`. It's proved that a repeated or refused
+  correction changes nothing, and that an accepted one has the next revision of a ticket that isn't
+  void, with names that exist and, if it's changed, a time that's allowed. Its load is proved to
+  match the new version and keep its result, and every other load to keep its delivery and result.
+  Its draw is proved to be saved with the new weight and piles, the right end, and its old place in
+  the order of posting. A change of supplier or species alone is proved to redo nothing. That the
+  yard's wet totals move by just the difference is checked on every change. Applying `changes` to a
+  ticket, and finding its latest version or a stored ticket's place, are only tested.
+- **Only a manager corrects a ticket, and the record is never lost.** It's proved that no route adds a
+  correction unless its caller has a manager's role, and that none removes or alters a ticket as it
+  was posted, a correction or a recorded result. Each moisture that a load gains or loses is proved to
+  be on its record. That a history lists them all, in order and with who sent each, is only tested.
+- **A correction tells a supplier only of their own loads.** It's proved that each item that's saved
+  for a supplier shows a change, with the time, species and weight of just the versions that were
+  theirs, and that each supplier whose account moves gets one. An item has no field for a pile or a
+  supplier. A page is proved to have only that supplier's items. Their order is only tested.
 - **A pile that holds chips is never removed.** That's proved of every route.
 - **A supplier sees only their own tonnage.** The decision on who may open a supplier's account is
   proved. So is that each figure of a tonnage is over all of that supplier's loads in the period, and
@@ -154,10 +197,11 @@ or a list of hours, and a report into JSON, is only tested.
   of where their own went, or tells the laboratory a load's supplier or weight.
 
 The tests also compare the server with a model that follows every kilogram, through generated
-tickets in any order, results and changes of equipment. After each ticket the model starts from an
-empty yard, and replays them all in the order of weighing. The tests compare the piles after each
-step, and after a power cut each figure of the blends, the balances and two suppliers' tonnages.
-test/year.stet posts tickets seven days late to the built server, after a year's history.
+tickets in any order, corrections, voids, results and changes of equipment. After each the model
+starts from an empty yard, and replays the tickets as they stand, in the order of weighing. The
+tests compare the piles after each step, and after a power cut each figure of the blends, the
+balances and two suppliers' tonnages. test/year.stet posts tickets seven days late, and corrections
+from 30 days back, to the built server after a year's history.
 
 ## Checking it
 
