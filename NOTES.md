@@ -1,8 +1,9 @@
 # Notes
 
 ## Open questions about the spec
-- **Should a supplier's corrections list retests too?** A new result also moves their dry tonnage,
-  but the items that were asked for have no moisture, so they only see a load's latest result.
+- **Should an agreed figure be final in the managers' reports too?** It was only asked for in a
+  supplier's account, and rule 3 goes by results. So a blend, a layer or a balance that has such a
+  load uses the figure, but stays provisional until a result comes, which may be never.
 
 ## Rules that must always hold
 1. Dry kilograms delivered equal those remaining plus those consumed or written off.
@@ -21,6 +22,8 @@
 12. The books are as if each ticket had been posted as it now stands, and a void one never.
 13. Only a manager corrects a ticket, and no version of a ticket or a result is ever lost or altered.
 14. No correction tells a supplier of another's loads, or where their own went.
+15. Only a manager agrees a moisture figure, and every figure stays in the ticket's history.
+16. A laboratory's result always counts over an agreed figure.
 
 ## Other rules
 - Every pile, hour and balance is as if the accepted tickets had been posted in the order of their
@@ -45,8 +48,9 @@
   of ticket, `voided`, `wrong_revision`, the 422s, `too_late` and `too_little`.
 - A void is final, and its id is never free again. A scale that resends any version of a ticket, void
   or not, gets 200.
-- A corrected delivery keeps its result, and ages from its corrected `at`. A void one is in no report
-  or list of loads.
+- A corrected delivery keeps its result or its agreed figure, even if it goes to another supplier,
+  and ages from its corrected `at`. A void one is in no report or list of loads.
+- A supplier's corrections list only changes to tickets, and so no retests or agreed figures.
 - Hours that the first version got wrong stay as they are. The `reason` of one of its write-offs can
   still be corrected, since that changes no draw.
 - A transfer lays chips on top of the other pile in the order that it picks them up.
@@ -55,9 +59,17 @@
   species are the same, but have no capitals. Species needn't be registered.
 - A result for a delivery that's void, or hasn't been posted, gets 404. The latest result counts,
   and one that's equal to it isn't recorded.
-- Chips keep their load's moisture, which is estimated at 50% until its result. If rain makes a pile
-  heavier than its books, the draw that would overdraw it is refused. If it dries, a manager writes
-  off what's left on the books.
+- An agreed figure isn't a result. It sets every dry weight of its load, takes the load off the
+  untested list, and is final in the supplier's tonnage and deliveries. But the load still counts in a
+  blend's `estimated_dry_kg`, and `GET /deliveries/:ticket` has null for its `moisture_percent`.
+- A different figure replaces a load's agreed one. The one that it has now changes nothing, whatever
+  its reason. A figure can't be withdrawn.
+- A result that comes after a figure is recorded, even if it's equal, and the load is no longer agreed.
+- A figure's refusals come in this order: 400 for its body, 404, and `already_tested`, which a load
+  with a result gets even for the figure that it once had.
+- Chips keep their load's moisture, which is estimated at 50% until it has a result or an agreed
+  figure. If rain makes a pile heavier than its books, the draw that would overdraw it is refused. If
+  it dries, a manager writes off what's left on the books.
 - Age starts at delivery.
 - A load has one species. A scale can post a mixed load as several tickets, or under a name such as
   `spruce-pine-fir`.
@@ -65,7 +77,8 @@
 - Dry kilograms are exact. Days, percentages and tonnes are rounded half up, so percentages may not
   add up to 100.
 - A supplier's tonnage includes chips that were later written off.
-- The laboratory isn't shown a load's supplier or weight, and a supplier isn't shown where it went.
+- The laboratory isn't shown a load's supplier or weight, and a supplier isn't shown where it went, or
+  the reason for an agreed figure.
 - A manager can't post a scale's ticket or a result without issuing a key for that.
 - A key works until it's revoked, even if its issuer has left. `GET /keys` says who issued each.
 - A cursor that's damaged, or from another list, may give the first page again, and not an error.
