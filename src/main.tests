@@ -51,6 +51,14 @@ const old_data: [(Str, [u8])] = embed "../test/old_data/"
 //   W3  7th  600 kg from east to the mill
 const second_data: [(Str, [u8])] = embed "../test/second_data/"
 
+// The third version saved these. They have the supplier alder, the pile north (drawn from the top),
+// and these tickets from December:
+//   A  1st  1,000 kg of pine to north, with a result of 40%
+//   V  2nd  1,000 kg of pine to north, and then voided
+//   B  3rd  1,000 kg of pine to north, and then corrected to 2,000 kg
+//   W  5th  500 kg from north to the mill
+const third_data: [(Str, [u8])] = embed "../test/third_data/"
+
 fn with_data(files: [(Str, [u8])], scene: fn()) {
   settings: List<Text> = ["MANAGER_TOKENS=maja:{clients.manager_token}", "DATA=."]
   scenarios.run(main, settings: settings, files: files, scene)
@@ -1073,6 +1081,15 @@ test "a stored result stays in the history of a load that's voided" {
     expect void("A", 3).status() == 201
     expect history_of("A") == "posted 1, result 40.00, corrected 2, voided 3"
     expect manager().get("/tickets/A/history").json_at("items.1.by") == "null"
+  })
+}
+
+test "the results and corrections that the third version saved are read back" {
+  with_data(third_data, () => {
+    expect history_of("A") == "posted 1, result 40.00" and history_of("V") == "posted 1, voided 2"
+    expect history_of("B") == "posted 1, corrected 2" and layers_of("north") == "A:1000 B:1500"
+    expect manager().get("/suppliers/alder/tonnage").json_at("dry_kg") == "1600.0000"
+    expect tickets_in_pages(with_key("lab"), "/untested") == "B"
   })
 }
 

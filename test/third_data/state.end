@@ -1,0 +1,2 @@
+
+641417282 6814 16 2 3787
