@@ -100,6 +100,11 @@ pub fn post_moisture(lab: TestClient, ticket: Str, percent: Str) -> Reply {
   lab.put("/deliveries/{ticket}/moisture", "\{\"moisture_percent\":{percent}}")
 }
 
+pub fn agree(ticket: Str, percent: Str, reason: Str = "lost") -> Reply {
+  body = json.object().raw("moisture_percent", percent).put("reason", reason)
+  manager().put("/deliveries/{ticket}/agreed-moisture", body.finish())
+}
+
 // `changes` is the members of a JSON object.
 pub fn correct(ticket: Str, revision: Int, changes: Str, reason: Str = "typo") -> Reply {
   body =

@@ -16,7 +16,7 @@ pub fn add_routes(edit router: http.Router<Text>) {
 
 data UntestedReply is Json { ticket: Text, species: Text, delivered_at: Moment }
 
-// The loads that have no result yet, oldest first.
+// The loads that have neither a result nor an agreed figure, oldest first.
 fn list_untested(_: Lab, request: Request, wanted: Paging) -> Response {
   paging.respond(database.read(request, state => {
     state.yard.loads.all_by(it => it.untested).page(wanted.cursor, wanted.limit, (ticket, load) => {

@@ -1,8 +1,8 @@
 // A load is the chips of one delivery, wherever they've gone since.
 //
 // Its weights are kept in the wet kilograms that the scales measure, and converted to dry weight
-// when they're read. So a moisture result that comes after the load was split up, or fed to the
-// mill, corrects every report at once.
+// when they're read. So a moisture result or an agreed figure that comes after the load was split
+// up, or fed to the mill, corrects every report at once.
 import server/store
 import ./names { Name }
 
@@ -20,7 +20,7 @@ pub type Moisture = Percent where 0 <= it < 100
 // Four places hold any whole weight at any Moisture exactly, so no dry weight is ever rounded.
 pub type DryKg = Decimal(4)
 
-// This stands in for a result that hasn't come yet.
+// This stands in until a load has a result or an agreed figure.
 const assumed_moisture: Moisture = 50
 
 // What the scale recorded when the load arrived. The age of its chips counts from `at`.
@@ -28,12 +28,14 @@ pub data Delivery { supplier: Name, species: Name, wet_kg: WetKg, at: Moment }
 
 pub type Load {
   pub readonly delivery: Delivery,
-  pub readonly moisture: Moisture?,
+  pub readonly moisture: Moisture?,  // the laboratory's result
   pub readonly remaining_kg: PartKg,
   pub readonly consumed_kg: PartKg,
   pub readonly written_off_kg: PartKg,
+  pub readonly agreed: Moisture? = none,  // the figure that was agreed for want of a result
 }
   claim @delivery.wet_kg == @remaining_kg + @consumed_kg + @written_off_kg
+  claim @moisture is none or @agreed is none
 
 pub Load is store.Row
 
@@ -42,7 +44,16 @@ pub fn Load.new(take delivery: Delivery) -> Load {
   Load { delivery, moisture: none, remaining_kg, consumed_kg: 0, written_off_kg: 0 }
 }
 
-pub fn Load.set_moisture(edit self, moisture: Moisture) { @moisture = moisture }
+pub fn Load.set_moisture(edit self, moisture: Moisture) {
+  @moisture = moisture
+  @agreed = none
+}
+
+pub fn Load.agree_moisture(edit self, moisture: Moisture) {
+  require @moisture is none
+
+  @agreed = moisture
+}
 
 // Any change of weight goes to what remains.
 pub fn Load.set_delivery(edit self, take delivery: Delivery) {
@@ -80,12 +91,17 @@ pub fn Load.undo_write_off(edit self, wet_kg: WetKg) {
   @remaining_kg += wet_kg
 }
 
+// An agreed figure doesn't end this, since a blend is provisional until its loads have results.
 pub fn Load.is_provisional(self) -> Bool { @moisture is none }
+
+// The result or the agreed figure. A load that has one is done with, for the laboratory and for its
+// supplier.
+pub fn Load.settled_moisture(self) -> Moisture? { @moisture else @agreed }
 
 // What claims mean by the dry weight of `wet_kg` of this load's chips: the wet weight less its
 // water, in tenths of a gram. Those are a DryKg's `units`.
 pub spec fn Load.dry_units(self, wet_kg: Int) -> Int {
-  wet_kg * 10_000 - wet_kg * (@moisture?.units else 5_000)
+  wet_kg * 10_000 - wet_kg * (@moisture?.units else @agreed?.units else 5_000)
 }
 
 // The dry weight of `wet_kg` of this load's chips.
@@ -95,6 +111,6 @@ pub fn Load.dry_kg(self, wet_kg: PartKg) -> DryKg {
   // Chips never weigh more dry than wet, and never dry to nothing.
   claim wet_kg <= result.units <= wet_kg * 10_000
 
-  moisture = @moisture else assumed_moisture
+  moisture = @settled_moisture() else assumed_moisture
   DryKg.units(wet_kg * (10_000 - moisture.units))
 }

@@ -9,6 +9,14 @@ test "a load is estimated at 50% moisture until its result comes" {
   expect not load.is_provisional() and load.dry_kg(30_001) == 15_807.5269
 }
 
+test "an agreed figure replaces the estimate, and a result replaces the figure" {
+  var load = load_of(1_000)
+  load.agree_moisture(44.5)
+  expect load.is_provisional() and load.dry_kg(1_000) == 555
+  load.set_moisture(40)
+  expect load.agreed is none and load.dry_kg(1_000) == 600
+}
+
 test "the heaviest and the wettest loads convert exactly" {
   var load = load_of(100_000_000)
   load.set_moisture(0)

@@ -7,8 +7,8 @@ import server/request_search
 import server/scenarios { Reply, TestClient, anonymous, power_loss, start, wait }
 import server/two_worlds
 import ./clients {
-  add_supplier, as_supplier, bearer, correct, december, deliver, february, manager, post_moisture,
-  set_up_yard, transfer, void, with_key, withdraw, write_off,
+  add_supplier, agree, as_supplier, bearer, correct, december, deliver, february, manager,
+  post_moisture, set_up_yard, transfer, void, with_key, withdraw, write_off,
 }
 import ./model { Model, Step }
 
@@ -1198,6 +1198,102 @@ test "whatever fails, a correction that races a late ticket is kept, and counts 
   })
 }
 
+fn dry_kg_of(supplier: Str) -> Text {
+  manager().get("/suppliers/{supplier}/tonnage").json_at("dry_kg")
+}
+
+test "an agreed figure reaches a load's chips wherever they went, and outlasts a restart" {
+  with_server(() => {
+    scale = set_up_yard()
+    expect deliver(scale, "A", december(1), 1_000).status() == 201
+    expect transfer(scale, "T", december(2), 400, "north", "south").status() == 201
+    expect withdraw(scale, "W", december(3), 300, "south").status() == 201
+    expect write_off(manager(), "X", december(4), 100, end: "top").status() == 201
+    expect agree("A", "42").status() == 204
+    power_loss()
+    start([])
+    balance = `{"provisional":true,"delivered_dry_kg":580.0000,"remaining_dry_kg":348.0000,`
+      + `"consumed_dry_kg":174.0000,"written_off_dry_kg":58.0000}`
+
+    expect manager().get("/balance").body == balance
+    expect manager().get("/deliveries/A").json_at("balance") == balance
+    expect hour_on(3) == "174 pine, aged 2.00"
+    expect with_key("lab").get("/untested").int_at("items.size") == 0
+  })
+}
+
+test "an agreed figure isn't a result, so the blends that have its load stay provisional" {
+  with_server(() => {
+    scale = set_up_yard()
+    expect deliver(scale, "A", december(1), 1_000).status() == 201
+    expect withdraw(scale, "W", december(11), 500).status() == 201
+    expect agree("A", "45").status() == 204
+    for (path, chips) in [
+      ("/piles/north", "blend"),
+      ("/feed?from={december(11)}", "hours.0.blend"),
+    ] {
+      report = manager().get(path)
+      expect report.json_at("{chips}.provisional") == "true"
+      expect report.json_at("{chips}.dry_kg") == "275.0000"
+      expect report.json_at("{chips}.estimated_dry_kg") == "275.0000"
+    }
+
+    layers = manager().get("/piles/north/layers")
+    expect layers.json_at("items.0.dry_kg") == "275.0000"
+    expect layers.json_at("items.0.provisional") == "true"
+    expect manager().get("/deliveries/A").json_at("moisture_percent") == "null"
+  })
+}
+
+test "a figure is refused unless a manager sends it, and it makes sense" {
+  with_server(() => {
+    (scale, lab) = (set_up_yard(), with_key("lab"))
+    expect deliver(scale, "A", december(1), 1_000).status() == 201
+    expect withdraw(scale, "W", december(2), 100).status() == 201
+    for percent in ["100", "-1", "45.123", "null"] { expect agree("A", percent).status() == 400 }
+    for reason in ["", "a".repeat(201)] { expect agree("A", "45", reason).status() == 400 }
+    path = "/deliveries/A/agreed-moisture"
+    for body in [
+      `{"moisture_percent":45}`,
+      `{"reason":"lost"}`,
+      `{"moisture_percent":45,"reason":"lost","revision":2}`,
+      "",
+    ] {
+      expect manager().put(path, body).status() == 400
+    }
+
+    for client in [scale, lab, as_supplier("alder")] {
+      expect client.put(path, `{"moisture_percent":45,"reason":"lost"}`).status() == 403
+    }
+
+    for ticket in ["W", "Z"] { expect agree(ticket, "45").status() == 404 }
+    expect agree("Z", "100").status() == 400
+    expect tickets_in_pages(lab, "/untested") == "A" and history_of("A") == "posted 1"
+    expect dry_kg_of("alder") == "500.0000"
+    expect agree("A", "0").status() == 204 and dry_kg_of("alder") == "1000.0000"
+    expect agree("A", "99.99").status() == 204 and dry_kg_of("alder") == "0.1000"
+  })
+}
+
+test "a load that any earlier version saved can be given a figure, unless it has a result" {
+  (files, ticket, dry_kg) = each(
+    (old_data, "D0", "600.0000"),
+    (second_data, "B", "300.0000"),
+    (third_data, "B", "1200.0000"),
+  )
+
+  with_data(files, () => {
+    lab = with_key("lab")
+    untested = tickets_in_pages(lab, "/untested").words().list()
+    expect untested.has(ticket) and agree(ticket, "40").status() == 204
+    power_loss()
+    start([])
+    expect manager().get("/deliveries/{ticket}").json_at("balance.delivered_dry_kg") == dry_kg
+    expect tickets_in_pages(lab, "/untested") == untested.filter(other => other != ticket).join(" ")
+    if ticket == "B" { expect refusal(agree("A", "45")) == "409 already_tested" }
+  })
+}
+
 fn send_ticket(scale: TestClient, number: Int) -> Reply {
   match number {
     0 => deliver(scale, "D2", february(2), 500, "south")
@@ -1235,6 +1331,7 @@ fn set_up_supplier(name: Str) -> Customer {
   expect withdraw(scale, "{name}-4", february(3), 2).status() == 201
   expect write_off(manager(), "{name}-5", february(4), 2).status() == 201
   expect post_moisture(lab, "{name}-1", "45").status() == 204
+  expect agree("{name}-2", "45").status() == 204
   at = "\"at\":\"{february(1)}\""
   for (number, changes) in [
     (1, "{at},\"wet_kg\":10,\"pile\":\"north\",\"supplier\":\"{name}\",\"species\":\"fir\""),

@@ -7,7 +7,7 @@ import server/store
 import server/verbs { Verbs }
 import ./access { Account, Manager }
 import ./loads { DryKg, Load, Moisture }
-import ./names { Label, Name }
+import ./names { Label, Name, TicketId }
 import ./paging { Paging }
 import ./state { database }
 import ./totals { total }
@@ -19,6 +19,7 @@ pub fn add_routes(edit router: http.Router<Text>) {
   router.read("GET /suppliers/:supplier/tonnage", show_tonnage)
   router.read("GET /suppliers/:supplier/deliveries", list_deliveries)
   router.read("GET /suppliers/:supplier/corrections", list_corrections)
+  router.write("PUT /deliveries/:ticket/agreed-moisture", agree_moisture)
 }
 
 data Details is Json { company: Label }
@@ -37,6 +38,21 @@ fn list_suppliers(_: Manager, request: Request, wanted: Paging) -> Response {
       SupplierReply { supplier, company: row.company }
     })
   }))
+}
+
+data Figure is Json { moisture_percent: Moisture, reason: Label }
+
+fn agree_moisture(manager: Manager, request: Request, ticket: TicketId, new: Figure) -> Response {
+  database.write(request, manager, (state, tx) => {
+    _ = error.found(state.yard.loads.get(ticket))
+    state.yard.agree_moisture(
+      ticket, new.moisture_percent, new.reason, tx.user_id, tx.now,
+    ) catch _ {
+      fail error.conflict("That load has a result from the laboratory.", "already_tested")
+    }
+
+    http.empty(204)
+  })
 }
 
 // The deliveries at or after `from`, and before `to`.

@@ -1,5 +1,5 @@
 // The yard's books. Other modules can read the tables, and only this one can change them.
-part correct, notices, redo, redo_terms, results, stored
+part agreements, correct, notices, redo, redo_terms, results, stored
 
 import json { Json }
 import server/store
@@ -133,7 +133,7 @@ pub data LoadIndexes { untested: store.Index<Moment>, supplier: store.Index<(Tex
 pub LoadIndexes is store.Indexes<Text, Load> {
   fn add_keys(edit self, _ticket: Text, load: Load) {
     @supplier.add((load.delivery.supplier, load.delivery.at))
-    if load.is_provisional() { @untested.add(load.delivery.at) }
+    if load.settled_moisture() is none { @untested.add(load.delivery.at) }
   }
 }
 
@@ -150,6 +150,8 @@ pub type Yard {
   pub readonly loads: Loads = store.Table(),
   // Each load's results, numbered from 0.
   pub readonly readings: store.Table<(Text, Int), Reading> = store.Table(),
+  // Each load's agreed figures, numbered from 0.
+  pub readonly agreements: store.Table<(Text, Int), Agreement> = store.Table(),
   pub readonly layers: store.Table<LayerKey, Portion> = store.Table(),
   // What was fed to the mill, by time and a number of the portion's own.
   pub readonly feed: store.Table<(Moment, Int), Portion> = store.Table(),
