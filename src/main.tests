@@ -1202,6 +1202,42 @@ fn dry_kg_of(supplier: Str) -> Text {
   manager().get("/suppliers/{supplier}/tonnage").json_at("dry_kg")
 }
 
+// Each of alder's deliveries, as in "A 44.50 agreed".
+fn moistures_of_alder() -> Text {
+  page = manager().get("/suppliers/alder/deliveries")
+  items = List.filled_by(page.int_at("items.size"), i => {
+    marks = ["agreed", "provisional"].filter(mark => page.json_at("items.{i}.{mark}") != "false")
+    "{page.text_at("items.{i}.ticket")} {page.json_at("items.{i}.moisture_percent")}"
+      + marks.map(mark => " {mark}").join("")
+  })
+
+  items.join(", ")
+}
+
+test "an agreed figure makes a supplier's account final, and isn't among their corrections" {
+  with_server(() => {
+    (scale, lab, alder) = (set_up_yard(), with_key("lab"), as_supplier("alder"))
+    expect deliver(scale, "A", december(1), 30_000).status() == 201
+    expect deliver(scale, "B", december(2), 20_000).status() == 201
+    expect post_moisture(lab, "B", "40").status() == 204
+    expect alder.get("/suppliers/alder/tonnage").body
+      == `{"supplier":"alder","company":"alder Ltd","provisional":true,"loads":2,"wet_kg":50000,`
+        + `"dry_kg":27000.0000,"estimated_dry_kg":15000.0000,"dry_tonnes":27.000}`
+
+    expect moistures_of_alder() == "A null provisional, B 40.00"
+    expect agree("A", "44.5", "sample lost").status() == 204
+    expect alder.get("/suppliers/alder/tonnage").body
+      == `{"supplier":"alder","company":"alder Ltd","provisional":false,"loads":2,"wet_kg":50000,`
+        + `"dry_kg":28650.0000,"estimated_dry_kg":0.0000,"dry_tonnes":28.650}`
+
+    expect tickets_in_pages(lab, "/untested") == "" and corrections_of("alder").is_empty()
+    expect moistures_of_alder() == "A 44.50 agreed, B 40.00"
+    expect alder.get("/suppliers/alder/deliveries").json_at("items.0")
+      == `{"ticket":"A","at":"2026-12-01T08:00:00.000Z","species":"pine","wet_kg":30000,`
+        + `"moisture_percent":44.50,"dry_kg":16650.0000,"provisional":false,"agreed":true}`
+  })
+}
+
 test "an agreed figure reaches a load's chips wherever they went, and outlasts a restart" {
   with_server(() => {
     scale = set_up_yard()

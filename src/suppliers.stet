@@ -106,13 +106,13 @@ data Tonnage is Json {
   loads: Int = 0,
   wet_kg: Int = 0,
   dry_kg: DryKg = 0,
-  estimated_dry_kg: DryKg = 0,  // how much of dry_kg is from loads that have no result yet
+  estimated_dry_kg: DryKg = 0,  // how much of dry_kg is from loads with no result or agreed figure
   dry_tonnes: Tonnes = 0,       // dry_kg, to the nearest kilogram
 }
 
 // Whether each figure is what its name says, over just these loads.
 spec fn Tonnage.is_of(self, loads: SpecMap<Text, Load>) -> Bool {
-  @provisional == (any ticket: Text { loads.get(ticket) is some(load) and load.moisture is none })
+  @provisional == (any ticket: Text { loads.get(ticket) is some(load) and is_estimated(load) })
     and @loads == total(loads, _ => 1)
     and @wet_kg == total(loads, load => load.delivery.wet_kg)
     and @dry_kg.units == total(loads, load => load.dry_units(load.delivery.wet_kg))
@@ -121,8 +121,10 @@ spec fn Tonnage.is_of(self, loads: SpecMap<Text, Load>) -> Bool {
     and @dry_tonnes.units == (@dry_kg.units + 5_000) / 10_000
 }
 
+spec fn is_estimated(load: Load) -> Bool { load.moisture is none and load.agreed is none }
+
 spec fn estimated_units(load: Load) -> Int {
-  if load.moisture is none { load.dry_units(load.delivery.wet_kg) } else { 0 }
+  if is_estimated(load) { load.dry_units(load.delivery.wet_kg) } else { 0 }
 }
 
 fn show_tonnage(account: Account, request: Request, dates: Dates) -> Tonnage {
@@ -206,7 +208,7 @@ fn Tonnage.add_next(
 }
 
 fn Tonnage.add(edit self, load: Load) {
-  claim @provisional == (old @provisional or load.moisture is none)
+  claim @provisional == (old @provisional or is_estimated(load))
   claim @loads == old @loads + 1 and @wet_kg == old @wet_kg + load.delivery.wet_kg
   claim @dry_kg.units == (old @dry_kg).units + load.dry_units(load.delivery.wet_kg)
   claim @estimated_dry_kg.units == (old @estimated_dry_kg).units + estimated_units(load)
@@ -219,7 +221,7 @@ fn Tonnage.add(edit self, load: Load) {
   @wet_kg += load.delivery.wet_kg
   @dry_kg += dry_kg
   @dry_tonnes = Tonnes.units(@dry_kg.to_int(:half_up))
-  if load.is_provisional() {
+  if load.settled_moisture() is none {
     @provisional = true
     @estimated_dry_kg += dry_kg
   }
@@ -234,6 +236,7 @@ data DeliveryReply {
   moisture_percent: Moisture?,
   dry_kg: DryKg,
   provisional: Bool,
+  agreed: Bool,
 }
 
 DeliveryReply is Json { writes_null = true }
@@ -267,9 +270,10 @@ fn deliveries_of(
       at: load.delivery.at,
       species: load.delivery.species,
       wet_kg: load.delivery.wet_kg,
-      moisture_percent: load.moisture,
+      moisture_percent: load.settled_moisture(),
       dry_kg: load.dry_kg(load.delivery.wet_kg),
-      provisional: load.is_provisional(),
+      provisional: load.settled_moisture() is none,
+      agreed: load.agreed is not none,
     }
   })
 }
