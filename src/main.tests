@@ -258,7 +258,7 @@ fn history_of(ticket: Str) -> Text {
     page = manager().get("/tickets/{ticket}/history?limit=2&cursor={cursor}")
     for i in 0..page.int_at("items.size") {
       event = page.text_at("items.{i}.event")
-      field = if event == "result" { "moisture_percent" } else { "revision" }
+      field = if event is "result" | "agreed" { "moisture_percent" } else { "revision" }
       events.push("{event} {page.json_at("items.{i}.{field}")}")
     }
 
@@ -1278,6 +1278,64 @@ test "an agreed figure isn't a result, so the blends that have its load stay pro
     expect layers.json_at("items.0.dry_kg") == "275.0000"
     expect layers.json_at("items.0.provisional") == "true"
     expect manager().get("/deliveries/A").json_at("moisture_percent") == "null"
+  })
+}
+
+test "a load's history has each figure that differs from the one before it" {
+  with_server(() => {
+    expect deliver(set_up_yard(), "A", december(1), 1_000).status() == 201
+    for (percent, reason) in [("45", "lost"), ("45.00", "spilled"), ("47", "talked again")] {
+      expect agree("A", percent, reason).status() == 204
+    }
+
+    expect dry_kg_of("alder") == "530.0000" and manager().get("/tickets/A").int_at("revision") == 1
+    expect history_of("A") == "posted 1, agreed 45.00, agreed 47.00"
+    history = manager().get("/tickets/A/history")
+    for (index, reason) in [(1, "lost"), (2, "talked again")] {
+      expect history.text_at("items.{index}.reason") == reason
+      expect history.text_at("items.{index}.by") == "maja"
+      expect history.text_at("items.{index}.recorded_at").starts_with("2027-03-01T09")
+    }
+
+    expect agree("A", "45").status() == 204 and dry_kg_of("alder") == "550.0000"
+    expect history_of("A") == "posted 1, agreed 45.00, agreed 47.00, agreed 45.00"
+  })
+}
+
+test "a sample that turns up counts over the agreed figure, even if its result is equal" {
+  with_server(() => {
+    (scale, lab) = (set_up_yard(), with_key("lab"))
+    expect deliver(scale, "A", december(1), 1_000).status() == 201
+    expect withdraw(scale, "W", december(11), 500).status() == 201
+    expect agree("A", "45").status() == 204
+    expect post_moisture(lab, "A", "45").status() == 204 and moistures_of_alder() == "A 45.00"
+    expect refusal(agree("A", "45")) == "409 already_tested"
+    expect post_moisture(lab, "A", "40").status() == 204
+    for percent in ["45", "40"] { expect refusal(agree("A", percent)) == "409 already_tested" }
+    expect dry_kg_of("alder") == "600.0000" and hour_on(11) == "300 pine, aged 10.00"
+    expect history_of("A") == "posted 1, agreed 45.00, result 45.00, result 40.00"
+  })
+}
+
+test "a load keeps its figure through a correction, and its history keeps it through a void" {
+  with_server(() => {
+    (scale, lab) = (set_up_yard(), with_key("lab"))
+    add_supplier("rowan")
+    for ticket in ["A", "B"] {
+      expect deliver(scale, ticket, december(1), 1_000).status() == 201
+    }
+
+    expect agree("A", "40").status() == 204
+    alder = manager().get("/suppliers/alder/tonnage")
+    expect alder.json_at("dry_kg") == "1100.0000" and alder.json_at("provisional") == "true"
+    expect alder.json_at("estimated_dry_kg") == "500.0000"
+    expect tickets_in_pages(lab, "/untested") == "B"
+    expect correct("A", 2, `"wet_kg":2000,"supplier":"rowan"`).status() == 201
+    rowan = manager().get("/suppliers/rowan/tonnage")
+    expect rowan.json_at("dry_kg") == "1200.0000" and rowan.json_at("provisional") == "false"
+    expect agree("A", "41").status() == 204 and void("A", 3).status() == 201
+    for percent in ["42", "41"] { expect agree("A", percent).status() == 404 }
+    expect history_of("A") == "posted 1, agreed 40.00, corrected 2, agreed 41.00, voided 3"
   })
 }
 

@@ -71,12 +71,22 @@ fn history(yard: Yard, id: Str) -> List<RawJson> {
     items.push((revision, item.finish_raw()))
   }
 
+  // A load that has a result is given no figure, so these come before its results.
+  for agreement in yard.agreements.all().under(id).values() {
+    item = event("agreed", agreement.by, agreement.recorded_at)
+      .put("moisture_percent", agreement.moisture)
+      .put("reason", agreement.reason)
+
+    items.push((agreement.revision, item.finish_raw()))
+  }
+
   for reading in yard.readings_of(id) {
     item = event("result", reading.by, reading.recorded_at)
     items.push((reading.revision, item.put("moisture_percent", reading.moisture).finish_raw()))
   }
 
-  // Times can tie or go back, so each result follows the revision that it was given under.
+  // Times can tie or go back, so each figure or result follows the revision that it was given
+  // under.
   items.sort_by(((revision, _)) => revision)
   items.map(((_, item)) => item)
 }
