@@ -1595,6 +1595,13 @@ test "the server agrees with that model through long runs with corrections and v
   compare_with_model(model.with_corrections(model.random_steps(seed, count: 50), seed + 100))
 }
 
+test "the server agrees with that model through long runs with agreed figures" {
+  set_time_limit(120s)
+  seed = each(20..32)
+  steps = model.with_corrections(model.random_steps(seed, count: 40), seed + 100)
+  compare_with_model(model.with_figures(steps, seed + 200))
+}
+
 fn compare_with_model(steps: List<Step>) {
   with_server(() => {
     (scale, lab) = (set_up_yard(), with_key("lab"))

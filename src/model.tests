@@ -18,6 +18,7 @@ pub type Step =
   | withdraw(Day, Kg, Pile)
   | write_off(Day, Kg, Pile, from_top: Bool)
   | test_load(which: u8, MoisturePercent)
+  | agree(which: u8, MoisturePercent)
   | change_equipment(Pile, from_top: Bool)
   | correct(which: u8, Edit)
   | void(which: u8)
@@ -90,6 +91,19 @@ pub fn with_corrections(steps: [Step], seed: Int) -> List<Step> {
   mixed
 }
 
+// Puts an agreed figure after every third step. There are few, so that some are sent again.
+pub fn with_figures(steps: [Step], seed: Int) -> List<Step> {
+  var rng = random.new(u64(seed)), mixed = List<Step>()
+  for index, step in steps {
+    mixed.push(step)
+    if index % 3 == 0 {
+      mixed.push(:agree(u8(rng.below(256)), 40 + 5 * rng.below(3)))
+    }
+  }
+
+  mixed
+}
+
 // `day` is when it was laid in its pile, fed or written off.
 data Kilogram { ticket: Text, species: Species, supplier: Supplier, delivered_day: Int, day: Int }
 
@@ -110,6 +124,7 @@ pub data Model {
   accepted: List<Ticket> = [],  // as they now stand, in the order of posting
   draws_from_top: List<Bool> = [true, false, true],
   results: Map<Text, Int> = Map(),
+  figures: Map<Text, Int> = Map(),  // the last that was agreed for each load, even if it's tested
   // The rest is worked out afresh from the accepted tickets.
   piles: List<List<Kilogram>> = [[], [], []],  // each from its bottom up
   delivered: List<Kilogram> = [],
@@ -148,7 +163,13 @@ fn Model.carry_out(edit self, ticket: Ticket) -> Bool {
 // Starts from an empty yard, and carries out these tickets in the order of weighing. If one finds
 // too little, this returns it and changes nothing.
 fn Model.replay(edit self, take accepted: List<Ticket>) -> Ticket? {
-  var afresh = Model { accepted, draws_from_top: @draws_from_top, results: @results }
+  var afresh = Model {
+    accepted,
+    draws_from_top: @draws_from_top,
+    results: @results,
+    figures: @figures,
+  }
+
   for next in accepted.sorted_by(other => other.day) {
     if not next.is_void and not afresh.carry_out(next) { return next }
   }
@@ -227,6 +248,20 @@ fn Model.correct(edit self, which: u8, change: Edit?) {
   }
 }
 
+// This may pick any ticket, even one that's void or isn't a delivery.
+fn Model.agree(edit self, which: u8, percent: Int) {
+  ticket = @accepted[Int(which) % @accepted.size]
+  reply = clients.agree(ticket.id, "{percent}")
+  if ticket.is_void or ticket.action is not :lay(_) {
+    expect reply.status() == 404
+  } else if @results.has(ticket.id) {
+    expect reply.status() == 409 and reply.text_at("error") == "already_tested"
+  } else {
+    expect reply.status() == 204
+    @figures[ticket.id] = percent
+  }
+}
+
 fn end_name(from_top: Bool) -> Text {
   if from_top { "top" } else { "bottom" }
 }
@@ -278,6 +313,7 @@ pub fn Model.run(edit self, step: Step, ticket: Str, scale: TestClient, lab: Tes
       @results[tested] = percent
       expect clients.post_moisture(lab, tested, "{percent}").status() == 204
     }
+    :agree(which, percent) => @agree(which, percent)
     :change_equipment(pile, from_top) => {
       @draws_from_top[Int(pile)] = from_top
       clients.add_pile(pile.name, end_name(from_top))
@@ -287,9 +323,11 @@ pub fn Model.run(edit self, step: Step, ticket: Str, scale: TestClient, lab: Tes
   }
 }
 
+fn Model.moisture(self, ticket: Str) -> Int? { @results.get(ticket) else @figures.get(ticket) }
+
 // In hundredths of a kilogram.
 fn Model.dry(self, chips: [Kilogram]) -> Int {
-  chips.sum(kilogram => 100 - (@results.get(kilogram.ticket) else 50))
+  chips.sum(kilogram => 100 - (@moisture(kilogram.ticket) else 50))
 }
 
 fn Model.dry_text(self, chips: [Kilogram]) -> Text { "{hundredths(@dry(chips))}00" }
@@ -301,6 +339,11 @@ fn ratio_text(above: Int, below: Int) -> Text { hundredths((200 * above + below)
 
 fn Model.untested(self, chips: [Kilogram]) -> List<Kilogram> {
   chips.filter(kilogram => not @results.has(kilogram.ticket))
+}
+
+// The chips that have neither a result nor an agreed figure.
+fn Model.unsettled(self, chips: [Kilogram]) -> List<Kilogram> {
+  @untested(chips).filter(kilogram => not @figures.has(kilogram.ticket))
 }
 
 // The JSON of a species or an age band, or none if it has no chips.
@@ -369,13 +412,23 @@ fn Model.expect_account(self, client: TestClient, supplier: Supplier, query: Str
     kilogram.supplier == supplier and days.has(kilogram.delivered_day)
   })
 
-  expect listed_tickets(client, "/suppliers/{supplier}/deliveries?{query}") == tickets_of(chips)
+  path = "/suppliers/{supplier}/deliveries?{query}"
+  expect listed_tickets(client, path) == tickets_of(chips)
+  page = client.get(path)
+  for i in 0..page.int_at("items.size") {
+    ticket = page.text_at("items.{i}.ticket")
+    expect page.json_at("items.{i}.moisture_percent")
+      == (@moisture(ticket).map(percent => "{percent}.00") else "null")
+    expect page.json_at("items.{i}.provisional") == "{@moisture(ticket) is none}"
+    expect page.json_at("items.{i}.agreed") == "{@figures.has(ticket) and not @results.has(ticket)}"
+  }
+
   dry_kg = (@dry(chips) + 50) / 100
   expect client.get("/suppliers/{supplier}/tonnage?{query}").body
     == "\{\"supplier\":\"{supplier}\",\"company\":\"{supplier} Ltd\","
-      + "\"provisional\":{not @untested(chips).is_empty()},\"loads\":{tickets_of(chips).size},"
+      + "\"provisional\":{not @unsettled(chips).is_empty()},\"loads\":{tickets_of(chips).size},"
       + "\"wet_kg\":{chips.size},\"dry_kg\":{@dry_text(chips)},"
-      + "\"estimated_dry_kg\":{@dry_text(@untested(chips))},"
+      + "\"estimated_dry_kg\":{@dry_text(@unsettled(chips))},"
       + "\"dry_tonnes\":{dry_kg / 1_000}.{(dry_kg % 1_000).zero_pad(3)}}"
 }
 
@@ -396,7 +449,7 @@ pub fn Model.expect_same_reports(self, lab: TestClient) {
       == @balance(kilogram => kilogram.ticket == ticket)
   }
 
-  expect listed_tickets(lab, "/untested") == tickets_of(@untested(@delivered))
+  expect listed_tickets(lab, "/untested") == tickets_of(@unsettled(@delivered))
   for supplier in Supplier.all {
     client = clients.as_supplier(supplier.name)
     @expect_account(client, supplier, "", [1, 2, 3, 4, 5])
