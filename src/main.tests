@@ -1388,6 +1388,44 @@ test "a load that any earlier version saved can be given a figure, unless it has
   })
 }
 
+test "when two figures race a result, the result counts, and nothing accepted is off the record" {
+  with_server(() => {
+    (scale, lab) = (set_up_yard(), with_key("lab"))
+    expect deliver(scale, "A", december(1), 1_000).status() == 201
+    replies = simulate(only: [], () => tasks.map_index(3, i => {
+      if i == 1 { post_moisture(lab, "A", "40") } else { agree("A", "{45 + i}") }
+    }))
+
+    history = history_of("A")
+    expect replies[1].status() == 204 and history.ends_with("result 40.00")
+    expect moistures_of_alder() == "A 40.00" and dry_kg_of("alder") == "600.0000"
+    for i in [0, 2] {
+      expect replies[i].status() == if history.contains("agreed {45 + i}") { 204 } else { 409 }
+    }
+  })
+}
+
+test "whatever fails, a figure that's sent again, or races a correction, is recorded once" {
+  with_server(() => {
+    expect deliver(set_up_yard(), "A", december(1), 1_000).status() == 201
+    replies = simulate(() => tasks.map_index(3, i => {
+      if i == 1 { correct("A", 2, `"wet_kg":2000`) } else { agree("A", "45") }
+    }))
+
+    power_loss()
+    start([])
+    if replies.any(reply => reply.end is :status(204)) {
+      expect moistures_of_alder() == "A 45.00 agreed"
+    }
+
+    expect agree("A", "45").status() == 204
+      and correct("A", 2, `"wet_kg":2000`).status() is 200 | 201
+    expect dry_kg_of("alder") == "1100.0000"
+    expect history_of("A") is "posted 1, agreed 45.00, corrected 2"
+      | "posted 1, corrected 2, agreed 45.00"
+  })
+}
+
 fn send_ticket(scale: TestClient, number: Int) -> Reply {
   match number {
     0 => deliver(scale, "D2", february(2), 500, "south")
@@ -1501,6 +1539,27 @@ test "no supplier can tell another's moisture" {
     )
 
     try_to_void(outsiders, "D1")
+  })
+}
+
+test "a supplier can't tell another's agreed figure, or the reason for their own" {
+  two_worlds.run(with_server, worlds => {
+    (scale, alder) = (set_up_yard(), as_supplier("alder"))
+    add_supplier("birchwood")
+    expect deliver(scale, "D1", february(1), 1_000).status() == 201
+    expect deliver(scale, "D2", february(1), 1_000, supplier: "birchwood").status() == 201
+    _ = worlds.secretly_either(
+      owner: manager(),
+      outsiders: [alder],
+      () => agree("D1", "45"),
+      () => {
+        expect agree("D2", "40").status() == 204
+        agree("D1", "45", "spilled")
+      },
+    )
+
+    try_to_void([alder], "D1")
+    expect write_off(alder, "X1", february(4), 1_000).status() == 403
   })
 }
 

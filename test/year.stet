@@ -1,5 +1,6 @@
 // With a year's history at 450 tickets a day, a ticket of each kind is accepted seven days late.
-// So are corrections from 30 days back, and a change of supplier and species from the first day.
+// So are corrections from 30 days back, and a change of supplier and species from the first day,
+// and an agreed figure for that day's load.
 import exec
 import json
 import tasks
@@ -89,5 +90,13 @@ fn main() {
   correct(manager, "T0", `"changes":{"supplier":"rowan","species":"larch"}`)
   expect_in(manager, "/suppliers/rowan/tonnage", `"wet_kg":30000,`)
   expect_in(manager, "/balance", `"remaining_dry_kg":1313745.0000,"consumed_dry_kg":820961755.0000`)
+
+  started = Clock.monotonic()
+  send(manager, "PUT", "/deliveries/T0/agreed-moisture", `{"moisture_percent":40,"reason":"lost"}`)
+  Log.line("agreeing a figure took {Clock.monotonic() - started}")
+  expect_in(manager, "/suppliers/rowan/tonnage", `"dry_kg":18000.0000,"estimated_dry_kg":0.0000`)
+
+  // How much of that load was fed depends on which scale posted first.
+  expect_in(manager, "/balance", `"delivered_dry_kg":822279000.0000`)
   if exec.stop(server, :term, 10s) is not :exited(0) { panic("the server didn't stop cleanly") }
 }
