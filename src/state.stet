@@ -103,6 +103,36 @@ pub State is saved_state.Stored {
     kept_record = tx.keeps_rule("every result stays on record", results_are_recorded)
     proved require kept_record
 
+    // By the rule after this, a load only gains a figure along with a new row here.
+    figures_are_by_managers =
+      access.is_by_manager(tx) or yard.agreements.all_changes(was.agreements, (_, _, _) => false)
+
+    kept_agreeing = tx.keeps_rule("only a manager agrees a figure", figures_are_by_managers)
+    proved require kept_agreeing
+
+    // A Load's own claim says that it has no figure once it has a result.
+    figures_are_recorded = yard.agreements.all_old_rows(was.agreements, _ => false)
+      and yard.loads.all_changes(was.loads, (id, old_load, new_load) => {
+        new_load is none
+          or new_load?.moisture is not none
+          or new_load?.agreed == old_load?.agreed
+          or has_new_agreement(was, yard, id, new_load?.agreed)
+      })
+
+    kept_figures = tx.keeps_rule(
+      "a figure changes only as it's agreed, and stays on record",
+      figures_are_recorded,
+    )
+    proved require kept_figures
+
+    // The history's order rests on this.
+    figures_precede_results = yard.agreements.all_changes(was.agreements, ((id, _), _, _) => {
+      was.loads.get(id) is some(load) and load.moisture is none
+    })
+
+    kept_order = tx.keeps_rule("only a load with no result gets a figure", figures_precede_results)
+    proved require kept_order
+
     corrections_are_by_managers =
       access.is_by_manager(tx) or yard.corrections.all_changes(was.corrections, (_, _, _) => false)
 
@@ -249,6 +279,12 @@ fn tickets_change(was: Yard, yard: Yard, weight: fn(Ticket) -> Int) -> i128 {
 fn has_new_correction(was: Yard, yard: Yard, is_wanted: fn(Text, Correction) -> Bool) -> Bool {
   not yard.corrections.all_changes(was.corrections, ((id, _), _, row) => {
     not (row is some(correction) and is_wanted(id, correction))
+  })
+}
+
+fn has_new_agreement(was: Yard, yard: Yard, id: Str, figure: Moisture?) -> Bool {
+  not yard.agreements.all_changes(was.agreements, ((ticket, _), _, row) => {
+    not (ticket == id and row is some(agreement) and agreement.moisture == figure)
   })
 }
 

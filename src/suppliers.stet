@@ -44,6 +44,8 @@ data Figure is Json { moisture_percent: Moisture, reason: Label }
 
 fn agree_moisture(manager: Manager, request: Request, ticket: TicketId, new: Figure) -> Response {
   database.write(request, manager, (state, tx) => {
+    // `Manager` has seen to this, but the proof of `State.rules` only knows what a change tests.
+    if not access.is_by_manager(tx) { fail error.forbidden() }
     _ = error.found(state.yard.loads.get(ticket))
     state.yard.agree_moisture(
       ticket, new.moisture_percent, new.reason, tx.user_id, tx.now,

@@ -17,6 +17,10 @@ fn Yard.post_result(edit self, id: Str, moisture: Moisture) {
   @set_moisture(id, moisture, "lab", day(today))
 }
 
+fn Yard.agree(edit self, id: Str, moisture: Moisture) {
+  @agree_moisture(id, moisture, "lost", "maja", day(today))
+}
+
 fn Yard.amend(edit self, id: Str, changes: Changes?) {
   asked = Amendment { revision: @latest(id).revision + 1, reason: "typo", changes }
   _ = @correct(id, asked, "maja", day(today))
@@ -145,12 +149,13 @@ test "an old load is too late if an old draw with its time wasn't posted before 
 
 // The tests below break each of `State.rules` on purpose. They're here since no other module can.
 
-// The stocked yard, with a withdrawal, a result for top-2, a correction of top-3 and a key of each
-// kind.
+// The stocked yard, with a withdrawal, a result for top-2, an agreed figure for bottom-3, a
+// correction of top-3 and a key of each kind.
 fn stocked_state() -> State {
   var state = State { yard: stocked_yard() }
   state.yard.post_ticket("fed", 3, 1, :withdrawal("bottom"))
   state.yard.post_result("top-2", 40)
+  state.yard.agree("bottom-3", 40)
   state.yard.amend("top-3", Changes { species: "fir" })
   for (id, holder) in [("scale", Holder.scale), ("lab", :lab), ("alder", :supplier("alder"))] {
     state.keys.insert(id, ApiKey { label: "A key", holder, hash: id, issued_by: "maja" })
@@ -251,6 +256,36 @@ test "only the laboratory can add to the record of results" {
   reading = Reading { moisture: 45, revision: 1, by: none, recorded_at: none }
   expect broken_rule(yard => yard.add_reading("top-2", reading))
     == "only the laboratory gives or alters a result"
+}
+
+test "only a manager agrees a figure, or replaces one" {
+  ticket = each("top-1", "bottom-3")
+  expect broken_by_manager(yard => yard.agree(ticket, 45)) is none
+  user = each("holder:scale", "holder:lab", "holder:alder", "maja", "")
+  expect broken_rule(user, yard => yard.agree(ticket, 45)) == "only a manager agrees a figure"
+}
+
+test "not even a manager can erase a figure, take it off its load, or give one off the record" {
+  rule = "a figure changes only as it's agreed, and stays on record"
+  expect broken_by_manager(yard => yard.agreements.remove(("bottom-3", 0))) == rule
+  expect broken_by_manager(yard => {
+    _ = yard.agreements.update(("bottom-3", 0), agreement => { agreement.reason = "none" })
+  }) == rule
+
+  fresh = Load(Delivery { supplier: "alder", species: "pine", wet_kg: 10, at: day(3) })
+  expect broken_by_manager(yard => yard.loads.put("bottom-3", fresh)) == rule
+  (id, moisture) = each(("top-1", Moisture(46)), ("bottom-3", Moisture(45)))
+  expect broken_by_manager(yard => {
+    yard.agree("top-1", 45)
+    yard.update_load(id, load => load.agree_moisture(moisture))
+  }) == rule
+}
+
+test "a figure can't be recorded for a load that has a result, or for a draw" {
+  figure = Agreement { moisture: 45, reason: "lost", revision: 1, by: "maja", recorded_at: day(4) }
+  id = each("top-2", "fed")
+  expect broken_by_manager(yard => yard.agreements.insert((id, 0), figure))
+    == "only a load with no result gets a figure"
 }
 
 test "a ticket can't be forgotten" {
