@@ -22,6 +22,27 @@ pub fn Yard.agree_moisture(
   by: Str,
   now: Moment,
 ) {
+  spec is_repeat = (old @loads).row(ticket)?.agreed == moisture
+  claim fails == ((old @loads).row(ticket)?.moisture is not none)
+  claim if fails or is_repeat { identical(self, old self) }
+  claim if succeeds { @loads.row(ticket)?.agreed == moisture }
+  claim if succeeds and not is_repeat {
+    any key: (Text, Int) {
+      key.0 == ticket
+        and (old @agreements).row(key) is none
+        and @agreements.row(key) is some(saved)
+        and saved.moisture == moisture
+        and saved.reason == reason
+        and saved.by == by
+        and saved.recorded_at == now
+    }
+  }
+
+  // It touches no other load, moves no chips, and gives no ticket a revision or supplier a notice.
+  claim @loads.differs_only_at(old @loads, ticket)
+  claim @loads.row(ticket)?.delivery == (old @loads).row(ticket)?.delivery
+  claim identical(self, Yard { ..old self, loads: @loads, agreements: @agreements })
+
   if @loads.get(ticket)?.moisture is not none { fail AlreadyTested {} }
   if @loads.get(ticket)?.agreed == moisture { return }
   revision = @latest(ticket).revision

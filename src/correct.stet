@@ -55,8 +55,8 @@ spec fn Yard.is_repeat(self, id: Str, asked: Amendment) -> Bool {
     and earlier.after == asked.applied_to(earlier.before)
 }
 
-// Whether a ticket's load is as its new version says, with the result that it had, and every other
-// load has the delivery and the result that it had.
+// Whether a ticket's load is as its new version says, with the result or agreed figure that it had,
+// and every other load has the delivery, the result and the figure that it had.
 spec fn has_corrected_load(
   was: Loads,
   loads: Loads,
@@ -70,6 +70,7 @@ spec fn has_corrected_load(
         and load.delivery == before.delivery()
         and loads.row(other)?.delivery == after?.delivery()
         and (after is none or loads.row(other)?.moisture == load.moisture)
+        and (after is none or loads.row(other)?.agreed == load.agreed)
     } else {
       is_load_kept(was, loads, other)
     }

@@ -108,6 +108,9 @@ pub spec fn Load.dry_units(self, wet_kg: Int) -> Int {
 pub fn Load.dry_kg(self, wet_kg: PartKg) -> DryKg {
   claim result.units == @dry_units(wet_kg)
 
+  // Nothing that a manager agrees can pay a supplier for water that the laboratory has found.
+  claim if @moisture is some(tested) { result.units + wet_kg * tested.units == wet_kg * 10_000 }
+
   // Chips never weigh more dry than wet, and never dry to nothing.
   claim wet_kg <= result.units <= wet_kg * 10_000
 

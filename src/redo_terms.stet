@@ -115,6 +115,7 @@ spec fn are_loads_kept(before: Loads, after: Loads) -> Bool {
 spec fn is_load_kept(before: Loads, after: Loads, id: Str) -> Bool {
   after.row(id)?.delivery == before.row(id)?.delivery
     and after.row(id)?.moisture == before.row(id)?.moisture
+    and after.row(id)?.agreed == before.row(id)?.agreed
 }
 
 // Whether each draw finds enough in the rewound layers, after the ticket and the draws before it.

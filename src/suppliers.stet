@@ -99,6 +99,15 @@ inline fn loads_of(yard: Yard, account: Account, period: Period) -> LoadWalk {
     .before((account.supplier, period.to))
 }
 
+// The prover finds this here, but not amid the rest of `tonnage_of`.
+proof fn walk_misses_no_load(yard: Yard, account: Account, period: Period) {
+  claim every ticket: Text {
+    if yard.loads.row(ticket) is some(load) and is_in(load, account.supplier, period) {
+      loads_of(yard, account, period).rows_left().has(ticket)
+    }
+  }
+}
+
 type Tonnes = Decimal(3)
 
 data Tonnage is Json {
@@ -143,6 +152,7 @@ fn tonnage_of(yard: Yard, account: Account, period: Period) -> Tonnage {
   var tonnage = Tonnage { supplier: account.supplier, company }
   var last: Place? = none
   spec var counted = SpecMap<Text, Load>()
+  proof walk_misses_no_load(yard, account, period)
   for row in loads_of(yard, account, period) {
     invariant tonnage.has_counted(counted, last) and tonnage.supplier == account.supplier
     invariant every ticket: Text {
@@ -158,8 +168,10 @@ fn tonnage_of(yard: Yard, account: Account, period: Period) -> Tonnage {
     }
 
     prove identical(yard.loads.row(row.key()), some(row.value()))
-    prove row.value().delivery.supplier == account.supplier
-    prove period.from <= row.value().delivery.at < period.to
+    spec indexed = (row.value().delivery.supplier, row.value().delivery.at)
+    prove (account.supplier, period.from) <= indexed
+    prove indexed < (account.supplier, period.to)
+    prove is_in(row.value(), account.supplier, period)
     last = tonnage.add_next(row.key(), row.value(), last, proof_only(counted))
     spec counted = counted.with_entry(row.key(), row.value())
   }

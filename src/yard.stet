@@ -321,14 +321,15 @@ spec fn has_shifted_by_ticket(
   }
 }
 
-// Whether a delivery has added its load, with no result, and each other load has the delivery and
-// the result that it had.
+// Whether a delivery has added its load, with no result or agreed figure, and each other load has
+// the delivery, the result and the figure that it had.
 spec fn has_just_its_load(before: Loads, after: Loads, id: Str, ticket: Ticket) -> Bool {
   every other: Text {
     if other == id and ticket.movement is :delivery(_, supplier, species) {
       before.row(other) is none
         and after.row(other) is some(load)
         and load.moisture is none
+        and load.agreed is none
         and load.delivery == Delivery { supplier, species, wet_kg: ticket.wet_kg, at: ticket.at }
     } else {
       is_load_kept(before, after, other)
