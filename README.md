@@ -15,6 +15,10 @@ applied when it was posted. So past hours can change, and become provisional aga
 A manager can correct a ticket or void it. The books are then as if it had been posted that way, or
 never, and every version of it stays on record, as does every result.
 
+If a sample is lost, a manager can record a moisture figure that was agreed with the supplier. It
+sets the load's dry weight, and is final in the supplier's account, unless a result comes after all.
+It isn't a result, so blends, layers and balances that have the load are still marked provisional.
+
 ## Running it
 
     stet build
@@ -56,9 +60,10 @@ The last of those prints this, on one line:
 | Scale | `POST /deliveries` | A ticket with `pile`, `supplier` and `species` |
 | Scale | `POST /transfers` | A ticket with `from_pile` and `to_pile` |
 | Scale | `POST /withdrawals` | A ticket with `pile`, for chips that are fed to the mill |
-| Lab | `GET /untested` | The loads that have no result, oldest first |
+| Lab | `GET /untested` | The loads that have no result or agreed figure, oldest first |
 | Lab | `PUT /deliveries/:ticket/moisture` | `moisture_percent` of the wet weight, 0 to 99.99 |
 | Manager | `POST /write-offs` | A ticket with `pile`, `end` (`top` or `bottom`) and `reason` |
+| Manager | `PUT /deliveries/:ticket/agreed-moisture` | `moisture_percent` and `reason`. It gets 204, or 409 `already_tested` if the load has a result |
 | Manager | `PUT /piles/:pile`, `GET /piles` | `draws_from`, which is `top` or `bottom` |
 | Manager | `GET /piles/:pile` | The pile's age profile and species mix, as a blend |
 | Manager | `GET /piles/:pile/layers` | Its layers, from the bottom up |
@@ -66,11 +71,11 @@ The last of those prints this, on one line:
 | Manager | `GET /balance`, `GET /deliveries/:ticket` | Dry weight delivered, remaining, consumed and written off, for the yard or one load |
 | Manager | `POST /tickets/:ticket/corrections` | `revision`, `reason`, and either `"void":true` or `changes` |
 | Manager | `GET /tickets/:ticket` | A ticket as it stands, with `revision` and `void`, and who first posted it: a manager's name, or `holder:` and a key's id |
-| Manager | `GET /tickets/:ticket/history` | Its versions and results, oldest first |
+| Manager | `GET /tickets/:ticket/history` | Its versions, agreed figures and results, oldest first |
 | Manager | `PUT /suppliers/:supplier`, `GET /suppliers` | `company` |
 | Manager | `POST /keys`, `GET /keys`, `DELETE /keys/:id` | `label`, `role` and, for a supplier, `supplier`. The token is shown once |
 | Manager, or that supplier | `GET /suppliers/:supplier/tonnage?from=&to=` | The dry tonnage delivered. Either time may be left out, and `to` is excluded. An empty time or an unknown name gets 400 |
-| Manager, or that supplier | `GET /suppliers/:supplier/deliveries?from=&to=` | The loads behind it, by the same rules |
+| Manager, or that supplier | `GET /suppliers/:supplier/deliveries?from=&to=` | The loads behind it, by the same rules. `agreed` says whether an item's `moisture_percent` is an agreed figure |
 | Manager, or that supplier | `GET /suppliers/:supplier/corrections` | The corrections that moved that account, oldest first |
 | Anyone | `GET /healthz` | Whether the server is ready |
 
@@ -82,12 +87,14 @@ The last of those prints this, on one line:
   and a repeat gets 200. It can get 409 `voided` or `wrong_revision`, or a ticket's errors.
 - **An item of history** has `event`, `by` and `recorded_at`. A `posted`, `corrected` or `voided` one
   adds `revision` and `details`, and the last two add `reason`. A `result` adds `moisture_percent`,
-  and has null for `by` and `recorded_at` if an earlier version of the server saved it.
+  and has null for `by` and `recorded_at` if an earlier version of the server saved it. An `agreed`
+  one adds `moisture_percent` and `reason`.
 - **An item of a supplier's corrections** has `ticket`, `recorded_at`, `before` and `after`. Those two
   have `at`, `species` and `wet_kg`, or are null where the load is void or someone else's. A
   correction that leaves them equal isn't listed.
 - **A blend's** shares and mean age go by dry weight. Its age bands start at 0, 7, 14, 30, 60 and 90
-  days, and empty ones are left out. `estimated_dry_kg` is the part that has no result yet.
+  days, and empty ones are left out. `estimated_dry_kg` is the part that has no result yet, even if
+  it has an agreed figure. In a supplier's tonnage, it's the part that has neither.
 - **A list** is `{"items":[…],"next":…}`. Pass `next` as `cursor` for the following page, and
   `limit` for up to 1,000 items.
 - **An error** is `{"error":…,"message":…}`. A ticket can get 409 `ticket_reused`, `too_little` or
@@ -126,7 +133,7 @@ NOTES.md has the open questions and the finer rules.
 
 The proofs trust the library that stores the rows, and say nothing of a request that panics or runs
 out of time or memory. They stop at the handlers: turning a request into a ticket, a correction,
-a result, a period or a list of hours, and a report or a history into JSON, is only tested.
+a result, a figure, a period or a list of hours, and a report or a history into JSON, is only tested.
 
 - **Dry weight is never lost.** It's proved that the conversion is exact, and that in every balance
   delivered equals remaining plus consumed plus written off. It's proved that the yard's balance
@@ -140,10 +147,20 @@ a result, a period or a list of hours, and a report or a history into JSON, is o
   provisional exactly when one of their loads has no result, and that its weights, shares and
   percentages are those of these chips. The order in which species and bands are listed is only
   tested, and so are the lists of a pile's layers and of the untested loads.
-- **Only the laboratory sets a load's moisture.** It's proved that no route gives or alters a result
+- **Only the laboratory gives a load a result.** It's proved that no route gives or alters a result
   unless its caller has a laboratory's key, and that a load keeps a result until it's voided. Saving a
   result is proved to give it to just that load. The routes and the rule share the function that finds
   a caller's key, which is only tested.
+- **Only a manager agrees a figure, and every figure stays on record.** It's proved that no route
+  records a figure unless its caller has a manager's role, that a load only gets one that's recorded
+  with it, and that no route removes or alters that record. A load is proved to keep its figure until
+  it's given another, has a result or is voided. Agreeing one is proved to touch no other load, ticket
+  or supplier's corrections, and to change nothing if it's refused or the load already has it. That a
+  history lists the figures, in their turn, is only tested.
+- **A result always counts over an agreed figure.** It's proved that a figure is refused with
+  `already_tested` exactly when the load has a result, that no load has both, and that a dry weight
+  goes by the result, or else the figure, or else 50%. A supplier's tonnage is proved to be provisional
+  exactly when one of its loads has neither. What their deliveries show of a figure is only tested.
 - **A late ticket redoes the draws after it.** It's proved that each draw is saved with the end that
   applied when it was posted, and that only a correction of it changes that. It's proved that a
   ticket finds every later draw in the piles that it reaches, in order. Redoing them is proved to
@@ -197,11 +214,11 @@ a result, a period or a list of hours, and a report or a history into JSON, is o
   of where their own went, or tells the laboratory a load's supplier or weight.
 
 The tests also compare the server with a model that follows every kilogram, through generated
-tickets in any order, corrections, voids, results and changes of equipment. After each the model
-starts from an empty yard, and replays the tickets as they stand, in the order of weighing. The
-tests compare the piles after each step, and after a power cut each figure of the blends, the
-balances and two suppliers' tonnages. test/year.stet posts tickets seven days late, and corrections
-from 30 days back, to the built server after a year's history.
+tickets in any order, corrections, voids, results, agreed figures and changes of equipment. After
+each the model starts from an empty yard, and replays the tickets as they stand, in the order of
+weighing. The tests compare the piles after each step, and after a power cut each figure of the
+blends, the balances and two suppliers' tonnages. test/year.stet posts tickets seven days late,
+corrections from 30 days back and an agreed figure to the built server after a year's history.
 
 ## Checking it
 
