@@ -157,10 +157,10 @@ a result, a figure, a period or a list of hours, and a report or a history into 
   it's given another, has a result or is voided. Agreeing one is proved to touch no other load, ticket
   or supplier's corrections, and to change nothing if it's refused or the load already has it. That a
   history lists the figures, in their turn, is only tested.
-- **A result always counts over an agreed figure.** It's proved that a figure is refused with
-  `already_tested` exactly when the load has a result, that no load has both, and that a dry weight
-  goes by the result, or else the figure, or else 50%. A supplier's tonnage is proved to be provisional
-  exactly when one of its loads has neither. What their deliveries show of a figure is only tested.
+- **A result always counts over an agreed figure.** It's proved that a load is refused a figure
+  exactly when it has a result, that no load has both, and that a dry weight goes by the result, or
+  else the figure, or else 50%. A supplier's tonnage is proved to be provisional exactly when one of
+  its loads has neither. A refusal's status, and what their deliveries show, are only tested.
 - **A late ticket redoes the draws after it.** It's proved that each draw is saved with the end that
   applied when it was posted, and that only a correction of it changes that. It's proved that a
   ticket finds every later draw in the piles that it reaches, in order. Redoing them is proved to
