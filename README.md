@@ -131,87 +131,88 @@ NOTES.md has the open questions and the finer rules.
 
 ## What's proved, and what isn't
 
-The proofs trust the library that stores the rows, and say nothing of a request that panics or runs
-out of time or memory. They stop at the handlers: turning a request into a ticket, a correction,
-a result, a figure, a period or a list of hours, and a report or a history into JSON, is only tested.
+*Proved* means that it holds for every input. *Checked* means that the server tests it as it runs,
+and fails the request if it doesn't hold.
 
+These gaps apply to all the rules below:
+- The proofs trust the library that stores the rows, and say nothing of a request that panics or runs
+  out of time or memory. Surviving crashes, disk faults and races is only tested.
+- Reading a request and writing its reply are only tested. That includes each refusal's status and
+  wording, signing in, finding the caller's key, and keeping each key to its own routes.
+- It's only tested that a list has all of its items, in order, and shows the right details. That goes
+  for layers, untested loads, histories, and a supplier's deliveries and corrections.
+
+The rules:
 - **Dry weight is never lost.** It's proved that the conversion is exact, and that in every balance
-  delivered equals remaining plus consumed plus written off. It's proved that the yard's balance
-  counts every load once, and that each figure is the dry weight that its name says. No route can
-  make the piles or the feed disagree with what remains or was consumed of any load.
-- **Moving chips never resets their age.** It's proved that a load has its ticket's time, and that
-  no route can pass weight from one load to another, or change that time except to what a correction
-  of the ticket says. A blend's oldest age, mean age and age bands are proved to count from it. That
-  no chips are moved or fed before their delivery is checked whenever they're moved or fed.
-- **A blend has all of its pile's or hour's chips, and no others.** That's proved, and so is that it's
-  provisional exactly when one of their loads has no result, and that its weights, shares and
-  percentages are those of these chips. The order in which species and bands are listed is only
-  tested, and so are the lists of a pile's layers and of the untested loads.
-- **Only the laboratory gives a load a result.** It's proved that no route gives or alters a result
-  unless its caller has a laboratory's key, and that a load keeps a result until it's voided. Saving a
-  result is proved to give it to just that load. The routes and the rule share the function that finds
-  a caller's key, which is only tested.
-- **Only a manager agrees a figure, and every figure stays on record.** It's proved that no route
-  records a figure unless its caller has a manager's role, that a load only gets one that's recorded
-  with it, and that no route removes or alters that record. A load is proved to keep its figure until
-  it's given another, has a result or is voided. Agreeing one is proved to touch no other load, ticket
-  or supplier's corrections, and to change nothing if it's refused or the load already has it. That a
-  history lists the figures, in their turn, is only tested.
-- **A result always counts over an agreed figure.** It's proved that a load is refused a figure
-  exactly when it has a result, that no load has both, and that a dry weight goes by the result, or
-  else the figure, or else 50%. A supplier's tonnage is proved to be provisional exactly when one of
-  its loads has neither. A refusal's status, and what their deliveries show, are only tested.
-- **A late ticket redoes the draws after it.** It's proved that each draw is saved with the end that
-  applied when it was posted, and that only a correction of it changes that. It's proved that a
-  ticket finds every later draw in the piles that it reaches, in order. Redoing them is proved to
-  change no load's delivery or result, no earlier feed, and no pile's weight but by what the ticket
-  says. That an undone draw gives back its whole weight, to its own pile, is checked on every call.
-  That each chip goes back to its own layer is only tested, and so is the outcome: that the books
-  are just as if the tickets had been posted in order.
-- **A ticket is accepted exactly when the books allow it.** It's proved that a new one is accepted
-  if its piles and supplier exist, a transfer's two piles differ, its time is from 2020 to five
-  minutes ahead, it isn't `too_late`, and, with the later draws undone, it and each of those finds
-  enough in its turn. Any other is refused, and no route can date a new ticket or load before 2020.
-  The reason for a refusal is proved to be true of the ticket. Finding the old draws behind
-  `too_late` is only tested, and so is that a late delivery never leaves a draw short. A refusal's
-  status and wording are only tested, and `over_cpu` only by slow/deep_pile.stet.
-- **A ticket moves just what it weighs.** It's proved that a draw, new or redone, takes its weight
-  from the right end of its pile, touches no layer while another is in the way, and leaves later
-  layers alone. A delivery or a transfer adds its weight to its pile, a withdrawal feeds the mill at
-  its own time, and no pile's equipment changes. Nor does any other pile, unless draws are redone.
-  This and the point above rest on the store's finding the layers that were laid by the ticket's
-  time, which is checked on every draw. The order of tickets that have the same time, and of a
-  transfer's layers, is only tested.
+  delivered equals remaining plus consumed plus written off. The yard's balance is proved to count
+  every load once, under the right headings. No route can make the piles or the feed disagree with
+  what remains or was consumed of any load.
+- **Moving chips never resets their age.** It's proved that a load has its ticket's time, that only
+  a correction of that ticket changes it, and that no weight passes from one load to another. A
+  blend's oldest age, mean age and age bands are proved to count from that time. It's checked that no
+  chips are moved or fed before their delivery.
+- **A blend has all of its pile's or hour's chips, and no others.** That's proved, and so are its
+  weights and percentages, and that it's provisional exactly when one of its loads has no result. The
+  order of its species and bands is only tested.
+- **Only the laboratory gives a load a result.** It's proved that no other key gives or alters one,
+  that a result goes to just its own load, and that a load has one from then on, until it's voided.
+- **Only a manager agrees a figure, and every figure stays on record.** Both are proved. So is that
+  a load keeps its figure until it's given another, has a result or is voided. Agreeing one is proved
+  to touch no other load, no ticket and no supplier's corrections, and to change nothing if it's
+  refused or the load already has it.
+- **A result always counts over an agreed figure.** It's proved that a dry weight goes by the result,
+  or else the figure, or else 50%. So is that a load is refused a figure exactly when it has a result,
+  and never has both. A supplier's tonnage is proved to be provisional exactly when one of its loads
+  has neither.
+- **A ticket is accepted exactly when the books allow it.** It's proved that a new ticket is accepted
+  if all of these hold, and is otherwise refused for a reason that's true:
+  - Its piles and supplier exist, and a transfer's two piles differ.
+  - Its time is from 2020 to five minutes ahead. No route can date a new ticket earlier.
+  - It isn't `too_late`. Finding the old draws that make it so is only tested.
+  - With the later draws undone, it and each of them finds enough in its turn. That a late delivery
+    always passes this is only tested.
+- **A ticket moves just what it weighs.** For a ticket that redoes no draws, it's proved that:
+  - A draw takes its weight from the right end of its pile, passes over no layer, and leaves alone
+    those that were laid after it. Finding which those are is checked.
+  - A delivery or a transfer adds its weight to its pile, and a withdrawal feeds the mill at its own
+    time.
+  - No other pile changes.
+
+  The order of tickets that have the same time, and of a transfer's layers, is only tested.
+- **A late ticket redoes the draws after it, as if all had been posted in order.** That outcome is
+  only tested, and so is that a redone draw takes from the end that applied when it was posted. It's
+  proved that this end is saved, and that a late ticket finds every later draw in the piles that it
+  reaches. It's also proved that each pile's weight changes by just what the ticket says, and that
+  earlier feed, and other loads' deliveries, results and figures, stay as they were.
 - **A ticket counts once.** It's proved that a repeated or refused ticket changes nothing, and that an
-  accepted one moves the yard's wet totals by just its weight. No route can change past feed without a
-  new ticket or a correction that reaches back to it, or change a layer without one or the other. What
-  a new ticket does is proved of `Yard.post`. For any other way in, the totals are checked on every
-  change, but the piles and ends aren't. That tickets and corrections survive crashes, disk faults and
-  races is only tested.
+  accepted one moves the yard's wet totals by just its weight, and changes no equipment. No route can
+  change a layer without a new ticket or a correction. Nor can one alter or remove what was fed,
+  unless that ticket or correction reaches back to it.
 - **A correction makes the books as if the ticket had been posted that way.** That outcome is only
-  tested, and so is when it gets `too_little` or `too_late`. It's proved that a repeated or refused
-  correction changes nothing, and that an accepted one has the next revision of a ticket that isn't
-  void, with names that exist and, if it's changed, a time that's allowed. Its load is proved to
-  match the new version and keep its result, and every other load to keep its delivery and result.
-  Its draw is proved to be saved with the new weight and piles, the right end, and its old place in
-  the order of posting. A change of supplier or species alone is proved to redo nothing. That the
-  yard's wet totals move by just the difference is checked on every change. Applying `changes` to a
-  ticket, and finding its latest version or a stored ticket's place, are only tested.
-- **Only a manager corrects a ticket, and the record is never lost.** It's proved that no route adds a
-  correction unless its caller has a manager's role, and that none removes or alters a ticket as it
-  was posted, a correction or a recorded result. Each moisture that a load gains or loses is proved to
-  be on its record. That a history lists them all, in order and with who sent each, is only tested.
-- **A correction tells a supplier only of their own loads.** It's proved that each item that's saved
-  for a supplier shows a change, with the time, species and weight of just the versions that were
-  theirs, and that each supplier whose account moves gets one. An item has no field for a pile or a
-  supplier. A page is proved to have only that supplier's items. Their order is only tested.
+  tested. So are applying `changes` to the latest version, deciding whether any chips have to move,
+  moving them, and when a correction gets `too_little` or `too_late`. It's checked that the yard's wet
+  totals move by just the difference. It's proved that:
+  - A repeated or refused correction changes nothing.
+  - An accepted one has the next revision of a ticket that isn't void, and names piles and a supplier
+    that exist. If it changes the time, the new one is allowed.
+  - A corrected load gets the new supplier, species, weight and time, and keeps its result or figure.
+    Every other load keeps all of those.
+  - If a draw is found to need moving, it's saved with its new weight and piles, and the right end.
+  - A change of supplier or species alone redoes nothing.
+- **Only a manager corrects a ticket, and the record is never lost.** It's proved that nobody else
+  adds a correction, and that no route removes or alters a posted ticket, a correction or a recorded
+  result. Every value that a load has had as its result is proved to be on record. That a retest is
+  recorded again when it goes back to an earlier value is only tested.
+- **A correction tells a supplier only of their own loads.** It's proved that a supplier is shown only
+  their own items, and that each shows a true change to the time, species or weight of a load that was
+  or became theirs. An item has no field for a pile or a supplier. That they're told of every such
+  change is only tested.
 - **A pile that holds chips is never removed.** That's proved of every route.
-- **A supplier sees only their own tonnage.** The decision on who may open a supplier's account is
-  proved. So is that each figure of a tonnage is over all of that supplier's loads in the period, and
-  no others. That no load comes twice in it, and that a page of deliveries has nobody else's, are
-  checked on every call. Signing in, keeping each key to its own routes, and the rest of a page of
-  deliveries are only tested. So is that no reply or refusal tells a supplier of another's loads or
-  of where their own went, or tells the laboratory a load's supplier or weight.
+- **A supplier sees only their own tonnage.** The decision on who may open an account is proved. So is
+  that a tonnage adds up all of that supplier's loads in the period, and no others. It's checked that
+  no load comes twice in it, and that a page of deliveries has nobody else's. It's only tested that no
+  other reply tells a supplier of another's loads or of where their own went, or tells the laboratory
+  a load's supplier or weight.
 
 The tests also compare the server with a model that follows every kilogram, through generated
 tickets in any order, corrections, voids, results, agreed figures and changes of equipment. After
