@@ -59,6 +59,15 @@ const second_data: [(Str, [u8])] = embed "../test/second_data/"
 //   W  5th  500 kg from north to the mill
 const third_data: [(Str, [u8])] = embed "../test/third_data/"
 
+// The fourth version saved these. They have the supplier alder, the pile north (drawn from the
+// top), a key for the laboratory, and these tickets from December, by a scale whose key was then
+// revoked:
+//   A  1st  1,000 kg of pine to north, agreed at 45%, and then with a result of 40%
+//   B  2nd  1,000 kg of birch to north, agreed at 45%
+//   W  3rd  500 kg from north to the mill, and then corrected to 600 kg
+//   X  4th  100 kg written off from the top of north, and then corrected to the bottom
+const fourth_data: [(Str, [u8])] = embed "../test/fourth_data/"
+
 fn with_data(files: [(Str, [u8])], scene: fn()) {
   settings: List<Text> = ["MANAGER_TOKENS=maja:{clients.manager_token}", "DATA=."]
   scenarios.run(main, settings: settings, files: files, scene)
@@ -1385,6 +1394,16 @@ test "a load that any earlier version saved can be given a figure, unless it has
     expect manager().get("/deliveries/{ticket}").json_at("balance.delivered_dry_kg") == dry_kg
     expect tickets_in_pages(lab, "/untested") == untested.filter(other => other != ticket).join(" ")
     if ticket == "B" { expect refusal(agree("A", "45")) == "409 already_tested" }
+  })
+}
+
+test "the figures and corrections that the fourth version saved are read back" {
+  with_data(fourth_data, () => {
+    expect history_of("A") == "posted 1, agreed 45.00, result 40.00"
+    expect moistures_of_alder() == "A 40.00, B 45.00 agreed"
+    expect correct("W", 2, `"wet_kg":600`).status() == 200
+    expect correct("X", 2, `"end":"bottom"`).status() == 200
+    expect layers_of("north") == "A:900 B:400"
   })
 }
 

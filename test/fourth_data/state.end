@@ -1,0 +1,2 @@
+
+2988240428 7402 18 2 3980
