@@ -1445,6 +1445,77 @@ test "whatever fails, a figure that's sent again, or races a correction, is reco
   })
 }
 
+// Each withdrawal on the refused list, as in "W:1050".
+fn refused_list() -> Text {
+  page = manager().get("/refused")
+  expect page.status() == 200
+  items = List.filled_by(page.int_at("items.size"), index => {
+    "{page.text_at("items.{index}.ticket")}:{page.int_at("items.{index}.wet_kg")}"
+  })
+
+  items.join(" ")
+}
+
+test "an hour shows the withdrawal that was refused in it, until that ticket is accepted" {
+  with_server(() => {
+    scale = set_up_yard()
+    expect deliver(scale, "A", december(1), 1_000).status() == 201
+    expect post_moisture(with_key("lab"), "A", "40").status() == 204
+    for _ in 0..2 {
+      expect refusal(withdraw(scale, "W", december(3), 1_050)) == "409 too_little"
+    }
+
+    power_loss()
+    start([])
+    feed = manager().get("/feed?from={december(3)}&hours=2")
+    expect feed.int_at("hours.0.refused_wet_kg") == 1_050
+    expect feed.int_at("hours.0.blend.wet_kg") == 0 and feed.int_at("hours.1.refused_wet_kg") == 0
+    expect manager().get("/refused").body
+      == `{"items":[{"ticket":"W","at":"2026-12-03T08:00:00.000Z","wet_kg":1050,"pile":"north"}],`
+        + `"next":null}`
+
+    expect manager().get("/tickets/W").status() == 404 and layers_of("north") == "A:1000"
+    expect withdraw(scale, "W", december(3), 1_000).status() == 201
+    expect refused_list() == "" and hour_on(3) == "600 pine, aged 2.00"
+    expect manager().get("/feed?from={december(3)}").int_at("hours.0.refused_wet_kg") == 0
+  })
+}
+
+test "a refused withdrawal is listed with its latest details, until a manager dismisses it" {
+  with_server(() => {
+    scale = set_up_yard()
+    keyed = scale.with_header("idempotency-key", "the-key-for-x")
+    expect deliver(scale, "A", december(1), 1_000).status() == 201
+    expect withdraw(scale, "W", december(5), 800).status() == 201
+    for reply in [
+      withdraw(keyed, "X", december(3), 300),
+      withdraw(scale, "Y", december(3), 2_000),
+      withdraw(scale, "Y", december(2), 1_500),
+      transfer(scale, "T", december(2), 5_000, "north", "south"),
+      write_off(manager(), "V", december(2), 5_000),
+    ] {
+      expect refusal(reply) == "409 too_little"
+    }
+
+    for ticket in ["E", "Y"] {
+      expect refusal(withdraw(scale, ticket, december(2), 1, "east")) == "422 unknown_pile"
+    }
+
+    expect refusal(withdraw(scale, "W", december(5), 5_000)) == "409 ticket_reused"
+    expect refusal(correct("W", 2, `"wet_kg":5000`)) == "409 too_little"
+    expect refused_list() == "Y:1500 X:300"
+    expect manager().get("/refused").text_at("items.0.at") == "2026-12-02T08:00:00.000Z"
+    for client in [scale, with_key("lab"), as_supplier("alder")] {
+      expect client.get("/refused").status() == 403 and client.delete("/refused/Y").status() == 403
+    }
+
+    for status in [204, 404] { expect manager().delete("/refused/Y").status() == status }
+    expect deliver(scale, "B", december(2), 100).status() == 201 and refused_list() == "X:300"
+    expect withdraw(keyed, "X", december(3), 300).status() == 201
+    expect refused_list() == "" and layers_of("north") == ""
+  })
+}
+
 fn send_ticket(scale: TestClient, number: Int) -> Reply {
   match number {
     0 => deliver(scale, "D2", february(2), 500, "south")
