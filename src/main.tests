@@ -1751,6 +1751,12 @@ test "the server agrees with that model through long runs with agreed figures" {
   compare_with_model(model.with_figures(steps, seed + 200))
 }
 
+test "the server agrees with that model through long runs with refused withdrawals" {
+  set_time_limit(120s)
+  seed = each(40..48)
+  compare_with_model(model.with_refusals(model.random_steps(seed, count: 30), seed + 100))
+}
+
 fn compare_with_model(steps: List<Step>) {
   with_server(() => {
     (scale, lab) = (set_up_yard(), with_key("lab"))
@@ -1760,6 +1766,7 @@ fn compare_with_model(steps: List<Step>) {
     for number, step in model.opening_stock + steps {
       yard.run(step, "T{number}", scale, lab)
       yard.expect_same_piles()
+      yard.expect_same_refused()
     }
 
     power_loss()

@@ -22,6 +22,8 @@ pub type Step =
   | change_equipment(Pile, from_top: Bool)
   | correct(which: u8, Edit)
   | void(which: u8)
+  | reuse_refused_id(which: u8, Day, Kg, Pile, is_delivery: Bool)
+  | dismiss(which: u8)
 
 // Only the fields that suit the ticket are sent.
 data Edit {
@@ -104,6 +106,24 @@ pub fn with_figures(steps: [Step], seed: Int) -> List<Step> {
   mixed
 }
 
+// Puts a heavy withdrawal after every second step, and often reuses or dismisses a refused one's
+// id.
+pub fn with_refusals(steps: [Step], seed: Int) -> List<Step> {
+  var rng = random.new(u64(seed)), mixed = List<Step>()
+  for index, step in steps {
+    mixed.push(step)
+    (which, day, pile) = (u8(rng.below(256)), 1 + rng.below(5), Pile.all[rng.below(3)])
+    if index % 2 == 0 { mixed.push(:withdraw(day, 9, pile)) }
+    match rng.below(8) {
+      0 => mixed.push(:dismiss(which))
+      1..=3 => mixed.push(:reuse_refused_id(which, day, 1 + rng.below(9), pile, rng.below(4) == 0))
+      else => {}
+    }
+  }
+
+  mixed
+}
+
 // `day` is when it was laid in its pile, fed or written off.
 data Kilogram { ticket: Text, species: Species, supplier: Supplier, delivered_day: Int, day: Int }
 
@@ -125,6 +145,7 @@ pub data Model {
   draws_from_top: List<Bool> = [true, false, true],
   results: Map<Text, Int> = Map(),
   figures: Map<Text, Int> = Map(),  // the last that was agreed for each load, even if it's tested
+  refused: Map<Text, Ticket> = Map(),  // the withdrawals that a manager should be shown
   // The rest is worked out afresh from the accepted tickets.
   piles: List<List<Kilogram>> = [[], [], []],  // each from its bottom up
   delivered: List<Kilogram> = [],
@@ -168,6 +189,7 @@ fn Model.replay(edit self, take accepted: List<Ticket>) -> Ticket? {
     draws_from_top: @draws_from_top,
     results: @results,
     figures: @figures,
+    refused: @refused,
   }
 
   for next in accepted.sorted_by(other => other.day) {
@@ -183,8 +205,10 @@ fn Model.post(edit self, ticket: Ticket, reply: Reply) {
   if @replay(@accepted + [ticket]) is some(short) {
     expect reply.status() == 409 and reply.text_at("error") == "too_little"
     expect reply.text_at("message").contains("weighed later") == (short.day > ticket.day)
+    if ticket.action is :draw(_, :mill) { @refused[ticket.id] = ticket }
   } else {
     expect reply.status() == 201
+    _ = @refused.swap_remove(ticket.id)
   }
 }
 
@@ -262,6 +286,10 @@ fn Model.agree(edit self, which: u8, percent: Int) {
   }
 }
 
+fn Model.refused_id(self, which: u8) -> Text? {
+  if @refused.is_empty() { none } else { @refused.keys()[Int(which) % @refused.size] }
+}
+
 fn end_name(from_top: Bool) -> Text {
   if from_top { "top" } else { "bottom" }
 }
@@ -320,6 +348,20 @@ pub fn Model.run(edit self, step: Step, ticket: Str, scale: TestClient, lab: Tes
     }
     :correct(which, change) => @correct(which, change)
     :void(which) => @correct(which, none)
+    :reuse_refused_id(which, day, kg, pile, is_delivery) => {
+      again: Step = if is_delivery {
+        :deliver(day, kg, pile, :pine, :alder)
+      } else {
+        :withdraw(day, kg, pile)
+      }
+
+      @run(again, @refused_id(which) else ticket, scale, lab)
+    }
+    :dismiss(which) => {
+      id = @refused_id(which) else ticket
+      expect manager().delete("/refused/{id}").status()
+        == if @refused.swap_remove(id) is none { 404 } else { 204 }
+    }
   }
 }
 
@@ -400,6 +442,15 @@ pub fn Model.expect_same_piles(self) {
   }
 }
 
+pub fn Model.expect_same_refused(self) {
+  items = @refused.values().sorted_by(ticket => (ticket.day, ticket.id[..])).map(ticket => {
+    weighing = json.object().put("ticket", ticket.id).put("at", midnight(ticket.day))
+    weighing.put("wet_kg", ticket.kg).put("pile", ticket.pile.name).finish()
+  })
+
+  expect manager().get("/refused").json_at("items") == "[{items.join(",")}]"
+}
+
 data Listed is json.Json { ticket: Text }
 data Listing is json.Json { items: List<Listed> }
 
@@ -439,8 +490,11 @@ pub fn Model.expect_same_reports(self, lab: TestClient) {
   }
 
   for day in 1..=5 {
-    expect manager().get("/feed?from={midnight(day)}&hours=1").json_at("hours.0.blend")
+    feed = manager().get("/feed?from={midnight(day)}&hours=1")
+    expect feed.json_at("hours.0.blend")
       == @blend(@fed.filter(kilogram => kilogram.day == day), days_ago(day))
+    expect feed.int_at("hours.0.refused_wet_kg")
+      == @refused.values().filter(ticket => ticket.day == day).sum(ticket => ticket.kg)
   }
 
   expect manager().get("/balance").body == @balance(_ => true)
