@@ -24,6 +24,7 @@
 14. No correction tells a supplier of another's loads, or where their own went.
 15. Only a manager agrees a moisture figure, and every figure stays in the ticket's history.
 16. A laboratory's result always counts over an agreed figure.
+17. A refused withdrawal moves no chips.
 
 ## Other rules
 - Every pile, hour and balance is as if the accepted tickets had been posted in the order of their
@@ -33,6 +34,11 @@
 - A new draw gets `too_little` exactly when, in that order, it or an accepted draw would find too
   little. All of it is refused, and its id stays free, so it can be sent again once the gate's
   tickets are in.
+- A withdrawal that gets `too_little` is listed as refused, with the details that were last refused
+  that way, even if it was a later draw that would be short. A refused transfer, write-off or
+  correction isn't. It stays until any ticket with its id is accepted, or a manager dismisses it, and
+  comes back if it's refused again. It doesn't make its hour provisional.
+- If a refused withdrawal can't be listed, as on a full disk, the scale gets that error, and not 409.
 - A draw keeps the end that its pile had when the draw was posted, even if it was weighed before the
   equipment changed. Changing equipment rewrites no hour. If a correction gives a draw another pile
   to draw from, it goes by that pile's present equipment. A write-off always goes by its `end`.

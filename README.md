@@ -12,6 +12,10 @@ The books follow the order of weighing. When a ticket comes late, the later draw
 from any that those transfer to, are undone and then done again after it, each from the end that
 applied when it was posted. So past hours can change, and become provisional again.
 
+A withdrawal that's heavier than the books allow, as after rain, is refused and moves no chips. But
+it's listed for managers, and its hour shows its weight as `refused_wet_kg`, until its ticket is
+accepted or a manager dismisses it.
+
 A manager can correct a ticket or void it. The books are then as if it had been posted that way, or
 never, and every version of it stays on record, as does every result.
 
@@ -51,7 +55,7 @@ The last of those prints this, on one line:
     {"hours":[{"start":"2026-12-11T08:00:00.000Z","blend":{"provisional":false,"wet_kg":12000,
     "dry_kg":6300.0000,"estimated_dry_kg":0.0000,"mean_age_days":10.02,"oldest_age_days":10.02,
     "species":[{"species":"pine","dry_kg":6300.0000,"percent":100.00}],
-    "ages":[{"from_days":7,"dry_kg":6300.0000,"percent":100.00}]}}]}
+    "ages":[{"from_days":7,"dry_kg":6300.0000,"percent":100.00}]},"refused_wet_kg":0}]}
 
 ## Routes
 
@@ -67,7 +71,8 @@ The last of those prints this, on one line:
 | Manager | `PUT /piles/:pile`, `GET /piles` | `draws_from`, which is `top` or `bottom` |
 | Manager | `GET /piles/:pile` | The pile's age profile and species mix, as a blend |
 | Manager | `GET /piles/:pile/layers` | Its layers, from the bottom up |
-| Manager | `GET /feed?from=&hours=` | A blend for each hour from `from`: 24 by default, 744 at most |
+| Manager | `GET /feed?from=&hours=` | A `blend` and `refused_wet_kg` for each hour from `from`: 24 by default, 744 at most |
+| Manager | `GET /refused`, `DELETE /refused/:ticket` | The withdrawals that got `too_little`, each with `ticket`, `at`, `wet_kg` and `pile`, by `at` and then id. Dismissing one gets 204, or 404 if it isn't listed |
 | Manager | `GET /balance`, `GET /deliveries/:ticket` | Dry weight delivered, remaining, consumed and written off, for the yard or one load |
 | Manager | `POST /tickets/:ticket/corrections` | `revision`, `reason`, and either `"void":true` or `changes` |
 | Manager | `GET /tickets/:ticket` | A ticket as it stands, with `revision` and `void`, and who first posted it: a manager's name, or `holder:` and a key's id |

@@ -439,7 +439,12 @@ test "a late draw is refused if it or a later one would find too little, and is 
       refusal = withdraw(scale, "W5", december(5), wet_kg, "south")
       expect refusal.status() == 409 and refusal.text_at("error") == "too_little"
       expect refusal.text_at("message").contains(reason)
-      expect paths.map(path => manager().get(path).body) == reports
+
+      // The feed gains the refused weight, and nothing else changes.
+      listed = "\"refused_wet_kg\":{wet_kg}}"
+      expect paths.map(path => manager().get(path).body.replace(listed, `"refused_wet_kg":0}`))
+        == reports
+      expect manager().get("/feed?from={december(5)}").int_at("hours.0.refused_wet_kg") == wet_kg
     }
 
     expect withdraw(scale, "W5", december(5), 500, "south").status() == 201
@@ -1565,6 +1570,7 @@ fn set_up_supplier(name: Str) -> Customer {
 
   expect deliver(scale, "{name}-6", february(5), 9, supplier: name).status() == 201
   expect void("{name}-6", 2).status() == 201
+  expect withdraw(scale, "{name}-7", february(6), 999).status() == 409
   spare_key = clients.issue_supplier_key(name)
   spare = bearer("{name}-spare", spare_key.text_at("token"))
   Customer {

@@ -74,6 +74,12 @@ fn parts_fed(yard: Yard, start: Moment) -> List<Part> {
   rows.map((((at, _), portion)) => part_at(yard, portion, at))
 }
 
+// The wet weight of the withdrawals in the hour from `start` that are listed as refused.
+pub fn refused_in_hour(yard: Yard, start: Moment) -> Int {
+  listed = yard.refused.all_by(it => it.at).from(start).before(start + 1h).values()
+  listed.sum(withdrawal => Int(withdrawal.wet_kg))
+}
+
 // Covers every load that was ever delivered.
 pub fn yard_balance(yard: Yard) -> Balance {
   claim result.is_of(yard.loads.contents())

@@ -10,7 +10,7 @@ import ./changes { Changes }
 import ./loads { WetKg }
 import ./names { Label, Name, TicketId }
 import ./state { database, State }
-import ./yard { Amendment, End, Movement, Refusal, Ticket }
+import ./yard { Amendment, End, Movement, Refusal, Refused, Ticket }
 
 pub fn add_routes(edit router: http.Router<Text>) {
   router.write("POST /deliveries", deliver)
@@ -61,7 +61,16 @@ fn withdraw(scale: Scale, request: Request, new: NewWithdrawal) -> Response {
   movement = Movement.withdrawal(pile: new.pile)
   database.write(request, scale.caller, (state, tx) => {
     post(edit state, tx, new.ticket, Ticket { at: new.at, wet_kg: new.wet_kg, movement })
-  })
+  }) catch e {
+    // This is a change of its own, since a write that's saved uses up its idempotency key, and a
+    // retry has to be judged afresh. If it fails, the scale gets that failure and not the 409.
+    if e.client_code() == "too_little" {
+      refused = Refused { at: new.at, wet_kg: new.wet_kg, pile: new.pile }
+      database.change(scale.caller, (state, _) => state.yard.list_refused(new.ticket, refused))
+    }
+
+    fail e
+  }
 }
 
 data NewWriteOff is Json {

@@ -1,5 +1,5 @@
 // The yard's books. Other modules can read the tables, and only this one can change them.
-part agreements, correct, notices, redo, redo_terms, results, stored
+part agreements, correct, notices, redo, redo_terms, refused, results, stored
 
 import json { Json }
 import server/store
@@ -147,6 +147,8 @@ pub type Yard {
   pub readonly postings: store.Table<Text, Posting, store.InMemory, PostingIndexes> = store.Table(),
   pub readonly corrections: Corrections = store.Table(),
   pub readonly notices: Notices = store.Table(),
+  // By the id that each was sent with.
+  pub readonly refused: store.Table<Text, Refused, store.InMemory, RefusedIndexes> = store.Table(),
   pub readonly loads: Loads = store.Table(),
   // Each load's results, numbered from 0.
   pub readonly readings: store.Table<(Text, Int), Reading> = store.Table(),
@@ -451,6 +453,7 @@ pub fn Yard.post(edit self, id: TicketId, ticket: Ticket, posted_by: Str, now: M
     serial,
   })
 
+  books.refused.remove(id)
   self = books
   :posted
 }

@@ -149,14 +149,17 @@ test "an old load is too late if an old draw with its time wasn't posted before 
 
 // The tests below break each of `State.rules` on purpose. They're here since no other module can.
 
+fn too_heavy() -> Refused { Refused { at: day(4), wet_kg: 31, pile: "top" } }
+
 // The stocked yard, with a withdrawal, a result for top-2, an agreed figure for bottom-3, a
-// correction of top-3 and a key of each kind.
+// correction of top-3, a refused withdrawal and a key of each kind.
 fn stocked_state() -> State {
   var state = State { yard: stocked_yard() }
   state.yard.post_ticket("fed", 3, 1, :withdrawal("bottom"))
   state.yard.post_result("top-2", 40)
   state.yard.agree("bottom-3", 40)
   state.yard.amend("top-3", Changes { species: "fir" })
+  state.yard.list_refused("heavy", too_heavy())
   for (id, holder) in [("scale", Holder.scale), ("lab", :lab), ("alder", :supplier("alder"))] {
     state.keys.insert(id, ApiKey { label: "A key", holder, hash: id, issued_by: "maja" })
   }
@@ -397,4 +400,21 @@ test "chips can't change piles, or places in one, without a ticket" {
     portion = yard.lift(one_kg())
     yard.lay((pile, day(4), 99, 0), portion)
   }) == "no layer changes without a ticket or a correction"
+}
+
+test "a ticket can't be both accepted and listed as refused" {
+  rule = "no accepted ticket is listed as refused"
+  expect broken_rule(yard => yard.list_refused("fed", too_heavy())) is none
+  expect broken_rule(yard => yard.refused.put("fed", too_heavy())) == rule
+  expect broken_rule(yard => {
+    yard.post_ticket("heavy", 4, 30, :withdrawal("top"))
+    yard.refused.put("heavy", too_heavy())
+  }) == rule
+}
+
+test "a refused withdrawal stays listed until its id is accepted, or a manager dismisses it" {
+  expect broken_rule(yard => yard.post_ticket("heavy", 4, 30, :withdrawal("top"))) is none
+  expect broken_by_manager(yard => yard.dismiss_refused("heavy")) is none
+  expect broken_rule(yard => yard.dismiss_refused("heavy"))
+    == "only a manager dismisses a refused withdrawal"
 }
