@@ -1521,6 +1521,71 @@ test "a refused withdrawal is listed with its latest details, until a manager di
   })
 }
 
+test "an hour totals just its own refused withdrawals, which are paged by time and then id" {
+  with_server(() => {
+    scale = set_up_yard()
+    for (ticket, at, wet_kg) in [
+      ("A", "2026-12-03T09:00:00Z", 1),
+      ("D", "2026-12-03T08:59:59.999999Z", 100_000_000),
+      ("C", december(3), 100_000_000),
+      ("B", december(3), 20),
+      ("E", "2026-12-03T07:59:59.999999Z", 300),
+    ] {
+      expect refusal(withdraw(scale, ticket, at, wet_kg)) == "409 too_little"
+    }
+
+    expect tickets_in_pages(manager(), "/refused") == "E B C D A"
+    feed = manager().get("/feed?from={december(3)}&hours=3")
+    expect List.filled_by(3, hour => feed.int_at("hours.{hour}.refused_wet_kg"))
+      == [200_000_020, 1, 0]
+  })
+}
+
+test "a dismissed withdrawal comes back if it's refused again, and leaves for any kind of ticket" {
+  with_server(() => {
+    scale = set_up_yard()
+    expect deliver(scale, "A", december(1), 1_000).status() == 201
+    expect withdraw(scale, "W", december(3), 1_050).status() == 409
+    expect manager().delete("/refused/W").status() == 204
+    expect withdraw(scale, "W", december(3), 1_050).status() == 409 and refused_list() == "W:1050"
+    reply = match each(0..3) {
+      0 => deliver(scale, "W", december(2), 1)
+      1 => transfer(scale, "W", december(2), 1, "north", "south")
+      else => write_off(manager(), "W", december(2), 1)
+    }
+
+    expect reply.status() == 201 and refused_list() == ""
+    expect void("W", 2).status() == 201 and refused_list() == ""
+  })
+}
+
+test "a ticket that's accepted while its id is being refused isn't left on the list" {
+  with_server(() => {
+    scale = set_up_yard()
+    expect deliver(scale, "A", december(1), 1_000).status() == 201
+    statuses = simulate(only: [], () => {
+      tasks.map_index(3, i => withdraw(scale, "W", december(3), 1_001 - i % 2).status())
+    })
+
+    expect statuses == [409, 201, 409] and refused_list() == "" and layers_of("north") == ""
+  })
+}
+
+test "whatever fails, a withdrawal that got too_little is listed, and has moved no chips" {
+  with_server(() => {
+    scale = set_up_yard()
+    expect deliver(scale, "A", december(1), 1_000).status() == 201
+    replies = simulate(() => tasks.map_index(2, i => withdraw(scale, "W{i}", december(3), 1_050)))
+    power_loss()
+    start([])
+    for i, reply in replies {
+      if reply.end is :status(409) { expect refused_list().contains("W{i}:1050") }
+    }
+
+    expect layers_of("north") == "A:1000"
+  })
+}
+
 fn send_ticket(scale: TestClient, number: Int) -> Reply {
   match number {
     0 => deliver(scale, "D2", february(2), 500, "south")
