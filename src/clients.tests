@@ -105,6 +105,14 @@ pub fn agree(ticket: Str, percent: Str, reason: Str = "lost") -> Reply {
   manager().put("/deliveries/{ticket}/agreed-moisture", body.finish())
 }
 
+pub fn retract_result(client: TestClient, ticket: Str) -> Reply {
+  client.delete("/deliveries/{ticket}/moisture")
+}
+
+pub fn retract_figure(client: TestClient, ticket: Str) -> Reply {
+  client.delete("/deliveries/{ticket}/agreed-moisture")
+}
+
 // `changes` is the members of a JSON object.
 pub fn correct(ticket: Str, revision: Int, changes: Str, reason: Str = "typo") -> Reply {
   body =

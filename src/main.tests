@@ -8,7 +8,8 @@ import server/scenarios { Reply, TestClient, anonymous, power_loss, start, wait 
 import server/two_worlds
 import ./clients {
   add_supplier, agree, as_supplier, bearer, correct, december, deliver, february, manager,
-  post_moisture, set_up_yard, transfer, void, with_key, withdraw, write_off,
+  post_moisture, retract_figure, retract_result, set_up_yard, transfer, void, with_key, withdraw,
+  write_off,
 }
 import ./model { Model, Step }
 
@@ -267,8 +268,11 @@ fn history_of(ticket: Str) -> Text {
     page = manager().get("/tickets/{ticket}/history?limit=2&cursor={cursor}")
     for i in 0..page.int_at("items.size") {
       event = page.text_at("items.{i}.event")
-      field = if event is "result" | "agreed" { "moisture_percent" } else { "revision" }
-      events.push("{event} {page.json_at("items.{i}.{field}")}")
+      events.push(match event {
+        "result_retracted" | "agreed_retracted" => event
+        "result" | "agreed" => "{event} {page.json_at("items.{i}.moisture_percent")}"
+        else => "{event} {page.json_at("items.{i}.revision")}"
+      })
     }
 
     if page.json_at("next") == "null" { return events.join(", ") }
@@ -1447,6 +1451,90 @@ test "whatever fails, a figure that's sent again, or races a correction, is reco
     expect dry_kg_of("alder") == "1100.0000"
     expect history_of("A") is "posted 1, agreed 45.00, corrected 2"
       | "posted 1, corrected 2, agreed 45.00"
+  })
+}
+
+test "a result that's taken back leaves its load untested, and stays in its history" {
+  with_server(() => {
+    (scale, lab) = (set_up_yard(), with_key("lab"))
+    expect deliver(scale, "A", december(1), 1_000).status() == 201
+    expect post_moisture(lab, "A", "40").status() == 204
+    expect withdraw(scale, "W", december(3), 500).status() == 201
+    for client in [manager(), scale, as_supplier("alder")] {
+      expect retract_result(client, "A").status() == 403
+    }
+
+    feed = "/feed?from={december(3)}"
+    expect hour_on(3) == "300 pine, aged 2.00"
+    expect manager().get(feed).json_at("hours.0.blend.provisional") == "false"
+    for _ in 0..2 { expect retract_result(lab, "A").status() == 204 }
+    expect hour_on(3) == "250 pine, aged 2.00"
+    expect manager().get(feed).json_at("hours.0.blend.provisional") == "true"
+    expect tickets_in_pages(lab, "/untested") == "A" and dry_kg_of("alder") == "500.0000"
+    tonnage = "/suppliers/alder/tonnage"
+    expect manager().get(tonnage).json_at("estimated_dry_kg") == "500.0000"
+    expect agree("A", "45").status() == 204 and dry_kg_of("alder") == "550.0000"
+    expect manager().get(tonnage).json_at("provisional") == "false"
+    expect post_moisture(lab, "A", "40").status() == 204
+    expect manager().get("/tickets/A").int_at("revision") == 1
+    expect corrections_of("alder").is_empty()
+    expect history_of("A") == "posted 1, result 40.00, result_retracted, agreed 45.00, result 40.00"
+    history = manager().get("/tickets/A/history")
+    expect history.text_at("items.2.by") == history.text_at("items.1.by")
+    expect history.text_at("items.2.recorded_at").starts_with("2027-03-01T09")
+  })
+}
+
+test "only a manager takes back a figure, and taking back what a load hasn't got changes nothing" {
+  with_server(() => {
+    (scale, lab) = (set_up_yard(), with_key("lab"))
+    expect deliver(scale, "B", december(1), 1_000).status() == 201
+    expect agree("B", "45").status() == 204
+    for client in [lab, scale, as_supplier("alder")] {
+      expect retract_figure(client, "B").status() == 403
+    }
+
+    expect retract_result(lab, "B").status() == 204 and dry_kg_of("alder") == "550.0000"
+    expect retract_figure(manager(), "B").status() == 204 and dry_kg_of("alder") == "500.0000"
+    expect manager().get("/suppliers/alder/tonnage").json_at("provisional") == "true"
+    expect tickets_in_pages(lab, "/untested") == "B"
+    expect agree("B", "45").status() == 204 and post_moisture(lab, "B", "40").status() == 204
+    expect retract_figure(manager(), "B").status() == 204 and dry_kg_of("alder") == "600.0000"
+    expect retract_result(lab, "B").status() == 204
+    power_loss()
+    start([])
+    expect dry_kg_of("alder") == "500.0000"
+    expect history_of("B")
+      == "posted 1, agreed 45.00, agreed_retracted, agreed 45.00, result 40.00, result_retracted"
+    expect manager().get("/tickets/B/history").text_at("items.2.by") == "maja"
+
+    expect void("B", 2).status() == 201 and deliver(scale, "C", december(1), 9).status() == 201
+    expect withdraw(scale, "W", december(2), 1).status() == 201
+    for ticket in ["B", "Z", "W"] {
+      expect retract_result(lab, ticket).status() == 404
+      expect retract_figure(manager(), ticket).status() == 404
+    }
+  })
+}
+
+test "a result that any earlier version saved can be taken back, and stays in the history" {
+  (files, ticket, history) = each(
+    (second_data, "E1", "posted 1, result 45.00"),  // The first version saved this one.
+    (second_data, "A", "posted 1, result 40.00"),
+    (third_data, "A", "posted 1, result 40.00"),
+    (fourth_data, "A", "posted 1, agreed 45.00, result 40.00"),
+  )
+
+  with_data(files, () => {
+    lab = with_key("lab")
+    result = manager().get("/tickets/{ticket}/history").json_at("items.1")
+    expect retract_result(lab, ticket).status() == 204
+    power_loss()
+    start([])
+    expect tickets_in_pages(lab, "/untested").words().has(ticket)
+    expect manager().get("/tickets/{ticket}/history").json_at("items.1") == result
+    expect agree(ticket, "41").status() == 204 and post_moisture(lab, ticket, "40").status() == 204
+    expect history_of(ticket) == "{history}, result_retracted, agreed 41.00, result 40.00"
   })
 }
 
