@@ -1916,6 +1916,12 @@ test "the server agrees with that model through long runs with refused withdrawa
   compare_with_model(model.with_refusals(model.random_steps(seed, count: 30), seed + 100))
 }
 
+test "the server agrees with that model through long runs with results and figures taken back" {
+  set_time_limit(120s)
+  seed = each(50..58)
+  compare_with_model(model.with_retractions(model.random_steps(seed, count: 40), seed + 100))
+}
+
 fn compare_with_model(steps: List<Step>) {
   with_server(() => {
     (scale, lab) = (set_up_yard(), with_key("lab"))
@@ -1934,5 +1940,6 @@ fn compare_with_model(steps: List<Step>) {
     // A wait is in whole milliseconds, and could otherwise end just before a band's edge.
     wait(model.report_time() + 1ms - Clock.now())
     yard.expect_same_reports(lab)
+    yard.expect_same_records()
   })
 }

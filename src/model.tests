@@ -19,6 +19,8 @@ pub type Step =
   | write_off(Day, Kg, Pile, from_top: Bool)
   | test_load(which: u8, MoisturePercent)
   | agree(which: u8, MoisturePercent)
+  | retract_result(which: u8)
+  | retract_figure(which: u8)
   | change_equipment(Pile, from_top: Bool)
   | correct(which: u8, Edit)
   | void(which: u8)
@@ -27,13 +29,13 @@ pub type Step =
 
 // Only the fields that suit the ticket are sent.
 data Edit {
-  day: Day?,
-  kg: Kg?,
-  pile: Pile?,
-  to_pile: Pile?,
-  species: Species?,
-  supplier: Supplier?,
-  from_top: Bool?,
+  day: Day? = none,
+  kg: Kg? = none,
+  pile: Pile? = none,
+  to_pile: Pile? = none,
+  species: Species? = none,
+  supplier: Supplier? = none,
+  from_top: Bool? = none,
 }
 
 // The piles start with some chips, so that most generated draws have something to take.
@@ -106,6 +108,25 @@ pub fn with_figures(steps: [Step], seed: Int) -> List<Step> {
   mixed
 }
 
+// After each step, one of two loads is tested, agreed or corrected, or has something taken back. So
+// their histories get long, and have each kind of item after each other kind.
+pub fn with_retractions(steps: [Step], seed: Int) -> List<Step> {
+  var rng = random.new(u64(seed)), mixed = List<Step>()
+  for step in steps {
+    mixed.push(step)
+    (which, percent) = (u8(2 * rng.below(2)), 40 + 5 * rng.below(2))
+    mixed.push(match rng.below(9) {
+      0 | 1 => :test_load(5 * which, percent)
+      2 | 3 => :agree(which, percent)
+      4 | 5 => :retract_result(which)
+      6 | 7 => :retract_figure(which)
+      else => :correct(which, Edit { species: :birch })
+    })
+  }
+
+  mixed
+}
+
 // Puts a heavy withdrawal after every second step, and often reuses or dismisses a refused one's
 // id.
 pub fn with_refusals(steps: [Step], seed: Int) -> List<Step> {
@@ -146,6 +167,8 @@ pub data Model {
   results: Map<Text, Int> = Map(),
   figures: Map<Text, Int> = Map(),  // the last that was agreed for each load, even if it's tested
   refused: Map<Text, Ticket> = Map(),  // the withdrawals that a manager should be shown
+  // each ticket's id with an item of its history, as they happened
+  events: List<(Text, Text)> = [],
   // The rest is worked out afresh from the accepted tickets.
   piles: List<List<Kilogram>> = [[], [], []],  // each from its bottom up
   delivered: List<Kilogram> = [],
@@ -190,6 +213,7 @@ fn Model.replay(edit self, take accepted: List<Ticket>) -> Ticket? {
     results: @results,
     figures: @figures,
     refused: @refused,
+    events: @events,
   }
 
   for next in accepted.sorted_by(other => other.day) {
@@ -209,6 +233,7 @@ fn Model.post(edit self, ticket: Ticket, reply: Reply) {
   } else {
     expect reply.status() == 201
     _ = @refused.swap_remove(ticket.id)
+    @events.push((ticket.id, "posted"))
   }
 }
 
@@ -269,6 +294,7 @@ fn Model.correct(edit self, which: u8, change: Edit?) {
     expect reply.status() == 409 and reply.text_at("error") == "too_little"
   } else {
     expect reply.status() == 201
+    @events.push((was.id, if change is none { "voided" } else { "corrected" }))
   }
 }
 
@@ -282,8 +308,32 @@ fn Model.agree(edit self, which: u8, percent: Int) {
     expect reply.status() == 409 and reply.text_at("error") == "already_tested"
   } else {
     expect reply.status() == 204
+    if @figures.get(ticket.id) != percent { @events.push((ticket.id, "agreed")) }
     @figures[ticket.id] = percent
   }
+}
+
+// The laboratory takes back a result, and a manager a figure. This too may pick any ticket.
+fn Model.retract(edit self, which: u8, is_result: Bool, lab: TestClient) {
+  ticket = @accepted[Int(which) % @accepted.size]
+  id = ticket.id
+  reply = if is_result {
+    clients.retract_result(lab, id)
+  } else {
+    clients.retract_figure(manager(), id)
+  }
+
+  if ticket.is_void or ticket.action is not :lay(_) {
+    expect reply.status() == 404
+    return
+  }
+
+  expect reply.status() == 204
+  has_figure = @figures.has(id) and not @results.has(id)
+  if not (if is_result { @results.has(id) } else { has_figure }) { return }
+  _ = @results.swap_remove(id)
+  _ = @figures.swap_remove(id)
+  @events.push((id, if is_result { "result_retracted" } else { "agreed_retracted" }))
 }
 
 fn Model.refused_id(self, which: u8) -> Text? {
@@ -338,10 +388,13 @@ pub fn Model.run(edit self, step: Step, ticket: Str, scale: TestClient, lab: Tes
     }
     :test_load(which, percent) => if not @delivered.is_empty() {
       tested = @delivered[Int(which) % @delivered.size].ticket
+      if @results.get(tested) != percent { @events.push((tested, "result")) }
       @results[tested] = percent
       expect clients.post_moisture(lab, tested, "{percent}").status() == 204
     }
     :agree(which, percent) => @agree(which, percent)
+    :retract_result(which) => @retract(which, true, lab)
+    :retract_figure(which) => @retract(which, false, lab)
     :change_equipment(pile, from_top) => {
       @draws_from_top[Int(pile)] = from_top
       clients.add_pile(pile.name, end_name(from_top))
@@ -481,6 +534,17 @@ fn Model.expect_account(self, client: TestClient, supplier: Supplier, query: Str
       + "\"wet_kg\":{chips.size},\"dry_kg\":{@dry_text(chips)},"
       + "\"estimated_dry_kg\":{@dry_text(@unsettled(chips))},"
       + "\"dry_tonnes\":{dry_kg / 1_000}.{(dry_kg % 1_000).zero_pad(3)}}"
+}
+
+data Event is json.Json { event: Text }
+data History is json.Json { items: List<Event> }
+
+pub fn Model.expect_same_records(self) {
+  for ticket in @accepted {
+    history = json.decode<History>(manager().get("/tickets/{ticket.id}/history").body)
+    expect history.items.map(item => item.event)
+      == @events.filter(event => event.0 == ticket.id).map(event => event.1)
+  }
 }
 
 // Call this at `report_time`.
