@@ -1,9 +1,7 @@
 # Notes
 
 ## Open questions about the spec
-- **Should an agreed figure be final in the managers' reports too?** It was only asked for in a
-  supplier's account, and rule 3 goes by results. So a blend, a layer or a balance that has such a
-  load uses the figure, but stays provisional until a result comes, which may be never.
+None.
 
 ## Rules that must always hold
 1. Dry kilograms delivered equal those remaining plus those consumed or written off.
@@ -12,8 +10,8 @@
 4. Chips leave a pile from the end that its equipment draws from, and only if they were there.
 5. A ticket that was accepted counts exactly once unless it's void, however often it's sent.
 6. A supplier sees their own tonnage, and nobody else's.
-7. Only the laboratory gives a load a moisture result or alters one, and a result is never dropped.
-   A void load's stays in its history.
+7. Only the laboratory gives a load a moisture result or alters one, and a result is never dropped
+   unless it's taken back. A void load's stays in its history.
 8. Chips move only by a ticket, which moves what it weighs between just the places that it names.
 9. A pile that holds chips is never removed.
 10. The books follow the order in which chips were weighed, however late a ticket is posted.
@@ -25,6 +23,8 @@
 15. Only a manager agrees a moisture figure, and every figure stays in the ticket's history.
 16. A laboratory's result always counts over an agreed figure.
 17. A refused withdrawal moves no chips.
+18. Only the laboratory takes back a result, and only a manager a figure. What's taken back stays in
+    the history.
 
 ## Other rules
 - Every pile, hour and balance is as if the accepted tickets had been posted in the order of their
@@ -66,13 +66,18 @@
 - A result for a delivery that's void, or hasn't been posted, gets 404. The latest result counts,
   and one that's equal to it isn't recorded.
 - An agreed figure isn't a result. It sets every dry weight of its load, takes the load off the
-  untested list, and is final in the supplier's tonnage and deliveries. But the load still counts in a
-  blend's `estimated_dry_kg`, and `GET /deliveries/:ticket` has null for its `moisture_percent`.
+  untested list, and is final in the supplier's tonnage and deliveries. But blends, layers and
+  balances stay provisional, the load still counts in a blend's `estimated_dry_kg`, and
+  `GET /deliveries/:ticket` has null for its `moisture_percent`.
 - A different figure replaces a load's agreed one. The one that it has now changes nothing, whatever
-  its reason. A figure can't be withdrawn.
+  its reason.
 - A result that comes after a figure is recorded, even if it's equal, and the load is no longer agreed.
 - A figure's refusals come in this order: 400 for its body, 404, and `already_tested`, which a load
   with a result gets even for the figure that it once had.
+- A load whose result or figure is taken back has neither, whatever it had earlier, and may be given
+  either again. That's no revision, and isn't among its supplier's corrections.
+- Taking back what a load hasn't got changes nothing, and gets 204. A figure that a result has
+  replaced is no longer there to take back. An unknown or void ticket, or a draw, gets 404.
 - Chips keep their load's moisture, which is estimated at 50% until it has a result or an agreed
   figure. If rain makes a pile heavier than its books, the draw that would overdraw it is refused. If
   it dries, a manager writes off what's left on the books.

@@ -23,6 +23,9 @@ If a sample is lost, a manager can record a moisture figure that was agreed with
 sets the load's dry weight, and is final in the supplier's account, unless a result comes after all.
 It isn't a result, so blends, layers and balances that have the load are still marked provisional.
 
+A result or a figure that went to the wrong load can be taken back, by the laboratory or a manager
+respectively. The load is then untested again, and its history keeps what it had.
+
 ## Running it
 
     stet build
@@ -66,8 +69,10 @@ The last of those prints this, on one line:
 | Scale | `POST /withdrawals` | A ticket with `pile`, for chips that are fed to the mill |
 | Lab | `GET /untested` | The loads that have no result or agreed figure, oldest first |
 | Lab | `PUT /deliveries/:ticket/moisture` | `moisture_percent` of the wet weight, 0 to 99.99 |
+| Lab | `DELETE /deliveries/:ticket/moisture` | Takes back the load's result. It gets 204, even if there's none |
 | Manager | `POST /write-offs` | A ticket with `pile`, `end` (`top` or `bottom`) and `reason` |
 | Manager | `PUT /deliveries/:ticket/agreed-moisture` | `moisture_percent` and `reason`. It gets 204, or 409 `already_tested` if the load has a result |
+| Manager | `DELETE /deliveries/:ticket/agreed-moisture` | Takes back the load's figure. It gets 204, even if there's none |
 | Manager | `PUT /piles/:pile`, `GET /piles` | `draws_from`, which is `top` or `bottom` |
 | Manager | `GET /piles/:pile` | The pile's age profile and species mix, as a blend |
 | Manager | `GET /piles/:pile/layers` | Its layers, from the bottom up |
@@ -76,7 +81,7 @@ The last of those prints this, on one line:
 | Manager | `GET /balance`, `GET /deliveries/:ticket` | Dry weight delivered, remaining, consumed and written off, for the yard or one load |
 | Manager | `POST /tickets/:ticket/corrections` | `revision`, `reason`, and either `"void":true` or `changes` |
 | Manager | `GET /tickets/:ticket` | A ticket as it stands, with `revision` and `void`, and who first posted it: a manager's name, or `holder:` and a key's id |
-| Manager | `GET /tickets/:ticket/history` | Its versions, agreed figures and results, oldest first |
+| Manager | `GET /tickets/:ticket/history` | Its versions, agreed figures, results and retractions, oldest first |
 | Manager | `PUT /suppliers/:supplier`, `GET /suppliers` | `company` |
 | Manager | `POST /keys`, `GET /keys`, `DELETE /keys/:id` | `label`, `role` and, for a supplier, `supplier`. The token is shown once |
 | Manager, or that supplier | `GET /suppliers/:supplier/tonnage?from=&to=` | The dry tonnage delivered. Either time may be left out, and `to` is excluded. An empty time or an unknown name gets 400 |
@@ -93,7 +98,7 @@ The last of those prints this, on one line:
 - **An item of history** has `event`, `by` and `recorded_at`. A `posted`, `corrected` or `voided` one
   adds `revision` and `details`, and the last two add `reason`. A `result` adds `moisture_percent`,
   and has null for `by` and `recorded_at` if an earlier version of the server saved it. An `agreed`
-  one adds `moisture_percent` and `reason`.
+  one adds `moisture_percent` and `reason`. A `result_retracted` or `agreed_retracted` adds nothing.
 - **An item of a supplier's corrections** has `ticket`, `recorded_at`, `before` and `after`. Those two
   have `at`, `species` and `wet_kg`, or are null where the load is void or someone else's. A
   correction that leaves them equal isn't listed.

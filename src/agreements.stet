@@ -2,13 +2,14 @@
 // lost. A load only has the latest, and only until it has a result.
 part of yard
 
-// `revision` is the one that the load's ticket had at the time.
+// `revision` and `round` are those that the load had at the time.
 pub data Agreement {
   moisture: Moisture,
   reason: Label,
   revision: Int,
   by: Text,
   recorded_at: Moment,
+  round: Int = 0,
 }
 
 pub data AlreadyTested {}
@@ -45,8 +46,8 @@ pub fn Yard.agree_moisture(
 
   if @loads.get(ticket)?.moisture is not none { fail AlreadyTested {} }
   if @loads.get(ticket)?.agreed == moisture { return }
-  revision = @latest(ticket).revision
-  agreement = Agreement { moisture, reason, revision, by, recorded_at: now }
+  (revision, round) = (@latest(ticket).revision, @round(ticket))
+  agreement = Agreement { moisture, reason, revision, by, recorded_at: now, round }
   @agreements.insert((ticket, @agreements.count_under(ticket)), agreement)
   @update_load(ticket, load => load.agree_moisture(moisture))
 }

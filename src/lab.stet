@@ -12,6 +12,7 @@ import ./state { database }
 pub fn add_routes(edit router: http.Router<Text>) {
   router.read("GET /untested", list_untested)
   router.write("PUT /deliveries/:ticket/moisture", set_moisture)
+  router.write("DELETE /deliveries/:ticket/moisture", retract_result)
 }
 
 data UntestedReply is Json { ticket: Text, species: Text, delivered_at: Moment }
@@ -33,6 +34,15 @@ fn set_moisture(lab: Lab, request: Request, ticket: TicketId, measured: LabResul
     if not access.is_by_lab(state, tx) { fail error.forbidden() }
     _ = error.found(state.yard.loads.get(ticket))
     state.yard.set_moisture(ticket, measured.moisture_percent, tx.user_id, tx.now)
+    http.empty(204)
+  })
+}
+
+fn retract_result(lab: Lab, request: Request, ticket: TicketId) -> Response {
+  database.write(request, lab.caller, (state, tx) => {
+    if not access.is_by_lab(state, tx) { fail error.forbidden() }  // as in `set_moisture`
+    _ = error.found(state.yard.loads.get(ticket))
+    state.yard.retract(ticket, :reading, tx.user_id, tx.now)
     http.empty(204)
   })
 }

@@ -55,6 +55,11 @@ pub fn Load.agree_moisture(edit self, moisture: Moisture) {
   @agreed = moisture
 }
 
+pub fn Load.clear_moisture(edit self) {
+  @moisture = none
+  @agreed = none
+}
+
 // Any change of weight goes to what remains.
 pub fn Load.set_delivery(edit self, take delivery: Delivery) {
   require delivery.wet_kg >= @consumed_kg + @written_off_kg

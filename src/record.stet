@@ -60,7 +60,8 @@ fn history(yard: Yard, id: Str) -> List<RawJson> {
     .put("revision", 1)
     .object("details", details(id, posting.ticket))
 
-  var items: List<(Int, RawJson)> = [(1, posted.finish_raw())]
+  // Each has the revision and the round that it came in.
+  var items: List<(Int, Int, RawJson)> = [(1, 0, posted.finish_raw())]
   for ((_, revision), correction) in yard.corrections.all().under(id).to_list() {
     name = if correction.after is none { "voided" } else { "corrected" }
     item = event(name, correction.by, correction.recorded_at)
@@ -68,25 +69,32 @@ fn history(yard: Yard, id: Str) -> List<RawJson> {
       .object("details", details(id, correction.after else correction.before))
       .put("reason", correction.reason)
 
-    items.push((revision, item.finish_raw()))
+    items.push((revision, 0, item.finish_raw()))
   }
 
-  // A load that has a result is given no figure, so these come before its results.
+  // A load that has a result is given no figure, so these come before a round's results.
   for agreement in yard.agreements.all().under(id).values() {
     item = event("agreed", agreement.by, agreement.recorded_at)
       .put("moisture_percent", agreement.moisture)
       .put("reason", agreement.reason)
 
-    items.push((agreement.revision, item.finish_raw()))
+    items.push((agreement.revision, agreement.round, item.finish_raw()))
   }
 
   for reading in yard.readings_of(id) {
-    item = event("result", reading.by, reading.recorded_at)
-    items.push((reading.revision, item.put("moisture_percent", reading.moisture).finish_raw()))
+    item =
+      event("result", reading.by, reading.recorded_at).put("moisture_percent", reading.moisture)
+    items.push((reading.revision, reading.round, item.finish_raw()))
   }
 
-  // Times can tie or go back, so each figure or result follows the revision that it was given
-  // under.
-  items.sort_by(((revision, _)) => revision)
-  items.map(((_, item)) => item)
+  for ((_, round), retraction) in yard.retractions.all().under(id).to_list() {
+    name = if retraction.what is :reading { "result_retracted" } else { "agreed_retracted" }
+    item = event(name, retraction.by, retraction.recorded_at)
+    items.push((retraction.revision, round, item.finish_raw()))
+  }
+
+  // Times can tie or go back, so they don't give the order. The sort is stable, so a version comes
+  // first in its revision, and a retraction last in its round.
+  items.sort_by(((revision, round, _)) => (revision, round))
+  items.map(((_, _, item)) => item)
 }

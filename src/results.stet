@@ -1,9 +1,15 @@
 // Every result that the laboratory has given. A load only has the latest.
 part of yard
 
-// `revision` is the one that the load's ticket had at the time. Earlier versions of the server
+// `revision` and `round` are those that the load had at the time. Earlier versions of the server
 // didn't save who sent a result, or when.
-pub data Reading { moisture: Moisture, revision: Int, by: Text?, recorded_at: Moment? }
+pub data Reading {
+  moisture: Moisture,
+  revision: Int,
+  by: Text?,
+  recorded_at: Moment?,
+  round: Int = 0,
+}
 
 pub spec fn Yard.has_reading(self, ticket: Str, measured: Moisture?) -> Bool {
   measured is none
@@ -37,8 +43,8 @@ pub fn Yard.set_moisture(edit self, ticket: Str, moisture: Moisture, by: Str, no
 
   if @loads.get(ticket)?.moisture == moisture { return }
   @save_stored_reading(ticket)
-  revision = @latest(ticket).revision
-  @add_reading(ticket, Reading { moisture, revision, by, recorded_at: now })
+  (revision, round) = (@latest(ticket).revision, @round(ticket))
+  @add_reading(ticket, Reading { moisture, revision, by, recorded_at: now, round })
   @update_load(ticket, load => load.set_moisture(moisture))
 }
 

@@ -6,7 +6,7 @@ import server/store
 import ./access
 import ./loads { Moisture }
 import ./names { Label, Name }
-import ./yard { Correction, Entry, Portion, Ticket, Yard }
+import ./yard { Correction, Entry, Portion, Retracted, Ticket, Yard }
 
 // Whom a key was given to.
 pub type Holder = scale | lab | supplier(Name)
@@ -86,11 +86,14 @@ pub State is saved_state.Stored {
     proved require kept_source
 
     // Only a void removes a load, by the rule on deliveries. Its result then stays on record.
-    results_stay = yard.loads.all_changes(was.loads, (_, old_load, new_load) => {
-      old_load?.moisture is none or new_load is none or new_load?.moisture is not none
+    results_stay = yard.loads.all_changes(was.loads, (id, old_load, new_load) => {
+      old_load?.moisture is none
+        or new_load is none
+        or new_load?.moisture is not none
+        or has_new_retraction(was, yard, id, :reading)
     })
 
-    kept_results = tx.keeps_rule("a result is never dropped", results_stay)
+    kept_results = tx.keeps_rule("a result is never dropped unless it's taken back", results_stay)
     proved require kept_results
 
     results_are_recorded = yard.readings.all_old_rows(was.readings, _ => false)
@@ -117,10 +120,11 @@ pub State is saved_state.Stored {
           or new_load?.moisture is not none
           or new_load?.agreed == old_load?.agreed
           or has_new_agreement(was, yard, id, new_load?.agreed)
+          or (new_load?.agreed is none and has_new_retraction(was, yard, id, :agreement))
       })
 
     kept_figures = tx.keeps_rule(
-      "a figure changes only as it's agreed, and stays on record",
+      "a figure changes only as it's agreed or taken back, and stays on record",
       figures_are_recorded,
     )
     proved require kept_figures
@@ -132,6 +136,36 @@ pub State is saved_state.Stored {
 
     kept_order = tx.keeps_rule("only a load with no result gets a figure", figures_precede_results)
     proved require kept_order
+
+    // By the rules above, a load only loses its result or its figure along with a new row here.
+    retractions_are_by_givers = yard.retractions.all_changes(was.retractions, (_, _, row) => {
+      if row?.what is some(:reading) {
+        access.is_by_lab(before, tx)
+      } else {
+        access.is_by_manager(tx)
+      }
+    })
+
+    kept_retracting = tx.keeps_rule(
+      "only the laboratory takes back a result, and only a manager a figure",
+      retractions_are_by_givers,
+    )
+    proved require kept_retracting
+
+    retractions_are_true = yard.retractions.all_changes(
+      was.retractions,
+      ((id, _), old_row, row) => {
+        old_row is none
+          and was.loads.get(id) is some(had)
+          and (if row?.what is some(:reading) { had.moisture } else { had.agreed }) is not none
+          and yard.loads.get(id) is some(load)
+          and load.settled_moisture() is none
+      },
+    )
+
+    kept_retractions =
+      tx.keeps_rule("every retraction is true, and stays on record", retractions_are_true)
+    proved require kept_retractions
 
     corrections_are_by_managers =
       access.is_by_manager(tx) or yard.corrections.all_changes(was.corrections, (_, _, _) => false)
@@ -304,6 +338,12 @@ fn has_new_correction(was: Yard, yard: Yard, is_wanted: fn(Text, Correction) -> 
 fn has_new_agreement(was: Yard, yard: Yard, id: Str, figure: Moisture?) -> Bool {
   not yard.agreements.all_changes(was.agreements, ((ticket, _), _, row) => {
     not (ticket == id and row is some(agreement) and agreement.moisture == figure)
+  })
+}
+
+fn has_new_retraction(was: Yard, yard: Yard, id: Str, what: Retracted) -> Bool {
+  not yard.retractions.all_changes(was.retractions, ((ticket, _), _, row) => {
+    not (ticket == id and row?.what == what)
   })
 }
 

@@ -20,6 +20,7 @@ pub fn add_routes(edit router: http.Router<Text>) {
   router.read("GET /suppliers/:supplier/deliveries", list_deliveries)
   router.read("GET /suppliers/:supplier/corrections", list_corrections)
   router.write("PUT /deliveries/:ticket/agreed-moisture", agree_moisture)
+  router.write("DELETE /deliveries/:ticket/agreed-moisture", retract_figure)
 }
 
 data Details is Json { company: Label }
@@ -53,6 +54,15 @@ fn agree_moisture(manager: Manager, request: Request, ticket: TicketId, new: Fig
       fail error.conflict("That load has a result from the laboratory.", "already_tested")
     }
 
+    http.empty(204)
+  })
+}
+
+fn retract_figure(manager: Manager, request: Request, ticket: TicketId) -> Response {
+  database.write(request, manager, (state, tx) => {
+    if not access.is_by_manager(tx) { fail error.forbidden() }  // as in `agree_moisture`
+    _ = error.found(state.yard.loads.get(ticket))
+    state.yard.retract(ticket, :agreement, tx.user_id, tx.now)
     http.empty(204)
   })
 }

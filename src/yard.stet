@@ -1,5 +1,5 @@
 // The yard's books. Other modules can read the tables, and only this one can change them.
-part agreements, correct, notices, redo, redo_terms, refused, results, stored
+part agreements, correct, notices, redo, redo_terms, refused, results, retractions, stored
 
 import json { Json }
 import server/store
@@ -154,6 +154,8 @@ pub type Yard {
   pub readonly readings: store.Table<(Text, Int), Reading> = store.Table(),
   // Each load's agreed figures, numbered from 0.
   pub readonly agreements: store.Table<(Text, Int), Agreement> = store.Table(),
+  // Each load's retractions, by the round that each ended.
+  pub readonly retractions: store.Table<(Text, Int), Retraction> = store.Table(),
   pub readonly layers: store.Table<LayerKey, Portion> = store.Table(),
   // What was fed to the mill, by time and a number of the portion's own.
   pub readonly feed: store.Table<(Moment, Int), Portion> = store.Table(),

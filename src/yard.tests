@@ -21,6 +21,8 @@ fn Yard.agree(edit self, id: Str, moisture: Moisture) {
   @agree_moisture(id, moisture, "lost", "maja", day(today))
 }
 
+fn Yard.take_back(edit self, id: Str, what: Retracted) { @retract(id, what, "someone", day(today)) }
+
 fn Yard.amend(edit self, id: Str, changes: Changes?) {
   asked = Amendment { revision: @latest(id).revision + 1, reason: "typo", changes }
   _ = @correct(id, asked, "maja", day(today))
@@ -151,13 +153,16 @@ test "an old load is too late if an old draw with its time wasn't posted before 
 
 fn too_heavy() -> Refused { Refused { at: day(4), wet_kg: 31, pile: "top" } }
 
-// The stocked yard, with a withdrawal, a result for top-2, an agreed figure for bottom-3, a
-// correction of top-3, a refused withdrawal and a key of each kind.
+// The stocked yard, with a withdrawal, a result for top-2, an agreed figure for bottom-3, one
+// for bottom-2 that was taken back, a correction of top-3, a refused withdrawal and a key of each
+// kind.
 fn stocked_state() -> State {
   var state = State { yard: stocked_yard() }
   state.yard.post_ticket("fed", 3, 1, :withdrawal("bottom"))
   state.yard.post_result("top-2", 40)
   state.yard.agree("bottom-3", 40)
+  state.yard.agree("bottom-2", 40)
+  state.yard.take_back("bottom-2", :agreement)
   state.yard.amend("top-3", Changes { species: "fir" })
   state.yard.list_refused("heavy", too_heavy())
   for (id, holder) in [("scale", Holder.scale), ("lab", :lab), ("alder", :supplier("alder"))] {
@@ -238,10 +243,10 @@ test "a scale can't deliver a load that already has a result" {
   }) == "only the laboratory gives or alters a result"
 }
 
-test "not even the laboratory can drop a result" {
+test "not even the laboratory can drop a result without taking it back" {
   untested = Load(Delivery { supplier: "alder", species: "pine", wet_kg: 10, at: day(2) })
   expect broken_rule("holder:lab", yard => yard.loads.put("top-2", untested))
-    == "a result is never dropped"
+    == "a result is never dropped unless it's taken back"
 }
 
 test "not even the laboratory can erase a result, or give one off the record" {
@@ -268,8 +273,8 @@ test "only a manager agrees a figure, or replaces one" {
   expect broken_rule(user, yard => yard.agree(ticket, 45)) == "only a manager agrees a figure"
 }
 
-test "not even a manager can erase a figure, take it off its load, or give one off the record" {
-  rule = "a figure changes only as it's agreed, and stays on record"
+test "not even a manager can erase a figure, or drop or give one off the record" {
+  rule = "a figure changes only as it's agreed or taken back, and stays on record"
   expect broken_by_manager(yard => yard.agreements.remove(("bottom-3", 0))) == rule
   expect broken_by_manager(yard => {
     _ = yard.agreements.update(("bottom-3", 0), agreement => { agreement.reason = "none" })
@@ -289,6 +294,24 @@ test "a figure can't be recorded for a load that has a result, or for a draw" {
   id = each("top-2", "fed")
   expect broken_by_manager(yard => yard.agreements.insert((id, 0), figure))
     == "only a load with no result gets a figure"
+}
+
+test "only the laboratory takes back a result, and only a manager a figure" {
+  expect broken_rule("holder:lab", yard => yard.take_back("top-2", :reading)) is none
+  expect broken_by_manager(yard => yard.take_back("bottom-3", :agreement)) is none
+  expect broken_by_manager(yard => yard.take_back("top-2", :reading))
+    == "only the laboratory gives or alters a result"
+  user = each("holder:scale", "holder:lab", "holder:alder", "maja", "")
+  expect broken_rule(user, yard => yard.take_back("bottom-3", :agreement))
+    == "only the laboratory takes back a result, and only a manager a figure"
+}
+
+test "not even a manager can erase a retraction, or record one that didn't happen" {
+  rule = "every retraction is true, and stays on record"
+  expect broken_by_manager(yard => yard.retractions.remove(("bottom-2", 0))) == rule
+  retraction = Retraction { what: :agreement, revision: 1, by: "maja", recorded_at: day(4) }
+  id = each("bottom-2", "bottom-3", "top-1", "top-2", "fed")
+  expect broken_by_manager(yard => yard.retractions.put((id, 0), retraction)) == rule
 }
 
 test "a ticket can't be forgotten" {

@@ -1,0 +1,56 @@
+// Every result or agreed figure that was taken back, as when it was given to the wrong load. What's
+// taken back leaves its load, and stays on record.
+part of yard
+
+pub type Retracted = reading | agreement
+
+// `revision` is the one that the load's ticket had at the time.
+pub data Retraction { what: Retracted, revision: Int, by: Text, recorded_at: Moment }
+
+// Leaves a load with neither a result nor a figure, unless it has no such thing to take back.
+pub fn Yard.retract(edit self, ticket: Str, what: Retracted, by: Str, now: Moment) {
+  spec was = (old @loads).row(ticket)
+  spec had_it = if what is :reading { was?.moisture is not none } else { was?.agreed is not none }
+  claim if not had_it { identical(self, old self) }
+  claim if had_it {
+    @loads.row(ticket) is some(load) and load.moisture is none and load.agreed is none
+  }
+
+  claim if had_it {
+    any key: (Text, Int) {
+      key.0 == ticket
+        and (old @retractions).row(key) is none
+        and @retractions.row(key) is some(saved)
+        and saved.what == what
+        and saved.by == by
+        and saved.recorded_at == now
+    }
+  }
+
+  claim keeps_results(old self, self) and records_nothing_new(old self, self)
+
+  // It touches no other load, moves no chips, and gives no ticket a revision or supplier a notice.
+  claim @loads.differs_only_at(old @loads, ticket)
+  claim @loads.row(ticket)?.delivery == was?.delivery
+  claim identical(self, Yard {
+    ..old self,
+    loads: @loads,
+    readings: @readings,
+    retractions: @retractions,
+  })
+
+  given = match what {
+    :reading => @loads.get(ticket)?.moisture
+    :agreement => @loads.get(ticket)?.agreed
+  }
+
+  if given is none { return }
+  @save_stored_reading(ticket)
+  retraction = Retraction { what, revision: @latest(ticket).revision, by, recorded_at: now }
+  @retractions.insert((ticket, @round(ticket)), retraction)
+  @update_load(ticket, load => load.clear_moisture())
+}
+
+// How many retractions a load has had. Within a round, its figures come before its results, and a
+// retraction ends it.
+fn Yard.round(self, ticket: Str) -> Int { @retractions.count_under(ticket) }
