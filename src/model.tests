@@ -257,7 +257,9 @@ fn Model.edited(self, was: Ticket, change: Edit) -> (Ticket, Text) {
       :draw(change.from_top else from_top, :waste)
     }
     :draw(from_top, destination) => {
-      is_top = if pile == was.pile { from_top } else { @draws_from_top[Int(pile)] }
+      fields.push(("end", change.from_top.map(is_top => end_name(is_top))))
+      is_top =
+        change.from_top else (if pile == was.pile { from_top } else { @draws_from_top[Int(pile)] })
       if destination is :pile(_) and change.to_pile is some(other) {
         fields.push(("to_pile", "{other}"))
         :draw(is_top, :pile(other))
@@ -544,6 +546,13 @@ pub fn Model.expect_same_records(self) {
     history = json.decode<History>(manager().get("/tickets/{ticket.id}/history").body)
     expect history.items.map(item => item.event)
       == @events.filter(event => event.0 == ticket.id).map(event => event.1)
+    :draw(from_top, destination) = ticket.action else continue
+    expect manager().get("/tickets/{ticket.id}").json_at("end")
+      == if ticket.is_void and destination is not :waste {
+        "null"
+      } else {
+        "\"{end_name(from_top)}\""
+      }
   }
 }
 
