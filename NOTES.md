@@ -7,7 +7,8 @@ None.
 1. Dry kilograms delivered equal those remaining plus those consumed or written off.
 2. Moving chips between piles never resets their age.
 3. Any blend containing a load without a moisture result is marked provisional.
-4. Chips leave a pile from the end that its equipment draws from, and only if they were there.
+4. Chips leave a pile from the end that its equipment draws from, unless a manager names the other,
+   and only if they were there.
 5. A ticket that was accepted counts exactly once unless it's void, however often it's sent.
 6. A supplier sees their own tonnage, and nobody else's.
 7. Only the laboratory gives a load a moisture result or alters one, and a result is never dropped
@@ -42,6 +43,9 @@ None.
 - A draw keeps the end that its pile had when the draw was posted, even if it was weighed before the
   equipment changed. Changing equipment rewrites no hour. If a correction gives a draw another pile
   to draw from, it goes by that pile's present equipment. A write-off always goes by its `end`.
+- A correction's `end` overrides all of that for a withdrawal or a transfer, and changes no equipment.
+  The draw keeps it until a later correction gives it another end or another pile. One that the first
+  version saved gets `too_late` for either end.
 - A new ticket's `at` may be from the start of 2020 in UTC to five minutes ahead of the server's
   clock. An earlier one that's already stored stays, and its repeat gets 200. Opening stock is posted
   as deliveries with their real dates.
@@ -49,7 +53,8 @@ None.
 - A correction only checks the fields whose values it changes, so a stored load from before 2020 can
   keep its time. One that changes no value is still accepted as a revision.
 - A correction is a repeat if an accepted one had its revision and its reason, and had the same
-  outcome, whichever manager sent it.
+  outcome, whichever manager sent it. For a withdrawal or a transfer, both have to give the same
+  `end`, or both none, since its history shows which did.
 - A correction's refusals come in this order: 400 for its body, 404, 400 for a field of another kind
   of ticket, `voided`, `wrong_revision`, the 422s, `too_late` and `too_little`.
 - A void is final, and its id is never free again. A scale that resends any version of a ticket, void

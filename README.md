@@ -19,6 +19,11 @@ accepted or a manager dismisses it.
 A manager can correct a ticket or void it. The books are then as if it had been posted that way, or
 never, and every version of it stays on record, as does every result.
 
+A withdrawal or a transfer takes from the end that its pile has when it's posted, even if it was
+weighed before the equipment changed. And one that's corrected to another pile, or back again, goes by
+that pile's present equipment. If that's the wrong end, correct it with `"changes":{"end":"top"}` or
+`"bottom"`, alone or with other fields. No pile's equipment changes.
+
 If a sample is lost, a manager can record a moisture figure that was agreed with the supplier. It
 sets the load's dry weight, and is final in the supplier's account, unless a result comes after all.
 It isn't a result, so blends, layers and balances that have the load are still marked provisional.
@@ -80,7 +85,7 @@ The last of those prints this, on one line:
 | Manager | `GET /refused`, `DELETE /refused/:ticket` | The withdrawals that got `too_little`, each with `ticket`, `at`, `wet_kg` and `pile`, by `at` and then id. Dismissing one gets 204, or 404 if it isn't listed |
 | Manager | `GET /balance`, `GET /deliveries/:ticket` | Dry weight delivered, remaining, consumed and written off, for the yard or one load |
 | Manager | `POST /tickets/:ticket/corrections` | `revision`, `reason`, and either `"void":true` or `changes` |
-| Manager | `GET /tickets/:ticket` | A ticket as it stands, with `revision` and `void`, and who first posted it: a manager's name, or `holder:` and a key's id |
+| Manager | `GET /tickets/:ticket` | A ticket as it stands, with `revision` and `void`, and who first posted it: a manager's name, or `holder:` and a key's id. A withdrawal or a transfer has the `end` that it takes from, or null if it's void or the first version saved it |
 | Manager | `GET /tickets/:ticket/history` | Its versions, agreed figures, results and retractions, oldest first |
 | Manager | `PUT /suppliers/:supplier`, `GET /suppliers` | `company` |
 | Manager | `POST /keys`, `GET /keys`, `DELETE /keys/:id` | `label`, `role` and, for a supplier, `supplier`. The token is shown once |
@@ -93,12 +98,14 @@ The last of those prints this, on one line:
   number from 1 to 100,000,000. A new one gets 201, and any version of it again gets 200.
 - **A correction** looks like `{"revision":2,"reason":"typo","changes":{"wet_kg":32000}}`. A ticket
   starts at revision 1, and each correction carries the next number. `changes` has one or more fields
-  of that kind of ticket, other than its id. A new correction gets 201, with `ticket` and `revision`,
-  and a repeat gets 200. It can get 409 `voided` or `wrong_revision`, or a ticket's errors.
+  of that kind of ticket, other than its id, and any draw's may have `end`. A new correction gets 201,
+  with `ticket` and `revision`, and a repeat gets 200. It can get 409 `voided` or `wrong_revision`, or
+  a ticket's errors.
 - **An item of history** has `event`, `by` and `recorded_at`. A `posted`, `corrected` or `voided` one
-  adds `revision` and `details`, and the last two add `reason`. A `result` adds `moisture_percent`,
-  and has null for `by` and `recorded_at` if an earlier version of the server saved it. An `agreed`
-  one adds `moisture_percent` and `reason`. A `result_retracted` or `agreed_retracted` adds nothing.
+  adds `revision` and `details`, and the last two add `reason`. The `details` of a withdrawal or a
+  transfer have `end` only if that correction gave it. A `result` adds `moisture_percent`, and has
+  null for `by` and `recorded_at` if an earlier version of the server saved it. An `agreed` one
+  adds `moisture_percent` and `reason`. A `result_retracted` or `agreed_retracted` adds nothing.
 - **An item of a supplier's corrections** has `ticket`, `recorded_at`, `before` and `after`. Those two
   have `at`, `species` and `wet_kg`, or are null where the load is void or someone else's. A
   correction that leaves them equal isn't listed.

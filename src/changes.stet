@@ -28,11 +28,12 @@ pub fn Changes.stray_field(self, movement: Movement) -> Str? {
   if @species is not none and not is_delivery { return "species" }
   if @from_pile is not none and not is_transfer { return "from_pile" }
   if @to_pile is not none and not is_transfer { return "to_pile" }
-  if @end is not none and not is_write_off { return "end" }
+  if @end is not none and is_delivery { return "end" }
   if @reason is not none and not is_write_off { return "reason" }
   none
 }
 
+// The end of a withdrawal or a transfer isn't on its ticket, so this leaves it out.
 pub fn Changes.applied_to(self, ticket: Ticket) -> Ticket {
   claim result.is_same_kind(ticket)
 

@@ -9,6 +9,11 @@ fn Amendment.applied_to(self, ticket: Ticket) -> Ticket? {
   @changes.map(asked => asked.applied_to(ticket))
 }
 
+// The end that it gives a withdrawal or a transfer. A write-off's is part of its ticket.
+fn Amendment.end_for(self, ticket: Ticket) -> End? {
+  if ticket.goes_by_equipment() { @changes?.end } else { none }
+}
+
 // An amendment that was accepted. A void has nothing `after` it.
 pub data Correction {
   before: Ticket,
@@ -17,6 +22,7 @@ pub data Correction {
   reason: Label,
   by: Text,
   recorded_at: Moment,
+  end: End? = none,  // if it gave a withdrawal or a transfer one
 }
 
 pub data CorrectionIndexes { serial: store.Index<Int> }
@@ -45,6 +51,17 @@ pub fn Yard.latest(self, id: Str) -> Version {
   Version { revision, ticket: posting.ticket, is_void: false, serial: posting.serial }
 }
 
+// The end that a withdrawal or a transfer now takes from, unless it's void or the first version
+// saved it.
+pub fn Yard.end_of(self, id: Str) -> End? {
+  latest = @latest(id)
+  if not latest.ticket.goes_by_equipment() { return none }
+  if latest.is_void or @postings.get(id)?.is_redoable != true { return none }
+  serial = latest.serial else @serial_of_draw(id, latest.ticket)
+  draw = @draws.get((latest.ticket.at, serial)) else panic("a draw is saved at its ticket's turn")
+  draw.end
+}
+
 fn Yard.was_corrected_to(self, id: Str, ticket: Ticket) -> Bool {
   @corrections.all().under(id).values().any(correction => correction.after == ticket)
 }
@@ -53,6 +70,7 @@ spec fn Yard.is_repeat(self, id: Str, asked: Amendment) -> Bool {
   @corrections.row((id, asked.revision)) is some(earlier)
     and earlier.reason == asked.reason
     and earlier.after == asked.applied_to(earlier.before)
+    and earlier.end == asked.end_for(earlier.before)
 }
 
 // Whether a ticket's load is as its new version says, with the result or agreed figure that it had,
@@ -78,8 +96,8 @@ spec fn has_corrected_load(
 }
 
 // Whether the draw at this turn has given way to the new version's, with the same serial number. It
-// keeps its end unless it has another pile, or is a write-off.
-spec fn has_replaced_draw(was: Yard, yard: Yard, turn: Turn, after: Ticket?) -> Bool {
+// keeps its end unless it's given one, has another pile, or is a write-off.
+spec fn has_replaced_draw(was: Yard, yard: Yard, turn: Turn, after: Ticket?, given: End?) -> Bool {
   undone = was.draws.row(turn) else return false
   ticket = after else return yard.draws.row(turn) is none
   draw = yard.draws.row((ticket.at, turn.1)) else return false
@@ -92,6 +110,8 @@ spec fn has_replaced_draw(was: Yard, yard: Yard, turn: Turn, after: Ticket?) -> 
       :write_off(pile, _, _) => draw.pile == pile and draw.to == :waste
     }
     and if ticket.movement is :write_off(_, end, _) {
+      draw.end == end
+    } else if given is some(end) {
       draw.end == end
     } else if draw.pile == undone.pile {
       draw.end == undone.end
@@ -106,7 +126,9 @@ pub fn Yard.correct(edit self, id: Str, asked: Amendment, by: Str, now: Moment) 
   spec stood = (old self).latest(id)
   spec wanted = asked.applied_to(stood.ticket)
   spec is_repeat = (old self).is_repeat(id, asked)
+  spec given_end = asked.end_for(stood.ticket)
   spec moves_chips = not (wanted is some(ticket) and ticket.moves_like(stood.ticket))
+    or (given_end is not none and given_end != (old self).end_of(id))
   claim (succeeds and result is :already_posted) == is_repeat
   claim if fails or is_repeat { identical(self, old self) }
 
@@ -141,6 +163,7 @@ pub fn Yard.correct(edit self, id: Str, asked: Amendment, by: Str, now: Moment) 
     @corrections.row((id, asked.revision)) is some(saved)
       and saved.before == stood.ticket
       and saved.after == wanted
+      and saved.end == given_end
       and saved.reason == asked.reason
       and saved.by == by
       and saved.recorded_at == now
@@ -156,7 +179,7 @@ pub fn Yard.correct(edit self, id: Str, asked: Amendment, by: Str, now: Moment) 
       and moves_chips
       and stood.ticket.movement is not :delivery(..) {
     @corrections.row((id, asked.revision))?.serial is some(serial)
-      and has_replaced_draw(old self, self, (stood.ticket.at, serial), wanted)
+      and has_replaced_draw(old self, self, (stood.ticket.at, serial), wanted, given_end)
   }
 
   claim if succeeds and not is_repeat {
@@ -175,7 +198,8 @@ pub fn Yard.correct(edit self, id: Str, asked: Amendment, by: Str, now: Moment) 
 
   if @corrections.get((id, asked.revision)) is some(earlier)
       and earlier.reason == asked.reason
-      and earlier.after == asked.applied_to(earlier.before) {
+      and earlier.after == asked.applied_to(earlier.before)
+      and earlier.end == asked.end_for(earlier.before) {
     return :already_posted
   }
 
@@ -189,15 +213,16 @@ pub fn Yard.correct(edit self, id: Str, asked: Amendment, by: Str, now: Moment) 
   }
 
   if @loads.get(id)?.delivery != before.delivery() { panic("a load is as its ticket stands") }
+  end = asked.end_for(before)
   var serial = latest.serial
-  if after is some(ticket) and ticket.moves_like(before) {
+  if after is some(ticket) and ticket.moves_like(before) and (end is none or end == @end_of(id)) {
     if ticket.delivery() is some(delivery) { @update_load(id, load => load.set_delivery(delivery)) }
   } else {
     serial = @serial_to_rebook(id, latest, after)
-    @rebook(id, serial else fail Refusal.too_late, before, after)
+    @rebook(id, serial else fail Refusal.too_late, before, after, end)
   }
 
-  correction = Correction { before, after, serial, reason: asked.reason, by, recorded_at: now }
+  correction = Correction { before, after, serial, reason: asked.reason, by, recorded_at: now, end }
   @notify(id, correction)
   @corrections.insert((id, asked.revision), correction)
   :posted
@@ -227,13 +252,13 @@ pub proof fn relabeling_moves_no_chips(ticket: Ticket, supplier: Name?, species:
 
 // Undoes the draws that either version of a ticket reaches, puts the new version in the place of
 // the old, and does the draws again. If the ticket is a draw, it's one of them.
-fn Yard.rebook(edit self, id: Str, serial: Int, before: Ticket, after: Ticket?) {
+fn Yard.rebook(edit self, id: Str, serial: Int, before: Ticket, after: Ticket?, end: End?) {
   proved require if after is some(ticket) { ticket.is_same_kind(before) }
   proved require @loads.row(id)?.delivery == before.delivery()
   claim if fails refusal { refusal is :draw_falls_short and identical(self, old self) }
   claim if succeeds { has_corrected_load(old @loads, @loads, id, before, after) }
   claim if succeeds and before.movement is not :delivery(..) {
-    has_replaced_draw(old self, self, (before.at, serial), after)
+    has_replaced_draw(old self, self, (before.at, serial), after, end)
   }
 
   claim every key: (Moment, Int) {
@@ -253,7 +278,7 @@ fn Yard.rebook(edit self, id: Str, serial: Int, before: Ticket, after: Ticket?) 
   if before.movement is :delivery(pile, _, _) {
     books.replace_load(id, (pile, before.at, serial, 0), after)
   } else {
-    books.replace_draw((before.at, serial), after)
+    books.replace_draw((before.at, serial), after, end)
   }
 
   books.redo(books.draws_reached(versions, since)) catch _ { fail Refusal.draw_falls_short }
@@ -281,12 +306,12 @@ fn Yard.replace_load(edit self, id: Str, layer: LayerKey, after: Ticket?) {
 }
 
 // The old draw has to have been undone, and the new one is left for `redo`.
-fn Yard.replace_draw(edit self, turn: Turn, after: Ticket?) {
+fn Yard.replace_draw(edit self, turn: Turn, after: Ticket?, given: End?) {
   undone = @draws.get(turn) else panic("a draw is saved at its ticket's turn")
   @draws.remove(turn)
   @taken.remove(turn)
   if after is some(ticket) and ticket.movement.source() is some(pile) {
-    end = if pile == undone.pile { undone.end } else { @draw_end(pile) }
+    end = given else (if pile == undone.pile { undone.end } else { @draw_end(pile) })
     @draws.insert((ticket.at, turn.1), ticket.draw(end))
   }
 }

@@ -1812,7 +1812,7 @@ fn set_up_supplier(name: Str) -> Customer {
   at = "\"at\":\"{february(1)}\""
   for (number, changes) in [
     (1, "{at},\"wet_kg\":10,\"pile\":\"north\",\"supplier\":\"{name}\",\"species\":\"fir\""),
-    (3, `"from_pile":"north","to_pile":"south"`),
+    (3, `"from_pile":"north","to_pile":"south","end":"bottom"`),
     (5, `"end":"top","reason":"mould"`),
   ] {
     expect correct("{name}-{number}", 2, changes).status() == 201

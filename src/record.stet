@@ -32,11 +32,14 @@ fn details(id: Str, ticket: Ticket) -> json.Writer {
 
 // A ticket as it now stands, and who first posted it.
 fn show(_: Manager, request: Request, ticket: TicketId) -> Response {
-  (posting, latest) = database.read(request, state => {
-    (error.found(state.yard.postings.get(ticket)), state.yard.latest(ticket))
+  (posting, latest, end) = database.read(request, state => {
+    yard = state.yard
+    (error.found(yard.postings.get(ticket)), yard.latest(ticket), yard.end_of(ticket))
   })
 
-  body = details(ticket, latest.ticket)
+  var shown = details(ticket, latest.ticket)
+  if latest.ticket.goes_by_equipment() { shown = shown.put("end", end?.name) }
+  body = shown
     .put("posted_by", posting.posted_by)
     .put("posted_at", posting.posted_at)
     .put("revision", latest.revision)
@@ -64,9 +67,11 @@ fn history(yard: Yard, id: Str) -> List<RawJson> {
   var items: List<(Int, Int, RawJson)> = [(1, 0, posted.finish_raw())]
   for ((_, revision), correction) in yard.corrections.all().under(id).to_list() {
     name = if correction.after is none { "voided" } else { "corrected" }
+    var shown = details(id, correction.after else correction.before)
+    if correction.end is some(end) { shown = shown.put("end", end.name) }
     item = event(name, correction.by, correction.recorded_at)
       .put("revision", revision)
-      .object("details", details(id, correction.after else correction.before))
+      .object("details", shown)
       .put("reason", correction.reason)
 
     items.push((revision, 0, item.finish_raw()))

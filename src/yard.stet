@@ -56,6 +56,9 @@ pub fn Ticket.delivery(self) -> Delivery? {
   Delivery { supplier, species, wet_kg: @wet_kg, at: @at }
 }
 
+// Whether it's a draw that doesn't name its own end.
+pub fn Ticket.goes_by_equipment(self) -> Bool { @movement is :transfer(..) | :withdrawal(..) }
+
 pub fn Ticket.delivered_kg(self) -> Int {
   if @movement is :delivery(..) { @wet_kg } else { 0 }
 }
