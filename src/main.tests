@@ -1771,6 +1771,41 @@ test "stored draws that look alike each show their own end, which can be correct
   })
 }
 
+// Looks up the key that an item of a ticket's history is by.
+fn key_behind(client: TestClient, ticket: Str, item: Int = 0) -> Reply {
+  by = manager().get("/tickets/{ticket}/history").text_at("items.{item}.by")
+  client.get("/keys/{by.trim_prefix("holder:")}")
+}
+
+test "the key in a history can be looked up, even once it's revoked" {
+  with_server(() => {
+    _ = set_up_yard()
+    issued = manager().post("/keys", `{"label":"Gate 1","role":"scale"}`)
+    (id, gate) = (issued.text_at("id"), bearer("gate", issued.text_at("token")))
+    expect deliver(gate, "A", december(1), 1_000).status() == 201
+    details = "\{\"id\":\"{id}\"," + `"label":"Gate 1","role":"scale","issued_by":"maja"`
+    expect manager().get("/keys").body.contains(details + "}")
+    expect key_behind(manager(), "A").body == details + `,"revoked":false}`
+    expect manager().delete("/keys/{id}").status() == 204
+    power_loss()
+    start([])
+    expect key_behind(manager(), "A").body == details + `,"revoked":true}`
+    expect not manager().get("/keys").body.contains(id)
+    expect manager().delete("/keys/{id}").status() == 404
+    expect deliver(gate, "B", december(1), 1_000).status() == 401
+    expect key_behind(with_key("lab"), "A").status() == 403
+    expect manager().get("/keys/never-issued").status() == 404
+  })
+}
+
+test "a key that an earlier version saved can be looked up, unless that version revoked it" {
+  with_data(fourth_data, () => {
+    lab = key_behind(manager(), "A", item: 2)
+    expect lab.text_at("label") == "Laboratory" and lab.json_at("revoked") == "false"
+    expect key_behind(manager(), "A").status() == 404
+  })
+}
+
 fn send_ticket(scale: TestClient, number: Int) -> Reply {
   match number {
     0 => deliver(scale, "D2", february(2), 500, "south")
