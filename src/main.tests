@@ -1806,6 +1806,52 @@ test "a key that an earlier version saved can be looked up, unless that version 
   })
 }
 
+type KeyRole = scale | lab | supplier
+type KeyStep = issue(KeyRole) | revoke(which: u8) | restart
+type KeySteps = List<KeyStep> where it.size <= 8
+
+// `details` is the key as it was issued, without its token.
+data IssuedKey { id: Text, token: Text, details: Text, is_revoked: Bool = false }
+
+fn issue_key(role: KeyRole, label: Str) -> IssuedKey {
+  var fields = "\"label\":\"{label}\",\"role\":\"{role}\""
+  if role is :supplier { fields += `,"supplier":"alder"` }
+  issued = manager().post("/keys", "\{{fields}}")
+  (id, token) = (issued.text_at("id"), issued.text_at("token"))
+  IssuedKey { id, token, details: "\"id\":\"{id}\",{fields},\"issued_by\":\"maja\"" }
+}
+
+test "every key that was issued stays known, and works just until it's revoked" (steps: KeySteps) {
+  with_server(() => {
+    add_supplier("alder")
+    var keys: List<IssuedKey> = [issue_key(:scale, "Gate")]
+    for number, step in steps {
+      match step {
+        :issue(role) => keys.push(issue_key(role, "Key {number}"))
+        :revoke(which) => {
+          edit key = keys[Int(which) % keys.size]
+          expect manager().delete("/keys/{key.id}").status()
+            == if key.is_revoked { 404 } else { 204 }
+          key.is_revoked = true
+        }
+        :restart => {
+          power_loss()
+          start([])
+        }
+      }
+    }
+
+    listed = manager().get("/keys").body
+    for key in keys {
+      path = "/keys/{key.id}"
+      expect manager().get(path).body == "\{{key.details},\"revoked\":{key.is_revoked}}"
+      expect listed.contains("\{{key.details}}") == not key.is_revoked
+      expect bearer("holder", key.token).get(path).status()
+        == if key.is_revoked { 401 } else { 403 }
+    }
+  })
+}
+
 fn send_ticket(scale: TestClient, number: Int) -> Reply {
   match number {
     0 => deliver(scale, "D2", february(2), 500, "south")
