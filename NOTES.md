@@ -26,6 +26,7 @@ None.
 17. A refused withdrawal moves no chips.
 18. Only the laboratory takes back a result, and only a manager a figure. What's taken back stays in
     the history.
+19. A revoked key never works again.
 
 ## Other rules
 - Every pile, hour and balance is as if the accepted tickets had been posted in the order of their
@@ -97,6 +98,7 @@ None.
   the reason for an agreed figure.
 - A manager can't post a scale's ticket or a result without issuing a key for that.
 - A key works until it's revoked, even if its issuer has left. `GET /keys` says who issued each.
+- A revoked key can still be looked up by its id, unless an earlier version of the server revoked it.
 - A cursor that's damaged, or from another list, may give the first page again, and not an error.
 - A supplier's tonnage and deliveries give 400 `bad_request`, with the `field`, to a query name that
   they don't take, and to an empty `from` or `to`. Other routes ignore a query's unknown names.

@@ -89,6 +89,7 @@ The last of those prints this, on one line:
 | Manager | `GET /tickets/:ticket/history` | Its versions, agreed figures, results and retractions, oldest first |
 | Manager | `PUT /suppliers/:supplier`, `GET /suppliers` | `company` |
 | Manager | `POST /keys`, `GET /keys`, `DELETE /keys/:id` | `label`, `role` and, for a supplier, `supplier`. The token is shown once |
+| Manager | `GET /keys/:id` | The key as it's listed, with `revoked` as true or false. The id is what follows `holder:` in a history. A key that an earlier version revoked gets 404 |
 | Manager, or that supplier | `GET /suppliers/:supplier/tonnage?from=&to=` | The dry tonnage delivered. Either time may be left out, and `to` is excluded. An empty time or an unknown name gets 400 |
 | Manager, or that supplier | `GET /suppliers/:supplier/deliveries?from=&to=` | The loads behind it, by the same rules. `agreed` says whether an item's `moisture_percent` is an agreed figure |
 | Manager, or that supplier | `GET /suppliers/:supplier/corrections` | The corrections that moved that account, oldest first |

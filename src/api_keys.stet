@@ -8,17 +8,26 @@ import server/verbs { Verbs }
 import ./access { Manager }
 import ./names { Label, Name }
 import ./paging { Paging }
-import ./state { database, ApiKey, Holder }
+import ./state { database, ApiKey, Holder, KeyDetails }
 
 pub fn add_routes(edit router: http.Router<Text>) {
   router.write("POST /keys", issue)
   router.read("GET /keys", list)
+  router.read("GET /keys/:id", show)
   router.write("DELETE /keys/:id", revoke)
 }
 
 type Role = scale | lab | supplier
 data NewKey is Json { label: Label, role: Role, supplier: Name? }
-data KeyReply is Json { id: Text, label: Text, role: Role, supplier: Text?, issued_by: Text }
+
+data KeyReply is Json {
+  id: Text,
+  label: Text,
+  role: Role,
+  supplier: Text?,
+  issued_by: Text,
+  revoked: Bool? = none,  // Only `show` gives this.
+}
 
 fn NewKey.holder(self) -> Holder {
   match (@role, @supplier) {
@@ -29,7 +38,7 @@ fn NewKey.holder(self) -> Holder {
   }
 }
 
-fn key_reply(id: Str, key: ApiKey) -> KeyReply {
+fn key_reply(id: Str, key: KeyDetails) -> KeyReply {
   role: Role = match key.holder {
     :scale => :scale
     :lab => :lab
@@ -51,19 +60,26 @@ fn issue(manager: Manager, request: Request, new: NewKey) -> Response {
     id = tx.new_id()
     key = ApiKey { label: new.label, holder, hash: codec.hex(token.hash), issued_by: tx.user_id }
     state.keys.insert(id, key)
-    Created(key_reply(id, key)).respond().with_token("token", token)
+    Created(key_reply(id, key.details())).respond().with_token("token", token)
   })
 }
 
 fn list(_: Manager, request: Request, wanted: Paging) -> Response {
   paging.respond(database.read(request, state => {
-    state.keys.all().page(wanted.cursor, wanted.limit, (id, key) => key_reply(id, key))
+    state.keys.all().page(wanted.cursor, wanted.limit, (id, key) => key_reply(id, key.details()))
   }))
+}
+
+fn show(_: Manager, request: Request, id: Str) -> KeyReply {
+  database.read(request, state => {
+    key = error.found(state.keys.get(id)?.details() else state.revoked_keys.get(id))
+    KeyReply { ..key_reply(id, key), revoked: not state.keys.has(id) }
+  })
 }
 
 fn revoke(manager: Manager, request: Request, id: Str) -> Response {
   database.write(request, manager, (state, _) => {
-    _ = error.found(state.keys.get(id))
+    state.revoked_keys.insert(id, error.found(state.keys.get(id)).details())
     state.keys.remove(id)
     http.empty(204)
   })

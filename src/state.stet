@@ -14,6 +14,13 @@ pub type Holder = scale | lab | supplier(Name)
 // Only the hash of a key's token is stored.
 pub data ApiKey { label: Label, holder: Holder, hash: Text, issued_by: Text }
 
+// All that's kept of a key once it's revoked. It has no hash, so no token can match it.
+pub data KeyDetails { label: Label, holder: Holder, issued_by: Text }
+
+pub fn ApiKey.details(self) -> KeyDetails {
+  KeyDetails { label: @label, holder: @holder, issued_by: @issued_by }
+}
+
 pub data KeyIndexes { hash: store.Index<Text> }
 
 KeyIndexes is store.Indexes<Text, ApiKey> {
@@ -23,6 +30,7 @@ KeyIndexes is store.Indexes<Text, ApiKey> {
 pub type State {
   pub yard: Yard = Yard(),
   pub keys: store.Table<Text, ApiKey, store.InMemory, KeyIndexes> = store.Table(),  // by id
+  pub revoked_keys: store.Table<Text, KeyDetails> = store.Table(),  // by the id that each had
 }
 
 pub State is store.Tables
@@ -39,7 +47,7 @@ pub State is saved_state.Stored {
   // This runs after every change, whichever route made it. If a rule is broken, nothing is saved.
   fn rules(before: State, after: State, edit tx: Tx) {
     // A new table won't compile until it's listed here. Give it a rule, or write `name: _`.
-    State { yard, keys: _ } = after
+    State { yard, keys, revoked_keys } = after
     was = before.yard
 
     // A Load's own claim says that its remaining, consumed and written-off parts add up to what
@@ -274,6 +282,23 @@ pub State is saved_state.Stored {
     kept_listed =
       tx.keeps_rule("only a manager dismisses a refused withdrawal", refused_stay_listed)
     proved require kept_listed
+
+    // A history names a key only by its id.
+    keys_are_remembered = revoked_keys.all_old_rows(before.revoked_keys, _ => false)
+      and keys.all_changes(before.keys, (id, old_key, key) => {
+        key is not none or revoked_keys.get(id) == old_key?.details()
+      })
+
+    kept_keys = tx.keeps_rule("a revoked key stays on record", keys_are_remembered)
+    proved require kept_keys
+
+    revoked_keys_are_gone = keys.all_changes(
+      before.keys,
+      (id, _, key) => key is none or not revoked_keys.has(id),
+    ) and revoked_keys.all_changes(before.revoked_keys, (id, _, _) => not keys.has(id))
+
+    // This is only guarded, since a proof doesn't know that `new_id` never repeats.
+    tx.guard_rule("a revoked key never works again", revoked_keys_are_gone)
   }
 }
 

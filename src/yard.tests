@@ -151,11 +151,15 @@ test "an old load is too late if an old draw with its time wasn't posted before 
 
 // The tests below break each of `State.rules` on purpose. They're here since no other module can.
 
+fn key_for(holder: Holder, hash: Str) -> ApiKey {
+  ApiKey { label: "A key", holder, hash, issued_by: "maja" }
+}
+
 fn too_heavy() -> Refused { Refused { at: day(4), wet_kg: 31, pile: "top" } }
 
 // The stocked yard, with a withdrawal, a result for top-2, an agreed figure for bottom-3, one
-// for bottom-2 that was taken back, a correction of top-3, a refused withdrawal and a key of each
-// kind.
+// for bottom-2 that was taken back, a correction of top-3, a refused withdrawal, a key of each
+// kind and a revoked one.
 fn stocked_state() -> State {
   var state = State { yard: stocked_yard() }
   state.yard.post_ticket("fed", 3, 1, :withdrawal("bottom"))
@@ -166,19 +170,24 @@ fn stocked_state() -> State {
   state.yard.amend("top-3", Changes { species: "fir" })
   state.yard.list_refused("heavy", too_heavy())
   for (id, holder) in [("scale", Holder.scale), ("lab", :lab), ("alder", :supplier("alder"))] {
-    state.keys.insert(id, ApiKey { label: "A key", holder, hash: id, issued_by: "maja" })
+    state.keys.insert(id, key_for(holder, id))
   }
 
+  state.revoked_keys.insert("revoked", key_for(:lab, "revoked").details())
   state
 }
 
 // Returns the name of the first rule that an edit of the stocked state breaks.
-fn broken_rule(user: Str = "holder:scale", role: Int = 0, make_edit: fn(edit Yard)) -> Text? {
+fn broken_in_state(user: Str, role: Int, make_edit: fn(edit State)) -> Text? {
   before = stocked_state()
   var after = copy before, tx = saved_state.fake_tx(user, day(today), role)
-  make_edit(edit after.yard)
+  make_edit(edit after)
   saved_state.run_rules(before, after, edit tx)
   tx.broken_rule.map(rule => "{rule.text()}")
+}
+
+fn broken_rule(user: Str = "holder:scale", role: Int = 0, make_edit: fn(edit Yard)) -> Text? {
+  broken_in_state(user, role, state => make_edit(edit state.yard))
 }
 
 fn broken_by_manager(make_edit: fn(edit Yard)) -> Text? {
@@ -440,4 +449,25 @@ test "a refused withdrawal stays listed until its id is accepted, or a manager d
   expect broken_by_manager(yard => yard.dismiss_refused("heavy")) is none
   expect broken_rule(yard => yard.dismiss_refused("heavy"))
     == "only a manager dismisses a refused withdrawal"
+}
+
+fn broken_by_key_change(make_edit: fn(edit State)) -> Text? {
+  broken_in_state("maja", access.manager_role, make_edit)
+}
+
+test "a key can't be forgotten, or remembered as another" {
+  rule = "a revoked key stays on record"
+  expect broken_by_key_change(state => state.keys.remove("scale")) == rule
+  expect broken_by_key_change(state => state.revoked_keys.remove("revoked")) == rule
+  expect broken_by_key_change(state => {
+    state.keys.remove("scale")
+    state.revoked_keys.insert("scale", key_for(:lab, "scale").details())
+  }) == rule
+}
+
+test "a key can't be both revoked and in use" {
+  rule = "a revoked key never works again"
+  key = key_for(:lab, "another")
+  expect broken_by_key_change(state => state.keys.insert("revoked", key)) == rule
+  expect broken_by_key_change(state => state.revoked_keys.insert("lab", key.details())) == rule
 }
