@@ -1538,6 +1538,43 @@ test "a result that any earlier version saved can be taken back, and stays in th
   })
 }
 
+test "when a retraction races a figure and a retest, the load is as its history ends" {
+  with_server(() => {
+    (scale, lab) = (set_up_yard(), with_key("lab"))
+    expect deliver(scale, "A", december(1), 1_000).status() == 201
+    expect post_moisture(lab, "A", "40").status() == 204
+    replies = simulate(only: [], () => tasks.map_index(3, i => match i {
+      0 => retract_result(lab, "A")
+      1 => agree("A", "45")
+      else => post_moisture(lab, "A", "42")
+    }))
+
+    since = history_of("A").trim_prefix("posted 1, result 40.00, ")
+    expect (since, replies[1].status(), moistures_of_alder()) is (
+      "result_retracted, agreed 45.00, result 42.00",
+      204,
+      "A 42.00",
+    )
+      | ("result_retracted, result 42.00", 409, "A 42.00")
+      | ("result 42.00, result_retracted, agreed 45.00", 204, "A 45.00 agreed")
+      | ("result 42.00, result_retracted", 409, "A null provisional")
+  })
+}
+
+test "whatever fails, a retraction that's sent again is recorded once" {
+  with_server(() => {
+    (scale, lab) = (set_up_yard(), with_key("lab"))
+    expect deliver(scale, "A", december(1), 1_000).status() == 201
+    expect post_moisture(lab, "A", "40").status() == 204
+    replies = simulate(() => tasks.map_index(2, _ => retract_result(lab, "A")))
+    power_loss()
+    start([])
+    if replies.any(reply => reply.end is :status(204)) { expect dry_kg_of("alder") == "500.0000" }
+    expect retract_result(lab, "A").status() == 204
+    expect history_of("A") == "posted 1, result 40.00, result_retracted"
+  })
+}
+
 // Each withdrawal on the refused list, as in "W:1050".
 fn refused_list() -> Text {
   page = manager().get("/refused")

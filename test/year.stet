@@ -1,6 +1,7 @@
 // With a year's history at 450 tickets a day, a ticket of each kind is accepted seven days late.
 // So are corrections from 30 days back, and a change of supplier and species from the first day,
-// and an agreed figure for that day's load.
+// and an agreed figure for that day's load, which is then taken back. A late withdrawal that's
+// refused is listed.
 import exec
 import json
 import tasks
@@ -98,5 +99,14 @@ fn main() {
 
   // How much of that load was fed depends on which scale posted first.
   expect_in(manager, "/balance", `"delivered_dry_kg":822279000.0000`)
+  send(manager, "DELETE", "/deliveries/T0/agreed-moisture", "")
+  expect_in(manager, "/suppliers/rowan/tonnage", `"estimated_dry_kg":15000.0000`)
+
+  other_transfer = "T{first + scale_count + 1}"
+  correct(manager, other_transfer, `"changes":{"end":"bottom"}`)
+  expect_in(manager, "/tickets/{other_transfer}", `"end":"bottom"`)
+
+  post(scale, "too-heavy", late, :withdrawal, 100_000_000) catch _ {}  // Its 409 is a failure.
+  expect_in(manager, "/feed?from=2025-12-01T00:00:00Z&hours=744", `"refused_wet_kg":100000000`)
   if exec.stop(server, :term, 10s) is not :exited(0) { panic("the server didn't stop cleanly") }
 }
