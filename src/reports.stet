@@ -76,6 +76,11 @@ fn parts_fed(yard: Yard, start: Moment) -> List<Part> {
 
 // The wet weight of the withdrawals in the hour from `start` that are listed as refused.
 pub fn refused_in_hour(yard: Yard, start: Moment) -> Int {
+  // No hour hides a withdrawal that's listed in it.
+  claim every id: Text {
+    if yard.refused.row(id) is some(row) and start <= row.at < start + 1h { result >= row.wet_kg }
+  }
+
   listed = yard.refused.all_by(it => it.at).from(start).before(start + 1h).values()
   listed.sum(withdrawal => Int(withdrawal.wet_kg))
 }

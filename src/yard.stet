@@ -430,6 +430,7 @@ pub fn Yard.post(edit self, id: TicketId, ticket: Ticket, posted_by: Str, now: M
     has_just_its_load(old @loads, @loads, id, ticket)
   }
 
+  claim @refused.differs_only_at(old @refused, id)
   claim adds_up(old self, self)
 
   if @postings.get(id) is some(earlier) {
