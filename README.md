@@ -10,7 +10,7 @@ species, its age and its moisture. So a late result corrects every report, inclu
 
 The books follow the order of weighing. When a ticket comes late, the later draws from its piles, and
 from any that those transfer to, are undone and then done again after it, each from the end that
-applied when it was posted. So past hours can change, and become provisional again.
+it had. So past hours can change, and become provisional again.
 
 A withdrawal that's heavier than the books allow, as after rain, is refused and moves no chips. But
 it's listed for managers, and its hour shows its weight as `refused_wet_kg`, until its ticket is
@@ -118,7 +118,8 @@ The last of those prints this, on one line:
 - **An error** is `{"error":…,"message":…}`. A ticket can get 409 `ticket_reused`, `too_little` or
   `too_late`, or 422 `unknown_pile`, `unknown_supplier`, `same_pile`, `in_the_future` or
   `too_long_ago`, which means before 2020. The message of `too_little` says whether this draw or a
-  later one would be short.
+  later one would be short. A withdrawal's has the header `x-partly-done`, since it was listed as
+  refused. It can be sent again, even with the same `Idempotency-Key`, and is judged afresh.
 - **One ticket can draw only so many layers,** since a change gets about a second of CPU time. Past
   that it gets 422 `over_cpu` and changes nothing, so post its weight as several smaller tickets, for
   which its id is still free. The limit depends on the machine and its load. On ours, a withdrawal
@@ -158,7 +159,8 @@ These gaps apply to all the rules below:
 - Reading a request and writing its reply are only tested. That includes each refusal's status and
   wording, signing in, finding the caller's key, and keeping each key to its own routes.
 - It's only tested that a list has all of its items, in order, and shows the right details. That goes
-  for layers, untested loads, histories, and a supplier's deliveries and corrections.
+  for layers, untested loads, refused withdrawals, histories, and a supplier's deliveries and
+  corrections.
 
 The rules:
 - **Dry weight is never lost.** It's proved that the conversion is exact, and that in every balance
@@ -173,11 +175,16 @@ The rules:
   weights and percentages, and that it's provisional exactly when one of its loads has no result. The
   order of its species and bands is only tested.
 - **Only the laboratory gives a load a result.** It's proved that no other key gives or alters one,
-  that a result goes to just its own load, and that a load has one from then on, until it's voided.
+  that a result goes to just its own load, and that a load has one from then on, until it's taken back
+  or the load is voided.
 - **Only a manager agrees a figure, and every figure stays on record.** Both are proved. So is that
-  a load keeps its figure until it's given another, has a result or is voided. Agreeing one is proved
-  to touch no other load, no ticket and no supplier's corrections, and to change nothing if it's
-  refused or the load already has it.
+  a load keeps its figure until it's given another, has a result or is voided, or the figure is taken
+  back. Agreeing one is proved to touch no other load, no ticket and no supplier's corrections, and to
+  change nothing if it's refused or the load already has it.
+- **Only the laboratory takes back a result, and only a manager a figure.** That's proved of every
+  route, and so is that the load then has neither, and that both the retraction and what it took back
+  stay on record. Taking one back is proved to touch no other load, no ticket and no supplier's
+  corrections, and to change nothing exactly when the load has no such thing.
 - **A result always counts over an agreed figure.** It's proved that a dry weight goes by the result,
   or else the figure, or else 50%. So is that a load is refused a figure exactly when it has a result,
   and never has both. A supplier's tonnage is proved to be provisional exactly when one of its loads
@@ -198,14 +205,19 @@ The rules:
 
   The order of tickets that have the same time, and of a transfer's layers, is only tested.
 - **A late ticket redoes the draws after it, as if all had been posted in order.** That outcome is
-  only tested, and so is that a redone draw takes from the end that applied when it was posted. It's
-  proved that this end is saved, and that a late ticket finds every later draw in the piles that it
-  reaches. It's also proved that each pile's weight changes by just what the ticket says, and that
+  only tested, and so is that a redone draw takes from the end that it was posted or corrected with.
+  It's proved that this end is saved, and that a late ticket finds every later draw in the piles that
+  it reaches. It's also proved that each pile's weight changes by just what the ticket says, and that
   earlier feed, and other loads' deliveries, results and figures, stay as they were.
-- **A ticket counts once.** It's proved that a repeated or refused ticket changes nothing, and that an
-  accepted one moves the yard's wet totals by just its weight, and changes no equipment. No route can
-  change a layer without a new ticket or a correction. Nor can one alter or remove what was fed,
-  unless that ticket or correction reaches back to it.
+- **A ticket counts once.** It's proved that a repeated or refused ticket changes nothing in the
+  books, and that an accepted one moves the yard's wet totals by just its weight, and changes no
+  equipment. No route can change a layer without a new ticket or a correction. Nor can one alter or
+  remove what was fed, unless that ticket or correction reaches back to it.
+- **A refused withdrawal moves no chips.** It's proved that listing or dismissing one changes only the
+  list, that no route leaves an accepted ticket on it, and that one leaves it only by its id being
+  accepted, or by a manager. An hour's `refused_wet_kg` is proved to be at least the weight of each
+  one that's listed in it. The exact total is only tested, and so is that just the withdrawals that
+  get `too_little` are listed.
 - **A correction makes the books as if the ticket had been posted that way.** That outcome is only
   tested. So are applying `changes` to the latest version, deciding whether any chips have to move,
   moving them, and when a correction gets `too_little` or `too_late`. It's checked that the yard's wet
@@ -215,7 +227,9 @@ The rules:
     that exist. If it changes the time, the new one is allowed.
   - A corrected load gets the new supplier, species, weight and time, and keeps its result or figure.
     Every other load keeps all of those.
-  - If a draw is found to need moving, it's saved with its new weight and piles, and the right end.
+  - If a draw is found to need moving, it's saved with its new weight and piles, and the right end,
+    which is the correction's `end` if it has one. Finding the end that a draw has now is only tested.
+  - No pile's equipment changes.
   - A change of supplier or species alone redoes nothing.
 - **Only a manager corrects a ticket, and the record is never lost.** It's proved that nobody else
   adds a correction, and that no route removes or alters a posted ticket, a correction or a recorded
@@ -226,6 +240,9 @@ The rules:
   or became theirs. An item has no field for a pile or a supplier. That they're told of every such
   change is only tested.
 - **A pile that holds chips is never removed.** That's proved of every route.
+- **A revoked key never works again.** It's checked that no id is both revoked and in use. That its
+  token then gets 401 is only tested. It's proved that no route removes a key without keeping its
+  label, role and issuer, or alters those afterward.
 - **A supplier sees only their own tonnage.** The decision on who may open an account is proved. So is
   that a tonnage adds up all of that supplier's loads in the period, and no others. It's checked that
   no load comes twice in it, and that a page of deliveries has nobody else's. It's only tested that no
@@ -233,10 +250,11 @@ The rules:
   a load's supplier or weight.
 
 The tests also compare the server with a model that follows every kilogram, through generated
-tickets in any order, corrections, voids, results, agreed figures and changes of equipment. After
-each the model starts from an empty yard, and replays the tickets as they stand, in the order of
-weighing. The tests compare the piles after each step, and after a power cut each figure of the
-blends, the balances and two suppliers' tonnages. test/year.stet posts tickets seven days late,
+tickets in any order, refusals, corrections, voids, results, agreed figures, retractions and changes
+of equipment. After each the model starts from an empty yard, and replays the tickets as they stand,
+in the order of weighing. The tests compare the piles and the refused list after each step. After a
+power cut, they compare each figure of the feed, the blends, the balances and two suppliers' tonnages,
+and each draw's end and each history's order. test/year.stet posts tickets seven days late,
 corrections from 30 days back and an agreed figure to the built server after a year's history.
 
 ## Checking it
