@@ -7,26 +7,21 @@ None.
 1. Dry kilograms delivered equal those remaining plus those consumed or written off.
 2. Moving chips between piles never resets their age.
 3. Any blend containing a load without a moisture result is marked provisional.
-4. Chips leave a pile from the end that its equipment draws from, unless a manager names the other,
+4. Chips move only by an accepted ticket, which moves what it weighs between just the places that it
+   names. So a refused withdrawal moves none.
+5. Chips leave a pile from the end that its equipment draws from, unless a manager names the other,
    and only if they were there.
-5. A ticket that was accepted counts exactly once unless it's void, however often it's sent.
-6. A supplier sees their own tonnage, and nobody else's.
-7. Only the laboratory gives a load a moisture result or alters one, and a result is never dropped
-   unless it's taken back. A void load's stays in its history.
-8. Chips move only by a ticket, which moves what it weighs between just the places that it names.
-9. A pile that holds chips is never removed.
-10. The books follow the order in which chips were weighed, however late a ticket is posted.
-11. Redoing draws loses no dry weight, resets no age, and leaves every blend with an untested load
-    marked provisional.
-12. The books are as if each ticket had been posted as it now stands, and a void one never.
-13. Only a manager corrects a ticket, and no version of a ticket or a result is ever lost or altered.
-14. No correction tells a supplier of another's loads, or where their own went.
-15. Only a manager agrees a moisture figure, and every figure stays in the ticket's history.
-16. A laboratory's result always counts over an agreed figure.
-17. A refused withdrawal moves no chips.
-18. Only the laboratory takes back a result, and only a manager a figure. What's taken back stays in
-    the history.
-19. A revoked key never works again.
+6. A pile that holds chips is never removed.
+7. A ticket that was accepted counts exactly once unless it's void, however often it's sent.
+8. The books are as if each ticket had been posted as it now stands, in the order of weighing, however
+   late it came, and a void one never.
+9. Only the laboratory gives, alters or takes back a result. Only a manager agrees or takes back a
+   figure, or corrects a ticket. A load never loses its result unless it's taken back, and every
+   revision, result and figure stays unaltered in the ticket's history, even after a void.
+10. A laboratory's result always counts over an agreed figure.
+11. A supplier sees their own tonnage, and nobody else's. Not even a correction tells them of
+    another's loads, or of where their own went.
+12. A revoked key never works again.
 
 ## Other rules
 - Every pile, hour and balance is as if the accepted tickets had been posted in the order of their
