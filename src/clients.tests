@@ -50,7 +50,7 @@ pub fn february(day: Int, clock: Str = "00:00") -> Text { "2027-02-{day.zero_pad
 
 pub fn december(day: Int) -> Text { "2026-12-{day.zero_pad(2)}T08:00:00Z" }
 
-fn weighing(ticket: Str, at: Str, wet_kg: Int) -> json.Writer {
+pub fn weighing(ticket: Str, at: Str, wet_kg: Int) -> json.Writer {
   json.object().put("ticket", ticket).put("at", at).put("wet_kg", wet_kg)
 }
 
@@ -120,7 +120,13 @@ pub fn correct(ticket: Str, revision: Int, changes: Str, reason: Str = "typo") -
   manager().post("/tickets/{ticket}/corrections", body.finish())
 }
 
+// The `changes` that move a ticket to this day of December.
+pub fn to_day(day: Int) -> Text { "\"at\":\"{december(day)}\"" }
+
 pub fn void(ticket: Str, revision: Int) -> Reply {
   body = json.object().put("revision", revision).put("reason", "mistake").put("void", true)
   manager().post("/tickets/{ticket}/corrections", body.finish())
 }
+
+// As in "409 too_little".
+pub fn refusal(reply: Reply) -> Text { "{reply.status()} {reply.text_at("error")}" }

@@ -4,75 +4,23 @@ import tasks
 import time
 import server/access_test { Customer }
 import server/request_search
-import server/scenarios { Reply, TestClient, anonymous, power_loss, start, wait }
+import server/scenarios { Reply, TestClient, anonymous, wait }
 import server/two_worlds
 import ./clients {
   add_supplier, agree, as_supplier, bearer, correct, december, deliver, february, manager,
   post_moisture, retract_figure, retract_result, set_up_yard, transfer, void, with_key, withdraw,
-  write_off,
+  write_off, add_pile, issue_supplier_key, refusal, to_day, weighing,
 }
 import ./model { Model, Step }
+import ./servers {
+  fourth_data, old_data, restart_after_power_loss, second_data, third_data, with_data, with_server,
+}
+import ./summaries {
+  corrections_of, dry_kg_of, end_of, history_of, hour_on, layers_of, moistures_of_alder,
+  refused_list, tickets_in,
+}
 
 with scenarios
-
-fn with_server(scene: fn()) {
-  scenarios.run(main, settings: ["MANAGER_TOKENS=maja:{clients.manager_token}"], scene)
-}
-
-// The first version of the server saved these files. They have the supplier alder, the piles north
-// and east (drawn from the top) and south (from the bottom), and these tickets:
-//   D0  1970-01-01  1,000 kg of pine to east
-//   D1  December 1  1,000 kg of pine to north
-//   D2  0001-01-01  1,000 kg of pine to east
-//   W1  December 3  200 kg from east to the mill
-//   T1  December 5  300 kg from north to south
-//   X1  December 7  100 kg written off from south
-//   D3  December 9  100 kg of pine to north
-const old_data: [(Str, [u8])] = embed "../test/old_data/"
-
-// The first version began these files, and the second went on with them. They have the supplier
-// alder, and the piles north and east (drawn from the top) and south and west (from the bottom).
-// The tickets are from December, and are listed in the order of posting. By the first version:
-//   E1  1st  1,000 kg of pine to east, with a result of 45%
-//   EW  2nd  100 kg from east to the mill
-//   E2  2nd  500 kg of birch to east
-//   F1  1st  1,000 kg of pine to west
-//   F2  2nd  300 kg of birch to west
-//   FW  2nd  100 kg from west to the mill
-// By the second:
-//   A   1st  500 kg of pine to north, with a result of 40%
-//   B   2nd  500 kg of birch to north
-//   C   3rd  5 kg of spruce to north
-//   S1  5th  10 kg of aspen to south
-//   T1  5th  1 kg from north to south
-//   S2  5th  10 kg of aspen to south
-//   T2  5th  10 kg from north to south
-//   W2  6th  100 kg from north to the mill, after which north was set to draw from the bottom
-//   W1  6th  100 kg from north to the mill
-//   W3  7th  600 kg from east to the mill
-const second_data: [(Str, [u8])] = embed "../test/second_data/"
-
-// The third version saved these. They have the supplier alder, the pile north (drawn from the top),
-// and these tickets from December:
-//   A  1st  1,000 kg of pine to north, with a result of 40%
-//   V  2nd  1,000 kg of pine to north, and then voided
-//   B  3rd  1,000 kg of pine to north, and then corrected to 2,000 kg
-//   W  5th  500 kg from north to the mill
-const third_data: [(Str, [u8])] = embed "../test/third_data/"
-
-// The fourth version saved these. They have the supplier alder, the pile north (drawn from the
-// top), a key for the laboratory, and these tickets from December, by a scale whose key was then
-// revoked:
-//   A  1st  1,000 kg of pine to north, agreed at 45%, and then with a result of 40%
-//   B  2nd  1,000 kg of birch to north, agreed at 45%
-//   W  3rd  500 kg from north to the mill, and then corrected to 600 kg
-//   X  4th  100 kg written off from the top of north, and then corrected to the bottom
-const fourth_data: [(Str, [u8])] = embed "../test/fourth_data/"
-
-fn with_data(files: [(Str, [u8])], scene: fn()) {
-  settings: List<Text> = ["MANAGER_TOKENS=maja:{clients.manager_token}", "DATA=."]
-  scenarios.run(main, settings: settings, files: files, scene)
-}
 
 test "only a manager sets up a pile" {
   with_server(() => {
@@ -120,7 +68,7 @@ test "a key signs in until it's revoked, and never as a manager" {
 test "a supplier's key names a known supplier" {
   with_server(() => {
     alder = `{"label":"Alder","role":"supplier","supplier":"alder"}`
-    expect manager().post("/keys", alder).text_at("error") == "unknown_supplier"
+    expect refusal(manager().post("/keys", alder)) == "422 unknown_supplier"
     add_supplier("alder")
     expect manager().post("/keys", alder).text_at("supplier") == "alder"
     expect manager().post("/keys", `{"label":"Alder","role":"supplier"}`).status() == 400
@@ -143,17 +91,6 @@ test "a delivery becomes a layer, in the order of weighing" {
   })
 }
 
-// Follows a list's cursors to its end, two items at a time.
-fn tickets_in_pages(client: TestClient, path: Str) -> Text {
-  var tickets = List<Text>(), cursor = ""
-  loop {
-    page = client.get("{path}?limit=2&cursor={cursor}")
-    for i in 0..page.int_at("items.size") { tickets.push(page.text_at("items.{i}.ticket")) }
-    if page.json_at("next") == "null" { return tickets.join(" ") }
-    cursor = page.text_at("next")
-  }
-}
-
 test "each list of loads goes by time across its pages, even where a page ends in a tie" {
   with_server(() => {
     (scale, lab) = (set_up_yard(), with_key("lab"))
@@ -163,9 +100,9 @@ test "each list of loads goes by time across its pages, even where a page ends i
 
     expect deliver(scale, "F", february(1), 1, "south").status() == 201
     expect post_moisture(lab, "F", "45").status() == 204
-    expect tickets_in_pages(lab, "/untested") == "E B C D A"
-    expect tickets_in_pages(manager(), "/piles/north/layers") == "E C B D A"
-    expect tickets_in_pages(as_supplier("alder"), "/suppliers/alder/deliveries") == "E F B C D A"
+    expect tickets_in(lab, "/untested") == "E B C D A"
+    expect tickets_in(manager(), "/piles/north/layers") == "E C B D A"
+    expect tickets_in(as_supplier("alder"), "/suppliers/alder/deliveries") == "E F B C D A"
   })
 }
 
@@ -174,7 +111,7 @@ test "a ticket that's sent again counts once" {
     scale = set_up_yard()
     expect deliver(scale, "D1", february(1), 1_000).status() == 201
     expect deliver(scale, "D1", february(1), 1_000).status() == 200
-    expect deliver(scale, "D1", february(1), 1_001).text_at("error") == "ticket_reused"
+    expect refusal(deliver(scale, "D1", february(1), 1_001)) == "409 ticket_reused"
     expect manager().get("/piles/north/layers").int_at("items.size") == 1
   })
 }
@@ -188,10 +125,9 @@ test "a delivery is refused unless a scale posts it, and it makes sense" {
       expect deliver(scale, "D1", february(1), wet_kg).status() == 400
     }
 
-    expect deliver(scale, "D1", february(1), 1, pile: "west").text_at("error") == "unknown_pile"
-    expect deliver(scale, "D1", february(1), 1, supplier: "oak").text_at("error")
-      == "unknown_supplier"
-    expect deliver(scale, "D1", "2027-03-01T09:06:00Z", 1).text_at("error") == "in_the_future"
+    expect refusal(deliver(scale, "D1", february(1), 1, pile: "west")) == "422 unknown_pile"
+    expect refusal(deliver(scale, "D1", february(1), 1, supplier: "oak")) == "422 unknown_supplier"
+    expect refusal(deliver(scale, "D1", "2027-03-01T09:06:00Z", 1)) == "422 in_the_future"
     expect deliver(scale, "D1", "2027-03-01T09:04:00Z", 1).status() == 201
   })
 }
@@ -208,7 +144,7 @@ test "a time before the year 0 is refused, so the laboratory can still read its 
     )
     reply = deliver(scale, "D2", at, 1_000)
     expect time.parse(lab.get("/untested").text_at("items.0.delivered_at")) is not none
-    expect reply.status() == 422 and reply.text_at("error") == "too_long_ago"
+    expect refusal(reply) == "422 too_long_ago"
   })
 }
 
@@ -224,7 +160,7 @@ test "a ticket of any kind from before 2020 is refused" {
       withdraw(scale, "W", "2000-01-01T00:00:00Z", 1),
       write_off(manager(), "X", "2000-01-01T00:00:00Z", 1),
     ] {
-      expect reply.status() == 422 and reply.text_at("error") == "too_long_ago"
+      expect refusal(reply) == "422 too_long_ago"
       expect reply.text_at("message").contains("before 2020")
     }
 
@@ -236,8 +172,7 @@ test "a stored load from before 2020 stays, and can be sent again, tested and dr
   with_data(old_data, () => {
     scale = with_key("scale")
     expect deliver(scale, "D0", "1970-01-01T00:00:00Z", 1_000, "east").status() == 200
-    expect deliver(scale, "D0", "1970-01-01T00:00:00Z", 1, "east").text_at("error")
-      == "ticket_reused"
+    expect refusal(deliver(scale, "D0", "1970-01-01T00:00:00Z", 1, "east")) == "409 ticket_reused"
     expect post_moisture(with_key("lab"), "D0", "40").status() == 204
     expect manager().get("/suppliers/alder/tonnage").json_at("dry_tonnes") == "1.650"
     expect withdraw(scale, "W2", february(1), 1_800, "east").status() == 201
@@ -258,26 +193,6 @@ test "the lab's result replaces the estimate, and a retest replaces the result" 
 
     expect lab.get("/untested").int_at("items.size") == 0
   })
-}
-
-// Each item's event, with its revision or its moisture. This follows the pages, two items at a
-// time.
-fn history_of(ticket: Str) -> Text {
-  var events = List<Text>(), cursor = ""
-  loop {
-    page = manager().get("/tickets/{ticket}/history?limit=2&cursor={cursor}")
-    for i in 0..page.int_at("items.size") {
-      event = page.text_at("items.{i}.event")
-      events.push(match event {
-        "result_retracted" | "agreed_retracted" => event
-        "result" | "agreed" => "{event} {page.json_at("items.{i}.moisture_percent")}"
-        else => "{event} {page.json_at("items.{i}.revision")}"
-      })
-    }
-
-    if page.json_at("next") == "null" { return events.join(", ") }
-    cursor = page.text_at("next")
-  }
 }
 
 test "a load's history has each result that differs from the one before it" {
@@ -365,7 +280,7 @@ test "new equipment draws from its own end of the chips that are already in the 
     expect deliver(scale, "D2", february(2), 1_000, species: "birch").status() == 201
     expect withdraw(scale, "W1", february(4), 100).status() == 201
     layers = manager().get("/piles/north/layers").body
-    clients.add_pile("north", "bottom")
+    add_pile("north", "bottom")
     expect manager().get("/piles/north/layers").body == layers
 
     // A repeat isn't drawn again. A late ticket goes by the equipment that the pile has now.
@@ -376,27 +291,6 @@ test "new equipment draws from its own end of the chips that are already in the 
         == "[\{\"species\":\"{species}\",\"dry_kg\":50.0000,\"percent\":100.00}]"
     }
   })
-}
-
-// The blend of the hour that starts at this day's time in December.
-fn hour_on(day: Int) -> Text {
-  feed = manager().get("/feed?from={december(day)}&hours=1")
-  species = List.filled_by(feed.int_at("hours.0.blend.species.size"), index => {
-    share = "hours.0.blend.species.{index}"
-    "{feed.json_at("{share}.dry_kg").trim_suffix(".0000")} {feed.text_at("{share}.species")}"
-  })
-
-  "{species.join(", ")}, aged {feed.json_at("hours.0.blend.mean_age_days")}"
-}
-
-// From the bottom to the top.
-fn layers_of(pile: Str) -> Text {
-  page = manager().get("/piles/{pile}/layers")
-  layers = List.filled_by(page.int_at("items.size"), index => {
-    "{page.text_at("items.{index}.ticket")}:{page.int_at("items.{index}.wet_kg")}"
-  })
-
-  layers.join(" ")
 }
 
 test "a late delivery goes into the hour that fed it, which is provisional again" {
@@ -440,9 +334,9 @@ test "a late draw is refused if it or a later one would find too little, and is 
       (1_500, "weighed later"),
       (1_501, "at that time"),
     ] {
-      refusal = withdraw(scale, "W5", december(5), wet_kg, "south")
-      expect refusal.status() == 409 and refusal.text_at("error") == "too_little"
-      expect refusal.text_at("message").contains(reason)
+      reply = withdraw(scale, "W5", december(5), wet_kg, "south")
+      expect refusal(reply) == "409 too_little"
+      expect reply.text_at("message").contains(reason)
 
       // The feed gains the refused weight, and nothing else changes.
       listed = "\"refused_wet_kg\":{wet_kg}}"
@@ -484,9 +378,8 @@ test "a draw that's redone keeps its end and its place in a tie, even after a re
     expect withdraw(scale, "W", december(11), 600).status() == 201
     ticket = manager().get("/tickets/W").body
     expect deliver(scale, "B", december(11), 1_000, species: "birch").status() == 201
-    clients.add_pile("north", "bottom")
-    power_loss()
-    start([])
+    add_pile("north", "bottom")
+    restart_after_power_loss()
     expect deliver(scale, "C", december(10), 150, species: "spruce").status() == 201
     expect hour_on(11) == "225 pine, 75 spruce, aged 7.75" and layers_of("north") == "A:550 B:1000"
     expect manager().get("/tickets/W").body == ticket
@@ -504,7 +397,7 @@ test "a ticket is refused if it would redo a draw that the first version saved" 
       transfer(scale, "N", december(6), 1, "east", "south"),
       transfer(scale, "N", december(6), 1, "south", "east"),
     ] {
-      expect reply.status() == 409 and reply.text_at("error") == "too_late"
+      expect refusal(reply) == "409 too_late"
     }
 
     expect layers_of("north") == "D1:700 D3:100" and layers_of("south") == "D1:200"
@@ -528,8 +421,7 @@ test "the draws that the second version saved are redone by a late ticket" {
     expect layers_of("south") == "S1:10 C:1 S2:10 C:4 B:6"
     expect hour_on(6) == "50 birch, 60 pine, aged 4.55"
     expect deliver(with_key("scale"), "N", december(4), 3, species: "larch").status() == 201
-    power_loss()
-    start([])
+    restart_after_power_loss()
     expect layers_of("south") == "S1:10 N:1 S2:10 N:2 C:5 B:3"
     expect layers_of("north") == "A:400 B:397" and hour_on(6) == "50 birch, 60 pine, aged 4.55"
   })
@@ -543,8 +435,7 @@ test "scales that catch up at once leave the same books in any order, whatever f
     _ = simulate(() => tasks.map_index(3, number => send_late_ticket(scale, number)))
     for number in 0..3 { expect send_late_ticket(scale, number).status() is 200 | 201 }
 
-    power_loss()
-    start([])
+    restart_after_power_loss()
     expect hour_on(7) == "50 birch, aged 4.00" and hour_on(11) == "75 birch, 225 pine, aged 9.50"
     expect layers_of("north") == "A:550" and layers_of("south") == "B:50"
   })
@@ -688,7 +579,7 @@ test "a mistyped period is refused, and isn't taken for all time" {
         ("to", ""),
       ] {
         reply = alder.get("/suppliers/alder/{report}?{field}{rest}")
-        expect reply.status() == 400 and reply.text_at("error") == "bad_request"
+        expect refusal(reply) == "400 bad_request"
         expect reply.text_at("field") == field and reply.text_at("message").starts_with(field)
       }
     }
@@ -783,9 +674,7 @@ test "a supplier's pages have only their own loads, even with another's cursor" 
     alder = as_supplier("alder")
     for (owner, tickets) in [("acer", "alder_1 alder_2"), ("alder", "alder_2"), ("alder-2", "")] {
       cursor = manager().get("/suppliers/{owner}/deliveries?limit=1").text_at("next")
-      page = alder.get("/suppliers/alder/deliveries?cursor={cursor}")
-      listed = List.filled_by(page.int_at("items.size"), i => page.text_at("items.{i}.ticket"))
-      expect listed.join(" ") == tickets
+      expect tickets_in(alder, "/suppliers/alder/deliveries", cursor) == tickets
     }
   })
 }
@@ -806,9 +695,6 @@ test "a supplier sees nothing of another's, even one with a longer form of their
   })
 }
 
-// As in "409 too_little".
-fn refusal(reply: Reply) -> Text { "{reply.status()} {reply.text_at("error")}" }
-
 test "a corrected load keeps its result, and its history has every version and result in order" {
   with_server(() => {
     (scale, lab) = (set_up_yard(), with_key("lab"))
@@ -822,8 +708,7 @@ test "a corrected load keeps its result, and its history has every version and r
 
     expect north.json_at("blend.provisional") == "false"
     expect post_moisture(lab, "A", "42").status() == 204
-    power_loss()
-    start([])
+    restart_after_power_loss()
     expect history_of("A") == "posted 1, result 40.00, corrected 2, result 42.00"
     history = manager().get("/tickets/A/history")
     expect history.text_at("items.0.details.species") == "pine"
@@ -859,9 +744,6 @@ test "any revision can be sent again, by a manager or the scale, and changes not
     expect manager().get("/piles/north").text_at("blend.species.0.species") == "birch"
   })
 }
-
-// The `changes` that move a ticket to this day of December.
-fn to_day(day: Int) -> Text { "\"at\":\"{december(day)}\"" }
 
 test "a mistyped weight is put right, and nothing is written off" {
   with_server(() => {
@@ -966,7 +848,7 @@ test "a corrected draw keeps its end, unless it's given another pile" {
     expect deliver(scale, "S1", december(1), 1_000, "south", "spruce").status() == 201
     expect deliver(scale, "S2", december(2), 1_000, "south", "aspen").status() == 201
     expect withdraw(scale, "W", december(5), 400).status() == 201
-    clients.add_pile("north", "bottom")
+    add_pile("north", "bottom")
     expect correct("W", 2, `"wet_kg":500`).status() == 201 and hour_on(5) == "250 birch, aged 3.00"
     expect correct("W", 3, `"pile":"south"`).status() == 201
     expect hour_on(5) == "250 spruce, aged 4.00"
@@ -1107,23 +989,8 @@ test "the results and corrections that the third version saved are read back" {
     expect history_of("A") == "posted 1, result 40.00" and history_of("V") == "posted 1, voided 2"
     expect history_of("B") == "posted 1, corrected 2" and layers_of("north") == "A:1000 B:1500"
     expect manager().get("/suppliers/alder/tonnage").json_at("dry_kg") == "1600.0000"
-    expect tickets_in_pages(with_key("lab"), "/untested") == "B"
+    expect tickets_in(with_key("lab"), "/untested") == "B"
   })
-}
-
-// The `before` and `after` of each of a supplier's corrections, with each cursor followed.
-fn corrections_of(supplier: Str, first_cursor: Str = "") -> List<(Text, Text)> {
-  client = as_supplier(supplier)
-  var items = List<(Text, Text)>(), cursor: Text = first_cursor
-  loop {
-    page = client.get("/suppliers/{supplier}/corrections?limit=1&cursor={cursor}")
-    if page.int_at("items.size") > 0 {
-      items.push((page.json_at("items.0.before"), page.json_at("items.0.after")))
-    }
-
-    if page.json_at("next") == "null" { return items }
-    cursor = page.text_at("next")
-  }
 }
 
 fn pine_on_the_first(wet_kg: Int) -> Text {
@@ -1208,28 +1075,11 @@ test "whatever fails, a correction that races a late ticket is kept, and counts 
       expect retry == 200 or (retry == 201 and reply.end is not :status(201))
     }
 
-    power_loss()
-    start([])
+    restart_after_power_loss()
     expect hour_on(11) == "250 pine, 50 spruce, aged 9.67" and layers_of("north") == "A:400"
     expect history_of("A") == "posted 1, corrected 2" and history_of("B") == "posted 1, voided 2"
     expect corrections_of("alder").size == 2
   })
-}
-
-fn dry_kg_of(supplier: Str) -> Text {
-  manager().get("/suppliers/{supplier}/tonnage").json_at("dry_kg")
-}
-
-// Each of alder's deliveries, as in "A 44.50 agreed".
-fn moistures_of_alder() -> Text {
-  page = manager().get("/suppliers/alder/deliveries")
-  items = List.filled_by(page.int_at("items.size"), i => {
-    marks = ["agreed", "provisional"].filter(mark => page.json_at("items.{i}.{mark}") != "false")
-    "{page.text_at("items.{i}.ticket")} {page.json_at("items.{i}.moisture_percent")}"
-      + marks.map(mark => " {mark}").join("")
-  })
-
-  items.join(", ")
 }
 
 test "an agreed figure makes a supplier's account final, and isn't among their corrections" {
@@ -1248,7 +1098,7 @@ test "an agreed figure makes a supplier's account final, and isn't among their c
       == `{"supplier":"alder","company":"alder Ltd","provisional":false,"loads":2,"wet_kg":50000,`
         + `"dry_kg":28650.0000,"estimated_dry_kg":0.0000,"dry_tonnes":28.650}`
 
-    expect tickets_in_pages(lab, "/untested") == "" and corrections_of("alder").is_empty()
+    expect tickets_in(lab, "/untested") == "" and corrections_of("alder").is_empty()
     expect moistures_of_alder() == "A 44.50 agreed, B 40.00"
     expect alder.get("/suppliers/alder/deliveries").json_at("items.0")
       == `{"ticket":"A","at":"2026-12-01T08:00:00.000Z","species":"pine","wet_kg":30000,`
@@ -1264,8 +1114,7 @@ test "an agreed figure reaches a load's chips wherever they went, and outlasts a
     expect withdraw(scale, "W", december(3), 300, "south").status() == 201
     expect write_off(manager(), "X", december(4), 100, end: "top").status() == 201
     expect agree("A", "42").status() == 204
-    power_loss()
-    start([])
+    restart_after_power_loss()
     balance = `{"provisional":true,"delivered_dry_kg":580.0000,"remaining_dry_kg":348.0000,`
       + `"consumed_dry_kg":174.0000,"written_off_dry_kg":58.0000}`
 
@@ -1347,7 +1196,7 @@ test "a load keeps its figure through a correction, and its history keeps it thr
     alder = manager().get("/suppliers/alder/tonnage")
     expect alder.json_at("dry_kg") == "1100.0000" and alder.json_at("provisional") == "true"
     expect alder.json_at("estimated_dry_kg") == "500.0000"
-    expect tickets_in_pages(lab, "/untested") == "B"
+    expect tickets_in(lab, "/untested") == "B"
     expect correct("A", 2, `"wet_kg":2000,"supplier":"rowan"`).status() == 201
     rowan = manager().get("/suppliers/rowan/tonnage")
     expect rowan.json_at("dry_kg") == "1200.0000" and rowan.json_at("provisional") == "false"
@@ -1380,7 +1229,7 @@ test "a figure is refused unless a manager sends it, and it makes sense" {
 
     for ticket in ["W", "Z"] { expect agree(ticket, "45").status() == 404 }
     expect agree("Z", "100").status() == 400
-    expect tickets_in_pages(lab, "/untested") == "A" and history_of("A") == "posted 1"
+    expect tickets_in(lab, "/untested") == "A" and history_of("A") == "posted 1"
     expect dry_kg_of("alder") == "500.0000"
     expect agree("A", "0").status() == 204 and dry_kg_of("alder") == "1000.0000"
     expect agree("A", "99.99").status() == 204 and dry_kg_of("alder") == "0.1000"
@@ -1396,12 +1245,11 @@ test "a load that any earlier version saved can be given a figure, unless it has
 
   with_data(files, () => {
     lab = with_key("lab")
-    untested = tickets_in_pages(lab, "/untested").words().list()
+    untested = tickets_in(lab, "/untested").words().list()
     expect untested.has(ticket) and agree(ticket, "40").status() == 204
-    power_loss()
-    start([])
+    restart_after_power_loss()
     expect manager().get("/deliveries/{ticket}").json_at("balance.delivered_dry_kg") == dry_kg
-    expect tickets_in_pages(lab, "/untested") == untested.filter(other => other != ticket).join(" ")
+    expect tickets_in(lab, "/untested") == untested.filter(other => other != ticket).join(" ")
     if ticket == "B" { expect refusal(agree("A", "45")) == "409 already_tested" }
   })
 }
@@ -1440,8 +1288,7 @@ test "whatever fails, a figure that's sent again, or races a correction, is reco
       if i == 1 { correct("A", 2, `"wet_kg":2000`) } else { agree("A", "45") }
     }))
 
-    power_loss()
-    start([])
+    restart_after_power_loss()
     if replies.any(reply => reply.end is :status(204)) {
       expect moistures_of_alder() == "A 45.00 agreed"
     }
@@ -1470,7 +1317,7 @@ test "a result that's taken back leaves its load untested, and stays in its hist
     for _ in 0..2 { expect retract_result(lab, "A").status() == 204 }
     expect hour_on(3) == "250 pine, aged 2.00"
     expect manager().get(feed).json_at("hours.0.blend.provisional") == "true"
-    expect tickets_in_pages(lab, "/untested") == "A" and dry_kg_of("alder") == "500.0000"
+    expect tickets_in(lab, "/untested") == "A" and dry_kg_of("alder") == "500.0000"
     tonnage = "/suppliers/alder/tonnage"
     expect manager().get(tonnage).json_at("estimated_dry_kg") == "500.0000"
     expect agree("A", "45").status() == 204 and dry_kg_of("alder") == "550.0000"
@@ -1497,12 +1344,11 @@ test "only a manager takes back a figure, and taking back what a load hasn't got
     expect retract_result(lab, "B").status() == 204 and dry_kg_of("alder") == "550.0000"
     expect retract_figure(manager(), "B").status() == 204 and dry_kg_of("alder") == "500.0000"
     expect manager().get("/suppliers/alder/tonnage").json_at("provisional") == "true"
-    expect tickets_in_pages(lab, "/untested") == "B"
+    expect tickets_in(lab, "/untested") == "B"
     expect agree("B", "45").status() == 204 and post_moisture(lab, "B", "40").status() == 204
     expect retract_figure(manager(), "B").status() == 204 and dry_kg_of("alder") == "600.0000"
     expect retract_result(lab, "B").status() == 204
-    power_loss()
-    start([])
+    restart_after_power_loss()
     expect dry_kg_of("alder") == "500.0000"
     expect history_of("B")
       == "posted 1, agreed 45.00, agreed_retracted, agreed 45.00, result 40.00, result_retracted"
@@ -1529,9 +1375,8 @@ test "a result that any earlier version saved can be taken back, and stays in th
     lab = with_key("lab")
     result = manager().get("/tickets/{ticket}/history").json_at("items.1")
     expect retract_result(lab, ticket).status() == 204
-    power_loss()
-    start([])
-    expect tickets_in_pages(lab, "/untested").words().has(ticket)
+    restart_after_power_loss()
+    expect tickets_in(lab, "/untested").words().has(ticket)
     expect manager().get("/tickets/{ticket}/history").json_at("items.1") == result
     expect agree(ticket, "41").status() == 204 and post_moisture(lab, ticket, "40").status() == 204
     expect history_of(ticket) == "{history}, result_retracted, agreed 41.00, result 40.00"
@@ -1567,23 +1412,11 @@ test "whatever fails, a retraction that's sent again is recorded once" {
     expect deliver(scale, "A", december(1), 1_000).status() == 201
     expect post_moisture(lab, "A", "40").status() == 204
     replies = simulate(() => tasks.map_index(2, _ => retract_result(lab, "A")))
-    power_loss()
-    start([])
+    restart_after_power_loss()
     if replies.any(reply => reply.end is :status(204)) { expect dry_kg_of("alder") == "500.0000" }
     expect retract_result(lab, "A").status() == 204
     expect history_of("A") == "posted 1, result 40.00, result_retracted"
   })
-}
-
-// Each withdrawal on the refused list, as in "W:1050".
-fn refused_list() -> Text {
-  page = manager().get("/refused")
-  expect page.status() == 200
-  items = List.filled_by(page.int_at("items.size"), index => {
-    "{page.text_at("items.{index}.ticket")}:{page.int_at("items.{index}.wet_kg")}"
-  })
-
-  items.join(" ")
 }
 
 test "an hour shows the withdrawal that was refused in it, until that ticket is accepted" {
@@ -1595,8 +1428,7 @@ test "an hour shows the withdrawal that was refused in it, until that ticket is 
       expect refusal(withdraw(scale, "W", december(3), 1_050)) == "409 too_little"
     }
 
-    power_loss()
-    start([])
+    restart_after_power_loss()
     feed = manager().get("/feed?from={december(3)}&hours=2")
     expect feed.int_at("hours.0.refused_wet_kg") == 1_050
     expect feed.int_at("hours.0.blend.wet_kg") == 0 and feed.int_at("hours.1.refused_wet_kg") == 0
@@ -1659,7 +1491,7 @@ test "an hour totals just its own refused withdrawals, which are paged by time a
       expect refusal(withdraw(scale, ticket, at, wet_kg)) == "409 too_little"
     }
 
-    expect tickets_in_pages(manager(), "/refused") == "E B C D A"
+    expect tickets_in(manager(), "/refused") == "E B C D A"
     feed = manager().get("/feed?from={december(3)}&hours=3")
     expect List.filled_by(3, hour => feed.int_at("hours.{hour}.refused_wet_kg"))
       == [200_000_020, 1, 0]
@@ -1701,8 +1533,7 @@ test "whatever fails, a withdrawal that got too_little is listed, and has moved 
     scale = set_up_yard()
     expect deliver(scale, "A", december(1), 1_000).status() == 201
     replies = simulate(() => tasks.map_index(2, i => withdraw(scale, "W{i}", december(3), 1_050)))
-    power_loss()
-    start([])
+    restart_after_power_loss()
     for i, reply in replies {
       if reply.end is :status(409) { expect refused_list().contains("W{i}:1050") }
     }
@@ -1710,8 +1541,6 @@ test "whatever fails, a withdrawal that got too_little is listed, and has moved 
     expect layers_of("north") == "A:1000"
   })
 }
-
-fn end_of(ticket: Str) -> Text { manager().get("/tickets/{ticket}").json_at("end") }
 
 fn deliver_pine_and_birch(scale: TestClient) {
   expect deliver(scale, "A", december(1), 1_000).status() == 201
@@ -1722,7 +1551,7 @@ test "a draw's end is put right by a correction, and stays so when the draw is r
   with_server(() => {
     scale = set_up_yard()
     deliver_pine_and_birch(scale)
-    clients.add_pile("north", "bottom")
+    add_pile("north", "bottom")
     expect withdraw(scale, "W", december(3), 600).status() == 201
     expect hour_on(3) == "300 pine, aged 2.00" and end_of("W") == `"bottom"`
     expect correct("W", 2, `"end":"top"`).status() == 201
@@ -1734,8 +1563,7 @@ test "a draw's end is put right by a correction, and stays so when the draw is r
     }
 
     expect withdraw(scale, "W", december(3), 600).status() == 200
-    power_loss()
-    start([])
+    restart_after_power_loss()
     expect deliver(scale, "C", "2026-12-02T09:00:00Z", 200, species: "spruce").status() == 201
     expect hour_on(3) == "200 birch, 100 spruce, aged 0.99"
     expect layers_of("north") == "A:1000 B:600"
@@ -1750,7 +1578,7 @@ test "a draw that's corrected back to its pile can be given its old end, and so 
     deliver_pine_and_birch(scale)
     expect deliver(scale, "C", december(1), 1_000, "south", "oak").status() == 201
     expect withdraw(scale, "W", december(3), 600).status() == 201
-    clients.add_pile("north", "bottom")
+    add_pile("north", "bottom")
     expect correct("W", 2, `"pile":"south"`).status() == 201 and hour_on(3) == "300 oak, aged 2.00"
     expect correct("W", 3, `"pile":"north","end":"top"`).status() == 201
     expect hour_on(3) == "300 birch, aged 1.00"
@@ -1765,10 +1593,8 @@ test "only a correction gives a draw's end, and only one that did shows it in th
   with_server(() => {
     scale = set_up_yard()
     deliver_pine_and_birch(scale)
-    weighing = json.object().put("ticket", "W").put("at", december(3)).put("wet_kg", 600)
-    expect scale.post("/withdrawals", weighing.put("pile", "north").put("end", "top").finish())
-        .status()
-      == 400
+    with_end = weighing("W", december(3), 600).put("pile", "north").put("end", "top")
+    expect scale.post("/withdrawals", with_end.finish()).status() == 400
     expect withdraw(scale, "W", december(3), 600).status() == 201
     for changes in [`"end":"side"`, `"end":null`] {
       expect correct("W", 2, changes).status() == 400
@@ -1824,8 +1650,7 @@ test "the key in a history can be looked up, even once it's revoked" {
     expect manager().get("/keys").body.contains(details + "}")
     expect key_behind(manager(), "A").body == details + `,"revoked":false}`
     expect manager().delete("/keys/{id}").status() == 204
-    power_loss()
-    start([])
+    restart_after_power_loss()
     expect key_behind(manager(), "A").body == details + `,"revoked":true}`
     expect not manager().get("/keys").body.contains(id)
     expect manager().delete("/keys/{id}").status() == 404
@@ -1871,10 +1696,7 @@ test "every key that was issued stays known, and works just until it's revoked" 
             == if key.is_revoked { 404 } else { 204 }
           key.is_revoked = true
         }
-        :restart => {
-          power_loss()
-          start([])
-        }
+        :restart => restart_after_power_loss()
       }
     }
 
@@ -1908,8 +1730,7 @@ test "whatever fails, an accepted ticket is kept and one that's sent again count
       expect retry == 200 or (retry == 201 and reply.end is not :status(201))
     }
 
-    power_loss()
-    start([])
+    restart_after_power_loss()
     expect manager().get("/piles/north").int_at("blend.wet_kg") == 500
     expect manager().get("/piles/south").int_at("blend.wet_kg") == 800
     expect manager().get("/feed?from={february(4)}").int_at("hours.0.blend.wet_kg") == 200
@@ -1939,7 +1760,7 @@ fn set_up_supplier(name: Str) -> Customer {
   expect deliver(scale, "{name}-6", february(5), 9, supplier: name).status() == 201
   expect void("{name}-6", 2).status() == 201
   expect withdraw(scale, "{name}-7", february(6), 999).status() == 409
-  spare_key = clients.issue_supplier_key(name)
+  spare_key = issue_supplier_key(name)
   spare = bearer("{name}-spare", spare_key.text_at("token"))
   Customer {
     people: [as_supplier(name)],
@@ -2141,7 +1962,7 @@ fn compare_with_model(steps: List<Step>) {
   with_server(() => {
     (scale, lab) = (set_up_yard(), with_key("lab"))
     add_supplier("alderney")
-    clients.add_pile("east", "top")
+    add_pile("east", "top")
     var yard = Model {}
     for number, step in model.opening_stock + steps {
       yard.run(step, "T{number}", scale, lab)
@@ -2149,8 +1970,7 @@ fn compare_with_model(steps: List<Step>) {
       yard.expect_same_refused()
     }
 
-    power_loss()
-    start([])
+    restart_after_power_loss()
 
     // A wait is in whole milliseconds, and could otherwise end just before a band's edge.
     wait(model.report_time() + 1ms - Clock.now())

@@ -3,7 +3,7 @@ import json
 import random
 import time
 import server/scenarios { Reply, TestClient }
-import ./clients { manager }
+import ./clients { manager, refusal }
 
 type Pile = north | south | east
 type Species = birch | pine
@@ -227,7 +227,7 @@ fn Model.replay(edit self, take accepted: List<Ticket>) -> Ticket? {
 // The server has to refuse a ticket if any would then find too little, and say which.
 fn Model.post(edit self, ticket: Ticket, reply: Reply) {
   if @replay(@accepted + [ticket]) is some(short) {
-    expect reply.status() == 409 and reply.text_at("error") == "too_little"
+    expect refusal(reply) == "409 too_little"
     expect reply.text_at("message").contains("weighed later") == (short.day > ticket.day)
     if ticket.action is :draw(_, :mill) { @refused[ticket.id] = ticket }
   } else {
@@ -289,11 +289,11 @@ fn Model.correct(edit self, which: u8, change: Edit?) {
   var accepted = copy @accepted
   accepted[index] = Ticket { ..ticket, revision }
   if was.is_void {
-    expect reply.status() == 409 and reply.text_at("error") == "voided"
+    expect refusal(reply) == "409 voided"
   } else if ticket.action is :draw(_, :pile(other)) and other == ticket.pile {
-    expect reply.status() == 422 and reply.text_at("error") == "same_pile"
+    expect refusal(reply) == "422 same_pile"
   } else if @replay(accepted) is not none {
-    expect reply.status() == 409 and reply.text_at("error") == "too_little"
+    expect refusal(reply) == "409 too_little"
   } else {
     expect reply.status() == 201
     @events.push((was.id, if change is none { "voided" } else { "corrected" }))
@@ -307,7 +307,7 @@ fn Model.agree(edit self, which: u8, percent: Int) {
   if ticket.is_void or ticket.action is not :lay(_) {
     expect reply.status() == 404
   } else if @results.has(ticket.id) {
-    expect reply.status() == 409 and reply.text_at("error") == "already_tested"
+    expect refusal(reply) == "409 already_tested"
   } else {
     expect reply.status() == 204
     if @figures.get(ticket.id) != percent { @events.push((ticket.id, "agreed")) }
