@@ -130,3 +130,9 @@ pub fn void(ticket: Str, revision: Int) -> Reply {
 
 // As in "409 too_little".
 pub fn refusal(reply: Reply) -> Text { "{reply.status()} {reply.text_at("error")}" }
+
+// Looks up the key that an item of a ticket's history is by.
+pub fn key_behind(client: TestClient, ticket: Str, item: Int = 0) -> Reply {
+  by = manager().get("/tickets/{ticket}/history").text_at("items.{item}.by")
+  client.get("/keys/{by.trim_prefix("holder:")}")
+}

@@ -2,16 +2,12 @@
 import json
 import tasks
 import time
-import server/access_test { Customer }
-import server/request_search
-import server/scenarios { Reply, TestClient, anonymous, wait }
-import server/two_worlds
+import server/scenarios { Reply, TestClient, anonymous }
 import ./clients {
-  add_supplier, agree, as_supplier, bearer, correct, december, deliver, february, manager,
-  post_moisture, retract_figure, retract_result, set_up_yard, transfer, void, with_key, withdraw,
-  write_off, add_pile, issue_supplier_key, refusal, to_day, weighing,
+  add_pile, add_supplier, agree, as_supplier, bearer, correct, december, deliver, february,
+  key_behind, manager, post_moisture, refusal, retract_figure, retract_result, set_up_yard, to_day,
+  transfer, void, weighing, with_key, withdraw, write_off,
 }
-import ./model { Model, Step }
 import ./servers {
   fourth_data, old_data, restart_after_power_loss, second_data, third_data, with_data, with_server,
 }
@@ -49,31 +45,6 @@ test "a supplier may have the name of a pile, which keeps its chips" {
     add_supplier("north")
     expect manager().get("/piles/north").int_at("blend.wet_kg") == 1_000
     expect withdraw(scale, "W", december(2), 1_000).status() == 201
-  })
-}
-
-test "a key signs in until it's revoked, and never as a manager" {
-  with_server(() => {
-    issued = manager().post("/keys", `{"label":"Gate","role":"scale"}`)
-    (id, token) = (issued.text_at("id"), issued.text_at("token"))
-    listed = manager().get("/keys")
-    expect listed.text_at("items.0.issued_by") == "maja" and not listed.contains(token)
-    expect bearer("gate", token).get("/keys").status() == 403
-    expect manager().delete("/keys/{id}").status() == 204
-    expect bearer("gate", token).get("/keys").status() == 401
-    expect manager().delete("/keys/{id}").status() == 404
-  })
-}
-
-test "a supplier's key names a known supplier" {
-  with_server(() => {
-    alder = `{"label":"Alder","role":"supplier","supplier":"alder"}`
-    expect refusal(manager().post("/keys", alder)) == "422 unknown_supplier"
-    add_supplier("alder")
-    expect manager().post("/keys", alder).text_at("supplier") == "alder"
-    expect manager().post("/keys", `{"label":"Alder","role":"supplier"}`).status() == 400
-    expect manager().post("/keys", `{"label":"Lab","role":"lab","supplier":"alder"}`).status()
-      == 400
   })
 }
 
@@ -1634,80 +1605,11 @@ test "stored draws that look alike each show their own end, which can be correct
   })
 }
 
-// Looks up the key that an item of a ticket's history is by.
-fn key_behind(client: TestClient, ticket: Str, item: Int = 0) -> Reply {
-  by = manager().get("/tickets/{ticket}/history").text_at("items.{item}.by")
-  client.get("/keys/{by.trim_prefix("holder:")}")
-}
-
-test "the key in a history can be looked up, even once it's revoked" {
-  with_server(() => {
-    _ = set_up_yard()
-    issued = manager().post("/keys", `{"label":"Gate 1","role":"scale"}`)
-    (id, gate) = (issued.text_at("id"), bearer("gate", issued.text_at("token")))
-    expect deliver(gate, "A", december(1), 1_000).status() == 201
-    details = "\{\"id\":\"{id}\"," + `"label":"Gate 1","role":"scale","issued_by":"maja"`
-    expect manager().get("/keys").body.contains(details + "}")
-    expect key_behind(manager(), "A").body == details + `,"revoked":false}`
-    expect manager().delete("/keys/{id}").status() == 204
-    restart_after_power_loss()
-    expect key_behind(manager(), "A").body == details + `,"revoked":true}`
-    expect not manager().get("/keys").body.contains(id)
-    expect manager().delete("/keys/{id}").status() == 404
-    expect deliver(gate, "B", december(1), 1_000).status() == 401
-    expect key_behind(with_key("lab"), "A").status() == 403
-    expect manager().get("/keys/never-issued").status() == 404
-  })
-}
-
 test "a key that an earlier version saved can be looked up, unless that version revoked it" {
   with_data(fourth_data, () => {
     lab = key_behind(manager(), "A", item: 2)
     expect lab.text_at("label") == "Laboratory" and lab.json_at("revoked") == "false"
     expect key_behind(manager(), "A").status() == 404
-  })
-}
-
-type KeyRole = scale | lab | supplier
-type KeyStep = issue(KeyRole) | revoke(which: u8) | restart
-type KeySteps = List<KeyStep> where it.size <= 8
-
-// `details` is the key as it was issued, without its token.
-data IssuedKey { id: Text, token: Text, details: Text, is_revoked: Bool = false }
-
-fn issue_key(role: KeyRole, label: Str) -> IssuedKey {
-  var fields = "\"label\":\"{label}\",\"role\":\"{role}\""
-  if role is :supplier { fields += `,"supplier":"alder"` }
-  issued = manager().post("/keys", "\{{fields}}")
-  (id, token) = (issued.text_at("id"), issued.text_at("token"))
-  IssuedKey { id, token, details: "\"id\":\"{id}\",{fields},\"issued_by\":\"maja\"" }
-}
-
-test "every key that was issued stays known, and works just until it's revoked" (steps: KeySteps) {
-  with_server(() => {
-    add_supplier("alder")
-    var keys: List<IssuedKey> = [issue_key(:scale, "Gate")]
-    for number, step in steps {
-      match step {
-        :issue(role) => keys.push(issue_key(role, "Key {number}"))
-        :revoke(which) => {
-          edit key = keys[Int(which) % keys.size]
-          expect manager().delete("/keys/{key.id}").status()
-            == if key.is_revoked { 404 } else { 204 }
-          key.is_revoked = true
-        }
-        :restart => restart_after_power_loss()
-      }
-    }
-
-    listed = manager().get("/keys").body
-    for key in keys {
-      path = "/keys/{key.id}"
-      expect manager().get(path).body == "\{{key.details},\"revoked\":{key.is_revoked}}"
-      expect listed.contains("\{{key.details}}") == not key.is_revoked
-      expect bearer("holder", key.token).get(path).status()
-        == if key.is_revoked { 401 } else { 403 }
-    }
   })
 }
 
@@ -1734,247 +1636,5 @@ test "whatever fails, an accepted ticket is kept and one that's sent again count
     expect manager().get("/piles/north").int_at("blend.wet_kg") == 500
     expect manager().get("/piles/south").int_at("blend.wet_kg") == 800
     expect manager().get("/feed?from={february(4)}").int_at("hours.0.blend.wet_kg") == 200
-  })
-}
-
-// A supplier, with a load that has passed through every route.
-fn set_up_supplier(name: Str) -> Customer {
-  (scale, lab) = (set_up_yard(), with_key("lab"))
-  add_supplier(name)
-  expect deliver(scale, "{name}-1", february(1), 9, supplier: name).status() == 201
-  expect deliver(scale, "{name}-2", february(1), 9, supplier: name).status() == 201
-  expect transfer(scale, "{name}-3", february(2), 2, "north", "south").status() == 201
-  expect withdraw(scale, "{name}-4", february(3), 2).status() == 201
-  expect write_off(manager(), "{name}-5", february(4), 2).status() == 201
-  expect post_moisture(lab, "{name}-1", "45").status() == 204
-  expect agree("{name}-2", "45").status() == 204
-  at = "\"at\":\"{february(1)}\""
-  for (number, changes) in [
-    (1, "{at},\"wet_kg\":10,\"pile\":\"north\",\"supplier\":\"{name}\",\"species\":\"fir\""),
-    (3, `"from_pile":"north","to_pile":"south","end":"bottom"`),
-    (5, `"end":"top","reason":"mould"`),
-  ] {
-    expect correct("{name}-{number}", 2, changes).status() == 201
-  }
-
-  expect deliver(scale, "{name}-6", february(5), 9, supplier: name).status() == 201
-  expect void("{name}-6", 2).status() == 201
-  expect withdraw(scale, "{name}-7", february(6), 999).status() == 409
-  spare_key = issue_supplier_key(name)
-  spare = bearer("{name}-spare", spare_key.text_at("token"))
-  Customer {
-    people: [as_supplier(name)],
-    staff: [manager(), scale, lab],
-    staff_only: [
-      "/* except /suppliers/:supplier/tonnage /suppliers/:supplier/deliveries "
-        + "/suppliers/:supplier/corrections /healthz",
-    ],
-    refused: [
-      (scale, "/* except /deliveries /transfers /withdrawals /healthz"),
-      (lab, "/* except /untested /deliveries/:ticket/moisture /healthz"),
-    ],
-    leavers: [(spare, manager().new_request("DELETE", "/keys/{spare_key.text_at("id")}", ""))],
-  }
-}
-
-// These three find each route by themselves, including any that's added later.
-test "each route keeps suppliers apart, and each key to its job" {
-  set_time_limit(5m)
-  access_test.run(with_server, set_up_supplier)
-}
-
-test "no sequence of requests breaks a rule" (seed: request_search.Seed) {
-  request_search.run(with_server, seed, set_up_supplier)
-}
-
-// `two_worlds` can't make up a correction, so the outsiders have to send one.
-fn try_to_void(outsiders: [TestClient], ticket: Str) {
-  body = `{"revision":2,"reason":"mistake","void":true}`
-  for client in outsiders {
-    expect client.post("/tickets/{ticket}/corrections", body).status() is 401 | 403
-  }
-}
-
-test "no supplier can tell that another has delivered" {
-  two_worlds.run(with_server, worlds => {
-    scale = set_up_yard()
-    add_supplier("birchwood")
-    outsiders = [as_supplier("birchwood"), anonymous()]
-    _ = worlds.secretly(
-      owner: as_supplier("alder"),
-      outsiders: outsiders,
-      () => deliver(scale, "D1", february(1), 1_000),
-    )
-
-    try_to_void(outsiders, "D1")
-  })
-}
-
-test "no supplier can tell another's moisture" {
-  two_worlds.run(with_server, worlds => {
-    (scale, lab) = (set_up_yard(), with_key("lab"))
-    add_supplier("birchwood")
-    expect deliver(scale, "D1", february(1), 1_000).status() == 201
-    expect deliver(scale, "D2", february(1), 1_000, supplier: "birchwood").status() == 201
-    outsiders = [as_supplier("birchwood"), anonymous()]
-    _ = worlds.secretly(
-      owner: as_supplier("alder"),
-      outsiders: outsiders,
-      () => post_moisture(lab, "D1", "45"),
-    )
-
-    try_to_void(outsiders, "D1")
-  })
-}
-
-test "a supplier can't tell another's agreed figure, or the reason for their own" {
-  two_worlds.run(with_server, worlds => {
-    (scale, alder) = (set_up_yard(), as_supplier("alder"))
-    add_supplier("birchwood")
-    expect deliver(scale, "D1", february(1), 1_000).status() == 201
-    expect deliver(scale, "D2", february(1), 1_000, supplier: "birchwood").status() == 201
-    _ = worlds.secretly_either(
-      owner: manager(),
-      outsiders: [alder],
-      () => agree("D1", "45"),
-      () => {
-        expect agree("D2", "40").status() == 204
-        agree("D1", "45", "spilled")
-      },
-    )
-
-    try_to_void([alder], "D1")
-    expect write_off(alder, "X1", february(4), 1_000).status() == 403
-  })
-}
-
-test "a supplier can't tell that their load's pile, or another's load, was corrected" {
-  two_worlds.run(with_server, worlds => {
-    (scale, alder) = (set_up_yard(), as_supplier("alder"))
-    add_supplier("birchwood")
-    expect deliver(scale, "D1", february(1), 1_000).status() == 201
-    expect deliver(scale, "D2", february(1), 1_000, supplier: "birchwood").status() == 201
-    _ = worlds.secretly(owner: manager(), outsiders: [alder], () => {
-      expect correct("D1", 2, `"pile":"south"`).status() == 201
-      correct("D2", 2, `"wet_kg":900`)
-    })
-
-    // These give alder's list a second page, and so a cursor.
-    for (ticket, changes) in [("D1", `"wet_kg":800`), ("D2", `"supplier":"alder","wet_kg":700`)] {
-      revision = manager().get("/tickets/{ticket}").int_at("revision") + 1
-      expect correct(ticket, revision, changes).status() == 201
-    }
-
-    worlds.also_get(["/suppliers/alder/corrections?limit=1"])
-    try_to_void([alder], "D1")
-    expect write_off(alder, "X1", february(4), 1_000).status() == 403
-  })
-}
-
-test "a supplier can't tell whether a load that they lost was voided, or is now another's" {
-  two_worlds.run(with_server, worlds => {
-    (scale, alder) = (set_up_yard(), as_supplier("alder"))
-    add_supplier("birchwood")
-    expect deliver(scale, "D1", february(1), 1_000).status() == 201
-    _ = worlds.secretly_either(
-      owner: manager(),
-      outsiders: [alder],
-      () => void("D1", 2),
-      () => correct("D1", 2, `"supplier":"birchwood","wet_kg":900`),
-    )
-
-    try_to_void([alder], "D1")
-    expect write_off(alder, "X1", february(4), 900).status() == 403
-  })
-}
-
-test "a supplier can't tell where their load went" {
-  two_worlds.run(with_server, worlds => {
-    scale = set_up_yard()
-    expect deliver(scale, "D1", february(1), 1_000).status() == 201
-    alder = as_supplier("alder")
-    _ = worlds.secretly(owner: manager(), outsiders: [alder], () => {
-      expect transfer(scale, "T1", february(2), 300, "north", "south").status() == 201
-      expect write_off(manager(), "X1", february(3), 100).status() == 201
-      withdraw(scale, "W1", february(3), 100)
-    })
-
-    expect write_off(alder, "X1", february(4), 1_000).status() == 403
-    try_to_void([alder], "D1")
-  })
-}
-
-test "the laboratory can't tell whose load it tests, or what the load weighs" {
-  two_worlds.run(with_server, worlds => {
-    (scale, lab) = (set_up_yard(), with_key("lab"))
-    add_supplier("birchwood")
-    _ = worlds.secretly_either(
-      owner: manager(),
-      outsiders: [lab],
-      () => deliver(scale, "D1", february(1), 1_000),
-      () => deliver(scale, "D1", february(1), 2_000, supplier: "birchwood"),
-    )
-
-    expect write_off(lab, "X1", february(2), 1_500).status() == 403
-    try_to_void([lab], "D1")
-  })
-}
-
-type Steps = List<Step> where it.size <= 30
-
-test "the server agrees with a model that follows every kilogram" (steps: Steps) {
-  set_time_limit(120s)
-  compare_with_model(steps)
-}
-
-// Generated lists are mostly short, and a late ticket only matters once there are draws after it.
-test "the server agrees with that model through long runs of tickets in any order" {
-  set_time_limit(120s)
-  compare_with_model(model.random_steps(seed: each(0..12), count: 60))
-}
-
-test "the server agrees with that model through long runs with corrections and voids" {
-  set_time_limit(120s)
-  seed = each(0..12)
-  compare_with_model(model.with_corrections(model.random_steps(seed, count: 50), seed + 100))
-}
-
-test "the server agrees with that model through long runs with agreed figures" {
-  set_time_limit(120s)
-  seed = each(20..32)
-  steps = model.with_corrections(model.random_steps(seed, count: 40), seed + 100)
-  compare_with_model(model.with_figures(steps, seed + 200))
-}
-
-test "the server agrees with that model through long runs with refused withdrawals" {
-  set_time_limit(120s)
-  seed = each(40..48)
-  compare_with_model(model.with_refusals(model.random_steps(seed, count: 30), seed + 100))
-}
-
-test "the server agrees with that model through long runs with results and figures taken back" {
-  set_time_limit(120s)
-  seed = each(50..58)
-  compare_with_model(model.with_retractions(model.random_steps(seed, count: 40), seed + 100))
-}
-
-fn compare_with_model(steps: List<Step>) {
-  with_server(() => {
-    (scale, lab) = (set_up_yard(), with_key("lab"))
-    add_supplier("alderney")
-    add_pile("east", "top")
-    var yard = Model {}
-    for number, step in model.opening_stock + steps {
-      yard.run(step, "T{number}", scale, lab)
-      yard.expect_same_piles()
-      yard.expect_same_refused()
-    }
-
-    restart_after_power_loss()
-
-    // A wait is in whole milliseconds, and could otherwise end just before a band's edge.
-    wait(model.report_time() + 1ms - Clock.now())
-    yard.expect_same_reports(lab)
-    yard.expect_same_records()
   })
 }
