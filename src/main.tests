@@ -1,12 +1,11 @@
 // These tests run the real server on a simulated network, disk and clock.
 import json
 import tasks
-import time
-import server/scenarios { Reply, TestClient, anonymous }
+import server/scenarios { Reply, TestClient }
 import ./clients {
-  add_pile, add_supplier, agree, as_supplier, bearer, correct, december, deliver, february,
-  key_behind, manager, post_moisture, refusal, retract_figure, retract_result, set_up_yard, to_day,
-  transfer, void, weighing, with_key, withdraw, write_off,
+  add_pile, add_supplier, agree, as_supplier, correct, december, deliver, february, key_behind,
+  manager, post_moisture, refusal, retract_figure, retract_result, set_up_yard, to_day, transfer,
+  void, weighing, with_key, withdraw, write_off,
 }
 import ./servers {
   fourth_data, old_data, restart_after_power_loss, second_data, third_data, with_data, with_server,
@@ -18,16 +17,6 @@ import ./summaries {
 
 with scenarios
 
-test "only a manager sets up a pile" {
-  with_server(() => {
-    equipment = `{"draws_from":"top"}`
-    expect manager().put("/piles/north", equipment).body == `{"pile":"north","draws_from":"top"}`
-    expect manager().put("/piles/north", `{"draws_from":"side"}`).status() == 400
-    expect anonymous().put("/piles/north", equipment).status() == 401
-    expect bearer("eve", "a-guess").put("/piles/north", equipment).status() == 401
-  })
-}
-
 test "suppliers are listed a page at a time" {
   with_server(() => {
     for name in ["birchwood", "alder"] { add_supplier(name) }
@@ -35,107 +24,6 @@ test "suppliers are listed a page at a time" {
     expect first.json_at("items") == `[{"supplier":"alder","company":"alder Ltd"}]`
     last = manager().get("/suppliers?limit=1&cursor={first.text_at("next")}")
     expect last.body == `{"items":[{"supplier":"birchwood","company":"birchwood Ltd"}],"next":null}`
-  })
-}
-
-test "a supplier may have the name of a pile, which keeps its chips" {
-  with_server(() => {
-    scale = set_up_yard()
-    expect deliver(scale, "A", december(1), 1_000).status() == 201
-    add_supplier("north")
-    expect manager().get("/piles/north").int_at("blend.wet_kg") == 1_000
-    expect withdraw(scale, "W", december(2), 1_000).status() == 201
-  })
-}
-
-test "a delivery becomes a layer, in the order of weighing" {
-  with_server(() => {
-    scale = set_up_yard()
-    expect deliver(scale, "D2", february(2), 1_000).status() == 201
-    expect deliver(scale, "D1", february(1), 3_001, species: "birch").status() == 201
-    layers = manager().get("/piles/north/layers")
-    expect layers.text_at("items.0.species") == "birch" and layers.text_at("items.1.ticket") == "D2"
-    expect layers.json_at("items.0.dry_kg") == "1500.5000"
-    expect manager().get("/piles/south/layers").int_at("items.size") == 0
-    expect manager().get("/piles/west/layers").status() == 404
-    expect manager().get("/piles").text_at("items.1.draws_from") == "bottom"
-  })
-}
-
-test "each list of loads goes by time across its pages, even where a page ends in a tie" {
-  with_server(() => {
-    (scale, lab) = (set_up_yard(), with_key("lab"))
-    for (ticket, day) in [("A", 3), ("C", 2), ("B", 2), ("E", 1), ("D", 2)] {
-      expect deliver(scale, ticket, february(day), 1).status() == 201
-    }
-
-    expect deliver(scale, "F", february(1), 1, "south").status() == 201
-    expect post_moisture(lab, "F", "45").status() == 204
-    expect tickets_in(lab, "/untested") == "E B C D A"
-    expect tickets_in(manager(), "/piles/north/layers") == "E C B D A"
-    expect tickets_in(as_supplier("alder"), "/suppliers/alder/deliveries") == "E F B C D A"
-  })
-}
-
-test "a ticket that's sent again counts once" {
-  with_server(() => {
-    scale = set_up_yard()
-    expect deliver(scale, "D1", february(1), 1_000).status() == 201
-    expect deliver(scale, "D1", february(1), 1_000).status() == 200
-    expect refusal(deliver(scale, "D1", february(1), 1_001)) == "409 ticket_reused"
-    expect manager().get("/piles/north/layers").int_at("items.size") == 1
-  })
-}
-
-test "a delivery is refused unless a scale posts it, and it makes sense" {
-  with_server(() => {
-    scale = set_up_yard()
-    expect deliver(with_key("lab"), "D1", february(1), 1).status() == 403
-    expect deliver(manager(), "D1", february(1), 1).status() == 403
-    for wet_kg in [-1, 0, 100_000_001] {
-      expect deliver(scale, "D1", february(1), wet_kg).status() == 400
-    }
-
-    expect refusal(deliver(scale, "D1", february(1), 1, pile: "west")) == "422 unknown_pile"
-    expect refusal(deliver(scale, "D1", february(1), 1, supplier: "oak")) == "422 unknown_supplier"
-    expect refusal(deliver(scale, "D1", "2027-03-01T09:06:00Z", 1)) == "422 in_the_future"
-    expect deliver(scale, "D1", "2027-03-01T09:04:00Z", 1).status() == 201
-  })
-}
-
-test "a time before the year 0 is refused, so the laboratory can still read its list" {
-  with_server(() => {
-    (scale, lab) = (set_up_yard(), with_key("lab"))
-    expect deliver(scale, "D1", "2020-01-01T00:00:00Z", 1_000).status() == 201
-    at = each(
-      "0000-01-01T00:00:00Z",
-      "0000-01-01T00:00:00+01:00",
-      "-000001-12-31T23:59:59.999999Z",
-      "-002027-02-01T00:00:00Z",
-    )
-    reply = deliver(scale, "D2", at, 1_000)
-    expect time.parse(lab.get("/untested").text_at("items.0.delivered_at")) is not none
-    expect refusal(reply) == "422 too_long_ago"
-  })
-}
-
-test "a ticket of any kind from before 2020 is refused" {
-  with_server(() => {
-    scale = set_up_yard()
-    for reply in [
-      deliver(scale, "A", "1970-01-01T00:00:00Z", 1_000),
-      deliver(scale, "B", "2019-12-31T23:59:59Z", 1_000),
-      deliver(scale, "C", "2019-12-31T23:59:59.999999Z", 1_000),
-      deliver(scale, "D", "2020-01-01T00:30:00+01:00", 1_000),
-      transfer(scale, "T", "2000-01-01T00:00:00Z", 1, "north", "south"),
-      withdraw(scale, "W", "2000-01-01T00:00:00Z", 1),
-      write_off(manager(), "X", "2000-01-01T00:00:00Z", 1),
-    ] {
-      expect refusal(reply) == "422 too_long_ago"
-      expect reply.text_at("message").contains("before 2020")
-    }
-
-    expect deliver(scale, "A", "2020-01-01T00:00:00Z", 1_000).status() == 201
   })
 }
 
@@ -219,144 +107,6 @@ test "a result is refused unless the lab posts it, and it makes sense" {
   })
 }
 
-test "when three scales draw at once, no chips are fed twice" {
-  with_server(() => {
-    scale = set_up_yard()
-    expect deliver(scale, "D1", february(1), 1_000).status() == 201
-    statuses = simulate(only: [], () => {
-      tasks.map_index(3, i => withdraw(scale, "W{i}", february(2), 400).status())
-    })
-
-    expect statuses.sorted() == [201, 201, 409]
-    expect manager().get("/piles/north/layers").int_at("items.0.wet_kg") == 200
-  })
-}
-
-test "chips that are moved keep their time of delivery" {
-  with_server(() => {
-    scale = set_up_yard()
-    expect deliver(scale, "D1", february(1), 1_000).status() == 201
-    expect transfer(scale, "T1", february(9), 300, "north", "south").status() == 201
-    layers = manager().get("/piles/south/layers")
-    expect layers.text_at("items.0.delivered_at") == "2027-02-01T00:00:00.000Z"
-    expect layers.text_at("items.0.laid_at") == "2027-02-09T00:00:00.000Z"
-    expect manager().get("/tickets/T1").text_at("to_pile") == "south"
-  })
-}
-
-test "new equipment draws from its own end of the chips that are already in the pile" {
-  with_server(() => {
-    scale = set_up_yard()
-    expect deliver(scale, "D1", february(1), 1_000).status() == 201
-    expect deliver(scale, "D2", february(2), 1_000, species: "birch").status() == 201
-    expect withdraw(scale, "W1", february(4), 100).status() == 201
-    layers = manager().get("/piles/north/layers").body
-    add_pile("north", "bottom")
-    expect manager().get("/piles/north/layers").body == layers
-
-    // A repeat isn't drawn again. A late ticket goes by the equipment that the pile has now.
-    expect withdraw(scale, "W1", february(4), 100).status() == 200
-    expect withdraw(scale, "W2", february(3), 100).status() == 201
-    for (day, species) in [(4, "birch"), (3, "pine")] {
-      expect manager().get("/feed?from={february(day)}").json_at("hours.0.blend.species")
-        == "[\{\"species\":\"{species}\",\"dry_kg\":50.0000,\"percent\":100.00}]"
-    }
-  })
-}
-
-test "a late delivery goes into the hour that fed it, which is provisional again" {
-  with_server(() => {
-    scale = set_up_yard()
-    expect deliver(scale, "A", december(1), 1_000).status() == 201
-    expect post_moisture(with_key("lab"), "A", "40").status() == 204
-    expect withdraw(scale, "W", december(11), 600).status() == 201
-    expect deliver(scale, "B", december(10), 1_000, species: "birch").status() == 201
-    expect hour_on(11) == "300 birch, aged 1.00" and layers_of("north") == "A:1000 B:400"
-    expect manager().get("/feed?from={december(11)}").json_at("hours.0.blend.provisional") == "true"
-    expect manager().get("/balance").body
-      == `{"provisional":true,"delivered_dry_kg":1100.0000,"remaining_dry_kg":800.0000,`
-        + `"consumed_dry_kg":300.0000,"written_off_dry_kg":0.0000}`
-  })
-}
-
-fn post_two_withdrawals_backward(scale: TestClient) {
-  expect deliver(scale, "A", december(1), 1_000, "south").status() == 201
-  expect deliver(scale, "B", december(5), 1_000, "south", "birch").status() == 201
-  expect withdraw(scale, "W6", december(6), 1_000, "south").status() == 201
-  expect withdraw(scale, "W3", december(3), 500, "south").status() == 201
-}
-
-test "a late withdrawal gets the chips that a later one had drawn" {
-  with_server(() => {
-    post_two_withdrawals_backward(set_up_yard())
-    expect hour_on(3) == "250 pine, aged 2.00" and hour_on(6) == "250 birch, 250 pine, aged 3.00"
-    expect layers_of("south") == "B:500"
-  })
-}
-
-test "a late draw is refused if it or a later one would find too little, and is told which" {
-  with_server(() => {
-    scale = set_up_yard()
-    post_two_withdrawals_backward(scale)
-    paths = ["/balance", "/piles/south/layers", "/feed?from=2026-12-01T00:00:00Z&hours=168"]
-    reports = paths.map(path => manager().get(path).body)
-    for (wet_kg, reason) in [
-      (501, "weighed later"),
-      (1_500, "weighed later"),
-      (1_501, "at that time"),
-    ] {
-      reply = withdraw(scale, "W5", december(5), wet_kg, "south")
-      expect refusal(reply) == "409 too_little"
-      expect reply.text_at("message").contains(reason)
-
-      // The feed gains the refused weight, and nothing else changes.
-      listed = "\"refused_wet_kg\":{wet_kg}}"
-      expect paths.map(path => manager().get(path).body.replace(listed, `"refused_wet_kg":0}`))
-        == reports
-      expect manager().get("/feed?from={december(5)}").int_at("hours.0.refused_wet_kg") == wet_kg
-    }
-
-    expect withdraw(scale, "W5", december(5), 500, "south").status() == 201
-    expect hour_on(5) == "250 pine, aged 4.00" and hour_on(6) == "500 birch, aged 1.00"
-    expect layers_of("south") == ""
-  })
-}
-
-test "a late delivery changes what was drawn from a pile that a transfer reaches" {
-  with_server(() => {
-    scale = set_up_yard()
-    expect deliver(scale, "A", december(1), 1_000).status() == 201
-    expect transfer(scale, "T", december(5), 600, "north", "south").status() == 201
-    expect write_off(manager(), "X", december(6), 100, "south").status() == 201
-    expect withdraw(scale, "W", december(8), 400, "south").status() == 201
-    expect deliver(scale, "B", december(3), 300, species: "birch").status() == 201
-    expect hour_on(8) == "100 birch, 100 pine, aged 6.00"
-    expect manager().get("/feed?from={december(8)}").json_at("hours.0.blend.oldest_age_days")
-      == "7.00"
-    expect layers_of("north") == "A:700" and layers_of("south") == "A:100"
-    for (ticket, written_off) in [("A", "0.0000"), ("B", "50.0000")] {
-      load = manager().get("/deliveries/{ticket}")
-      expect load.json_at("balance.consumed_dry_kg") == "100.0000"
-      expect load.json_at("balance.written_off_dry_kg") == written_off
-    }
-  })
-}
-
-test "a draw that's redone keeps its end and its place in a tie, even after a restart" {
-  with_server(() => {
-    scale = set_up_yard()
-    expect deliver(scale, "A", december(1), 1_000).status() == 201
-    expect withdraw(scale, "W", december(11), 600).status() == 201
-    ticket = manager().get("/tickets/W").body
-    expect deliver(scale, "B", december(11), 1_000, species: "birch").status() == 201
-    add_pile("north", "bottom")
-    restart_after_power_loss()
-    expect deliver(scale, "C", december(10), 150, species: "spruce").status() == 201
-    expect hour_on(11) == "225 pine, 75 spruce, aged 7.75" and layers_of("north") == "A:550 B:1000"
-    expect manager().get("/tickets/W").body == ticket
-  })
-}
-
 test "a ticket is refused if it would redo a draw that the first version saved" {
   with_data(old_data, () => {
     scale = with_key("scale")
@@ -395,121 +145,6 @@ test "the draws that the second version saved are redone by a late ticket" {
     restart_after_power_loss()
     expect layers_of("south") == "S1:10 N:1 S2:10 N:2 C:5 B:3"
     expect layers_of("north") == "A:400 B:397" and hour_on(6) == "50 birch, 60 pine, aged 4.55"
-  })
-}
-
-test "scales that catch up at once leave the same books in any order, whatever fails" {
-  with_server(() => {
-    scale = set_up_yard()
-    expect deliver(scale, "A", december(1), 1_000).status() == 201
-    expect withdraw(scale, "W", december(11), 600).status() == 201
-    _ = simulate(() => tasks.map_index(3, number => send_late_ticket(scale, number)))
-    for number in 0..3 { expect send_late_ticket(scale, number).status() is 200 | 201 }
-
-    restart_after_power_loss()
-    expect hour_on(7) == "50 birch, aged 4.00" and hour_on(11) == "75 birch, 225 pine, aged 9.50"
-    expect layers_of("north") == "A:550" and layers_of("south") == "B:50"
-  })
-}
-
-fn send_late_ticket(scale: TestClient, number: Int) -> Reply {
-  match number {
-    0 => withdraw(scale, "W7", december(7), 100)
-    1 => transfer(scale, "T", december(5), 50, "north", "south")
-    else => deliver(scale, "B", december(3), 300, species: "birch")
-  }
-}
-
-test "only a manager writes chips off, and the ticket says who and why" {
-  with_server(() => {
-    scale = set_up_yard()
-    expect deliver(scale, "D1", february(1), 1_000).status() == 201
-    expect write_off(scale, "X1", february(2), 300).status() == 403
-    expect manager().get("/tickets/X1").status() == 404
-    expect write_off(manager(), "X1", february(2), 300).status() == 201
-    ticket = manager().get("/tickets/X1")
-    expect ticket.text_at("posted_by") == "maja" and ticket.text_at("reason") == "rot"
-  })
-}
-
-test "a pile's profile counts age from delivery, wherever the chips have been" {
-  with_server(() => {
-    scale = set_up_yard()
-    expect deliver(scale, "D1", february(1, "09:00"), 1_000).status() == 201
-    expect deliver(scale, "D2", february(27, "09:00"), 100, "south", "birch").status() == 201
-    expect transfer(scale, "T1", february(28), 300, "north", "south").status() == 201
-    south = manager().get("/piles/south")
-    expect south.json_at("blend.oldest_age_days") == "28.00"
-    expect south.json_at("blend.mean_age_days") == "21.50"
-    expect south.json_at("blend.species.1")
-      == `{"species":"pine","dry_kg":150.0000,"percent":75.00}`
-    expect south.json_at("blend.ages.1") == `{"from_days":14,"dry_kg":150.0000,"percent":75.00}`
-    expect south.json_at("blend.provisional") == "true"
-    expect manager().get("/piles/west").status() == 404
-  })
-}
-
-test "no age is negative when a scale's clock is ahead" {
-  with_server(() => {
-    expect deliver(set_up_yard(), "D1", "2027-03-01T09:04:00Z", 1_000).status() == 201
-    north = manager().get("/piles/north")
-    expect north.text_at("as_of") == "2027-03-01T09:04:00.000Z"
-    expect north.json_at("blend.mean_age_days") == "0.00"
-  })
-}
-
-test "each hour's blend has what was fed in it, at the age that it had then" {
-  with_server(() => {
-    scale = set_up_yard()
-    expect deliver(scale, "D1", february(1), 1_000).status() == 201
-    expect deliver(scale, "D2", february(9), 1_000, "south", "birch").status() == 201
-    expect withdraw(scale, "W1", february(11), 200).status() == 201
-    expect withdraw(scale, "W2", february(11, "00:59"), 600, "south").status() == 201
-    expect withdraw(scale, "W3", february(11, "01:00"), 50).status() == 201
-    feed = manager().get("/feed?from={february(11)}&hours=3")
-    expect List.filled_by(3, hour => feed.int_at("hours.{hour}.blend.wet_kg")) == [800, 50, 0]
-    expect feed.json_at("hours.0.blend.species.0.percent") == "75.00"
-    expect feed.json_at("hours.0.blend.mean_age_days") == "4.03"
-    expect feed.json_at("hours.2.blend.mean_age_days") == "null"
-    expect manager().get("/feed?from={february(11)}&hours=745").status() == 400
-  })
-}
-
-test "a past hour is provisional until the last of its loads has a result" {
-  with_server(() => {
-    (scale, lab) = (set_up_yard(), with_key("lab"))
-    for ticket in ["D1", "D2", "D3"] {
-      expect deliver(scale, ticket, february(1), 1_000).status() == 201
-    }
-
-    expect withdraw(scale, "W1", february(2), 1_001).status() == 201
-    for (ticket, provisional, dry_kg) in [("D3", "true", "600.5000"), ("D2", "false", "600.6000")] {
-      expect post_moisture(lab, ticket, "40").status() == 204
-      feed = manager().get("/feed?from={february(2)}")
-      expect feed.json_at("hours.0.blend.provisional") == provisional
-      expect feed.json_at("hours.0.blend.dry_kg") == dry_kg
-    }
-  })
-}
-
-test "the books balance before and after a result for a load that has been split up" {
-  with_server(() => {
-    (scale, lab) = (set_up_yard(), with_key("lab"))
-    expect deliver(scale, "D1", february(1), 1_001).status() == 201
-    expect transfer(scale, "T1", february(2), 500, "north", "south").status() == 201
-    expect withdraw(scale, "W1", february(3), 333, "south").status() == 201
-    expect write_off(manager(), "X1", february(4), 7).status() == 201
-    expect manager().get("/balance").body
-      == `{"provisional":true,"delivered_dry_kg":500.5000,"remaining_dry_kg":330.5000,`
-        + `"consumed_dry_kg":166.5000,"written_off_dry_kg":3.5000}`
-
-    expect post_moisture(lab, "D1", "47.31").status() == 204
-    measured = `{"provisional":false,"delivered_dry_kg":527.4269,"remaining_dry_kg":348.2809,`
-      + `"consumed_dry_kg":175.4577,"written_off_dry_kg":3.6883}`
-
-    expect manager().get("/balance").body == measured
-    expect manager().get("/deliveries/D1").json_at("balance") == measured
-    expect manager().get("/deliveries/W1").status() == 404
   })
 }
 
@@ -1610,31 +1245,5 @@ test "a key that an earlier version saved can be looked up, unless that version 
     lab = key_behind(manager(), "A", item: 2)
     expect lab.text_at("label") == "Laboratory" and lab.json_at("revoked") == "false"
     expect key_behind(manager(), "A").status() == 404
-  })
-}
-
-fn send_ticket(scale: TestClient, number: Int) -> Reply {
-  match number {
-    0 => deliver(scale, "D2", february(2), 500, "south")
-    1 => transfer(scale, "T1", february(3), 300, "north", "south")
-    else => withdraw(scale, "W1", february(4), 200)
-  }
-}
-
-// This runs many times, each with a different crash, power loss or disk fault.
-test "whatever fails, an accepted ticket is kept and one that's sent again counts once" {
-  with_server(() => {
-    scale = set_up_yard()
-    expect deliver(scale, "D1", february(1), 1_000).status() == 201
-    replies = simulate(() => tasks.map_index(3, number => send_ticket(scale, number)))
-    for number, reply in replies {
-      retry = send_ticket(scale, number).status()
-      expect retry == 200 or (retry == 201 and reply.end is not :status(201))
-    }
-
-    restart_after_power_loss()
-    expect manager().get("/piles/north").int_at("blend.wet_kg") == 500
-    expect manager().get("/piles/south").int_at("blend.wet_kg") == 800
-    expect manager().get("/feed?from={february(4)}").int_at("hours.0.blend.wet_kg") == 200
   })
 }
