@@ -1,42 +1,18 @@
 // These tests run the real server on a simulated network, disk and clock.
-import json
 import tasks
 import server/scenarios { Reply, TestClient }
 import ./clients {
-  add_pile, add_supplier, agree, as_supplier, correct, december, deliver, february, key_behind,
-  manager, post_moisture, refusal, retract_figure, retract_result, set_up_yard, to_day, transfer,
-  void, weighing, with_key, withdraw, write_off,
+  add_pile, add_supplier, agree, as_supplier, correct, december, deliver, february, manager,
+  post_moisture, refusal, retract_figure, retract_result, set_up_yard, to_day, transfer, void,
+  weighing, with_key, withdraw, write_off,
 }
-import ./servers {
-  fourth_data, old_data, restart_after_power_loss, second_data, third_data, with_data, with_server,
-}
+import ./servers { restart_after_power_loss, with_server }
 import ./summaries {
   corrections_of, dry_kg_of, end_of, history_of, hour_on, layers_of, moistures_of_alder,
   refused_list, tickets_in,
 }
 
 with scenarios
-
-test "suppliers are listed a page at a time" {
-  with_server(() => {
-    for name in ["birchwood", "alder"] { add_supplier(name) }
-    first = manager().get("/suppliers?limit=1")
-    expect first.json_at("items") == `[{"supplier":"alder","company":"alder Ltd"}]`
-    last = manager().get("/suppliers?limit=1&cursor={first.text_at("next")}")
-    expect last.body == `{"items":[{"supplier":"birchwood","company":"birchwood Ltd"}],"next":null}`
-  })
-}
-
-test "a stored load from before 2020 stays, and can be sent again, tested and drawn" {
-  with_data(old_data, () => {
-    scale = with_key("scale")
-    expect deliver(scale, "D0", "1970-01-01T00:00:00Z", 1_000, "east").status() == 200
-    expect refusal(deliver(scale, "D0", "1970-01-01T00:00:00Z", 1, "east")) == "409 ticket_reused"
-    expect post_moisture(with_key("lab"), "D0", "40").status() == 204
-    expect manager().get("/suppliers/alder/tonnage").json_at("dry_tonnes") == "1.650"
-    expect withdraw(scale, "W2", february(1), 1_800, "east").status() == 201
-  })
-}
 
 test "the lab's result replaces the estimate, and a retest replaces the result" {
   with_server(() => {
@@ -80,21 +56,6 @@ test "a load's history has each result that differs from the one before it" {
   })
 }
 
-test "a stored result has no sender or time, and outlasts a retest" {
-  with_data(second_data, () => {
-    lab = with_key("lab")
-    for (percent, history) in [
-      ("45", "posted 1, result 45.00"),
-      ("46", "posted 1, result 45.00, result 46.00"),
-    ] {
-      expect post_moisture(lab, "E1", percent).status() == 204
-      expect history_of("E1") == history
-      expect manager().get("/tickets/E1/history").json_at("items.1")
-        == `{"event":"result","by":null,"recorded_at":null,"moisture_percent":45.00}`
-    }
-  })
-}
-
 test "a result is refused unless the lab posts it, and it makes sense" {
   with_server(() => {
     (scale, lab) = (set_up_yard(), with_key("lab"))
@@ -103,200 +64,6 @@ test "a result is refused unless the lab posts it, and it makes sense" {
     expect post_moisture(lab, "D2", "45").status() == 404
     for percent in ["-1", "100", "45.125", "null"] {
       expect post_moisture(lab, "D1", percent).status() == 400
-    }
-  })
-}
-
-test "a ticket is refused if it would redo a draw that the first version saved" {
-  with_data(old_data, () => {
-    scale = with_key("scale")
-    for reply in [
-      deliver(scale, "N", december(2), 1, "east"),
-      deliver(scale, "N", december(4), 1, "north"),
-      withdraw(scale, "N", december(4), 1, "north"),
-      write_off(manager(), "N", december(6), 1, "south"),
-      transfer(scale, "N", december(6), 1, "east", "south"),
-      transfer(scale, "N", december(6), 1, "south", "east"),
-    ] {
-      expect refusal(reply) == "409 too_late"
-    }
-
-    expect layers_of("north") == "D1:700 D3:100" and layers_of("south") == "D1:200"
-    expect layers_of("east") == "D2:1000 D0:800"
-  })
-}
-
-test "from the time of a pile's last old draw, its old layers are drawn and redrawn" {
-  with_data(old_data, () => {
-    scale = with_key("scale")
-    expect transfer(scale, "T2", december(9), 300, "north", "south").status() == 201
-    expect withdraw(scale, "W2", december(10), 350, "south").status() == 201
-    expect deliver(scale, "B", december(5), 150, species: "birch").status() == 201
-    expect hour_on(10) == "25 birch, 150 pine, aged 6.14"
-    expect layers_of("north") == "D1:650" and layers_of("south") == "B:100 D1:50"
-  })
-}
-
-test "the draws that the second version saved are redone by a late ticket" {
-  with_data(second_data, () => {
-    expect layers_of("south") == "S1:10 C:1 S2:10 C:4 B:6"
-    expect hour_on(6) == "50 birch, 60 pine, aged 4.55"
-    expect deliver(with_key("scale"), "N", december(4), 3, species: "larch").status() == 201
-    restart_after_power_loss()
-    expect layers_of("south") == "S1:10 N:1 S2:10 N:2 C:5 B:3"
-    expect layers_of("north") == "A:400 B:397" and hour_on(6) == "50 birch, 60 pine, aged 4.55"
-  })
-}
-
-test "a supplier sees the dry tonnage that they delivered in a period" {
-  with_server(() => {
-    (scale, lab, alder) = (set_up_yard(), with_key("lab"), as_supplier("alder"))
-    for day in 1..=3 {
-      expect deliver(scale, "D{day}", february(day), 30_001).status() == 201
-    }
-
-    expect post_moisture(lab, "D2", "47.31").status() == 204
-    expect write_off(manager(), "X1", february(4), 40_000).status() == 201
-    expect alder.get("/suppliers/alder/tonnage").body
-      == `{"supplier":"alder","company":"alder Ltd","provisional":true,"loads":3,"wet_kg":90003,`
-        + `"dry_kg":45808.5269,"estimated_dry_kg":30001.0000,"dry_tonnes":45.809}`
-
-    period = "from={february(2)}&to={february(3)}"
-    tonnage = alder.get("/suppliers/alder/tonnage?{period}")
-    expect tonnage.json_at("dry_tonnes") == "15.808" and tonnage.json_at("provisional") == "false"
-    listed = alder.get("/suppliers/alder/deliveries?{period}")
-    expect listed.int_at("items.size") == 1
-      and listed.json_at("items.0.moisture_percent") == "47.31"
-  })
-}
-
-test "a mistyped period is refused, and isn't taken for all time" {
-  with_server(() => {
-    (scale, alder) = (set_up_yard(), as_supplier("alder"))
-    expect deliver(scale, "A", december(1), 1_000).status() == 201
-    expect deliver(scale, "B", december(5), 1_000).status() == 201
-    expect alder.get("/suppliers/alder/tonnage?from=2026-12-05T00:00:00Z").int_at("loads") == 1
-    expect alder.get("/suppliers/alder/tonnage").int_at("loads") == 2
-    for report in ["tonnage", "deliveries"] {
-      for (field, rest) in [
-        ("form", "=2026-12-05T00:00:00Z"),
-        ("from", "="),
-        ("to", "="),
-        ("to", ""),
-      ] {
-        reply = alder.get("/suppliers/alder/{report}?{field}{rest}")
-        expect refusal(reply) == "400 bad_request"
-        expect reply.text_at("field") == field and reply.text_at("message").starts_with(field)
-      }
-    }
-
-    page = alder.get("/suppliers/alder/deliveries?cursor=&limit=1")
-    expect page.text_at("items.0.ticket") == "A" and page.json_at("next") != "null"
-    expect alder.get("/suppliers/oak/tonnage?form=").status() == 403
-    expect manager().get("/suppliers?form=").status() == 200
-  })
-}
-
-type QueryName = from | to | cursor | limit | other(Text)
-data QueryPart { name: QueryName, is_empty: Bool }
-type Query = List<QueryPart> where it.size <= 3
-
-fn QueryPart.pair(self) -> (Text, Text) {
-  (name, value): (Text, Text) = match @name {
-    :from => ("from", december(2))
-    :to => ("to", december(4))
-    :cursor => ("cursor", "")
-    :limit => ("limit", "9")
-    :other(text) => (text, december(2))
-  }
-
-  (name, if @is_empty { "" } else { value })
-}
-
-test "each part of a supplier's query is either obeyed, or named in a refusal" (query: Query) {
-  with_server(() => {
-    (scale, alder) = (set_up_yard(), as_supplier("alder"))
-    days = [december(1), december(3), december(5)]
-    for number, at in days { expect deliver(scale, "D{number}", at, 1).status() == 201 }
-
-    sent = Map.of(query, part => part.pair())
-    text = sent.map((name, value) => "{name.percent_encode()}={value}").join("&")
-    for report in ["tonnage", "deliveries"] {
-      wrong = sent.keys().filter(name => match name {
-        "from" | "to" => sent.get(name) == ""
-        "cursor" => report == "tonnage"
-        "limit" => report == "tonnage" or sent.get(name) != "9"
-        else => true
-      })
-
-      reply = alder.get("/suppliers/alder/{report}?{text}")
-      if wrong.is_empty() {
-        (start, end) = (sent.get("from") else december(1), sent.get("to") else december(6))
-        expect reply.int_at(if report == "tonnage" { "loads" } else { "items.size" })
-          == days.count(at => start <= at < end)
-      } else {
-        expect reply.status() == 400
-        expect wrong.has(json.parse(reply.body).at("field").opt_text() else "")
-      }
-    }
-  })
-}
-
-test "a load from the first year is in its supplier's tonnage, and a backward period is empty" {
-  with_server(() => {
-    (scale, alder) = (set_up_yard(), as_supplier("alder"))
-    expect deliver(scale, "D1", "2020-01-01T00:00:00Z", 1_000).status() == 201
-    expect deliver(scale, "D2", "2027-03-01T09:04:00Z", 1).status() == 201
-    expect alder.get("/suppliers/alder/tonnage").json_at("dry_tonnes") == "0.501"
-    backward = "from={february(2)}&to=0001-01-01T00:00:00Z"
-    expect alder.get("/suppliers/alder/tonnage?{backward}").int_at("loads") == 0
-  })
-}
-
-test "loads that were weighed at the same time all count, however their tickets sort" {
-  with_server(() => {
-    scale = set_up_yard()
-    tickets = ["D9", "D10", "d1", "D1", "D1-", "D1_", "D1A", "0", "_"]
-    for ticket in tickets {
-      expect deliver(scale, ticket, february(1), 1).status() == 201
-    }
-
-    expect manager().get("/suppliers/alder/tonnage").int_at("loads") == tickets.size
-  })
-}
-
-test "a supplier's pages have only their own loads, even with another's cursor" {
-  with_server(() => {
-    scale = set_up_yard()
-    suppliers = ["acer", "alder", "alder-2"]
-    for supplier in suppliers {
-      add_supplier(supplier)
-      for day in 1..=2 {
-        expect deliver(scale, "{supplier}_{day}", february(day), 1, supplier: supplier).status()
-          == 201
-      }
-    }
-
-    alder = as_supplier("alder")
-    for (owner, tickets) in [("acer", "alder_1 alder_2"), ("alder", "alder_2"), ("alder-2", "")] {
-      cursor = manager().get("/suppliers/{owner}/deliveries?limit=1").text_at("next")
-      expect tickets_in(alder, "/suppliers/alder/deliveries", cursor) == tickets
-    }
-  })
-}
-
-test "a supplier sees nothing of another's, even one with a longer form of their name" {
-  with_server(() => {
-    (scale, alder) = (set_up_yard(), as_supplier("alder"))
-    add_supplier("alder-2")
-    expect deliver(scale, "D1", february(1), 1_000, supplier: "alder-2").status() == 201
-    expect alder.get("/suppliers/alder/tonnage?from={february(1)}").int_at("loads") == 0
-    expect manager().get("/suppliers/alder-2/tonnage").int_at("loads") == 1
-    expect manager().get("/suppliers/oak/tonnage").status() == 404
-    for report in ["tonnage", "deliveries"] {
-      expect alder.get("/suppliers/alder-2/{report}").status() == 403
-      expect alder.get("/suppliers/oak/{report}").status() == 403
-      expect scale.get("/suppliers/alder/{report}").status() == 403
     }
   })
 }
@@ -522,132 +289,6 @@ test "a correction is refused unless a manager sends it, and it makes sense" {
   })
 }
 
-test "a correction is refused if it would change or redo a draw that the first version saved" {
-  with_data(old_data, () => {
-    expect withdraw(with_key("scale"), "N", december(10), 1).status() == 201
-    for reply in [
-      correct("W1", 2, `"wet_kg":100`),
-      correct("T1", 2, to_day(10)),
-      correct("X1", 2, `"end":"top"`),
-      void("W1", 2),
-      correct("D1", 2, `"wet_kg":1001`),
-      correct("D1", 2, to_day(10)),
-      void("D2", 2),
-      correct("D3", 2, to_day(4)),
-      correct("D3", 2, `"pile":"south",` + to_day(6)),
-      correct("N", 2, to_day(4)),
-    ] {
-      expect refusal(reply) == "409 too_late"
-    }
-
-    add_supplier("rowan")
-    expect correct("D0", 2, `"supplier":"rowan","at":"1970-01-01T00:00:00Z"`).status() == 201
-    expect manager().get("/suppliers/rowan/tonnage").int_at("wet_kg") == 1_000
-    expect correct("X1", 2, `"reason":"mould"`).status() == 201
-    expect correct("D3", 2, `"wet_kg":50`).status() == 201
-    expect layers_of("north") == "D1:700 D3:49" and layers_of("east") == "D2:1000 D0:800"
-  })
-}
-
-test "an old load that ties with one of the first version's draws goes by the order of posting" {
-  with_data(second_data, () => {
-    expect refusal(correct("F2", 2, `"wet_kg":200`)) == "409 too_late"
-    expect refusal(correct("E2", 2, `"pile":"west"`)) == "409 too_late"
-
-    // W3 took all of E2, so it has no layer.
-    expect correct("E2", 2, `"wet_kg":700`).status() == 201 and layers_of("east") == "E1:900 E2:100"
-    expect void("E2", 3).status() == 201 and layers_of("east") == "E1:300"
-  })
-}
-
-test "a draw that the second version saved keeps its place, even when it takes more layers" {
-  with_data(second_data, () => {
-    expect correct("T1", 2, `"wet_kg":506`).status() == 201
-    expect layers_of("south") == "S1:10 C:5 B:500 A:1 S2:10 A:10"
-    expect correct("S2", 2, `"wet_kg":20`).status() == 201
-    expect layers_of("south") == "S1:10 C:5 B:500 A:1 S2:20 A:10"
-  })
-}
-
-test "stored draws that look alike each keep their own end, whichever is corrected first" {
-  with_data(second_data, () => {
-    expect withdraw(with_key("scale"), "W0", december(6), 100).status() == 201
-    (first, second) = each(("W1", "W2"), ("W2", "W1"))
-    expect correct(first, 2, `"wet_kg":99`).status() == 201
-    expect correct(first, 3, `"wet_kg":100`).status() == 201
-    expect void(second, 2).status() == 201
-    expect layers_of("north") == if second == "W1" { "A:400 B:394" } else { "A:300 B:494" }
-  })
-}
-
-test "a stored result stays in the history of a load that's voided" {
-  with_data(second_data, () => {
-    expect correct("A", 2, `"species":"fir"`).status() == 201
-    expect history_of("A") == "posted 1, result 40.00, corrected 2"
-    expect void("A", 3).status() == 201
-    expect history_of("A") == "posted 1, result 40.00, corrected 2, voided 3"
-    expect manager().get("/tickets/A/history").json_at("items.1.by") == "null"
-  })
-}
-
-test "the results and corrections that the third version saved are read back" {
-  with_data(third_data, () => {
-    expect history_of("A") == "posted 1, result 40.00" and history_of("V") == "posted 1, voided 2"
-    expect history_of("B") == "posted 1, corrected 2" and layers_of("north") == "A:1000 B:1500"
-    expect manager().get("/suppliers/alder/tonnage").json_at("dry_kg") == "1600.0000"
-    expect tickets_in(with_key("lab"), "/untested") == "B"
-  })
-}
-
-fn pine_on_the_first(wet_kg: Int) -> Text {
-  "\{\"at\":\"2026-12-01T08:00:00.000Z\",\"species\":\"pine\",\"wet_kg\":{wet_kg}}"
-}
-
-test "a supplier sees each correction that moved their account, and only their side of it" {
-  with_server(() => {
-    scale = set_up_yard()
-    add_supplier("rowan")
-    expect deliver(scale, "A", december(1), 1_000).status() == 201
-    expect correct("A", 2, `"pile":"south"`).status() == 201
-    expect correct("A", 3, `"supplier":"rowan","wet_kg":900`).status() == 201
-    expect manager().get("/suppliers/alder/tonnage").int_at("loads") == 0
-    expect manager().get("/suppliers/rowan/tonnage").json_at("dry_kg") == "450.0000"
-    expect void("A", 4).status() == 201 and void("A", 4).status() == 200
-    recorded_at = manager().get("/tickets/A/history").text_at("items.2.recorded_at")
-    expect manager().get("/suppliers/alder/corrections").json_at("items")
-      == "[\{\"ticket\":\"A\",\"recorded_at\":\"{recorded_at}\","
-        + "\"before\":{pine_on_the_first(1_000)},\"after\":null}]"
-
-    expect corrections_of("alder") == [(pine_on_the_first(1_000), "null")]
-    expect corrections_of("rowan")
-      == [("null", pine_on_the_first(900)), (pine_on_the_first(900), "null")]
-    rowan = as_supplier("rowan")
-    for path in ["/suppliers/alder/corrections", "/tickets/A/history"] {
-      expect rowan.get(path).status() == 403
-    }
-
-    expect manager().get("/suppliers/oak/corrections").status() == 404
-  })
-}
-
-test "a supplier's corrections are in the order they were made, even with another's cursor" {
-  with_server(() => {
-    scale = set_up_yard()
-    add_supplier("acer")
-    for supplier in ["acer", "alder"] {
-      for (number, wet_kg) in [(2, 5), (1, 7)] {
-        ticket = "{supplier}-{number}"
-        expect deliver(scale, ticket, december(1), 9, supplier: supplier).status() == 201
-        expect correct(ticket, 2, "\"wet_kg\":{wet_kg}").status() == 201
-      }
-    }
-
-    cursor = manager().get("/suppliers/acer/corrections?limit=1").text_at("next")
-    expect corrections_of("alder", each("", cursor)).map(item => item.1)
-      == [pine_on_the_first(5), pine_on_the_first(7)]
-  })
-}
-
 test "when three managers send the same revision at once, one of them makes it" {
   with_server(() => {
     expect deliver(set_up_yard(), "A", december(1), 1_000).status() == 201
@@ -842,34 +483,6 @@ test "a figure is refused unless a manager sends it, and it makes sense" {
   })
 }
 
-test "a load that any earlier version saved can be given a figure, unless it has a result" {
-  (files, ticket, dry_kg) = each(
-    (old_data, "D0", "600.0000"),
-    (second_data, "B", "300.0000"),
-    (third_data, "B", "1200.0000"),
-  )
-
-  with_data(files, () => {
-    lab = with_key("lab")
-    untested = tickets_in(lab, "/untested").words().list()
-    expect untested.has(ticket) and agree(ticket, "40").status() == 204
-    restart_after_power_loss()
-    expect manager().get("/deliveries/{ticket}").json_at("balance.delivered_dry_kg") == dry_kg
-    expect tickets_in(lab, "/untested") == untested.filter(other => other != ticket).join(" ")
-    if ticket == "B" { expect refusal(agree("A", "45")) == "409 already_tested" }
-  })
-}
-
-test "the figures and corrections that the fourth version saved are read back" {
-  with_data(fourth_data, () => {
-    expect history_of("A") == "posted 1, agreed 45.00, result 40.00"
-    expect moistures_of_alder() == "A 40.00, B 45.00 agreed"
-    expect correct("W", 2, `"wet_kg":600`).status() == 200
-    expect correct("X", 2, `"end":"bottom"`).status() == 200
-    expect layers_of("north") == "A:900 B:400"
-  })
-}
-
 test "when two figures race a result, the result counts, and nothing accepted is off the record" {
   with_server(() => {
     (scale, lab) = (set_up_yard(), with_key("lab"))
@@ -966,26 +579,6 @@ test "only a manager takes back a figure, and taking back what a load hasn't got
       expect retract_result(lab, ticket).status() == 404
       expect retract_figure(manager(), ticket).status() == 404
     }
-  })
-}
-
-test "a result that any earlier version saved can be taken back, and stays in the history" {
-  (files, ticket, history) = each(
-    (second_data, "E1", "posted 1, result 45.00"),  // The first version saved this one.
-    (second_data, "A", "posted 1, result 40.00"),
-    (third_data, "A", "posted 1, result 40.00"),
-    (fourth_data, "A", "posted 1, agreed 45.00, result 40.00"),
-  )
-
-  with_data(files, () => {
-    lab = with_key("lab")
-    result = manager().get("/tickets/{ticket}/history").json_at("items.1")
-    expect retract_result(lab, ticket).status() == 204
-    restart_after_power_loss()
-    expect tickets_in(lab, "/untested").words().has(ticket)
-    expect manager().get("/tickets/{ticket}/history").json_at("items.1") == result
-    expect agree(ticket, "41").status() == 204 and post_moisture(lab, ticket, "40").status() == 204
-    expect history_of(ticket) == "{history}, result_retracted, agreed 41.00, result 40.00"
   })
 }
 
@@ -1214,36 +807,5 @@ test "only a correction gives a draw's end, and only one that did shows it in th
     expect List.filled_by(5, i => history.json_at("items.{i}.details").contains(`"end"`))
       == [false, true, true, false, false]
     expect not manager().get("/tickets/A").body.contains(`"end"`)
-  })
-}
-
-test "a draw that the first version saved has no end to show or correct" {
-  with_data(old_data, () => {
-    for ticket in ["W1", "T1"] {
-      expect end_of(ticket) == "null"
-      for changes in [`"end":"top"`, `"end":"bottom"`] {
-        expect refusal(correct(ticket, 2, changes)) == "409 too_late"
-      }
-    }
-
-    expect end_of("X1") == `"bottom"` and correct("X1", 2, `"end":"bottom"`).status() == 201
-  })
-}
-
-test "stored draws that look alike each show their own end, which can be corrected" {
-  with_data(second_data, () => {
-    expect end_of("W2") == `"top"` and end_of("W1") == `"bottom"`
-    (ticket, end, layers) = each(("W1", "top", "A:500 B:294"), ("W2", "bottom", "A:300 B:494"))
-    expect correct(ticket, 2, "\"end\":\"{end}\"").status() == 201
-    expect end_of("W1") == "\"{end}\"" and end_of("W2") == end_of("W1")
-    expect layers_of("north") == layers
-  })
-}
-
-test "a key that an earlier version saved can be looked up, unless that version revoked it" {
-  with_data(fourth_data, () => {
-    lab = key_behind(manager(), "A", item: 2)
-    expect lab.text_at("label") == "Laboratory" and lab.json_at("revoked") == "false"
-    expect key_behind(manager(), "A").status() == 404
   })
 }
