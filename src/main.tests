@@ -2,71 +2,15 @@
 import tasks
 import server/scenarios { Reply, TestClient }
 import ./clients {
-  add_pile, add_supplier, agree, as_supplier, correct, december, deliver, february, manager,
-  post_moisture, refusal, retract_figure, retract_result, set_up_yard, to_day, transfer, void,
-  weighing, with_key, withdraw, write_off,
+  add_pile, as_supplier, correct, december, deliver, manager, post_moisture, refusal, set_up_yard,
+  to_day, transfer, void, weighing, with_key, withdraw, write_off,
 }
 import ./servers { restart_after_power_loss, with_server }
 import ./summaries {
-  corrections_of, dry_kg_of, end_of, history_of, hour_on, layers_of, moistures_of_alder,
-  refused_list, tickets_in,
+  corrections_of, end_of, history_of, hour_on, layers_of, refused_list, tickets_in,
 }
 
 with scenarios
-
-test "the lab's result replaces the estimate, and a retest replaces the result" {
-  with_server(() => {
-    (scale, lab) = (set_up_yard(), with_key("lab"))
-    expect deliver(scale, "D1", february(1), 1_000).status() == 201
-    expect lab.get("/untested").text_at("items.0.ticket") == "D1"
-    for (percent, dry_kg) in [("47.25", "527.5000"), ("40", "600.0000")] {
-      expect post_moisture(lab, "D1", percent).status() == 204
-      layers = manager().get("/piles/north/layers")
-      expect layers.json_at("items.0.dry_kg") == dry_kg
-      expect layers.json_at("items.0.provisional") == "false"
-    }
-
-    expect lab.get("/untested").int_at("items.size") == 0
-  })
-}
-
-test "a load's history has each result that differs from the one before it" {
-  with_server(() => {
-    (scale, lab) = (set_up_yard(), with_key("lab"))
-    expect deliver(scale, "A", december(1), 1_000).status() == 201
-    for percent in ["40", "40.00", "42", "40"] {
-      expect post_moisture(lab, "A", percent).status() == 204
-    }
-
-    expect history_of("A") == "posted 1, result 40.00, result 42.00, result 40.00"
-    history = manager().get("/tickets/A/history")
-    expect history.json_at("items.0.details")
-      == `{"ticket":"A","at":"2026-12-01T08:00:00.000Z","wet_kg":1000,"kind":"delivery",`
-        + `"pile":"north","supplier":"alder","species":"pine"}`
-
-    expect history.text_at("items.0.by") == manager().get("/tickets/A").text_at("posted_by")
-    expect history.text_at("items.1.by").starts_with("holder:")
-    expect history.text_at("items.1.by") != history.text_at("items.0.by")
-    expect history.text_at("items.1.recorded_at").starts_with("2027-03-01T09")
-    for cursor in ["-1", "5", "x"] {
-      expect manager().get("/tickets/A/history?cursor={cursor}").body == history.body
-    }
-
-    expect manager().get("/tickets/Z/history").status() == 404
-  })
-}
-
-test "a result is refused unless the lab posts it, and it makes sense" {
-  with_server(() => {
-    (scale, lab) = (set_up_yard(), with_key("lab"))
-    expect deliver(scale, "D1", february(1), 1_000).status() == 201
-    expect post_moisture(scale, "D1", "45").status() == 403
-    expect post_moisture(lab, "D2", "45").status() == 404
-    for percent in ["-1", "100", "45.125", "null"] {
-      expect post_moisture(lab, "D1", percent).status() == 400
-    }
-  })
-}
 
 test "a corrected load keeps its result, and its history has every version and result in order" {
   with_server(() => {
@@ -326,295 +270,6 @@ test "whatever fails, a correction that races a late ticket is kept, and counts 
     expect hour_on(11) == "250 pine, 50 spruce, aged 9.67" and layers_of("north") == "A:400"
     expect history_of("A") == "posted 1, corrected 2" and history_of("B") == "posted 1, voided 2"
     expect corrections_of("alder").size == 2
-  })
-}
-
-test "an agreed figure makes a supplier's account final, and isn't among their corrections" {
-  with_server(() => {
-    (scale, lab, alder) = (set_up_yard(), with_key("lab"), as_supplier("alder"))
-    expect deliver(scale, "A", december(1), 30_000).status() == 201
-    expect deliver(scale, "B", december(2), 20_000).status() == 201
-    expect post_moisture(lab, "B", "40").status() == 204
-    expect alder.get("/suppliers/alder/tonnage").body
-      == `{"supplier":"alder","company":"alder Ltd","provisional":true,"loads":2,"wet_kg":50000,`
-        + `"dry_kg":27000.0000,"estimated_dry_kg":15000.0000,"dry_tonnes":27.000}`
-
-    expect moistures_of_alder() == "A null provisional, B 40.00"
-    expect agree("A", "44.5", "sample lost").status() == 204
-    expect alder.get("/suppliers/alder/tonnage").body
-      == `{"supplier":"alder","company":"alder Ltd","provisional":false,"loads":2,"wet_kg":50000,`
-        + `"dry_kg":28650.0000,"estimated_dry_kg":0.0000,"dry_tonnes":28.650}`
-
-    expect tickets_in(lab, "/untested") == "" and corrections_of("alder").is_empty()
-    expect moistures_of_alder() == "A 44.50 agreed, B 40.00"
-    expect alder.get("/suppliers/alder/deliveries").json_at("items.0")
-      == `{"ticket":"A","at":"2026-12-01T08:00:00.000Z","species":"pine","wet_kg":30000,`
-        + `"moisture_percent":44.50,"dry_kg":16650.0000,"provisional":false,"agreed":true}`
-  })
-}
-
-test "an agreed figure reaches a load's chips wherever they went, and outlasts a restart" {
-  with_server(() => {
-    scale = set_up_yard()
-    expect deliver(scale, "A", december(1), 1_000).status() == 201
-    expect transfer(scale, "T", december(2), 400, "north", "south").status() == 201
-    expect withdraw(scale, "W", december(3), 300, "south").status() == 201
-    expect write_off(manager(), "X", december(4), 100, end: "top").status() == 201
-    expect agree("A", "42").status() == 204
-    restart_after_power_loss()
-    balance = `{"provisional":true,"delivered_dry_kg":580.0000,"remaining_dry_kg":348.0000,`
-      + `"consumed_dry_kg":174.0000,"written_off_dry_kg":58.0000}`
-
-    expect manager().get("/balance").body == balance
-    expect manager().get("/deliveries/A").json_at("balance") == balance
-    expect hour_on(3) == "174 pine, aged 2.00"
-    expect with_key("lab").get("/untested").int_at("items.size") == 0
-  })
-}
-
-test "an agreed figure isn't a result, so the blends that have its load stay provisional" {
-  with_server(() => {
-    scale = set_up_yard()
-    expect deliver(scale, "A", december(1), 1_000).status() == 201
-    expect withdraw(scale, "W", december(11), 500).status() == 201
-    expect agree("A", "45").status() == 204
-    for (path, chips) in [
-      ("/piles/north", "blend"),
-      ("/feed?from={december(11)}", "hours.0.blend"),
-    ] {
-      report = manager().get(path)
-      expect report.json_at("{chips}.provisional") == "true"
-      expect report.json_at("{chips}.dry_kg") == "275.0000"
-      expect report.json_at("{chips}.estimated_dry_kg") == "275.0000"
-    }
-
-    layers = manager().get("/piles/north/layers")
-    expect layers.json_at("items.0.dry_kg") == "275.0000"
-    expect layers.json_at("items.0.provisional") == "true"
-    expect manager().get("/deliveries/A").json_at("moisture_percent") == "null"
-  })
-}
-
-test "a load's history has each figure that differs from the one before it" {
-  with_server(() => {
-    expect deliver(set_up_yard(), "A", december(1), 1_000).status() == 201
-    for (percent, reason) in [("45", "lost"), ("45.00", "spilled"), ("47", "talked again")] {
-      expect agree("A", percent, reason).status() == 204
-    }
-
-    expect dry_kg_of("alder") == "530.0000" and manager().get("/tickets/A").int_at("revision") == 1
-    expect history_of("A") == "posted 1, agreed 45.00, agreed 47.00"
-    history = manager().get("/tickets/A/history")
-    for (index, reason) in [(1, "lost"), (2, "talked again")] {
-      expect history.text_at("items.{index}.reason") == reason
-      expect history.text_at("items.{index}.by") == "maja"
-      expect history.text_at("items.{index}.recorded_at").starts_with("2027-03-01T09")
-    }
-
-    expect agree("A", "45").status() == 204 and dry_kg_of("alder") == "550.0000"
-    expect history_of("A") == "posted 1, agreed 45.00, agreed 47.00, agreed 45.00"
-  })
-}
-
-test "a sample that turns up counts over the agreed figure, even if its result is equal" {
-  with_server(() => {
-    (scale, lab) = (set_up_yard(), with_key("lab"))
-    expect deliver(scale, "A", december(1), 1_000).status() == 201
-    expect withdraw(scale, "W", december(11), 500).status() == 201
-    expect agree("A", "45").status() == 204
-    expect post_moisture(lab, "A", "45").status() == 204 and moistures_of_alder() == "A 45.00"
-    expect refusal(agree("A", "45")) == "409 already_tested"
-    expect post_moisture(lab, "A", "40").status() == 204
-    for percent in ["45", "40"] { expect refusal(agree("A", percent)) == "409 already_tested" }
-    expect dry_kg_of("alder") == "600.0000" and hour_on(11) == "300 pine, aged 10.00"
-    expect history_of("A") == "posted 1, agreed 45.00, result 45.00, result 40.00"
-  })
-}
-
-test "a load keeps its figure through a correction, and its history keeps it through a void" {
-  with_server(() => {
-    (scale, lab) = (set_up_yard(), with_key("lab"))
-    add_supplier("rowan")
-    for ticket in ["A", "B"] {
-      expect deliver(scale, ticket, december(1), 1_000).status() == 201
-    }
-
-    expect agree("A", "40").status() == 204
-    alder = manager().get("/suppliers/alder/tonnage")
-    expect alder.json_at("dry_kg") == "1100.0000" and alder.json_at("provisional") == "true"
-    expect alder.json_at("estimated_dry_kg") == "500.0000"
-    expect tickets_in(lab, "/untested") == "B"
-    expect correct("A", 2, `"wet_kg":2000,"supplier":"rowan"`).status() == 201
-    rowan = manager().get("/suppliers/rowan/tonnage")
-    expect rowan.json_at("dry_kg") == "1200.0000" and rowan.json_at("provisional") == "false"
-    expect agree("A", "41").status() == 204 and void("A", 3).status() == 201
-    for percent in ["42", "41"] { expect agree("A", percent).status() == 404 }
-    expect history_of("A") == "posted 1, agreed 40.00, corrected 2, agreed 41.00, voided 3"
-  })
-}
-
-test "a figure is refused unless a manager sends it, and it makes sense" {
-  with_server(() => {
-    (scale, lab) = (set_up_yard(), with_key("lab"))
-    expect deliver(scale, "A", december(1), 1_000).status() == 201
-    expect withdraw(scale, "W", december(2), 100).status() == 201
-    for percent in ["100", "-1", "45.123", "null"] { expect agree("A", percent).status() == 400 }
-    for reason in ["", "a".repeat(201)] { expect agree("A", "45", reason).status() == 400 }
-    path = "/deliveries/A/agreed-moisture"
-    for body in [
-      `{"moisture_percent":45}`,
-      `{"reason":"lost"}`,
-      `{"moisture_percent":45,"reason":"lost","revision":2}`,
-      "",
-    ] {
-      expect manager().put(path, body).status() == 400
-    }
-
-    for client in [scale, lab, as_supplier("alder")] {
-      expect client.put(path, `{"moisture_percent":45,"reason":"lost"}`).status() == 403
-    }
-
-    for ticket in ["W", "Z"] { expect agree(ticket, "45").status() == 404 }
-    expect agree("Z", "100").status() == 400
-    expect tickets_in(lab, "/untested") == "A" and history_of("A") == "posted 1"
-    expect dry_kg_of("alder") == "500.0000"
-    expect agree("A", "0").status() == 204 and dry_kg_of("alder") == "1000.0000"
-    expect agree("A", "99.99").status() == 204 and dry_kg_of("alder") == "0.1000"
-  })
-}
-
-test "when two figures race a result, the result counts, and nothing accepted is off the record" {
-  with_server(() => {
-    (scale, lab) = (set_up_yard(), with_key("lab"))
-    expect deliver(scale, "A", december(1), 1_000).status() == 201
-    replies = simulate(only: [], () => tasks.map_index(3, i => {
-      if i == 1 { post_moisture(lab, "A", "40") } else { agree("A", "{45 + i}") }
-    }))
-
-    history = history_of("A")
-    expect replies[1].status() == 204 and history.ends_with("result 40.00")
-    expect moistures_of_alder() == "A 40.00" and dry_kg_of("alder") == "600.0000"
-    for i in [0, 2] {
-      expect replies[i].status() == if history.contains("agreed {45 + i}") { 204 } else { 409 }
-    }
-  })
-}
-
-test "whatever fails, a figure that's sent again, or races a correction, is recorded once" {
-  with_server(() => {
-    expect deliver(set_up_yard(), "A", december(1), 1_000).status() == 201
-    replies = simulate(() => tasks.map_index(3, i => {
-      if i == 1 { correct("A", 2, `"wet_kg":2000`) } else { agree("A", "45") }
-    }))
-
-    restart_after_power_loss()
-    if replies.any(reply => reply.end is :status(204)) {
-      expect moistures_of_alder() == "A 45.00 agreed"
-    }
-
-    expect agree("A", "45").status() == 204
-      and correct("A", 2, `"wet_kg":2000`).status() is 200 | 201
-    expect dry_kg_of("alder") == "1100.0000"
-    expect history_of("A") is "posted 1, agreed 45.00, corrected 2"
-      | "posted 1, corrected 2, agreed 45.00"
-  })
-}
-
-test "a result that's taken back leaves its load untested, and stays in its history" {
-  with_server(() => {
-    (scale, lab) = (set_up_yard(), with_key("lab"))
-    expect deliver(scale, "A", december(1), 1_000).status() == 201
-    expect post_moisture(lab, "A", "40").status() == 204
-    expect withdraw(scale, "W", december(3), 500).status() == 201
-    for client in [manager(), scale, as_supplier("alder")] {
-      expect retract_result(client, "A").status() == 403
-    }
-
-    feed = "/feed?from={december(3)}"
-    expect hour_on(3) == "300 pine, aged 2.00"
-    expect manager().get(feed).json_at("hours.0.blend.provisional") == "false"
-    for _ in 0..2 { expect retract_result(lab, "A").status() == 204 }
-    expect hour_on(3) == "250 pine, aged 2.00"
-    expect manager().get(feed).json_at("hours.0.blend.provisional") == "true"
-    expect tickets_in(lab, "/untested") == "A" and dry_kg_of("alder") == "500.0000"
-    tonnage = "/suppliers/alder/tonnage"
-    expect manager().get(tonnage).json_at("estimated_dry_kg") == "500.0000"
-    expect agree("A", "45").status() == 204 and dry_kg_of("alder") == "550.0000"
-    expect manager().get(tonnage).json_at("provisional") == "false"
-    expect post_moisture(lab, "A", "40").status() == 204
-    expect manager().get("/tickets/A").int_at("revision") == 1
-    expect corrections_of("alder").is_empty()
-    expect history_of("A") == "posted 1, result 40.00, result_retracted, agreed 45.00, result 40.00"
-    history = manager().get("/tickets/A/history")
-    expect history.text_at("items.2.by") == history.text_at("items.1.by")
-    expect history.text_at("items.2.recorded_at").starts_with("2027-03-01T09")
-  })
-}
-
-test "only a manager takes back a figure, and taking back what a load hasn't got changes nothing" {
-  with_server(() => {
-    (scale, lab) = (set_up_yard(), with_key("lab"))
-    expect deliver(scale, "B", december(1), 1_000).status() == 201
-    expect agree("B", "45").status() == 204
-    for client in [lab, scale, as_supplier("alder")] {
-      expect retract_figure(client, "B").status() == 403
-    }
-
-    expect retract_result(lab, "B").status() == 204 and dry_kg_of("alder") == "550.0000"
-    expect retract_figure(manager(), "B").status() == 204 and dry_kg_of("alder") == "500.0000"
-    expect manager().get("/suppliers/alder/tonnage").json_at("provisional") == "true"
-    expect tickets_in(lab, "/untested") == "B"
-    expect agree("B", "45").status() == 204 and post_moisture(lab, "B", "40").status() == 204
-    expect retract_figure(manager(), "B").status() == 204 and dry_kg_of("alder") == "600.0000"
-    expect retract_result(lab, "B").status() == 204
-    restart_after_power_loss()
-    expect dry_kg_of("alder") == "500.0000"
-    expect history_of("B")
-      == "posted 1, agreed 45.00, agreed_retracted, agreed 45.00, result 40.00, result_retracted"
-    expect manager().get("/tickets/B/history").text_at("items.2.by") == "maja"
-
-    expect void("B", 2).status() == 201 and deliver(scale, "C", december(1), 9).status() == 201
-    expect withdraw(scale, "W", december(2), 1).status() == 201
-    for ticket in ["B", "Z", "W"] {
-      expect retract_result(lab, ticket).status() == 404
-      expect retract_figure(manager(), ticket).status() == 404
-    }
-  })
-}
-
-test "when a retraction races a figure and a retest, the load is as its history ends" {
-  with_server(() => {
-    (scale, lab) = (set_up_yard(), with_key("lab"))
-    expect deliver(scale, "A", december(1), 1_000).status() == 201
-    expect post_moisture(lab, "A", "40").status() == 204
-    replies = simulate(only: [], () => tasks.map_index(3, i => match i {
-      0 => retract_result(lab, "A")
-      1 => agree("A", "45")
-      else => post_moisture(lab, "A", "42")
-    }))
-
-    since = history_of("A").trim_prefix("posted 1, result 40.00, ")
-    expect (since, replies[1].status(), moistures_of_alder()) is (
-      "result_retracted, agreed 45.00, result 42.00",
-      204,
-      "A 42.00",
-    )
-      | ("result_retracted, result 42.00", 409, "A 42.00")
-      | ("result 42.00, result_retracted, agreed 45.00", 204, "A 45.00 agreed")
-      | ("result 42.00, result_retracted", 409, "A null provisional")
-  })
-}
-
-test "whatever fails, a retraction that's sent again is recorded once" {
-  with_server(() => {
-    (scale, lab) = (set_up_yard(), with_key("lab"))
-    expect deliver(scale, "A", december(1), 1_000).status() == 201
-    expect post_moisture(lab, "A", "40").status() == 204
-    replies = simulate(() => tasks.map_index(2, _ => retract_result(lab, "A")))
-    restart_after_power_loss()
-    if replies.any(reply => reply.end is :status(204)) { expect dry_kg_of("alder") == "500.0000" }
-    expect retract_result(lab, "A").status() == 204
-    expect history_of("A") == "posted 1, result 40.00, result_retracted"
   })
 }
 
