@@ -253,3 +253,44 @@ test "whatever fails, a correction that races a late ticket is kept, and counts 
     expect corrections_of("alder").size == 2
   })
 }
+
+test "a delivery and a draw with the same wrong pile block each other, until the draw is voided" {
+  with_server(() => {
+    scale = set_up_yard()
+    expect deliver(scale, "A", december(1), 1_000).status() == 201
+    expect withdraw(scale, "W", december(3), 600).status() == 201
+    for ticket in ["A", "W"] {
+      expect refusal(correct(ticket, 2, `"pile":"south"`)) == "409 too_little"
+    }
+
+    expect void("W", 2).status() == 201
+    expect correct("A", 2, `"pile":"south"`).status() == 201
+    expect withdraw(scale, "W2", december(3), 600, "south").status() == 201
+    expect hour_on(3) == "300 pine, aged 2.00"
+    expect layers_of("north") == "" and layers_of("south") == "A:400"
+    expect corrections_of("alder").is_empty()
+  })
+}
+
+test "a correction that has several faults is refused for the first of them" {
+  with_server(() => {
+    scale = set_up_yard()
+    for ticket in ["A", "V"] {
+      expect deliver(scale, ticket, december(1), 1_000).status() == 201
+    }
+
+    expect withdraw(scale, "W", december(3), 600).status() == 201
+    expect void("V", 2).status() == 201
+    for (ticket, revision, changes, wanted) in [
+      ("Z", 9, `"wet_kg":0`, "400 bad_request"),
+      ("Z", 9, `"to_pile":"south"`, "404 not_found"),
+      ("V", 9, `"to_pile":"south"`, "400 bad_request"),
+      ("V", 9, `"pile":"west"`, "409 voided"),
+      ("A", 9, `"pile":"west"`, "409 wrong_revision"),
+      ("A", 2, `"pile":"west","wet_kg":1`, "422 unknown_pile"),
+      ("A", 2, `"wet_kg":1`, "409 too_little"),
+    ] {
+      expect refusal(correct(ticket, revision, changes)) == wanted
+    }
+  })
+}

@@ -202,3 +202,12 @@ test "whatever fails, a figure that's sent again, or races a correction, is reco
       | "posted 1, corrected 2, agreed 45.00"
   })
 }
+
+test "a reason has at most 200 bytes, however few letters that is" {
+  with_server(() => {
+    expect deliver(set_up_yard(), "A", december(1), 1_000).status() == 201
+    expect agree("A", "45", "é".repeat(101)).status() == 400
+    expect agree("A", "45", "é".repeat(100)).status() == 204
+    expect manager().get("/tickets/A/history").text_at("items.1.reason") == "é".repeat(100)
+  })
+}

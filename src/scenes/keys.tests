@@ -1,7 +1,8 @@
 // Issuing, revoking and looking up keys.
-import server/scenarios
+import server/scenarios { start }
 import ../clients {
-  add_supplier, bearer, december, deliver, key_behind, manager, refusal, set_up_yard, with_key,
+  add_supplier, bearer, correct, december, deliver, key_behind, manager, refusal, set_up_yard,
+  with_key,
 }
 import ../servers { restart_after_power_loss, with_server }
 
@@ -92,5 +93,23 @@ test "every key that was issued stays known, and works just until it's revoked" 
       expect bearer("holder", key.token).get(path).status()
         == if key.is_revoked { 401 } else { 403 }
     }
+  })
+}
+
+test "a manager who has left is shut out, but their correction and the keys that they issued stay" {
+  with_server(() => {
+    scale = set_up_yard()
+    expect deliver(scale, "A", december(1), 1_000).status() == 201
+    expect correct("A", 2, `"wet_kg":900`).status() == 201
+    start(["MANAGER_TOKENS=olof:a-token-for-the-new-manager"])
+    olof = bearer("olof", "a-token-for-the-new-manager")
+    again = `{"revision":2,"reason":"typo","changes":{"wet_kg":900}}`
+    expect manager().post("/tickets/A/corrections", again).status() == 401
+    expect olof.post("/tickets/A/corrections", again).status() == 200
+    history = olof.get("/tickets/A/history")
+    expect history.int_at("items.size") == 2 and history.text_at("items.1.event") == "corrected"
+    expect history.text_at("items.1.by") == "maja"
+    expect deliver(scale, "B", december(2), 1_000).status() == 201
+    expect olof.get("/keys").text_at("items.0.issued_by") == "maja"
   })
 }

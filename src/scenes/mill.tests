@@ -1,7 +1,8 @@
 // What the mill was fed in each hour, and the balance of the books.
 import server/scenarios
 import ../clients {
-  deliver, february, manager, post_moisture, set_up_yard, transfer, with_key, withdraw, write_off,
+  december, deliver, february, manager, post_moisture, refusal, set_up_yard, transfer, with_key,
+  withdraw, write_off,
 }
 import ../servers { with_server }
 
@@ -59,5 +60,30 @@ test "the books balance before and after a result for a load that has been split
     expect manager().get("/balance").body == measured
     expect manager().get("/deliveries/D1").json_at("balance") == measured
     expect manager().get("/deliveries/W1").status() == 404
+  })
+}
+
+test "the feed's hours count from the time that's asked for, even if it's not on the hour" {
+  with_server(() => {
+    scale = set_up_yard()
+    expect deliver(scale, "A", december(1), 1_000).status() == 201
+    expect post_moisture(with_key("lab"), "A", "40").status() == 204
+    for (clock, wet_kg) in [("08:29:59", 100), ("08:30:00", 200), ("09:30:00", 300)] {
+      expect withdraw(scale, "W{wet_kg}", "2026-12-03T{clock}Z", wet_kg).status() == 201
+    }
+
+    expect refusal(withdraw(scale, "X", "2026-12-03T09:29:59Z", 5_000)) == "409 too_little"
+    path = "/feed?from=2026-12-03T08:30:00Z"
+    feed = manager().get(path)
+    expect feed.int_at("hours.size") == 24
+    for hour, (wet_kg, dry_kg, refused_kg) in [(200, "120.0000", 5_000), (300, "180.0000", 0)] {
+      expect feed.int_at("hours.{hour}.blend.wet_kg") == wet_kg
+      expect feed.json_at("hours.{hour}.blend.dry_kg") == dry_kg
+      expect feed.int_at("hours.{hour}.refused_wet_kg") == refused_kg
+      expect feed.json_at("hours.{hour}.blend.provisional") == "false"
+    }
+
+    expect manager().get("/feed").status() == 400
+    expect manager().get("{path}&hours=0").status() == 400
   })
 }

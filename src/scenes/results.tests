@@ -2,7 +2,7 @@
 import server/scenarios
 import ../clients { december, deliver, february, manager, post_moisture, set_up_yard, with_key }
 import ../servers { with_server }
-import ../summaries { history_of }
+import ../summaries { dry_kg_of, history_of }
 
 with scenarios
 
@@ -57,5 +57,23 @@ test "a result is refused unless the lab posts it, and it makes sense" {
     for percent in ["-1", "100", "45.125", "null"] {
       expect post_moisture(lab, "D1", percent).status() == 400
     }
+  })
+}
+
+test "a delayed retry of a result undoes a retest, unless it has an idempotency key" {
+  with_server(() => {
+    (scale, lab) = (set_up_yard(), with_key("lab"))
+    for ticket in ["A", "B"] {
+      expect deliver(scale, ticket, december(1), 1_000).status() == 201
+    }
+
+    for (key, percent) in [("sample-a-1", "40"), ("sample-a-2", "45"), ("sample-a-1", "40")] {
+      expect post_moisture(lab.with_header("idempotency-key", key), "A", percent).status() == 204
+      expect post_moisture(lab, "B", percent).status() == 204
+    }
+
+    expect history_of("A") == "posted 1, result 40.00, result 45.00"
+    expect history_of("B") == "posted 1, result 40.00, result 45.00, result 40.00"
+    expect dry_kg_of("alder") == "1150.0000"
   })
 }

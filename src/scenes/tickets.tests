@@ -3,7 +3,8 @@ import tasks
 import time
 import server/scenarios { Reply, TestClient }
 import ../clients {
-  deliver, february, manager, refusal, set_up_yard, transfer, with_key, withdraw, write_off,
+  december, deliver, february, manager, refusal, set_up_yard, transfer, with_key, withdraw,
+  write_off,
 }
 import ../servers { restart_after_power_loss, with_server }
 
@@ -119,5 +120,14 @@ test "whatever fails, an accepted ticket is kept and one that's sent again count
     expect manager().get("/piles/north").int_at("blend.wet_kg") == 500
     expect manager().get("/piles/south").int_at("blend.wet_kg") == 800
     expect manager().get("/feed?from={february(4)}").int_at("hours.0.blend.wet_kg") == 200
+  })
+}
+
+test "a ticket is a repeat if its time is the same moment, in whatever zone" {
+  with_server(() => {
+    scale = set_up_yard()
+    expect deliver(scale, "A", december(1), 1_000).status() == 201
+    expect deliver(scale, "A", "2026-12-01T09:00:00+01:00", 1_000).status() == 200
+    expect refusal(deliver(scale, "A", "2026-12-01T08:00:00+01:00", 1_000)) == "409 ticket_reused"
   })
 }
