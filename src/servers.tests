@@ -27,7 +27,7 @@ pub fn restart_after_power_loss() {
 //   T1  December 5  300 kg from north to south
 //   X1  December 7  100 kg written off from south
 //   D3  December 9  100 kg of pine to north
-pub const old_data: [(Str, [u8])] = embed "../test/old_data/"
+pub const first_data: [(Str, [u8])] = embed "../test/old_data/version_1/"
 
 // The first version began these files, and the second went on with them. They have the supplier
 // alder, and the piles north and east (drawn from the top) and south and west (from the bottom).
@@ -49,7 +49,7 @@ pub const old_data: [(Str, [u8])] = embed "../test/old_data/"
 //   W2  6th  100 kg from north to the mill, after which north was set to draw from the bottom
 //   W1  6th  100 kg from north to the mill
 //   W3  7th  600 kg from east to the mill
-pub const second_data: [(Str, [u8])] = embed "../test/second_data/"
+pub const second_data: [(Str, [u8])] = embed "../test/old_data/version_2/"
 
 // The third version saved these. They have the supplier alder, the pile north (drawn from the top),
 // and these tickets from December:
@@ -57,7 +57,7 @@ pub const second_data: [(Str, [u8])] = embed "../test/second_data/"
 //   V  2nd  1,000 kg of pine to north, and then voided
 //   B  3rd  1,000 kg of pine to north, and then corrected to 2,000 kg
 //   W  5th  500 kg from north to the mill
-pub const third_data: [(Str, [u8])] = embed "../test/third_data/"
+pub const third_data: [(Str, [u8])] = embed "../test/old_data/version_3/"
 
 // The fourth version saved these. They have the supplier alder, the pile north (drawn from the
 // top), a key for the laboratory, and these tickets from December, by a scale whose key was then
@@ -66,4 +66,13 @@ pub const third_data: [(Str, [u8])] = embed "../test/third_data/"
 //   B  2nd  1,000 kg of birch to north, agreed at 45%
 //   W  3rd  500 kg from north to the mill, and then corrected to 600 kg
 //   X  4th  100 kg written off from the top of north, and then corrected to the bottom
-pub const fourth_data: [(Str, [u8])] = embed "../test/fourth_data/"
+pub const fourth_data: [(Str, [u8])] = embed "../test/old_data/version_4/"
+
+// The fifth version saved these. They have the supplier alder, the pile north (drawn from the top),
+// and these tickets from December, by a scale whose key was then revoked:
+//   A  1st  1,000 kg of pine to north, agreed at 45% that was taken back, and with a result of 40%
+//   B  2nd  1,000 kg of pine to north, with a result of 42% that was taken back, and agreed at 44%
+//   C  3rd  1,000 kg of pine to north
+//   W  4th  600 kg from north to the mill, and then corrected to the bottom
+//   R  5th  5,000 kg from north to the mill, which was refused
+pub const fifth_data: [(Str, [u8])] = embed "../test/old_data/version_5/"

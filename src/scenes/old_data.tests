@@ -6,14 +6,16 @@ import ../clients {
   refusal, retract_result, to_day, transfer, void, with_key, withdraw, write_off,
 }
 import ../servers {
-  fourth_data, old_data, restart_after_power_loss, second_data, third_data, with_data,
+  fifth_data, first_data, fourth_data, restart_after_power_loss, second_data, third_data, with_data,
 }
-import ../summaries { end_of, history_of, hour_on, layers_of, moistures_of_alder, tickets_in }
+import ../summaries {
+  end_of, history_of, hour_on, layers_of, moistures_of_alder, refused_list, tickets_in,
+}
 
 with scenarios
 
 test "a stored load from before 2020 stays, and can be sent again, tested and drawn" {
-  with_data(old_data, () => {
+  with_data(first_data, () => {
     scale = with_key("scale")
     expect deliver(scale, "D0", "1970-01-01T00:00:00Z", 1_000, "east").status() == 200
     expect refusal(deliver(scale, "D0", "1970-01-01T00:00:00Z", 1, "east")) == "409 ticket_reused"
@@ -24,7 +26,7 @@ test "a stored load from before 2020 stays, and can be sent again, tested and dr
 }
 
 test "a ticket is refused if it would redo a draw that the first version saved" {
-  with_data(old_data, () => {
+  with_data(first_data, () => {
     scale = with_key("scale")
     for reply in [
       deliver(scale, "N", december(2), 1, "east"),
@@ -43,7 +45,7 @@ test "a ticket is refused if it would redo a draw that the first version saved" 
 }
 
 test "from the time of a pile's last old draw, its old layers are drawn and redrawn" {
-  with_data(old_data, () => {
+  with_data(first_data, () => {
     scale = with_key("scale")
     expect transfer(scale, "T2", december(9), 300, "north", "south").status() == 201
     expect withdraw(scale, "W2", december(10), 350, "south").status() == 201
@@ -65,7 +67,7 @@ test "the draws that the second version saved are redone by a late ticket" {
 }
 
 test "a correction is refused if it would change or redo a draw that the first version saved" {
-  with_data(old_data, () => {
+  with_data(first_data, () => {
     expect withdraw(with_key("scale"), "N", december(10), 1).status() == 201
     for reply in [
       correct("W1", 2, `"wet_kg":100`),
@@ -123,7 +125,7 @@ test "stored draws that look alike each keep their own end, whichever is correct
 }
 
 test "a draw that the first version saved has no end to show or correct" {
-  with_data(old_data, () => {
+  with_data(first_data, () => {
     for ticket in ["W1", "T1"] {
       expect end_of(ticket) == "null"
       for changes in [`"end":"top"`, `"end":"bottom"`] {
@@ -191,7 +193,7 @@ test "the figures and corrections that the fourth version saved are read back" {
 
 test "a load that any earlier version saved can be given a figure, unless it has a result" {
   (files, ticket, dry_kg) = each(
-    (old_data, "D0", "600.0000"),
+    (first_data, "D0", "600.0000"),
     (second_data, "B", "300.0000"),
     (third_data, "B", "1200.0000"),
   )
@@ -232,5 +234,17 @@ test "a key that an earlier version saved can be looked up, unless that version 
     lab = key_behind(manager(), "A", item: 2)
     expect lab.text_at("label") == "Laboratory" and lab.json_at("revoked") == "false"
     expect key_behind(manager(), "A").status() == 404
+  })
+}
+
+test "the retractions, ends and other records that the fifth version saved are read back" {
+  with_data(fifth_data, () => {
+    expect history_of("A") == "posted 1, agreed 45.00, agreed_retracted, result 40.00"
+    expect history_of("B") == "posted 1, result 42.00, result_retracted, agreed 44.00"
+    expect moistures_of_alder() == "A 40.00, B 44.00 agreed, C null provisional"
+    expect tickets_in(with_key("lab"), "/untested") == "C"
+    expect end_of("W") == `"bottom"` and layers_of("north") == "A:400 B:1000 C:1000"
+    expect refused_list() == "R:5000"
+    expect key_behind(manager(), "A").json_at("revoked") == "true"
   })
 }
