@@ -194,11 +194,101 @@ fn broken_by_manager(make_edit: fn(edit Yard)) -> Text? {
   broken_rule("maja", access.manager_role, make_edit)
 }
 
+fn broken_by_key_change(make_edit: fn(edit State)) -> Text? {
+  broken_in_state("maja", access.manager_role, make_edit)
+}
+
 // The turn of the stocked state's withdrawal.
 fn fed_turn() -> Turn { (day(3), 7) }
 
 // One kilogram of the load top-1.
 fn one_kg() -> Cut { Cut { layer: ("top", day(1), 1, 0), wet_kg: 1 } }
+
+// The rules in rules/tickets.stet.
+
+test "a ticket can't be forgotten" {
+  expect broken_rule(yard => yard.postings.remove("top-1"))
+    == "every revision of a ticket stays on record"
+}
+
+test "not even a manager can drop or reword a correction" {
+  rule = "every revision of a ticket stays on record"
+  expect broken_by_manager(yard => yard.corrections.remove(("top-3", 2))) == rule
+  expect broken_by_manager(yard => {
+    _ = yard.corrections.update(("top-3", 2), correction => { correction.reason = "none" })
+  }) == rule
+}
+
+test "only a manager corrects a ticket" {
+  spruce = Changes { species: "spruce" }
+  expect broken_by_manager(yard => yard.amend("top-1", spruce)) is none
+  user = each("holder:scale", "holder:lab", "holder:alder", "maja", "")
+  expect broken_rule(user, yard => yard.amend("top-1", spruce))
+    == "only a manager corrects a ticket"
+}
+
+test "a load can't be made younger" {
+  younger = Load(Delivery { supplier: "alder", species: "pine", wet_kg: 10, at: day(2) })
+  expect broken_rule(yard => yard.loads.put("top-1", younger))
+    == "a load's delivery changes only as it's corrected"
+}
+
+test "a correction changes only its own load, and only as it says" {
+  (id, species) = each(("top-1", "fir"), ("bottom-2", "spruce"))
+  expect broken_by_manager(yard => {
+    yard.amend("top-1", Changes { species: "spruce" })
+    yard.update_load(id, load => load.set_delivery(Delivery { ..load.delivery, species }))
+  }) == "a load's delivery changes only as it's corrected"
+}
+
+test "a draw can't be given another end" {
+  expect broken_rule(yard => {
+    _ = yard.draws.update(fed_turn(), draw => { draw.end = :top })
+  }) == "a draw changes only when its own ticket is corrected"
+}
+
+test "a correction replaces no draw but its own, and moves no feed from before it" {
+  expect broken_by_manager(yard => yard.amend("fed", Changes { pile: "top" })) is none
+  expect broken_by_manager(yard => {
+    yard.amend("top-1", Changes { wet_kg: 9 })
+    _ = yard.draws.update(fed_turn(), draw => { draw.end = :top })
+  }) == "a draw changes only when its own ticket is corrected"
+
+  expect broken_by_manager(yard => {
+    yard.post_ticket("d", 4, 1, :delivery("top", "alder", "pine"))
+    yard.amend("d", Changes { at: day(5) })
+    yard.feed.remove((day(3), yard.last_fed))
+    yard.feed.insert((day(5), 99), Portion { load: "bottom-1", wet_kg: 1 })
+  }) == "past feed changes only by a ticket or a correction that reaches back to it"
+}
+
+test "a notice can't be dropped, go to another supplier, or betray a change of pile" {
+  rule = "a supplier is told only of changes to their own loads"
+  expect broken_by_manager(yard => yard.notices.remove(("alder", 0))) == rule
+  expect broken_by_manager(yard => {
+    yard.amend("top-1", Changes { wet_kg: 9 })
+    yard.notices.insert(("rowan", 0), yard.notices.get(("alder", 1)) else panic("alder is told"))
+  }) == rule
+
+  entry = Entry { at: day(1), species: "pine", wet_kg: 10 }
+  expect broken_by_manager(yard => {
+    yard.amend("top-1", Changes { pile: "bottom" })
+    notice = Notice { ticket: "top-1", recorded_at: day(today), before: entry, after: entry }
+    yard.notices.insert(("alder", 1), notice)
+  }) == rule
+}
+
+test "no time from before 2020 gets into the books" {
+  too_early = each(Moment.from_ms(time.min_millis), day(0)) - 1us
+  (ticket_at, load_at) = each((too_early, day(4)), (day(4), too_early))
+  ticket = Ticket { at: ticket_at, wet_kg: 10, movement: :delivery("top", "alder", "pine") }
+  expect broken_rule(yard => {
+    yard.carry_out("d", Ticket { ..ticket, at: load_at })
+    yard.postings.insert("d", Posting { ticket, posted_by: "scale", posted_at: day(today) })
+  }) == "no new ticket or load dates from before 2020"
+}
+
+// The rules in rules/chips.stet.
 
 test "chips can't vanish from a pile, or pass to a newer load" {
   rule = "the piles hold what remains of each load"
@@ -209,6 +299,11 @@ test "chips can't vanish from a pile, or pass to a newer load" {
   }) == rule
 }
 
+test "the mill can't be fed chips that no load lost" {
+  expect broken_rule(yard => yard.feed.insert((day(4), 9), Portion { load: "top-1", wet_kg: 1 }))
+    == "the feed holds what was consumed of each load"
+}
+
 test "a pile can't be removed while it holds chips" {
   expect broken_rule(yard => yard.piles.remove("top")) == "a pile that holds chips is never removed"
   expect broken_rule(yard => {
@@ -217,16 +312,43 @@ test "a pile can't be removed while it holds chips" {
   }) is none
 }
 
-test "the mill can't be fed chips that no load lost" {
-  expect broken_rule(yard => yard.feed.insert((day(4), 9), Portion { load: "top-1", wet_kg: 1 }))
-    == "the feed holds what was consumed of each load"
+test "chips can't be moved before they arrive" {
+  expect broken_rule(yard => {
+    portion = yard.lift(one_kg())
+    yard.lay(("bottom", day(0), 99, 0), portion)
+  }) == "no chips are laid or fed before their delivery"
 }
 
-test "a load can't be made younger" {
-  younger = Load(Delivery { supplier: "alder", species: "pine", wet_kg: 10, at: day(2) })
-  expect broken_rule(yard => yard.loads.put("top-1", younger))
-    == "a load's delivery changes only as it's corrected"
+test "chips can't come or go without a ticket" {
+  rule = "the books move by what new tickets and corrections weigh"
+  movement = each(
+    Movement.delivery("top", "alder", "pine"),
+    :withdrawal("top"),
+    :write_off("top", :top, "rot"),
+  )
+  expect broken_rule(yard => yard.carry_out("t", Ticket { at: day(4), wet_kg: 1, movement }))
+    == rule
 }
+
+test "chips can't change piles, or places in one, without a ticket" {
+  expect broken_rule(yard => yard.post_ticket("t", 4, 1, :transfer("top", "bottom"))) is none
+  pile = each("top", "bottom")
+  expect broken_rule(yard => {
+    portion = yard.lift(one_kg())
+    yard.lay((pile, day(4), 99, 0), portion)
+  }) == "no layer changes without a ticket or a correction"
+}
+
+test "past feed can't be moved, even along with a ticket of the same time" {
+  on_day = each(3, 4)
+  expect broken_rule(yard => {
+    yard.post_ticket("d", on_day, 1, :delivery("top", "alder", "pine"))
+    yard.feed.remove((day(3), yard.last_fed))
+    yard.feed.insert((day(5), 99), Portion { load: "bottom-1", wet_kg: 1 })
+  }) == "past feed changes only by a ticket or a correction that reaches back to it"
+}
+
+// The rules in rules/moisture.stet.
 
 test "only the laboratory can give a load a result, or alter one" {
   ticket = each("top-1", "top-2")
@@ -323,116 +445,7 @@ test "not even a manager can erase a retraction, or record one that didn't happe
   expect broken_by_manager(yard => yard.retractions.put((id, 0), retraction)) == rule
 }
 
-test "a ticket can't be forgotten" {
-  expect broken_rule(yard => yard.postings.remove("top-1")) == "tickets and their ends never change"
-}
-
-test "only a manager corrects a ticket" {
-  spruce = Changes { species: "spruce" }
-  expect broken_by_manager(yard => yard.amend("top-1", spruce)) is none
-  user = each("holder:scale", "holder:lab", "holder:alder", "maja", "")
-  expect broken_rule(user, yard => yard.amend("top-1", spruce))
-    == "only a manager corrects a ticket"
-}
-
-test "not even a manager can drop or reword a correction" {
-  rule = "tickets and their ends never change"
-  expect broken_by_manager(yard => yard.corrections.remove(("top-3", 2))) == rule
-  expect broken_by_manager(yard => {
-    _ = yard.corrections.update(("top-3", 2), correction => { correction.reason = "none" })
-  }) == rule
-}
-
-test "a notice can't be dropped, go to another supplier, or betray a change of pile" {
-  rule = "a supplier is told only of changes to their own loads"
-  expect broken_by_manager(yard => yard.notices.remove(("alder", 0))) == rule
-  expect broken_by_manager(yard => {
-    yard.amend("top-1", Changes { wet_kg: 9 })
-    yard.notices.insert(("rowan", 0), yard.notices.get(("alder", 1)) else panic("alder is told"))
-  }) == rule
-
-  entry = Entry { at: day(1), species: "pine", wet_kg: 10 }
-  expect broken_by_manager(yard => {
-    yard.amend("top-1", Changes { pile: "bottom" })
-    notice = Notice { ticket: "top-1", recorded_at: day(today), before: entry, after: entry }
-    yard.notices.insert(("alder", 1), notice)
-  }) == rule
-}
-
-test "a correction changes only its own load, and only as it says" {
-  (id, species) = each(("top-1", "fir"), ("bottom-2", "spruce"))
-  expect broken_by_manager(yard => {
-    yard.amend("top-1", Changes { species: "spruce" })
-    yard.update_load(id, load => load.set_delivery(Delivery { ..load.delivery, species }))
-  }) == "a load's delivery changes only as it's corrected"
-}
-
-test "a draw can't be given another end" {
-  expect broken_rule(yard => {
-    _ = yard.draws.update(fed_turn(), draw => { draw.end = :top })
-  }) == "tickets and their ends never change"
-}
-
-test "a correction replaces no draw but its own, and moves no feed from before it" {
-  expect broken_by_manager(yard => yard.amend("fed", Changes { pile: "top" })) is none
-  expect broken_by_manager(yard => {
-    yard.amend("top-1", Changes { wet_kg: 9 })
-    _ = yard.draws.update(fed_turn(), draw => { draw.end = :top })
-  }) == "tickets and their ends never change"
-
-  expect broken_by_manager(yard => {
-    yard.post_ticket("d", 4, 1, :delivery("top", "alder", "pine"))
-    yard.amend("d", Changes { at: day(5) })
-    yard.feed.remove((day(3), yard.last_fed))
-    yard.feed.insert((day(5), 99), Portion { load: "bottom-1", wet_kg: 1 })
-  }) == "past feed changes only by a ticket from before it"
-}
-
-test "past feed can't be moved, even along with a ticket of the same time" {
-  on_day = each(3, 4)
-  expect broken_rule(yard => {
-    yard.post_ticket("d", on_day, 1, :delivery("top", "alder", "pine"))
-    yard.feed.remove((day(3), yard.last_fed))
-    yard.feed.insert((day(5), 99), Portion { load: "bottom-1", wet_kg: 1 })
-  }) == "past feed changes only by a ticket from before it"
-}
-
-test "chips can't come or go without a ticket" {
-  rule = "the books move by what new tickets weigh"
-  movement = each(
-    Movement.delivery("top", "alder", "pine"),
-    :withdrawal("top"),
-    :write_off("top", :top, "rot"),
-  )
-  expect broken_rule(yard => yard.carry_out("t", Ticket { at: day(4), wet_kg: 1, movement }))
-    == rule
-}
-
-test "chips can't be moved before they arrive" {
-  expect broken_rule(yard => {
-    portion = yard.lift(one_kg())
-    yard.lay(("bottom", day(0), 99, 0), portion)
-  }) == "no chips are laid or fed before their delivery"
-}
-
-test "no time from before 2020 gets into the books" {
-  too_early = each(Moment.from_ms(time.min_millis), day(0)) - 1us
-  (ticket_at, load_at) = each((too_early, day(4)), (day(4), too_early))
-  ticket = Ticket { at: ticket_at, wet_kg: 10, movement: :delivery("top", "alder", "pine") }
-  expect broken_rule(yard => {
-    yard.carry_out("d", Ticket { ..ticket, at: load_at })
-    yard.postings.insert("d", Posting { ticket, posted_by: "scale", posted_at: day(today) })
-  }) == "no new ticket or load dates from before 2020"
-}
-
-test "chips can't change piles, or places in one, without a ticket" {
-  expect broken_rule(yard => yard.post_ticket("t", 4, 1, :transfer("top", "bottom"))) is none
-  pile = each("top", "bottom")
-  expect broken_rule(yard => {
-    portion = yard.lift(one_kg())
-    yard.lay((pile, day(4), 99, 0), portion)
-  }) == "no layer changes without a ticket or a correction"
-}
+// The rules in rules/refused.stet.
 
 test "a ticket can't be both accepted and listed as refused" {
   rule = "no accepted ticket is listed as refused"
@@ -451,9 +464,7 @@ test "a refused withdrawal stays listed until its id is accepted, or a manager d
     == "only a manager dismisses a refused withdrawal"
 }
 
-fn broken_by_key_change(make_edit: fn(edit State)) -> Text? {
-  broken_in_state("maja", access.manager_role, make_edit)
-}
+// The rules on keys, in state.stet.
 
 test "a key can't be forgotten, or remembered as another" {
   rule = "a revoked key stays on record"
