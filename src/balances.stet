@@ -16,7 +16,7 @@ pub Balance is Json
 
 // Whether each figure is the dry weight that its name says, over just these loads.
 pub spec fn Balance.is_of(self, loads: SpecMap<Text, Load>) -> Bool {
-  @provisional == (any ticket: Text { loads.get(ticket) is some(load) and load.moisture is none })
+  @provisional == (any ticket: Text { loads.get(ticket) is some(load) and load.result is none })
     and @delivered_dry_kg.units == total(loads, load => load.dry_units(load.delivery.wet_kg))
     and @remaining_dry_kg.units == total(loads, load => load.dry_units(load.remaining_kg))
     and @consumed_dry_kg.units == total(loads, load => load.dry_units(load.consumed_kg))
@@ -26,7 +26,7 @@ pub spec fn Balance.is_of(self, loads: SpecMap<Text, Load>) -> Bool {
 pub fn Balance.new() -> Balance { Balance {} }
 
 pub fn Balance.add(edit self, load: Load) {
-  claim @provisional == (old @provisional or load.moisture is none)
+  claim @provisional == (old @provisional or load.result is none)
   claim (@delivered_dry_kg - old @delivered_dry_kg).units == load.dry_units(load.delivery.wet_kg)
   claim (@remaining_dry_kg - old @remaining_dry_kg).units == load.dry_units(load.remaining_kg)
   claim (@consumed_dry_kg - old @consumed_dry_kg).units == load.dry_units(load.consumed_kg)

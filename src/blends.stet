@@ -72,12 +72,12 @@ spec fn units_in_band(parts: [Part], from_days: Int) -> Int {
 }
 
 pub fn mix(parts: [Part]) -> Blend {
-  claim result.provisional == any part in parts { part.load.moisture is none }
+  claim result.provisional == any part in parts { part.load.result is none }
   claim result.wet_kg == parts.sum(part => part.wet_kg)
   claim result.dry_kg == parts.sum(part => part.load.dry_kg(part.wet_kg))
   claim result.dry_kg.units == parts.sum(part => part.units())
   claim result.estimated_dry_kg.units
-    == parts.sum(part => if part.load.moisture is none { part.units() } else { 0 })
+    == parts.sum(part => if part.load.result is none { part.units() } else { 0 })
 
   // No chips are left out of either breakdown, or counted twice.
   claim result.species.sum(share => share.dry_kg) == result.dry_kg

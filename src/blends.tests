@@ -3,7 +3,7 @@ import ./names { Name }
 
 fn part_of(species: Name, wet_kg: WetKg, moisture: Moisture?, age: Duration) -> Part {
   var load = Load(Delivery { supplier: "alder", species, wet_kg, at: Moment.epoch() })
-  if moisture is some(percent) { load.set_moisture(percent) }
+  if moisture is some(percent) { load.set_result(percent) }
   Part { load, wet_kg, at: Moment.epoch() + age }
 }
 

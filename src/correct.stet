@@ -87,8 +87,8 @@ spec fn has_corrected_load(
       was.row(other) is some(load)
         and load.delivery == before.delivery()
         and loads.row(other)?.delivery == after?.delivery()
-        and (after is none or loads.row(other)?.moisture == load.moisture)
-        and (after is none or loads.row(other)?.agreed == load.agreed)
+        and (after is none or loads.row(other)?.result == load.result)
+        and (after is none or loads.row(other)?.figure == load.figure)
     } else {
       is_load_kept(was, loads, other)
     }
@@ -300,7 +300,7 @@ fn Yard.replace_load(edit self, id: Str, layer: LayerKey, after: Ticket?) {
     @update_load(id, row => row.set_delivery(delivery))
     @lay((pile, ticket.at, layer.2, 0), Portion { load: id, wet_kg: ticket.wet_kg })
   } else {
-    @save_stored_reading(id)
+    @record_old_result(id)
     @loads.remove(id)
   }
 }

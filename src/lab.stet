@@ -11,7 +11,7 @@ import ./state { database }
 
 pub fn add_routes(edit router: http.Router<Text>) {
   router.read("GET /untested", list_untested)
-  router.write("PUT /deliveries/:ticket/moisture", set_moisture)
+  router.write("PUT /deliveries/:ticket/moisture", give_result)
   router.write("DELETE /deliveries/:ticket/moisture", retract_result)
 }
 
@@ -26,14 +26,14 @@ fn list_untested(_: Lab, request: Request, wanted: Paging) -> Response {
   }))
 }
 
-data LabResult is Json { moisture_percent: Moisture }
+data NewResult is Json { moisture_percent: Moisture }
 
-fn set_moisture(lab: Lab, request: Request, ticket: TicketId, measured: LabResult) -> Response {
+fn give_result(lab: Lab, request: Request, ticket: TicketId, measured: NewResult) -> Response {
   database.write(request, lab.caller, (state, tx) => {
     // `Lab` has seen to this, but the proof of `State.rules` only knows what a change tests itself.
     if not access.is_by_lab(state, tx) { fail error.forbidden() }
     _ = error.found(state.yard.loads.get(ticket))
-    state.yard.set_moisture(ticket, measured.moisture_percent, tx.user_id, tx.now)
+    state.yard.give_result(ticket, measured.moisture_percent, tx.user_id, tx.now)
     http.empty(204)
   })
 }
@@ -42,7 +42,7 @@ fn retract_result(lab: Lab, request: Request, ticket: TicketId) -> Response {
   database.write(request, lab.caller, (state, tx) => {
     if not access.is_by_lab(state, tx) { fail error.forbidden() }  // as in `set_moisture`
     _ = error.found(state.yard.loads.get(ticket))
-    state.yard.retract(ticket, :reading, tx.user_id, tx.now)
+    state.yard.retract(ticket, :result, tx.user_id, tx.now)
     http.empty(204)
   })
 }

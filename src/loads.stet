@@ -28,36 +28,40 @@ pub data Delivery { supplier: Name, species: Name, wet_kg: WetKg, at: Moment }
 
 pub type Load {
   pub readonly delivery: Delivery,
-  pub readonly moisture: Moisture?,  // the laboratory's result
+  pub readonly result: Moisture?,  // from the laboratory
   pub readonly remaining_kg: PartKg,
   pub readonly consumed_kg: PartKg,
   pub readonly written_off_kg: PartKg,
-  pub readonly agreed: Moisture? = none,  // the figure that was agreed for want of a result
+  pub readonly figure: Moisture? = none,  // agreed by a manager, for want of a result
 }
   claim @delivery.wet_kg == @remaining_kg + @consumed_kg + @written_off_kg
-  claim @moisture is none or @agreed is none
+  claim @result is none or @figure is none
 
-pub Load is store.Row
+// Stored data fixes these names.
+pub Load is store.Row {
+  result as "moisture"
+  figure as "agreed"
+}
 
 pub fn Load.new(take delivery: Delivery) -> Load {
   remaining_kg = delivery.wet_kg
-  Load { delivery, moisture: none, remaining_kg, consumed_kg: 0, written_off_kg: 0 }
+  Load { delivery, result: none, remaining_kg, consumed_kg: 0, written_off_kg: 0 }
 }
 
-pub fn Load.set_moisture(edit self, moisture: Moisture) {
-  @moisture = moisture
-  @agreed = none
+pub fn Load.set_result(edit self, moisture: Moisture) {
+  @result = moisture
+  @figure = none
 }
 
-pub fn Load.agree_moisture(edit self, moisture: Moisture) {
-  require @moisture is none
+pub fn Load.set_figure(edit self, moisture: Moisture) {
+  require @result is none
 
-  @agreed = moisture
+  @figure = moisture
 }
 
 pub fn Load.clear_moisture(edit self) {
-  @moisture = none
-  @agreed = none
+  @result = none
+  @figure = none
 }
 
 // Any change of weight goes to what remains.
@@ -96,17 +100,17 @@ pub fn Load.undo_write_off(edit self, wet_kg: WetKg) {
   @remaining_kg += wet_kg
 }
 
-// An agreed figure doesn't end this, since a blend is provisional until its loads have results.
-pub fn Load.is_provisional(self) -> Bool { @moisture is none }
+// A figure doesn't end this, since a blend is provisional until its loads have results.
+pub fn Load.is_provisional(self) -> Bool { @result is none }
 
-// The result or the agreed figure. A load that has one is done with, for the laboratory and for its
-// supplier.
-pub fn Load.settled_moisture(self) -> Moisture? { @moisture else @agreed }
+// The result or the figure. A load that has neither is *unsettled*: the laboratory is still asked
+// for it, and its supplier's account isn't final.
+pub fn Load.settled_moisture(self) -> Moisture? { @result else @figure }
 
 // What claims mean by the dry weight of `wet_kg` of this load's chips: the wet weight less its
 // water, in tenths of a gram. Those are a DryKg's `units`.
 pub spec fn Load.dry_units(self, wet_kg: Int) -> Int {
-  wet_kg * 10_000 - wet_kg * (@moisture?.units else @agreed?.units else 5_000)
+  wet_kg * 10_000 - wet_kg * (@result?.units else @figure?.units else 5_000)
 }
 
 // The dry weight of `wet_kg` of this load's chips.
@@ -114,7 +118,7 @@ pub fn Load.dry_kg(self, wet_kg: PartKg) -> DryKg {
   claim result.units == @dry_units(wet_kg)
 
   // Nothing that a manager agrees can pay a supplier for water that the laboratory has found.
-  claim if @moisture is some(tested) { result.units + wet_kg * tested.units == wet_kg * 10_000 }
+  claim if @result is some(tested) { result.units + wet_kg * tested.units == wet_kg * 10_000 }
 
   // Chips never weigh more dry than wet, and never dry to nothing.
   claim wet_kg <= result.units <= wet_kg * 10_000

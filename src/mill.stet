@@ -71,5 +71,5 @@ fn show_load(_: Manager, request: Request, ticket: TicketId) -> LoadReply {
   load = database.read(request, state => error.found(state.yard.loads.get(ticket)))
   var balance = Balance()
   balance.add(load)
-  LoadReply { ticket, moisture_percent: load.moisture, balance }
+  LoadReply { ticket, moisture_percent: load.result, balance }
 }

@@ -78,22 +78,21 @@ fn history(yard: Yard, id: Str) -> List<RawJson> {
   }
 
   // A load that has a result is given no figure, so these come before a round's results.
-  for agreement in yard.agreements.all().under(id).values() {
-    item = event("agreed", agreement.by, agreement.recorded_at)
-      .put("moisture_percent", agreement.moisture)
-      .put("reason", agreement.reason)
+  for figure in yard.figures.all().under(id).values() {
+    item = event("agreed", figure.by, figure.recorded_at)
+      .put("moisture_percent", figure.moisture)
+      .put("reason", figure.reason)
 
-    items.push((agreement.revision, agreement.round, item.finish_raw()))
+    items.push((figure.revision, figure.round, item.finish_raw()))
   }
 
-  for reading in yard.readings_of(id) {
-    item =
-      event("result", reading.by, reading.recorded_at).put("moisture_percent", reading.moisture)
-    items.push((reading.revision, reading.round, item.finish_raw()))
+  for result in yard.results_of(id) {
+    item = event("result", result.by, result.recorded_at).put("moisture_percent", result.moisture)
+    items.push((result.revision, result.round, item.finish_raw()))
   }
 
   for ((_, round), retraction) in yard.retractions.all().under(id).to_list() {
-    name = if retraction.what is :reading { "result_retracted" } else { "agreed_retracted" }
+    name = if retraction.what is :result { "result_retracted" } else { "agreed_retracted" }
     item = event(name, retraction.by, retraction.recorded_at)
     items.push((retraction.revision, round, item.finish_raw()))
   }

@@ -114,8 +114,8 @@ spec fn are_loads_kept(before: Loads, after: Loads) -> Bool {
 
 spec fn is_load_kept(before: Loads, after: Loads, id: Str) -> Bool {
   after.row(id)?.delivery == before.row(id)?.delivery
-    and after.row(id)?.moisture == before.row(id)?.moisture
-    and after.row(id)?.agreed == before.row(id)?.agreed
+    and after.row(id)?.result == before.row(id)?.result
+    and after.row(id)?.figure == before.row(id)?.figure
 }
 
 // Whether each draw finds enough in the rewound layers, after the ticket and the draws before it.

@@ -17,7 +17,7 @@ spec fn is_part_of(part: Part, yard: Yard, portion: Portion, at: Moment) -> Bool
 }
 
 spec fn is_untested(yard: Yard, portion: Portion) -> Bool {
-  yard.loads.row(portion.load) is some(load) and load.moisture is none
+  yard.loads.row(portion.load) is some(load) and load.result is none
 }
 
 // Returns what's in a pile, and the time of its ages. That's `now`, unless a scale's clock is

@@ -3,7 +3,7 @@ part of yard
 
 // `revision` and `round` are those that the load had at the time. Earlier versions of the server
 // didn't save who sent a result, or when.
-pub data Reading {
+pub data Result {
   moisture: Moisture,
   revision: Int,
   by: Text?,
@@ -11,66 +11,67 @@ pub data Reading {
   round: Int = 0,
 }
 
-pub spec fn Yard.has_reading(self, ticket: Str, measured: Moisture?) -> Bool {
+pub spec fn Yard.has_recorded_result(self, ticket: Str, measured: Moisture?) -> Bool {
   measured is none
-    or any key: (Text, Int) { key.0 == ticket and @readings.row(key)?.moisture == measured }
+    or any key: (Text, Int) { key.0 == ticket and @results.row(key)?.moisture == measured }
 }
 
 // Whether each result that a load has gained or lost is on record.
 spec fn keeps_results(was: Yard, yard: Yard) -> Bool {
   every id: Text {
-    yard.loads.row(id)?.moisture == was.loads.row(id)?.moisture
-      or (yard.has_reading(id, was.loads.row(id)?.moisture)
-        and yard.has_reading(id, yard.loads.row(id)?.moisture))
+    yard.loads.row(id)?.result == was.loads.row(id)?.result
+      or (yard.has_recorded_result(id, was.loads.row(id)?.result)
+        and yard.has_recorded_result(id, yard.loads.row(id)?.result))
   }
 }
 
 // Whether the record is as it was, but for results that the loads already had.
 spec fn records_nothing_new(was: Yard, yard: Yard) -> Bool {
   every key: (Text, Int) {
-    yard.readings.row(key) == was.readings.row(key)
-      or (was.readings.row(key) is none
-        and yard.readings.row(key)?.moisture == was.loads.row(key.0)?.moisture)
+    yard.results.row(key) == was.results.row(key)
+      or (was.results.row(key) is none
+        and yard.results.row(key)?.moisture == was.loads.row(key.0)?.result)
   }
 }
 
 // Records a load's moisture, unless it's the same as before.
-pub fn Yard.set_moisture(edit self, ticket: Str, moisture: Moisture, by: Str, now: Moment) {
-  claim @loads.row(ticket)?.moisture == moisture
+pub fn Yard.give_result(edit self, ticket: Str, moisture: Moisture, by: Str, now: Moment) {
+  claim @loads.row(ticket)?.result == moisture
   claim @loads.differs_only_at(old @loads, ticket)
   claim keeps_results(old self, self)
-  claim if (old @loads).row(ticket)?.moisture == moisture { identical(self, old self) }
+  claim if (old @loads).row(ticket)?.result == moisture { identical(self, old self) }
 
-  if @loads.get(ticket)?.moisture == moisture { return }
-  @save_stored_reading(ticket)
+  if @loads.get(ticket)?.result == moisture { return }
+  @record_old_result(ticket)
   (revision, round) = (@latest(ticket).revision, @round(ticket))
-  @add_reading(ticket, Reading { moisture, revision, by, recorded_at: now, round })
-  @update_load(ticket, load => load.set_moisture(moisture))
+  @record_result(ticket, Result { moisture, revision, by, recorded_at: now, round })
+  @update_load(ticket, load => load.set_result(moisture))
 }
 
 // Oldest first.
-pub fn Yard.readings_of(self, ticket: Str) -> List<Reading> {
-  var readings = @readings.all().under(ticket).values()
-  if @stored_reading(ticket) is some(reading) { readings.push(reading) }
-  readings
+pub fn Yard.results_of(self, ticket: Str) -> List<Result> {
+  var results = @results.all().under(ticket).values()
+  if @unrecorded_result(ticket) is some(row) { results.push(row) }
+  results
 }
 
 // A result that an earlier version of the server saved, and that's only on its load so far.
-fn Yard.stored_reading(self, ticket: Str) -> Reading? {
-  moisture = try @loads.get(ticket)?.moisture
-  if @readings.all().under(ticket).values().any(saved => saved.moisture == moisture) { return none }
-  Reading { moisture, revision: 1, by: none, recorded_at: none }
+fn Yard.unrecorded_result(self, ticket: Str) -> Result? {
+  moisture = try @loads.get(ticket)?.result
+  if @results.all().under(ticket).values().any(saved => saved.moisture == moisture) { return none }
+  Result { moisture, revision: 1, by: none, recorded_at: none }
 }
 
 // This has to come before anything that takes a result off its load.
-fn Yard.save_stored_reading(edit self, ticket: Str) {
-  claim @has_reading(ticket, @loads.row(ticket)?.moisture) and records_nothing_new(old self, self)
+fn Yard.record_old_result(edit self, ticket: Str) {
+  claim @has_recorded_result(ticket, @loads.row(ticket)?.result)
+    and records_nothing_new(old self, self)
 
-  if @stored_reading(ticket) is some(reading) { @add_reading(ticket, reading) }
+  if @unrecorded_result(ticket) is some(row) { @record_result(ticket, row) }
 }
 
-fn Yard.add_reading(edit self, ticket: Str, take reading: Reading) {
-  claim @has_reading(ticket, (old reading).moisture)
+fn Yard.record_result(edit self, ticket: Str, take row: Result) {
+  claim @has_recorded_result(ticket, (old row).moisture)
 
-  @readings.insert((ticket, @readings.count_under(ticket)), reading)
+  @results.insert((ticket, @results.count_under(ticket)), row)
 }

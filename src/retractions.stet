@@ -2,7 +2,13 @@
 // taken back leaves its load, and stays on record.
 part of yard
 
-pub type Retracted = reading | agreement
+pub type Retracted = result | figure
+
+// Stored data fixes these names.
+pub Retracted is store.Row {
+  result as "reading"
+  figure as "agreement"
+}
 
 // `revision` is the one that the load's ticket had at the time.
 pub data Retraction { what: Retracted, revision: Int, by: Text, recorded_at: Moment }
@@ -10,10 +16,10 @@ pub data Retraction { what: Retracted, revision: Int, by: Text, recorded_at: Mom
 // Leaves a load with neither a result nor a figure, unless it has no such thing to take back.
 pub fn Yard.retract(edit self, ticket: Str, what: Retracted, by: Str, now: Moment) {
   spec was = (old @loads).row(ticket)
-  spec had_it = if what is :reading { was?.moisture is not none } else { was?.agreed is not none }
+  spec had_it = if what is :result { was?.result is not none } else { was?.figure is not none }
   claim if not had_it { identical(self, old self) }
   claim if had_it {
-    @loads.row(ticket) is some(load) and load.moisture is none and load.agreed is none
+    @loads.row(ticket) is some(load) and load.result is none and load.figure is none
   }
 
   claim if had_it {
@@ -35,17 +41,17 @@ pub fn Yard.retract(edit self, ticket: Str, what: Retracted, by: Str, now: Momen
   claim identical(self, Yard {
     ..old self,
     loads: @loads,
-    readings: @readings,
+    results: @results,
     retractions: @retractions,
   })
 
   given = match what {
-    :reading => @loads.get(ticket)?.moisture
-    :agreement => @loads.get(ticket)?.agreed
+    :result => @loads.get(ticket)?.result
+    :figure => @loads.get(ticket)?.figure
   }
 
   if given is none { return }
-  @save_stored_reading(ticket)
+  @record_old_result(ticket)
   retraction = Retraction { what, revision: @latest(ticket).revision, by, recorded_at: now }
   @retractions.insert((ticket, @round(ticket)), retraction)
   @update_load(ticket, load => load.clear_moisture())

@@ -19,7 +19,7 @@ pub fn add_routes(edit router: http.Router<Text>) {
   router.read("GET /suppliers/:supplier/tonnage", show_tonnage)
   router.read("GET /suppliers/:supplier/deliveries", list_deliveries)
   router.read("GET /suppliers/:supplier/corrections", list_corrections)
-  router.write("PUT /deliveries/:ticket/agreed-moisture", agree_moisture)
+  router.write("PUT /deliveries/:ticket/agreed-moisture", agree_figure)
   router.write("DELETE /deliveries/:ticket/agreed-moisture", retract_figure)
 }
 
@@ -41,16 +41,14 @@ fn list_suppliers(_: Manager, request: Request, wanted: Paging) -> Response {
   }))
 }
 
-data Figure is Json { moisture_percent: Moisture, reason: Label }
+data NewFigure is Json { moisture_percent: Moisture, reason: Label }
 
-fn agree_moisture(manager: Manager, request: Request, ticket: TicketId, new: Figure) -> Response {
+fn agree_figure(manager: Manager, request: Request, ticket: TicketId, new: NewFigure) -> Response {
   database.write(request, manager, (state, tx) => {
     // `Manager` has seen to this, but the proof of `State.rules` only knows what a change tests.
     if not access.is_by_manager(tx) { fail error.forbidden() }
     _ = error.found(state.yard.loads.get(ticket))
-    state.yard.agree_moisture(
-      ticket, new.moisture_percent, new.reason, tx.user_id, tx.now,
-    ) catch _ {
+    state.yard.agree_figure(ticket, new.moisture_percent, new.reason, tx.user_id, tx.now) catch _ {
       fail error.conflict("That load has a result from the laboratory.", "already_tested")
     }
 
@@ -62,7 +60,7 @@ fn retract_figure(manager: Manager, request: Request, ticket: TicketId) -> Respo
   database.write(request, manager, (state, tx) => {
     if not access.is_by_manager(tx) { fail error.forbidden() }  // as in `agree_moisture`
     _ = error.found(state.yard.loads.get(ticket))
-    state.yard.retract(ticket, :agreement, tx.user_id, tx.now)
+    state.yard.retract(ticket, :figure, tx.user_id, tx.now)
     http.empty(204)
   })
 }
@@ -142,7 +140,7 @@ spec fn Tonnage.is_of(self, loads: SpecMap<Text, Load>) -> Bool {
     and @dry_tonnes.units == (@dry_kg.units + 5_000) / 10_000
 }
 
-spec fn is_estimated(load: Load) -> Bool { load.moisture is none and load.agreed is none }
+spec fn is_estimated(load: Load) -> Bool { load.result is none and load.figure is none }
 
 spec fn estimated_units(load: Load) -> Int {
   if is_estimated(load) { load.dry_units(load.delivery.wet_kg) } else { 0 }
@@ -297,7 +295,7 @@ fn deliveries_of(
       moisture_percent: load.settled_moisture(),
       dry_kg: load.dry_kg(load.delivery.wet_kg),
       provisional: load.settled_moisture() is none,
-      agreed: load.agreed is not none,
+      agreed: load.figure is not none,
     }
   })
 }

@@ -1,5 +1,5 @@
 // The yard's books. Other modules can read the tables, and only this one can change them.
-part agreements, correct, notices, redo, redo_terms, refused, results, retractions, stored
+part correct, figures, notices, redo, redo_terms, refused, results, retractions, stored
 
 import json { Json }
 import server/store
@@ -154,9 +154,9 @@ pub type Yard {
   pub readonly refused: store.Table<Text, Refused, store.InMemory, RefusedIndexes> = store.Table(),
   pub readonly loads: Loads = store.Table(),
   // Each load's results, numbered from 0.
-  pub readonly readings: store.Table<(Text, Int), Reading> = store.Table(),
+  pub readonly results: store.Table<(Text, Int), Result> = store.Table(),
   // Each load's agreed figures, numbered from 0.
-  pub readonly agreements: store.Table<(Text, Int), Agreement> = store.Table(),
+  pub readonly figures: store.Table<(Text, Int), Figure> = store.Table(),
   // Each load's retractions, by the round that each ended.
   pub readonly retractions: store.Table<(Text, Int), Retraction> = store.Table(),
   pub readonly layers: store.Table<LayerKey, Portion> = store.Table(),
@@ -169,7 +169,13 @@ pub type Yard {
   last_fed: Int = -(1 << 62),
 }
 
-pub Yard is store.Tables { layers as store.key_version(2, by: upgrade_layer_key) }
+pub Yard is store.Tables {
+  layers as store.key_version(2, by: upgrade_layer_key)
+
+  // Stored data fixes these names.
+  results as "readings"
+  figures as "agreements"
+}
 
 fn upgrade_layer_key(old: (Text, Moment, Int)) -> LayerKey? { (old.0, old.1, old.2, 0) }
 
@@ -335,8 +341,8 @@ spec fn has_just_its_load(before: Loads, after: Loads, id: Str, ticket: Ticket) 
     if other == id and ticket.movement is :delivery(_, supplier, species) {
       before.row(other) is none
         and after.row(other) is some(load)
-        and load.moisture is none
-        and load.agreed is none
+        and load.result is none
+        and load.figure is none
         and load.delivery == Delivery { supplier, species, wet_kg: ticket.wet_kg, at: ticket.at }
     } else {
       is_load_kept(before, after, other)

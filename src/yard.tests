@@ -14,11 +14,11 @@ fn Yard.post_ticket(edit self, id: TicketId, on_day: Int, wet_kg: WetKg, movemen
 }
 
 fn Yard.post_result(edit self, id: Str, moisture: Moisture) {
-  @set_moisture(id, moisture, "lab", day(today))
+  @give_result(id, moisture, "lab", day(today))
 }
 
 fn Yard.agree(edit self, id: Str, moisture: Moisture) {
-  @agree_moisture(id, moisture, "lost", "maja", day(today))
+  @agree_figure(id, moisture, "lost", "maja", day(today))
 }
 
 fn Yard.take_back(edit self, id: Str, what: Retracted) { @retract(id, what, "someone", day(today)) }
@@ -166,7 +166,7 @@ fn stocked_state() -> State {
   state.yard.post_result("top-2", 40)
   state.yard.agree("bottom-3", 40)
   state.yard.agree("bottom-2", 40)
-  state.yard.take_back("bottom-2", :agreement)
+  state.yard.take_back("bottom-2", :figure)
   state.yard.amend("top-3", Changes { species: "fir" })
   state.yard.list_refused("heavy", too_heavy())
   for (id, holder) in [("scale", Holder.scale), ("lab", :lab), ("alder", :supplier("alder"))] {
@@ -375,25 +375,25 @@ test "a scale can't deliver a load that already has a result" {
 }
 
 test "not even the laboratory can drop a result without taking it back" {
-  untested = Load(Delivery { supplier: "alder", species: "pine", wet_kg: 10, at: day(2) })
-  expect broken_rule("holder:lab", yard => yard.loads.put("top-2", untested))
+  fresh = Load(Delivery { supplier: "alder", species: "pine", wet_kg: 10, at: day(2) })
+  expect broken_rule("holder:lab", yard => yard.loads.put("top-2", fresh))
     == "a result is never dropped unless it's taken back"
 }
 
 test "not even the laboratory can erase a result, or give one off the record" {
   rule = "every result stays on record"
-  expect broken_rule("holder:lab", yard => yard.readings.remove(("top-2", 0))) == rule
+  expect broken_rule("holder:lab", yard => yard.results.remove(("top-2", 0))) == rule
   expect broken_rule("holder:lab", yard => {
-    _ = yard.readings.update(("top-2", 0), reading => { reading.by = none })
+    _ = yard.results.update(("top-2", 0), result => { result.by = none })
   }) == rule
 
-  expect broken_rule("holder:lab", yard => yard.update_load("top-2", load => load.set_moisture(45)))
+  expect broken_rule("holder:lab", yard => yard.update_load("top-2", load => load.set_result(45)))
     == rule
 }
 
 test "only the laboratory can add to the record of results" {
-  reading = Reading { moisture: 45, revision: 1, by: none, recorded_at: none }
-  expect broken_rule(yard => yard.add_reading("top-2", reading))
+  result = Result { moisture: 45, revision: 1, by: none, recorded_at: none }
+  expect broken_rule(yard => yard.record_result("top-2", result))
     == "only the laboratory gives or alters a result"
 }
 
@@ -406,9 +406,9 @@ test "only a manager agrees a figure, or replaces one" {
 
 test "not even a manager can erase a figure, or drop or give one off the record" {
   rule = "a figure changes only as it's agreed or taken back, and stays on record"
-  expect broken_by_manager(yard => yard.agreements.remove(("bottom-3", 0))) == rule
+  expect broken_by_manager(yard => yard.figures.remove(("bottom-3", 0))) == rule
   expect broken_by_manager(yard => {
-    _ = yard.agreements.update(("bottom-3", 0), agreement => { agreement.reason = "none" })
+    _ = yard.figures.update(("bottom-3", 0), figure => { figure.reason = "none" })
   }) == rule
 
   fresh = Load(Delivery { supplier: "alder", species: "pine", wet_kg: 10, at: day(3) })
@@ -416,31 +416,31 @@ test "not even a manager can erase a figure, or drop or give one off the record"
   (id, moisture) = each(("top-1", Moisture(46)), ("bottom-3", Moisture(45)))
   expect broken_by_manager(yard => {
     yard.agree("top-1", 45)
-    yard.update_load(id, load => load.agree_moisture(moisture))
+    yard.update_load(id, load => load.set_figure(moisture))
   }) == rule
 }
 
 test "a figure can't be recorded for a load that has a result, or for a draw" {
-  figure = Agreement { moisture: 45, reason: "lost", revision: 1, by: "maja", recorded_at: day(4) }
+  figure = Figure { moisture: 45, reason: "lost", revision: 1, by: "maja", recorded_at: day(4) }
   id = each("top-2", "fed")
-  expect broken_by_manager(yard => yard.agreements.insert((id, 0), figure))
+  expect broken_by_manager(yard => yard.figures.insert((id, 0), figure))
     == "only a load with no result gets a figure"
 }
 
 test "only the laboratory takes back a result, and only a manager a figure" {
-  expect broken_rule("holder:lab", yard => yard.take_back("top-2", :reading)) is none
-  expect broken_by_manager(yard => yard.take_back("bottom-3", :agreement)) is none
-  expect broken_by_manager(yard => yard.take_back("top-2", :reading))
+  expect broken_rule("holder:lab", yard => yard.take_back("top-2", :result)) is none
+  expect broken_by_manager(yard => yard.take_back("bottom-3", :figure)) is none
+  expect broken_by_manager(yard => yard.take_back("top-2", :result))
     == "only the laboratory gives or alters a result"
   user = each("holder:scale", "holder:lab", "holder:alder", "maja", "")
-  expect broken_rule(user, yard => yard.take_back("bottom-3", :agreement))
+  expect broken_rule(user, yard => yard.take_back("bottom-3", :figure))
     == "only the laboratory takes back a result, and only a manager a figure"
 }
 
 test "not even a manager can erase a retraction, or record one that didn't happen" {
   rule = "every retraction is true, and stays on record"
   expect broken_by_manager(yard => yard.retractions.remove(("bottom-2", 0))) == rule
-  retraction = Retraction { what: :agreement, revision: 1, by: "maja", recorded_at: day(4) }
+  retraction = Retraction { what: :figure, revision: 1, by: "maja", recorded_at: day(4) }
   id = each("bottom-2", "bottom-3", "top-1", "top-2", "fed")
   expect broken_by_manager(yard => yard.retractions.put((id, 0), retraction)) == rule
 }

@@ -3,7 +3,7 @@
 part of yard
 
 // `revision` and `round` are those that the load had at the time.
-pub data Agreement {
+pub data Figure {
   moisture: Moisture,
   reason: Label,
   revision: Int,
@@ -15,7 +15,7 @@ pub data Agreement {
 pub data AlreadyTested {}
 
 // Gives a load an agreed figure, unless it's the one that it has.
-pub fn Yard.agree_moisture(
+pub fn Yard.agree_figure(
   edit self,
   ticket: Str,
   moisture: Moisture,
@@ -23,15 +23,15 @@ pub fn Yard.agree_moisture(
   by: Str,
   now: Moment,
 ) {
-  spec is_repeat = (old @loads).row(ticket)?.agreed == moisture
-  claim fails == ((old @loads).row(ticket)?.moisture is not none)
+  spec is_repeat = (old @loads).row(ticket)?.figure == moisture
+  claim fails == ((old @loads).row(ticket)?.result is not none)
   claim if fails or is_repeat { identical(self, old self) }
-  claim if succeeds { @loads.row(ticket)?.agreed == moisture }
+  claim if succeeds { @loads.row(ticket)?.figure == moisture }
   claim if succeeds and not is_repeat {
     any key: (Text, Int) {
       key.0 == ticket
-        and (old @agreements).row(key) is none
-        and @agreements.row(key) is some(saved)
+        and (old @figures).row(key) is none
+        and @figures.row(key) is some(saved)
         and saved.moisture == moisture
         and saved.reason == reason
         and saved.by == by
@@ -42,12 +42,12 @@ pub fn Yard.agree_moisture(
   // It touches no other load, moves no chips, and gives no ticket a revision or supplier a notice.
   claim @loads.differs_only_at(old @loads, ticket)
   claim @loads.row(ticket)?.delivery == (old @loads).row(ticket)?.delivery
-  claim identical(self, Yard { ..old self, loads: @loads, agreements: @agreements })
+  claim identical(self, Yard { ..old self, loads: @loads, figures: @figures })
 
-  if @loads.get(ticket)?.moisture is not none { fail AlreadyTested {} }
-  if @loads.get(ticket)?.agreed == moisture { return }
+  if @loads.get(ticket)?.result is not none { fail AlreadyTested {} }
+  if @loads.get(ticket)?.figure == moisture { return }
   (revision, round) = (@latest(ticket).revision, @round(ticket))
-  agreement = Agreement { moisture, reason, revision, by, recorded_at: now, round }
-  @agreements.insert((ticket, @agreements.count_under(ticket)), agreement)
-  @update_load(ticket, load => load.agree_moisture(moisture))
+  figure = Figure { moisture, reason, revision, by, recorded_at: now, round }
+  @figures.insert((ticket, @figures.count_under(ticket)), figure)
+  @update_load(ticket, load => load.set_figure(moisture))
 }
