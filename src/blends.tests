@@ -27,7 +27,7 @@ test "shares and ages go by dry weight" {
   }
 }
 
-test "one untested kilogram makes a blend provisional" {
+test "one kilogram with no result makes a blend provisional" {
   blend = mix([part_of("pine", 100_000_000, 40, 1h), part_of("pine", 1, none, 1h)])
   expect blend.provisional and blend.estimated_dry_kg == 0.5
 }

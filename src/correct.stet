@@ -1,5 +1,5 @@
-// A manager's corrections. A posting never changes, so each later version of its ticket is a row of
-// its own.
+// A manager's corrections. A posting never changes, so each later revision of its ticket is a row
+// of its own.
 part of yard
 
 // What a manager sends. It voids the ticket if it has no `changes`.
@@ -18,7 +18,7 @@ fn Amendment.end_for(self, ticket: Ticket) -> End? {
 pub data Correction {
   before: Ticket,
   after: Ticket?,
-  serial: Int?,  // as in a Version
+  serial: Int?,  // as in a Revision
   reason: Label,
   by: Text,
   recorded_at: Moment,
@@ -38,17 +38,17 @@ pub type Corrections = store.Table<(Text, Int), Correction, store.InMemory, Corr
 
 // A ticket as it now stands, or as it stood when it was voided. It keeps its `serial` through every
 // revision, and so its place in the order of posting.
-pub data Version { revision: Int, ticket: Ticket, is_void: Bool, serial: Int? }
+pub data Revision { number: Int, ticket: Ticket, is_void: Bool, serial: Int? }
 
-pub fn Yard.latest(self, id: Str) -> Version {
-  revision = 1 + @corrections.count_under(id)
-  if @corrections.get((id, revision)) is some(last) {
+pub fn Yard.latest(self, id: Str) -> Revision {
+  number = 1 + @corrections.count_under(id)
+  if @corrections.get((id, number)) is some(last) {
     ticket = last.after else last.before
-    return Version { revision, ticket, is_void: last.after is none, serial: last.serial }
+    return Revision { number, ticket, is_void: last.after is none, serial: last.serial }
   }
 
-  posting = @postings.get(id) else panic("only a ticket that was posted has versions")
-  Version { revision, ticket: posting.ticket, is_void: false, serial: posting.serial }
+  posting = @postings.get(id) else panic("only a ticket that was posted has revisions")
+  Revision { number, ticket: posting.ticket, is_void: false, serial: posting.serial }
 }
 
 // The end that a withdrawal or a transfer now takes from, unless it's void or the first version
@@ -73,8 +73,8 @@ spec fn Yard.is_repeat(self, id: Str, asked: Amendment) -> Bool {
     and earlier.end == asked.end_for(earlier.before)
 }
 
-// Whether a ticket's load is as its new version says, with the result or agreed figure that it had,
-// and every other load has the delivery, the result and the figure that it had.
+// Whether a ticket's load is as its new revision says, with the result or agreed figure that it
+// had, and every other load has the delivery, the result and the figure that it had.
 spec fn has_corrected_load(
   was: Loads,
   loads: Loads,
@@ -95,8 +95,8 @@ spec fn has_corrected_load(
   }
 }
 
-// Whether the draw at this turn has given way to the new version's, with the same serial number. It
-// keeps its end unless it's given one, has another pile, or is a write-off.
+// Whether the draw at this turn has given way to the new revision's, with the same serial number.
+// It keeps its end unless it's given one, has another pile, or is a write-off.
 spec fn has_replaced_draw(was: Yard, yard: Yard, turn: Turn, after: Ticket?, given: End?) -> Bool {
   undone = was.draws.row(turn) else return false
   ticket = after else return yard.draws.row(turn) is none
@@ -136,7 +136,7 @@ pub fn Yard.correct(edit self, id: Str, asked: Amendment, by: Str, now: Moment) 
   claim if fails refusal {
     match refusal {
       :voided => stood.is_void
-      :wrong_revision => not stood.is_void and asked.revision != stood.revision + 1
+      :wrong_revision => not stood.is_void and asked.revision != stood.number + 1
       :in_the_future =>
         wanted is some(ticket) and ticket.at != stood.ticket.at and ticket.at > now + 5m
       :too_long_ago =>
@@ -150,7 +150,7 @@ pub fn Yard.correct(edit self, id: Str, asked: Amendment, by: Str, now: Moment) 
 
   claim if succeeds and not is_repeat {
     not stood.is_void
-      and asked.revision == stood.revision + 1
+      and asked.revision == stood.number + 1
       and if wanted is some(ticket) {
         (old self).has_names(ticket.movement)
           and (ticket.at == stood.ticket.at or start_of_2020 <= ticket.at <= now + 5m)
@@ -205,7 +205,7 @@ pub fn Yard.correct(edit self, id: Str, asked: Amendment, by: Str, now: Moment) 
 
   latest = @latest(id)
   if latest.is_void { fail Refusal.voided }
-  if asked.revision != latest.revision + 1 { fail Refusal.wrong_revision }
+  if asked.revision != latest.number + 1 { fail Refusal.wrong_revision }
   (before, after) = (latest.ticket, asked.applied_to(latest.ticket))
   if after is some(ticket) {
     if ticket.at != before.at { check_time(ticket.at, now) }
@@ -250,7 +250,7 @@ pub proof fn relabeling_moves_no_chips(ticket: Ticket, supplier: Name?, species:
   claim Changes { supplier, species }.applied_to(ticket).moves_like(ticket)
 }
 
-// Undoes the draws that either version of a ticket reaches, puts the new version in the place of
+// Undoes the draws that either revision of a ticket reaches, puts the new revision in the place of
 // the old, and does the draws again. If the ticket is a draw, it's one of them.
 fn Yard.rebook(edit self, id: Str, serial: Int, before: Ticket, after: Ticket?, end: End?) {
   proved require if after is some(ticket) { ticket.is_same_kind(before) }
@@ -270,18 +270,18 @@ fn Yard.rebook(edit self, id: Str, serial: Int, before: Ticket, after: Ticket?, 
   claim keeps_results(old self, self) and records_nothing_new(old self, self)
   claim adds_up(old self, self)
 
-  versions: List<Ticket> = if after is some(ticket) { [before, ticket] } else { [before] }
+  revisions: List<Ticket> = if after is some(ticket) { [before, ticket] } else { [before] }
 
   // Unlike a new ticket, this one may come before draws that have the same time.
   since = min(before.at, after?.at else before.at) - 1us
-  var books = @rewound(@draws_reached(versions, since))
+  var books = @rewound(@draws_reached(revisions, since))
   if before.movement is :delivery(pile, _, _) {
     books.replace_load(id, (pile, before.at, serial, 0), after)
   } else {
     books.replace_draw((before.at, serial), after, end)
   }
 
-  books.redo(books.draws_reached(versions, since)) catch _ { fail Refusal.draw_falls_short }
+  books.redo(books.draws_reached(revisions, since)) catch _ { fail Refusal.draw_falls_short }
   self = books
 }
 

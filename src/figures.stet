@@ -46,7 +46,7 @@ pub fn Yard.agree_figure(
 
   if @loads.get(ticket)?.result is not none { fail AlreadyTested {} }
   if @loads.get(ticket)?.figure == moisture { return }
-  (revision, round) = (@latest(ticket).revision, @round(ticket))
+  (revision, round) = (@latest(ticket).number, @round(ticket))
   figure = Figure { moisture, reason, revision, by, recorded_at: now, round }
   @figures.insert((ticket, @figures.count_under(ticket)), figure)
   @update_load(ticket, load => load.set_figure(moisture))

@@ -10,19 +10,21 @@ import ./paging { Paging }
 import ./state { database }
 
 pub fn add_routes(edit router: http.Router<Text>) {
-  router.read("GET /untested", list_untested)
+  router.read("GET /untested", list_unsettled)
   router.write("PUT /deliveries/:ticket/moisture", give_result)
   router.write("DELETE /deliveries/:ticket/moisture", retract_result)
 }
 
-data UntestedReply is Json { ticket: Text, species: Text, delivered_at: Moment }
+data UnsettledReply is Json { ticket: Text, species: Text, delivered_at: Moment }
 
-// The loads that have neither a result nor an agreed figure, oldest first.
-fn list_untested(_: Lab, request: Request, wanted: Paging) -> Response {
+// Oldest first. Despite the route's name, a load that has a figure and no result isn't listed.
+fn list_unsettled(_: Lab, request: Request, wanted: Paging) -> Response {
   paging.respond(database.read(request, state => {
-    state.yard.loads.all_by(it => it.untested).page(wanted.cursor, wanted.limit, (ticket, load) => {
-      UntestedReply { ticket, species: load.delivery.species, delivered_at: load.delivery.at }
-    })
+    state.yard.loads
+      .all_by(it => it.unsettled)
+      .page(wanted.cursor, wanted.limit, (ticket, load) => {
+        UnsettledReply { ticket, species: load.delivery.species, delivered_at: load.delivery.at }
+      })
   }))
 }
 

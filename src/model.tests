@@ -129,7 +129,7 @@ pub fn with_retractions(steps: [Step], seed: Int) -> List<Step> {
 
 // Puts a heavy withdrawal after every second step, and often reuses or dismisses a refused one's
 // id.
-pub fn with_refusals(steps: [Step], seed: Int) -> List<Step> {
+pub fn with_refused_withdrawals(steps: [Step], seed: Int) -> List<Step> {
   var rng = random.new(u64(seed)), mixed = List<Step>()
   for index, step in steps {
     mixed.push(step)
@@ -434,13 +434,13 @@ fn hundredths(count: Int) -> Text { "{count / 100}.{(count % 100).zero_pad(2)}" 
 // To two places, with a half rounded up.
 fn ratio_text(above: Int, below: Int) -> Text { hundredths((200 * above + below) / (2 * below)) }
 
-fn Model.untested(self, chips: [Kilogram]) -> List<Kilogram> {
+fn Model.without_result(self, chips: [Kilogram]) -> List<Kilogram> {
   chips.filter(kilogram => not @results.has(kilogram.ticket))
 }
 
 // The chips that have neither a result nor an agreed figure.
 fn Model.unsettled(self, chips: [Kilogram]) -> List<Kilogram> {
-  @untested(chips).filter(kilogram => not @figures.has(kilogram.ticket))
+  @without_result(chips).filter(kilogram => not @figures.has(kilogram.ticket))
 }
 
 // The JSON of a species or an age band, or none if it has no chips.
@@ -465,8 +465,8 @@ fn Model.blend(self, chips: [Kilogram], as_of_days_ago: Int) -> Text {
   dry_days = chips.sum(kilogram => @dry([kilogram]) * kilogram.age(as_of_days_ago))
   mean = if chips.is_empty() { "null" } else { ratio_text(dry_days, @dry(chips)) }
   oldest = chips.map(kilogram => kilogram.age(as_of_days_ago)).max().map(days => "{days}.00")
-  "\{\"provisional\":{not @untested(chips).is_empty()},\"wet_kg\":{chips.size},"
-    + "\"dry_kg\":{@dry_text(chips)},\"estimated_dry_kg\":{@dry_text(@untested(chips))},"
+  "\{\"provisional\":{not @without_result(chips).is_empty()},\"wet_kg\":{chips.size},"
+    + "\"dry_kg\":{@dry_text(chips)},\"estimated_dry_kg\":{@dry_text(@without_result(chips))},"
     + "\"mean_age_days\":{mean},\"oldest_age_days\":{oldest else "null"},"
     + "\"species\":[{species.join(",")}],\"ages\":[{bands.join(",")}]}"
 }
@@ -474,7 +474,7 @@ fn Model.blend(self, chips: [Kilogram], as_of_days_ago: Int) -> Text {
 // All of the JSON of the balance of some chips.
 fn Model.balance(self, is_counted: fn(Kilogram) -> Bool) -> Text {
   delivered = @delivered.filter(is_counted)
-  "\{\"provisional\":{not @untested(delivered).is_empty()},"
+  "\{\"provisional\":{not @without_result(delivered).is_empty()},"
     + "\"delivered_dry_kg\":{@dry_text(delivered)},"
     + "\"remaining_dry_kg\":{@dry_text((@piles[0] + @piles[1] + @piles[2]).filter(is_counted))},"
     + "\"consumed_dry_kg\":{@dry_text(@fed.filter(is_counted))},"

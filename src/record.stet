@@ -42,7 +42,7 @@ fn show(_: Manager, request: Request, ticket: TicketId) -> Response {
   body = shown
     .put("posted_by", posting.posted_by)
     .put("posted_at", posting.posted_at)
-    .put("revision", latest.revision)
+    .put("revision", latest.number)
     .put("void", latest.is_void)
 
   http.json(200, body.finish())
@@ -97,7 +97,7 @@ fn history(yard: Yard, id: Str) -> List<RawJson> {
     items.push((retraction.revision, round, item.finish_raw()))
   }
 
-  // Times can tie or go back, so they don't give the order. The sort is stable, so a version comes
+  // Times can tie or go back, so they don't give the order. The sort is stable, so a revision comes
   // first in its revision, and a retraction last in its round.
   items.sort_by(((revision, round, _)) => (revision, round))
   items.map(((_, _, item)) => item)

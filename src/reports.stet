@@ -16,7 +16,7 @@ spec fn is_part_of(part: Part, yard: Yard, portion: Portion, at: Moment) -> Bool
   yard.loads.row(portion.load) == part.load and part.wet_kg == portion.wet_kg and part.at == at
 }
 
-spec fn is_untested(yard: Yard, portion: Portion) -> Bool {
+spec fn has_no_result(yard: Yard, portion: Portion) -> Bool {
   yard.loads.row(portion.load) is some(load) and load.result is none
 }
 
@@ -26,7 +26,7 @@ pub fn pile_profile(yard: Yard, pile: Str, now: Moment) -> (Moment, Blend) {
   // This ties the reply to the claims of those two functions.
   claim result.1 == blends.mix(parts_in_pile(yard, pile, result.0))
   claim result.1.provisional == any key: LayerKey {
-    key.0 == pile and yard.layers.row(key) is some(layer) and is_untested(yard, layer)
+    key.0 == pile and yard.layers.row(key) is some(layer) and has_no_result(yard, layer)
   }
 
   claim result.0 >= now
@@ -57,7 +57,7 @@ pub fn hour_of_feed(yard: Yard, start: Moment) -> Blend {
   claim result.provisional == any key: (Moment, Int) {
     start <= key.0 < start + 1h
       and yard.feed.row(key) is some(portion)
-      and is_untested(yard, portion)
+      and has_no_result(yard, portion)
   }
 
   blends.mix(parts_fed(yard, start))

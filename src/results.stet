@@ -43,7 +43,7 @@ pub fn Yard.give_result(edit self, ticket: Str, moisture: Moisture, by: Str, now
 
   if @loads.get(ticket)?.result == moisture { return }
   @record_old_result(ticket)
-  (revision, round) = (@latest(ticket).revision, @round(ticket))
+  (revision, round) = (@latest(ticket).number, @round(ticket))
   @record_result(ticket, Result { moisture, revision, by, recorded_at: now, round })
   @update_load(ticket, load => load.set_result(moisture))
 }

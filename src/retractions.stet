@@ -52,7 +52,7 @@ pub fn Yard.retract(edit self, ticket: Str, what: Retracted, by: Str, now: Momen
 
   if given is none { return }
   @record_old_result(ticket)
-  retraction = Retraction { what, revision: @latest(ticket).revision, by, recorded_at: now }
+  retraction = Retraction { what, revision: @latest(ticket).number, by, recorded_at: now }
   @retractions.insert((ticket, @round(ticket)), retraction)
   @update_load(ticket, load => load.clear_moisture())
 }

@@ -4,8 +4,8 @@ part of yard
 
 // Returns the ticket's serial number, or none if the correction would change or redo a draw of the
 // first version's.
-fn Yard.serial_to_rebook(self, id: Str, latest: Version, after: Ticket?) -> Int? {
-  posting = @postings.get(id) else panic("only a ticket that was posted has versions")
+fn Yard.serial_to_rebook(self, id: Str, latest: Revision, after: Ticket?) -> Int? {
+  posting = @postings.get(id) else panic("only a ticket that was posted has revisions")
   if @has_fixed_draw_after(posting, latest.ticket) { return none }
   if after is some(ticket) and @has_fixed_draw_after(posting, ticket) { return none }
   if latest.serial is some(serial) { return serial }
@@ -16,7 +16,7 @@ fn Yard.serial_to_rebook(self, id: Str, latest: Version, after: Ticket?) -> Int?
   if posting.is_redoable { @serial_of_draw(id, latest.ticket) } else { none }
 }
 
-// Whether a draw of the first version's, from a pile that this version of a ticket names, comes
+// Whether a draw of the first version's, from a pile that this revision of a ticket names, comes
 // after it. If they were weighed and posted at the same times, the draw counts as the later.
 fn Yard.has_fixed_draw_after(self, posting: Posting, ticket: Ticket) -> Bool {
   ticket.movement.piles().any(pile => {

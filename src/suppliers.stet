@@ -131,7 +131,7 @@ data Tonnage is Json {
 
 // Whether each figure is what its name says, over just these loads.
 spec fn Tonnage.is_of(self, loads: SpecMap<Text, Load>) -> Bool {
-  @provisional == (any ticket: Text { loads.get(ticket) is some(load) and is_estimated(load) })
+  @provisional == (any ticket: Text { loads.get(ticket) is some(load) and is_unsettled(load) })
     and @loads == total(loads, _ => 1)
     and @wet_kg == total(loads, load => load.delivery.wet_kg)
     and @dry_kg.units == total(loads, load => load.dry_units(load.delivery.wet_kg))
@@ -140,10 +140,10 @@ spec fn Tonnage.is_of(self, loads: SpecMap<Text, Load>) -> Bool {
     and @dry_tonnes.units == (@dry_kg.units + 5_000) / 10_000
 }
 
-spec fn is_estimated(load: Load) -> Bool { load.result is none and load.figure is none }
+spec fn is_unsettled(load: Load) -> Bool { load.result is none and load.figure is none }
 
 spec fn estimated_units(load: Load) -> Int {
-  if is_estimated(load) { load.dry_units(load.delivery.wet_kg) } else { 0 }
+  if is_unsettled(load) { load.dry_units(load.delivery.wet_kg) } else { 0 }
 }
 
 fn show_tonnage(account: Account, request: Request, dates: Dates) -> Tonnage {
@@ -230,7 +230,7 @@ fn Tonnage.add_next(
 }
 
 fn Tonnage.add(edit self, load: Load) {
-  claim @provisional == (old @provisional or is_estimated(load))
+  claim @provisional == (old @provisional or is_unsettled(load))
   claim @loads == old @loads + 1 and @wet_kg == old @wet_kg + load.delivery.wet_kg
   claim @dry_kg.units == (old @dry_kg).units + load.dry_units(load.delivery.wet_kg)
   claim @estimated_dry_kg.units == (old @estimated_dry_kg).units + estimated_units(load)

@@ -10,7 +10,7 @@ import ./changes { Changes }
 import ./loads { WetKg }
 import ./names { Label, Name, TicketId }
 import ./state { database, State }
-import ./yard { Amendment, End, Movement, Refusal, Refused, Ticket }
+import ./yard { Amendment, End, Movement, Refusal, RefusedWithdrawal, Ticket }
 
 pub fn add_routes(edit router: http.Router<Text>) {
   router.write("POST /deliveries", deliver)
@@ -65,8 +65,8 @@ fn withdraw(scale: Scale, request: Request, new: NewWithdrawal) -> Response {
     // This is a change of its own, since a write that's saved uses up its idempotency key, and a
     // retry has to be judged afresh. If it fails, the scale gets that failure and not the 409.
     if e.client_code() == "too_little" {
-      refused = Refused { at: new.at, wet_kg: new.wet_kg, pile: new.pile }
-      database.change(scale.caller, (state, _) => state.yard.list_refused(new.ticket, refused))
+      refused = RefusedWithdrawal { at: new.at, wet_kg: new.wet_kg, pile: new.pile }
+      database.change(scale.caller, (state, _) => state.yard.add_refused(new.ticket, refused))
     }
 
     fail e

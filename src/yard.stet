@@ -131,12 +131,12 @@ Taken is store.Row {
   }
 }
 
-pub data LoadIndexes { untested: store.Index<Moment>, supplier: store.Index<(Text, Moment)> }
+pub data LoadIndexes { unsettled: store.Index<Moment>, supplier: store.Index<(Text, Moment)> }
 
 pub LoadIndexes is store.Indexes<Text, Load> {
   fn add_keys(edit self, _ticket: Text, load: Load) {
     @supplier.add((load.delivery.supplier, load.delivery.at))
-    if load.settled_moisture() is none { @untested.add(load.delivery.at) }
+    if load.settled_moisture() is none { @unsettled.add(load.delivery.at) }
   }
 }
 
@@ -151,7 +151,8 @@ pub type Yard {
   pub readonly corrections: Corrections = store.Table(),
   pub readonly notices: Notices = store.Table(),
   // By the id that each was sent with.
-  pub readonly refused: store.Table<Text, Refused, store.InMemory, RefusedIndexes> = store.Table(),
+  pub readonly refused: store.Table<Text, RefusedWithdrawal, store.InMemory, RefusedIndexes> =
+    store.Table(),
   pub readonly loads: Loads = store.Table(),
   // Each load's results, numbered from 0.
   pub readonly results: store.Table<(Text, Int), Result> = store.Table(),

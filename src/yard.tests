@@ -24,7 +24,7 @@ fn Yard.agree(edit self, id: Str, moisture: Moisture) {
 fn Yard.take_back(edit self, id: Str, what: Retracted) { @retract(id, what, "someone", day(today)) }
 
 fn Yard.amend(edit self, id: Str, changes: Changes?) {
-  asked = Amendment { revision: @latest(id).revision + 1, reason: "typo", changes }
+  asked = Amendment { revision: @latest(id).number + 1, reason: "typo", changes }
   _ = @correct(id, asked, "maja", day(today))
 }
 
@@ -155,7 +155,7 @@ fn key_for(holder: Holder, hash: Str) -> ApiKey {
   ApiKey { label: "A key", holder, hash, issued_by: "maja" }
 }
 
-fn too_heavy() -> Refused { Refused { at: day(4), wet_kg: 31, pile: "top" } }
+fn too_heavy() -> RefusedWithdrawal { RefusedWithdrawal { at: day(4), wet_kg: 31, pile: "top" } }
 
 // The stocked yard, with a withdrawal, a result for top-2, an agreed figure for bottom-3, one
 // for bottom-2 that was taken back, a correction of top-3, a refused withdrawal, a key of each
@@ -168,7 +168,7 @@ fn stocked_state() -> State {
   state.yard.agree("bottom-2", 40)
   state.yard.take_back("bottom-2", :figure)
   state.yard.amend("top-3", Changes { species: "fir" })
-  state.yard.list_refused("heavy", too_heavy())
+  state.yard.add_refused("heavy", too_heavy())
   for (id, holder) in [("scale", Holder.scale), ("lab", :lab), ("alder", :supplier("alder"))] {
     state.keys.insert(id, key_for(holder, id))
   }
@@ -449,7 +449,7 @@ test "not even a manager can erase a retraction, or record one that didn't happe
 
 test "a ticket can't be both accepted and listed as refused" {
   rule = "no accepted ticket is listed as refused"
-  expect broken_rule(yard => yard.list_refused("fed", too_heavy())) is none
+  expect broken_rule(yard => yard.add_refused("fed", too_heavy())) is none
   expect broken_rule(yard => yard.refused.put("fed", too_heavy())) == rule
   expect broken_rule(yard => {
     yard.post_ticket("heavy", 4, 30, :withdrawal("top"))

@@ -79,9 +79,9 @@ fn has_new_correction(was: Yard, yard: Yard, is_wanted: fn(Text, Correction) -> 
   })
 }
 
-// Whether `shown` is this version of a ticket if that's the supplier's load, and none if it isn't.
-fn is_shown_as(version: Ticket?, supplier: Str, shown: Entry?) -> Bool {
-  if version is some(ticket)
+// Whether `shown` is this revision of a ticket if that's the supplier's load, and none if it isn't.
+fn is_shown_as(revision: Ticket?, supplier: Str, shown: Entry?) -> Bool {
+  if revision is some(ticket)
       and ticket.movement is :delivery(_, owner, species)
       and owner == supplier {
     shown == Entry { at: ticket.at, species, wet_kg: ticket.wet_kg }

@@ -56,7 +56,9 @@ test "the server agrees with that model through long runs with agreed figures" {
 test "the server agrees with that model through long runs with refused withdrawals" {
   set_time_limit(120s)
   seed = each(40..48)
-  compare_with_model(model.with_refusals(model.random_steps(seed, count: 30), seed + 100))
+  compare_with_model(
+    model.with_refused_withdrawals(model.random_steps(seed, count: 30), seed + 100)
+  )
 }
 
 test "the server agrees with that model through long runs with results and figures taken back" {

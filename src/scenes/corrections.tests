@@ -10,7 +10,7 @@ import ../summaries { corrections_of, history_of, hour_on, layers_of }
 
 with scenarios
 
-test "a corrected load keeps its result, and its history has every version and result in order" {
+test "a corrected load keeps its result, and its history has every revision and result in order" {
   with_server(() => {
     (scale, lab) = (set_up_yard(), with_key("lab"))
     expect deliver(scale, "A", december(1), 1_000).status() == 201

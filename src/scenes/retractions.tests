@@ -12,7 +12,7 @@ import ../summaries {
 
 with scenarios
 
-test "a result that's taken back leaves its load untested, and stays in its history" {
+test "a result that's taken back leaves its load unsettled, and stays in its history" {
   with_server(() => {
     (scale, lab) = (set_up_yard(), with_key("lab"))
     expect deliver(scale, "A", december(1), 1_000).status() == 201
