@@ -1,14 +1,15 @@
 // The yard's books. Other modules can read the tables, and only this one can change them.
-part correct, figures, notices, redo, redo_terms, refused, results, retractions, stored
+part yard/corrections, yard/figures, yard/notices, yard/old_data, yard/redo, yard/refused
+part yard/results, yard/retractions
+part yard/terms/corrections, yard/terms/drawing, yard/terms/layers, yard/terms/loads
+part yard/terms/posting, yard/terms/redo, yard/terms/results
 
 import json { Json }
 import server/store
 import ./changes { Changes }
-import ./draws {
-  has_gained, held_kg, is_drawn, is_laid, is_nearer, is_no_later, others_are_kept, was_in,
-}
 import ./loads { Delivery, Load, Moisture, WetKg }
 import ./names { Label, Name, TicketId }
+import ./totals
 
 pub type End = top | bottom
 
@@ -211,160 +212,6 @@ pub type Refusal =
   | voided
   | wrong_revision
   | draw_falls_short
-
-// Whether the totals of all the loads grew by these wet weights.
-spec fn totals_grew(
-  before: Loads,
-  after: Loads,
-  delivered: Int,
-  consumed: Int,
-  written_off: Int,
-) -> Bool {
-  after.sum_change(before, load => load.delivery.wet_kg) == delivered
-    and after.sum_change(before, load => load.consumed_kg) == consumed
-    and after.sum_change(before, load => load.written_off_kg) == written_off
-}
-
-// Whether the yard has the piles and the supplier that a ticket names.
-spec fn Yard.has_names(self, movement: Movement) -> Bool {
-  match movement {
-    :delivery(pile, supplier, _) => @piles.has(pile) and @suppliers.has(supplier)
-    :transfer(from_pile, to_pile) =>
-      from_pile != to_pile and @piles.has(from_pile) and @piles.has(to_pile)
-    :withdrawal(pile) | :write_off(pile, _, _) => @piles.has(pile)
-  }
-}
-
-spec fn Yard.is_wrong_name(self, refusal: Refusal, movement: Movement) -> Bool {
-  match movement {
-    :delivery(pile, supplier, _) => (refusal is :unknown_pile and not @piles.has(pile))
-      or (refusal is :unknown_supplier and not @suppliers.has(supplier))
-    :transfer(from_pile, to_pile) => (refusal is :same_pile and from_pile == to_pile)
-      or (refusal is :unknown_pile and not (@piles.has(from_pile) and @piles.has(to_pile)))
-    :withdrawal(pile) | :write_off(pile, _, _) => refusal is :unknown_pile and not @piles.has(pile)
-  }
-}
-
-// Whether the yard has the chips that a new ticket draws. This spells out the ticket's turn, since
-// `next_turn` could overflow, and a refusal's claim can't call it.
-spec fn Yard.held_enough(self, ticket: Ticket) -> Bool {
-  match ticket.movement {
-    :delivery(..) => true
-    :transfer(pile, _) | :withdrawal(pile) | :write_off(pile, _, _) => every turn: Turn {
-      if turn.0 == ticket.at and turn.1 == @last_serial + 1 {
-        held_kg(@layers, pile, turn) >= ticket.wet_kg
-      }
-    }
-  }
-}
-
-// Whether the piles, the loads and the feed have changed as a new ticket says.
-spec fn has_carried_out(before: Yard, after: Yard, id: Str, ticket: Ticket) -> Bool {
-  (at, wet_kg) = (ticket.at, ticket.wet_kg)
-  turn = (ticket.at, after.last_serial)
-  match ticket.movement {
-    :delivery(pile, supplier, species) => after.loads.row(id)?.delivery
-        == Delivery { supplier, species, wet_kg, at }
-      and is_laid(before.layers, after.layers, pile, turn, wet_kg)
-      and others_are_kept(before.layers, after.layers, pile, pile)
-      and identical(after.feed, before.feed)
-    :transfer(pile, to_pile) => before.piles.row(pile) is some(row)
-      and has_drawn(before, after, turn, pile, row.draws_from, wet_kg, :pile(to_pile))
-    :withdrawal(pile) => before.piles.row(pile) is some(row)
-      and has_drawn(before, after, turn, pile, row.draws_from, wet_kg, :mill)
-    :write_off(pile, end, _) => has_drawn(before, after, turn, pile, end, wet_kg, :waste)
-  }
-}
-
-spec fn has_drawn(
-  before: Yard,
-  after: Yard,
-  turn: Turn,
-  pile: Str,
-  end: End,
-  wet_kg: Int,
-  to: Destination,
-) -> Bool {
-  is_drawn(before.layers, after.layers, pile, end, turn, wet_kg)
-    and has_sent(before, after, turn, pile, wet_kg, to)
-}
-
-// Whether `wet_kg` from a pile has reached its destination, and nothing has gone anywhere else.
-spec fn has_sent(
-  before: Yard,
-  after: Yard,
-  turn: Turn,
-  pile: Str,
-  wet_kg: Int,
-  to: Destination,
-) -> Bool {
-  match to {
-    :pile(to_pile) => is_laid(before.layers, after.layers, to_pile, turn, wet_kg)
-      and others_are_kept(before.layers, after.layers, pile, to_pile)
-      and identical(after.loads, before.loads)
-      and identical(after.feed, before.feed)
-    :mill => totals_grew(before.loads, after.loads, 0, wet_kg, 0)
-      and others_are_kept(before.layers, after.layers, pile, pile)
-      and is_fed_only_at(before, after, turn.0)
-    :waste => totals_grew(before.loads, after.loads, 0, 0, wet_kg)
-      and others_are_kept(before.layers, after.layers, pile, pile)
-      and identical(after.feed, before.feed)
-  }
-}
-
-spec fn is_fed_only_at(before: Yard, after: Yard, at: Moment) -> Bool {
-  every key: (Moment, Int) {
-    after.feed.row(key) == before.feed.row(key) or (key.0 == at and before.feed.row(key) is none)
-  }
-}
-
-// Whether each pile's weight has changed by just what a new ticket says, from the last of its turn
-// and these draws' turns on.
-spec fn has_shifted_by_ticket(
-  before: Yard,
-  after: Yard,
-  ticket: Ticket,
-  later: [(Turn, Draw)],
-) -> Bool {
-  every pile: Text {
-    every then: Turn {
-      if is_no_later((ticket.at, after.last_serial), then) and are_no_later(later, then) {
-        held_kg(after.layers, pile, then) == held_kg(before.layers, pile, then) + ticket.gain(pile)
-      }
-    }
-  }
-}
-
-// Whether a delivery has added its load, with no result or agreed figure, and each other load has
-// the delivery, the result and the figure that it had.
-spec fn has_just_its_load(before: Loads, after: Loads, id: Str, ticket: Ticket) -> Bool {
-  every other: Text {
-    if other == id and ticket.movement is :delivery(_, supplier, species) {
-      before.row(other) is none
-        and after.row(other) is some(load)
-        and load.result is none
-        and load.figure is none
-        and load.delivery == Delivery { supplier, species, wet_kg: ticket.wet_kg, at: ticket.at }
-    } else {
-      is_load_kept(before, after, other)
-    }
-  }
-}
-
-// Whether a ticket's draw is saved for redoing, with the end that applies now.
-spec fn Yard.has_saved_draw(self, ticket: Ticket) -> Bool {
-  draw = @draws.row((ticket.at, @last_serial)) else return ticket.movement is :delivery(..)
-  by_equipment = @piles.row(draw.pile)?.draws_from == draw.end
-  match ticket.movement {
-    :delivery(..) => true
-    :transfer(pile, to_pile) =>
-      by_equipment and (draw.pile, draw.wet_kg, draw.to) == (pile, ticket.wet_kg, :pile(to_pile))
-    :withdrawal(pile) =>
-      by_equipment and (draw.pile, draw.wet_kg, draw.to) == (pile, ticket.wet_kg, :mill)
-    :write_off(pile, end, _) =>
-      draw.end == end and (draw.pile, draw.wet_kg, draw.to) == (pile, ticket.wet_kg, :waste)
-  }
-}
 
 // Moves the chips that a ticket weighed, as if it had been posted before those that were weighed
 // later. A ticket that's refused or repeated changes nothing.
@@ -576,69 +423,6 @@ fn Yard.draw(edit self, turn: Turn, draw: Draw) {
 // How much to take from one layer.
 data Cut { layer: LayerKey, wet_kg: WetKg }
 
-spec fn kg_of(cuts: [Cut]) -> Int { cuts.sum(cut => cut.wet_kg) }
-
-// Whether the cut at `index` is from the next layer inward, and any cut before it took a whole
-// layer.
-spec fn is_next_cut(
-  layers: Layers,
-  cuts: [Cut],
-  index: Int,
-  pile: Str,
-  end: End,
-  turn: Turn,
-) -> Bool {
-  cut = cuts.get(index) else return false
-  layer = layers.row(cut.layer) else return false
-  was_in(cut.layer, pile, turn)
-    and cut.wet_kg <= layer.wet_kg
-    and (if cuts.get(index - 1) is some(previous) {
-      is_nearer(end, previous.layer, cut.layer)
-        and layers.row(previous.layer)?.wet_kg == previous.wet_kg
-    } else {
-      true
-    })
-    and every key: LayerKey {
-      if was_in(key, pile, turn)
-          and layers.row(key) is not none
-          and is_nearer(end, key, cut.layer) {
-        cuts.get(index - 1) is some(previous) and not is_nearer(end, previous.layer, key)
-      }
-    }
-}
-
-// Whether the first `done` cuts have been lifted out of the pile, and nothing else in it has
-// changed.
-spec fn has_lifted(
-  before: Layers,
-  after: Layers,
-  cuts: [Cut],
-  done: Int,
-  pile: Str,
-  end: End,
-  turn: Turn,
-) -> Bool {
-  every key: LayerKey {
-    key.0 != pile
-      or if cuts.get(done - 1) is some(cut) and key == cut.layer {
-        is_rest_of(before.row(key), cut.wet_kg, after.row(key))
-      } else if cuts.get(done - 1) is some(cut)
-          and was_in(key, pile, turn)
-          and is_nearer(end, key, cut.layer) {
-            after.row(key) is none
-          } else {
-            after.row(key) == before.row(key)
-          }
-  }
-}
-
-// Whether `after` is what's left of a layer when `wet_kg` has been taken from it.
-spec fn is_rest_of(before: Portion?, wet_kg: Int, after: Portion?) -> Bool {
-  layer = before else return false
-  rest = after else return layer.wet_kg == wet_kg
-  rest.load == layer.load and rest.wet_kg == layer.wet_kg - wet_kg
-}
-
 // Works inward from one end of a pile until it has `wet_kg`. It passes over the layers that were
 // laid after `turn`, so a ticket that's posted late can't take chips that hadn't arrived.
 fn Yard.plan_draw(self, pile: Str, end: End, turn: Turn, wet_kg: WetKg) -> List<Cut> {
@@ -668,7 +452,7 @@ fn Yard.plan_draw(self, pile: Str, end: End, turn: Turn, wet_kg: WetKg) -> List<
       if was_in(key, pile, turn) { identical(uncut.get(key), _rest.rows_left().get(key)) }
     }
 
-    invariant kg_of(cuts) + draws.kg_in(uncut, pile, turn) == held_kg(@layers, pile, turn)
+    invariant kg_of(cuts) + kg_in(uncut, pile, turn) == held_kg(@layers, pile, turn)
 
     spec uncut = uncut.without(row.key())
     taken = min(left, row.value().wet_kg)
@@ -714,7 +498,7 @@ fn Yard.lift(edit self, cut: Cut) -> Portion {
     @layers.put(cut.layer, Portion { ..layer, wet_kg: layer.wet_kg - cut.wet_kg })
   }
 
-  proof draws.weight_follows(old @layers, @layers, cut.layer)
+  proof weight_follows(old @layers, @layers, cut.layer)
   Portion { ..layer, wet_kg: cut.wet_kg }
 }
 
@@ -724,7 +508,7 @@ fn Yard.lay(edit self, key: LayerKey, take portion: Portion) {
   claim has_gained(old @layers, @layers, key, (old portion).wet_kg)
 
   @layers.insert(key, portion)
-  proof draws.weight_follows(old @layers, @layers, key)
+  proof weight_follows(old @layers, @layers, key)
 }
 
 fn Yard.update_load(edit self, ticket: Str, change: fn(edit Load)) {

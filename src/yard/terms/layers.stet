@@ -1,22 +1,21 @@
-// What the claims in yard.stet mean by a pile's weight, and by a draw from one of its ends.
-import ./totals
-import ./yard { End, LayerKey, Layers, Portion, Turn }
+// What claims mean by a pile's weight, and by chips being laid on it or drawn from one of its ends.
+part of yard
 
-pub spec fn is_no_later(turn: Turn, other: Turn) -> Bool {
+spec fn is_no_later(turn: Turn, other: Turn) -> Bool {
   turn.0 < other.0 or (turn.0 == other.0 and turn.1 <= other.1)
 }
 
 // Whether a layer was in the pile at that turn.
-pub spec fn was_in(key: LayerKey, pile: Str, turn: Turn) -> Bool {
+spec fn was_in(key: LayerKey, pile: Str, turn: Turn) -> Bool {
   key.0 == pile and is_no_later((key.1, key.2), turn)
 }
 
 // The wet weight of the layers that are left of those that were in a pile at that turn.
-pub spec fn held_kg(layers: Layers, pile: Str, turn: Turn) -> Int {
+spec fn held_kg(layers: Layers, pile: Str, turn: Turn) -> Int {
   kg_in(layers.contents(), pile, turn)
 }
 
-pub spec fn kg_in(layers: SpecMap<LayerKey, Portion>, pile: Str, turn: Turn) -> Int {
+spec fn kg_in(layers: SpecMap<LayerKey, Portion>, pile: Str, turn: Turn) -> Int {
   claim result >= 0
   claim if every key: LayerKey { not (was_in(key, pile, turn) and layers.has(key)) } { result == 0 }
 
@@ -30,7 +29,7 @@ spec fn is_below(key: LayerKey, other: LayerKey) -> Bool {
 }
 
 // Whether one layer of a pile is nearer to this end than another is.
-pub spec fn is_nearer(end: End, key: LayerKey, other: LayerKey) -> Bool {
+spec fn is_nearer(end: End, key: LayerKey, other: LayerKey) -> Bool {
   match end {
     :top => is_below(other, key)
     :bottom => is_below(key, other)
@@ -38,7 +37,7 @@ pub spec fn is_nearer(end: End, key: LayerKey, other: LayerKey) -> Bool {
 }
 
 // Whether a pile has lost just `wet_kg`, from this end of the layers that it had at that turn.
-pub spec fn is_drawn(
+spec fn is_drawn(
   before: Layers,
   after: Layers,
   pile: Str,
@@ -72,7 +71,7 @@ spec fn has_shrunk(before: Portion?, after: Portion?) -> Bool {
 }
 
 // Whether a pile has gained just `wet_kg`, in new layers that were laid at that turn.
-pub spec fn is_laid(before: Layers, after: Layers, pile: Str, turn: Turn, wet_kg: Int) -> Bool {
+spec fn is_laid(before: Layers, after: Layers, pile: Str, turn: Turn, wet_kg: Int) -> Bool {
   held_kg(after, pile, turn) == held_kg(before, pile, turn) + wet_kg and every key: LayerKey {
     key.0 != pile
       or after.row(key) == before.row(key)
@@ -81,14 +80,14 @@ pub spec fn is_laid(before: Layers, after: Layers, pile: Str, turn: Turn, wet_kg
 }
 
 // Whether every pile but these is as it was.
-pub spec fn others_are_kept(before: Layers, after: Layers, pile: Str, second_pile: Str) -> Bool {
+spec fn others_are_kept(before: Layers, after: Layers, pile: Str, second_pile: Str) -> Bool {
   every key: LayerKey {
     key.0 == pile or key.0 == second_pile or after.row(key) == before.row(key)
   }
 }
 
 // Whether each pile's weight has changed as it would if this layer gained `wet_kg`.
-pub spec fn has_gained(before: Layers, after: Layers, key: LayerKey, wet_kg: Int) -> Bool {
+spec fn has_gained(before: Layers, after: Layers, key: LayerKey, wet_kg: Int) -> Bool {
   every pile: Text {
     every turn: Turn {
       held_kg(after, pile, turn)
@@ -98,7 +97,7 @@ pub spec fn has_gained(before: Layers, after: Layers, key: LayerKey, wet_kg: Int
 }
 
 // Each pile's weight follows a change to one layer.
-pub proof fn weight_follows(before: Layers, after: Layers, key: LayerKey) {
+proof fn weight_follows(before: Layers, after: Layers, key: LayerKey) {
   require every other: LayerKey {
     other == key or identical(after.row(other), before.row(other))
   }

@@ -20,32 +20,6 @@ fn entry_for(supplier: Str, ticket: Ticket?) -> Entry? {
   Entry { at: delivery.at, species: delivery.species, wet_kg: delivery.wet_kg }
 }
 
-spec fn Notice.tells(self, supplier: Str, id: Str, before: Ticket, after: Ticket?) -> Bool {
-  @ticket == id and @before == entry_for(supplier, before) and @after == entry_for(supplier, after)
-}
-
-// Whether each supplier whose account a correction moves has been told, and nobody of anything
-// else.
-spec fn has_notified(
-  was: Notices,
-  notices: Notices,
-  id: Str,
-  before: Ticket,
-  after: Ticket?,
-) -> Bool {
-  (every key: (Text, Int) {
-    notices.row(key) == was.row(key)
-      or (was.row(key) is none
-        and notices.row(key) is some(notice)
-        and notice.before != notice.after
-        and notice.tells(key.0, id, before, after))
-  })
-    and every supplier: Text {
-      entry_for(supplier, before) == entry_for(supplier, after)
-        or any key: (Text, Int) { key.0 == supplier and notices.row(key) != was.row(key) }
-    }
-}
-
 // Tells the suppliers who had the load before and after a correction.
 fn Yard.notify(edit self, id: Str, correction: Correction) {
   proved require if correction.after is some(ticket) { ticket.is_same_kind(correction.before) }

@@ -125,7 +125,7 @@ fn Yard.put_back(edit self, key: LayerKey, portion: Portion) {
   rest = @layers.get(key)
   if rest is some(layer) and layer.load != portion.load { panic("a layer has one load") }
   @layers.put(key, Portion { ..portion, wet_kg: portion.wet_kg + (rest?.wet_kg else 0) })
-  proof draws.weight_follows(old @layers, @layers, key)
+  proof weight_follows(old @layers, @layers, key)
 }
 
 fn Yard.redo(edit self, later: [(Turn, Draw)]) {
