@@ -1,3 +1,4 @@
+// The helpers that the tests in yard/ share, and then the tests of `State.rules`.
 import time
 import server/saved_state
 import ./access
@@ -51,103 +52,6 @@ fn describe(portions: [Portion]) -> Text {
 fn Yard.pile_text(self, pile: Str) -> Text { describe(@layers.all().under(pile).values()) }
 
 fn Yard.feed_text(self) -> Text { describe(@feed.all().values()) }
-
-test "a pile that's drawn from the top gives its newest layers" {
-  var yard = stocked_yard()
-  yard.post_ticket("w", 4, 14, :withdrawal("top"))
-  expect yard.feed_text() == "top-3:10 top-2:4" and yard.pile_text("top") == "top-1:10 top-2:6"
-}
-
-test "a pile that's drawn from the bottom gives its oldest layers" {
-  var yard = stocked_yard()
-  yard.post_ticket("w", 4, 14, :withdrawal("bottom"))
-  expect yard.feed_text() == "bottom-1:10 bottom-2:4"
-  expect yard.pile_text("bottom") == "bottom-2:6 bottom-3:10"
-}
-
-test "a pile can be emptied, and can't be overdrawn" {
-  var yard = stocked_yard()
-  expect yard.post_ticket("w", 4, 31, :withdrawal("top")) fails :too_little
-  yard.post_ticket("w", 4, 30, :withdrawal("top"))
-  expect yard.pile_text("top") == ""
-}
-
-test "a late ticket draws only the layers that were there when it was weighed" {
-  var yard = stocked_yard()
-  expect yard.post_ticket("w", 2, 21, :withdrawal("top")) fails :too_little
-  yard.post_ticket("w", 2, 11, :withdrawal("top"))
-  expect yard.pile_text("top") == "top-1:9 top-3:10"
-}
-
-test "layers with the same time lie in the order that they were posted" {
-  var yard = stocked_yard()
-  yard.post_ticket("a-tie", 3, 5, :delivery("top", "alder", "pine"))
-  yard.post_ticket("w", 3, 6, :withdrawal("top"))
-  expect yard.feed_text() == "a-tie:5 top-3:1"
-}
-
-test "a transfer lays chips on top, in the order that it picks them up" {
-  var yard = stocked_yard()
-  yard.post_ticket("t", 4, 14, :transfer("top", "bottom"))
-  expect yard.pile_text("top") == "top-1:10 top-2:6"
-  expect yard.pile_text("bottom") == "bottom-1:10 bottom-2:10 bottom-3:10 top-3:10 top-2:4"
-}
-
-test "a transfer needs two piles that exist" {
-  var yard = stocked_yard()
-  expect yard.post_ticket("t", 4, 1, :transfer("top", "top")) fails :same_pile
-  expect yard.post_ticket("t", 4, 1, :transfer("top", "west")) fails :unknown_pile
-  expect yard.post_ticket("t", 4, 1, :transfer("west", "top")) fails :unknown_pile
-}
-
-test "a write-off takes from the end that it names, and feeds nothing" {
-  var yard = stocked_yard()
-  yard.post_ticket("x", 4, 14, :write_off("top", :bottom, "rot"))
-  expect yard.pile_text("top") == "top-2:6 top-3:10" and yard.feed_text() == ""
-  expect yard.loads.get("top-2")?.written_off_kg == 4
-}
-
-// Makes these tickets look as the second version saved them, all in the same millisecond.
-fn Yard.forget_serials(edit self, ids: [Str]) {
-  for id in ids {
-    _ = @postings.update(id, posting => { posting.serial = none })
-  }
-}
-
-test "stored draws that were also posted at the same time go by their ids" {
-  var yard = stocked_yard()
-  for id in ["b", "a"] { yard.post_ticket(id, 4, 10, :withdrawal("top")) }
-  yard.forget_serials(["a", "b"])
-  yard.amend("a", Changes { wet_kg: 1 })
-  expect yard.feed_text() == "top-3:1 top-3:9 top-2:1"
-}
-
-test "a stored load keeps its place, though transfers at its own time took it away and back" {
-  var yard = stocked_yard()
-  yard.set_pile("spare", Pile { draws_from: :top })
-  yard.post_ticket("out", 3, 10, :transfer("top", "spare"))
-  yard.post_ticket("back", 3, 10, :transfer("spare", "top"))
-  yard.forget_serials(["top-3"])
-  yard.amend("top-3", Changes { wet_kg: 4 })
-  expect yard.pile_text("top") == "top-1:10 top-2:4 top-2:6 top-3:4"
-}
-
-test "an old load is too late if an old draw with its time wasn't posted before it, or took of it" {
-  var yard = stocked_yard()
-
-  // A clock that was set back makes the second look as if it was posted first.
-  (pile, posted_on) = each(("bottom", today), ("top", today - 1))
-  yard.post_ticket("w", 3, 1, :withdrawal(pile))
-  yard.draws.remove(fed_turn())
-  yard.taken.remove(fed_turn())
-  for (id, on_day) in [("{pile}-3", today), ("w", posted_on)] {
-    _ = yard.postings.update(id, posting => {
-      posting = Posting { ticket: posting.ticket, posted_by: "scale", posted_at: day(on_day) }
-    })
-  }
-
-  expect yard.amend("{pile}-3", Changes { wet_kg: 11 }) fails :too_late
-}
 
 // The tests below break each of `State.rules` on purpose. They're here since no other module can.
 

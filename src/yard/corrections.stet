@@ -174,16 +174,6 @@ pub fn Yard.correct(edit self, id: Str, asked: Amendment, by: Str, now: Moment) 
   :posted
 }
 
-// Whether two tickets differ in no more than a supplier, a species or a reason.
-fn Ticket.moves_like(self, other: Ticket) -> Bool {
-  @at == other.at and @wet_kg == other.wet_kg and match (@movement, other.movement) {
-    (:delivery(pile, _, _), :delivery(other_pile, _, _)) => pile == other_pile
-    (:write_off(pile, end, _), :write_off(other_pile, other_end, _)) =>
-      pile == other_pile and end == other_end
-    else => @movement == other.movement
-  }
-}
-
 // So `Yard.correct` redoes nothing for a change of supplier or species alone, at any age.
 pub proof fn relabeling_moves_no_chips(ticket: Ticket, supplier: Name?, species: Name?) {
   claim Changes { supplier, species }.applied_to(ticket).moves_like(ticket)
