@@ -61,19 +61,8 @@ pub type Yard {
   pub readonly draws: store.Table<Turn, Draw> = store.Table(),
   taken: store.Table<Turn, Taken> = store.Table(),  // so that a draw can be undone
   last_serial: Int = 0,
-  // The feed's last number. It starts far below those that earlier versions of the server gave.
-  last_fed: Int = -(1 << 62),
+  last_fed: Int = feed_numbers_start,  // the feed's last number
 }
-
-pub Yard is store.Tables {
-  layers as store.key_version(2, by: upgrade_layer_key)
-
-  // Stored data fixes these names.
-  results as "readings"
-  figures as "agreements"
-}
-
-fn upgrade_layer_key(old: (Text, Moment, Int)) -> LayerKey? { (old.0, old.1, old.2, 0) }
 
 pub fn Yard.new() -> Yard { Yard {} }
 

@@ -2,7 +2,8 @@
 part of state
 
 fn result_rules(was: Yard, yard: Yard, is_by_lab: Bool, edit tx: Tx) {
-  // A new load has no result, so this also stops a scale from delivering one that does.
+  // A new load has no result, so this also stops a scale from delivering one that does. Anyone
+  // may record the result that a load already has, as `Yard.record_old_result` does.
   results_are_from_lab = is_by_lab
     or (yard.loads.all_changes(was.loads, (_, old_load, new_load) => {
       new_load is none or new_load?.result == old_load?.result

@@ -37,7 +37,7 @@ pub CorrectionIndexes is store.Indexes<(Text, Int), Correction> {
 pub type Corrections = store.Table<(Text, Int), Correction, store.InMemory, CorrectionIndexes>
 
 // A ticket as it now stands, or as it stood when it was voided. It keeps its `serial` through every
-// revision, and so its place in the order of posting.
+// revision, and so its place in the order of posting. That's only none in old data.
 pub data Revision { number: Int, ticket: Ticket, is_void: Bool, serial: Int? }
 
 pub fn Yard.latest(self, id: Str) -> Revision {
@@ -51,13 +51,11 @@ pub fn Yard.latest(self, id: Str) -> Revision {
   Revision { number, ticket: posting.ticket, is_void: false, serial: posting.serial }
 }
 
-// The end that a withdrawal or a transfer now takes from, unless it's void or the first version
-// saved it.
+// The end that a withdrawal or a transfer now takes from, unless it's void or has no saved draw.
 pub fn Yard.end_of(self, id: Str) -> End? {
   latest = @latest(id)
-  if not latest.ticket.goes_by_equipment() { return none }
-  if latest.is_void or @postings.get(id)?.is_redoable != true { return none }
-  serial = latest.serial else @serial_of_draw(id, latest.ticket)
+  if latest.is_void or not latest.ticket.goes_by_equipment() { return none }
+  serial = try @serial_of_saved_draw(id, latest)
   draw = @draws.get((latest.ticket.at, serial)) else panic("a draw is saved at its ticket's turn")
   draw.end
 }

@@ -18,17 +18,8 @@ fn Ticket.draw(self, end: End) -> Draw {
 }
 
 // What a draw took, and from which layers. If it fed the mill, its portions' numbers end with
-// `last_fed`. That's none for a draw that the second version of the server did, which gave each
-// portion a serial number, ending with the draw's, whether it was fed or laid.
+// `last_fed`, which is only none in old data.
 data Taken { cuts: List<(LayerKey, Portion)>, last_fed: Int? }
-
-Taken is store.Row {
-  version = 2
-  fn upgrade(take old: List<((Text, Moment, Int), Portion)>) -> Taken {
-    cuts = old.map((((pile, at, serial), portion)) => ((pile, at, serial, 0), portion))
-    Taken { cuts, last_fed: none }
-  }
-}
 
 fn Yard.draw_end(self, pile: Str) -> End {
   @piles.get(pile)?.draws_from else panic("a ticket's names are checked first")

@@ -105,7 +105,7 @@ pub fn Yard.post(edit self, id: TicketId, ticket: Ticket, posted_by: Str, now: M
 
   check_time(ticket.at, now)
   @check_names(ticket.movement)
-  if ticket.movement.piles().any(pile => @has_fixed_draw(pile, ticket.at)) { fail Refusal.too_late }
+  @check_not_too_late(ticket)
   later = @draws_reached([ticket], ticket.at)
   var books = @rewound(later)
   books.carry_out(id, ticket)
@@ -115,15 +115,7 @@ pub fn Yard.post(edit self, id: TicketId, ticket: Ticket, posted_by: Str, now: M
   }
 
   books.redo(later)
-  serial = books.last_serial
-  books.postings.insert(id, Posting {
-    ticket,
-    posted_by,
-    posted_at: now,
-    is_redoable: true,
-    serial,
-  })
-
+  books.postings.insert(id, Posting(ticket, posted_by, now, books.last_serial))
   books.refused.remove(id)
   self = books
   :posted

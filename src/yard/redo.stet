@@ -2,18 +2,6 @@
 // and does them again. Later deliveries stay where they are, since no earlier draw can see them.
 part of yard
 
-// Whether a pile that the ticket names has a later draw that can't be redone.
-spec fn Yard.precedes_fixed_draw(self, ticket: Ticket) -> Bool {
-  any pile in ticket.movement.piles() { @has_fixed_draw(pile, ticket.at) }
-}
-
-// A pile that a ticket only reaches through a transfer needn't be asked about. That transfer would
-// have been refused itself.
-fn Yard.has_fixed_draw(self, pile: Str, after: Moment) -> Bool {
-  latest = @postings.all_by(it => it.fixed_draws).under(pile).reversed().limit(1).values().first()
-  latest is some(posting) and posting.ticket.at > after
-}
-
 // The draws after a time, from these tickets' piles or from those that they transfer to.
 fn Yard.draws_reached(self, tickets: [Ticket], since: Moment) -> List<(Turn, Draw)> {
   claim every row in result { row.0.0 > since and @draws.row(row.0) == row.1 }
@@ -90,26 +78,34 @@ fn Yard.undo(edit self, turn: Turn, draw: Draw) {
   claim are_loads_kept(old @loads, @loads) and adds_up(old self, self)
   claim has_undone(old self, self, turn, draw, draw.wet_kg)
 
-  Taken { cuts: taken, last_fed } = @taken.get(turn) else panic("a draw records what it took")
-  if taken.sum(cut => Int(cut.1.wet_kg)) != draw.wet_kg { panic("a draw takes what it weighs") }
-  for index, (layer, portion) in taken {
+  taken = @taken.get(turn) else panic("a draw records what it took")
+  if taken.cuts.sum(cut => Int(cut.1.wet_kg)) != draw.wet_kg {
+    panic("a draw takes what it weighs")
+  }
+
+  for index, (layer, portion) in taken.cuts {
     invariant are_loads_kept(old @loads, @loads) and adds_up(old self, self)
-    invariant has_undone(old self, self, turn, draw, taken[..index].sum(cut => Int(cut.1.wet_kg)))
+    invariant has_undone(
+      old self,
+      self,
+      turn,
+      draw,
+      taken.cuts[..index].sum(cut => Int(cut.1.wet_kg)),
+    )
 
     if layer.0 != draw.pile or (layer.1, layer.2) > turn {
       panic("a draw takes what was in its pile")
     }
 
-    number = (last_fed else turn.1) - taken.size + 1 + index
     match draw.to {
       :pile(pile) => {
-        (serial, part) = if last_fed is none { (number, 0) } else { (turn.1, index) }
-        laid = @lift(Cut { layer: (pile, turn.0, serial, part), wet_kg: portion.wet_kg })
+        laid = @lift(Cut { layer: taken.layer_key(pile, turn, index), wet_kg: portion.wet_kg })
         if laid != portion { panic("a pile has what a transfer laid") }
       }
       :mill => {
-        if @feed.get((turn.0, number)) != portion { panic("the feed has what a withdrawal took") }
-        @feed.remove((turn.0, number))
+        key = taken.feed_key(turn, index)
+        if @feed.get(key) != portion { panic("the feed has what a withdrawal took") }
+        @feed.remove(key)
         @update_load(portion.load, load => load.undo_consume(portion.wet_kg))
       }
       :waste => @update_load(portion.load, load => load.undo_write_off(portion.wet_kg))

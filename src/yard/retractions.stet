@@ -4,12 +4,6 @@ part of yard
 
 pub type Retracted = result | figure
 
-// Stored data fixes these names.
-pub Retracted is store.Row {
-  result as "reading"
-  figure as "agreement"
-}
-
 // `revision` is the one that the load's ticket had at the time.
 pub data Retraction { what: Retracted, revision: Int, by: Text, recorded_at: Moment }
 

@@ -58,8 +58,7 @@ fn Ticket.moves_like(self, other: Ticket) -> Bool {
   }
 }
 
-// The first version of the server didn't save what a draw took, or from which end. Its postings are
-// read with `is_redoable` false. Neither it nor the second saved a ticket's `serial`.
+// A ticket as it was first accepted. The defaults are only for old data.
 pub data Posting {
   ticket: Ticket,
   posted_by: Text,
@@ -68,22 +67,8 @@ pub data Posting {
   serial: Int? = none,
 }
 
-pub data PostingIndexes {
-  // The first version's draws, by their pile and their time.
-  fixed_draws: store.Index<(Text, Moment)>,
-  // The second version's, by when they were weighed and when they were posted.
-  unnumbered_draws: store.Index<(Moment, Moment)>,
-}
-
-pub PostingIndexes is store.Indexes<Text, Posting> {
-  fn add_keys(edit self, _id: Text, posting: Posting) {
-    pile = posting.ticket.movement.source() else return
-    if not posting.is_redoable {
-      @fixed_draws.add((pile, posting.ticket.at))
-    } else if posting.serial is none {
-      @unnumbered_draws.add((posting.ticket.at, posting.posted_at))
-    }
-  }
+fn Posting.new(ticket: Ticket, posted_by: Str, posted_at: Moment, serial: Int) -> Posting {
+  Posting { ticket, posted_by, posted_at, is_redoable: true, serial }
 }
 
 // A ticket's place in the order of weighing: its time, and a serial number that breaks ties.

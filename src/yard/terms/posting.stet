@@ -125,3 +125,8 @@ spec fn Yard.has_saved_draw(self, ticket: Ticket) -> Bool {
       draw.end == end and (draw.pile, draw.wet_kg, draw.to) == (pile, ticket.wet_kg, :waste)
   }
 }
+
+// Whether a pile that the ticket names has a later draw that can't be redone.
+spec fn Yard.precedes_fixed_draw(self, ticket: Ticket) -> Bool {
+  any pile in ticket.movement.piles() { @has_fixed_draw(pile, ticket.at) }
+}
