@@ -3,7 +3,7 @@ import codec
 import error
 import server/auth
 import server/config
-import server/http { SignedIn }
+import server/http { Request, Response, SignedIn }
 import server/saved_state { Tx }
 import server/verbs { NoDatabase }
 import ./state { database, Holder, State }
@@ -63,6 +63,31 @@ pub Lab is verbs.Caller<Text> {
     if holder_of(caller) is not some(:lab) { fail error.forbidden() }
     Lab { caller }
   }
+}
+
+// These two are `database.write`, for a change that `State.rules` allows only one role. `Manager`
+// and `Lab` have already tested the caller, but a rule's proof only knows what the change itself
+// tests.
+pub inline fn write_as_manager(
+  request: Request,
+  manager: Manager,
+  change: saved_state.Edit<State, Response>,
+) -> Response {
+  database.write(request, manager, (state, tx) => {
+    if not is_by_manager(tx) { fail error.forbidden() }
+    change(edit state, edit tx)
+  })
+}
+
+pub inline fn write_as_lab(
+  request: Request,
+  lab: Lab,
+  change: saved_state.Edit<State, Response>,
+) -> Response {
+  database.write(request, lab.caller, (state, tx) => {
+    if not is_by_lab(state, tx) { fail error.forbidden() }
+    change(edit state, edit tx)
+  })
 }
 
 // The right to see the account of the supplier that the path names.

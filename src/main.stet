@@ -10,8 +10,8 @@ import server/http
 import server/saved_state
 import ./access
 import ./api_keys
-import ./lab
 import ./mill
+import ./moisture
 import ./piles
 import ./record
 import ./state { database }
@@ -20,8 +20,8 @@ import ./tickets
 
 fn add_routes(edit router: http.Router<Text>) {
   api_keys.add_routes(edit router)
-  lab.add_routes(edit router)
   mill.add_routes(edit router)
+  moisture.add_routes(edit router)
   piles.add_routes(edit router)
   record.add_routes(edit router)
   suppliers.add_routes(edit router)

@@ -51,9 +51,7 @@ fn list_refused(_: Manager, request: Request, wanted: Paging) -> Response {
 }
 
 fn dismiss_refused(manager: Manager, request: Request, ticket: TicketId) -> Response {
-  database.write(request, manager, (state, tx) => {
-    // `Manager` has seen to this, but the proof of `State.rules` only knows what a change tests.
-    if not access.is_by_manager(tx) { fail error.forbidden() }
+  access.write_as_manager(request, manager, (state, _) => {
     _ = error.found(state.yard.refused.get(ticket))
     state.yard.dismiss_refused(ticket)
     http.empty(204)

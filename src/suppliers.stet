@@ -7,7 +7,7 @@ import server/store
 import server/verbs { Verbs }
 import ./access { Account, Manager }
 import ./loads { DryKg, Load, Moisture }
-import ./names { Label, Name, TicketId }
+import ./names { Label, Name }
 import ./paging { Paging }
 import ./state { database }
 import ./totals { total }
@@ -19,8 +19,6 @@ pub fn add_routes(edit router: http.Router<Text>) {
   router.read("GET /suppliers/:supplier/tonnage", show_tonnage)
   router.read("GET /suppliers/:supplier/deliveries", list_deliveries)
   router.read("GET /suppliers/:supplier/corrections", list_corrections)
-  router.write("PUT /deliveries/:ticket/agreed-moisture", agree_figure)
-  router.write("DELETE /deliveries/:ticket/agreed-moisture", retract_figure)
 }
 
 data Details is Json { company: Label }
@@ -39,30 +37,6 @@ fn list_suppliers(_: Manager, request: Request, wanted: Paging) -> Response {
       SupplierReply { supplier, company: row.company }
     })
   }))
-}
-
-data NewFigure is Json { moisture_percent: Moisture, reason: Label }
-
-fn agree_figure(manager: Manager, request: Request, ticket: TicketId, new: NewFigure) -> Response {
-  database.write(request, manager, (state, tx) => {
-    // `Manager` has seen to this, but the proof of `State.rules` only knows what a change tests.
-    if not access.is_by_manager(tx) { fail error.forbidden() }
-    _ = error.found(state.yard.loads.get(ticket))
-    state.yard.agree_figure(ticket, new.moisture_percent, new.reason, tx.user_id, tx.now) catch _ {
-      fail error.conflict("That load has a result from the laboratory.", "already_tested")
-    }
-
-    http.empty(204)
-  })
-}
-
-fn retract_figure(manager: Manager, request: Request, ticket: TicketId) -> Response {
-  database.write(request, manager, (state, tx) => {
-    if not access.is_by_manager(tx) { fail error.forbidden() }  // as in `agree_moisture`
-    _ = error.found(state.yard.loads.get(ticket))
-    state.yard.retract(ticket, :figure, tx.user_id, tx.now)
-    http.empty(204)
-  })
 }
 
 // The deliveries at or after `from`, and before `to`.

@@ -114,9 +114,7 @@ data CorrectionReceipt is Json { ticket: Text, revision: Int }
 
 fn correct(manager: Manager, request: Request, ticket: TicketId, new: NewCorrection) -> Response {
   asked = new.amendment()
-  database.write(request, manager, (state, tx) => {
-    // `Manager` has seen to this, but the proof of `State.rules` only knows what a change tests.
-    if not access.is_by_manager(tx) { fail error.forbidden() }
+  access.write_as_manager(request, manager, (state, tx) => {
     movement = error.found(state.yard.postings.get(ticket)).ticket.movement
     if asked.changes?.stray_field(movement) is some(name) {
       fail error.with_field(error.bad_request("isn't on this kind of ticket"), "changes.{name}")
