@@ -1,7 +1,7 @@
 // The tables of the yard's books. Other modules can read them, and only this one can change them.
 // Each of its parts in yard/ has one job, and those in yard/terms/ have the terms that claims use.
-part yard/corrections, yard/drawing, yard/figures, yard/notices, yard/old_data, yard/posting
-part yard/redo, yard/refused, yard/results, yard/retractions, yard/ticket
+part yard/corrections, yard/drawing, yard/figures, yard/history, yard/notices, yard/old_data
+part yard/posting, yard/redo, yard/refused, yard/results, yard/retractions, yard/ticket
 part yard/terms/corrections, yard/terms/drawing, yard/terms/layers, yard/terms/loads
 part yard/terms/posting, yard/terms/redo, yard/terms/results
 

@@ -60,7 +60,7 @@ fn figure_rules(was: Yard, yard: Yard, edit tx: Tx) {
   )
   proved require kept_figures
 
-  // The history's order rests on this.
+  // The order in `Yard.history` rests on this.
   figures_precede_results = yard.figures.all_changes(was.figures, ((id, _), _, _) => {
     was.loads.get(id) is some(load) and load.result is none
   })

@@ -50,7 +50,3 @@ pub fn Yard.retract(edit self, ticket: Str, what: Retracted, by: Str, now: Momen
   @retractions.insert((ticket, @round(ticket)), retraction)
   @update_load(ticket, load => load.clear_moisture())
 }
-
-// How many retractions a load has had. Within a round, its figures come before its results, and a
-// retraction ends it.
-fn Yard.round(self, ticket: Str) -> Int { @retractions.count_under(ticket) }
