@@ -1,6 +1,6 @@
 // Follows deliveries through a pulp mill's chip piles, and reports what was fed to the mill.
-// yard.stet keeps the books, state.stet has the rules on every change, and access.stet says who may
-// do what. NOTES.md lists what must always hold.
+// yard.stet keeps the books, state.stet holds every change to the rules in rules/, and access.stet
+// says who may do what. NOTES.md lists what must always hold.
 
 import cores
 import settings

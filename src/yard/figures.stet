@@ -2,7 +2,7 @@
 // lost. A load only has the latest, and only until it has a result.
 part of yard
 
-// `revision` and `round` are those that the load had at the time.
+// `revision` and `round` give its place in the load's history.
 pub data Figure {
   moisture: Moisture,
   reason: Label,

@@ -1,7 +1,7 @@
 // Every result that the laboratory has given. A load only has the latest.
 part of yard
 
-// `revision` and `round` are those that the load had at the time. `by` and `recorded_at` are only
+// `revision` and `round` give its place in the load's history. `by` and `recorded_at` are only
 // none in old data.
 pub data Result {
   moisture: Moisture,

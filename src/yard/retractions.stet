@@ -4,7 +4,7 @@ part of yard
 
 pub type Retracted = result | figure
 
-// `revision` is the one that the load's ticket had at the time.
+// `revision`, and the round that's in its key, give its place in the load's history.
 pub data Retraction { what: Retracted, revision: Int, by: Text, recorded_at: Moment }
 
 // Leaves a load with neither a result nor a figure, unless it has no such thing to take back.
