@@ -1,46 +1,26 @@
 # Wood Chip Pile Ages
 
-An HTTP service that follows deliveries through a pulp mill's chip piles, and reports the age and
-species mix of what was fed to the mill. Scales post tickets, the laboratory posts moisture results
-later, yard managers read the reports, and suppliers see their own dry tonnage.
-
-Each load lies in a pile as a layer. A draw takes layers from the top or the bottom, by the pile's
-equipment, and splits the last one. A layer always refers back to its load, which gives it its
-species, its age and its moisture. So a late result corrects every report, including past hours.
-
-The books follow the order of weighing. When a ticket comes late, the later draws from its piles, and
-from any that those transfer to, are undone and then done again after it, each from the end that
-it had. So past hours can change, and become provisional again.
-
-A withdrawal that's heavier than the books allow, as after rain, is refused and moves no chips. But
-it's listed for managers, and its hour shows its weight as `refused_wet_kg`, until its ticket is
-accepted or a manager dismisses it.
-
-A manager can correct a ticket or void it. The books are then as if it had been posted that way, or
-never, and every version of it stays on record, as does every result.
-
-A withdrawal or a transfer takes from the end that its pile has when it's posted, even if it was
-weighed before the equipment changed. And one that's corrected to another pile, or back again, goes by
-that pile's present equipment. If that's the wrong end, correct it with `"changes":{"end":"top"}` or
-`"bottom"`, alone or with other fields. No pile's equipment changes.
-
-If a sample is lost, a manager can record a moisture figure that was agreed with the supplier. It
-sets the load's dry weight, and is final in the supplier's account, unless a result comes after all.
-It isn't a result, so blends, layers and balances that have the load are still marked provisional.
-
-A result or a figure that went to the wrong load can be taken back, by the laboratory or a manager
-respectively. The load is then untested again, and its history keeps what it had.
+Wood chips lose quality as they sit, so a pulp mill needs to know what is in each of its piles. This
+HTTP service follows deliveries through those piles, and reports the age and species mix of what was
+fed to the mill. Scales post tickets, the laboratory posts moisture results later, yard managers read
+the reports, and suppliers see their own dry tonnage.
 
 ## Running it
+
+Build the server, and start it with one manager, maja:
 
     stet build
     export MANAGER=$(od -An -N16 -tx1 /dev/urandom | tr -d ' ')
     MANAGER_TOKENS="maja:$MANAGER" tmp/main &
+    until curl -so /dev/null 127.0.0.1:8080/healthz; do sleep 1; done
 
 `MANAGER_TOKENS` has a `name:token` pair for each manager, with commas between them. `HOST` and
 `PORT` default to 127.0.0.1 and 8080, `HOSTS` lists the server's public names, and `DATA` is the
 folder for its data, which is data/ by default. All rows are also held in memory: a year at 450
 tickets a day took about 60 MB.
+
+In the same shell, set up a pile, a supplier and three keys. Then deliver a load, feed some of it to
+the mill ten days later, send its result, and read the supplier's tonnage and that hour's feed:
 
     call() { curl -s -H "Authorization: Bearer $1" -X "$2" "127.0.0.1:8080$3" ${4:+--json "$4"}; echo; }
     token() { sed 's/.*"token":"\([^"]*\)".*/\1/'; }
@@ -65,6 +45,42 @@ The last of those prints this, on one line:
     "species":[{"species":"pine","dry_kg":6300.0000,"percent":100.00}],
     "ages":[{"from_days":7,"dry_kg":6300.0000,"percent":100.00}]},"refused_wet_kg":0}]}
 
+`kill $!` stops the server.
+
+## How it keeps the books
+
+A *ticket* records one weighing. A delivery brings a *load* of chips to a pile, where it lies as a
+*layer*. The other three kinds of ticket are *draws*: a transfer takes chips to another pile, a
+withdrawal feeds them to the mill, and a write-off throws them away. A draw takes layers from the top
+or the bottom, by the pile's equipment, and splits the last one. A write-off names its own end.
+
+A layer always refers back to its load, which gives it its species, its age and its moisture. So when
+the laboratory's *result* comes, however late, it corrects every report, including past hours. Until
+then the load's moisture is estimated at 50%, and any report that has the load is *provisional*.
+
+If a sample is lost, a manager can record a moisture *figure* that was agreed with the supplier. It
+sets the load's dry weight, and is final in the supplier's account, unless a result comes after all.
+It isn't a result, so blends, layers and balances that have the load are still marked provisional.
+
+If a result or a figure went to the wrong load, the laboratory can take back the result, and a manager
+the figure. The load then has neither, and its history keeps what it had.
+
+The books follow the order of weighing. When a ticket comes late, the later draws from its piles, and
+from any that those transfer to, are undone and then done again after it, each from the end that
+it had. So past hours can change, and become provisional again.
+
+A withdrawal that's heavier than the books allow, as after rain, is refused and moves no chips. But
+it's listed for managers, and its hour shows its weight as `refused_wet_kg`, until its ticket is
+accepted or a manager dismisses it.
+
+A manager can correct a ticket or void it, which gives it its next *revision*. The books are then as
+if it had been posted that way, or never. Every revision stays on record, as does every result.
+
+A withdrawal or a transfer takes from the end that its pile has when it's posted, even if it was
+weighed before the equipment changed. And one that's corrected to another pile, or back again, goes by
+that pile's present equipment. If that's the wrong end, correct it with `"changes":{"end":"top"}` or
+`"bottom"`, alone or with other fields. No pile's equipment changes.
+
 ## Routes
 
 | Who | Route | Takes or gives |
@@ -85,28 +101,29 @@ The last of those prints this, on one line:
 | Manager | `GET /refused`, `DELETE /refused/:ticket` | The withdrawals that got `too_little`, each with `ticket`, `at`, `wet_kg` and `pile`, by `at` and then id. Dismissing one gets 204, or 404 if it isn't listed |
 | Manager | `GET /balance`, `GET /deliveries/:ticket` | Dry weight delivered, remaining, consumed and written off, for the yard or one load |
 | Manager | `POST /tickets/:ticket/corrections` | `revision`, `reason`, and either `"void":true` or `changes` |
-| Manager | `GET /tickets/:ticket` | A ticket as it stands, with `revision` and `void`, and who first posted it: a manager's name, or `holder:` and a key's id. A withdrawal or a transfer has the `end` that it takes from, or null if it's void or the first version saved it |
-| Manager | `GET /tickets/:ticket/history` | Its versions, agreed figures, results and retractions, oldest first |
+| Manager | `GET /tickets/:ticket` | A ticket as it stands, with `revision` and `void`, and who first posted it: a manager's name, or `holder:` and a key's id. A withdrawal or a transfer has the `end` that it takes from, or null if it's void |
+| Manager | `GET /tickets/:ticket/history` | Its revisions, agreed figures, results and retractions, oldest first |
 | Manager | `PUT /suppliers/:supplier`, `GET /suppliers` | `company` |
 | Manager | `POST /keys`, `GET /keys`, `DELETE /keys/:id` | `label`, `role` and, for a supplier, `supplier`. The token is shown once |
-| Manager | `GET /keys/:id` | The key as it's listed, with `revoked` as true or false. The id is what follows `holder:` in a history. A key that an earlier version revoked gets 404 |
+| Manager | `GET /keys/:id` | The key as it's listed, with `revoked` as true or false. The id is what follows `holder:` in a history. |
 | Manager, or that supplier | `GET /suppliers/:supplier/tonnage?from=&to=` | The dry tonnage delivered. Either time may be left out, and `to` is excluded. An empty time or an unknown name gets 400 |
 | Manager, or that supplier | `GET /suppliers/:supplier/deliveries?from=&to=` | The loads behind it, by the same rules. `agreed` says whether an item's `moisture_percent` is an agreed figure |
 | Manager, or that supplier | `GET /suppliers/:supplier/corrections` | The corrections that moved that account, oldest first |
 | Anyone | `GET /healthz` | Whether the server is ready |
 
 - **A ticket** has `ticket`, its id, `at`, the RFC 3339 time of weighing, and `wet_kg`, a whole
-  number from 1 to 100,000,000. A new one gets 201, and any version of it again gets 200.
+  number from 1 to 100,000,000. A new one gets 201, and any revision of it again gets 200.
 - **A correction** looks like `{"revision":2,"reason":"typo","changes":{"wet_kg":32000}}`. A ticket
   starts at revision 1, and each correction carries the next number. `changes` has one or more fields
   of that kind of ticket, other than its id, and any draw's may have `end`. A new correction gets 201,
   with `ticket` and `revision`, and a repeat gets 200. It can get 409 `voided` or `wrong_revision`, or
   a ticket's errors.
+- **A reason,** on a write-off, a correction or a figure, has 1 to 200 bytes of UTF-8. So it holds
+  fewer than 200 letters if some are like é.
 - **An item of history** has `event`, `by` and `recorded_at`. A `posted`, `corrected` or `voided` one
   adds `revision` and `details`, and the last two add `reason`. The `details` of a withdrawal or a
-  transfer have `end` only if that correction gave it. A `result` adds `moisture_percent`, and has
-  null for `by` and `recorded_at` if an earlier version of the server saved it. An `agreed` one
-  adds `moisture_percent` and `reason`. A `result_retracted` or `agreed_retracted` adds nothing.
+  transfer have `end` only if that correction gave it. A `result` adds `moisture_percent`, and an
+  `agreed` one adds that and `reason`. A `result_retracted` or `agreed_retracted` adds nothing.
 - **An item of a supplier's corrections** has `ticket`, `recorded_at`, `before` and `after`. Those two
   have `at`, `species` and `wet_kg`, or are null where the load is void or someone else's. A
   correction that leaves them equal isn't listed.
@@ -115,11 +132,27 @@ The last of those prints this, on one line:
   it has an agreed figure. In a supplier's tonnage, it's the part that has neither.
 - **A list** is `{"items":[…],"next":…}`. Pass `next` as `cursor` for the following page, and
   `limit` for up to 1,000 items.
-- **An error** is `{"error":…,"message":…}`. A ticket can get 409 `ticket_reused`, `too_little` or
-  `too_late`, or 422 `unknown_pile`, `unknown_supplier`, `same_pile`, `in_the_future` or
-  `too_long_ago`, which means before 2020. The message of `too_little` says whether this draw or a
-  later one would be short. A withdrawal's has the header `x-partly-done`, since it was listed as
-  refused. It can be sent again, even with the same `Idempotency-Key`, and is judged afresh.
+- **An error** is `{"error":…,"message":…}`. A ticket can get 409 `ticket_reused` or `too_little`,
+  or 422 `unknown_pile`, `unknown_supplier`, `same_pile`, `in_the_future` or `too_long_ago`. Its `at`
+  may be from the start of 2020 in UTC to five minutes ahead of the server's clock. The message of
+  `too_little` says whether this draw or a later one would be short. A withdrawal's has the header
+  `x-partly-done`, since it was listed as refused. It can be sent again, even with the same
+  `Idempotency-Key` header, and is judged afresh.
+
+NOTES.md has the finer rules.
+
+## Limits
+
+- **A delayed retry of a result undoes a retest,** since the latest result to arrive counts. To
+  prevent that, give each result an `Idempotency-Key` header of its own, and send the same one with
+  its retries.
+- **`/healthz` gives 200 even while tickets get 507 or 503,** as when the disk is full or the data
+  folder has gone. So a monitor should watch the scales' replies too.
+- **A delivery and a draw that name the same wrong pile can block each other's correction.** Either
+  one alone gets `too_little`. Void the draw, correct the delivery, and then post the draw again from
+  the right pile, with a new id.
+- **A load that's voided by mistake needs a new id.** If the scale resends the old one it gets 200, as
+  any repeat does, but the load stays out of the books. Its result or figure has to be sent again too.
 - **One ticket can draw only so many layers,** since a change gets about a second of CPU time. Past
   that it gets 422 `over_cpu` and changes nothing, so post its weight as several smaller tickets, for
   which its id is still free. The limit depends on the machine and its load. On ours, a withdrawal
@@ -131,27 +164,32 @@ The last of those prints this, on one line:
   tickets a day, two thirds of them draws, a ticket that was 7 days late took 0.05 s, and one that
   was 90 days late took 0.7 s. At 180 days it got `over_cpu`, and changed nothing. So count on 30
   days, or about 20,000 layers. Splitting such a ticket doesn't help, but a later `at` does.
+- **Giving a very late delivery a later `at` has a cost.** It makes the load's chips younger than they
+  are, and may move it to another of its supplier's invoices.
 - **A correction redoes the draws from the earlier of its two times,** and gets two seconds of CPU
   time, for which other writes wait. With that year's history, one from 30 days back took 0.25 s, and
   one from 90 days back about 1 s. At 180 days it was at the limit, past which it gets `over_cpu` and
   changes nothing. So count on 30 days. A change of supplier, species or reason alone redoes nothing,
   and is accepted at any age.
-- **Draws that the first version saved are never redone,** since its data doesn't say which end they
-  took. A ticket gets 409 `too_late`, and changes nothing, if a pile that it names has such a
-  withdrawal, transfer or write-off from it with a later `at`. So let every scale catch up before you
-  upgrade. A correction gets `too_late` if it would change such a draw, or if the ticket comes before
-  one in a pile that it names, either as it stands or as corrected.
-- **Stored tickets that have the same `at`** go by when they were posted. If that's also the same,
-  to the millisecond, then draws that are alike go in the order of their ids, and a draw of the first
-  version's comes after a delivery.
-- **Take a backup before you upgrade,** since an earlier version can't open the data afterward.
 
-NOTES.md has the open questions and the finer rules.
-
-## What's proved, and what isn't
+## What's proved, and what's only tested
 
 *Proved* means that it holds for every input. *Checked* means that the server tests it as it runs,
-and fails the request if it doesn't hold.
+and fails the request if it doesn't hold. In short:
+
+- **The three rules in SPEC.md are proved.** Dry weight delivered equals what remains, was consumed or was
+  written off. Moving chips never resets their age. A blend is provisional exactly when one of its
+  loads has no result.
+- **The sums are proved,** for each blend, the yard's balance and a supplier's tonnage.
+- **A ticket that's in order is proved to move just what it weighs,** from the right end of its pile,
+  and a repeated one to change nothing.
+- **It's proved who may change the record.** Only the laboratory gives a result, only a manager agrees
+  a figure or corrects a ticket, and no route erases any of those from the record.
+- **That a late ticket or a correction leaves the right layers and hours is only tested,** against a
+  slow model that follows every kilogram.
+- **Requests, replies, signing in and lists are only tested,** and so is surviving a crash.
+
+### In detail
 
 These gaps apply to all the rules below:
 - The proofs trust the library that stores the rows, and say nothing of a request that panics or runs
@@ -159,7 +197,7 @@ These gaps apply to all the rules below:
 - Reading a request and writing its reply are only tested. That includes each refusal's status and
   wording, signing in, finding the caller's key, and keeping each key to its own routes.
 - It's only tested that a list has all of its items, in order, and shows the right details. That goes
-  for layers, untested loads, refused withdrawals, histories, and a supplier's deliveries and
+  for layers, the laboratory's list, refused withdrawals, histories, and a supplier's deliveries and
   corrections.
 
 The rules:
@@ -193,7 +231,7 @@ The rules:
   if all of these hold, and is otherwise refused for a reason that's true:
   - Its piles and supplier exist, and a transfer's two piles differ.
   - Its time is from 2020 to five minutes ahead. No route can date a new ticket earlier.
-  - It isn't `too_late`. Finding the old draws that make it so is only tested.
+  - It isn't `too_late`, as Upgrading explains. Finding the old draws that make it so is only tested.
   - With the later draws undone, it and each of them finds enough in its turn. That a late delivery
     always passes this is only tested.
 - **A ticket moves just what it weighs.** For a ticket that redoes no draws, it's proved that:
@@ -219,7 +257,7 @@ The rules:
   one that's listed in it. The exact total is only tested, and so is that just the withdrawals that
   get `too_little` are listed.
 - **A correction makes the books as if the ticket had been posted that way.** That outcome is only
-  tested. So are applying `changes` to the latest version, deciding whether any chips have to move,
+  tested. So are applying `changes` to the latest revision, deciding whether any chips have to move,
   moving them, and when a correction gets `too_little` or `too_late`. It's checked that the yard's wet
   totals move by just the difference. It's proved that:
   - A repeated or refused correction changes nothing.
@@ -257,7 +295,30 @@ power cut, they compare each figure of the feed, the blends, the balances and tw
 and each draw's end and each history's order. test/year.stet posts tickets seven days late,
 corrections from 30 days back and an agreed figure to the built server after a year's history.
 
+## Upgrading
+
+This only matters if you have data from an earlier version of the server, all of which still opens.
+src/yard/old_data.stet says what each of the five versions saved.
+
+- **Take a backup first,** since the first four versions can't open the data afterward.
+- **Let every scale catch up before you leave the first version.** Its draws are never redone, since
+  its data doesn't say which end they took. So the hours that it got wrong stay as they are, and its
+  withdrawals and transfers show null for `end`.
+- **A ticket gets 409 `too_late`,** and changes nothing, if a pile that it names has one of the first
+  version's draws with a later `at`. A correction gets `too_late` if it would change such a draw, or
+  give it either end, or if the ticket comes before one in a pile that it names, either as it stands
+  or as corrected. The `reason` of such a write-off can still be corrected.
+- **A stored ticket from before 2020 stays.** Its repeat gets 200, and a correction can leave its time
+  as it is.
+- **The first two versions' tickets that have the same `at`** go by when they were posted. If that's
+  also the same, to the millisecond, then draws that are alike go in the order of their ids, and a
+  draw of the first version's comes after a delivery.
+- **A result from the first two versions** has null for `by` and `recorded_at` in its history.
+- **A key that one of the first four versions revoked** gets 404 from `GET /keys/:id`.
+
 ## Checking it
+
+These prove the claims, and run the tests:
 
     stet prove --thorough
     stet test --thorough --scripts
