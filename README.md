@@ -177,9 +177,9 @@ NOTES.md has the finer rules.
 *Proved* means that it holds for every input. *Checked* means that the server tests it as it runs,
 and fails the request if it doesn't hold. In short:
 
-- **The three rules in SPEC.md are proved.** Dry weight delivered equals what remains, was consumed or was
-  written off. Moving chips never resets their age. A blend is provisional exactly when one of its
-  loads has no result.
+- **The three rules in SPEC.md are proved.** The dry weight delivered equals that remaining plus that
+  consumed or written off. Moving chips never resets their age. A blend is provisional exactly when
+  one of its loads has no result.
 - **The sums are proved,** for each blend, the yard's balance and a supplier's tonnage.
 - **A ticket that's in order is proved to move just what it weighs,** from the right end of its pile,
   and a repeated one to change nothing.
