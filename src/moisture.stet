@@ -25,11 +25,9 @@ data UnsettledReply is Json { ticket: Text, species: Text, delivered_at: Moment 
 // Oldest first. Despite the route's name, a load that has a figure and no result isn't listed.
 fn list_unsettled(_: Lab, request: Request, wanted: Paging) -> Response {
   paging.respond(database.read(request, state => {
-    state.yard.loads
-      .all_by(it => it.unsettled)
-      .page(wanted.cursor, wanted.limit, (ticket, load) => {
-        UnsettledReply { ticket, species: load.delivery.species, delivered_at: load.delivery.at }
-      })
+    state.yard.loads.all_by(it => it.untested).page(wanted.cursor, wanted.limit, (ticket, load) => {
+      UnsettledReply { ticket, species: load.delivery.species, delivered_at: load.delivery.at }
+    })
   }))
 }
 

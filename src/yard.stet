@@ -26,12 +26,14 @@ pub type LayerKey = (Text, Moment, Int, Int)
 
 pub type Layers = store.Table<LayerKey, Portion>
 
-pub data LoadIndexes { unsettled: store.Index<Moment>, supplier: store.Index<(Text, Moment)> }
+// `untested` has the unsettled loads. It keeps that name since the cursors that clients hold depend
+// on it.
+pub data LoadIndexes { untested: store.Index<Moment>, supplier: store.Index<(Text, Moment)> }
 
 pub LoadIndexes is store.Indexes<Text, Load> {
   fn add_keys(edit self, _ticket: Text, load: Load) {
     @supplier.add((load.delivery.supplier, load.delivery.at))
-    if load.settled_moisture() is none { @unsettled.add(load.delivery.at) }
+    if load.settled_moisture() is none { @untested.add(load.delivery.at) }
   }
 }
 

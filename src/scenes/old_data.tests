@@ -248,3 +248,11 @@ test "the retractions, ends and other records that the fifth version saved are r
     expect key_behind(manager(), "A").json_at("revoked") == "true"
   })
 }
+
+test "the laboratory's list goes on from a cursor that an earlier build gave" {
+  with_data(first_data, () => {
+    (lab, cursor) = (with_key("lab"), "Ys3oe6CARDA")
+    expect tickets_in(lab, "/untested", cursor) == "D1 D3"
+    expect lab.get("/untested?limit=2").text_at("next") == cursor
+  })
+}
